@@ -1,0 +1,23 @@
+# Notes
+
+## Open questions
+The brief is short, so these were decided here.
+
+- **Are coordinates "only ratios"?** Taken strictly: without a known length, no coordinates and no
+  lengths are printed, not even in made-up units.
+- **Which references may not be in a line?** The four that define a photo's mapping. Further
+  references are only checked, so they may lie anywhere, as the ticks of a ruler do.
+- **What is "one pixel off"?** One click at a time, moved to each of its eight neighbouring pixels.
+  Counting the diagonal ones errs on the side of a larger move.
+- **When does a reference disagree?** When it is further from where the mapping expects it than
+  every click being one pixel off could explain.
+
+## Rules that must always hold
+1. The four points that define a mapping land exactly on their known positions.
+2. References with three points on one line are refused, whether in the photo or on the slab.
+3. A point on or beyond the slab's horizon is never measured.
+4. Without a known length, I get only ratios.
+5. A number is worked out exactly and rounded once, so the slant of a photo, or the number of photos
+   in a chain, never changes a bone's length.
+6. No single click that is one pixel off moves a number further than the report says.
+7. A reference that disagrees with the others is flagged, and one that fits them is not.
