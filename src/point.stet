@@ -1,0 +1,61 @@
+// Exact points of a plane, which may be a photo or the slab.
+import big { Integer }
+import ./fraction { Fraction }
+import ./vector { Vector, det, determinant }
+
+// The point (x/w, y/w). One point has many vectors, so use `is_at`, and not `==`.
+pub data Point { vector: Vector } where vector.w.sign() > 0
+
+pub fn Point.new(x: Fraction, y: Fraction) -> Point {
+  Point {
+    vector: Vector {
+      x: x.numerator.mul(y.denominator),
+      y: y.numerator.mul(x.denominator),
+      w: x.denominator.mul(y.denominator),
+    },
+  }
+}
+
+pub fn Point.whole(x: Int, y: Int) -> Point { Point(Fraction.whole(x), Fraction.whole(y)) }
+
+pub fn Point.x(self) -> Fraction { Fraction { numerator: @vector.x, denominator: @vector.w } }
+
+pub fn Point.y(self) -> Fraction { Fraction { numerator: @vector.y, denominator: @vector.w } }
+
+// The two points have exactly the same coordinates.
+pub spec fn Point.is_at(self, other: Point) -> Bool {
+  a = @vector.value()
+  b = other.vector.value()
+  a.x * b.w == b.x * a.w and a.y * b.w == b.y * a.w
+}
+
+// Returns the point whose coordinates are this one's minus `other`'s.
+pub fn Point.minus(self, other: Point) -> Point {
+  (a, b) = (@vector, other.vector)
+  Point {
+    vector: Vector {
+      x: a.x.mul(b.w).sub(b.x.mul(a.w)),
+      y: a.y.mul(b.w).sub(b.y.mul(a.w)),
+      w: a.w.mul(b.w),
+    },
+  }
+}
+
+// A distance is seldom a fraction, but its square always is.
+pub fn Point.squared_distance(self, other: Point) -> Fraction {
+  Vector { x, y, w } = @minus(other).vector
+  Fraction { numerator: x.mul(x).add(y.mul(y)), denominator: w.mul(w) }
+}
+
+// Positive if a, b and c go around their triangle one way, negative if they go the other way, and
+// zero if they're on one line.
+pub spec fn winding(a: Point, b: Point, c: Point) -> Int {
+  det(a.vector.value(), b.vector.value(), c.vector.value())
+}
+
+// Returns the sign of the points' `winding`.
+pub fn turn(a: Point, b: Point, c: Point) -> Int {
+  claim result == if winding(a, b, c) > 0 { 1 } else if winding(a, b, c) < 0 { -1 } else { 0 }
+
+  determinant(a.vector, b.vector, c.vector).compare(Integer.from_int(0))
+}
