@@ -1,8 +1,10 @@
 // The perspective mapping from one plane to another, solved exactly from four pairs of points.
+part proofs/mapping
+
 import big { Integer }
 import ./matrix { Matrix, outer_product }
 import ./point { Point, turn, winding }
-import ./vector { determinant }
+import ./vector { Triple, Vector, det, determinant }
 
 // The matrix's last row is the horizon. Its sign is chosen so that the slab's side is positive.
 pub type Mapping { matrix: Matrix }
@@ -17,6 +19,7 @@ pub type Refusal =
 
 // The winding of the three corners that are left when one is left out.
 pub spec fn winding_without(quad: Quad, corner: Corner) -> Int {
+  opaque
   [a, b, c, d] = quad
   match corner {
     0 => winding(d, b, c)
@@ -26,10 +29,42 @@ pub spec fn winding_without(quad: Quad, corner: Corner) -> Int {
   }
 }
 
+// Positive if those three corners go the same way round in both quads, negative if they go opposite
+// ways, and zero if they're on a line in either.
+pub spec fn agreement(clicks: Quad, places: Quad, corner: Corner) -> Int {
+  winding_without(clicks, corner) * winding_without(places, corner)
+}
+
+// Positive on the slab's side of the horizon, and zero on the horizon.
+pub spec fn Mapping.side(self, point: Point) -> Int { @matrix.image(point.vector.value()).w }
+
 // Returns the mapping that takes each click to its place on the slab.
 pub fn solve(clicks: Quad, places: Quad) -> Mapping {
+  // The four points land exactly on their known positions.
+  claim if succeeds {
+    every corner in 0..4 {
+      result.apply(clicks[corner]) is some(landed) and landed.is_at(places[corner])
+    }
+  }
+
+  // Three points on one line are refused.
+  claim every corner in 0..4 {
+    if winding_without(clicks, corner) == 0 or winding_without(places, corner) == 0 { fails }
+  }
+
+  // Whatever a camera could have seen is accepted, and nothing else.
+  claim succeeds
+    == ((every corner in 0..4 { agreement(clicks, places, corner) > 0 })
+      or (every corner in 0..4 { agreement(clicks, places, corner) < 0 }))
+
   in_photo = turns(clicks)
   on_slab = turns(places)
+  prove every corner in 0..4 {
+    agreement(clicks, places, corner).sign() == in_photo[corner] * on_slab[corner]
+  } by {
+    sign_of_product(winding_without(clicks, corner), winding_without(places, corner), 1, 1)
+  }
+
   if on_slab.find(0) is some(corner) { fail Refusal.places_in_line(corner) }
   if in_photo.find(0) is some(corner) { fail Refusal.clicks_in_line(corner) }
 
@@ -40,21 +75,61 @@ pub fn solve(clicks: Quad, places: Quad) -> Mapping {
   }
 
   sign = in_photo[0] * in_photo[1] * in_photo[2] * on_slab[3]
-  matrix = fit(clicks, places).times(Integer.from_int(sign))
+  fitted = fit(clicks, places)
+  matrix = fitted.times(Integer.from_int(sign))
 
   // Without this, the digits would multiply with each photo in a chain, and not just add up.
-  Mapping { matrix: matrix.divided_by(matrix.common_factor()) }
+  factor = matrix.common_factor()
+  reduced = matrix.divided_by(factor)
+  prove every corner in 0..4 { sends(reduced, clicks[corner], places[corner]) } by {
+    multiple_is_positive(clicks, places, sign, corner)
+    scaling_keeps_the_point(
+      fitted.image(clicks[corner].vector.value()),
+      reduced.image(clicks[corner].vector.value()),
+      places[corner].vector.value(),
+      multiple(clicks, places, corner),
+      sign,
+      factor.value(),
+    )
+  }
+
+  Mapping { matrix: reduced }
 }
 
 // Returns where the point lands, or none if it's on or beyond the horizon.
 pub fn Mapping.apply(self, point: Point) -> Point? {
+  claim (result is none) == (@side(point) <= 0)
+  claim if result is some(landed) { landed.vector.value() == @matrix.image(point.vector.value()) }
+
   vector = @matrix.apply(point.vector)
   if vector.w.sign() <= 0 { return none }
   Point { vector }
 }
 
+// Straight lines stay straight, and a mapping turns all triangles over or none. A point beyond the
+// horizon would break this, since it would land behind the camera, on the wrong side of the others.
+pub proof fn keeps_every_triangle(mapping: Mapping, a: Point, b: Point, c: Point) {
+  claim if mapping.apply(a) is some(p)
+      and mapping.apply(b) is some(q)
+      and mapping.apply(c) is some(r) {
+    winding(p, q, r) == mapping.matrix.det() * winding(a, b, c)
+  }
+
+  Matrix { x, y, w } = mapping.matrix
+  determinants_multiply(
+    x.value(),
+    y.value(),
+    w.value(),
+    a.vector.value(),
+    b.vector.value(),
+    c.vector.value(),
+  )
+}
+
 // Returns the sign of `winding_without` for each corner.
 fn turns(quad: Quad) -> [Int; 4] {
+  claim every corner in 0..4 { result[corner] == winding_without(quad, corner).sign() }
+
   [a, b, c, d] = quad
   [turn(d, b, c), turn(a, d, c), turn(a, b, d), turn(a, b, c)]
 }
@@ -65,11 +140,28 @@ fn turns(quad: Quad) -> [Int; 4] {
 // the other two, so each of those corners is placed by its own term alone. The weights then bring
 // the fourth corner into place, by Cramer's rule.
 fn fit(clicks: Quad, places: Quad) -> Matrix {
+  claim every corner in 0..4 {
+    result.image(clicks[corner].vector.value())
+      == places[corner].vector.value().times(multiple(clicks, places, corner))
+  } by {
+    weights_place_each_corner(result, clicks, places, corner)
+  }
+
   (a, b, c, d) = (clicks[0].vector, clicks[1].vector, clicks[2].vector, clicks[3].vector)
   (p, q, r, s) = (places[0].vector, places[1].vector, places[2].vector, places[3].vector)
   (for_a, for_b, for_c) = (determinant(d, b, c), determinant(a, d, c), determinant(a, b, d))
-  first = outer_product(p.times(determinant(s, q, r)), b.cross(c).times(for_b.mul(for_c)))
-  second = outer_product(q.times(determinant(p, s, r)), c.cross(a).times(for_a.mul(for_c)))
-  third = outer_product(r.times(determinant(p, q, s)), a.cross(b).times(for_a.mul(for_b)))
+  first = term(p, b, c, determinant(s, q, r).mul(for_b).mul(for_c))
+  second = term(q, c, a, for_a.mul(determinant(p, s, r)).mul(for_c))
+  third = term(r, a, b, for_a.mul(for_b).mul(determinant(p, q, s)))
   first.plus(second).plus(third)
+}
+
+// Returns a matrix that takes everything to a multiple of `place`, and the line through b and c to
+// zero.
+fn term(place: Vector, b: Vector, c: Vector, weight: Integer) -> Matrix {
+  claim every v: Triple {
+    result.image(v) == place.value().times(weight.value() * det(v, b.value(), c.value()))
+  }
+
+  outer_product(place.times(weight), b.cross(c))
 }
