@@ -1,0 +1,64 @@
+const sample = """
+  # A bone may come before its ends.
+  bone femur hip knee
+  bone tibia knee ankle  # and a comment may follow a line
+  bone toe ankle tip
+  length hip knee 12.5 cm
+  known tip -1/2 3
+
+  photo slab#1
+    click hip 1 2
+    click knee 3.5 4
+  photo detail
+  \tclick ankle 5 6
+    click knee 7 8
+  """
+
+fn ratio_names(survey: Survey) -> List<Text> {
+  survey.ratios.map(ratio => "{survey.bones[ratio.above].name}/{survey.bones[ratio.below].name}")
+}
+
+test "every kind of line is read" {
+  survey = parse(each(sample, "\u{feff}{sample.replace("\n", "\r\n")}"))
+  expect survey.landmarks.map(landmark => landmark.name) == ["tip", "hip", "knee", "ankle"]
+  expect survey.landmarks[0].known?.x().exact() == "-1/2"
+  expect survey.photos.map(photo => photo.name) == ["slab#1", "detail"]
+  expect survey.photos[1].clicks.map(click => survey.name_clicked(click)) == ["ankle", "knee"]
+  expect survey.clicks[1].pixel.x().exact() == "7/2"
+  expect survey.scale is some(scale)
+    and scale.unit == "cm"
+    and scale.measured is some(measured)
+    and measured.length.exact() == "25/2"
+}
+
+test "bones are compared with the first, unless ratios are named" {
+  expect ratio_names(parse(sample)) == ["tibia/femur", "toe/femur"]
+  expect ratio_names(parse("ratio femur toe\n{sample}")) == ["femur/toe"]
+}
+
+test "a mistake is refused, with its line" {
+  (line, message) = each(
+    ("clik a 1 2", "'clik' isn't one of known, photo, click, unit, length, bone, ratio"),
+    ("click a 1", "expected 'click POINT X Y'"),
+    ("photo left foot", "expected 'photo NAME'"),
+    ("click a 1,5 2", "'1,5' isn't a number such as 12, -0.75 or 3/8"),
+    ("click knee 1 2", "knee is already clicked in this photo"),
+    ("click a\u{1b} 1 2", "there's a control character in this line"),
+    ("known tip 0 0", "tip already has a known position"),
+    ("photo detail", "there's already a photo called detail"),
+    ("bone toe hip knee", "there's already a bone called toe"),
+    ("bone rib hip hip", "both ends are hip"),
+    ("bone rib hip kne", "kne is neither known nor clicked in any photo"),
+    ("ratio femur rib", "there's no bone called rib"),
+    ("unit mm", "line 5 already sets the scale"),
+    ("length hip knee 0 mm", "a length has to be more than 0"),
+  )
+
+  expect parse("{sample}\n{line}") fails problem and problem == Problem { line: 14, message }
+}
+
+test "a survey needs a photo, and a unit needs a name" {
+  expect parse("") fails Problem { line: none, .. }
+  expect parse("click a 1 2\nphoto p") fails Problem { line: some(1), .. }
+  expect parse("photo p\nunit 10") fails Problem { line: some(2), .. }
+}

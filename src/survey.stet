@@ -1,0 +1,36 @@
+// What the user has entered: known positions, clicks in photos, and bones.
+import ./fraction { Fraction }
+import ./point { Point }
+
+pub type LandmarkId = index of Survey.landmarks
+pub type PhotoId = index of Survey.photos
+pub type ClickId = index of Survey.clicks
+pub type BoneId = index of Survey.bones
+
+pub data Survey {
+  landmarks: List<Landmark> = [],
+  photos: List<Photo> = [],
+  clicks: List<Click> = [],
+  bones: List<Bone> = [],
+  ratios: List<Ratio> = [],
+  scale: Scale? = none,
+}
+
+// Any named point of the slab, such as a card's corner or the end of a bone.
+pub data Landmark { name: Text, known: Point? = none }
+pub data Photo { name: Text, line: Int, clicks: List<ClickId> = [] }
+pub data Click { photo: PhotoId, landmark: LandmarkId, pixel: Point }
+pub data Span { from: LandmarkId, to: LandmarkId }
+pub data Bone { name: Text, span: Span }
+pub data Ratio { above: BoneId, below: BoneId }
+
+// The known length. Without `measured`, it's the known positions themselves that are in `unit`.
+pub data Scale { unit: Text, line: Int, measured: Measured? = none }
+pub data Measured { span: Span, length: Fraction }
+
+// Why a survey is refused, in words for the user.
+pub data Problem { line: Int?, message: Text }
+
+pub fn Survey.name_clicked(self, click: ClickId) -> Text {
+  @landmarks[@clicks[click].landmark].name
+}
