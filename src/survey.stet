@@ -34,3 +34,7 @@ pub data Problem { line: Int?, message: Text }
 pub fn Survey.name_clicked(self, click: ClickId) -> Text {
   @landmarks[@clicks[click].landmark].name
 }
+
+pub fn Survey.names_clicked(self, clicks: [ClickId]) -> Text {
+  clicks.map(click => @name_clicked(click)).join(", ")
+}

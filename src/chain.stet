@@ -1,0 +1,105 @@
+// Lays every photo out on the slab. A photo is solved from points that are known, or that an
+// earlier photo has placed, and then it places its other points.
+import arrays
+import ./mapping { Corner, Mapping, Quad, Refusal, solve }
+import ./point { Point }
+import ./survey { ClickId, LandmarkId, PhotoId, Problem, Survey }
+
+// Where each landmark is on the slab, if anything has placed it.
+pub type Places = SideTable<LandmarkId, Point?>
+
+// A solved photo. Each of its clicks is in exactly one of the four groups.
+pub data Frame {
+  photo: PhotoId,
+  mapping: Mapping,
+  corners: [ClickId; 4],               // The references that define the mapping.
+  checks: List<ClickId>,               // Any further references.
+  measured: List<ClickId> = [],        // The clicks that placed a landmark.
+  beyond_horizon: List<ClickId> = [],  // Those that would have, if they were on the slab.
+}
+
+// The frames are in the order they were solved, so each depends only on earlier ones.
+pub data Layout { frames: List<Frame>, places: Places }
+
+pub fn lay_out(survey: Survey) -> Layout {
+  var layout = Layout { frames: [], places: Places.filled_by(survey.landmarks, each => each.known) }
+  var waiting = List<PhotoId>()
+  for photo: PhotoId, _ in survey.photos { waiting.push(photo) }
+
+  while not waiting.is_empty() {
+    ready = waiting.find_where(photo => references(survey, layout.places, photo).size >= 4)
+      else fail too_few_references(survey, layout.places, waiting[0])
+    layout.add(survey, waiting.remove(ready))
+  }
+
+  layout
+}
+
+fn Layout.add(edit self, survey: Survey, photo: PhotoId) {
+  found = references(survey, @places, photo)
+  corners = [found[0], found[1], found[2], found[3]]
+  mapping = solve(pixels_of(survey, corners), places_of(survey, @places, corners)) catch refusal {
+    fail refused(survey, photo, corners, refusal)
+  }
+
+  var frame = Frame { photo, mapping, corners, checks: copy found[4..] }
+  for id in survey.photos[photo].clicks {
+    click = survey.clicks[id]
+    if @places[click.landmark] is not none { continue }
+    if frame.mapping.apply(click.pixel) is some(place) {
+      @places[click.landmark] = place
+      frame.measured.push(id)
+    } else {
+      frame.beyond_horizon.push(id)
+    }
+  }
+
+  @frames.push(frame)
+}
+
+// Returns the photo's clicks on landmarks that have a place. Known ones come first, since they
+// carry no error from another photo.
+fn references(survey: Survey, places: Places, photo: PhotoId) -> List<ClickId> {
+  survey.photos[photo].clicks
+    .filter(id => places[survey.clicks[id].landmark] is not none)
+    .sorted_by(id => survey.landmarks[survey.clicks[id].landmark].known is none)
+}
+
+fn pixels_of(survey: Survey, corners: [ClickId; 4]) -> Quad {
+  arrays.map(corners, id => survey.clicks[id].pixel)
+}
+
+fn places_of(survey: Survey, places: Places, corners: [ClickId; 4]) -> Quad {
+  arrays.map(
+    corners,
+    id => places[survey.clicks[id].landmark] else panic("a reference has a place"),
+  )
+}
+
+fn too_few_references(survey: Survey, places: Places, photo: PhotoId) -> Problem {
+  found = references(survey, places, photo)
+  has = if found.is_empty() { "none" } else { "only {survey.names_clicked(found)}" }
+  problem_with(
+    survey,
+    photo,
+    "it needs 4 points that are known or placed by another photo, and has {has}",
+  )
+}
+
+fn refused(survey: Survey, photo: PhotoId, corners: [ClickId; 4], refusal: Refusal) -> Problem {
+  problem_with(survey, photo, match refusal {
+    :clicks_in_line(apart) => "{names_but(survey, corners, apart)} are on one line in the photo"
+    :places_in_line(apart) => "{names_but(survey, corners, apart)} are on one line on the slab"
+    :folded =>
+      "no camera could see {survey.names_clicked(corners)} like this; are two of them swapped?"
+  })
+}
+
+fn names_but(survey: Survey, corners: [ClickId; 4], apart: Corner) -> Text {
+  survey.names_clicked(corners.filter(id => id != corners[apart]))
+}
+
+fn problem_with(survey: Survey, id: PhotoId, message: Str) -> Problem {
+  photo = survey.photos[id]
+  Problem { line: photo.line, message: "photo {photo.name}: {message}" }
+}
