@@ -47,3 +47,13 @@ pub const detail = """
   click h 500 300
 
   """
+
+// Clicks that follow `slanted`, on the places (0, 15), (30, 15) and (60, 40), and two bones.
+pub const leg = """
+  click hip 30 60
+  click knee 150 60
+  click toe 160 80
+  bone femur hip knee
+  bone shin knee toe
+
+  """

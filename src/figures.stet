@@ -1,0 +1,69 @@
+// The numbers that a survey asks for, and how each is worked out from the landmarks' places.
+import ./chain { Places }
+import ./fraction { Fraction }
+import ./point { Point }
+import ./survey { BoneId, LandmarkId, Problem, Ratio, Span, Survey }
+
+pub type Figure =
+  | place(LandmarkId)
+  | scale  // The true length of one unit of the known positions.
+  | length(BoneId)
+  | ratio(Ratio)
+
+// A length or a ratio is kept as its square, which is exact.
+pub type Value = point(Point) | root_of(Fraction)
+
+// Returns every figure that the report gives.
+pub fn figures_for(survey: Survey) -> List<Figure> {
+  // Without a known length, there are only ratios.
+  claim if survey.scale is none {
+    every figure in result { figure is :ratio(_) }
+  }
+
+  claim every ratio in survey.ratios { result.has(:ratio(ratio)) }
+
+  ratios = survey.ratios.map(ratio => Figure.ratio(ratio))
+  scale = survey.scale else return ratios
+  var sizes = List<Figure>()
+  if scale.measured is not none { sizes.push(:scale) }
+  for landmark: LandmarkId, _ in survey.landmarks { sizes.push(:place(landmark)) }
+  for bone: BoneId, _ in survey.bones { sizes.push(:length(bone)) }
+  sizes + ratios
+}
+
+// Returns none if a landmark that it needs has no place, or if it would divide by zero.
+pub fn Figure.value(self, survey: Survey, places: Places) -> Value? {
+  match self {
+    :place(landmark) => :point(try places[landmark])
+    :scale => :root_of(try squared_scale(survey, places))
+    :length(bone) => {
+      on_slab = try squared_length(places, survey.bones[bone].span)
+      :root_of(on_slab.times(try squared_scale(survey, places)))
+    }
+    :ratio(ratio) => {
+      above = try squared_length(places, survey.bones[ratio.above].span)
+      :root_of(try above.over(try squared_length(places, survey.bones[ratio.below].span)))
+    }
+  }
+}
+
+// Refuses a known length that can't give a scale.
+pub fn check_scale(survey: Survey, places: Places) {
+  scale = survey.scale else return
+  measured = scale.measured else return
+  on_slab = squared_length(places, measured.span)
+    else fail Problem { line: scale.line, message: "an end of this length is beyond the horizon" }
+  if on_slab.is_zero() {
+    fail Problem { line: scale.line, message: "both ends of this length are at the same place" }
+  }
+}
+
+// In the units of the known positions.
+pub fn squared_length(places: Places, span: Span) -> Fraction? {
+  (try places[span.from]).squared_distance(try places[span.to])
+}
+
+fn squared_scale(survey: Survey, places: Places) -> Fraction? {
+  measured = (try survey.scale).measured else return Fraction.whole(1)
+  measured.length.times(measured.length).over(try squared_length(places, measured.span))
+}
