@@ -1,0 +1,33 @@
+import ./chain { lay_out }
+import ./parser { parse }
+import ./samples { card, detail, leg, shared_clicks, slanted }
+
+fn chained() -> Survey {
+  parse("{card}{slanted}{shared_clicks}{leg}{detail}click tip 1 400")
+}
+
+fn shown(places: Places) -> List<Text> {
+  places.items.map(place => place.map(at => "{at.x().exact()} {at.y().exact()}") else "none")
+}
+
+test "moving a click gives what solving the whole survey again would" {
+  var survey = chained()
+  layout = lay_out(survey)
+  click = ClickId.at(survey.clicks, each(0..survey.clicks.size))
+  pixel = survey.clicks[click].pixel.minus(Point.whole(2, -1))
+  var scene = Scene(survey, layout)
+  scene.move_click(survey, Reach(survey, layout.frames, click), pixel)
+  survey.clicks[click].pixel = pixel
+  expect shown(scene.places) == shown(lay_out(survey).places)
+}
+
+test "a move that spoils a mapping loses what follows from it, until it's undone" {
+  survey = chained()
+  layout = lay_out(survey)
+  reach = Reach(survey, layout.frames, ClickId.at(survey.clicks, 2))
+  var scene = Scene(survey, layout)
+  scene.move_click(survey, reach, Point.whole(50, 0))
+  expect shown(scene.places).count(place => place != "none") == 4
+  scene.move_click(survey, reach, survey.clicks[reach.click].pixel)
+  expect shown(scene.places) == shown(layout.places)
+}
