@@ -2,6 +2,7 @@
 import ./chain { Places }
 import ./fraction { Fraction }
 import ./point { Point }
+import ./scene { Reach }
 import ./survey { BoneId, LandmarkId, Problem, Ratio, Span, Survey }
 
 pub type Figure =
@@ -45,6 +46,27 @@ pub fn Figure.value(self, survey: Survey, places: Places) -> Value? {
       :root_of(try above.over(try squared_length(places, survey.bones[ratio.below].span)))
     }
   }
+}
+
+// Returns false only if the reach's click can't change the figure's value.
+pub fn Figure.depends_on(self, survey: Survey, reach: Reach) -> Bool {
+  match self {
+    :place(landmark) => reach.landmarks.has(landmark)
+    :scale => moves_scale(survey, reach)
+    :length(bone) => moves_span(reach, survey.bones[bone].span) or moves_scale(survey, reach)
+    :ratio(ratio) => moves_span(reach, survey.bones[ratio.above].span)
+      or moves_span(reach, survey.bones[ratio.below].span)
+  }
+}
+
+fn moves_span(reach: Reach, span: Span) -> Bool {
+  reach.landmarks.has(span.from) or reach.landmarks.has(span.to)
+}
+
+fn moves_scale(survey: Survey, reach: Reach) -> Bool {
+  survey.scale is some(scale)
+    and scale.measured is some(measured)
+    and moves_span(reach, measured.span)
 }
 
 // Refuses a known length that can't give a scale.

@@ -67,6 +67,11 @@ pub fn Fraction.decimal(self, places: Size) -> Text {
   with_point(@scaled(places, :half_up), places)
 }
 
+// Like `decimal`, but never less than the number itself.
+pub fn Fraction.decimal_rounded_up(self, places: Size) -> Text {
+  with_point(@scaled(places, :ceiling), places)
+}
+
 // Like `decimal`, for the square root.
 pub fn Fraction.root_decimal(self, places: Size) -> Text {
   // Every tie has just one more place, so cutting the root off there can't move it across one.

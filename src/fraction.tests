@@ -27,6 +27,11 @@ test "a decimal is the nearest one, and a tie goes away from zero" {
   expect number("19/2").decimal(0) == "10"
 }
 
+test "rounding up never hides a small number" {
+  expect number("1/3000").decimal_rounded_up(2) == "0.01"
+  expect number("1/4").decimal_rounded_up(2) == "0.25"
+}
+
 test "a root is rounded once" {
   expect number("2").root_decimal(20) == "1.41421356237309504880"
   expect number("6.25").root_decimal(0) == "3"

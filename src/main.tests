@@ -15,23 +15,23 @@ test "a survey with a unit gives points, bones and ratios" with scenarios {
         slanted  a, b, c, d
 
         Points, in cm
-        point       x       y
-        a       0.000   0.000
-        b      10.000   0.000
-        c      10.000  10.000
-        d       0.000  10.000
-        hip     0.000  15.000
-        knee   30.000  15.000
-        toe    60.000  40.000
+        point       x       y   moves  if this click is 1 px off
+        a       0.000   0.000       0
+        b      10.000   0.000       0
+        c      10.000  10.000       0
+        d       0.000  10.000       0
+        hip     0.000  15.000   1.044  d in slanted
+        knee   30.000  15.000   5.185  c in slanted
+        toe    60.000  40.000  37.186  c in slanted
 
         Bones, in cm
-        bone   length
-        femur  30.000
-        shin   39.051
+        bone   length   moves  if this click is 1 px off
+        femur  30.000   4.636  c in slanted
+        shin   39.051  31.986  c in slanted
 
         Ratios
-        bones         ratio
-        shin / femur  1.302
+        bones         ratio  moves  if this click is 1 px off
+        shin / femur  1.302  0.750  c in slanted
 
         """,
     }
@@ -49,8 +49,8 @@ test "without a known length, only ratios are printed" with scenarios {
         No length is known, so there are only ratios.
 
         Ratios
-        bones               ratio
-        shin / femur  sqrt(61/36)
+        bones               ratio  moves  if this click is 1 px off
+        shin / femur  sqrt(61/36)  0.750  c in slanted
 
         """,
     }
@@ -76,6 +76,16 @@ test "a point beyond the horizon is flagged, and the rest is measured" with scen
     expect ran.stdout.contains(" 30.000")
     expect ran.stdout.ends_with(
       "\nFlags\ntoe is on or beyond the slab's horizon in slanted, so it isn't measured there.\n"
+    )
+  })
+}
+
+test "a figure that one pixel could take past the horizon is flagged" with scenarios {
+  with_tool(() => {
+    ran = run_command("", input: "{card}{slanted}{leg.replace("160 80", "160 99")}")
+    expect ran.exit_code == 1 and ran.stdout.contains("unbounded  a in slanted")
+    expect ran.stdout.ends_with(
+      "If a in slanted is one pixel off, some of this can't be measured at all.\n"
     )
   })
 }

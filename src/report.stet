@@ -3,7 +3,8 @@ import unicode { Align, format_table }
 import ./chain { Layout, lay_out }
 import ./figures { Figure, Value, check_scale, figures_for, squared_length }
 import ./fraction { Fraction }
-import ./survey { Survey }
+import ./sensitivity { Move, largest_moves }
+import ./survey { ClickId, Survey }
 
 pub type Digits = Int where 0 <= it <= 12
 pub data Style { digits: Digits = 3, is_exact: Bool = false }
@@ -12,16 +13,36 @@ pub data Report { text: Text, is_flagged: Bool }
 
 type Row = List<Text>
 
-type Writer { survey: read Survey, layout: Layout, style: Style }
+const move_header: Row = ["moves", "if this click is 1 px off"]
+
+type Finding { figure: Figure, value: Value?, move: Move }
+
+type Writer { survey: read Survey, layout: Layout, findings: List<Finding>, style: Style }
 
 pub fn report_on(survey: Survey, style: Style) -> Report {
   layout = lay_out(survey)
   check_scale(survey, layout.places)
-  writer = Writer { survey, layout, style }
+  findings = findings_for(survey, layout)
+  writer = Writer { survey, layout, findings, style }
   flags = writer.flags()
   var sections = [writer.photos()] + writer.figures()
   if not flags.is_empty() { sections.push("Flags\n{flags.join("\n")}\n") }
   Report { text: sections.join("\n"), is_flagged: not flags.is_empty() }
+}
+
+fn findings_for(survey: Survey, layout: Layout) -> List<Finding> {
+  // Without a known length, all that the tables are made from is ratios.
+  claim if survey.scale is none {
+    every finding in result { finding.figure is :ratio(_) }
+  }
+
+  figures = figures_for(survey)
+  moves = largest_moves(survey, layout, figures)
+  List.filled_by(figures.size, at => Finding {
+    figure: figures[at],
+    value: figures[at].value(survey, layout.places),
+    move: moves[at],
+  })
 }
 
 fn Writer.photos(self) -> Text {
@@ -35,13 +56,13 @@ fn Writer.photos(self) -> Text {
 // Returns a section for each kind of figure that the survey has.
 fn Writer.figures(self) -> List<Text> {
   var scales = List<Row>(), points = List<Row>(), bones = List<Row>(), ratios = List<Row>()
-  for figure in figures_for(@survey) {
-    match figure {
-      :scale => scales.push(@row("1 unit", figure))
-      :place(landmark) => points.push(@row(@survey.landmarks[landmark].name, figure))
-      :length(bone) => bones.push(@row(@survey.bones[bone].name, figure))
+  for finding in @findings {
+    match finding.figure {
+      :scale => scales.push(@row("1 unit", finding))
+      :place(landmark) => points.push(@row(@survey.landmarks[landmark].name, finding))
+      :length(bone) => bones.push(@row(@survey.bones[bone].name, finding))
       :ratio(ratio) => ratios.push(
-        @row("{@survey.bones[ratio.above].name} / {@survey.bones[ratio.below].name}", figure)
+        @row("{@survey.bones[ratio.above].name} / {@survey.bones[ratio.below].name}", finding)
       )
     }
   }
@@ -54,24 +75,40 @@ fn Writer.figures(self) -> List<Text> {
       "the units of the known positions"
     }
 
-    sections.push(section("Points, in {point_unit}", ["point", "x", "y"], 2, points))
-    sections.push(section("Scale, in {scale.unit}", ["known positions", "length"], 1, scales))
-    sections.push(section("Bones, in {scale.unit}", ["bone", "length"], 1, bones))
+    sections.push(section("Points, in {point_unit}", ["point", "x", "y"] + move_header, 3, points))
+    sections.push(
+      section("Scale, in {scale.unit}", ["known positions", "length"] + move_header, 2, scales)
+    )
+    sections.push(section("Bones, in {scale.unit}", ["bone", "length"] + move_header, 2, bones))
   } else {
     hint = if ratios.is_empty() { " A ratio needs two bones." } else { "" }
     sections.push("No length is known, so there are only ratios.{hint}\n")
   }
 
-  sections.push(section("Ratios", ["bones", "ratio"], 1, ratios))
+  sections.push(section("Ratios", ["bones", "ratio"] + move_header, 2, ratios))
   sections.filter(text => not text.is_empty())
 }
 
-fn Writer.row(self, name: Str, figure: Figure) -> Row {
-  value = figure.value(@survey, @layout.places) else return [name, "not measured"]
-  match value {
+fn Writer.row(self, name: Str, finding: Finding) -> Row {
+  value = finding.value else return [name, "not measured"]
+  cells: Row = match value {
     :point(point) => [name, @style.number(point.x()), @style.number(point.y())]
     :root_of(square) => [name, @style.root(square)]
   }
+
+  cells + @move_cells(finding.move)
+}
+
+fn Writer.move_cells(self, move: Move) -> Row {
+  match move {
+    :still => ["0"]
+    :up_to(distance, click) => [distance.decimal_rounded_up(@style.digits), @click_name(click)]
+    :unbounded(click) => ["unbounded", @click_name(click)]
+  }
+}
+
+fn Writer.click_name(self, click: ClickId) -> Text {
+  "{@survey.name_clicked(click)} in {@survey.photos[@survey.clicks[click].photo].name}"
 }
 
 // Returns a line for each thing that the user should look into.
@@ -84,6 +121,15 @@ fn Writer.flags(self) -> List<Text> {
         "{@survey.name_clicked(click)} is on or beyond the slab's horizon in {photo}, so it isn't measured there."
       )
     }
+  }
+
+  var fragile = Set<ClickId>()
+  for finding in @findings {
+    if finding.move is :unbounded(click) { fragile.add(click) }
+  }
+
+  for click in fragile {
+    flags.push("If {@click_name(click)} is one pixel off, some of this can't be measured at all.")
   }
 
   for bone in @survey.bones {

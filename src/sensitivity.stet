@@ -1,0 +1,93 @@
+// How far each figure moves when one click is a pixel off. Nothing is estimated from a slope: each
+// click is really moved, and all that depends on it is solved again.
+import big { Integer }
+import ./chain { Layout }
+import ./figures { Figure, Value }
+import ./fraction { Fraction, power_of_ten }
+import ./point { Point }
+import ./scene { Reach, Scene }
+import ./survey { ClickId, Survey }
+
+// A move is a difference of square roots, so it can't be a fraction. It's measured between exact
+// values that are cut off at this many decimal places, twice as many as a report can show.
+const fine_places = 24
+
+const neighbors = [(-1, -1), (0, -1), (1, -1), (-1, 0), (1, 0), (-1, 1), (0, 1), (1, 1)]
+
+pub type Move =
+  | still  // No click moves the figure.
+  | up_to(distance: Fraction, click: ClickId)  // This click moves it the furthest.
+  | unbounded(click: ClickId)  // With this click a pixel off, the figure has no value at all.
+
+// A value as whole counts of the last fine place. For a length or a ratio, y is 0.
+type Fine { x: Integer, y: Integer }
+
+// Follows one figure as the clicks move.
+type Gauge { figure: Figure, start: Fine?, move: Move = :still }
+
+// Returns the largest move of each figure. One that has no value to begin with is still.
+pub fn largest_moves(survey: Survey, layout: Layout, figures: [Figure]) -> List<Move> {
+  var scene = Scene(survey, layout)
+  var gauges = figures.map(figure => Gauge { figure, start: reading(figure, survey, scene) })
+  for id: ClickId, click in survey.clicks {
+    reach = Reach(survey, layout.frames, id)
+    var affected = List<Int>()
+    for at, gauge in gauges {
+      if gauge.start is not none and gauge.figure.depends_on(survey, reach) { affected.push(at) }
+    }
+
+    for (dx, dy) in neighbors {
+      scene.move_click(survey, reach, click.pixel.minus(Point.whole(dx, dy)))
+      for at in affected {
+        now = reading(figures[at], survey, scene)
+        gauges[at].record(id, now)
+      }
+    }
+
+    scene.move_click(survey, reach, click.pixel)
+  }
+
+  gauges.map(gauge => gauge.move)
+}
+
+fn reading(figure: Figure, survey: Survey, scene: Scene) -> Fine? {
+  figure.value(survey, scene.places).map(fine)
+}
+
+fn fine(value: Value) -> Fine {
+  match value {
+    :point(point) => Fine {
+      x: point.x().scaled(fine_places, :floor),
+      y: point.y().scaled(fine_places, :floor),
+    }
+    :root_of(square) => Fine { x: square.scaled_root(fine_places), y: Integer.from_int(0) }
+  }
+}
+
+fn Fine.distance(self, other: Fine) -> Fraction {
+  (dx, dy) = (@x.sub(other.x), @y.sub(other.y))
+  Fraction {
+    numerator: dx.mul(dx).add(dy.mul(dy)).magnitude.sqrt().to_integer(),
+    denominator: power_of_ten(fine_places),
+  }
+}
+
+fn Gauge.record(edit self, click: ClickId, now: Fine?) {
+  start = @start else panic("only a figure that has a value is followed")
+  @move = larger(
+    @move,
+    if now is some(end) { :up_to(start.distance(end), click) } else { :unbounded(click) },
+  )
+}
+
+// In a tie, the earlier click is the one that's named.
+fn larger(earlier: Move, later: Move) -> Move {
+  is_larger = match (earlier, later) {
+    (:unbounded(_), _) | (_, :still) => false
+    (_, :unbounded(_)) => true
+    (:still, :up_to(distance, _)) => not distance.is_zero()
+    (:up_to(before, _), :up_to(distance, _)) => distance.compare(before) > 0
+  }
+
+  if is_larger { later } else { earlier }
+}
