@@ -1,6 +1,6 @@
 // These tests run the real main on a simulated machine.
 import server/scenarios { CommandResult, run_command, start_command, write_file }
-import ./samples { card, leg, slanted }
+import ./samples { card, leg, slanted, straight }
 
 fn with_tool(scene: fn()) {
   scenarios.run(main, autostart: false, files: [("leg", "{card}{slanted}{leg}unit cm")], scene)
@@ -87,6 +87,17 @@ test "a figure that one pixel could take past the horizon is flagged" with scena
     expect ran.stdout.ends_with(
       "If a in slanted is one pixel off, some of this can't be measured at all.\n"
     )
+  })
+}
+
+test "a photo whose references go round the other way is flagged" with scenarios {
+  with_tool(() => {
+    expect run_command("", input: "{card}{slanted}{straight}").exit_code == 0
+    ran = run_command(
+      "",
+      input: "{card}{slanted}{straight.replace("b 100 0", "d 100 0").replace("d 0 100", "b 0 100")}",
+    )
+    expect ran.exit_code == 1 and ran.stdout.contains("straight is a mirror image of slanted.")
   })
 }
 

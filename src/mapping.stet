@@ -106,6 +106,14 @@ pub fn Mapping.apply(self, point: Point) -> Point? {
   Point { vector }
 }
 
+// Returns the mapping from the slab back to the photo. It gives none for what's behind the camera.
+pub fn Mapping.inverse(self) -> Mapping {
+  Mapping { matrix: @matrix.adjugate().times(Integer.from_int(@handedness())) }
+}
+
+// Returns -1 if the mapping turns the plane over, and 1 if it doesn't.
+pub fn Mapping.handedness(self) -> Int { @matrix.determinant().sign() }
+
 // Straight lines stay straight, and a mapping turns all triangles over or none. A point beyond the
 // horizon would break this, since it would land behind the camera, on the wrong side of the others.
 pub proof fn keeps_every_triangle(mapping: Mapping, a: Point, b: Point, c: Point) {

@@ -56,3 +56,15 @@ test "the four points land on their places" (clicks: Quad, places: Quad) {
     expect shown(mapping.apply(clicks[corner])) == shown(places[corner])
   }
 }
+
+test "the inverse takes a place back to its pixel" (clicks: Quad, places: Quad, pixel: Point) {
+  mapping = solve(clicks, places) catch _ { return }
+  place = mapping.apply(pixel) else return
+  expect shown(mapping.inverse().apply(place)) == shown(pixel)
+}
+
+test "a place behind the camera has no pixel" {
+  back = solve(trapezoid(), square()).inverse()
+  expect shown(back.apply(Point.whole(0, -9))) == "-450 -900"
+  expect back.apply(Point.whole(0, each(-10, -11))) is none
+}

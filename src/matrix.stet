@@ -36,6 +36,18 @@ pub fn Matrix.times(self, factor: Integer) -> Matrix {
   Matrix { x: @x.times(factor), y: @y.times(factor), w: @w.times(factor) }
 }
 
+pub fn Matrix.determinant(self) -> Integer { determinant(@x, @y, @w) }
+
+// Returns the inverse times the determinant, which keeps it in whole numbers.
+pub fn Matrix.adjugate(self) -> Matrix {
+  (a, b, c) = (@y.cross(@w), @w.cross(@x), @x.cross(@y))
+  Matrix {
+    x: Vector { x: a.x, y: b.x, w: c.x },
+    y: Vector { x: a.y, y: b.y, w: c.y },
+    w: Vector { x: a.w, y: b.w, w: c.w },
+  }
+}
+
 // Returns the greatest common divisor of the nine numbers.
 pub fn Matrix.common_factor(self) -> Integer {
   claim result.value() >= 0

@@ -116,6 +116,12 @@ fn Writer.flags(self) -> List<Text> {
   var flags = List<Text>()
   for frame in @layout.frames {
     photo = @survey.photos[frame.photo].name
+    first = @layout.frames[0]
+    if frame.mapping.handedness() != first.mapping.handedness() {
+      other = @survey.photos[first.photo].name
+      flags.push("{photo} is a mirror image of {other}. Were its points named in reverse order?")
+    }
+
     for click in frame.beyond_horizon {
       flags.push(
         "{@survey.name_clicked(click)} is on or beyond the slab's horizon in {photo}, so it isn't measured there."
