@@ -2,19 +2,20 @@
 import ./chain { Places }
 import ./fraction { Fraction }
 import ./point { Point }
-import ./scene { Reach }
-import ./survey { BoneId, LandmarkId, Problem, Ratio, Span, Survey }
+import ./scene { Reach, Scene }
+import ./survey { BoneId, ClickId, LandmarkId, Problem, Ratio, Span, Survey }
 
 pub type Figure =
   | place(LandmarkId)
   | scale  // The true length of one unit of the known positions.
   | length(BoneId)
   | ratio(Ratio)
+  | gap(ClickId)  // How far a reference's click is from where it's expected.
 
 // A length or a ratio is kept as its square, which is exact.
 pub type Value = point(Point) | root_of(Fraction)
 
-// Returns every figure that the report gives.
+// Returns every figure that measures the slab.
 pub fn figures_for(survey: Survey) -> List<Figure> {
   // Without a known length, there are only ratios.
   claim if survey.scale is none {
@@ -33,9 +34,11 @@ pub fn figures_for(survey: Survey) -> List<Figure> {
 }
 
 // Returns none if a landmark that it needs has no place, or if it would divide by zero.
-pub fn Figure.value(self, survey: Survey, places: Places) -> Value? {
+pub fn Figure.value(self, survey: Survey, scene: Scene) -> Value? {
+  places = scene.places
   match self {
     :place(landmark) => :point(try places[landmark])
+    :gap(click) => :point(try scene.gap(survey, click))
     :scale => :root_of(try squared_scale(survey, places))
     :length(bone) => {
       on_slab = try squared_length(places, survey.bones[bone].span)
@@ -52,6 +55,10 @@ pub fn Figure.value(self, survey: Survey, places: Places) -> Value? {
 pub fn Figure.depends_on(self, survey: Survey, reach: Reach) -> Bool {
   match self {
     :place(landmark) => reach.landmarks.has(landmark)
+    :gap(id) => {
+      click = survey.clicks[id]
+      id == reach.click or reach.photos.has(click.photo) or reach.landmarks.has(click.landmark)
+    }
     :scale => moves_scale(survey, reach)
     :length(bone) => moves_span(reach, survey.bones[bone].span) or moves_scale(survey, reach)
     :ratio(ratio) => moves_span(reach, survey.bones[ratio.above].span)

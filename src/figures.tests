@@ -4,9 +4,9 @@ import ./samples { card, leg, slanted }
 
 fn values_of(text: Str) -> List<Text> {
   survey = parse(text)
-  places = lay_out(survey).places
-  check_scale(survey, places)
-  figures_for(survey).map(figure => match figure.value(survey, places) {
+  scene = Scene(survey, lay_out(survey))
+  check_scale(survey, scene.places)
+  figures_for(survey).map(figure => match figure.value(survey, scene) {
     some(:point(point)) => "{point.x().exact()} {point.y().exact()}"
     some(:root_of(square)) => square.exact_root()
     none => "none"

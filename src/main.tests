@@ -33,6 +33,8 @@ test "a survey with a unit gives points, bones and ratios" with scenarios {
         bones         ratio  moves  if this click is 1 px off
         shin / femur  1.302  0.750  c in slanted
 
+        No photo has a fifth reference, so none could be checked.
+
         """,
     }
   })
@@ -51,6 +53,8 @@ test "without a known length, only ratios are printed" with scenarios {
         Ratios
         bones               ratio  moves  if this click is 1 px off
         shin / femur  sqrt(61/36)  0.750  c in slanted
+
+        No photo has a fifth reference, so none could be checked.
 
         """,
     }
@@ -98,6 +102,25 @@ test "a photo whose references go round the other way is flagged" with scenarios
       input: "{card}{slanted}{straight.replace("b 100 0", "d 100 0").replace("d 0 100", "b 0 100")}",
     )
     expect ran.exit_code == 1 and ran.stdout.contains("straight is a mirror image of slanted.")
+  })
+}
+
+test "a reference that disagrees is flagged" with scenarios {
+  with_tool(() => {
+    text = "known e 5 5\nknown f 5 5\n{card}{straight}click e 51 50\n"
+    expect run_command("", input: text).exit_code == 0
+    ran = run_command("", input: "{text}click f 56 58")
+    expect ran.exit_code == 1
+    expect ran.stdout.ends_with("""
+      Checks, in pixels
+      reference      off by  allowed  verdict
+      e in straight    1.00     4.24  agrees
+      f in straight   10.00     4.24  DISAGREES
+
+      Flags
+      f in straight disagrees with the four points that define that photo.
+
+      """)
   })
 }
 

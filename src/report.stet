@@ -1,9 +1,11 @@
 // Solves a survey and writes up the result.
 import unicode { Align, format_table }
-import ./chain { Layout, lay_out }
+import ./chain { Frame, Layout, lay_out }
+import ./checks { Check, checks_for }
 import ./figures { Figure, Value, check_scale, figures_for, squared_length }
 import ./fraction { Fraction }
-import ./sensitivity { Move, largest_moves }
+import ./scene { Scene }
+import ./sensitivity { Move, spreads }
 import ./survey { ClickId, Survey }
 
 pub type Digits = Int where 0 <= it <= 12
@@ -13,19 +15,26 @@ pub data Report { text: Text, is_flagged: Bool }
 
 type Row = List<Text>
 
+const pixel_digits = 2
 const move_header: Row = ["moves", "if this click is 1 px off"]
 
 type Finding { figure: Figure, value: Value?, move: Move }
 
-type Writer { survey: read Survey, layout: Layout, findings: List<Finding>, style: Style }
+type Writer {
+  survey: read Survey,
+  layout: Layout,
+  findings: List<Finding>,
+  checks: List<Check>,
+  style: Style,
+}
 
 pub fn report_on(survey: Survey, style: Style) -> Report {
   layout = lay_out(survey)
   check_scale(survey, layout.places)
   findings = findings_for(survey, layout)
-  writer = Writer { survey, layout, findings, style }
+  writer = Writer { survey, layout, findings, checks: checks_for(survey, layout), style }
   flags = writer.flags()
-  var sections = [writer.photos()] + writer.figures()
+  var sections = [writer.photos()] + writer.tables() + [writer.check_table()]
   if not flags.is_empty() { sections.push("Flags\n{flags.join("\n")}\n") }
   Report { text: sections.join("\n"), is_flagged: not flags.is_empty() }
 }
@@ -37,11 +46,12 @@ fn findings_for(survey: Survey, layout: Layout) -> List<Finding> {
   }
 
   figures = figures_for(survey)
-  moves = largest_moves(survey, layout, figures)
+  scene = Scene(survey, layout)
+  found = spreads(survey, layout, figures)
   List.filled_by(figures.size, at => Finding {
     figure: figures[at],
-    value: figures[at].value(survey, layout.places),
-    move: moves[at],
+    value: figures[at].value(survey, scene),
+    move: found[at].largest,
   })
 }
 
@@ -54,10 +64,11 @@ fn Writer.photos(self) -> Text {
 }
 
 // Returns a section for each kind of figure that the survey has.
-fn Writer.figures(self) -> List<Text> {
+fn Writer.tables(self) -> List<Text> {
   var scales = List<Row>(), points = List<Row>(), bones = List<Row>(), ratios = List<Row>()
   for finding in @findings {
     match finding.figure {
+      :gap(_) => panic("a gap is a check, and not a finding")
       :scale => scales.push(@row("1 unit", finding))
       :place(landmark) => points.push(@row(@survey.landmarks[landmark].name, finding))
       :length(bone) => bones.push(@row(@survey.bones[bone].name, finding))
@@ -107,27 +118,28 @@ fn Writer.move_cells(self, move: Move) -> Row {
   }
 }
 
+fn Writer.check_table(self) -> Text {
+  if @checks.is_empty() {
+    return "No photo has a fifth reference, so none could be checked.\n"
+  }
+
+  rows: List<Row> = @checks.map(check => [
+    @click_name(check.click),
+    check.squared_gap.map(square => square.root_decimal(pixel_digits)) else "out of view",
+    check.allowed.map(allowed => allowed.decimal(pixel_digits)) else "-",
+    check.verdict().text,
+  ])
+  section("Checks, in pixels", ["reference", "off by", "allowed", "verdict"], 2, rows)
+}
+
 fn Writer.click_name(self, click: ClickId) -> Text {
   "{@survey.name_clicked(click)} in {@survey.photos[@survey.clicks[click].photo].name}"
 }
 
 // Returns a line for each thing that the user should look into.
 fn Writer.flags(self) -> List<Text> {
-  var flags = List<Text>()
-  for frame in @layout.frames {
-    photo = @survey.photos[frame.photo].name
-    first = @layout.frames[0]
-    if frame.mapping.handedness() != first.mapping.handedness() {
-      other = @survey.photos[first.photo].name
-      flags.push("{photo} is a mirror image of {other}. Were its points named in reverse order?")
-    }
-
-    for click in frame.beyond_horizon {
-      flags.push(
-        "{@survey.name_clicked(click)} is on or beyond the slab's horizon in {photo}, so it isn't measured there."
-      )
-    }
-  }
+  var flags = @checks.filter_map(check => @check_flag(check))
+  for frame in @layout.frames { flags.append(@frame_flags(frame)) }
 
   var fragile = Set<ClickId>()
   for finding in @findings {
@@ -142,6 +154,31 @@ fn Writer.flags(self) -> List<Text> {
     if squared_length(@layout.places, bone.span) is some(square) and square.is_zero() {
       flags.push("Both ends of {bone.name} are at the same place.")
     }
+  }
+
+  flags
+}
+
+fn Writer.check_flag(self, check: Check) -> Text? {
+  name = @click_name(check.click)
+  match check.verdict() {
+    :agrees => none
+    :disagrees => "{name} disagrees with the four points that define that photo."
+    :unsure => "{name} can't be checked, since one pixel's error could put it anywhere."
+  }
+}
+
+fn Writer.frame_flags(self, frame: Frame) -> List<Text> {
+  photo = @survey.photos[frame.photo].name
+  var flags = frame.beyond_horizon.map(click => {
+    name = @survey.name_clicked(click)
+    "{name} is on or beyond the slab's horizon in {photo}, so it isn't measured there."
+  })
+
+  first = @layout.frames[0]
+  if frame.mapping.handedness() != first.mapping.handedness() {
+    other = @survey.photos[first.photo].name
+    flags.push("{photo} is a mirror image of {other}. Were its points named in reverse order?")
   }
 
   flags

@@ -66,6 +66,13 @@ pub fn Scene.move_click(edit self, survey: Survey, reach: Reach, pixel: Point) {
   }
 }
 
+// Returns how far a reference's click is from where its photo's mapping expects it, in pixels.
+pub fn Scene.gap(self, survey: Survey, id: ClickId) -> Point? {
+  click = survey.clicks[id]
+  expected = try (try @mappings[click.photo]).inverse().apply(try @places[click.landmark])
+  @pixels[id].minus(expected)
+}
+
 fn Scene.mapping_from(self, survey: Survey, corners: [ClickId; 4]) -> Mapping? {
   [some(a), some(b), some(c), some(d)] =
     arrays.map(corners, id => @places[survey.clicks[id].landmark]) else return none

@@ -19,14 +19,25 @@ pub type Move =
   | up_to(distance: Fraction, click: ClickId)  // This click moves it the furthest.
   | unbounded(click: ClickId)  // With this click a pixel off, the figure has no value at all.
 
+pub data Spread {
+  largest: Move,
+  total: Fraction?,  // Each click's largest move, added up. None if one is unbounded.
+}
+
 // A value as whole counts of the last fine place. For a length or a ratio, y is 0.
 type Fine { x: Integer, y: Integer }
 
 // Follows one figure as the clicks move.
-type Gauge { figure: Figure, start: Fine?, move: Move = :still }
+type Gauge {
+  figure: Figure,
+  start: Fine?,
+  current: Move = :still,  // The largest move from the click that's being tried.
+  largest: Move = :still,
+  total: Integer = Integer.from_int(0),  // In counts of the last fine place.
+}
 
-// Returns the largest move of each figure. One that has no value to begin with is still.
-pub fn largest_moves(survey: Survey, layout: Layout, figures: [Figure]) -> List<Move> {
+// Returns how far each figure can move. One that has no value to begin with is still.
+pub fn spreads(survey: Survey, layout: Layout, figures: [Figure]) -> List<Spread> {
   var scene = Scene(survey, layout)
   var gauges = figures.map(figure => Gauge { figure, start: reading(figure, survey, scene) })
   for id: ClickId, click in survey.clicks {
@@ -44,14 +55,15 @@ pub fn largest_moves(survey: Survey, layout: Layout, figures: [Figure]) -> List<
       }
     }
 
+    for at in affected { gauges[at].finish_click() }
     scene.move_click(survey, reach, click.pixel)
   }
 
-  gauges.map(gauge => gauge.move)
+  gauges.map(gauge => gauge.spread())
 }
 
 fn reading(figure: Figure, survey: Survey, scene: Scene) -> Fine? {
-  figure.value(survey, scene.places).map(fine)
+  figure.value(survey, scene).map(fine)
 }
 
 fn fine(value: Value) -> Fine {
@@ -66,18 +78,31 @@ fn fine(value: Value) -> Fine {
 
 fn Fine.distance(self, other: Fine) -> Fraction {
   (dx, dy) = (@x.sub(other.x), @y.sub(other.y))
-  Fraction {
-    numerator: dx.mul(dx).add(dy.mul(dy)).magnitude.sqrt().to_integer(),
-    denominator: power_of_ten(fine_places),
-  }
+  from_fine(dx.mul(dx).add(dy.mul(dy)).magnitude.sqrt().to_integer())
+}
+
+fn from_fine(count: Integer) -> Fraction {
+  Fraction { numerator: count, denominator: power_of_ten(fine_places) }
 }
 
 fn Gauge.record(edit self, click: ClickId, now: Fine?) {
   start = @start else panic("only a figure that has a value is followed")
-  @move = larger(
-    @move,
+  @current = larger(
+    @current,
     if now is some(end) { :up_to(start.distance(end), click) } else { :unbounded(click) },
   )
+}
+
+fn Gauge.finish_click(edit self) {
+  if @current is :up_to(distance, _) { @total = @total.add(distance.scaled(fine_places, :floor)) }
+  @largest = larger(@largest, replace(edit @current, :still))
+}
+
+fn Gauge.spread(self) -> Spread {
+  Spread {
+    largest: @largest,
+    total: if @largest is :unbounded(_) { none } else { from_fine(@total) },
+  }
 }
 
 // In a tie, the earlier click is the one that's named.

@@ -6,7 +6,7 @@ import ./samples { card, detail, shared_clicks, slanted, straight }
 // Returns each figure's move, with the click that causes it.
 fn moves_of(text: Str) -> List<Text> {
   survey = parse(text)
-  largest_moves(survey, lay_out(survey), figures_for(survey)).map(move => match move {
+  spreads(survey, lay_out(survey), figures_for(survey)).map(spread => match spread.largest {
     :still => "still"
     :up_to(distance, click) => "{distance.decimal(6)} {survey.name_clicked(click)}"
     :unbounded(click) => "unbounded {survey.name_clicked(click)}"

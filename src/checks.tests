@@ -1,0 +1,57 @@
+import ./chain { lay_out }
+import ./parser { parse }
+import ./samples { card, detail, shared_clicks, slanted, straight }
+
+fn verdicts(text: Str) -> List<Verdict> {
+  survey = parse(text)
+  checks_for(survey, lay_out(survey)).map(check => check.verdict())
+}
+
+// The card's center is at (50, 50).
+fn with_center_at(pixel: Str) -> Text { "known e 5 5\n{card}{straight}click e {pixel}\n" }
+
+test "four references leave nothing to check" { expect verdicts("{card}{slanted}").is_empty() }
+
+test "a gap is measured in pixels" {
+  survey = parse(with_center_at("53 46"))
+  expect checks_for(survey, lay_out(survey))[0].squared_gap?.exact_root() == "5"
+}
+
+// The click's own diagonal is 1.41 pixels, and each corner can move the center by 0.71.
+test "the limit is what all five clicks together can explain" {
+  expect verdicts(with_center_at("54.2 50")) == [:agrees]
+  expect verdicts(with_center_at("54.3 50")) == [:disagrees]
+}
+
+test "a further reference may be in line with two others" {
+  expect verdicts("known e 5 0\n{card}{slanted}click e 50 0") == [:agrees]
+}
+
+test "a wrong defining point shows in a check" {
+  expect verdicts(with_center_at("50 50").replace("100 100", "130 90")) == [:disagrees]
+}
+
+test "a fifth shared landmark checks a chain" {
+  (pixel, verdict) = each(("400 500", Verdict.agrees), ("400 400", Verdict.disagrees))
+  text = "{card}{slanted}{shared_clicks}click i 250 0\n{detail}click i {pixel}"
+  expect verdicts(text) == [verdict]
+}
+
+test "a reference that would be behind the camera disagrees" {
+  expect verdicts("known e 0 -20\n{card}{slanted}click e 1000 200") == [:disagrees]
+}
+
+test "references a pixel from a line can't judge another" {
+  expect verdicts(with_center_at("50 50").replace("100 100", "50 51")) == [:unsure]
+}
+
+type Slip = Int where -1 <= it <= 1
+
+test "clicks that are each within a pixel agree" (slips: [(Slip, Slip); 6]) {
+  var survey = parse("known e 20 0\nknown g 30 10\n{card}{slanted}click e 200 0\nclick g 175 50")
+  for at, (dx, dy) in slips {
+    survey.clicks[at].pixel = survey.clicks[at].pixel.minus(Point.whole(dx, dy))
+  }
+
+  expect checks_for(survey, lay_out(survey)).all(check => check.verdict() == :agrees)
+}
