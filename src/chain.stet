@@ -19,10 +19,19 @@ pub data Frame {
 }
 
 // The frames are in the order they were solved, so each depends only on earlier ones.
-pub data Layout { frames: List<Frame>, places: Places }
+pub data Layout {
+  frames: List<Frame>,
+  places: Places,
+  placed_by: SideTable<LandmarkId, PhotoId?>,  // None for a known landmark.
+}
 
 pub fn lay_out(survey: Survey) -> Layout {
-  var layout = Layout { frames: [], places: Places.filled_by(survey.landmarks, each => each.known) }
+  var layout = Layout {
+    frames: [],
+    places: Places.filled_by(survey.landmarks, each => each.known),
+    placed_by: SideTable<LandmarkId, PhotoId?>.filled(survey.landmarks, none),
+  }
+
   var waiting = List<PhotoId>()
   for photo: PhotoId, _ in survey.photos { waiting.push(photo) }
 
@@ -36,7 +45,7 @@ pub fn lay_out(survey: Survey) -> Layout {
 }
 
 fn Layout.add(edit self, survey: Survey, photo: PhotoId) {
-  found = references(survey, @places, photo)
+  found = @best_first(survey, references(survey, @places, photo))
   corners = [found[0], found[1], found[2], found[3]]
   mapping = solve(pixels_of(survey, corners), places_of(survey, @places, corners)) catch refusal {
     fail refused(survey, photo, corners, refusal)
@@ -48,6 +57,7 @@ fn Layout.add(edit self, survey: Survey, photo: PhotoId) {
     if @places[click.landmark] is not none { continue }
     if frame.mapping.apply(click.pixel) is some(place) {
       @places[click.landmark] = place
+      @placed_by[click.landmark] = photo
       frame.measured.push(id)
     } else {
       frame.beyond_horizon.push(id)
@@ -57,12 +67,25 @@ fn Layout.add(edit self, survey: Survey, photo: PhotoId) {
   @frames.push(frame)
 }
 
-// Returns the photo's clicks on landmarks that have a place. Known ones come first, since they
-// carry no error from another photo.
+// Returns the photo's clicks on landmarks that have a place.
 fn references(survey: Survey, places: Places, photo: PhotoId) -> List<ClickId> {
-  survey.photos[photo].clicks
-    .filter(id => places[survey.clicks[id].landmark] is not none)
-    .sorted_by(id => survey.landmarks[survey.clicks[id].landmark].known is none)
+  survey.photos[photo].clicks.filter(id => places[survey.clicks[id].landmark] is not none)
+}
+
+// Known points come first, since they carry no error from another photo. Then come those of the
+// photo that placed the most. If all four corners are from one photo, its digits cancel and the
+// fractions grow by a little. If they're from two, the fractions get several times longer, which
+// a mosaic of a few dozen photos can't afford.
+fn Layout.best_first(self, survey: Survey, clicks: [ClickId]) -> List<ClickId> {
+  var shared = Map<PhotoId, Int>()
+  for id in clicks {
+    if @placed_by[survey.clicks[id].landmark] is some(photo) { shared.increment(photo) }
+  }
+
+  clicks.sorted_by(id => match @placed_by[survey.clicks[id].landmark] {
+    none => (0, 0, 0)
+    some(photo) => (1, -shared[photo], Int(photo))
+  })
 }
 
 fn pixels_of(survey: Survey, corners: [ClickId; 4]) -> Quad {

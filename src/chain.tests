@@ -28,6 +28,14 @@ test "known points define a mapping before shared landmarks do" {
   expect survey.names_clicked(frame.checks) == "e"
 }
 
+test "shared landmarks are taken from the photo that placed the most of them" {
+  text = "{card}{straight}click i 250 50\n{slanted}{shared_clicks}{detail}"
+  survey = parse(text.replace("click e 500", "click i 400 400\nclick e 500"))
+  frame = lay_out(survey).frames[2]
+  expect survey.names_clicked(frame.corners) == "e, f, g, h"
+  expect survey.names_clicked(frame.checks) == "i"
+}
+
 test "a later photo doesn't move a landmark" {
   expect place_of("{card}{slanted}{shared_clicks}{straight}click e 9 9", "e") == "20 0"
 }
