@@ -25,7 +25,57 @@ pub data Layout {
   placed_by: SideTable<LandmarkId, PhotoId?>,  // None for a known landmark.
 }
 
+// The frame's mapping takes this click exactly to its landmark's place.
+pub spec fn Frame.fits(self, survey: Survey, places: Places, id: ClickId) -> Bool {
+  survey.clicks.get(Int(id)) is some(click)
+    and places.items.get(Int(click.landmark)) is some(some(place))
+    and @mapping.takes(click.pixel, place)
+}
+
+// No place that's in `before` has changed.
+spec fn keeps_places(before: Places, after: Places) -> Bool {
+  before.items.size == after.items.size and every at in 0..before.items.size {
+    if before.items[at] is not none { after.items[at] == before.items[at] }
+  }
+}
+
+spec fn Layout.is_exact(self, survey: Survey) -> Bool {
+  every frame in @frames {
+    (every id in frame.corners { frame.fits(survey, @places, id) })
+      and (every id in frame.measured { frame.fits(survey, @places, id) })
+  }
+}
+
+spec fn Layout.keeps_known(self, survey: Survey) -> Bool {
+  @places.items.size == survey.landmarks.size and every at, landmark in survey.landmarks {
+    if landmark.known is not none { @places.items[at] == landmark.known }
+  }
+}
+
+spec fn Frame.measures(self, survey: Survey, landmark: Int) -> Bool {
+  any id in @measured {
+    survey.clicks.get(Int(id)) is some(click) and Int(click.landmark) == landmark
+  }
+}
+
+spec fn Layout.invents_nothing(self, survey: Survey) -> Bool {
+  every at, place in @places.items {
+    place is none
+      or (survey.landmarks.get(at) is some(landmark) and landmark.known is not none)
+      or any frame in @frames { frame.measures(survey, at) }
+  }
+}
+
 pub fn lay_out(survey: Survey) -> Layout {
+  // In every photo of a chain, the four defining clicks and each measured one are on the slab's
+  // side of the horizon, and land exactly on their landmarks' final places.
+  claim if succeeds { result.is_exact(survey) }
+
+  // A known position is never changed, and any other place comes from one of those clicks.
+  claim if succeeds {
+    result.keeps_known(survey) and result.invents_nothing(survey)
+  }
+
   var layout = Layout {
     frames: [],
     places: Places.filled_by(survey.landmarks, each => each.known),
@@ -36,6 +86,9 @@ pub fn lay_out(survey: Survey) -> Layout {
   for photo: PhotoId, _ in survey.photos { waiting.push(photo) }
 
   while not waiting.is_empty() {
+    invariant layout.is_exact(survey) and layout.keeps_known(survey)
+    invariant layout.invents_nothing(survey)
+
     ready = waiting.find_where(photo => references(survey, layout.places, photo).size >= 4)
       else fail too_few_references(survey, layout.places, waiting[0])
     layout.add(survey, waiting.remove(ready))
@@ -45,6 +98,10 @@ pub fn lay_out(survey: Survey) -> Layout {
 }
 
 fn Layout.add(edit self, survey: Survey, photo: PhotoId) {
+  claim if succeeds and (old self).is_exact(survey) { @is_exact(survey) }
+  claim if succeeds and (old self).invents_nothing(survey) { @invents_nothing(survey) }
+  claim keeps_places(old @places, @places)
+
   found = @best_first(survey, references(survey, @places, photo))
   corners = [found[0], found[1], found[2], found[3]]
   mapping = solve(pixels_of(survey, corners), places_of(survey, @places, corners)) catch refusal {
@@ -53,6 +110,13 @@ fn Layout.add(edit self, survey: Survey, photo: PhotoId) {
 
   var frame = Frame { photo, mapping, corners, checks: copy found[4..] }
   for id in survey.photos[photo].clicks {
+    invariant keeps_places(old @places, @places)
+    invariant every corner in frame.corners { frame.fits(survey, @places, corner) }
+    invariant every done in frame.measured { frame.fits(survey, @places, done) }
+    invariant every at, place in @places.items {
+      place == (old @places).items[at] or frame.measures(survey, at)
+    }
+
     click = survey.clicks[id]
     if @places[click.landmark] is not none { continue }
     if frame.mapping.apply(click.pixel) is some(place) {
@@ -89,10 +153,20 @@ fn Layout.best_first(self, survey: Survey, clicks: [ClickId]) -> List<ClickId> {
 }
 
 fn pixels_of(survey: Survey, corners: [ClickId; 4]) -> Quad {
+  claim every at in 0..4 {
+    survey.clicks.get(Int(corners[at])) is some(click) and result[at] == click.pixel
+  }
+
   arrays.map(corners, id => survey.clicks[id].pixel)
 }
 
 fn places_of(survey: Survey, places: Places, corners: [ClickId; 4]) -> Quad {
+  claim every at in 0..4 {
+    survey.clicks.get(Int(corners[at])) is some(click)
+      and places.items.get(Int(click.landmark)) is some(some(place))
+      and result[at] == place
+  }
+
   arrays.map(
     corners,
     id => places[survey.clicks[id].landmark] else panic("a reference has a place"),

@@ -38,6 +38,16 @@ pub spec fn agreement(clicks: Quad, places: Quad, corner: Corner) -> Int {
 // Positive on the slab's side of the horizon, and zero on the horizon.
 pub spec fn Mapping.side(self, point: Point) -> Int { @matrix.image(point.vector.value()).w }
 
+// The click is on the slab's side of the horizon, and lands exactly on the place.
+pub spec fn Mapping.takes(self, click: Point, place: Point) -> Bool {
+  opaque
+  landed = @matrix.image(click.vector.value())
+  target = place.vector.value()
+  @side(click) > 0
+    and landed.x * target.w == target.x * landed.w
+    and landed.y * target.w == target.y * landed.w
+}
+
 // Returns the mapping that takes each click to its place on the slab.
 pub fn solve(clicks: Quad, places: Quad) -> Mapping {
   // The four points land exactly on their known positions.
@@ -45,6 +55,10 @@ pub fn solve(clicks: Quad, places: Quad) -> Mapping {
     every corner in 0..4 {
       result.apply(clicks[corner]) is some(landed) and landed.is_at(places[corner])
     }
+  }
+
+  claim if succeeds {
+    every corner in 0..4 { result.takes(clicks[corner], places[corner]) }
   }
 
   // Three points on one line are refused.
@@ -99,6 +113,7 @@ pub fn solve(clicks: Quad, places: Quad) -> Mapping {
 // Returns where the point lands, or none if it's on or beyond the horizon.
 pub fn Mapping.apply(self, point: Point) -> Point? {
   claim (result is none) == (@side(point) <= 0)
+  claim if result is some(landed) { @takes(point, landed) }
   claim if result is some(landed) { landed.vector.value() == @matrix.image(point.vector.value()) }
 
   vector = @matrix.apply(point.vector)
