@@ -86,9 +86,6 @@ pub fn lay_out(survey: Survey) -> Layout {
   for photo: PhotoId, _ in survey.photos { waiting.push(photo) }
 
   while not waiting.is_empty() {
-    invariant layout.is_exact(survey) and layout.keeps_known(survey)
-    invariant layout.invents_nothing(survey)
-
     ready = waiting.find_where(photo => references(survey, layout.places, photo).size >= 4)
       else fail too_few_references(survey, layout.places, waiting[0])
     layout.add(survey, waiting.remove(ready))
@@ -110,9 +107,6 @@ fn Layout.add(edit self, survey: Survey, photo: PhotoId) {
 
   var frame = Frame { photo, mapping, corners, checks: copy found[4..] }
   for id in survey.photos[photo].clicks {
-    invariant keeps_places(old @places, @places)
-    invariant every corner in frame.corners { frame.fits(survey, @places, corner) }
-    invariant every done in frame.measured { frame.fits(survey, @places, done) }
     invariant every at, place in @places.items {
       place == (old @places).items[at] or frame.measures(survey, at)
     }

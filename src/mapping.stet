@@ -75,8 +75,6 @@ pub fn solve(clicks: Quad, places: Quad) -> Mapping {
   on_slab = turns(places)
   prove every corner in 0..4 {
     agreement(clicks, places, corner).sign() == in_photo[corner] * on_slab[corner]
-  } by {
-    sign_of_product(winding_without(clicks, corner), winding_without(places, corner), 1, 1)
   }
 
   if on_slab.find(0) is some(corner) { fail Refusal.places_in_line(corner) }

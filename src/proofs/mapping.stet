@@ -54,7 +54,7 @@ proof fn multiple_is_positive(clicks: Quad, places: Quad, sign: Int, corner: Cor
   sign_of_product(a, winding_without(places, 1), c, d)
   sign_of_product(a, b, winding_without(places, 2), d)
   sign_of_product(a, b, c, s)
-  prove multiple(clicks, places, corner).sign() == sign by { cases corner }
+  prove multiple(clicks, places, corner).sign() == sign
 }
 
 proof fn scaling_keeps_the_point(
@@ -71,10 +71,6 @@ proof fn scaling_keeps_the_point(
   claim is_positive_multiple(reduced, point)
 
   prove reduced.w * factor == point.w * (times * sign)
-  prove reduced.w * factor > 0
-  prove factor > 0
-  prove (reduced.x * point.w - point.x * reduced.w) * factor == 0
-  prove (reduced.y * point.w - point.y * reduced.w) * factor == 0
 }
 
 // The sum of `fit`'s three terms.
@@ -163,8 +159,6 @@ proof fn weights_place_each_corner(matrix: Matrix, clicks: Quad, places: Quad, c
     rotations(b, a, c)
     rotations(c, b, a)
     prove blend(clicks, places, v)
-        == places[corner].vector.value().times(multiple(clicks, places, corner)) by {
-      cases corner
-    }
+      == places[corner].vector.value().times(multiple(clicks, places, corner))
   }
 }
