@@ -51,7 +51,7 @@ test "without a known length, only ratios are printed" with scenarios {
         No length is known, so there are only ratios.
 
         Ratios
-        bones               ratio  moves  if this click is 1 px off
+        bones         ratio        moves  if this click is 1 px off
         shin / femur  sqrt(61/36)  0.750  c in slanted
 
         No photo has a fifth reference, so none could be checked.

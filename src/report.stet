@@ -60,7 +60,7 @@ fn Writer.photos(self) -> Text {
     @survey.photos[frame.photo].name,
     @survey.names_clicked(frame.corners),
   ])
-  section("Photos", ["photo", "defined by"], 0, rows)
+  @section("Photos", ["photo", "defined by"], 0, rows)
 }
 
 // Returns a section for each kind of figure that the survey has.
@@ -86,17 +86,17 @@ fn Writer.tables(self) -> List<Text> {
       "the units of the known positions"
     }
 
-    sections.push(section("Points, in {point_unit}", ["point", "x", "y"] + move_header, 3, points))
+    sections.push(@section("Points, in {point_unit}", ["point", "x", "y"] + move_header, 3, points))
     sections.push(
-      section("Scale, in {scale.unit}", ["known positions", "length"] + move_header, 2, scales)
+      @section("Scale, in {scale.unit}", ["known positions", "length"] + move_header, 2, scales)
     )
-    sections.push(section("Bones, in {scale.unit}", ["bone", "length"] + move_header, 2, bones))
+    sections.push(@section("Bones, in {scale.unit}", ["bone", "length"] + move_header, 2, bones))
   } else {
     hint = if ratios.is_empty() { " A ratio needs two bones." } else { "" }
     sections.push("No length is known, so there are only ratios.{hint}\n")
   }
 
-  sections.push(section("Ratios", ["bones", "ratio"] + move_header, 2, ratios))
+  sections.push(@section("Ratios", ["bones", "ratio"] + move_header, 2, ratios))
   sections.filter(text => not text.is_empty())
 }
 
@@ -129,7 +129,7 @@ fn Writer.check_table(self) -> Text {
     check.allowed.map(allowed => allowed.decimal(pixel_digits)) else "-",
     check.verdict().text,
   ])
-  section("Checks, in pixels", ["reference", "off by", "allowed", "verdict"], 2, rows)
+  @section("Checks, in pixels", ["reference", "off by", "allowed", "verdict"], 2, rows)
 }
 
 fn Writer.click_name(self, click: ClickId) -> Text {
@@ -193,8 +193,11 @@ fn Style.root(self, square: Fraction) -> Text {
 }
 
 // Returns a table under its title, or nothing if it has no rows. A row has a name, and then
-// `numbers` cells that are aligned right.
-fn section(title: Str, header: Row, numbers: Size, rows: List<Row>) -> Text {
+// `numbers` cells with numbers in them.
+fn Writer.section(self, title: Str, header: Row, numbers: Size, rows: List<Row>) -> Text {
   if rows.is_empty() { return "" }
-  "{title}\n{format_table([header] + rows, [Align.left] + List.filled(numbers, Align.right))}"
+
+  // Exact fractions can be hundreds of digits long, which would push short ones off the screen.
+  align = if @style.is_exact { Align.left } else { Align.right }
+  "{title}\n{format_table([header] + rows, [Align.left] + List.filled(numbers, align))}"
 }
