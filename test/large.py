@@ -1,0 +1,54 @@
+#!/usr/bin/env python3
+"""Runs surveys far larger than one slab needs, and checks that a far bone is still exact."""
+import os
+import random
+import subprocess
+from fractions import Fraction
+
+rng = random.Random(1)
+CORNERS = [(0, 0), (100, 0), (100, 100), (0, 100)]
+
+
+def patch(name, left, top):
+    return {f"{name}.{i}": (left + x, top + y) for i, (x, y) in enumerate(CORNERS)}
+
+
+def photo(name, left, top, points):
+    """Returns the lines for exact clicks on `points`, from a camera with a random slant."""
+    g, h = rng.randint(0, 9), rng.randint(1, 20)
+    lines = [f"photo {name}"]
+    for point, (x, y) in points.items():
+        x, y = x - left, y - top
+        depth = 1 + Fraction(g * x + h * y, 10000)
+        lines.append(f"click {point} {(20 * x + y) / depth} {20 * y / depth}")
+    return lines
+
+
+def mosaic(size):
+    """Each photo shares a patch with each of its neighbors. The first one's is the card."""
+    lines = []
+    for i in range(size):
+        for j in range(size):
+            x, y = 300 * i, 300 * j
+            shared = [patch(f"across{i}-{j}", x, y + 100), patch(f"down{i}-{j}", x + 150, y)]
+            points = dict(point for pair in zip(*(each.items() for each in shared)) for point in pair)
+            points |= patch(f"across{i + 1}-{j}", x + 300, y + 100)
+            points |= patch(f"down{i}-{j + 1}", x + 150, y + 300)
+            lines += photo(f"p{i}-{j}", x, y, points)
+    return lines
+
+
+def expect_length(lines, ends, length):
+    card = [f"known {name} {x} {y}" for name, (x, y) in patch("across0-0", 0, 100).items()]
+    survey = "\n".join(["unit mm", f"bone far {ends}"] + card + lines)
+    command = [os.environ["PROGRAM"], "--exact"]
+    done = subprocess.run(command, input=survey, capture_output=True, text=True, timeout=120)
+    assert done.returncode == 0, (done.returncode, done.stderr, done.stdout[-500:])
+    assert ["far", length] in [line.split()[:2] for line in done.stdout.splitlines()]
+
+
+expect_length(mosaic(5), "across0-0.0 across3-4.0", "1500")
+
+crowd = {f"n{i}": (3 * (i % 100), 4 * (i // 100)) for i in range(5000)}
+bones = [f"bone b{i} n{i} n{i + 1}" for i in range(4999)]
+expect_length(photo("crowded", 0, 0, patch("across0-0", 0, 100) | crowd) + bones, "n0 n4949", "245")
