@@ -12,6 +12,10 @@ The brief is short, so these were decided here.
 - **When does a reference disagree?** When it is further from where the mapping expects it than
   every click being one pixel off could explain.
 
+- **Should a `length` line rescale the coordinates?** It doesn't. The four defining points then
+  still land on their positions as written, and coordinates stay fractions. The report gives the
+  true length of one unit.
+
 ## Rules that must always hold
 1. The four points that define a mapping land exactly on their known positions.
 2. References with three points on one line are refused, whether in the photo or on the slab.
@@ -21,3 +25,19 @@ The brief is short, so these were decided here.
    in a chain, never changes a bone's length.
 6. No single click that is one pixel off moves a number further than the report says.
 7. A reference that disagrees with the others is flagged, and one that fits them is not.
+
+## Other rules
+- The next photo to be solved is the first in the file that has four references. If one never gets
+  four, the whole survey is refused.
+- A landmark keeps the place that its first solved photo gave it. Nothing is averaged, and a known
+  point is always at its known position.
+- A point beyond one photo's horizon is flagged, and another photo may still measure it.
+- A `length` is refused if an end is beyond the horizon, or if both ends are at one place.
+- A bone of no length is flagged, and no ratio divides by it.
+- When a click is moved, each photo keeps its four defining points. Moves are worked out to 24
+  decimal places and rounded up, and stay decimals under `--exact`.
+- Other decimals are rounded to the nearest, with a tie going away from zero.
+- A reference that the mapping puts behind the camera disagrees. One whose allowance has no bound is
+  flagged as "can't tell".
+- Names are case-sensitive. A name, a known position or a scale that's given twice is refused, as is
+  a second click on one point in one photo.

@@ -147,6 +147,20 @@ test "what can't be solved is refused, with nothing printed" with scenarios {
   })
 }
 
+const example: [u8] = embed "../examples/hindlimb.txt"
+
+// The example's pixels were made from bones of 51.3, 70.7 and 41.3 mm, and then rounded.
+test "the README's example is solved, with nothing flagged" with scenarios {
+  with_tool(() => {
+    write_file("hindlimb", example)
+    ran = run_command("hindlimb")
+    expect ran.exit_code == 0
+    for row in ["femur  51.307  0.143", "tibia  70.787  0.167", "foot   41.523  0.287"] {
+      expect ran.stdout.contains(row)
+    }
+  })
+}
+
 test "the help gives the format" with scenarios {
   with_tool(() => {
     expect run_command("--help").stdout.contains("click POINT X Y")
