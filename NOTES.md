@@ -10,7 +10,8 @@ The brief is short, so these were decided here.
 - **What is "one pixel off"?** One click at a time, moved to each of its eight neighbouring pixels.
   Counting the diagonal ones errs on the side of a larger move.
 - **When does a reference disagree?** When it is further from where the mapping expects it than
-  every click being one pixel off could explain.
+  every click being one pixel off could explain. That's estimated as twice the sum of each click's
+  own effect, since errors compound.
 
 - **Should a `length` line rescale the coordinates?** It doesn't. The four defining points then
   still land on their positions as written, and coordinates stay fractions. The report gives the

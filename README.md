@@ -22,8 +22,8 @@ Part of what that prints:
 
     Checks, in pixels
     reference             off by  allowed  verdict
-    card-dot in overview    0.60     4.68  agrees
-    knee in foot            0.23    15.39  agrees
+    card-dot in overview    0.60     9.36  agrees
+    knee in foot            0.23    30.77  agrees
 
 With no file, it reads standard input. `--digits N` sets the decimal places, and `--exact` prints
 fractions and square roots. It exits with 0 if all is well, 1 if the report ends with flags, 2 if the
@@ -55,8 +55,9 @@ three are on one line, or if no camera could see them that way, as when two corn
   diagonals included. Several clicks that are off at once can move it further. `unbounded` means that
   one pixel is enough to make it unmeasurable.
 - **Checks** cover every reference beyond the four. One disagrees if it's further off than `allowed`,
-  which adds up what a pixel's error in each click could do. Either it or one of the four is wrong.
-  A large allowance, as at the end of a long chain, means that the check says little.
+  which is twice the sum of what a pixel's error in each click could do. Either it or one of the four
+  is wrong. A large allowance, as at the end of a long chain, means that the check says
+  little.
 - **Flags** list references that disagree, points on or beyond the horizon, unbounded moves, and photos
   that are mirror images of the first.
 
@@ -64,7 +65,7 @@ The slab has to be flat, with the card lying in its plane. Lens distortion isn't
 
 ## What's proved, and what's tested
 Proved, for every run that finishes:
-- In every photo of a chain, the four defining clicks land exactly on their positions, and a known
+- In each solved photo, the four defining clicks land exactly on their positions, and a known
   position is never changed.
 - Four defining points are refused if three are on one line, in the photo or on the slab. Otherwise
   they're accepted just when their four triangles are all mirrored in the photo, or none is.

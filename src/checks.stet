@@ -8,6 +8,11 @@ import ./scene { Scene }
 import ./sensitivity { spreads }
 import ./survey { ClickId, Survey }
 
+// Clicks that are off together move a gap by more than their separate moves add up to, since
+// perspective isn't linear. That's a few percent with a card of a usual size, and nears this only
+// with a card 50 pixels wide and a reference several cards away.
+const margin_for_compounding = 2
+
 pub table Verdict | text: Str {
   agrees          | "agrees"
   disagrees       | "DISAGREES"
@@ -29,10 +34,12 @@ pub fn checks_for(survey: Survey, layout: Layout) -> List<Check> {
     Check {
       click: clicks[at],
       squared_gap,
-      allowed: if squared_gap is none { none } else { found[at].total },
+      allowed: if squared_gap is none { none } else { found[at].total.map(with_margin) },
     }
   })
 }
+
+fn with_margin(total: Fraction) -> Fraction { total.times(Fraction.whole(margin_for_compounding)) }
 
 pub fn Check.verdict(self) -> Verdict {
   squared_gap = @squared_gap else return :disagrees

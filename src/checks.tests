@@ -17,10 +17,11 @@ test "a gap is measured in pixels" {
   expect checks_for(survey, lay_out(survey))[0].squared_gap?.exact_root() == "5"
 }
 
-// The click's own diagonal is 1.41 pixels, and each corner can move the center by 0.71.
+// The click's own diagonal is 1.41 pixels, and each corner can move the center by 0.71. Twice
+// their sum is 8.49.
 test "the limit is what all five clicks together can explain" {
-  expect verdicts(with_center_at("54.2 50")) == [:agrees]
-  expect verdicts(with_center_at("54.3 50")) == [:disagrees]
+  expect verdicts(with_center_at("58.4 50")) == [:agrees]
+  expect verdicts(with_center_at("58.5 50")) == [:disagrees]
 }
 
 test "a further reference may be in line with two others" {
@@ -43,6 +44,11 @@ test "a reference that would be behind the camera disagrees" {
 
 test "references a pixel from a line can't judge another" {
   expect verdicts(with_center_at("50 50").replace("100 100", "50 51")) == [:unsure]
+}
+
+test "errors of one pixel that compound aren't a disagreement" {
+  corners = "photo p\nclick a 0 -1\nclick b 99 1\nclick c 74 49\nclick d 25 51\n"
+  expect verdicts("known e 20 0\n{card}{corners}click e 200 0") == [:agrees]
 }
 
 type Slip = Int where -1 <= it <= 1

@@ -114,8 +114,8 @@ test "a reference that disagrees is flagged" with scenarios {
     expect ran.stdout.ends_with("""
       Checks, in pixels
       reference      off by  allowed  verdict
-      e in straight    1.00     4.24  agrees
-      f in straight   10.00     4.24  DISAGREES
+      e in straight    1.00     8.49  agrees
+      f in straight   10.00     8.49  DISAGREES
 
       Flags
       f in straight disagrees with the four points that define that photo.

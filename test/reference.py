@@ -111,7 +111,7 @@ def compare(photos, true_length):
 
     verdicts = []
     for name, offset in gaps.items():
-        gap, allowed = math.hypot(*offset), sum(moves[name].values())
+        gap, allowed = math.hypot(*offset), 2 * sum(moves[name].values())
         verdicts.append("DISAGREES" if gap > allowed else "agrees")
         assert rows[name] == [f"{gap:.2f}", f"{allowed:.2f}", verdicts[-1]], (name, rows[name])
     assert code == (1 if "DISAGREES" in verdicts else 0)
