@@ -31,7 +31,9 @@ def mosaic(size):
         for j in range(size):
             x, y = 300 * i, 300 * j
             shared = [patch(f"across{i}-{j}", x, y + 100), patch(f"down{i}-{j}", x + 150, y)]
-            points = dict(point for pair in zip(*(each.items() for each in shared)) for point in pair)
+            # Listed in turns, so that the first four come from two photos.
+            in_turns = zip(shared[0].items(), shared[1].items())
+            points = dict(point for pair in in_turns for point in pair)
             points |= patch(f"across{i + 1}-{j}", x + 300, y + 100)
             points |= patch(f"down{i}-{j + 1}", x + 150, y + 300)
             lines += photo(f"p{i}-{j}", x, y, points)

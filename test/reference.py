@@ -4,6 +4,7 @@
 The model shares no method with the program. It solves eight linear equations for each mapping, and
 it solves the whole survey again for every click that it moves.
 """
+import cmath
 import math
 import os
 import random
@@ -29,7 +30,12 @@ def solve(sources, targets):
         rows = [[cell - row[i] * above for cell, above in zip(row, top)] for row in rows]
         rows[i] = top
     a, b, c, d, e, f, g, h = (row[8] for row in rows)
-    return lambda x, y: tuple(n / (g * x + h * y + 1) for n in (a * x + b * y + c, d * x + e * y + f))
+
+    def apply(x, y):
+        depth = g * x + h * y + 1
+        return (a * x + b * y + c) / depth, (d * x + e * y + f) / depth
+
+    return apply
 
 
 def model(photos, true_length):
@@ -47,7 +53,8 @@ def model(photos, true_length):
     lengths = {bone: math.dist(places[a], places[b]) for bone, (a, b) in BONES.items()}
     scale = true_length / lengths["near"] if true_length else 1
     figures = {**places, **{bone: (length * scale,) for bone, length in lengths.items()}}
-    figures.update({f"{bone} / near": (lengths[bone] / lengths["near"],) for bone in ("across", "far")})
+    for bone in ("across", "far"):
+        figures[f"{bone} / near"] = (lengths[bone] / lengths["near"],)
     return figures, gaps
 
 
@@ -64,7 +71,7 @@ def random_photos(rng):
         clicks = photos[f"photo{i}"] = {}
         for name in references + list(links) + [f"tip{i}"]:
             x, y = slab[name][0] - 90 * i, slab[name][1]
-            turned = complex(x, y) * complex(math.cos(angle), math.sin(angle)) * 20 / (1 + g * x + h * y)
+            turned = complex(x, y) * cmath.rect(20, angle) / (1 + g * x + h * y)
             clicks[name] = (round(turned.real) + 4000, round(turned.imag) + 4000)
         if rng.random() < 0.4:
             x, y = clicks[references[4]]
@@ -94,7 +101,8 @@ def compare(photos, true_length):
             moved = [{**photos, photo: {**clicks, point: (x + dx, y + dy)}} for dx, dy in NEIGHBORS]
             ends = [a | b for a, b in (model(each, true_length) for each in moved)]
             for name, value in start.items():
-                moves[name][f"{point} in {photo}"] = max(math.dist(value, end[name]) for end in ends)
+                furthest = max(math.dist(value, end[name]) for end in ends)
+                moves[name][f"{point} in {photo}"] = furthest
 
     code, rows = run(photos, true_length)
     exact_rows = run(photos, true_length, "--exact")[1]
@@ -106,7 +114,7 @@ def compare(photos, true_length):
         if len(value) == 2:
             assert exact_rows[name][:2] == [str(number) for number in value], name
         move, *click = cells[len(value) :]
-        assert -float_error <= float(move) - largest <= last_place + float_error, (name, move, largest)
+        assert -float_error <= float(move) - largest <= last_place + float_error, (name, move)
         assert largest - (moves[name][click[0]] if click else 0) <= float_error, (name, click)
 
     verdicts = []
