@@ -1,6 +1,5 @@
 // Lays every photo out on the slab. A photo is solved from points that are known, or that an
 // earlier photo has placed, and then it places its other points.
-import arrays
 import ./mapping { Corner, Mapping, Quad, Refusal, solve }
 import ./point { Point }
 import ./survey { ClickId, LandmarkId, PhotoId, Problem, Survey }
@@ -151,7 +150,8 @@ fn pixels_of(survey: Survey, corners: [ClickId; 4]) -> Quad {
     survey.clicks.get(Int(corners[at])) is some(click) and result[at] == click.pixel
   }
 
-  arrays.map(corners, id => survey.clicks[id].pixel)
+  [a, b, c, d] = corners
+  [survey.clicks[a].pixel, survey.clicks[b].pixel, survey.clicks[c].pixel, survey.clicks[d].pixel]
 }
 
 fn places_of(survey: Survey, places: Places, corners: [ClickId; 4]) -> Quad {
@@ -161,10 +161,17 @@ fn places_of(survey: Survey, places: Places, corners: [ClickId; 4]) -> Quad {
       and result[at] == place
   }
 
-  arrays.map(
-    corners,
-    id => places[survey.clicks[id].landmark] else panic("a reference has a place"),
-  )
+  [a, b, c, d] = corners
+  [
+    place_clicked(survey, places, a),
+    place_clicked(survey, places, b),
+    place_clicked(survey, places, c),
+    place_clicked(survey, places, d),
+  ]
+}
+
+fn place_clicked(survey: Survey, places: Places, reference: ClickId) -> Point {
+  places[survey.clicks[reference].landmark] else panic("a reference has a place")
 }
 
 fn too_few_references(survey: Survey, places: Places, photo: PhotoId) -> Problem {

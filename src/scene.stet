@@ -1,5 +1,4 @@
 // A working copy of a layout's numbers, in which a click can be moved to see what follows.
-import arrays
 import ./chain { Frame, Layout, Places }
 import ./mapping { Mapping, solve }
 import ./point { Point }
@@ -74,9 +73,10 @@ pub fn Scene.gap(self, survey: Survey, id: ClickId) -> Point? {
 }
 
 fn Scene.mapping_from(self, survey: Survey, corners: [ClickId; 4]) -> Mapping? {
-  [some(a), some(b), some(c), some(d)] =
-    arrays.map(corners, id => @places[survey.clicks[id].landmark]) else return none
-  solve(arrays.map(corners, id => @pixels[id]), [a, b, c, d]) catch _ { return none }
+  [some(p), some(q), some(r), some(s)] =
+    corners.map(id => @places[survey.clicks[id].landmark]) else return none
+  [a, b, c, d] = corners
+  solve([@pixels[a], @pixels[b], @pixels[c], @pixels[d]], [p, q, r, s]) catch _ { return none }
 }
 
 fn Scene.flattened(self, photo: PhotoId, click: ClickId) -> Point? {
