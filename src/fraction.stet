@@ -5,7 +5,45 @@ import big { Integer }
 // `compare`, and not `==`.
 pub data Fraction { numerator: Integer, denominator: Integer } where denominator.sign() > 0
 
+// A fraction's value, for claims to do plain algebra with. `below` is always positive.
+pub spec data Rational { above: Int, below: Int }
+
+pub spec fn Fraction.value(self) -> Rational {
+  claim result.below > 0
+
+  Rational { above: @numerator.value(), below: @denominator.value() }
+}
+
+pub spec fn Rational.equals(self, other: Rational) -> Bool {
+  @above * other.below == other.above * @below
+}
+
+pub spec fn Rational.is_at_most(self, other: Rational) -> Bool {
+  @above * other.below <= other.above * @below
+}
+
+pub spec fn Rational.plus(self, other: Rational) -> Rational {
+  Rational { above: @above * other.below + other.above * @below, below: @below * other.below }
+}
+
+pub spec fn Rational.minus(self, other: Rational) -> Rational {
+  Rational { above: @above * other.below - other.above * @below, below: @below * other.below }
+}
+
+pub spec fn Rational.times(self, other: Rational) -> Rational {
+  Rational { above: @above * other.above, below: @below * other.below }
+}
+
+pub spec fn Rational.squared(self) -> Rational { @times(self) }
+
+// `divisor` has to be positive.
+pub spec fn Rational.over(self, divisor: Rational) -> Rational {
+  Rational { above: @above * divisor.below, below: @below * divisor.above }
+}
+
 pub fn Fraction.whole(n: Int) -> Fraction {
+  claim result.value() == Rational { above: n, below: 1 }
+
   Fraction { numerator: Integer.from_int(n), denominator: Integer.from_int(1) }
 }
 
@@ -26,14 +64,23 @@ pub fn Fraction.parse(text: Str) -> Fraction? {
   }
 }
 
-pub fn Fraction.is_zero(self) -> Bool { @numerator.is_zero() }
+pub fn Fraction.is_zero(self) -> Bool {
+  claim result == (@value().above == 0)
+
+  @numerator.is_zero()
+}
 
 // Returns -1, 0 or 1, as this is less than, equal to or greater than `other`.
 pub fn Fraction.compare(self, other: Fraction) -> Int {
+  claim (result == 0) == @value().equals(other.value())
+  claim (result <= 0) == @value().is_at_most(other.value())
+
   @numerator.mul(other.denominator).compare(other.numerator.mul(@denominator))
 }
 
 pub fn Fraction.times(self, other: Fraction) -> Fraction {
+  claim result.value() == @value().times(other.value())
+
   Fraction {
     numerator: @numerator.mul(other.numerator),
     denominator: @denominator.mul(other.denominator),
@@ -42,6 +89,12 @@ pub fn Fraction.times(self, other: Fraction) -> Fraction {
 
 // Returns none if `divisor` is zero.
 pub fn Fraction.over(self, divisor: Fraction) -> Fraction? {
+  claim (result is none) == (divisor.value().above == 0)
+  claim if result is some(quotient) { quotient.value().times(divisor.value()).equals(@value()) }
+  claim if result is some(quotient) and divisor.value().above > 0 {
+    quotient.value() == @value().over(divisor.value())
+  }
+
   if divisor.is_zero() { return none }
   Fraction {
     numerator: @numerator.mul(divisor.denominator).mul_int(divisor.numerator.sign()),

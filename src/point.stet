@@ -1,12 +1,14 @@
 // Exact points of a plane, which may be a photo or the slab.
 import big { Integer }
-import ./fraction { Fraction }
+import ./fraction { Fraction, Rational }
 import ./vector { Vector, det, determinant }
 
 // The point (x/w, y/w). One point has many vectors, so use `is_at`, and not `==`.
 pub data Point { vector: Vector } where vector.w.sign() > 0
 
 pub fn Point.new(x: Fraction, y: Fraction) -> Point {
+  claim result.x_value().equals(x.value()) and result.y_value().equals(y.value())
+
   Point {
     vector: Vector {
       x: x.numerator.mul(y.denominator),
@@ -18,9 +20,25 @@ pub fn Point.new(x: Fraction, y: Fraction) -> Point {
 
 pub fn Point.whole(x: Int, y: Int) -> Point { Point(Fraction.whole(x), Fraction.whole(y)) }
 
-pub fn Point.x(self) -> Fraction { Fraction { numerator: @vector.x, denominator: @vector.w } }
+pub spec fn Point.x_value(self) -> Rational {
+  Rational { above: @vector.x.value(), below: @vector.w.value() }
+}
 
-pub fn Point.y(self) -> Fraction { Fraction { numerator: @vector.y, denominator: @vector.w } }
+pub spec fn Point.y_value(self) -> Rational {
+  Rational { above: @vector.y.value(), below: @vector.w.value() }
+}
+
+pub fn Point.x(self) -> Fraction {
+  claim result.value() == @x_value()
+
+  Fraction { numerator: @vector.x, denominator: @vector.w }
+}
+
+pub fn Point.y(self) -> Fraction {
+  claim result.value() == @y_value()
+
+  Fraction { numerator: @vector.y, denominator: @vector.w }
+}
 
 // The two points have exactly the same coordinates.
 pub spec fn Point.is_at(self, other: Point) -> Bool {
@@ -31,6 +49,9 @@ pub spec fn Point.is_at(self, other: Point) -> Bool {
 
 // Returns the point whose coordinates are this one's minus `other`'s.
 pub fn Point.minus(self, other: Point) -> Point {
+  claim result.x_value() == @x_value().minus(other.x_value())
+  claim result.y_value() == @y_value().minus(other.y_value())
+
   (a, b) = (@vector, other.vector)
   Point {
     vector: Vector {
@@ -41,8 +62,36 @@ pub fn Point.minus(self, other: Point) -> Point {
   }
 }
 
+// The square of the distance between two points.
+pub spec fn Point.separation(self, other: Point) -> Rational {
+  opaque
+
+  // It follows Pythagoras.
+  claim result.equals(
+    @x_value().minus(other.x_value()).squared().plus(@y_value().minus(other.y_value()).squared())
+  ) by {
+    squares_add(@x_value().minus(other.x_value()), @y_value().minus(other.y_value()))
+  }
+
+  claim result.above >= 0 and result.below > 0
+  claim (result.above == 0) == @is_at(other)
+
+  (dx, dy) = (@x_value().minus(other.x_value()), @y_value().minus(other.y_value()))
+  Rational { above: dx.above * dx.above + dy.above * dy.above, below: dx.below * dx.below }
+}
+
+proof fn squares_add(a: Rational, b: Rational) {
+  require a.below == b.below
+
+  claim Rational { above: a.above * a.above + b.above * b.above, below: a.below * a.below }.equals(
+    a.squared().plus(b.squared())
+  )
+}
+
 // A distance is seldom a fraction, but its square always is.
 pub fn Point.squared_distance(self, other: Point) -> Fraction {
+  claim result.value() == @separation(other)
+
   Vector { x, y, w } = @minus(other).vector
   Fraction { numerator: x.mul(x).add(y.mul(y)), denominator: w.mul(w) }
 }
