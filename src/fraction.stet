@@ -1,5 +1,7 @@
 // Exact fractions of any size: reading them, comparing them and writing them out.
-import big { Integer }
+part proofs/fraction
+
+import big { Integer, is_rounded_quotient, power }
 
 // A fraction isn't kept in lowest terms, since reducing costs far more than multiplying. So use
 // `compare`, and not `==`.
@@ -104,6 +106,13 @@ pub fn Fraction.over(self, divisor: Fraction) -> Fraction? {
 
 // Returns the number as a whole count of its last decimal place, so 1.25 to 3 places is 1250.
 pub fn Fraction.scaled(self, places: Size, rounding: Round) -> Integer {
+  claim is_rounded_quotient(
+    result.value(),
+    @value().above * power(10, places),
+    @value().below,
+    rounding,
+  )
+
   @numerator.mul(power_of_ten(places)).div_rounded(@denominator, rounding)
     else panic("a denominator is positive")
 }
@@ -112,29 +121,113 @@ pub fn Fraction.scaled(self, places: Size, rounding: Round) -> Integer {
 pub fn Fraction.scaled_root(self, places: Size) -> Integer {
   require not @numerator.negative
 
-  @scaled(2 * places, :floor).magnitude.sqrt().to_integer()
+  claim is_floor_of_root(result.value(), @value(), power(10, places))
+
+  square = @scaled(2 * places, :floor)
+  root = whole_root(square.magnitude)
+  proof big.exponents_add(10, places, places)
+  proof floor_keeps_the_root(@value(), power(10, places), square.value(), root.value())
+  root
+}
+
+// `count` is the square root of `square`, times `scale`, rounded down.
+pub spec fn is_floor_of_root(count: Int, square: Rational, scale: Int) -> Bool {
+  count >= 0
+    and count * count * square.below <= square.above * scale * scale
+    and square.above * scale * scale < (count + 1) * (count + 1) * square.below
+}
+
+// `count` is within a half of that root, and is the larger one in a tie.
+spec fn is_nearest_root(count: Int, square: Rational, scale: Int) -> Bool {
+  (low, high) = (max(2 * count - 1, 0), 2 * count + 1)
+  count >= 0
+    and low * low * square.below <= 4 * square.above * scale * scale
+    and 4 * square.above * scale * scale < high * high * square.below
+}
+
+// Reads a decimal that has just this many places, as a count of the last one: "-1.250" is -1250.
+pub spec fn count_in(text: [u8], places: Size) -> Int? {
+  opaque
+  if places == 0 { return parsed_int(text) }
+  point = text.size - places - 1
+  if point < 1 or text[point] != '.' { return none }
+  parsed_int(text[..point] + text[point + 1..])
+}
+
+pub spec fn Rational.rounds_to(self, text: [u8], places: Size) -> Bool {
+  opaque
+  count_in(text, places) is some(count)
+    and is_rounded_quotient(count, @above * power(10, places), @below, :half_up)
+}
+
+pub spec fn Rational.rounds_up_to(self, text: [u8], places: Size) -> Bool {
+  opaque
+  count_in(text, places) is some(count)
+    and is_rounded_quotient(count, @above * power(10, places), @below, :ceiling)
+}
+
+pub spec fn Rational.root_rounds_to(self, text: [u8], places: Size) -> Bool {
+  opaque
+  count_in(text, places) is some(count) and is_nearest_root(count, self, power(10, places))
 }
 
 // Writes the nearest decimal with this many places. A tie goes away from zero.
 pub fn Fraction.decimal(self, places: Size) -> Text {
+  claim @value().rounds_to(result, places)
+
   with_point(@scaled(places, :half_up), places)
 }
 
 // Like `decimal`, but never less than the number itself.
 pub fn Fraction.decimal_rounded_up(self, places: Size) -> Text {
+  claim @value().rounds_up_to(result, places)
+
   with_point(@scaled(places, :ceiling), places)
 }
 
 // Like `decimal`, for the square root.
 pub fn Fraction.root_decimal(self, places: Size) -> Text {
+  claim @value().root_rounds_to(result, places)
+
   // Every tie has just one more place, so cutting the root off there can't move it across one.
-  Fraction { numerator: @scaled_root(places + 1), denominator: power_of_ten(places + 1) }.decimal(
-    places
-  )
+  cut_off = Fraction { numerator: @scaled_root(places + 1), denominator: power_of_ten(places + 1) }
+  text = cut_off.decimal(places)
+  proof if count_in(text, places) is some(count) {
+    one_more_place_is_enough(@value(), power(10, places), cut_off.value().above, count)
+  }
+
+  text
+}
+
+spec fn Rational.spelling(self) -> [u8] {
+  if @below == 1 {
+    signed_decimal(@above)
+  } else {
+    signed_decimal(@above) + "/" + signed_decimal(@below)
+  }
+}
+
+pub spec fn Rational.is_written(self, text: [u8]) -> Bool {
+  opaque
+  any shown: Fraction {
+    shown.value().equals(self) and text == shown.value().spelling()
+  }
+}
+
+pub spec fn Rational.root_is_written(self, text: [u8]) -> Bool {
+  opaque
+  (any square: Text { @is_written(square) and text == "sqrt(" + square.bytes + ")" })
+    or any root: Fraction {
+      root.value().above >= 0
+        and root.value().squared().equals(self)
+        and root.value().is_written(text)
+    }
 }
 
 // Writes the fraction in lowest terms, as 3/8 or 12.
 pub fn Fraction.exact(self) -> Text {
+  claim @value().is_written(result)
+
   reduced = @in_lowest_terms()
   if reduced.denominator == Integer.from_int(1) { return "{reduced.numerator}" }
   "{reduced.numerator}/{reduced.denominator}"
@@ -144,16 +237,20 @@ pub fn Fraction.exact(self) -> Text {
 pub fn Fraction.exact_root(self) -> Text {
   require not @numerator.negative
 
+  claim @value().root_is_written(result)
+
   reduced = @in_lowest_terms()
   root = Fraction {
     numerator: reduced.numerator.magnitude.sqrt().to_integer(),
     denominator: reduced.denominator.magnitude.sqrt().to_integer(),
   }
 
-  if root.times(root).compare(reduced) == 0 { root.exact() } else { "sqrt({reduced.exact()})" }
+  if root.times(root).compare(self) == 0 { root.exact() } else { "sqrt({@exact()})" }
 }
 
 fn Fraction.in_lowest_terms(self) -> Fraction {
+  claim result.value().equals(@value())
+
   common = @numerator.magnitude.gcd(@denominator.magnitude).to_integer()
   Fraction {
     numerator: divide_evenly(@numerator, common),
@@ -170,11 +267,30 @@ pub fn divide_evenly(n: Integer, factor: Integer) -> Integer {
   division.quotient
 }
 
-pub fn power_of_ten(exponent: Size) -> Integer { Integer.from_int(10).pow(exponent) }
+// Returns the square root, rounded down. The library's isn't proved, so this checks it.
+pub fn whole_root(square: big.Nat) -> Integer {
+  claim result.value() >= 0
+  claim result.value() * result.value() <= square.value()
+  claim square.value() < (result.value() + 1) * (result.value() + 1)
+
+  root = square.sqrt()
+  rest = square.checked_sub(root.mul(root)) else panic("a square root isn't too large")
+  if rest.compare(root.add(root)) > 0 { panic("a square root isn't too small") }
+  root.to_integer()
+}
+
+pub fn power_of_ten(exponent: Size) -> Integer {
+  claim result.value() == power(10, exponent)
+
+  Integer.from_int(10).pow(exponent)
+}
 
 fn with_point(scaled: Integer, places: Size) -> Text {
+  claim count_in(result, places) == scaled.value()
+
   sign = if scaled.negative { "-" } else { "" }
   digits = scaled.magnitude.decimal().pad_start(places + 1, '0')
   point = digits.size - places
+  proof point_reads_back(scaled.value(), places, sign, digits)
   if places == 0 { "{sign}{digits}" } else { "{sign}{digits[..point]}.{digits[point..]}" }
 }

@@ -57,3 +57,12 @@ test "the root of a square rounds as the number does" (above: u16, below: u8, pl
   root = number("{above}/{Int(below) + 1}")
   expect root.times(root).root_decimal(places % 6) == root.decimal(places % 6)
 }
+
+test "a decimal reads back as the count that was written" (fraction: Fraction, places: u8) {
+  rounded = Fraction {
+    numerator: fraction.scaled(places, :half_up),
+    denominator: power_of_ten(places),
+  }
+
+  expect number(fraction.decimal(places)).compare(rounded) == 0
+}
