@@ -17,11 +17,19 @@ pub data Frame {
   beyond_horizon: List<ClickId> = [],  // Those that would have, if they were on the slab.
 }
 
-// The frames are in the order they were solved, so each depends only on earlier ones.
+// One thing that was worked out. It's kept so that it can be done again when a click moves.
+pub type Step =
+  | solve(photo: PhotoId, corners: [ClickId; 4])
+  // `missed` has the earlier clicks on this landmark, which were beyond their photos' horizons.
+  | measure(click: ClickId, missed: List<ClickId>)
+
+// The frames and steps are in the order they were solved, so each depends only on earlier ones.
 pub data Layout {
   frames: List<Frame>,
+  steps: List<Step>,
   places: Places,
-  placed_by: SideTable<LandmarkId, PhotoId?>,  // None for a known landmark.
+  placed_by: SideTable<LandmarkId, PhotoId?>,    // None for a known landmark.
+  missed: SideTable<LandmarkId, List<ClickId>>,  // Its clicks that were beyond the horizon.
 }
 
 // The frame's mapping takes this click exactly to its landmark's place.
@@ -77,8 +85,10 @@ pub fn lay_out(survey: Survey) -> Layout {
 
   var layout = Layout {
     frames: [],
+    steps: [],
     places: Places.filled_by(survey.landmarks, each => each.known),
     placed_by: SideTable<LandmarkId, PhotoId?>.filled(survey.landmarks, none),
+    missed: SideTable<LandmarkId, List<ClickId>>.filled(survey.landmarks, []),
   }
 
   var waiting = List<PhotoId>()
@@ -105,6 +115,7 @@ fn Layout.add(edit self, survey: Survey, photo: PhotoId) {
   }
 
   var frame = Frame { photo, mapping, corners, checks: copy found[4..] }
+  @steps.push(:solve(photo, corners))
   for id in survey.photos[photo].clicks {
     invariant every at, place in @places.items {
       place == (old @places).items[at] or frame.measures(survey, at)
@@ -115,8 +126,10 @@ fn Layout.add(edit self, survey: Survey, photo: PhotoId) {
     if frame.mapping.apply(click.pixel) is some(place) {
       @places[click.landmark] = place
       @placed_by[click.landmark] = photo
+      @steps.push(:measure(id, @missed[click.landmark]))
       frame.measured.push(id)
     } else {
+      @missed[click.landmark].push(id)
       frame.beyond_horizon.push(id)
     }
   }

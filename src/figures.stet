@@ -54,10 +54,10 @@ pub fn Figure.value(self, survey: Survey, scene: Scene) -> Value? {
 // Returns false only if the reach's click can't change the figure's value.
 pub fn Figure.depends_on(self, survey: Survey, reach: Reach) -> Bool {
   match self {
-    :place(landmark) => reach.landmarks.has(landmark)
+    :place(landmark) => reach.landmarks[landmark]
     :gap(id) => {
       click = survey.clicks[id]
-      id == reach.click or reach.photos.has(click.photo) or reach.landmarks.has(click.landmark)
+      id == reach.click or reach.photos[click.photo] or reach.landmarks[click.landmark]
     }
     :scale => moves_scale(survey, reach)
     :length(bone) => moves_span(reach, survey.bones[bone].span) or moves_scale(survey, reach)
@@ -67,7 +67,7 @@ pub fn Figure.depends_on(self, survey: Survey, reach: Reach) -> Bool {
 }
 
 fn moves_span(reach: Reach, span: Span) -> Bool {
-  reach.landmarks.has(span.from) or reach.landmarks.has(span.to)
+  reach.landmarks[span.from] or reach.landmarks[span.to]
 }
 
 fn moves_scale(survey: Survey, reach: Reach) -> Bool {

@@ -1,5 +1,5 @@
 // A working copy of a layout's numbers, in which a click can be moved to see what follows.
-import ./chain { Frame, Layout, Places }
+import ./chain { Layout, Places, Step }
 import ./mapping { Mapping, solve }
 import ./point { Point }
 import ./survey { ClickId, LandmarkId, PhotoId, Survey }
@@ -14,12 +14,10 @@ pub data Scene {
 // All that depends on one click. Only this has to be worked out again when the click moves.
 pub type Reach {
   pub readonly click: ClickId,
-  pub readonly photos: Set<PhotoId> = Set(),
-  pub readonly landmarks: Set<LandmarkId> = Set(),
+  pub readonly photos: SideTable<PhotoId, Bool>,
+  pub readonly landmarks: SideTable<LandmarkId, Bool>,
   steps: List<Step> = [],
 }
-
-type Step = solve(photo: PhotoId, corners: [ClickId; 4]) | measure(ClickId)
 
 pub fn Scene.new(survey: Survey, layout: Layout) -> Scene {
   var mappings = SideTable<PhotoId, Mapping?>.filled(survey.photos, none)
@@ -31,37 +29,52 @@ pub fn Scene.new(survey: Survey, layout: Layout) -> Scene {
   }
 }
 
-pub fn Reach.new(survey: Survey, frames: [Frame], click: ClickId) -> Reach {
-  var reach = Reach { click }
-  for frame in frames {
-    if frame.corners.any(id => id == click or reach.landmarks.has(survey.clicks[id].landmark)) {
-      reach.photos.add(frame.photo)
-      reach.steps.push(:solve(frame.photo, frame.corners))
-      for id in frame.measured { reach.add_measured(survey, id) }
-    } else if frame.photo == survey.clicks[click].photo and frame.measured.has(click) {
-      reach.add_measured(survey, click)
-    }
+pub fn Reach.new(survey: Survey, steps: [Step], click: ClickId) -> Reach {
+  var reach = Reach {
+    click,
+    photos: SideTable<PhotoId, Bool>.filled(survey.photos, false),
+    landmarks: SideTable<LandmarkId, Bool>.filled(survey.landmarks, false),
+  }
+
+  for step in steps {
+    if reach.affects(survey, step) { reach.add(survey, step) }
   }
 
   reach
 }
 
-fn Reach.add_measured(edit self, survey: Survey, click: ClickId) {
-  @landmarks.add(survey.clicks[click].landmark)
-  @steps.push(:measure(click))
+fn Reach.affects(self, survey: Survey, step: Step) -> Bool {
+  match step {
+    :solve(_, corners) => corners.any(id => id == @click or @landmarks[survey.clicks[id].landmark])
+    :measure(click, missed) =>
+      @moves_landing(survey, click) or missed.any(id => @moves_landing(survey, id))
+  }
+}
+
+fn Reach.moves_landing(self, survey: Survey, id: ClickId) -> Bool {
+  id == @click or @photos[survey.clicks[id].photo]
+}
+
+fn Reach.add(edit self, survey: Survey, step: Step) {
+  match step {
+    :solve(photo, _) => @photos[photo] = true
+    :measure(click, _) => @landmarks[survey.clicks[click].landmark] = true
+  }
+
+  @steps.push(step)
 }
 
 // Puts the reach's click at `pixel`. Every photo keeps its four defining points.
 pub fn Scene.move_click(edit self, survey: Survey, reach: Reach, pixel: Point) {
   @pixels[reach.click] = pixel
-  for step in reach.steps {
-    match step {
-      :solve(photo, corners) => @mappings[photo] = @mapping_from(survey, corners)
-      :measure(id) => {
-        click = survey.clicks[id]
-        @places[click.landmark] = @flattened(click.photo, id)
-      }
-    }
+  for step in reach.steps { @redo(survey, step) }
+}
+
+fn Scene.redo(edit self, survey: Survey, step: Step) {
+  match step {
+    :solve(photo, corners) => @mappings[photo] = @mapping_from(survey, corners)
+    :measure(click, missed) =>
+      @places[survey.clicks[click].landmark] = @place_from(survey, click, missed)
   }
 }
 
@@ -79,6 +92,16 @@ fn Scene.mapping_from(self, survey: Survey, corners: [ClickId; 4]) -> Mapping? {
   solve([@pixels[a], @pixels[b], @pixels[c], @pixels[d]], [p, q, r, s]) catch _ { return none }
 }
 
-fn Scene.flattened(self, photo: PhotoId, click: ClickId) -> Point? {
-  (try @mappings[photo]).apply(@pixels[click])
+// A move can bring a missed click onto the slab, and then its photo is the first to place the
+// point.
+fn Scene.place_from(self, survey: Survey, click: ClickId, missed: [ClickId]) -> Point? {
+  for id in missed {
+    if @flattened(survey, id) is some(place) { return place }
+  }
+
+  @flattened(survey, click)
+}
+
+fn Scene.flattened(self, survey: Survey, click: ClickId) -> Point? {
+  (try @mappings[survey.clicks[click].photo]).apply(@pixels[click])
 }

@@ -1,6 +1,6 @@
 import ./chain { lay_out }
 import ./parser { parse }
-import ./samples { card, detail, leg, shared_clicks, slanted }
+import ./samples { card, detail, leg, shared_clicks, slanted, straight }
 
 fn chained() -> Survey {
   parse("{card}{slanted}{shared_clicks}{leg}{detail}click tip 1 400")
@@ -16,7 +16,7 @@ test "moving a click gives what solving the whole survey again would" {
   click = ClickId.at(survey.clicks, each(0..survey.clicks.size))
   pixel = survey.clicks[click].pixel.minus(Point.whole(2, -1))
   var scene = Scene(survey, layout)
-  scene.move_click(survey, Reach(survey, layout.frames, click), pixel)
+  scene.move_click(survey, Reach(survey, layout.steps, click), pixel)
   survey.clicks[click].pixel = pixel
   expect shown(scene.places) == shown(lay_out(survey).places)
 }
@@ -24,10 +24,21 @@ test "moving a click gives what solving the whole survey again would" {
 test "a move that spoils a mapping loses what follows from it, until it's undone" {
   survey = chained()
   layout = lay_out(survey)
-  reach = Reach(survey, layout.frames, ClickId.at(survey.clicks, 2))
+  reach = Reach(survey, layout.steps, ClickId.at(survey.clicks, 2))
   var scene = Scene(survey, layout)
   scene.move_click(survey, reach, Point.whole(50, 0))
   expect shown(scene.places).count(place => place != "none") == 4
   scene.move_click(survey, reach, survey.clicks[reach.click].pixel)
   expect shown(scene.places) == shown(layout.places)
+}
+
+test "a click that comes back from the horizon places its point, until it's undone" {
+  survey = parse("{card}{slanted}click e 50 100\n{straight}click e 50 200")
+  layout = lay_out(survey)
+  reach = Reach(survey, layout.steps, ClickId.at(survey.clicks, 4))
+  var scene = Scene(survey, layout)
+  scene.move_click(survey, reach, Point.whole(50, 99))
+  expect shown(scene.places)[4] == "5 990"
+  scene.move_click(survey, reach, Point.whole(50, 100))
+  expect shown(scene.places)[4] == "5 20"
 }

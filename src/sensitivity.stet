@@ -41,12 +41,13 @@ pub fn spreads(survey: Survey, layout: Layout, figures: [Figure]) -> List<Spread
   var scene = Scene(survey, layout)
   var gauges = figures.map(figure => Gauge { figure, start: reading(figure, survey, scene) })
   for id: ClickId, click in survey.clicks {
-    reach = Reach(survey, layout.frames, id)
+    reach = Reach(survey, layout.steps, id)
     var affected = List<Int>()
     for at, gauge in gauges {
       if gauge.start is not none and gauge.figure.depends_on(survey, reach) { affected.push(at) }
     }
 
+    if affected.is_empty() { continue }
     for (dx, dy) in neighbors {
       scene.move_click(survey, reach, click.pixel.minus(Point.whole(dx, dy)))
       for at in affected {

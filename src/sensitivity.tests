@@ -36,3 +36,11 @@ test "references a pixel from a line give no bound" {
   nearly_in_line = straight.replace("100 100", "50 51")
   expect moves_of("unit cm\n{card}{nearly_in_line}click e 9 9")[4].starts_with("unbounded")
 }
+
+// With a at (0, -1), the first photo puts e at (10, 2040), where the second has (5, 20).
+test "a click that one pixel brings back from the horizon moves its point" {
+  expect moves_of("unit cm\n{card}{slanted}click e 50 100\n{straight}click e 50 200")[4]
+    == "2020.006188 a"
+  expect moves_of("unit cm\n{card}{slanted}click e 50 200\n{straight}click e 50 200")[4]
+    == moves_of("unit cm\n{card}{straight}click e 50 200")[4]
+}
