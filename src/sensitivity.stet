@@ -2,15 +2,12 @@
 // click is really moved, and all that depends on it is solved again.
 import big { Integer }
 import ./chain { Layout }
-import ./figures { Figure, Value }
-import ./fraction { Fraction, power_of_ten }
+import ./figures { Figure }
+import ./fraction { Fraction }
 import ./point { Point }
+import ./reading { Reading, fine_places, from_fine }
 import ./scene { Reach, Scene }
 import ./survey { ClickId, Survey }
-
-// A move is a difference of square roots, so it can't be a fraction. It's measured between exact
-// values that are cut off at this many decimal places, twice as many as a report can show.
-const fine_places = 24
 
 const neighbors = [(-1, -1), (0, -1), (1, -1), (-1, 0), (1, 0), (-1, 1), (0, 1), (1, 1)]
 
@@ -24,13 +21,10 @@ pub data Spread {
   total: Fraction?,  // Each click's largest move, added up. None if one is unbounded.
 }
 
-// A value as whole counts of the last fine place. For a length or a ratio, y is 0.
-type Fine { x: Integer, y: Integer }
-
 // Follows one figure as the clicks move.
 type Gauge {
   figure: Figure,
-  start: Fine?,
+  start: Reading?,
   current: Move = :still,  // The largest move from the click that's being tried.
   largest: Move = :still,
   total: Integer = Integer.from_int(0),  // In counts of the last fine place.
@@ -39,7 +33,7 @@ type Gauge {
 // Returns how far each figure can move. One that has no value to begin with is still.
 pub fn spreads(survey: Survey, layout: Layout, figures: [Figure]) -> List<Spread> {
   var scene = Scene(survey, layout)
-  var gauges = figures.map(figure => Gauge { figure, start: reading(figure, survey, scene) })
+  var gauges = figures.map(figure => Gauge { figure, start: reading_of(figure, survey, scene) })
   for id: ClickId, click in survey.clicks {
     reach = Reach(survey, layout.steps, id)
     var affected = List<Int>()
@@ -51,7 +45,7 @@ pub fn spreads(survey: Survey, layout: Layout, figures: [Figure]) -> List<Spread
     for (dx, dy) in neighbors {
       scene.move_click(survey, reach, click.pixel.minus(Point.whole(dx, dy)))
       for at in affected {
-        now = reading(figures[at], survey, scene)
+        now = reading_of(figures[at], survey, scene)
         gauges[at].record(id, now)
       }
     }
@@ -63,30 +57,11 @@ pub fn spreads(survey: Survey, layout: Layout, figures: [Figure]) -> List<Spread
   gauges.map(gauge => gauge.spread())
 }
 
-fn reading(figure: Figure, survey: Survey, scene: Scene) -> Fine? {
-  figure.value(survey, scene).map(fine)
+fn reading_of(figure: Figure, survey: Survey, scene: Scene) -> Reading? {
+  Reading(try figure.value(survey, scene))
 }
 
-fn fine(value: Value) -> Fine {
-  match value {
-    :point(point) => Fine {
-      x: point.x().scaled(fine_places, :floor),
-      y: point.y().scaled(fine_places, :floor),
-    }
-    :root_of(square) => Fine { x: square.scaled_root(fine_places), y: Integer.from_int(0) }
-  }
-}
-
-fn Fine.distance(self, other: Fine) -> Fraction {
-  (dx, dy) = (@x.sub(other.x), @y.sub(other.y))
-  from_fine(dx.mul(dx).add(dy.mul(dy)).magnitude.sqrt().to_integer())
-}
-
-fn from_fine(count: Integer) -> Fraction {
-  Fraction { numerator: count, denominator: power_of_ten(fine_places) }
-}
-
-fn Gauge.record(edit self, click: ClickId, now: Fine?) {
+fn Gauge.record(edit self, click: ClickId, now: Reading?) {
   start = @start else panic("only a figure that has a value is followed")
   @current = larger(
     @current,
