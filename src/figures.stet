@@ -13,7 +13,16 @@ pub type Figure =
   | gap(ClickId)  // How far a reference's click is from where it's expected.
 
 // A length or a ratio is kept as its square, which is exact.
-pub type Value = point(Point) | root_of(Fraction)
+pub type Value = point(Point) | root_of(Square)
+pub type Square = Fraction where not it.numerator.negative
+
+pub spec fn Value.equals(self, other: Value) -> Bool {
+  match (self, other) {
+    (:point(p), :point(q)) => p.is_at(q)
+    (:root_of(p), :root_of(q)) => p.value().equals(q.value())
+    else => false
+  }
+}
 
 // Returns every figure that measures the slab.
 pub fn figures_for(survey: Survey) -> List<Figure> {

@@ -1,8 +1,11 @@
 // How far apart two values are. That's a difference of square roots, so it can't be a fraction.
 // Each value is put between two decimals, and every rounding after that makes the distance larger.
-import big { Integer }
+part proofs/reading
+
+import big { Integer, power }
 import ./figures { Value }
-import ./fraction { Fraction, power_of_ten, whole_root }
+import ./fraction { Fraction, Rational, power_of_ten, whole_root }
+import ./point { Point }
 
 // Twice as many as a report can show.
 pub const fine_places = 24
@@ -12,13 +15,62 @@ type Bounds { low: Integer, high: Integer }
 
 // For a length or a ratio, y is 0.
 pub type Reading { pub readonly value: Value, x: Bounds, y: Bounds }
+  claim match @value {
+    :point(point) => @x.has(point.x_value(), fine_scale()) and @y.has(point.y_value(), fine_scale())
+    :root_of(square) => @x.has_root(square.value(), fine_scale())
+  }
+
+// The two values are no further apart than `limit`.
+pub spec fn is_within(a: Value, b: Value, limit: Rational) -> Bool {
+  opaque
+  limit.above >= 0 and match (a, b) {
+    (:point(p), :point(q)) => p.separation(q).is_at_most(limit.squared())
+    (:root_of(p), :root_of(q)) => root_gains_at_most(p.value(), q.value(), limit)
+      and root_gains_at_most(q.value(), p.value(), limit)
+    else => false
+  }
+}
+
+// sqrt(to) <= sqrt(from) + limit. Squared, that's to - from - limit^2 <= 2 limit sqrt(from). This
+// multiplies by the denominators, and squares it again.
+spec fn root_gains_at_most(from: Rational, to: Rational, limit: Rational) -> Bool {
+  opaque
+  (gain, allowed) = (to.minus(from), limit.squared())
+  excess = gain.minus(allowed).above
+  excess <= 0
+    or excess * excess <= 4 * allowed.above * allowed.below * (from.above * to.below * gain.below)
+}
+
+// Where the roots are fractions, that says just what it should.
+pub proof fn gain_of_exact_roots(from: Rational, to: Rational, limit: Rational) {
+  require from.above >= 0, to.above >= 0, limit.above >= 0
+  require from.below > 0, to.below > 0, limit.below > 0
+
+  claim root_gains_at_most(from.squared(), to.squared(), limit) == to.minus(from).is_at_most(limit)
+
+  (a, b) = (from.above * to.below * limit.below, to.above * from.below * limit.below)
+  most = limit.above * from.below * to.below
+  (gain, allowed) = (to.squared().minus(from.squared()), limit.squared())
+  prove to.minus(from).is_at_most(limit) == (b <= a + most)
+  squaring_twice(a, b, most, gain.minus(allowed).above)
+  squares_multiply(a, most, from.squared().above, to.squared().below, gain.below, allowed)
+}
+
+// Both are points, or neither is.
+pub spec fn are_alike(a: Value, b: Value) -> Bool { (a is :point(_)) == (b is :point(_)) }
 
 pub fn Reading.new(take value: Value) -> Reading {
+  claim result.value == old value
+
   (x, y) = match value {
     :point(point) => (bounds_of(point.x(), fine_places), bounds_of(point.y(), fine_places))
     :root_of(square) => {
       zero = Integer.from_int(0)
-      (bounds_of(square, 2 * fine_places).root(), Bounds { low: zero, high: zero })
+      of_square = bounds_of(square, 2 * fine_places)
+      of_root = of_square.root()
+      proof big.exponents_add(10, fine_places, fine_places)
+      proof root_is_bounded(of_square, of_root, square.value(), fine_scale())
+      (of_root, Bounds { low: zero, high: zero })
     }
   }
 
@@ -27,21 +79,31 @@ pub fn Reading.new(take value: Value) -> Reading {
 
 // Returns 0 if the values are equal, and otherwise never less than the true distance.
 pub fn Reading.distance(self, other: Reading) -> Fraction {
+  claim if are_alike(@value, other.value) { is_within(@value, other.value, result.value()) }
+  claim result.value().above >= 0
+
   // Comparing the bounds is much quicker, and nearly always settles it.
   if @x == other.x and @y == other.y and are_equal(@value, other.value) {
+    proof equal_values_are_within(@value, other.value, Rational { above: 0, below: fine_scale() })
     return from_fine(Integer.from_int(0))
   }
 
   (dx, dy) = (@x.furthest_from(other.x), @y.furthest_from(other.y))
   square = dx.mul(dx).add(dy.mul(dy))
-  from_fine(Bounds { low: square, high: square }.root().high)
+  count = Bounds { low: square, high: square }.root().high
+  proof readings_are_within(self, other, dx.value(), dy.value(), count.value())
+  from_fine(count)
 }
 
 pub fn from_fine(count: Integer) -> Fraction {
+  claim result.value() == Rational { above: count.value(), below: fine_scale() }
+
   Fraction { numerator: count, denominator: power_of_ten(fine_places) }
 }
 
 fn are_equal(a: Value, b: Value) -> Bool {
+  claim result == a.equals(b)
+
   match (a, b) {
     (:point(p), :point(q)) => p.x().compare(q.x()) == 0 and p.y().compare(q.y()) == 0
     (:root_of(p), :root_of(q)) => p.compare(q) == 0
@@ -50,6 +112,10 @@ fn are_equal(a: Value, b: Value) -> Bool {
 }
 
 fn bounds_of(number: Fraction, places: Size) -> Bounds {
+  claim result.has(number.value(), power(10, places))
+  claim result.high.value() <= result.low.value() + 1
+  claim if number.value().above >= 0 { result.low.value() >= 0 }
+
   division = number.numerator.mul(power_of_ten(places)).div_rem_floor(number.denominator)
     else panic("a denominator is positive")
   low = division.quotient
@@ -57,11 +123,17 @@ fn bounds_of(number: Fraction, places: Size) -> Bounds {
 }
 
 fn Bounds.root(self) -> Bounds {
+  proved require 0 <= @low.value() and @high.value() <= @low.value() + 1
+
+  claim result.is_root_of(self)
+
   low = whole_root(@low.magnitude)
-  Bounds { low, high: if low.mul(low) == @high { low } else { low.add_int(1) } }
+  Bounds { low, high: if low.mul(low).compare(@high) == 0 { low } else { low.add_int(1) } }
 }
 
 fn Bounds.furthest_from(self, other: Bounds) -> Integer {
+  claim result.value() == @widest_gap(other)
+
   (up, down) = (other.high.sub(@low), @high.sub(other.low))
   if up.compare(down) > 0 { up } else { down }
 }

@@ -56,3 +56,13 @@ proof fn point_reads_back(count: Int, places: Size, sign: [u8], digits: [u8]) {
   text = sign + digits[..at] + "." + digits[at..]
   prove text[..sign.size + at] + text[sign.size + at + 1..] == sign + digits
 }
+
+pub proof fn order_is_transitive(a: Rational, b: Rational, c: Rational) {
+  require a.below > 0, b.below > 0, c.below > 0, a.is_at_most(b), b.is_at_most(c)
+
+  claim a.is_at_most(c)
+
+  mul_monotonic(a.above * b.below, b.above * a.below, c.below)
+  mul_monotonic(b.above * c.below, c.above * b.below, a.below)
+  scaling_keeps_order(a.above * c.below, c.above * a.below, b.below)
+}
