@@ -27,8 +27,12 @@ type Parser {
   photos: Set<Text> = Set(),
   clicked: Set<(PhotoId, LandmarkId)> = Set(),
 }
+  claim @survey.is_linked()
+  claim every click in @survey.clicks { @clicked.has((click.photo, click.landmark)) }
 
 pub fn parse(text: Str) -> Survey {
+  claim if succeeds { result.is_linked() }
+
   var lines = List<Line>(), parser = Parser {}
   for index, line in text.trim_prefix("\u{feff}").lines() {
     if split_line(index + 1, line) is some(found) { lines.push(found) }

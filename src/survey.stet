@@ -31,6 +31,32 @@ pub data Measured { span: Span, length: Fraction }
 // Why a survey is refused, in words for the user.
 pub data Problem { line: Int?, message: Text }
 
+// These two give -1 if there's no such click.
+pub spec fn Survey.photo_of(self, id: ClickId) -> Int {
+  if @clicks.get(Int(id)) is some(click) { Int(click.photo) } else { -1 }
+}
+
+pub spec fn Survey.landmark_of(self, id: ClickId) -> Int {
+  if @clicks.get(Int(id)) is some(click) { Int(click.landmark) } else { -1 }
+}
+
+// Each photo lists all its own clicks and no others, and has at most one on any landmark.
+pub spec fn Survey.is_linked(self) -> Bool {
+  (every at, photo in @photos {
+    every id in photo.clicks { @photo_of(id) == at }
+  })
+    and (every id: ClickId {
+      if @clicks.get(Int(id)) is some(click) {
+        @photos.get(Int(click.photo)) is some(photo) and photo.clicks.has(id)
+      }
+    })
+    and every at, click in @clicks {
+      every earlier in 0..at {
+        @clicks[earlier].photo != click.photo or @clicks[earlier].landmark != click.landmark
+      }
+    }
+}
+
 pub fn Survey.name_clicked(self, click: ClickId) -> Text {
   @landmarks[@clicks[click].landmark].name
 }
