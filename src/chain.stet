@@ -1,6 +1,8 @@
 // Lays every photo out on the slab. A photo is solved from points that are known, or that an
 // earlier photo has placed, and then it places its other points.
-import ./mapping { Corner, Mapping, Quad, Refusal, solve }
+part proofs/chain
+
+import ./mapping { Corner, Mapping, Quad, Refusal, has_three_in_line, solve }
 import ./point { Point }
 import ./survey { ClickId, LandmarkId, PhotoId, Problem, Survey }
 
@@ -73,7 +75,86 @@ spec fn Layout.invents_nothing(self, survey: Survey) -> Bool {
   }
 }
 
+pub spec fn place_of(survey: Survey, places: Places, id: ClickId) -> Point? {
+  try places.items.get(survey.landmark_of(id))
+}
+
+pub spec fn quad_on_slab(survey: Survey, places: Places, corners: [ClickId; 4]) -> Quad? {
+  [
+    try place_of(survey, places, corners[0]),
+    try place_of(survey, places, corners[1]),
+    try place_of(survey, places, corners[2]),
+    try place_of(survey, places, corners[3]),
+  ]
+}
+
+pub spec fn quad_in_photo(survey: Survey, corners: [ClickId; 4]) -> Quad? {
+  [
+    (try survey.clicks.get(Int(corners[0]))).pixel,
+    (try survey.clicks.get(Int(corners[1]))).pixel,
+    (try survey.clicks.get(Int(corners[2]))).pixel,
+    (try survey.clicks.get(Int(corners[3]))).pixel,
+  ]
+}
+
+pub spec fn Frame.has_none_in_line(self, survey: Survey, places: Places) -> Bool {
+  opaque
+  quad_in_photo(survey, @corners) is some(in_photo)
+    and quad_on_slab(survey, places, @corners) is some(on_slab)
+    and not has_three_in_line(in_photo)
+    and not has_three_in_line(on_slab)
+}
+
+pub spec fn Layout.solves_each_photo_once(self, survey: Survey) -> Bool {
+  @frames.size == survey.photos.size and every photo in 0..survey.photos.size {
+    @frames.count(frame => Int(frame.photo) == photo) == 1
+  }
+}
+
+// The frame's groups have all its photo's clicks, and no others.
+pub spec fn Frame.has_its_own_clicks(self, survey: Survey) -> Bool {
+  opaque
+  every id: ClickId {
+    (survey.photo_of(id) == Int(@photo))
+      == (@corners.has(id) or @checks.has(id) or @measured.has(id) or @beyond_horizon.has(id))
+  }
+}
+
+pub spec fn Frame.is_on_slab(self, survey: Survey, id: ClickId) -> Bool {
+  survey.clicks.get(Int(id)) is some(click) and @mapping.side(click.pixel) > 0
+}
+
+// Only the horizon keeps a click from giving its landmark a place.
+pub spec fn Frame.places_all_it_can(self, survey: Survey, places: Places) -> Bool {
+  opaque
+  (every id in @beyond_horizon { not @is_on_slab(survey, id) }) and every id: ClickId {
+    if survey.photo_of(id) == Int(@photo) {
+      @beyond_horizon.has(id) or place_of(survey, places, id) is not none
+    }
+  }
+}
+
+// A click on a point that's known, or that an earlier photo measured, is a corner or a check.
+pub spec fn Layout.uses_every_reference(self, survey: Survey) -> Bool {
+  opaque
+  every at, frame in @frames {
+    every id: ClickId {
+      if survey.photo_of(id) == Int(frame.photo)
+          and is_reference(survey, @frames[..at], survey.landmark_of(id)) {
+        frame.corners.has(id) or frame.checks.has(id)
+      }
+    }
+  }
+}
+
+spec fn is_reference(survey: Survey, earlier: [Frame], landmark: Int) -> Bool {
+  (survey.landmarks.get(landmark) is some(named) and named.known is not none)
+    or any frame in earlier { frame.measures(survey, landmark) }
+}
+
 pub fn lay_out(survey: Survey) -> Layout {
+  proved require survey.is_linked()
+
   // In every photo of a chain, the four defining clicks and each measured one are on the slab's
   // side of the horizon, and land exactly on their landmarks' final places.
   claim if succeeds { result.is_exact(survey) }
@@ -82,6 +163,23 @@ pub fn lay_out(survey: Survey) -> Layout {
   claim if succeeds {
     result.keeps_known(survey) and result.invents_nothing(survey)
   }
+
+  // No photo and no click is left out, and a click on the slab's side gets its landmark a place.
+  claim if succeeds { result.solves_each_photo_once(survey) }
+  claim if succeeds { result.uses_every_reference(survey) }
+  claim if succeeds {
+    every frame in result.frames {
+      frame.has_its_own_clicks(survey) and frame.places_all_it_can(survey, result.places)
+    }
+  }
+
+  // No photo is solved from four points of which three are on one line.
+  claim if succeeds {
+    every frame in result.frames { frame.has_none_in_line(survey, result.places) }
+  }
+
+  // A survey is refused only if `solve` refuses a photo's corners, or a photo lacks references.
+  claim fails == (solve failed _ or too_few_references called)
 
   var layout = Layout {
     frames: [],
@@ -92,11 +190,24 @@ pub fn lay_out(survey: Survey) -> Layout {
   }
 
   var waiting = List<PhotoId>()
-  for photo: PhotoId, _ in survey.photos { waiting.push(photo) }
+  for photo: PhotoId, _ in survey.photos {
+    invariant waiting.size == Int(photo)
+    invariant every at in 0..survey.photos.size {
+      waiting.count(each => Int(each) == at) == Int(at < waiting.size)
+    }
+
+    waiting.push(photo)
+  }
 
   while not waiting.is_empty() {
+    invariant layout.frames.size + waiting.size == survey.photos.size
+    invariant every at in 0..survey.photos.size {
+      layout.frames.count(frame => Int(frame.photo) == at) + waiting.count(each => Int(each) == at)
+        == 1
+    }
+
     ready = waiting.find_where(photo => references(survey, layout.places, photo).size >= 4)
-      else fail too_few_references(survey, layout.places, waiting[0])
+      else fail too_few_references(survey, layout.places, waiting)
     layout.add(survey, waiting.remove(ready))
   }
 
@@ -104,6 +215,26 @@ pub fn lay_out(survey: Survey) -> Layout {
 }
 
 fn Layout.add(edit self, survey: Survey, photo: PhotoId) {
+  proved require survey.is_linked()
+
+  claim if succeeds {
+    @frames.last() is some(added) and added.photo == photo and @frames == old @frames + [added]
+  }
+
+  claim if succeeds and (every frame in old @frames { frame.is_complete(survey, old @places) }) {
+    every frame in @frames { frame.is_complete(survey, @places) }
+  }
+
+  claim if succeeds
+      and (old self).is_exact(survey)
+      and (old self).keeps_known(survey)
+      and (old self).uses_every_reference(survey) {
+    @uses_every_reference(survey)
+  } by {
+    references_stay_used(old self, self, survey)
+  }
+
+  claim fails == (solve failed _)
   claim if succeeds and (old self).is_exact(survey) { @is_exact(survey) }
   claim if succeeds and (old self).invents_nothing(survey) { @invents_nothing(survey) }
   claim keeps_places(old @places, @places)
@@ -116,7 +247,22 @@ fn Layout.add(edit self, survey: Survey, photo: PhotoId) {
 
   var frame = Frame { photo, mapping, corners, checks: copy found[4..] }
   @steps.push(:solve(photo, corners))
-  for id in survey.photos[photo].clicks {
+  clicks = survey.photos[photo].clicks
+  prove every id: ClickId { clicks.has(id) == (survey.photo_of(id) == Int(photo)) }
+  prove every id: ClickId { found.has(id) == (corners.has(id) or frame.checks.has(id)) }
+  for done, id in clicks {
+    invariant keeps_places(old @places, @places)
+    invariant every each in frame.measured { clicks.has(each) }
+    invariant every each in frame.beyond_horizon {
+      clicks.has(each) and not frame.is_on_slab(survey, each)
+    }
+
+    invariant every each in clicks[..done] {
+      frame.beyond_horizon.has(each)
+        or (place_of(survey, @places, each) is not none
+          and (found.has(each) or frame.measured.has(each)))
+    }
+
     invariant every at, place in @places.items {
       place == (old @places).items[at] or frame.measures(survey, at)
     }
@@ -134,11 +280,27 @@ fn Layout.add(edit self, survey: Survey, photo: PhotoId) {
     }
   }
 
+  prove frame.has_its_own_clicks(survey)
+  prove frame.places_all_it_can(survey, @places)
+  prove frame.has_none_in_line(survey, @places)
+  prove every earlier in @frames {
+    if earlier.is_complete(survey, old @places) { earlier.is_complete(survey, @places) }
+  } by {
+    frame_stays_complete(earlier, survey, old @places, @places)
+  }
+
   @frames.push(frame)
 }
 
 // Returns the photo's clicks on landmarks that have a place.
 fn references(survey: Survey, places: Places, photo: PhotoId) -> List<ClickId> {
+  claim survey.photos.get(Int(photo)) is some(taken) and every id: ClickId {
+    result.has(id) == (taken.clicks.has(id) and place_of(survey, places, id) is not none)
+  }
+
+  claim result.size
+    == survey.photos[photo].clicks.count(id => place_of(survey, places, id) is not none)
+
   survey.photos[photo].clicks.filter(id => places[survey.clicks[id].landmark] is not none)
 }
 
@@ -147,6 +309,8 @@ fn references(survey: Survey, places: Places, photo: PhotoId) -> List<ClickId> {
 // fractions grow by a little. If they're from two, the fractions get several times longer, which
 // a mosaic of a few dozen photos can't afford.
 fn Layout.best_first(self, survey: Survey, clicks: [ClickId]) -> List<ClickId> {
+  claim is_permutation(result, clicks)
+
   var shared = Map<PhotoId, Int>()
   for id in clicks {
     if @placed_by[survey.clicks[id].landmark] is some(photo) { shared.increment(photo) }
@@ -187,7 +351,14 @@ fn place_clicked(survey: Survey, places: Places, reference: ClickId) -> Point {
   places[survey.clicks[reference].landmark] else panic("a reference has a place")
 }
 
-fn too_few_references(survey: Survey, places: Places, photo: PhotoId) -> Problem {
+fn too_few_references(survey: Survey, places: Places, waiting: [PhotoId]) -> Problem {
+  // It's only called if none of the photos that are left has four references.
+  proved require every id in waiting {
+    survey.photos.get(Int(id)) is some(left)
+      and left.clicks.count(click => place_of(survey, places, click) is not none) < 4
+  }
+
+  photo = waiting[0]
   found = references(survey, places, photo)
   has = if found.is_empty() { "none" } else { "only {survey.names_clicked(found)}" }
   problem_with(

@@ -29,6 +29,10 @@ pub spec fn winding_without(quad: Quad, corner: Corner) -> Int {
   }
 }
 
+pub spec fn has_three_in_line(quad: Quad) -> Bool {
+  any corner in 0..4 { winding_without(quad, corner) == 0 }
+}
+
 // Positive if those three corners go the same way round in both quads, negative if they go opposite
 // ways, and zero if they're on a line in either.
 pub spec fn agreement(clicks: Quad, places: Quad, corner: Corner) -> Int {
@@ -62,9 +66,7 @@ pub fn solve(clicks: Quad, places: Quad) -> Mapping {
   }
 
   // Three points on one line are refused.
-  claim every corner in 0..4 {
-    if winding_without(clicks, corner) == 0 or winding_without(places, corner) == 0 { fails }
-  }
+  claim if has_three_in_line(clicks) or has_three_in_line(places) { fails }
 
   // Whatever a camera could have seen is accepted, and nothing else.
   claim succeeds

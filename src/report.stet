@@ -29,6 +29,8 @@ type Writer {
 }
 
 pub fn report_on(survey: Survey, style: Style) -> Report {
+  proved require survey.is_linked()
+
   layout = lay_out(survey)
   check_scale(survey, layout.places)
   findings = findings_for(survey, layout)
