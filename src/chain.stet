@@ -4,6 +4,7 @@ part proofs/chain
 
 import ./mapping { Corner, Mapping, Quad, Refusal, has_three_in_line, solve }
 import ./point { Point }
+import ./step { Step }
 import ./survey { ClickId, LandmarkId, PhotoId, Problem, Survey }
 
 // Where each landmark is on the slab, if anything has placed it.
@@ -18,12 +19,6 @@ pub data Frame {
   measured: List<ClickId> = [],        // The clicks that placed a landmark.
   beyond_horizon: List<ClickId> = [],  // Those that would have, if they were on the slab.
 }
-
-// One thing that was worked out. It's kept so that it can be done again when a click moves.
-pub type Step =
-  | solve(photo: PhotoId, corners: [ClickId; 4])
-  // `missed` has the earlier clicks on this landmark, which were beyond their photos' horizons.
-  | measure(click: ClickId, missed: List<ClickId>)
 
 // The frames and steps are in the order they were solved, so each depends only on earlier ones.
 pub data Layout {

@@ -1,7 +1,8 @@
 // A working copy of a layout's numbers, in which a click can be moved to see what follows.
-import ./chain { Layout, Places, Step }
+import ./chain { Layout, Places }
 import ./mapping { Mapping, solve }
 import ./point { Point }
+import ./step { Step }
 import ./survey { ClickId, LandmarkId, PhotoId, Survey }
 
 // A mapping or a place is none if it can't be worked out from the pixels as they now are.
