@@ -4,7 +4,7 @@ part proofs/chain
 
 import ./mapping { Corner, Mapping, Quad, Refusal, has_three_in_line, solve }
 import ./point { Point }
-import ./step { Step }
+import ./step { Slot, State, Step, one_more_step, solution, step_changes_one_slot, with_slot }
 import ./survey { ClickId, LandmarkId, PhotoId, Problem, Survey }
 
 // Where each landmark is on the slab, if anything has placed it.
@@ -147,6 +147,44 @@ spec fn is_reference(survey: Survey, earlier: [Frame], landmark: Int) -> Bool {
     or any frame in earlier { frame.measures(survey, landmark) }
 }
 
+// Each photo's mapping, if it has a frame.
+pub spec fn mappings_in(survey: Survey, frames: [Frame]) -> List<Mapping?> {
+  claim result.size == survey.photos.size
+  claim every photo, mapping in result {
+    (mapping is not none) == any frame in frames { Int(frame.photo) == photo }
+  }
+
+  frame = frames.last() else return survey.photos.map(_ => no_mapping())
+  with_slot(mappings_in(survey, frames[..frames.size - 1]), Int(frame.photo), some(frame.mapping))
+}
+
+spec fn no_mapping() -> Mapping? { none }
+
+pub spec fn pixels_in(survey: Survey) -> List<Point> { survey.clicks.map(click => click.pixel) }
+
+pub spec fn Layout.state(self, survey: Survey) -> State {
+  State { pixels: pixels_in(survey), mappings: mappings_in(survey, @frames), places: @places.items }
+}
+
+// Every frame and every measured click has its step.
+spec fn Layout.has_every_step(self, survey: Survey) -> Bool {
+  opaque
+  every frame in @frames { frame.has_its_steps(survey, self) }
+}
+
+spec fn Frame.has_its_steps(self, survey: Survey, layout: Layout) -> Bool {
+  opaque
+  layout.steps.has(:solve(@photo, @corners))
+    and (every id in @beyond_horizon {
+      layout.missed.items.get(survey.landmark_of(id)) is some(missed) and missed.has(id)
+    })
+    and every id in @measured {
+      place_of(survey, layout.places, id) is not none
+        and layout.missed.items.get(survey.landmark_of(id)) is some(missed)
+        and layout.steps.has(:measure(id, missed))
+    }
+}
+
 pub fn lay_out(survey: Survey) -> Layout {
   proved require survey.is_linked()
 
@@ -173,6 +211,10 @@ pub fn lay_out(survey: Survey) -> Layout {
     every frame in result.frames { frame.has_none_in_line(survey, result.places) }
   }
 
+  // The steps give exactly these mappings and places.
+  claim if succeeds { result.has_every_step(survey) }
+  claim if succeeds { result.state(survey).is_solved_by(survey, result.steps) }
+
   // A survey is refused only if `solve` refuses a photo's corners, or a photo lacks references.
   claim fails == (solve failed _ or too_few_references called)
 
@@ -195,6 +237,7 @@ pub fn lay_out(survey: Survey) -> Layout {
   }
 
   while not waiting.is_empty() {
+    invariant layout.is_sound(survey)
     invariant layout.frames.size + waiting.size == survey.photos.size
     invariant every at in 0..survey.photos.size {
       layout.frames.count(frame => Int(frame.photo) == at) + waiting.count(each => Int(each) == at)
@@ -203,6 +246,8 @@ pub fn lay_out(survey: Survey) -> Layout {
 
     ready = waiting.find_where(photo => references(survey, layout.places, photo).size >= 4)
       else fail too_few_references(survey, layout.places, waiting)
+    spec next = Int(waiting[ready])
+    prove next < survey.photos.size and waiting.count(each => Int(each) == next) > 0
     layout.add(survey, waiting.remove(ready))
   }
 
@@ -210,29 +255,15 @@ pub fn lay_out(survey: Survey) -> Layout {
 }
 
 fn Layout.add(edit self, survey: Survey, photo: PhotoId) {
-  proved require survey.is_linked()
+  proved require survey.is_linked(), @is_sound(survey)
+  proved require @frames.count(frame => Int(frame.photo) == Int(photo)) == 0
 
+  claim if succeeds { @is_sound(survey) }
   claim if succeeds {
     @frames.last() is some(added) and added.photo == photo and @frames == old @frames + [added]
   }
 
-  claim if succeeds and (every frame in old @frames { frame.is_complete(survey, old @places) }) {
-    every frame in @frames { frame.is_complete(survey, @places) }
-  }
-
-  claim if succeeds
-      and (old self).is_exact(survey)
-      and (old self).keeps_known(survey)
-      and (old self).uses_every_reference(survey) {
-    @uses_every_reference(survey)
-  } by {
-    references_stay_used(old self, self, survey)
-  }
-
   claim fails == (solve failed _)
-  claim if succeeds and (old self).is_exact(survey) { @is_exact(survey) }
-  claim if succeeds and (old self).invents_nothing(survey) { @invents_nothing(survey) }
-  claim keeps_places(old @places, @places)
 
   found = @best_first(survey, references(survey, @places, photo))
   corners = [found[0], found[1], found[2], found[3]]
@@ -242,49 +273,87 @@ fn Layout.add(edit self, survey: Survey, photo: PhotoId) {
 
   var frame = Frame { photo, mapping, corners, checks: copy found[4..] }
   @steps.push(:solve(photo, corners))
-  clicks = survey.photos[photo].clicks
-  prove every id: ClickId { clicks.has(id) == (survey.photo_of(id) == Int(photo)) }
+  proof solving_is_recorded(old self, self, survey, frame)
+  prove frame.has_none_in_line(survey, @places)
+  prove every id in corners { frame.fits(survey, @places, id) }
   prove every id: ClickId { found.has(id) == (corners.has(id) or frame.checks.has(id)) }
+  prove frame.has_the_references(survey, @places)
+  @finish(survey, frame)
+}
+
+// Measures the frame's other clicks, and adds it.
+fn Layout.finish(edit self, survey: Survey, take solved: Frame) {
+  proved require survey.is_linked(), @has_sound_frames(survey), @is_recording(survey, solved)
+  proved require solved.has_none_in_line(survey, @places),
+    solved.has_the_references(survey, @places)
+  proved require every id in solved.corners { solved.fits(survey, @places, id) }
+  proved require solved.measured.is_empty(), solved.beyond_horizon.is_empty()
+
+  claim @is_sound(survey)
+  claim @frames.last() is some(added)
+    and added.photo == old solved.photo
+    and @frames == old @frames + [added]
+
+  spec start = solved
+  var frame = solved
+  clicks = survey.photos[frame.photo].clicks
+  prove every id: ClickId { clicks.has(id) == (survey.photo_of(id) == Int(frame.photo)) }
   for done, id in clicks {
+    invariant @is_recording(survey, frame)
+    invariant frame
+      == Frame { ..start, measured: frame.measured, beyond_horizon: frame.beyond_horizon }
     invariant keeps_places(old @places, @places)
-    invariant every each in frame.measured { clicks.has(each) }
+    invariant every each in frame.measured {
+      clicks.has(each) and frame.fits(survey, @places, each)
+    }
+
     invariant every each in frame.beyond_horizon {
       clicks.has(each) and not frame.is_on_slab(survey, each)
     }
 
     invariant every each in clicks[..done] {
       frame.beyond_horizon.has(each)
-        or (place_of(survey, @places, each) is not none
-          and (found.has(each) or frame.measured.has(each)))
+        or frame.measured.has(each)
+        or place_of(survey, old @places, each) is not none
     }
 
     invariant every at, place in @places.items {
       place == (old @places).items[at] or frame.measures(survey, at)
     }
 
-    click = survey.clicks[id]
-    if @places[click.landmark] is not none { continue }
-    if frame.mapping.apply(click.pixel) is some(place) {
-      @places[click.landmark] = place
-      @placed_by[click.landmark] = photo
-      @steps.push(:measure(id, @missed[click.landmark]))
-      frame.measured.push(id)
-    } else {
-      @missed[click.landmark].push(id)
-      frame.beyond_horizon.push(id)
-    }
+    @measure(survey, edit frame, id)
   }
 
   prove frame.has_its_own_clicks(survey)
   prove frame.places_all_it_can(survey, @places)
+  prove quad_on_slab(survey, @places, frame.corners)
+    == quad_on_slab(survey, old @places, frame.corners)
   prove frame.has_none_in_line(survey, @places)
-  prove every earlier in @frames {
-    if earlier.is_complete(survey, old @places) { earlier.is_complete(survey, @places) }
-  } by {
-    frame_stays_complete(earlier, survey, old @places, @places)
-  }
-
+  spec (unfinished, added) = (self, frame)
   @frames.push(frame)
+  proof frame_is_recorded(unfinished, self, survey, added)
+  proof frames_stay_sound(old self, self, survey, added)
+}
+
+// Places the click's landmark, unless it has a place already or the click is beyond the horizon.
+fn Layout.measure(edit self, survey: Survey, edit frame: Frame, id: ClickId) {
+  proved require @is_recording(survey, frame), survey.photo_of(id) == Int(frame.photo)
+
+  claim @is_recording(survey, frame)
+
+  click = survey.clicks[id]
+  if @places[click.landmark] is not none { return }
+  if frame.mapping.apply(click.pixel) is some(place) {
+    @places[click.landmark] = place
+    @placed_by[click.landmark] = frame.photo
+    @steps.push(:measure(id, @missed[click.landmark]))
+    frame.measured.push(id)
+    proof place_is_recorded(old self, self, survey, old frame, frame, id)
+  } else {
+    @missed[click.landmark].push(id)
+    frame.beyond_horizon.push(id)
+    proof miss_is_recorded(old self, self, survey, old frame, frame, id)
+  }
 }
 
 // Returns the photo's clicks on landmarks that have a place.

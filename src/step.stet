@@ -107,7 +107,7 @@ pub spec fn State.obeys(self, survey: Survey, step: Step) -> Bool {
   }
 }
 
-spec fn with_slot<T: Exact>(items: [T], at: Int, item: T) -> List<T> {
+pub spec fn with_slot<T: Exact>(items: [T], at: Int, item: T) -> List<T> {
   if 0 <= at < items.size { items.with_item_at(at, item) } else { items }
 }
 
