@@ -166,6 +166,10 @@ pub spec fn Layout.state(self, survey: Survey) -> State {
   State { pixels: pixels_in(survey), mappings: mappings_in(survey, @frames), places: @places.items }
 }
 
+pub spec fn Layout.is_solved(self, survey: Survey) -> Bool {
+  @state(survey).is_solved_by(survey, @steps)
+}
+
 // Every frame and every measured click has its step.
 spec fn Layout.has_every_step(self, survey: Survey) -> Bool {
   opaque
@@ -213,7 +217,7 @@ pub fn lay_out(survey: Survey) -> Layout {
 
   // The steps give exactly these mappings and places.
   claim if succeeds { result.has_every_step(survey) }
-  claim if succeeds { result.state(survey).is_solved_by(survey, result.steps) }
+  claim if succeeds { result.is_solved(survey) }
 
   // A survey is refused only if `solve` refuses a photo's corners, or a photo lacks references.
   claim fails == (solve failed _ or too_few_references called)

@@ -26,6 +26,8 @@ pub data Check {
 }
 
 pub fn checks_for(survey: Survey, layout: Layout) -> List<Check> {
+  proved require layout.is_solved(survey)
+
   scene = Scene(survey, layout)
   clicks = layout.frames.flat_map(frame => frame.checks)
   found = spreads(survey, layout, clicks.map(click => Figure.gap(click)))

@@ -42,6 +42,8 @@ pub fn report_on(survey: Survey, style: Style) -> Report {
 }
 
 fn findings_for(survey: Survey, layout: Layout) -> List<Finding> {
+  proved require layout.is_solved(survey)
+
   // Without a known length, all that the tables are made from is ratios.
   claim if survey.scale is none {
     every finding in result { finding.figure is :ratio(_) }

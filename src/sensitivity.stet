@@ -32,6 +32,8 @@ type Gauge {
 
 // Returns how far each figure can move. One that has no value to begin with is still.
 pub fn spreads(survey: Survey, layout: Layout, figures: [Figure]) -> List<Spread> {
+  proved require layout.is_solved(survey)
+
   var scene = Scene(survey, layout)
   var gauges = figures.map(figure => Gauge { figure, start: reading_of(figure, survey, scene) })
   for id: ClickId, click in survey.clicks {

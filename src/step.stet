@@ -134,6 +134,7 @@ pub spec fn State.after_step(self, survey: Survey, step: Step) -> State {
 }
 
 pub spec fn State.after_steps(self, survey: Survey, steps: [Step]) -> State {
+  claim result.pixels == @pixels
   claim result.mappings.size == @mappings.size and result.places.size == @places.size
 
   step = steps.last() else return self
