@@ -1,8 +1,11 @@
 // The numbers that a survey asks for, and how each is worked out from the landmarks' places.
+part proofs/figures
+
 import ./chain { Places }
-import ./fraction { Fraction }
+import ./fraction { Fraction, Rational }
 import ./point { Point }
 import ./scene { Reach, Scene }
+import ./step { Slot, State }
 import ./survey { BoneId, ClickId, LandmarkId, Problem, Ratio, Span, Survey }
 
 pub type Figure =
@@ -21,6 +24,58 @@ pub spec fn Value.equals(self, other: Value) -> Bool {
     (:point(p), :point(q)) => p.is_at(q)
     (:root_of(p), :root_of(q)) => p.value().equals(q.value())
     else => false
+  }
+}
+
+// The square of a span's length, in the units of the known positions.
+pub spec fn square_of_span(places: [Point?], span: Span) -> Rational? {
+  (from, to) = (try places.get(Int(span.from)), try places.get(Int(span.to)))
+  (try from).separation(try to)
+}
+
+spec fn square_of_bone(survey: Survey, state: State, bone: BoneId) -> Rational? {
+  square_of_span(state.places, (try survey.bones.get(Int(bone))).span)
+}
+
+spec fn quotient(above: Rational, below: Rational) -> Rational? {
+  if below.above == 0 { none } else { above.over(below) }
+}
+
+spec fn square_of_scale(survey: Survey, state: State) -> Rational? {
+  measured = (try survey.scale).measured else return Rational { above: 1, below: 1 }
+  quotient(measured.length.value().squared(), try square_of_span(state.places, measured.span))
+}
+
+spec fn square_of_length(survey: Survey, state: State, bone: BoneId) -> Rational? {
+  (try square_of_bone(survey, state, bone)).times(try square_of_scale(survey, state))
+}
+
+spec fn square_of_ratio(survey: Survey, state: State, ratio: Ratio) -> Rational? {
+  quotient(
+    try square_of_bone(survey, state, ratio.above),
+    try square_of_bone(survey, state, ratio.below),
+  )
+}
+
+spec fn is_point(value: Value?, expected: Point?) -> Bool {
+  point = expected else return value is none
+  value is some(:point(found)) and found == point
+}
+
+spec fn is_root(value: Value?, expected: Rational?) -> Bool {
+  square = expected else return value is none
+  value is some(:root_of(found)) and found.value() == square
+}
+
+// What each figure means, in exact arithmetic.
+pub spec fn Figure.has_value(self, survey: Survey, state: State, value: Value?) -> Bool {
+  opaque
+  match self {
+    :place(landmark) => is_point(value, state.place(Int(landmark)))
+    :gap(click) => is_point(value, state.gap(survey, click))
+    :scale => is_root(value, square_of_scale(survey, state))
+    :length(bone) => is_root(value, square_of_length(survey, state, bone))
+    :ratio(ratio) => is_root(value, square_of_ratio(survey, state, ratio))
   }
 }
 
@@ -44,6 +99,8 @@ pub fn figures_for(survey: Survey) -> List<Figure> {
 
 // Returns none if a landmark that it needs has no place, or if it would divide by zero.
 pub fn Figure.value(self, survey: Survey, scene: Scene) -> Value? {
+  claim @has_value(survey, scene.state(), result)
+
   places = scene.places
   match self {
     :place(landmark) => :point(try places[landmark])
@@ -60,8 +117,22 @@ pub fn Figure.value(self, survey: Survey, scene: Scene) -> Value? {
   }
 }
 
+// Nothing that changes inside the reach changes the figure's value.
+pub spec fn Figure.ignores(self, survey: Survey, reach: Reach) -> Bool {
+  opaque
+  every a: State {
+    every b: State {
+      every value: Value? {
+        if reach.confines(a, b) and @has_value(survey, a, value) { @has_value(survey, b, value) }
+      }
+    }
+  }
+}
+
 // Returns false only if the reach's click can't change the figure's value.
 pub fn Figure.depends_on(self, survey: Survey, reach: Reach) -> Bool {
+  claim result or @ignores(survey, reach) by { unreached_figure_is_unchanged(self, survey, reach) }
+
   match self {
     :place(landmark) => reach.landmarks[landmark]
     :gap(id) => {
@@ -98,6 +169,12 @@ pub fn check_scale(survey: Survey, places: Places) {
 
 // In the units of the known positions.
 pub fn squared_length(places: Places, span: Span) -> Fraction? {
+  claim if result is some(square) {
+    square_of_span(places.items, span) == square.value()
+  } else {
+    square_of_span(places.items, span) is none
+  }
+
   (try places[span.from]).squared_distance(try places[span.to])
 }
 

@@ -126,6 +126,12 @@ pub fn Mapping.inverse(self) -> Mapping {
   Mapping { matrix: @matrix.adjugate().times(Integer.from_int(@handedness())) }
 }
 
+// Returns the offset to `pixel` from where `place` is expected, or none if that's behind the
+// camera.
+pub fn Mapping.gap(self, pixel: Point, place: Point) -> Point? {
+  pixel.minus(try @inverse().apply(place))
+}
+
 // Returns -1 if the mapping turns the plane over, and 1 if it doesn't.
 pub fn Mapping.handedness(self) -> Int { @matrix.determinant().sign() }
 

@@ -152,9 +152,10 @@ fn Scene.redo(edit self, survey: Survey, step: Step) {
 
 // Returns how far a reference's click is from where its photo's mapping expects it, in pixels.
 pub fn Scene.gap(self, survey: Survey, id: ClickId) -> Point? {
+  claim result == @state().gap(survey, id)
+
   click = survey.clicks[id]
-  expected = try (try @mappings[click.photo]).inverse().apply(try @places[click.landmark])
-  @pixels[id].minus(expected)
+  (try @mappings[click.photo]).gap(@pixels[id], try @places[click.landmark])
 }
 
 fn Scene.mapping_from(self, survey: Survey, corners: [ClickId; 4]) -> Mapping? {

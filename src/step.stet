@@ -97,6 +97,14 @@ pub spec fn State.first_landing(self, survey: Survey, clicks: [ClickId]) -> Poin
   @landing(survey, clicks[try clicks.find_where(id => @landing(survey, id) is not none)])
 }
 
+pub spec fn State.gap(self, survey: Survey, click: ClickId) -> Point? {
+  opaque
+  (try @mapping(survey.photo_of(click))).gap(
+    try @pixels.get(Int(click)),
+    try @place(survey.landmark_of(click)),
+  )
+}
+
 // The step's output is what its inputs give.
 pub spec fn State.obeys(self, survey: Survey, step: Step) -> Bool {
   opaque

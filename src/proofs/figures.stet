@@ -1,0 +1,81 @@
+part of figures
+
+// A figure has one value in a state.
+pub proof fn value_is_unique(figure: Figure, survey: Survey, state: State, a: Value?, b: Value?) {
+  require figure.has_value(survey, state, a), figure.has_value(survey, state, b)
+
+  claim a == b
+
+  if a is some(:root_of(p)) and b is some(:root_of(q)) {
+    prove p.value() == q.value()
+    p.numerator.equals_by_value(q.numerator)
+    p.denominator.equals_by_value(q.denominator)
+  }
+}
+
+spec fn reaches_span(reach: Reach, span: Span) -> Bool {
+  reach.has(:place(Int(span.from))) or reach.has(:place(Int(span.to)))
+}
+
+spec fn reaches_bone(reach: Reach, survey: Survey, id: BoneId) -> Bool {
+  survey.bones.get(Int(id)) is some(bone) and reaches_span(reach, bone.span)
+}
+
+spec fn reaches_scale(reach: Reach, survey: Survey) -> Bool {
+  survey.scale is some(scale)
+    and scale.measured is some(measured)
+    and reaches_span(reach, measured.span)
+}
+
+spec fn Figure.is_reached(self, survey: Survey, reach: Reach) -> Bool {
+  match self {
+    :place(landmark) => reach.has(:place(Int(landmark)))
+    :gap(id) => id == reach.click
+      or reach.has(:mapping(survey.photo_of(id)))
+      or reach.has(:place(survey.landmark_of(id)))
+    :scale => reaches_scale(reach, survey)
+    :length(bone) => reaches_bone(reach, survey, bone) or reaches_scale(reach, survey)
+    :ratio(ratio) =>
+      reaches_bone(reach, survey, ratio.above) or reaches_bone(reach, survey, ratio.below)
+  }
+}
+
+proof fn value_is_kept(
+  figure: Figure,
+  survey: Survey,
+  reach: Reach,
+  a: State,
+  b: State,
+  value: Value?,
+) {
+  require not figure.is_reached(survey, reach),
+    reach.confines(a, b),
+    figure.has_value(survey, a, value)
+
+  claim figure.has_value(survey, b, value)
+
+  prove every at: Int { reach.has(:place(at)) or a.place(at) == b.place(at) }
+
+  if figure is :gap(id) {
+    prove a.agrees_on(b, :pixel(Int(id))) and a.agrees_on(b, :mapping(survey.photo_of(id)))
+    prove a.gap(survey, id) == b.gap(survey, id)
+  }
+}
+
+proof fn unreached_figure_is_unchanged(figure: Figure, survey: Survey, reach: Reach) {
+  claim figure.is_reached(survey, reach) or figure.ignores(survey, reach)
+
+  if not figure.is_reached(survey, reach) {
+    prove every a: State {
+      every b: State {
+        every value: Value? {
+          if reach.confines(a, b) and figure.has_value(survey, a, value) {
+            figure.has_value(survey, b, value)
+          }
+        }
+      }
+    } by {
+      value_is_kept(figure, survey, reach, a, b, value)
+    }
+  }
+}
