@@ -1,19 +1,27 @@
 // How far each figure moves when one click is a pixel off. Nothing is estimated from a slope: each
 // click is really moved, and all that depends on it is solved again.
+part proofs/sensitivity
+
 import big { Integer }
 import ./chain { Layout }
-import ./figures { Figure }
-import ./fraction { Fraction }
+import ./figures { Figure, Value, value_is_unique }
+import ./fraction { Fraction, Rational }
 import ./point { Point }
-import ./reading { Reading, fine_places, from_fine }
-import ./scene { Reach, Scene }
+import ./reading {
+  Reading, are_alike, equal_values_are_within, fine_places, from_fine, is_within,
+  larger_limit_holds,
+}
+import ./scene { Reach, Scene, reach_leaves_nothing_out }
+import ./step { State, solved_state_is_kept }
 import ./survey { ClickId, Survey }
 
 const neighbors = [(-1, -1), (0, -1), (1, -1), (-1, 0), (1, 0), (-1, 1), (0, 1), (1, 1)]
 
+pub type Distance = Fraction where not it.numerator.negative
+
 pub type Move =
   | still  // No click moves the figure.
-  | up_to(distance: Fraction, click: ClickId)  // This click moves it the furthest.
+  | up_to(distance: Distance, click: ClickId)  // This click moves it the furthest.
   | unbounded(click: ClickId)  // With this click a pixel off, the figure has no value at all.
 
 pub data Spread {
@@ -30,48 +38,246 @@ type Gauge {
   total: Integer = Integer.from_int(0),  // In counts of the last fine place.
 }
 
+// One click, moved to a neighboring pixel.
+pub data Slip { click: ClickId, dx: Int, dy: Int }
+  where -1 <= dx <= 1 and -1 <= dy <= 1 and (dx != 0 or dy != 0)
+
+// What comes of doing all the layout's steps again, after the slip.
+pub spec fn Slip.outcome(self, survey: Survey, layout: Layout) -> State? {
+  opaque
+  pixel = (try survey.clicks.get(Int(@click))).pixel.minus(Point.whole(@dx, @dy))
+  layout.state(survey).with_pixel(@click, pixel).after_steps(survey, layout.steps)
+}
+
+pub spec fn Move.limit(self) -> Rational? {
+  match self {
+    :still => Rational { above: 0, below: 1 }
+    :up_to(distance, _) => distance.value()
+    :unbounded(_) => none
+  }
+}
+
+// If the figure has a value in the first state, it has one in the second, at most `limit` away.
+pub spec fn stays_within(
+  figure: Figure,
+  survey: Survey,
+  from: State,
+  to: State,
+  limit: Rational,
+) -> Bool {
+  opaque
+  every start: Value {
+    every end: Value? {
+      if figure.has_value(survey, from, start) and figure.has_value(survey, to, end) {
+        end is some(moved) and is_within(start, moved, limit)
+      }
+    }
+  }
+}
+
+pub spec fn no_slip_exceeds(
+  figure: Figure,
+  survey: Survey,
+  layout: Layout,
+  limit: Rational,
+) -> Bool {
+  opaque
+  every slip: Slip {
+    if slip.outcome(survey, layout) is some(moved) {
+      stays_within(figure, survey, layout.state(survey), moved, limit)
+    }
+  }
+}
+
+pub spec fn can_be_lost(figure: Figure, survey: Survey, layout: Layout, click: ClickId) -> Bool {
+  opaque
+  any slip: Slip {
+    slip.click == click
+      and slip.outcome(survey, layout) is some(moved)
+      and figure.has_value(survey, moved, none)
+  }
+}
+
+pub spec fn Move.is_true_of(self, figure: Figure, survey: Survey, layout: Layout) -> Bool {
+  opaque
+  if self is :unbounded(click) { return can_be_lost(figure, survey, layout, click) }
+  @limit() is some(limit) and no_slip_exceeds(figure, survey, layout, limit)
+}
+
 // Returns how far each figure can move. One that has no value to begin with is still.
 pub fn spreads(survey: Survey, layout: Layout, figures: [Figure]) -> List<Spread> {
   proved require layout.is_solved(survey)
 
+  // No slip moves a figure further, and a move is unbounded only if a slip leaves it no value.
+  claim result.size == figures.size
+    and every at, spread in result { spread.largest.is_true_of(figures[at], survey, layout) }
+
   var scene = Scene(survey, layout)
   var gauges = figures.map(figure => Gauge { figure, start: reading_of(figure, survey, scene) })
-  for id: ClickId, click in survey.clicks {
-    reach = Reach(survey, layout.steps, id)
-    var affected = List<Int>()
-    for at, gauge in gauges {
-      if gauge.start is not none and gauge.figure.depends_on(survey, reach) { affected.push(at) }
+  for id: ClickId, _ in survey.clicks {
+    invariant scene.state() == layout.state(survey) and gauges.size == figures.size
+    invariant every at, gauge in gauges {
+      gauge.figure == figures[at] and gauge.has_tried(survey, layout, Int(id))
     }
 
-    if affected.is_empty() { continue }
-    for (dx, dy) in neighbors {
-      scene.move_click(survey, reach, click.pixel.minus(Point.whole(dx, dy)))
-      for at in affected {
-        now = reading_of(figures[at], survey, scene)
-        gauges[at].record(id, now)
-      }
-    }
+    try_click(survey, layout, id, edit scene, edit gauges)
+  }
 
-    for at in affected { gauges[at].finish_click() }
-    scene.move_click(survey, reach, click.pixel)
+  prove every gauge in gauges { gauge.largest.is_true_of(gauge.figure, survey, layout) } by {
+    all_were_tried(gauge, survey, layout)
   }
 
   gauges.map(gauge => gauge.spread())
 }
 
+// Moves the click to each of its neighbors, and then puts it back.
+fn try_click(
+  survey: Survey,
+  layout: Layout,
+  id: ClickId,
+  edit scene: Scene,
+  edit gauges: List<Gauge>,
+) {
+  proved require layout.is_solved(survey), scene.state() == layout.state(survey)
+  proved require every gauge in gauges { gauge.has_tried(survey, layout, Int(id)) }
+
+  claim scene.state() == layout.state(survey) and follow_the_same(gauges, old gauges)
+  claim every gauge in gauges { gauge.has_tried(survey, layout, Int(id) + 1) }
+
+  spec solved = layout.state(survey)
+  pixel = survey.clicks[id].pixel
+  reach = Reach(survey, layout.steps, id)
+  affected = affected_by(survey, reach, gauges)
+  prove every at, gauge in gauges {
+    if not affected.has(at) { gauge.has_tried(survey, layout, Int(id) + 1) }
+  } by {
+    click_needs_no_try(gauge, survey, layout, reach)
+  }
+
+  if affected.is_empty() { return }
+  for done, (dx, dy) in neighbors {
+    invariant reach.confines(solved, scene.state()) and follow_the_same(gauges, old gauges)
+    invariant every at, gauge in gauges {
+      if affected.has(at) {
+        gauge.is_trying(survey, layout, id, done)
+      } else {
+        gauge == (old gauges)[at]
+      }
+    }
+
+    moved = pixel.minus(Point.whole(dx, dy))
+    proof reach_leaves_nothing_out(solved, scene.state(), survey, layout.steps, reach, moved)
+    scene.move_click(survey, reach, moved)
+    prove slip_to(id, done).outcome(survey, layout) == scene.state()
+    spec earlier = gauges
+    record_all(survey, scene, id, affected, edit gauges)
+    prove every at, gauge in gauges {
+      if affected.has(at) { gauge.is_trying(survey, layout, id, done + 1) }
+    } by {
+      slip_is_tried(earlier[at], gauge, survey, layout, id, done, scene.state())
+    }
+  }
+
+  spec tried = gauges
+  finish_all(affected, edit gauges)
+  prove every at, gauge in gauges {
+    if affected.has(at) { gauge.has_tried(survey, layout, Int(id) + 1) }
+  } by {
+    click_is_tried(tried[at], gauge, survey, layout, id)
+  }
+
+  proof reach_leaves_nothing_out(solved, scene.state(), survey, layout.steps, reach, pixel)
+  prove solved.with_pixel(id, pixel) == solved
+  proof solved_state_is_kept(solved, survey, layout.steps)
+  scene.move_click(survey, reach, pixel)
+}
+
+fn affected_by(survey: Survey, reach: Reach, gauges: [Gauge]) -> List<Int> {
+  claim every at, gauge in gauges {
+    result.has(at) or gauge.start is none or gauge.figure.ignores(survey, reach)
+  }
+
+  claim is_increasing(result)
+
+  var affected = List<Int>()
+  for at, gauge in gauges {
+    invariant is_increasing(affected) and every each in affected { each < at }
+
+    if gauge.start is not none and gauge.figure.depends_on(survey, reach) { affected.push(at) }
+  }
+
+  affected
+}
+
+fn record_all(
+  survey: Survey,
+  scene: Scene,
+  click: ClickId,
+  affected: [Int],
+  edit gauges: List<Gauge>,
+) {
+  proved require is_increasing(affected)
+
+  claim follow_the_same(gauges, old gauges) and every at, gauge in gauges {
+    if affected.has(at) {
+      gauge.has_recorded((old gauges)[at], survey, scene.state(), click)
+    } else {
+      gauge == (old gauges)[at]
+    }
+  }
+
+  for done, at in affected {
+    invariant follow_the_same(gauges, old gauges) and every each, gauge in gauges {
+      if affected[..done].has(each) {
+        gauge.has_recorded((old gauges)[each], survey, scene.state(), click)
+      } else {
+        gauge == (old gauges)[each]
+      }
+    }
+
+    gauges[at].record(survey, scene, click)
+  }
+}
+
+fn finish_all(affected: [Int], edit gauges: List<Gauge>) {
+  proved require is_increasing(affected)
+
+  claim follow_the_same(gauges, old gauges) and every at, gauge in gauges {
+    if affected.has(at) { gauge.has_finished((old gauges)[at]) } else { gauge == (old gauges)[at] }
+  }
+
+  for done, at in affected {
+    invariant follow_the_same(gauges, old gauges) and every each, gauge in gauges {
+      if affected[..done].has(each) {
+        gauge.has_finished((old gauges)[each])
+      } else {
+        gauge == (old gauges)[each]
+      }
+    }
+
+    gauges[at].finish_click()
+  }
+}
+
 fn reading_of(figure: Figure, survey: Survey, scene: Scene) -> Reading? {
+  claim figure.has_value(survey, scene.state(), value_of(result))
+
   Reading(try figure.value(survey, scene))
 }
 
-fn Gauge.record(edit self, click: ClickId, now: Reading?) {
+fn Gauge.record(edit self, survey: Survey, scene: Scene, click: ClickId) {
+  claim @figure == old @figure and @has_recorded(old self, survey, scene.state(), click)
+
   start = @start else panic("only a figure that has a value is followed")
-  @current = larger(
-    @current,
-    if now is some(end) { :up_to(start.distance(end), click) } else { :unbounded(click) },
-  )
+  now = reading_of(@figure, survey, scene)
+  move: Move = if now is some(end) { :up_to(start.distance(end), click) } else { :unbounded(click) }
+  prove (old self).finds(survey, scene.state(), click, move)
+  @current = larger(@current, move)
 }
 
 fn Gauge.finish_click(edit self) {
+  claim @figure == old @figure and @has_finished(old self)
+
   if @current is :up_to(distance, _) { @total = @total.add(distance.scaled(fine_places, :floor)) }
   @largest = larger(@largest, replace(edit @current, :still))
 }
@@ -85,6 +291,8 @@ fn Gauge.spread(self) -> Spread {
 
 // In a tie, the earlier click is the one that's named.
 fn larger(earlier: Move, later: Move) -> Move {
+  claim result.is_larger_of(earlier, later)
+
   is_larger = match (earlier, later) {
     (:unbounded(_), _) | (_, :still) => false
     (_, :unbounded(_)) => true

@@ -163,3 +163,17 @@ proof fn items_make_a_list<T: Exact>(a: [T], b: [T]) {
 
   prove a.get(min(a.size, b.size)) == b.get(min(a.size, b.size))
 }
+
+pub proof fn solved_state_is_kept(state: State, survey: Survey, steps: [Step]) {
+  require state.is_solved_by(survey, steps)
+
+  claim state.after_steps(survey, steps) == state
+
+  prove every step in steps { state.has_room_for(survey, step) } by {
+    prove state.obeys(survey, step)
+  }
+
+  steps_are_obeyed(state, survey, steps)
+  steps_change_their_outputs(state, survey, steps)
+  solution_is_unique(state, state.after_steps(survey, steps), survey, steps)
+}

@@ -1,0 +1,334 @@
+part of sensitivity
+
+spec fn value_of(reading: Reading?) -> Value? { (try reading).value }
+
+spec fn is_increasing(numbers: [Int]) -> Bool {
+  every at, number in numbers {
+    every earlier in 0..at { numbers[earlier] < number }
+  }
+}
+
+spec fn follow_the_same(a: [Gauge], b: [Gauge]) -> Bool {
+  a.size == b.size and every at, gauge in a { gauge.figure == b[at].figure }
+}
+
+type Neighbor = Int where 0 <= it < neighbors.size
+
+spec fn slip_to(click: ClickId, at: Neighbor) -> Slip {
+  Slip { click, dx: neighbors[at].0, dy: neighbors[at].1 }
+}
+
+spec fn Move.is_at_most(self, other: Move) -> Bool {
+  large = other.limit() else return true
+  @limit() is some(small) and small.is_at_most(large)
+}
+
+spec fn Move.is_larger_of(self, a: Move, b: Move) -> Bool {
+  opaque
+  (self == a or self == b) and a.is_at_most(self) and b.is_at_most(self)
+}
+
+spec fn Move.covers(self, figure: Figure, survey: Survey, layout: Layout, slip: Slip) -> Bool {
+  opaque
+  limit = @limit() else return true
+  moved = slip.outcome(survey, layout) else return true
+  stays_within(figure, survey, layout.state(survey), moved, limit)
+}
+
+spec fn Move.is_earned(self, figure: Figure, survey: Survey, layout: Layout) -> Bool {
+  :unbounded(click) = self else return true
+  can_be_lost(figure, survey, layout, click)
+}
+
+// The gauge has tried every slip of the first `count` clicks.
+spec fn Gauge.has_tried(self, survey: Survey, layout: Layout, count: Int) -> Bool {
+  opaque
+  @figure.has_value(survey, layout.state(survey), value_of(@start))
+    and @current.is_earned(@figure, survey, layout)
+    and @largest.is_earned(@figure, survey, layout)
+    and every slip: Slip {
+      if Int(slip.click) < count { @largest.covers(@figure, survey, layout, slip) }
+    }
+}
+
+// It has also tried this click's first `count` neighbors.
+spec fn Gauge.is_trying(self, survey: Survey, layout: Layout, click: ClickId, count: Int) -> Bool {
+  opaque
+  @has_tried(survey, layout, Int(click)) and every at: Neighbor {
+    if at < count { @current.covers(@figure, survey, layout, slip_to(click, at)) }
+  }
+}
+
+spec fn Gauge.finds(self, survey: Survey, state: State, click: ClickId, move: Move) -> Bool {
+  opaque
+  start = @start else return false
+  limit =
+    move.limit() else return move == :unbounded(click) and @figure.has_value(survey, state, none)
+  any end: Value {
+    @figure.has_value(survey, state, end)
+      and (not are_alike(start.value, end) or is_within(start.value, end, limit))
+  }
+}
+
+spec fn Gauge.has_recorded(
+  self,
+  earlier: Gauge,
+  survey: Survey,
+  state: State,
+  click: ClickId,
+) -> Bool {
+  opaque
+  @figure == earlier.figure
+    and value_of(@start) == value_of(earlier.start)
+    and @largest == earlier.largest
+    and any move: Move {
+      earlier.finds(survey, state, click, move) and @current.is_larger_of(earlier.current, move)
+    }
+}
+
+spec fn Gauge.has_finished(self, earlier: Gauge) -> Bool {
+  opaque
+  @figure == earlier.figure
+    and value_of(@start) == value_of(earlier.start)
+    and @current == :still
+    and @largest.is_larger_of(earlier.largest, earlier.current)
+}
+
+proof fn stays_within_more(
+  figure: Figure,
+  survey: Survey,
+  from: State,
+  to: State,
+  small: Rational,
+  large: Rational,
+) {
+  require small.below > 0,
+    large.below > 0,
+    small.is_at_most(large),
+    stays_within(figure, survey, from, to, small)
+
+  claim stays_within(figure, survey, from, to, large)
+
+  prove every start: Value {
+    every end: Value {
+      if is_within(start, end, small) { is_within(start, end, large) }
+    }
+  } by {
+    larger_limit_holds(start, end, small, large)
+  }
+}
+
+pub proof fn no_slip_exceeds_more(
+  figure: Figure,
+  survey: Survey,
+  layout: Layout,
+  small: Rational,
+  large: Rational,
+) {
+  require small.below > 0,
+    large.below > 0,
+    small.is_at_most(large),
+    no_slip_exceeds(figure, survey, layout, small)
+
+  claim no_slip_exceeds(figure, survey, layout, large)
+
+  solved = layout.state(survey)
+  prove every moved: State {
+    if stays_within(figure, survey, solved, moved, small) {
+      stays_within(figure, survey, solved, moved, large)
+    }
+  } by {
+    stays_within_more(figure, survey, solved, moved, small, large)
+  }
+}
+
+proof fn larger_move_covers(
+  small: Move,
+  large: Move,
+  figure: Figure,
+  survey: Survey,
+  layout: Layout,
+) {
+  require small.is_at_most(large)
+
+  claim every slip: Slip {
+    if small.covers(figure, survey, layout, slip) { large.covers(figure, survey, layout, slip) }
+  } by {
+    if small.limit() is some(low)
+        and large.limit() is some(high)
+        and slip.outcome(survey, layout) is some(moved) {
+      stays_within_more(figure, survey, layout.state(survey), moved, low, high)
+    }
+  }
+}
+
+proof fn found_move_covers(
+  gauge: Gauge,
+  survey: Survey,
+  layout: Layout,
+  slip: Slip,
+  moved: State,
+  move: Move,
+) {
+  require gauge.figure.has_value(survey, layout.state(survey), value_of(gauge.start))
+  require slip.outcome(survey, layout) == moved, gauge.finds(survey, moved, slip.click, move)
+
+  claim move.covers(gauge.figure, survey, layout, slip),
+    move.is_earned(gauge.figure, survey, layout)
+
+  (figure, solved) = (gauge.figure, layout.state(survey))
+  if move.limit() is some(limit) and gauge.start is some(start) {
+    prove every end: Value {
+      if figure.has_value(survey, moved, end) { are_alike(start.value, end) }
+    }
+
+    prove every end: Value {
+      if figure.has_value(survey, moved, end) and is_within(start.value, end, limit) {
+        stays_within(figure, survey, solved, moved, limit)
+      }
+    } by {
+      one_pair_is_enough(figure, survey, solved, moved, start.value, end, limit)
+    }
+  }
+}
+
+proof fn one_pair_is_enough(
+  figure: Figure,
+  survey: Survey,
+  from: State,
+  to: State,
+  start: Value,
+  end: Value,
+  limit: Rational,
+) {
+  require figure.has_value(survey, from, start),
+    figure.has_value(survey, to, end),
+    is_within(start, end, limit)
+
+  claim stays_within(figure, survey, from, to, limit)
+
+  prove every other: Value {
+    if figure.has_value(survey, from, other) { other == start }
+  } by {
+    value_is_unique(figure, survey, from, start, other)
+  }
+
+  prove every other: Value? {
+    if figure.has_value(survey, to, other) { other == end }
+  } by {
+    value_is_unique(figure, survey, to, end, other)
+  }
+}
+
+proof fn slip_is_tried(
+  before: Gauge,
+  after: Gauge,
+  survey: Survey,
+  layout: Layout,
+  click: ClickId,
+  at: Neighbor,
+  moved: State,
+) {
+  require before.is_trying(survey, layout, click, at),
+    slip_to(click, at).outcome(survey, layout) == moved
+  require after.has_recorded(before, survey, moved, click)
+
+  claim after.is_trying(survey, layout, click, at + 1)
+
+  figure = before.figure
+  prove before.has_tried(survey, layout, Int(click))
+  prove every move: Move {
+    if before.finds(survey, moved, click, move)
+        and after.current.is_larger_of(before.current, move) {
+      after.current.covers(figure, survey, layout, slip_to(click, at))
+        and after.current.is_earned(figure, survey, layout)
+        and before.current.is_at_most(after.current)
+    }
+  } by {
+    found_move_covers(before, survey, layout, slip_to(click, at), moved, move)
+    larger_move_covers(move, after.current, figure, survey, layout)
+  }
+
+  larger_move_covers(before.current, after.current, figure, survey, layout)
+  prove after.has_tried(survey, layout, Int(click))
+}
+
+proof fn no_neighbor_is_missing(slip: Slip) {
+  claim any at: Neighbor { slip == slip_to(slip.click, at) }
+
+  cell = 3 * slip.dy + slip.dx + 4
+  prove slip == slip_to(slip.click, if cell > 4 { cell - 1 } else { cell })
+}
+
+proof fn click_is_tried(
+  before: Gauge,
+  after: Gauge,
+  survey: Survey,
+  layout: Layout,
+  click: ClickId,
+) {
+  require before.is_trying(survey, layout, click, neighbors.size), after.has_finished(before)
+
+  claim after.has_tried(survey, layout, Int(click) + 1)
+
+  prove before.has_tried(survey, layout, Int(click))
+  prove after.largest.is_larger_of(before.largest, before.current)
+  prove every slip: Slip {
+    if slip.click == click { before.current.covers(before.figure, survey, layout, slip) }
+  } by {
+    no_neighbor_is_missing(slip)
+  }
+
+  larger_move_covers(before.largest, after.largest, before.figure, survey, layout)
+  larger_move_covers(before.current, after.largest, before.figure, survey, layout)
+}
+
+proof fn slip_is_ignored(gauge: Gauge, survey: Survey, layout: Layout, reach: Reach, slip: Slip) {
+  require layout.is_solved(survey), reach.is_closed(survey, layout.steps), slip.click == reach.click
+  require gauge.figure.has_value(survey, layout.state(survey), value_of(gauge.start))
+  require gauge.start is none or gauge.figure.ignores(survey, reach)
+
+  claim Move.still.covers(gauge.figure, survey, layout, slip)
+
+  (figure, solved, zero) = (gauge.figure, layout.state(survey), Rational { above: 0, below: 1 })
+  if gauge.start is none {
+    prove every start: Value { not figure.has_value(survey, solved, start) }
+  }
+
+  if gauge.start is some(start) and slip.outcome(survey, layout) is some(moved) {
+    prove every pixel: Point {
+      reach.confines(solved, solved.with_pixel(slip.click, pixel).after_steps(survey, layout.steps))
+    } by {
+      reach_leaves_nothing_out(solved, solved, survey, layout.steps, reach, pixel)
+    }
+
+    prove reach.confines(solved, moved)
+    equal_values_are_within(start.value, start.value, zero)
+    one_pair_is_enough(figure, survey, solved, moved, start.value, start.value, zero)
+  }
+}
+
+proof fn click_needs_no_try(gauge: Gauge, survey: Survey, layout: Layout, reach: Reach) {
+  require layout.is_solved(survey),
+    reach.is_closed(survey, layout.steps),
+    gauge.has_tried(survey, layout, Int(reach.click))
+  require gauge.start is none or gauge.figure.ignores(survey, reach)
+
+  claim gauge.has_tried(survey, layout, Int(reach.click) + 1)
+
+  prove every slip: Slip {
+    if slip.click == reach.click { Move.still.covers(gauge.figure, survey, layout, slip) }
+  } by {
+    slip_is_ignored(gauge, survey, layout, reach, slip)
+  }
+
+  larger_move_covers(:still, gauge.largest, gauge.figure, survey, layout)
+}
+
+proof fn all_were_tried(gauge: Gauge, survey: Survey, layout: Layout) {
+  require gauge.has_tried(survey, layout, survey.clicks.size)
+
+  claim gauge.largest.is_true_of(gauge.figure, survey, layout)
+
+  prove every slip: Slip { gauge.largest.covers(gauge.figure, survey, layout, slip) }
+}
