@@ -2,7 +2,10 @@
 // earlier photo has placed, and then it places its other points.
 part proofs/chain
 
-import ./mapping { Corner, Mapping, Quad, Refusal, has_three_in_line, solve }
+import ./mapping {
+  Corner, Mapping, Quad, Refusal, four_points_settle_it, has_three_in_line, lands_at_one_place,
+  solve,
+}
 import ./point { Point }
 import ./step { Slot, State, Step, one_more_step, solution, step_changes_one_slot, with_slot }
 import ./survey { ClickId, LandmarkId, PhotoId, Problem, Survey }
@@ -189,6 +192,34 @@ spec fn Frame.has_its_steps(self, survey: Survey, layout: Layout) -> Bool {
     }
 }
 
+// Where each landmark really is, and how each photo's camera really maps pixels to the slab.
+pub spec data Truth { places: List<Point>, cameras: List<Mapping> }
+
+pub spec fn Truth.agrees_with(self, landmark: Int, place: Point?) -> Bool {
+  found = place else return true
+  @places.get(landmark) is some(real) and real.is_at(found)
+}
+
+// Every known position and every click is free of error.
+pub spec fn Truth.is_shown_by(self, survey: Survey) -> Bool {
+  opaque
+  (every at, landmark in survey.landmarks { @agrees_with(at, landmark.known) })
+    and every click in survey.clicks {
+      @cameras.get(Int(click.photo)) is some(camera)
+        and @places.get(Int(click.landmark)) is some(place)
+        and camera.takes(click.pixel, place)
+    }
+}
+
+pub spec fn recover_the_truth(survey: Survey, places: Places) -> Bool {
+  opaque
+  every truth: Truth {
+    if truth.is_shown_by(survey) {
+      every at, place in places.items { truth.agrees_with(at, place) }
+    }
+  }
+}
+
 pub fn lay_out(survey: Survey) -> Layout {
   proved require survey.is_linked()
 
@@ -214,6 +245,9 @@ pub fn lay_out(survey: Survey) -> Layout {
   claim if succeeds {
     every frame in result.frames { frame.has_none_in_line(survey, result.places) }
   }
+
+  // From clicks with no error, every place is the real one, at any slant and down any chain.
+  claim if succeeds { recover_the_truth(survey, result.places) }
 
   // The steps give exactly these mappings and places.
   claim if succeeds { result.has_every_step(survey) }

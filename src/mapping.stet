@@ -1,5 +1,5 @@
 // The perspective mapping from one plane to another, solved exactly from four pairs of points.
-part proofs/mapping
+part proofs/mapping, proofs/perspective
 
 import big { Integer }
 import ./matrix { Matrix, outer_product }
@@ -152,6 +152,36 @@ pub proof fn keeps_every_triangle(mapping: Mapping, a: Point, b: Point, c: Point
     a.vector.value(),
     b.vector.value(),
     c.vector.value(),
+  )
+}
+
+// Four pairs of points leave no choice, so a solved mapping is the camera's own, whatever its
+// slant.
+pub proof fn four_points_settle_it(solved: Mapping, camera: Mapping, clicks: Quad, places: Quad) {
+  require not has_three_in_line(clicks), not has_three_in_line(places)
+  require every corner in 0..4 {
+    solved.takes(clicks[corner], places[corner]) and camera.takes(clicks[corner], places[corner])
+  }
+
+  claim every click: Point {
+    every place: Point {
+      if camera.takes(click, place) { solved.takes(click, place) }
+    }
+  } by {
+    matrices_send_alike(solved.matrix, camera.matrix, clicks, places, click, place)
+  }
+}
+
+// A click lands at just one position, however that's written.
+pub proof fn lands_at_one_place(mapping: Mapping, click: Point, place: Point, other: Point) {
+  require mapping.takes(click, place)
+
+  claim mapping.takes(click, other) == place.is_at(other)
+
+  same_direction(
+    mapping.matrix.image(click.vector.value()),
+    place.vector.value(),
+    other.vector.value(),
   )
 }
 

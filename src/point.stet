@@ -1,4 +1,6 @@
 // Exact points of a plane, which may be a photo or the slab.
+part proofs/point
+
 import big { Integer }
 import ./fraction { Fraction, Rational }
 import ./vector { Vector, det, determinant }
@@ -78,14 +80,6 @@ pub spec fn Point.separation(self, other: Point) -> Rational {
 
   (dx, dy) = (@x_value().minus(other.x_value()), @y_value().minus(other.y_value()))
   Rational { above: dx.above * dx.above + dy.above * dy.above, below: dx.below * dx.below }
-}
-
-proof fn squares_add(a: Rational, b: Rational) {
-  require a.below == b.below
-
-  claim Rational { above: a.above * a.above + b.above * b.above, below: a.below * a.below }.equals(
-    a.squared().plus(b.squared())
-  )
 }
 
 // A distance is seldom a fraction, but its square always is.

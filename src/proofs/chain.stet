@@ -8,7 +8,8 @@ spec fn Frame.is_complete(self, survey: Survey, places: Places) -> Bool {
 
 spec fn Layout.has_sound_frames(self, survey: Survey) -> Bool {
   opaque
-  @is_exact(survey)
+  recover_the_truth(survey, @places)
+    and @is_exact(survey)
     and @keeps_known(survey)
     and @invents_nothing(survey)
     and @uses_every_reference(survey)
@@ -51,11 +52,77 @@ proof fn frames_stay_sound(before: Layout, after: Layout, survey: Survey, added:
   claim after.has_sound_frames(survey)
 
   references_stay_used(before, after, survey, added)
+  prove every truth: Truth {
+    if truth.is_shown_by(survey) {
+      every at, place in after.places.items { truth.agrees_with(at, place) }
+    }
+  } by {
+    prove every at, place in before.places.items { truth.agrees_with(at, place) }
+    prove every id in added.corners {
+      truth.agrees_with(survey.landmark_of(id), place_of(survey, after.places, id))
+    }
+
+    frame_finds_the_truth(added, survey, after.places, truth)
+  }
+
+  prove recover_the_truth(survey, after.places)
   prove after.is_exact(survey)
   prove after.keeps_known(survey)
   prove after.invents_nothing(survey)
   prove every frame in before.frames { frame.is_complete(survey, after.places) } by {
     frame_stays_complete(frame, survey, before.places, after.places)
+  }
+}
+
+proof fn frame_finds_the_truth(frame: Frame, survey: Survey, places: Places, truth: Truth) {
+  require truth.is_shown_by(survey), frame.is_complete(survey, places)
+  require every id in frame.measured { frame.fits(survey, places, id) }
+  require every id in frame.corners {
+    frame.fits(survey, places, id)
+      and truth.agrees_with(survey.landmark_of(id), place_of(survey, places, id))
+  }
+
+  claim every id in frame.measured {
+    truth.agrees_with(survey.landmark_of(id), place_of(survey, places, id))
+  }
+
+  prove every id in frame.corners { survey.photo_of(id) == Int(frame.photo) }
+  prove every id in frame.measured { survey.photo_of(id) == Int(frame.photo) }
+
+  [a, b, c, d] = frame.corners
+  real: Quad = [
+    truth.places[survey.landmark_of(a)],
+    truth.places[survey.landmark_of(b)],
+    truth.places[survey.landmark_of(c)],
+    truth.places[survey.landmark_of(d)],
+  ]
+  camera = truth.cameras[survey.photo_of(a)]
+  if quad_in_photo(survey, frame.corners) is some(in_photo)
+      and quad_on_slab(survey, places, frame.corners) is some(on_slab) {
+    prove every at in 0..4 { frame.mapping.takes(in_photo[at], on_slab[at]) } by { cases at }
+    prove every at in 0..4 {
+      camera.takes(in_photo[at], real[at]) and real[at].is_at(on_slab[at])
+    } by {
+      cases at
+    }
+
+    prove every at in 0..4 { camera.takes(in_photo[at], on_slab[at]) } by {
+      lands_at_one_place(camera, in_photo[at], real[at], on_slab[at])
+    }
+
+    four_points_settle_it(frame.mapping, camera, in_photo, on_slab)
+    prove every id in frame.measured {
+      truth.agrees_with(survey.landmark_of(id), place_of(survey, places, id))
+    } by {
+      if place_of(survey, places, id) is some(place) {
+        lands_at_one_place(
+          frame.mapping,
+          survey.clicks[id].pixel,
+          truth.places[survey.landmark_of(id)],
+          place,
+        )
+      }
+    }
   }
 }
 

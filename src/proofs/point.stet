@@ -1,0 +1,40 @@
+part of point
+
+// A distance depends on where the points are, and not on which vectors stand for them.
+pub proof fn same_places_are_as_far_apart(a: Point, b: Point, p: Point, q: Point) {
+  require a.is_at(p), b.is_at(q)
+
+  claim a.separation(b).equals(p.separation(q))
+
+  equals_subtract(a.x_value(), b.x_value(), p.x_value(), q.x_value())
+  equals_subtract(a.y_value(), b.y_value(), p.y_value(), q.y_value())
+  (dx, dy) = (a.x_value().minus(b.x_value()), a.y_value().minus(b.y_value()))
+  (ex, ey) = (p.x_value().minus(q.x_value()), p.y_value().minus(q.y_value()))
+  equal_sides(dx.above, dy.above, dx.below, ex.above, ey.above, ex.below)
+}
+
+proof fn equals_subtract(a: Rational, b: Rational, p: Rational, q: Rational) {
+  require a.equals(p), b.equals(q)
+
+  claim a.minus(b).equals(p.minus(q))
+
+  big.multiply_both_sides(b.below * q.below, a.above * p.below, p.above * a.below)
+  big.multiply_both_sides(a.below * p.below, b.above * q.below, q.above * b.below)
+}
+
+proof fn equal_sides(x: Int, y: Int, w: Int, p: Int, q: Int, r: Int) {
+  require x * r == p * w, y * r == q * w
+
+  claim (x * x + y * y) * (r * r) == (p * p + q * q) * (w * w)
+
+  big.multiply_both_sides(x * r + p * w, x * r, p * w)
+  big.multiply_both_sides(y * r + q * w, y * r, q * w)
+}
+
+proof fn squares_add(a: Rational, b: Rational) {
+  require a.below == b.below
+
+  claim Rational { above: a.above * a.above + b.above * b.above, below: a.below * a.below }.equals(
+    a.squared().plus(b.squared())
+  )
+}
