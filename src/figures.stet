@@ -1,9 +1,10 @@
 // The numbers that a survey asks for, and how each is worked out from the landmarks' places.
 part proofs/figures
 
-import ./chain { Places }
+import big
+import ./chain { Places, Truth }
 import ./fraction { Fraction, Rational }
-import ./point { Point }
+import ./point { Point, same_places_are_as_far_apart }
 import ./scene { Reach, Scene }
 import ./step { Slot, State }
 import ./survey { BoneId, ClickId, LandmarkId, Problem, Ratio, Span, Survey }
@@ -115,6 +116,29 @@ pub fn Figure.value(self, survey: Survey, scene: Scene) -> Value? {
       :root_of(try above.over(try squared_length(places, survey.bones[ratio.below].span)))
     }
   }
+}
+
+// So where `lay_out` recovers the real places, every length and ratio is the real one too.
+pub proof fn real_places_give_real_figures(
+  figure: Figure,
+  survey: Survey,
+  state: State,
+  truth: Truth,
+  found: Value,
+  real: Value,
+) {
+  spec real_state = State { ..state, places: truth.places.map(place => some(place)) }
+
+  require figure is not :gap(_), every at, place in state.places { truth.agrees_with(at, place) }
+  require figure.has_value(survey, state, found), figure.has_value(survey, real_state, real)
+
+  claim found.equals(real)
+
+  prove every at, place in state.places {
+    if place is some(point) { real_state.place(at) is some(other) and point.is_at(other) }
+  }
+
+  figures_are_equal(figure, survey, state, real_state, found, real)
 }
 
 // Nothing that changes inside the reach changes the figure's value.

@@ -79,3 +79,86 @@ proof fn unreached_figure_is_unchanged(figure: Figure, survey: Survey, reach: Re
     }
   }
 }
+
+spec fn are_equal(a: Rational?, b: Rational?) -> Bool {
+  (some(p), some(q)) = (a, b) else return true
+  p.equals(q)
+}
+
+proof fn equals_multiply(a: Rational?, b: Rational?, c: Rational?, d: Rational?) {
+  require are_equal(a, b), are_equal(c, d)
+
+  claim if (a, b, c, d) is (some(p), some(q), some(r), some(s)) {
+    p.times(r).equals(q.times(s)) and p.over(r).equals(q.over(s))
+  }
+
+  if (a, b, c, d) is (some(p), some(q), some(r), some(s)) {
+    big.multiply_both_sides(r.above * s.below, p.above * q.below, q.above * p.below)
+    big.multiply_both_sides(q.above * p.below, r.above * s.below, s.above * r.below)
+    big.multiply_both_sides(s.above * r.below, p.above * q.below, q.above * p.below)
+  }
+}
+
+proof fn figures_are_equal(
+  figure: Figure,
+  survey: Survey,
+  a: State,
+  b: State,
+  in_a: Value,
+  in_b: Value,
+) {
+  require figure is not :gap(_),
+    figure.has_value(survey, a, in_a),
+    figure.has_value(survey, b, in_b)
+  require every at, place in a.places {
+    if place is some(point) { b.place(at) is some(other) and point.is_at(other) }
+  }
+
+  claim in_a.equals(in_b)
+
+  prove every span: Span {
+    are_equal(square_of_span(a.places, span), square_of_span(b.places, span))
+  } by {
+    (from, to) = (Int(span.from), Int(span.to))
+    if (a.place(from), a.place(to), b.place(from), b.place(to))
+        is (some(p), some(q), some(r), some(s)) {
+      same_places_are_as_far_apart(p, q, r, s)
+    }
+  }
+
+  prove every bone: BoneId {
+    are_equal(square_of_bone(survey, a, bone), square_of_bone(survey, b, bone))
+  }
+
+  prove are_equal(square_of_scale(survey, a), square_of_scale(survey, b)) by {
+    if survey.scale is some(scale) and scale.measured is some(measured) {
+      known = measured.length.value().squared()
+      equals_multiply(
+        known,
+        known,
+        square_of_span(a.places, measured.span),
+        square_of_span(b.places, measured.span),
+      )
+    }
+  }
+
+  if figure is :length(bone) {
+    equals_multiply(
+      square_of_bone(survey, a, bone),
+      square_of_bone(survey, b, bone),
+      square_of_scale(survey, a),
+      square_of_scale(survey, b),
+    )
+    prove are_equal(square_of_length(survey, a, bone), square_of_length(survey, b, bone))
+  }
+
+  if figure is :ratio(ratio) {
+    equals_multiply(
+      square_of_bone(survey, a, ratio.above),
+      square_of_bone(survey, b, ratio.above),
+      square_of_bone(survey, a, ratio.below),
+      square_of_bone(survey, b, ratio.below),
+    )
+    prove are_equal(square_of_ratio(survey, a, ratio), square_of_ratio(survey, b, ratio))
+  }
+}
