@@ -3,8 +3,8 @@
 part proofs/chain
 
 import ./mapping {
-  Corner, Mapping, Quad, Refusal, four_points_settle_it, has_three_in_line, lands_at_one_place,
-  solve,
+  Corner, Mapping, Quad, Refusal, four_points_make_it_invertible, four_points_settle_it,
+  has_three_in_line, lands_at_one_place, solve,
 }
 import ./point { Point }
 import ./step { Slot, State, Step, one_more_step, solution, step_changes_one_slot, with_slot }
@@ -244,6 +244,10 @@ pub fn lay_out(survey: Survey) -> Layout {
   // No photo is solved from four points of which three are on one line.
   claim if succeeds {
     every frame in result.frames { frame.has_none_in_line(survey, result.places) }
+  }
+
+  claim if succeeds {
+    every frame in result.frames { frame.mapping.is_invertible() }
   }
 
   // From clicks with no error, every place is the real one, at any slant and down any chain.

@@ -3,7 +3,7 @@ part proofs/mapping, proofs/perspective
 
 import big { Integer }
 import ./matrix { Matrix, outer_product }
-import ./point { Point, turn, winding }
+import ./point { Point, equals_subtract, turn, winding }
 import ./vector { Triple, Vector, det, determinant }
 
 // The matrix's last row is the horizon. Its sign is chosen so that the slab's side is positive.
@@ -38,6 +38,8 @@ pub spec fn has_three_in_line(quad: Quad) -> Bool {
 pub spec fn agreement(clicks: Quad, places: Quad, corner: Corner) -> Int {
   winding_without(clicks, corner) * winding_without(places, corner)
 }
+
+pub spec fn Mapping.is_invertible(self) -> Bool { volume_of(@matrix) != 0 }
 
 // Positive on the slab's side of the horizon, and zero on the horizon.
 pub spec fn Mapping.side(self, point: Point) -> Int { @matrix.image(point.vector.value()).w }
@@ -123,13 +125,43 @@ pub fn Mapping.apply(self, point: Point) -> Point? {
 
 // Returns the mapping from the slab back to the photo. It gives none for what's behind the camera.
 pub fn Mapping.inverse(self) -> Mapping {
+  claim every pixel: Point {
+    every place: Point {
+      if @is_invertible() { result.takes(place, pixel) == @takes(pixel, place) }
+    }
+  } by {
+    adjugate_undoes(@matrix, result.matrix, pixel, place)
+  }
+
   Mapping { matrix: @matrix.adjugate().times(Integer.from_int(@handedness())) }
 }
 
 // Returns the offset to `pixel` from where `place` is expected, or none if that's behind the
 // camera.
 pub fn Mapping.gap(self, pixel: Point, place: Point) -> Point? {
-  pixel.minus(try @inverse().apply(place))
+  // It's measured from the pixel that would land exactly on the place, if there is one.
+  claim every right: Point {
+    if @is_invertible() and @takes(right, place) {
+      result is some(gap) and gap.is_offset(right, pixel)
+    }
+  }
+
+  claim if @is_invertible() and result is not none {
+    any right: Point { @takes(right, place) }
+  }
+
+  back = @inverse()
+  expected = try back.apply(place)
+  gap = pixel.minus(expected)
+  prove every right: Point {
+    if back.takes(place, right) { gap.is_offset(right, pixel) }
+  } by {
+    lands_at_one_place(back, place, expected, right)
+    equals_subtract(pixel.x_value(), expected.x_value(), pixel.x_value(), right.x_value())
+    equals_subtract(pixel.y_value(), expected.y_value(), pixel.y_value(), right.y_value())
+  }
+
+  gap
 }
 
 // Returns -1 if the mapping turns the plane over, and 1 if it doesn't.
@@ -170,6 +202,15 @@ pub proof fn four_points_settle_it(solved: Mapping, camera: Mapping, clicks: Qua
   } by {
     matrices_send_alike(solved.matrix, camera.matrix, clicks, places, click, place)
   }
+}
+
+pub proof fn four_points_make_it_invertible(mapping: Mapping, clicks: Quad, places: Quad) {
+  require not has_three_in_line(places),
+    every corner in 0..4 { mapping.takes(clicks[corner], places[corner]) }
+
+  claim mapping.is_invertible()
+
+  matrix_is_invertible(mapping.matrix, clicks, places)
 }
 
 // A click lands at just one position, however that's written.

@@ -11,6 +11,12 @@ pub spec fn Matrix.image(self, input: Triple) -> Triple {
 
 pub spec fn Matrix.det(self) -> Int { det(@x.value(), @y.value(), @w.value()) }
 
+pub spec fn Matrix.adjugate_image(self, input: Triple) -> Triple {
+  opaque
+  (x, y, w) = (@x.value(), @y.value(), @w.value())
+  y.cross(w).times(input.x).plus(w.cross(x).times(input.y)).plus(x.cross(y).times(input.w))
+}
+
 // Returns the matrix that takes any v to `column` times `row.dot(v)`.
 pub fn outer_product(column: Vector, row: Vector) -> Matrix {
   claim every v: Triple { result.image(v) == column.value().times(row.value().dot(v)) }
@@ -36,10 +42,16 @@ pub fn Matrix.times(self, factor: Integer) -> Matrix {
   Matrix { x: @x.times(factor), y: @y.times(factor), w: @w.times(factor) }
 }
 
-pub fn Matrix.determinant(self) -> Integer { determinant(@x, @y, @w) }
+pub fn Matrix.determinant(self) -> Integer {
+  claim result.value() == @det()
+
+  determinant(@x, @y, @w)
+}
 
 // Returns the inverse times the determinant, which keeps it in whole numbers.
 pub fn Matrix.adjugate(self) -> Matrix {
+  claim every v: Triple { result.image(v) == @adjugate_image(v) }
+
   (a, b, c) = (@y.cross(@w), @w.cross(@x), @x.cross(@y))
   Matrix {
     x: Vector { x: a.x, y: b.x, w: c.x },

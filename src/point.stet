@@ -49,6 +49,11 @@ pub spec fn Point.is_at(self, other: Point) -> Bool {
   a.x * b.w == b.x * a.w and a.y * b.w == b.y * a.w
 }
 
+pub spec fn Point.is_offset(self, from: Point, to: Point) -> Bool {
+  @x_value().equals(to.x_value().minus(from.x_value()))
+    and @y_value().equals(to.y_value().minus(from.y_value()))
+}
+
 // Returns the point whose coordinates are this one's minus `other`'s.
 pub fn Point.minus(self, other: Point) -> Point {
   claim result.x_value() == @x_value().minus(other.x_value())

@@ -13,7 +13,9 @@ spec fn Layout.has_sound_frames(self, survey: Survey) -> Bool {
     and @keeps_known(survey)
     and @invents_nothing(survey)
     and @uses_every_reference(survey)
-    and every frame in @frames { frame.is_complete(survey, @places) }
+    and every frame in @frames {
+      frame.is_complete(survey, @places) and frame.mapping.is_invertible()
+    }
 }
 
 // All that `lay_out` keeps true as it adds each photo.
@@ -65,12 +67,26 @@ proof fn frames_stay_sound(before: Layout, after: Layout, survey: Survey, added:
     frame_finds_the_truth(added, survey, after.places, truth)
   }
 
+  frame_is_invertible(added, survey, after.places)
   prove recover_the_truth(survey, after.places)
   prove after.is_exact(survey)
   prove after.keeps_known(survey)
   prove after.invents_nothing(survey)
   prove every frame in before.frames { frame.is_complete(survey, after.places) } by {
     frame_stays_complete(frame, survey, before.places, after.places)
+  }
+}
+
+proof fn frame_is_invertible(frame: Frame, survey: Survey, places: Places) {
+  require frame.has_none_in_line(survey, places),
+    every id in frame.corners { frame.fits(survey, places, id) }
+
+  claim frame.mapping.is_invertible()
+
+  if quad_in_photo(survey, frame.corners) is some(in_photo)
+      and quad_on_slab(survey, places, frame.corners) is some(on_slab) {
+    prove every at in 0..4 { frame.mapping.takes(in_photo[at], on_slab[at]) } by { cases at }
+    four_points_make_it_invertible(frame.mapping, in_photo, on_slab)
   }
 }
 

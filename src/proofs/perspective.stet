@@ -298,3 +298,49 @@ proof fn matrices_send_alike(
   scaling_keeps_the_point(seen, landed, seen, 1, ours[3].w, theirs[3].w)
   same_direction(landed, seen, place.vector.value())
 }
+
+proof fn going_back(back: Matrix, from: Triple, image: Triple, to: Triple, factor: Int) {
+  require from.w > 0,
+    to.w > 0,
+    factor > 0,
+    back.image(image) == from.times(factor),
+    is_positive_multiple(image, to)
+
+  claim is_positive_multiple(back.image(to), from)
+
+  prove image.times(to.w) == to.times(image.w)
+
+  image_scales(back, image, to.w)
+  image_scales(back, to, image.w)
+  scaling_keeps_the_point(back.image(image), back.image(to), from, factor, to.w, image.w)
+}
+
+proof fn image_scales(matrix: Matrix, v: Triple, factor: Int) {
+  claim matrix.image(v.times(factor)) == matrix.image(v).times(factor)
+}
+
+proof fn adjugate_cancels(matrix: Matrix, v: Triple) {
+  claim matrix.image(matrix.adjugate_image(v)) == v.times(volume_of(matrix))
+  claim matrix.adjugate_image(matrix.image(v)) == v.times(volume_of(matrix))
+}
+
+proof fn adjugate_undoes(matrix: Matrix, back: Matrix, pixel: Point, place: Point) {
+  spec sign = volume_of(matrix).sign()
+
+  require sign != 0, every v: Triple { back.image(v) == matrix.adjugate_image(v).times(sign) }
+
+  claim sends(back, place, pixel) == sends(matrix, pixel, place)
+
+  (u, v) = (pixel.vector.value(), place.vector.value())
+  factor = volume_of(matrix) * sign
+  if sends(matrix, pixel, place) {
+    adjugate_cancels(matrix, u)
+    going_back(back, u, matrix.image(u), v, factor)
+  }
+
+  if sends(back, place, pixel) {
+    adjugate_cancels(matrix, v)
+    image_scales(matrix, matrix.adjugate_image(v), sign)
+    going_back(matrix, v, back.image(v), u, factor)
+  }
+}

@@ -13,7 +13,7 @@ pub proof fn same_places_are_as_far_apart(a: Point, b: Point, p: Point, q: Point
   equal_sides(dx.above, dy.above, dx.below, ex.above, ey.above, ex.below)
 }
 
-proof fn equals_subtract(a: Rational, b: Rational, p: Rational, q: Rational) {
+pub proof fn equals_subtract(a: Rational, b: Rational, p: Rational, q: Rational) {
   require a.equals(p), b.equals(q)
 
   claim a.minus(b).equals(p.minus(q))
