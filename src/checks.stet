@@ -1,11 +1,16 @@
 // Judges each reference beyond a photo's first four, by how far its click is from where the mapping
 // expects it. Gaps are in pixels, so they need no known length.
+part proofs/checks
+
 import ./chain { Layout }
 import ./figures { Figure }
-import ./fraction { Fraction }
+import ./fraction { Fraction, Rational, order_is_transitive }
 import ./point { Point }
+import ./reading { is_within }
 import ./scene { Scene }
-import ./sensitivity { spreads }
+import ./sensitivity {
+  Slip, Spread, can_be_lost, no_slip_exceeds, no_slip_exceeds_more, spreads, stays_within,
+}
 import ./survey { ClickId, Survey }
 
 // Clicks that are off together move a gap by more than their separate moves add up to, since
@@ -25,26 +30,82 @@ pub data Check {
   allowed: Fraction?,  // What a pixel's error in every click explains. None if that has no bound.
 }
 
+// The gap is the reference's true one. No slip changes it by more than is allowed, and the
+// allowance lacks a bound only if a slip leaves no gap to measure.
+pub spec fn Check.is_true_of(self, survey: Survey, layout: Layout) -> Bool {
+  opaque
+  gap = layout.state(survey).gap(survey, @click) else return @squared_gap is none
+  @squared_gap is some(square) and square.value() == gap.squared_size() and match @allowed {
+    some(allowed) => no_slip_exceeds(:gap(@click), survey, layout, allowed.value())
+    none => any click: ClickId { can_be_lost(:gap(@click), survey, layout, click) }
+  }
+}
+
 pub fn checks_for(survey: Survey, layout: Layout) -> List<Check> {
   proved require layout.is_solved(survey)
+
+  claim every frame in layout.frames {
+    every id in frame.checks {
+      any check in result { check.click == id }
+    }
+  }
+
+  claim every check in result { check.is_true_of(survey, layout) }
 
   scene = Scene(survey, layout)
   clicks = layout.frames.flat_map(frame => frame.checks)
   found = spreads(survey, layout, clicks.map(click => Figure.gap(click)))
-  List.filled_by(clicks.size, at => {
-    squared_gap = scene.gap(survey, clicks[at]).map(gap => gap.squared_distance(Point.whole(0, 0)))
-    Check {
-      click: clicks[at],
-      squared_gap,
-      allowed: if squared_gap is none { none } else { found[at].total.map(with_margin) },
-    }
-  })
+  checks =
+    List.filled_by(clicks.size, at => Check(clicks[at], scene.gap(survey, clicks[at]), found[at]))
+  prove every at, check in checks { check.is_true_of(survey, layout) } by {
+    check_is_true(check, found[at], survey, layout)
+  }
+
+  prove every at, id in clicks { checks[at].click == id }
+  checks
+}
+
+fn Check.new(click: ClickId, gap: Point?, spread: Spread) -> Check {
+  claim result.click == click and result.comes_from(gap, spread)
+
+  offset = gap else return Check { click, squared_gap: none, allowed: none }
+  Check {
+    click,
+    squared_gap: offset.squared_distance(Point.whole(0, 0)),
+    allowed: spread.total.map(with_margin),
+  }
 }
 
 fn with_margin(total: Fraction) -> Fraction { total.times(Fraction.whole(margin_for_compounding)) }
 
 pub fn Check.verdict(self) -> Verdict {
+  claim (result == :agrees)
+    == (@squared_gap is some(square)
+      and @allowed is some(limit)
+      and square.value().is_at_most(limit.value().squared()))
+  claim (result == :unsure) == (@squared_gap is not none and @allowed is none)
+
   squared_gap = @squared_gap else return :disagrees
   allowed = @allowed else return :unsure
   if squared_gap.compare(allowed.times(allowed)) > 0 { :disagrees } else { :agrees }
+}
+
+// A reference that fits exactly never disagrees.
+pub proof fn exact_fit_is_accepted(check: Check, survey: Survey, layout: Layout) {
+  require check.is_true_of(survey, layout)
+  require layout.state(survey).gap(survey, check.click) is some(gap) and gap.is_zero()
+
+  claim check.verdict() != :disagrees
+}
+
+// Nor does one that's in view, and would fit exactly if one click were a pixel over.
+pub proof fn one_slip_is_forgiven(check: Check, survey: Survey, layout: Layout, slip: Slip) {
+  require check.is_true_of(survey, layout), check.squared_gap is not none
+  require slip.outcome(survey, layout) is some(state)
+    and state.gap(survey, check.click) is some(gap)
+    and gap.is_zero()
+
+  claim check.verdict() != :disagrees
+
+  gap_is_allowed(check, survey, layout, slip)
 }

@@ -51,9 +51,9 @@ test "errors of one pixel that compound aren't a disagreement" {
   expect verdicts("known e 20 0\n{card}{corners}click e 200 0") == [:agrees]
 }
 
-type Slip = Int where -1 <= it <= 1
+type Offset = Int where -1 <= it <= 1
 
-test "clicks that are each within a pixel agree" (slips: [(Slip, Slip); 6]) {
+test "clicks that are each within a pixel agree" (slips: [(Offset, Offset); 6]) {
   var survey = parse("known e 20 0\nknown g 30 10\n{card}{slanted}click e 200 0\nclick g 175 50")
   for at, (dx, dy) in slips {
     survey.clicks[at].pixel = survey.clicks[at].pixel.minus(Point.whole(dx, dy))

@@ -20,7 +20,12 @@ pub fn Point.new(x: Fraction, y: Fraction) -> Point {
   }
 }
 
-pub fn Point.whole(x: Int, y: Int) -> Point { Point(Fraction.whole(x), Fraction.whole(y)) }
+pub fn Point.whole(x: Int, y: Int) -> Point {
+  claim result.x_value() == Rational { above: x, below: 1 }
+  claim result.y_value() == Rational { above: y, below: 1 }
+
+  Point(Fraction.whole(x), Fraction.whole(y))
+}
 
 pub spec fn Point.x_value(self) -> Rational {
   Rational { above: @vector.x.value(), below: @vector.w.value() }
@@ -47,6 +52,14 @@ pub spec fn Point.is_at(self, other: Point) -> Bool {
   a = @vector.value()
   b = other.vector.value()
   a.x * b.w == b.x * a.w and a.y * b.w == b.y * a.w
+}
+
+pub spec fn Point.is_zero(self) -> Bool { @vector.x.value() == 0 and @vector.y.value() == 0 }
+
+// The square of the distance from (0, 0).
+pub spec fn Point.squared_size(self) -> Rational {
+  v = @vector.value()
+  Rational { above: v.x * v.x + v.y * v.y, below: v.w * v.w }
 }
 
 pub spec fn Point.is_offset(self, from: Point, to: Point) -> Bool {

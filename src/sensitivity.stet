@@ -2,7 +2,7 @@
 // click is really moved, and all that depends on it is solved again.
 part proofs/sensitivity
 
-import big { Integer }
+import big { Integer, power }
 import ./chain { Layout }
 import ./figures { Figure, Value, value_is_unique }
 import ./fraction { Fraction, Rational }
@@ -37,6 +37,8 @@ type Gauge {
   largest: Move = :still,
   total: Integer = Integer.from_int(0),  // In counts of the last fine place.
 }
+  claim @total.value() >= 0
+  claim if @largest.limit() is some(limit) { limit.is_at_most(in_fine_places(@total.value())) }
 
 // One click, moved to a neighboring pixel.
 pub data Slip { click: ClickId, dx: Int, dy: Int }
@@ -111,6 +113,15 @@ pub fn spreads(survey: Survey, layout: Layout, figures: [Figure]) -> List<Spread
   // No slip moves a figure further, and a move is unbounded only if a slip leaves it no value.
   claim result.size == figures.size
     and every at, spread in result { spread.largest.is_true_of(figures[at], survey, layout) }
+
+  // The total is at least as large.
+  claim every spread in result {
+    if spread.largest.limit() is some(limit) {
+      spread.total is some(total) and limit.is_at_most(total.value())
+    } else {
+      spread.total is none
+    }
+  }
 
   var scene = Scene(survey, layout)
   var gauges = figures.map(figure => Gauge { figure, start: reading_of(figure, survey, scene) })
@@ -278,7 +289,7 @@ fn Gauge.record(edit self, survey: Survey, scene: Scene, click: ClickId) {
 fn Gauge.finish_click(edit self) {
   claim @figure == old @figure and @has_finished(old self)
 
-  if @current is :up_to(distance, _) { @total = @total.add(distance.scaled(fine_places, :floor)) }
+  if @current is :up_to(distance, _) { @total = @total.add(distance.scaled(fine_places, :ceiling)) }
   @largest = larger(@largest, replace(edit @current, :still))
 }
 

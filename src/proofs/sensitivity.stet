@@ -2,6 +2,10 @@ part of sensitivity
 
 spec fn value_of(reading: Reading?) -> Value? { (try reading).value }
 
+spec fn in_fine_places(count: Int) -> Rational {
+  Rational { above: count, below: power(10, fine_places) }
+}
+
 spec fn is_increasing(numbers: [Int]) -> Bool {
   every at, number in numbers {
     every earlier in 0..at { numbers[earlier] < number }
