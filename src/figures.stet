@@ -16,6 +16,8 @@ pub type Figure =
   | ratio(Ratio)
   | gap(ClickId)  // How far a reference's click is from where it's expected.
 
+pub type Kind = place | scale | length | ratio | gap
+
 // A length or a ratio is kept as its square, which is exact.
 pub type Value = point(Point) | root_of(Square)
 pub type Square = Fraction where not it.numerator.negative
@@ -96,6 +98,26 @@ pub fn figures_for(survey: Survey) -> List<Figure> {
   for landmark: LandmarkId, _ in survey.landmarks { sizes.push(:place(landmark)) }
   for bone: BoneId, _ in survey.bones { sizes.push(:length(bone)) }
   sizes + ratios
+}
+
+pub fn Figure.kind(self) -> Kind {
+  match self {
+    :place(_) => :place
+    :scale => :scale
+    :length(_) => :length
+    :ratio(_) => :ratio
+    :gap(_) => :gap
+  }
+}
+
+pub fn Figure.label(self, survey: Survey) -> Text {
+  match self {
+    :place(landmark) => survey.landmarks[landmark].name
+    :scale => "1 unit"
+    :length(bone) => survey.bones[bone].name
+    :ratio(ratio) => "{survey.bones[ratio.above].name} / {survey.bones[ratio.below].name}"
+    :gap(click) => survey.click_label(click)
+  }
 }
 
 // Returns none if a landmark that it needs has no place, or if it would divide by zero.

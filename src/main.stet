@@ -4,8 +4,9 @@
 import cli
 import io
 import system
+import ./page { Page }
 import ./parser { parse }
-import ./report { Digits, Report, Style, report_on }
+import ./report { Digits, Style, report_on }
 import ./survey { Problem }
 
 // Recovers the true proportions of a flat fossil from slanted photos. FILE, or standard input, has:
@@ -30,7 +31,7 @@ const exit_flagged: u8 = 1
 const exit_refused: u8 = 2
 const exit_output_lost: u8 = 3
 
-fn read_and_solve(options: Options) -> Report {
+fn read_and_solve(options: Options) -> Page {
   path = if options.file is some(file) { file.path() } else { none }
   text = io.reader_or_stdin(path).read_all().into_text()
     else fail Problem { line: none, message: "the input isn't UTF-8 text" }
@@ -43,17 +44,30 @@ fn refuse(problem: Problem) -> u8 {
 }
 
 fn main() -> u8 {
+  // Unless output is lost, the report is just what's printed, and any flag makes the exit code 1.
+  claim report_on.calls.size <= 1
+  claim every report_on(_, _) returned page {
+    if io.with_stdout failed _ {
+      result == 3
+    } else {
+      io.printed() == page.text().bytes and result == if page.flags.is_empty() { 0 } else { 1 }
+    }
+  }
+
+  // A survey that's refused prints nothing.
+  claim if parse failed _ or report_on failed _ { result == 2 and io.printed() == "".bytes }
+
   options = cli.read<Options>("truelen") catch e { return cli.report(e) }
-  solved = read_and_solve(options) catch e {
+  page = read_and_solve(options) catch e {
     return match e {
       Problem(problem) => refuse(problem)
       io.Error(reason) => io.report(exit_refused, "truelen: {reason}")
     }
   }
 
-  io.with_stdout(add => add(solved.text)) catch e {
+  io.with_stdout(add => add(page.text())) catch e {
     return io.report(exit_output_lost, "truelen: the output is incomplete: {e}")
   }
 
-  if solved.is_flagged { exit_flagged } else { 0 }
+  if page.flags.is_empty() { 0 } else { exit_flagged }
 }

@@ -1,19 +1,15 @@
 // Solves a survey and writes up the result.
-import unicode { Align, format_table }
 import ./chain { Frame, Layout, lay_out }
 import ./checks { Check, checks_for }
-import ./figures { Figure, Value, check_scale, figures_for, squared_length }
+import ./figures { Figure, Kind, Value, check_scale, figures_for, squared_length }
 import ./fraction { Fraction }
+import ./page { Page, Row, Sizes, Table }
 import ./scene { Scene }
 import ./sensitivity { Move, spreads }
 import ./survey { ClickId, Survey }
 
 pub type Digits = Int where 0 <= it <= 12
 pub data Style { digits: Digits = 3, is_exact: Bool = false }
-
-pub data Report { text: Text, is_flagged: Bool }
-
-type Row = List<Text>
 
 const pixel_digits = 2
 const move_header: Row = ["moves", "if this click is 1 px off"]
@@ -28,17 +24,14 @@ type Writer {
   style: Style,
 }
 
-pub fn report_on(survey: Survey, style: Style) -> Report {
+pub fn report_on(survey: Survey, style: Style) -> Page {
   proved require survey.is_linked()
 
   layout = lay_out(survey)
   check_scale(survey, layout.places)
   findings = findings_for(survey, layout)
   writer = Writer { survey, layout, findings, checks: checks_for(survey, layout), style }
-  flags = writer.flags()
-  var sections = [writer.photos()] + writer.tables() + [writer.check_table()]
-  if not flags.is_empty() { sections.push("Flags\n{flags.join("\n")}\n") }
-  Report { text: sections.join("\n"), is_flagged: not flags.is_empty() }
+  writer.page()
 }
 
 fn findings_for(survey: Survey, layout: Layout) -> List<Finding> {
@@ -59,52 +52,50 @@ fn findings_for(survey: Survey, layout: Layout) -> List<Finding> {
   })
 }
 
-fn Writer.photos(self) -> Text {
+fn Writer.page(self) -> Page {
+  Page {
+    photos: @photos(),
+    sizes: @sizes(),
+    ratios: @table("Ratios", ["bones", "ratio"] + move_header, 2, @rows(:ratio)),
+    checks: @check_table(),
+    flags: @flags(),
+  }
+}
+
+fn Writer.photos(self) -> Table {
   rows: List<Row> = @layout.frames.map(frame => [
     @survey.photos[frame.photo].name,
     @survey.names_clicked(frame.corners),
   ])
-  @section("Photos", ["photo", "defined by"], 0, rows)
+  @table("Photos", ["photo", "defined by"], 0, rows)
 }
 
-// Returns a section for each kind of figure that the survey has.
-fn Writer.tables(self) -> List<Text> {
-  var scales = List<Row>(), points = List<Row>(), bones = List<Row>(), ratios = List<Row>()
+fn Writer.sizes(self) -> Sizes? {
+  scale = try @survey.scale
+  point_unit = if scale.measured is none { scale.unit } else { "the units of the known positions" }
+  Sizes {
+    points: @table("Points, in {point_unit}", ["point", "x", "y"] + move_header, 3, @rows(:place)),
+    scale: @table(
+      "Scale, in {scale.unit}",
+      ["known positions", "length"] + move_header,
+      2,
+      @rows(:scale),
+    ),
+    bones: @table("Bones, in {scale.unit}", ["bone", "length"] + move_header, 2, @rows(:length)),
+  }
+}
+
+fn Writer.rows(self, kind: Kind) -> List<Row> {
+  var rows = List<Row>()
   for finding in @findings {
-    match finding.figure {
-      :gap(_) => panic("a gap is a check, and not a finding")
-      :scale => scales.push(@row("1 unit", finding))
-      :place(landmark) => points.push(@row(@survey.landmarks[landmark].name, finding))
-      :length(bone) => bones.push(@row(@survey.bones[bone].name, finding))
-      :ratio(ratio) => ratios.push(
-        @row("{@survey.bones[ratio.above].name} / {@survey.bones[ratio.below].name}", finding)
-      )
-    }
+    if finding.figure.kind() == kind { rows.push(@row(finding)) }
   }
 
-  var sections = List<Text>()
-  if @survey.scale is some(scale) {
-    point_unit = if scale.measured is none {
-      scale.unit
-    } else {
-      "the units of the known positions"
-    }
-
-    sections.push(@section("Points, in {point_unit}", ["point", "x", "y"] + move_header, 3, points))
-    sections.push(
-      @section("Scale, in {scale.unit}", ["known positions", "length"] + move_header, 2, scales)
-    )
-    sections.push(@section("Bones, in {scale.unit}", ["bone", "length"] + move_header, 2, bones))
-  } else {
-    hint = if ratios.is_empty() { " A ratio needs two bones." } else { "" }
-    sections.push("No length is known, so there are only ratios.{hint}\n")
-  }
-
-  sections.push(@section("Ratios", ["bones", "ratio"] + move_header, 2, ratios))
-  sections.filter(text => not text.is_empty())
+  rows
 }
 
-fn Writer.row(self, name: Str, finding: Finding) -> Row {
+fn Writer.row(self, finding: Finding) -> Row {
+  name = finding.figure.label(@survey)
   value = finding.value else return [name, "not measured"]
   cells: Row = match value {
     :point(point) => [name, @style.number(point.x()), @style.number(point.y())]
@@ -117,27 +108,22 @@ fn Writer.row(self, name: Str, finding: Finding) -> Row {
 fn Writer.move_cells(self, move: Move) -> Row {
   match move {
     :still => ["0"]
-    :up_to(distance, click) => [distance.decimal_rounded_up(@style.digits), @click_name(click)]
-    :unbounded(click) => ["unbounded", @click_name(click)]
+    :up_to(distance, click) => [
+      distance.decimal_rounded_up(@style.digits),
+      @survey.click_label(click),
+    ]
+    :unbounded(click) => ["unbounded", @survey.click_label(click)]
   }
 }
 
-fn Writer.check_table(self) -> Text {
-  if @checks.is_empty() {
-    return "No photo has a fifth reference, so none could be checked.\n"
-  }
-
+fn Writer.check_table(self) -> Table {
   rows: List<Row> = @checks.map(check => [
-    @click_name(check.click),
+    @survey.click_label(check.click),
     check.squared_gap.map(square => square.root_decimal(pixel_digits)) else "out of view",
     check.allowed.map(allowed => allowed.decimal(pixel_digits)) else "-",
     check.verdict().text,
   ])
-  @section("Checks, in pixels", ["reference", "off by", "allowed", "verdict"], 2, rows)
-}
-
-fn Writer.click_name(self, click: ClickId) -> Text {
-  "{@survey.name_clicked(click)} in {@survey.photos[@survey.clicks[click].photo].name}"
+  @table("Checks, in pixels", ["reference", "off by", "allowed", "verdict"], 2, rows)
 }
 
 // Returns a line for each thing that the user should look into.
@@ -151,7 +137,9 @@ fn Writer.flags(self) -> List<Text> {
   }
 
   for click in fragile {
-    flags.push("If {@click_name(click)} is one pixel off, some of this can't be measured at all.")
+    flags.push(
+      "If {@survey.click_label(click)} is one pixel off, some of this can't be measured at all."
+    )
   }
 
   for bone in @survey.bones {
@@ -164,7 +152,7 @@ fn Writer.flags(self) -> List<Text> {
 }
 
 fn Writer.check_flag(self, check: Check) -> Text? {
-  name = @click_name(check.click)
+  name = @survey.click_label(check.click)
   match check.verdict() {
     :agrees => none
     :disagrees => "{name} disagrees with the four points that define that photo."
@@ -196,12 +184,7 @@ fn Style.root(self, square: Fraction) -> Text {
   if @is_exact { square.exact_root() } else { square.root_decimal(@digits) }
 }
 
-// Returns a table under its title, or nothing if it has no rows. A row has a name, and then
-// `numbers` cells with numbers in them.
-fn Writer.section(self, title: Str, header: Row, numbers: Size, rows: List<Row>) -> Text {
-  if rows.is_empty() { return "" }
-
+fn Writer.table(self, title: Str, header: Row, numbers: Size, take rows: List<Row>) -> Table {
   // Exact fractions can be hundreds of digits long, which would push short ones off the screen.
-  align = if @style.is_exact { Align.left } else { Align.right }
-  "{title}\n{format_table([header] + rows, [Align.left] + List.filled(numbers, align))}"
+  Table { title, header, numbers, align: if @style.is_exact { :left } else { :right }, rows }
 }

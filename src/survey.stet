@@ -64,3 +64,7 @@ pub fn Survey.name_clicked(self, click: ClickId) -> Text {
 pub fn Survey.names_clicked(self, clicks: [ClickId]) -> Text {
   clicks.map(click => @name_clicked(click)).join(", ")
 }
+
+pub fn Survey.click_label(self, click: ClickId) -> Text {
+  "{@name_clicked(click)} in {@photos[@clicks[click].photo].name}"
+}

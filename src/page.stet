@@ -1,0 +1,53 @@
+// What a report says, and how that's set out as text.
+import unicode { Align, format_table }
+
+pub type Row = List<Text>
+
+// A row has a name, and then `numbers` cells with numbers in them.
+pub data Table { title: Text, header: Row, numbers: Size, align: Align, rows: List<Row> }
+
+// The tables that need a known length.
+pub data Sizes { points: Table, scale: Table, bones: Table }
+
+pub data Page { photos: Table, sizes: Sizes?, ratios: Table, checks: Table, flags: List<Text> }
+
+// `format_table` is what lines the cells up, and that's only tested.
+spec fn Table.is_in(self, text: [u8]) -> Bool { @rows.is_empty() or text.contains(@text()) }
+
+pub fn Page.text(self) -> Text {
+  // No table and no flag is left out.
+  claim @photos.is_in(result) and @ratios.is_in(result) and @checks.is_in(result)
+  claim if @sizes is some(sizes) {
+    sizes.points.is_in(result) and sizes.scale.is_in(result) and sizes.bones.is_in(result)
+  }
+
+  claim every flag in @flags { result.contains(flag) }
+
+  var sections: List<Text> = [@photos.text()]
+  if @sizes is some(sizes) {
+    sections.append([sizes.points.text(), sizes.scale.text(), sizes.bones.text()])
+  } else {
+    hint = if @ratios.rows.is_empty() { " A ratio needs two bones." } else { "" }
+    sections.push("No length is known, so there are only ratios.{hint}\n")
+  }
+
+  sections.append([@ratios.text(), @checks.text()])
+  if @checks.rows.is_empty() {
+    sections.push("No photo has a fifth reference, so none could be checked.\n")
+  }
+
+  tables = as_lines(sections.filter(section => not section.is_empty()))
+  if @flags.is_empty() { tables } else { "{tables}\nFlags\n{as_lines(@flags)}\n" }
+}
+
+// Returns the table under its title, or nothing if it has no rows.
+fn Table.text(self) -> Text {
+  if @rows.is_empty() { return "" }
+  "{@title}\n{format_table([@header] + @rows, [Align.left] + List.filled(@numbers, @align))}"
+}
+
+fn as_lines(parts: [Text]) -> Text {
+  claim every each in parts { result.contains(each) }
+
+  parts.join("\n")
+}
