@@ -82,6 +82,16 @@ pub spec fn Figure.has_value(self, survey: Survey, state: State, value: Value?) 
   }
 }
 
+pub spec fn Figure.is_asked_for(self, survey: Survey) -> Bool {
+  match self {
+    :place(landmark) => survey.scale is not none and Int(landmark) < survey.landmarks.size
+    :scale => survey.scale is some(scale) and scale.measured is not none
+    :length(bone) => survey.scale is not none and Int(bone) < survey.bones.size
+    :ratio(ratio) => survey.ratios.has(ratio)
+    :gap(_) => false
+  }
+}
+
 // Returns every figure that measures the slab.
 pub fn figures_for(survey: Survey) -> List<Figure> {
   // Without a known length, there are only ratios.
@@ -89,7 +99,7 @@ pub fn figures_for(survey: Survey) -> List<Figure> {
     every figure in result { figure is :ratio(_) }
   }
 
-  claim every ratio in survey.ratios { result.has(:ratio(ratio)) }
+  claim every figure: Figure { result.has(figure) == figure.is_asked_for(survey) }
 
   ratios = survey.ratios.map(ratio => Figure.ratio(ratio))
   scale = survey.scale else return ratios
@@ -108,6 +118,11 @@ pub fn Figure.kind(self) -> Kind {
     :ratio(_) => :ratio
     :gap(_) => :gap
   }
+}
+
+pub spec fn Figure.is_called(self, survey: Survey, name: Text) -> Bool {
+  opaque
+  name == @label(survey)
 }
 
 pub fn Figure.label(self, survey: Survey) -> Text {
@@ -204,6 +219,11 @@ fn moves_scale(survey: Survey, reach: Reach) -> Bool {
 
 // Refuses a known length that can't give a scale.
 pub fn check_scale(survey: Survey, places: Places) {
+  claim fails
+    == (survey.scale is some(given)
+      and given.measured is some(known)
+      and not (square_of_span(places.items, known.span) is some(square) and square.above > 0))
+
   scale = survey.scale else return
   measured = scale.measured else return
   on_slab = squared_length(places, measured.span)

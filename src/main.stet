@@ -4,9 +4,10 @@
 import cli
 import io
 import system
+import ./findings { Digits, Style }
 import ./page { Page }
 import ./parser { parse }
-import ./report { Digits, Style, report_on }
+import ./report { report_on }
 import ./survey { Problem }
 
 // Recovers the true proportions of a flat fossil from slanted photos. FILE, or standard input, has:

@@ -1,20 +1,13 @@
 // Solves a survey and writes up the result.
 import ./chain { Frame, Layout, lay_out }
 import ./checks { Check, checks_for }
-import ./figures { Figure, Kind, Value, check_scale, figures_for, squared_length }
-import ./fraction { Fraction }
+import ./figures { Kind, check_scale, squared_length }
+import ./findings { Finding, Style, findings_for }
 import ./page { Page, Row, Sizes, Table }
-import ./scene { Scene }
-import ./sensitivity { Move, spreads }
 import ./survey { ClickId, Survey }
-
-pub type Digits = Int where 0 <= it <= 12
-pub data Style { digits: Digits = 3, is_exact: Bool = false }
 
 const pixel_digits = 2
 const move_header: Row = ["moves", "if this click is 1 px off"]
-
-type Finding { figure: Figure, value: Value?, move: Move }
 
 type Writer {
   survey: read Survey,
@@ -24,32 +17,33 @@ type Writer {
   style: Style,
 }
 
+spec fn shows_every_figure(page: Page, survey: Survey, layout: Layout, style: Style) -> Bool {
+  style.shows_all(page.ratios.rows, :ratio, survey, layout) and match page.sizes {
+    none => survey.scale is none
+    some(sizes) => style.shows_all(sizes.points.rows, :place, survey, layout)
+      and style.shows_all(sizes.scale.rows, :scale, survey, layout)
+      and style.shows_all(sizes.bones.rows, :length, survey, layout)
+  }
+}
+
 pub fn report_on(survey: Survey, style: Style) -> Page {
   proved require survey.is_linked()
+
+  claim fails == (lay_out failed _ or check_scale failed _)
+
+  // Every number in the tables is its figure's exact value, or that value rounded once.
+  claim if succeeds {
+    last lay_out(survey) returned laid_out and shows_every_figure(result, survey, laid_out, style)
+  }
+
+  // Without a known length, there are no tables of points or lengths.
+  claim if succeeds { (result.sizes is none) == (survey.scale is none) }
 
   layout = lay_out(survey)
   check_scale(survey, layout.places)
   findings = findings_for(survey, layout)
   writer = Writer { survey, layout, findings, checks: checks_for(survey, layout), style }
   writer.page()
-}
-
-fn findings_for(survey: Survey, layout: Layout) -> List<Finding> {
-  proved require layout.is_solved(survey)
-
-  // Without a known length, all that the tables are made from is ratios.
-  claim if survey.scale is none {
-    every finding in result { finding.figure is :ratio(_) }
-  }
-
-  figures = figures_for(survey)
-  scene = Scene(survey, layout)
-  found = spreads(survey, layout, figures)
-  List.filled_by(figures.size, at => Finding {
-    figure: figures[at],
-    value: figures[at].value(survey, scene),
-    move: found[at].largest,
-  })
 }
 
 fn Writer.page(self) -> Page {
@@ -85,36 +79,7 @@ fn Writer.sizes(self) -> Sizes? {
   }
 }
 
-fn Writer.rows(self, kind: Kind) -> List<Row> {
-  var rows = List<Row>()
-  for finding in @findings {
-    if finding.figure.kind() == kind { rows.push(@row(finding)) }
-  }
-
-  rows
-}
-
-fn Writer.row(self, finding: Finding) -> Row {
-  name = finding.figure.label(@survey)
-  value = finding.value else return [name, "not measured"]
-  cells: Row = match value {
-    :point(point) => [name, @style.number(point.x()), @style.number(point.y())]
-    :root_of(square) => [name, @style.root(square)]
-  }
-
-  cells + @move_cells(finding.move)
-}
-
-fn Writer.move_cells(self, move: Move) -> Row {
-  match move {
-    :still => ["0"]
-    :up_to(distance, click) => [
-      distance.decimal_rounded_up(@style.digits),
-      @survey.click_label(click),
-    ]
-    :unbounded(click) => ["unbounded", @survey.click_label(click)]
-  }
-}
+fn Writer.rows(self, kind: Kind) -> List<Row> { @style.rows(@survey, @findings, kind) }
 
 fn Writer.check_table(self) -> Table {
   rows: List<Row> = @checks.map(check => [
@@ -174,14 +139,6 @@ fn Writer.frame_flags(self, frame: Frame) -> List<Text> {
   }
 
   flags
-}
-
-fn Style.number(self, number: Fraction) -> Text {
-  if @is_exact { number.exact() } else { number.decimal(@digits) }
-}
-
-fn Style.root(self, square: Fraction) -> Text {
-  if @is_exact { square.exact_root() } else { square.root_decimal(@digits) }
 }
 
 fn Writer.table(self, title: Str, header: Row, numbers: Size, take rows: List<Row>) -> Table {
