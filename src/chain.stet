@@ -46,14 +46,14 @@ spec fn keeps_places(before: Places, after: Places) -> Bool {
   }
 }
 
-spec fn Layout.is_exact(self, survey: Survey) -> Bool {
+pub spec fn Layout.is_exact(self, survey: Survey) -> Bool {
   every frame in @frames {
     (every id in frame.corners { frame.fits(survey, @places, id) })
       and (every id in frame.measured { frame.fits(survey, @places, id) })
   }
 }
 
-spec fn Layout.keeps_known(self, survey: Survey) -> Bool {
+pub spec fn Layout.keeps_known(self, survey: Survey) -> Bool {
   @places.items.size == survey.landmarks.size and every at, landmark in survey.landmarks {
     if landmark.known is not none { @places.items[at] == landmark.known }
   }
@@ -65,7 +65,7 @@ spec fn Frame.measures(self, survey: Survey, landmark: Int) -> Bool {
   }
 }
 
-spec fn Layout.invents_nothing(self, survey: Survey) -> Bool {
+pub spec fn Layout.invents_nothing(self, survey: Survey) -> Bool {
   every at, place in @places.items {
     place is none
       or (survey.landmarks.get(at) is some(landmark) and landmark.known is not none)

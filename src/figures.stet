@@ -6,7 +6,7 @@ import ./chain { Places, Truth }
 import ./fraction { Fraction, Rational }
 import ./point { Point, same_places_are_as_far_apart }
 import ./scene { Reach, Scene }
-import ./step { Slot, State }
+import ./step { State }
 import ./survey { BoneId, ClickId, LandmarkId, Problem, Ratio, Span, Survey }
 
 pub type Figure =

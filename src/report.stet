@@ -1,10 +1,12 @@
 // Solves a survey and writes up the result.
+part proofs/report
+
 import ./chain { Frame, Layout, lay_out }
 import ./checks { Check, checks_for }
-import ./figures { Kind, check_scale, squared_length }
+import ./figures { Figure, Kind, check_scale, square_of_span, squared_length }
 import ./findings { Finding, Style, findings_for }
 import ./page { Page, Row, Sizes, Table }
-import ./survey { ClickId, Survey }
+import ./survey { ClickId, LandmarkId, Survey }
 
 const pixel_digits = 2
 const move_header: Row = ["moves", "if this click is 1 px off"]
@@ -26,6 +28,82 @@ spec fn shows_every_figure(page: Page, survey: Survey, layout: Layout, style: St
   }
 }
 
+// Some photo has a click on the landmark, on the slab's side of its horizon.
+spec fn is_seen(survey: Survey, layout: Layout, landmark: LandmarkId) -> Bool {
+  any frame in layout.frames {
+    any id: ClickId {
+      survey.photo_of(id) == Int(frame.photo)
+        and survey.landmark_of(id) == Int(landmark)
+        and frame.is_on_slab(survey, id)
+    }
+  }
+}
+
+// A known point is shown at its known position. Any other is measured just if it's seen.
+spec fn shows_landmark(
+  rows: [Row],
+  survey: Survey,
+  layout: Layout,
+  style: Style,
+  id: LandmarkId,
+) -> Bool {
+  opaque
+  landmark = survey.landmarks.get(Int(id)) else return true
+  any row in rows {
+    row.first() == landmark.name and match landmark.known {
+      some(position) => style.shows_value(row, :point(position))
+      none => style.shows_value(row, none) != is_seen(survey, layout, id)
+    }
+  }
+}
+
+// The check has its row, and a flag that names it unless it agrees.
+spec fn shows_check(page: Page, survey: Survey, check: Check) -> Bool {
+  (any row in page.checks.rows { is_row_of(row, survey, check) })
+    and (check.verdict() == :agrees
+      or any flag in page.flags { names_click(flag, survey, check.click) })
+}
+
+spec fn names_click(flag: Text, survey: Survey, click: ClickId) -> Bool {
+  opaque
+  flag.starts_with(survey.click_label(click))
+}
+
+spec fn is_row_of(row: Row, survey: Survey, check: Check) -> Bool {
+  opaque
+  row is [name, gap, allowed, verdict]
+    and name == survey.click_label(check.click)
+    and verdict == check.verdict().text
+    and (if check.squared_gap is some(square) {
+      square.value().root_rounds_to(gap, 2)
+    } else {
+      true
+    })
+    and (if check.allowed is some(limit) { limit.value().rounds_to(allowed, 2) } else { true })
+}
+
+spec fn judges_every_reference(page: Page, survey: Survey, layout: Layout) -> Bool {
+  every frame in layout.frames {
+    every id in frame.checks {
+      any check: Check {
+        check.click == id and check.is_true_of(survey, layout) and shows_check(page, survey, check)
+      }
+    }
+  }
+}
+
+spec fn is_suspect(frame: Frame, layout: Layout) -> Bool {
+  not frame.beyond_horizon.is_empty()
+    or (layout.frames.first() is some(first)
+      and first.mapping.handedness() != frame.mapping.handedness())
+}
+
+spec fn has_empty_bone(survey: Survey, layout: Layout) -> Bool {
+  any bone in survey.bones {
+    square_of_span(layout.places.items, bone.span) is some(square) and square.above == 0
+  }
+}
+
 pub fn report_on(survey: Survey, style: Style) -> Page {
   proved require survey.is_linked()
 
@@ -39,14 +117,35 @@ pub fn report_on(survey: Survey, style: Style) -> Page {
   // Without a known length, there are no tables of points or lengths.
   claim if succeeds { (result.sizes is none) == (survey.scale is none) }
 
+  claim if succeeds and result.sizes is some(sizes) {
+    last lay_out(survey) returned laid_out and every id: LandmarkId {
+      shows_landmark(sizes.points.rows, survey, laid_out, style, id)
+    }
+  }
+
+  claim if succeeds {
+    last lay_out(survey) returned laid_out and judges_every_reference(result, survey, laid_out)
+  }
+
   layout = lay_out(survey)
   check_scale(survey, layout.places)
   findings = findings_for(survey, layout)
   writer = Writer { survey, layout, findings, checks: checks_for(survey, layout), style }
-  writer.page()
+  written = writer.page()
+  proof if written.sizes is some(sizes) {
+    prove every id: LandmarkId {
+      shows_landmark(sizes.points.rows, survey, writer.layout, style, id)
+    } by {
+      landmark_is_shown(sizes.points.rows, survey, writer.layout, style, id)
+    }
+  }
+
+  written
 }
 
 fn Writer.page(self) -> Page {
+  claim every check in @checks { shows_check(result, @survey, check) }
+
   Page {
     photos: @photos(),
     sizes: @sizes(),
@@ -82,17 +181,39 @@ fn Writer.sizes(self) -> Sizes? {
 fn Writer.rows(self, kind: Kind) -> List<Row> { @style.rows(@survey, @findings, kind) }
 
 fn Writer.check_table(self) -> Table {
-  rows: List<Row> = @checks.map(check => [
-    @survey.click_label(check.click),
+  claim every check in @checks {
+    any row in result.rows { is_row_of(row, @survey, check) }
+  }
+
+  rows = @checks.map(check => check_row(@survey, check))
+  prove every at, check in @checks { is_row_of(rows[at], @survey, check) }
+  @table("Checks, in pixels", ["reference", "off by", "allowed", "verdict"], 2, rows)
+}
+
+fn check_row(survey: Survey, check: Check) -> Row {
+  claim is_row_of(result, survey, check)
+
+  [
+    survey.click_label(check.click),
     check.squared_gap.map(square => square.root_decimal(pixel_digits)) else "out of view",
     check.allowed.map(allowed => allowed.decimal(pixel_digits)) else "-",
     check.verdict().text,
-  ])
-  @table("Checks, in pixels", ["reference", "off by", "allowed", "verdict"], 2, rows)
+  ]
 }
 
 // Returns a line for each thing that the user should look into.
 fn Writer.flags(self) -> List<Text> {
+  claim every check in @checks {
+    check.verdict() == :agrees or any flag in result { names_click(flag, @survey, check.click) }
+  }
+
+  // Each of these is flagged, and nothing else is.
+  claim result.is_empty()
+    != ((any check in @checks { check.verdict() != :agrees })
+      or (any frame in @layout.frames { is_suspect(frame, @layout) })
+      or (any finding in @findings { finding.move is :unbounded(_) })
+      or has_empty_bone(@survey, @layout))
+
   var flags = @checks.filter_map(check => @check_flag(check))
   for frame in @layout.frames { flags.append(@frame_flags(frame)) }
 
@@ -117,6 +238,9 @@ fn Writer.flags(self) -> List<Text> {
 }
 
 fn Writer.check_flag(self, check: Check) -> Text? {
+  claim (result is none) == (check.verdict() == :agrees)
+  claim if result is some(flag) { names_click(flag, @survey, check.click) }
+
   name = @survey.click_label(check.click)
   match check.verdict() {
     :agrees => none
@@ -126,6 +250,8 @@ fn Writer.check_flag(self, check: Check) -> Text? {
 }
 
 fn Writer.frame_flags(self, frame: Frame) -> List<Text> {
+  claim result.is_empty() != is_suspect(frame, @layout)
+
   photo = @survey.photos[frame.photo].name
   var flags = frame.beyond_horizon.map(click => {
     name = @survey.name_clicked(click)
