@@ -131,7 +131,7 @@ pub fn spreads(survey: Survey, layout: Layout, figures: [Figure]) -> List<Spread
       gauge.figure == figures[at] and gauge.has_tried(survey, layout, Int(id))
     }
 
-    try_click(survey, layout, id, edit scene, edit gauges)
+    try_click(survey, layout, figures, id, edit scene, edit gauges)
   }
 
   prove every gauge in gauges { gauge.largest.is_true_of(gauge.figure, survey, layout) } by {
@@ -145,11 +145,13 @@ pub fn spreads(survey: Survey, layout: Layout, figures: [Figure]) -> List<Spread
 fn try_click(
   survey: Survey,
   layout: Layout,
+  figures: [Figure],
   id: ClickId,
   edit scene: Scene,
   edit gauges: List<Gauge>,
 ) {
   proved require layout.is_solved(survey), scene.state() == layout.state(survey)
+  proved require follow(gauges, figures)
   proved require every gauge in gauges { gauge.has_tried(survey, layout, Int(id)) }
 
   claim scene.state() == layout.state(survey) and follow_the_same(gauges, old gauges)
@@ -158,7 +160,7 @@ fn try_click(
   spec solved = layout.state(survey)
   pixel = survey.clicks[id].pixel
   reach = Reach(survey, layout.steps, id)
-  affected = affected_by(survey, reach, gauges)
+  affected = affected_by(survey, reach, figures, gauges)
   prove every at, gauge in gauges {
     if not affected.has(at) { gauge.has_tried(survey, layout, Int(id) + 1) }
   } by {
@@ -203,7 +205,10 @@ fn try_click(
   scene.move_click(survey, reach, pixel)
 }
 
-fn affected_by(survey: Survey, reach: Reach, gauges: [Gauge]) -> List<Int> {
+// This goes through every figure for every click, so it reads their own list, which is compact.
+fn affected_by(survey: Survey, reach: Reach, figures: [Figure], gauges: [Gauge]) -> List<Int> {
+  proved require follow(gauges, figures)
+
   claim every at, gauge in gauges {
     result.has(at) or gauge.start is none or gauge.figure.ignores(survey, reach)
   }
@@ -211,10 +216,10 @@ fn affected_by(survey: Survey, reach: Reach, gauges: [Gauge]) -> List<Int> {
   claim is_increasing(result)
 
   var affected = List<Int>()
-  for at, gauge in gauges {
+  for at, figure in figures {
     invariant is_increasing(affected) and every each in affected { each < at }
 
-    if gauge.start is not none and gauge.figure.depends_on(survey, reach) { affected.push(at) }
+    if figure.depends_on(survey, reach) and gauges[at].start is not none { affected.push(at) }
   }
 
   affected

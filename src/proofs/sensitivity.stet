@@ -12,6 +12,10 @@ spec fn is_increasing(numbers: [Int]) -> Bool {
   }
 }
 
+spec fn follow(gauges: [Gauge], figures: [Figure]) -> Bool {
+  gauges.size == figures.size and every at, gauge in gauges { gauge.figure == figures[at] }
+}
+
 spec fn follow_the_same(a: [Gauge], b: [Gauge]) -> Bool {
   a.size == b.size and every at, gauge in a { gauge.figure == b[at].figure }
 }
