@@ -55,6 +55,17 @@ fn main() -> u8 {
     }
   }
 
+  // The report is on the survey that was read, in the style that was asked for.
+  claim before report_on(survey, style) {
+    (last parse returned parsed and parsed == survey)
+      and any cli.read<Options>(_, _, _, _, _) returned asked {
+        style.digits == asked.digits and style.is_exact == asked.exact
+      }
+  }
+
+  // With valid options, there's a report or else a refusal.
+  claim cli.read failed _ or report_on returned _ or result == 2
+
   // A survey that's refused prints nothing.
   claim if parse failed _ or report_on failed _ { result == 2 and io.printed() == "".bytes }
 
