@@ -20,6 +20,12 @@ test "a photo without the card is chained through shared landmarks, in either or
   expect place_of(text, "tip") == "899/20 5"
 }
 
+test "the next photo is the first in the file that has four references" {
+  survey = parse("{card}{detail}{slanted}{shared_clicks}{straight}")
+  expect lay_out(survey).frames.map(frame => survey.photos[frame.photo].name)
+    == ["slanted", "detail", "straight"]
+}
+
 test "known points define a mapping before shared landmarks do" {
   survey =
     parse("{card}{slanted}{shared_clicks}{straight.replace("click a", "click e 9 9\nclick a")}")

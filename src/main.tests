@@ -124,6 +124,41 @@ test "a reference that disagrees is flagged" with scenarios {
   })
 }
 
+fn has_row(ran: CommandResult, row: Str) -> Bool {
+  ran.stdout.lines().any(line => line.words().list().join(" ") == row)
+}
+
+test "a reference behind the camera, or one that can't be judged, is flagged" with scenarios {
+  with_tool(() => {
+    behind = run_command("", input: "known e 0 -20\n{card}{slanted}click e 1000 200")
+    expect behind.exit_code == 1 and has_row(behind, "e in slanted out of view - DISAGREES")
+    nearly_in_line = straight.replace("100 100", "50 51")
+    unsure = run_command("", input: "known e 0 0\n{card}{nearly_in_line}click e 3 4")
+    expect unsure.exit_code == 1 and has_row(unsure, "e in straight 5.00 - can't tell")
+    expect unsure.stdout.ends_with(
+      "\nFlags\ne in straight can't be checked, since one pixel's error could put it anywhere.\n"
+    )
+  })
+}
+
+test "a known position is printed as it was given" with scenarios {
+  with_tool(() => {
+    text = "unit cm\n{card.replace("c 10 10", "c 31/3 10.25")}{slanted}"
+    expect has_row(run_command("--exact", input: text), "c 31/3 41/4 0")
+    expect has_row(run_command("-d 1", input: text), "c 10.3 10.3 0")
+  })
+}
+
+// A pixel is 0.3 by 0.4, so its diagonal is 0.5.
+test "a move is rounded up, however little it's over" with scenarios {
+  (height, move) = each(("40", "0.500"), ("40.00000000000000000000000001", "0.501"))
+  known = "known a 0 0\nknown b 30 0\nknown c 30 {height}\nknown d 0 {height}\n"
+  with_tool(() => {
+    ran = run_command("", input: "unit cm\n{known}{straight}click e 50 50")
+    expect has_row(ran, "e 15.000 20.000 {move} e in straight")
+  })
+}
+
 test "a bone of no length is flagged" with scenarios {
   with_tool(() => {
     ran = run_command("", input: "{card}{slanted}{leg.replace("150 60", "30 60")}")

@@ -42,3 +42,15 @@ test "a click that comes back from the horizon places its point, until it's undo
   scene.move_click(survey, reach, Point.whole(50, 100))
   expect shown(scene.places)[4] == "5 20"
 }
+
+test "if two photos come to see a point, the earlier one places it" {
+  missed = "{slanted}click e 50 100\n"
+  survey = parse("{card}{missed}{missed.replace("slanted", "again")}{straight}click e 50 200")
+  layout = lay_out(survey)
+  var scene = Scene(survey, layout)
+  for (click, row, place) in [(9, 98, "5 490"), (4, 99, "5 990")] {
+    reach = Reach(survey, layout.steps, ClickId.at(survey.clicks, click))
+    scene.move_click(survey, reach, Point.whole(50, row))
+    expect shown(scene.places)[4] == place
+  }
+}

@@ -40,6 +40,11 @@ echo 'click sky 50 100' >> survey
 expect_exit 1 "$PROGRAM" < survey
 expect_text out "sky is on or beyond the slab's horizon"
 
+if [ -w /dev/full ]; then
+  expect_exit 3 sh -c '"$PROGRAM" survey > /dev/full'
+  expect_text err 'the output is incomplete'
+fi
+
 expect_exit 2 "$PROGRAM" missing
 expect_text err 'no such file or folder'
 
