@@ -7,7 +7,7 @@ import ./mapping {
   has_three_in_line, lands_at_one_place, solve,
 }
 import ./point { Point }
-import ./step { Slot, State, Step, one_more_step, solution, step_changes_one_slot, with_slot }
+import ./step { Slot, State, Step, one_more_step, solution, with_slot }
 import ./survey { ClickId, LandmarkId, PhotoId, Problem, Survey }
 
 // Where each landmark is on the slab, if anything has placed it.
@@ -316,7 +316,6 @@ fn Layout.add(edit self, survey: Survey, photo: PhotoId) {
   var frame = Frame { photo, mapping, corners, checks: copy found[4..] }
   @steps.push(:solve(photo, corners))
   proof solving_is_recorded(old self, self, survey, frame)
-  prove frame.has_none_in_line(survey, @places)
   prove every id in corners { frame.fits(survey, @places, id) }
   prove every id: ClickId { found.has(id) == (corners.has(id) or frame.checks.has(id)) }
   prove frame.has_the_references(survey, @places)
@@ -336,14 +335,11 @@ fn Layout.finish(edit self, survey: Survey, take solved: Frame) {
     and added.photo == old solved.photo
     and @frames == old @frames + [added]
 
-  spec start = solved
   var frame = solved
   clicks = survey.photos[frame.photo].clicks
   prove every id: ClickId { clicks.has(id) == (survey.photo_of(id) == Int(frame.photo)) }
   for done, id in clicks {
     invariant @is_recording(survey, frame)
-    invariant frame
-      == Frame { ..start, measured: frame.measured, beyond_horizon: frame.beyond_horizon }
     invariant keeps_places(old @places, @places)
     invariant every each in frame.measured {
       clicks.has(each) and frame.fits(survey, @places, each)

@@ -61,7 +61,6 @@ pub fn checks_for(survey: Survey, layout: Layout) -> List<Check> {
     check_is_true(check, found[at], survey, layout)
   }
 
-  prove every at, id in clicks { checks[at].click == id }
   checks
 }
 

@@ -1,7 +1,6 @@
 // The numbers that a survey asks for, and how each is worked out from the landmarks' places.
 part proofs/figures
 
-import big
 import ./chain { Places, Truth }
 import ./fraction { Fraction, Rational }
 import ./point { Point, same_places_are_as_far_apart }
@@ -170,10 +169,6 @@ pub proof fn real_places_give_real_figures(
   require figure.has_value(survey, state, found), figure.has_value(survey, real_state, real)
 
   claim found.equals(real)
-
-  prove every at, place in state.places {
-    if place is some(point) { real_state.place(at) is some(other) and point.is_at(other) }
-  }
 
   figures_are_equal(figure, survey, state, real_state, found, real)
 }

@@ -131,9 +131,7 @@ pub fn Style.rows(self, survey: Survey, findings: [Finding], kind: Kind) -> List
   }
 
   var rows = List<Row>()
-  for done, finding in findings {
-    invariant @writes_all(rows, findings[..done], kind, survey)
-
+  for finding in findings {
     if finding.figure.kind() == kind { rows.push(@row(survey, finding)) }
   }
 

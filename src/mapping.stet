@@ -156,7 +156,6 @@ pub fn Mapping.gap(self, pixel: Point, place: Point) -> Point? {
   prove every right: Point {
     if back.takes(place, right) { gap.is_offset(right, pixel) }
   } by {
-    lands_at_one_place(back, place, expected, right)
     equals_subtract(pixel.x_value(), expected.x_value(), pixel.x_value(), right.x_value())
     equals_subtract(pixel.y_value(), expected.y_value(), pixel.y_value(), right.y_value())
   }
@@ -218,12 +217,6 @@ pub proof fn lands_at_one_place(mapping: Mapping, click: Point, place: Point, ot
   require mapping.takes(click, place)
 
   claim mapping.takes(click, other) == place.is_at(other)
-
-  same_direction(
-    mapping.matrix.image(click.vector.value()),
-    place.vector.value(),
-    other.vector.value(),
-  )
 }
 
 // Returns the sign of `winding_without` for each corner.

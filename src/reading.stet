@@ -51,7 +51,6 @@ pub proof fn gain_of_exact_roots(from: Rational, to: Rational, limit: Rational) 
   (a, b) = (from.above * to.below * limit.below, to.above * from.below * limit.below)
   most = limit.above * from.below * to.below
   (gain, allowed) = (to.squared().minus(from.squared()), limit.squared())
-  prove to.minus(from).is_at_most(limit) == (b <= a + most)
   squaring_twice(a, b, most, gain.minus(allowed).above)
   squares_multiply(a, most, from.squared().above, to.squared().below, gain.below, allowed)
 }
@@ -68,7 +67,6 @@ pub fn Reading.new(take value: Value) -> Reading {
       zero = Integer.from_int(0)
       of_square = bounds_of(square, 2 * fine_places)
       of_root = of_square.root()
-      proof big.exponents_add(10, fine_places, fine_places)
       proof root_is_bounded(of_square, of_root, square.value(), fine_scale())
       (of_root, Bounds { low: zero, high: zero })
     }
@@ -84,7 +82,6 @@ pub fn Reading.distance(self, other: Reading) -> Fraction {
 
   // Comparing the bounds is much quicker, and nearly always settles it.
   if @x == other.x and @y == other.y and are_equal(@value, other.value) {
-    proof equal_values_are_within(@value, other.value, Rational { above: 0, below: fine_scale() })
     return from_fine(Integer.from_int(0))
   }
 

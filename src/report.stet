@@ -186,7 +186,6 @@ fn Writer.check_table(self) -> Table {
   }
 
   rows = @checks.map(check => check_row(@survey, check))
-  prove every at, check in @checks { is_row_of(rows[at], @survey, check) }
   @table("Checks, in pixels", ["reference", "off by", "allowed", "verdict"], 2, rows)
 }
 

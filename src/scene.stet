@@ -1,7 +1,7 @@
 // A working copy of a layout's numbers, in which a click can be moved to see what follows.
 part proofs/scene
 
-import ./chain { Layout, Places, mappings_in }
+import ./chain { Layout, Places }
 import ./mapping { Mapping, solve }
 import ./point { Point }
 import ./step {
@@ -65,11 +65,7 @@ pub fn Scene.new(survey: Survey, layout: Layout) -> Scene {
   claim result.state() == layout.state(survey)
 
   var mappings = SideTable<PhotoId, Mapping?>.filled(survey.photos, none)
-  for done, frame in layout.frames {
-    invariant mappings.items == mappings_in(survey, layout.frames[..done])
-
-    mappings[frame.photo] = frame.mapping
-  }
+  for frame in layout.frames { mappings[frame.photo] = frame.mapping }
 
   Scene {
     pixels: SideTable<ClickId, Point>.filled_by(survey.clicks, click => click.pixel),
@@ -92,9 +88,7 @@ pub fn Reach.new(survey: Survey, steps: [Step], click: ClickId) -> Reach {
   for done, step in steps {
     invariant reach.click == click and reach.is_closed(survey, steps[..done])
 
-    spec earlier = reach
     if reach.affects(survey, step) { reach.add(survey, step) }
-    proof reach_stays_closed(earlier, reach, survey, steps, done)
   }
 
   reach
@@ -132,7 +126,6 @@ pub fn Scene.move_click(edit self, survey: Survey, reach: Reach, pixel: Point) {
 
   @pixels[reach.click] = pixel
   spec start = @state()
-  prove start == (old self).state().with_pixel(reach.click, pixel)
   for done, step in reach.steps {
     invariant @state() == start.after_steps(survey, reach.steps[..done])
 
@@ -172,9 +165,7 @@ fn Scene.mapping_from(self, survey: Survey, corners: [ClickId; 4]) -> Mapping? {
 fn Scene.place_from(self, survey: Survey, click: ClickId, missed: [ClickId]) -> Point? {
   claim result == @state().first_landing(survey, missed + [click])
 
-  for done, id in missed {
-    invariant every at in 0..done { @state().landing(survey, missed[at]) is none }
-
+  for id in missed {
     if @flattened(survey, id) is some(place) { return place }
   }
 

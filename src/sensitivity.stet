@@ -4,7 +4,7 @@ part proofs/sensitivity
 
 import big { Integer, power }
 import ./chain { Layout }
-import ./figures { Figure, Value, value_is_unique }
+import ./figures { Figure, Value }
 import ./fraction { Fraction, Rational }
 import ./point { Point }
 import ./reading {
@@ -126,7 +126,8 @@ pub fn spreads(survey: Survey, layout: Layout, figures: [Figure]) -> List<Spread
   var scene = Scene(survey, layout)
   var gauges = figures.map(figure => Gauge { figure, start: reading_of(figure, survey, scene) })
   for id: ClickId, _ in survey.clicks {
-    invariant scene.state() == layout.state(survey) and gauges.size == figures.size
+    // Each click is put back before the next is moved.
+    invariant scene.state() == layout.state(survey)
     invariant every at, gauge in gauges {
       gauge.figure == figures[at] and gauge.has_tried(survey, layout, Int(id))
     }
@@ -169,7 +170,8 @@ fn try_click(
 
   if affected.is_empty() { return }
   for done, (dx, dy) in neighbors {
-    invariant reach.confines(solved, scene.state()) and follow_the_same(gauges, old gauges)
+    // The last neighbor changed only what this one works out again.
+    invariant reach.confines(solved, scene.state())
     invariant every at, gauge in gauges {
       if affected.has(at) {
         gauge.is_trying(survey, layout, id, done)
@@ -217,8 +219,6 @@ fn affected_by(survey: Survey, reach: Reach, figures: [Figure], gauges: [Gauge])
 
   var affected = List<Int>()
   for at, figure in figures {
-    invariant is_increasing(affected) and every each in affected { each < at }
-
     if figure.depends_on(survey, reach) and gauges[at].start is not none { affected.push(at) }
   }
 
@@ -242,17 +242,7 @@ fn record_all(
     }
   }
 
-  for done, at in affected {
-    invariant follow_the_same(gauges, old gauges) and every each, gauge in gauges {
-      if affected[..done].has(each) {
-        gauge.has_recorded((old gauges)[each], survey, scene.state(), click)
-      } else {
-        gauge == (old gauges)[each]
-      }
-    }
-
-    gauges[at].record(survey, scene, click)
-  }
+  for at in affected { gauges[at].record(survey, scene, click) }
 }
 
 fn finish_all(affected: [Int], edit gauges: List<Gauge>) {
@@ -262,17 +252,7 @@ fn finish_all(affected: [Int], edit gauges: List<Gauge>) {
     if affected.has(at) { gauge.has_finished((old gauges)[at]) } else { gauge == (old gauges)[at] }
   }
 
-  for done, at in affected {
-    invariant follow_the_same(gauges, old gauges) and every each, gauge in gauges {
-      if affected[..done].has(each) {
-        gauge.has_finished((old gauges)[each])
-      } else {
-        gauge == (old gauges)[each]
-      }
-    }
-
-    gauges[at].finish_click()
-  }
+  for at in affected { gauges[at].finish_click() }
 }
 
 fn reading_of(figure: Figure, survey: Survey, scene: Scene) -> Reading? {

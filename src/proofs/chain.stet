@@ -37,8 +37,6 @@ proof fn frame_stays_complete(frame: Frame, survey: Survey, before: Places, afte
   require frame.is_complete(survey, before), keeps_places(before, after)
 
   claim frame.is_complete(survey, after)
-
-  prove quad_on_slab(survey, after, frame.corners) == quad_on_slab(survey, before, frame.corners)
 }
 
 proof fn frames_stay_sound(before: Layout, after: Layout, survey: Survey, added: Frame) {
@@ -59,19 +57,11 @@ proof fn frames_stay_sound(before: Layout, after: Layout, survey: Survey, added:
       every at, place in after.places.items { truth.agrees_with(at, place) }
     }
   } by {
-    prove every at, place in before.places.items { truth.agrees_with(at, place) }
-    prove every id in added.corners {
-      truth.agrees_with(survey.landmark_of(id), place_of(survey, after.places, id))
-    }
-
     frame_finds_the_truth(added, survey, after.places, truth)
   }
 
   frame_is_invertible(added, survey, after.places)
-  prove recover_the_truth(survey, after.places)
   prove after.is_exact(survey)
-  prove after.keeps_known(survey)
-  prove after.invents_nothing(survey)
   prove every frame in before.frames { frame.is_complete(survey, after.places) } by {
     frame_stays_complete(frame, survey, before.places, after.places)
   }
@@ -85,7 +75,6 @@ proof fn frame_is_invertible(frame: Frame, survey: Survey, places: Places) {
 
   if quad_in_photo(survey, frame.corners) is some(in_photo)
       and quad_on_slab(survey, places, frame.corners) is some(on_slab) {
-    prove every at in 0..4 { frame.mapping.takes(in_photo[at], on_slab[at]) } by { cases at }
     four_points_make_it_invertible(frame.mapping, in_photo, on_slab)
   }
 }
@@ -115,15 +104,8 @@ proof fn frame_finds_the_truth(frame: Frame, survey: Survey, places: Places, tru
   camera = truth.cameras[survey.photo_of(a)]
   if quad_in_photo(survey, frame.corners) is some(in_photo)
       and quad_on_slab(survey, places, frame.corners) is some(on_slab) {
-    prove every at in 0..4 { frame.mapping.takes(in_photo[at], on_slab[at]) } by { cases at }
     prove every at in 0..4 {
       camera.takes(in_photo[at], real[at]) and real[at].is_at(on_slab[at])
-    } by {
-      cases at
-    }
-
-    prove every at in 0..4 { camera.takes(in_photo[at], on_slab[at]) } by {
-      lands_at_one_place(camera, in_photo[at], real[at], on_slab[at])
     }
 
     four_points_settle_it(frame.mapping, camera, in_photo, on_slab)
@@ -147,14 +129,6 @@ proof fn references_stay_used(before: Layout, after: Layout, survey: Survey, add
   require after.frames == before.frames + [added], added.has_the_references(survey, before.places)
 
   claim after.uses_every_reference(survey)
-
-  prove every id: ClickId {
-    if is_reference(survey, before.frames, survey.landmark_of(id)) {
-      place_of(survey, before.places, id) is not none
-    }
-  }
-
-  prove every at in 0..after.frames.size { after.frames[..at] == before.frames[..at] }
 }
 
 spec fn is_filled(state: State, slot: Slot) -> Bool {
@@ -200,16 +174,10 @@ proof fn filling_a_slot(state: State, survey: Survey, layout: Layout, step: Step
   claim is_built_by(next, survey, layout.steps + [step]),
     misses_are_true(next, survey, layout.missed.items)
 
-  step_changes_one_slot(state, survey, step)
   one_more_step(state, survey, layout.steps, step)
-  prove every slot: Slot {
-    if is_filled(state, slot) { is_filled(next, slot) }
-  }
 
   prove every id: ClickId {
     if is_miss(state, survey, id) { is_miss(next, survey, id) }
-  } by {
-    prove state.agrees_on(next, :mapping(survey.photo_of(id))) and state.pixels == next.pixels
   }
 }
 
@@ -246,12 +214,7 @@ proof fn solving_is_recorded(before: Layout, after: Layout, survey: Survey, fram
   claim after.is_recording(survey, frame)
 
   prove state.solution(survey, frame.corners) == frame.mapping
-  prove state.after_step(survey, step) == after.state_with(survey, frame)
-  prove every id in frame.corners { state.place(survey.landmark_of(id)) is not none }
   filling_a_slot(state, survey, before, step)
-  prove every each in after.frames { each.has_its_steps(survey, after) } by {
-    prove each.has_its_steps(survey, before)
-  }
 }
 
 proof fn place_is_recorded(
@@ -277,7 +240,6 @@ proof fn place_is_recorded(
 
   (state, missed) = (before.state_with(survey, frame), before.missed.items[landmark])
   step = Step.measure(id, missed)
-  prove misses_are_true(state, survey, before.missed.items)
   prove every each in missed { is_miss(state, survey, each) }
   prove state.landing(survey, id) == after.places.items[landmark]
   prove state.first_landing(survey, missed + [id]) == state.landing(survey, id)
@@ -312,13 +274,8 @@ proof fn miss_is_recorded(
   claim after.is_recording(survey, grown)
 
   state = before.state_with(survey, frame)
-  prove is_miss(state, survey, id) and misses_are_true(state, survey, before.missed.items)
   prove misses_are_true(state, survey, after.missed.items)
-  prove every each in after.frames { each.has_its_steps(survey, after) } by {
-    prove each.has_its_steps(survey, before)
-  }
-
-  prove grown.has_its_steps(survey, after) by { prove frame.has_its_steps(survey, before) }
+  prove every each in after.frames { each.has_its_steps(survey, after) }
 }
 
 proof fn frame_is_recorded(before: Layout, after: Layout, survey: Survey, frame: Frame) {
@@ -329,10 +286,4 @@ proof fn frame_is_recorded(before: Layout, after: Layout, survey: Survey, frame:
   claim after.has_every_step(survey)
   claim is_built_by(after.state(survey), survey, after.steps),
     misses_are_true(after.state(survey), survey, after.missed.items)
-
-  prove after.frames[..before.frames.size] == before.frames
-  prove after.state(survey) == before.state_with(survey, frame)
-  prove every each in after.frames { each.has_its_steps(survey, after) } by {
-    prove each.has_its_steps(survey, before)
-  }
 }

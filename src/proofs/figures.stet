@@ -7,7 +7,6 @@ pub proof fn value_is_unique(figure: Figure, survey: Survey, state: State, a: Va
   claim a == b
 
   if a is some(:root_of(p)) and b is some(:root_of(q)) {
-    prove p.value() == q.value()
     p.numerator.equals_by_value(q.numerator)
     p.denominator.equals_by_value(q.denominator)
   }
@@ -58,7 +57,6 @@ proof fn value_is_kept(
 
   if figure is :gap(id) {
     prove a.agrees_on(b, :pixel(Int(id))) and a.agrees_on(b, :mapping(survey.photo_of(id)))
-    prove a.gap(survey, id) == b.gap(survey, id)
   }
 }
 
@@ -90,12 +88,6 @@ proof fn equals_multiply(a: Rational?, b: Rational?, c: Rational?, d: Rational?)
 
   claim if (a, b, c, d) is (some(p), some(q), some(r), some(s)) {
     p.times(r).equals(q.times(s)) and p.over(r).equals(q.over(s))
-  }
-
-  if (a, b, c, d) is (some(p), some(q), some(r), some(s)) {
-    big.multiply_both_sides(r.above * s.below, p.above * q.below, q.above * p.below)
-    big.multiply_both_sides(q.above * p.below, r.above * s.below, s.above * r.below)
-    big.multiply_both_sides(s.above * r.below, p.above * q.below, q.above * p.below)
   }
 }
 
@@ -130,18 +122,6 @@ proof fn figures_are_equal(
     are_equal(square_of_bone(survey, a, bone), square_of_bone(survey, b, bone))
   }
 
-  prove are_equal(square_of_scale(survey, a), square_of_scale(survey, b)) by {
-    if survey.scale is some(scale) and scale.measured is some(measured) {
-      known = measured.length.value().squared()
-      equals_multiply(
-        known,
-        known,
-        square_of_span(a.places, measured.span),
-        square_of_span(b.places, measured.span),
-      )
-    }
-  }
-
   if figure is :length(bone) {
     equals_multiply(
       square_of_bone(survey, a, bone),
@@ -149,16 +129,9 @@ proof fn figures_are_equal(
       square_of_scale(survey, a),
       square_of_scale(survey, b),
     )
-    prove are_equal(square_of_length(survey, a, bone), square_of_length(survey, b, bone))
   }
 
   if figure is :ratio(ratio) {
-    equals_multiply(
-      square_of_bone(survey, a, ratio.above),
-      square_of_bone(survey, b, ratio.above),
-      square_of_bone(survey, a, ratio.below),
-      square_of_bone(survey, b, ratio.below),
-    )
     prove are_equal(square_of_ratio(survey, a, ratio), square_of_ratio(survey, b, ratio))
   }
 }

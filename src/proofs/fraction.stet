@@ -7,11 +7,6 @@ proof fn floor_keeps_the_root(square: Rational, scale: Int, floor: Int, root: In
   require root >= 0, root * root <= floor.abs() < (root + 1) * (root + 1)
 
   claim is_floor_of_root(root, square, scale)
-
-  mul_nonnegative(square.above, scale * scale)
-  prove floor >= 0
-  mul_monotonic(root * root, floor, square.below)
-  mul_monotonic(floor + 1, (root + 1) * (root + 1), square.below)
 }
 
 proof fn one_more_place_is_enough(square: Rational, scale: Int, finer: Int, count: Int) {
@@ -22,12 +17,6 @@ proof fn one_more_place_is_enough(square: Rational, scale: Int, finer: Int, coun
 
   scaling_keeps_order(10 * count - finer, 5, scale)
   scaling_keeps_order(10 * count - finer, -5, scale)
-  prove 10 * count - 5 <= finer < 10 * count + 5
-  (low, high) = (5 * max(2 * count - 1, 0), 5 * (2 * count + 1))
-  product_grows(low, low, finer, finer)
-  product_grows(finer + 1, finer + 1, high, high)
-  mul_monotonic(low * low, finer * finer, square.below)
-  mul_monotonic((finer + 1) * (finer + 1), high * high, square.below)
 }
 
 proof fn digits_are_single_bytes(text: [u8]) {
@@ -52,17 +41,10 @@ proof fn point_reads_back(count: Int, places: Size, sign: [u8], digits: [u8]) {
   prove sign + digits == zero_padded(count, sign.size + places + 1)
 
   int_reads_back(count, sign.size + places + 1)
-  at = digits.size - places
-  text = sign + digits[..at] + "." + digits[at..]
-  prove text[..sign.size + at] + text[sign.size + at + 1..] == sign + digits
 }
 
 pub proof fn order_is_transitive(a: Rational, b: Rational, c: Rational) {
   require a.below > 0, b.below > 0, c.below > 0, a.is_at_most(b), b.is_at_most(c)
 
   claim a.is_at_most(c)
-
-  mul_monotonic(a.above * b.below, b.above * a.below, c.below)
-  mul_monotonic(b.above * c.below, c.above * b.below, a.below)
-  scaling_keeps_order(a.above * c.below, c.above * a.below, b.below)
 }

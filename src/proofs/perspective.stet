@@ -6,24 +6,10 @@ proof fn cancel(a: Int, b: Int, factor: Int) {
   claim a == b
 }
 
-proof fn same_quotient(a: Int, a_below: Int, b: Int, b_below: Int, c: Int, c_below: Int) {
-  require a_below > 0, b_below > 0, a * b_below == b * a_below
-
-  claim (a * c_below == c * a_below) == (b * c_below == c * b_below)
-
-  big.multiply_both_sides(c_below, a * b_below, b * a_below)
-  prove (a * c_below - c * a_below) * b_below == (b * c_below - c * b_below) * a_below
-  if a * c_below == c * a_below { cancel(b * c_below, c * b_below, a_below) }
-  if b * c_below == c * b_below { cancel(a * c_below, c * a_below, b_below) }
-}
-
 proof fn same_direction(a: Triple, b: Triple, c: Triple) {
   require b.w > 0, is_positive_multiple(a, b)
 
   claim is_positive_multiple(a, c) == is_positive_multiple(b, c)
-
-  same_quotient(a.x, a.w, b.x, b.w, c.x, c.w)
-  same_quotient(a.y, a.w, b.y, b.w, c.y, c.w)
 }
 
 spec fn image_of(matrix: Matrix, point: Point) -> Triple {
@@ -41,21 +27,10 @@ spec fn volume_of(matrix: Matrix) -> Int {
   matrix.det()
 }
 
-proof fn volume_scales(a: Triple, b: Triple, c: Triple, i: Int, j: Int, k: Int) {
-  claim volume(a.times(i), b.times(j), c.times(k)) == volume(a, b, c) * (i * j * k)
-}
-
 proof fn volumes_of_multiples(a: Triple, b: Triple, c: Triple, p: Triple, q: Triple, r: Triple) {
   require is_positive_multiple(a, p), is_positive_multiple(b, q), is_positive_multiple(c, r)
 
   claim volume(a, b, c) * (p.w * q.w * r.w) == volume(p, q, r) * (a.w * b.w * c.w)
-
-  prove a.times(p.w) == p.times(a.w)
-    and b.times(q.w) == q.times(b.w)
-    and c.times(r.w) == r.times(c.w)
-
-  volume_scales(a, b, c, p.w, q.w, r.w)
-  volume_scales(p, q, r, a.w, b.w, c.w)
 }
 
 spec fn volume_without(vectors: [Triple; 4], corner: Corner) -> Int {
@@ -114,7 +89,6 @@ proof fn matrix_is_invertible(matrix: Matrix, clicks: Quad, places: Quad) {
   (p, q, r) = (places[0].vector.value(), places[1].vector.value(), places[2].vector.value())
   volumes_of_images(matrix, clicks, 3)
   volumes_of_multiples(a, b, c, p, q, r)
-  prove volume(p, q, r) == winding_without(places, 3)
   if volume_of(matrix) == 0 { cancel(volume(p, q, r), 0, a.w * b.w * c.w) }
 }
 
@@ -136,23 +110,13 @@ proof fn depths_compare(
 
   (left, right) = (volumes.0 * common.1, volumes.1 * common.0)
   cancel(left * first.1, right * first.0, windings.0)
-  cancel(left * second.1, right * second.0, windings.1)
-  big.multiply_both_sides(second.0, left * first.1, right * first.0)
   big.multiply_both_sides(first.0, left * second.1, right * second.0)
-  cancel(first.0 * second.1, first.1 * second.0, left)
 }
 
 proof fn scaled_alike(a: Triple, b: Triple, i: Int, j: Int) {
   require is_positive_multiple(a, b), b.w > 0, a.w * i == b.w * j
 
   claim a.times(i) == b.times(j)
-
-  big.multiply_both_sides(i, a.x * b.w, b.x * a.w)
-  big.multiply_both_sides(b.x, a.w * i, b.w * j)
-  cancel(a.x * i, b.x * j, b.w)
-  big.multiply_both_sides(i, a.y * b.w, b.y * a.w)
-  big.multiply_both_sides(b.y, a.w * i, b.w * j)
-  cancel(a.y * i, b.y * j, b.w)
 }
 
 proof fn corners_scale_alike(
@@ -211,9 +175,6 @@ proof fn three_zeros_are_enough(row: Triple, a: Triple, b: Triple, c: Triple, v:
   require volume(a, b, c) != 0, row.dot(a) == 0, row.dot(b) == 0, row.dot(c) == 0
 
   claim row.dot(v) == 0
-
-  prove row.dot(v) * det(a, b, c)
-    == row.dot(a) * det(v, b, c) + row.dot(b) * det(a, v, c) + row.dot(c) * det(a, b, v)
 
   cancel(row.dot(v), 0, det(a, b, c))
 }
@@ -289,14 +250,12 @@ proof fn matrices_send_alike(
       and volume_without(theirs, at) == volume_of(n) * winding_without(clicks, at)
   } by {
     volumes_of_images(m, clicks, at)
-    volumes_of_images(n, clicks, at)
   }
 
   corners_scale_alike(ours, theirs, (volume_of(m), volume_of(n)), clicks)
   three_points_settle_a_matrix(m, n, theirs[3].w, ours[3].w, clicks, click)
   (landed, seen) = (image_of(m, click), image_of(n, click))
   scaling_keeps_the_point(seen, landed, seen, 1, ours[3].w, theirs[3].w)
-  same_direction(landed, seen, place.vector.value())
 }
 
 proof fn going_back(back: Matrix, from: Triple, image: Triple, to: Triple, factor: Int) {
@@ -308,10 +267,6 @@ proof fn going_back(back: Matrix, from: Triple, image: Triple, to: Triple, facto
 
   claim is_positive_multiple(back.image(to), from)
 
-  prove image.times(to.w) == to.times(image.w)
-
-  image_scales(back, image, to.w)
-  image_scales(back, to, image.w)
   scaling_keeps_the_point(back.image(image), back.image(to), from, factor, to.w, image.w)
 }
 

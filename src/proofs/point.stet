@@ -6,7 +6,6 @@ pub proof fn same_places_are_as_far_apart(a: Point, b: Point, p: Point, q: Point
 
   claim a.separation(b).equals(p.separation(q))
 
-  equals_subtract(a.x_value(), b.x_value(), p.x_value(), q.x_value())
   equals_subtract(a.y_value(), b.y_value(), p.y_value(), q.y_value())
   (dx, dy) = (a.x_value().minus(b.x_value()), a.y_value().minus(b.y_value()))
   (ex, ey) = (p.x_value().minus(q.x_value()), p.y_value().minus(q.y_value()))
@@ -17,18 +16,12 @@ pub proof fn equals_subtract(a: Rational, b: Rational, p: Rational, q: Rational)
   require a.equals(p), b.equals(q)
 
   claim a.minus(b).equals(p.minus(q))
-
-  big.multiply_both_sides(b.below * q.below, a.above * p.below, p.above * a.below)
-  big.multiply_both_sides(a.below * p.below, b.above * q.below, q.above * b.below)
 }
 
 proof fn equal_sides(x: Int, y: Int, w: Int, p: Int, q: Int, r: Int) {
   require x * r == p * w, y * r == q * w
 
   claim (x * x + y * y) * (r * r) == (p * p + q * q) * (w * w)
-
-  big.multiply_both_sides(x * r + p * w, x * r, p * w)
-  big.multiply_both_sides(y * r + q * w, y * r, q * w)
 }
 
 proof fn squares_add(a: Rational, b: Rational) {

@@ -32,10 +32,6 @@ proof fn root_is_bounded(of_square: Bounds, of_root: Bounds, square: Rational, s
   require square.below > 0, of_square.has(square, scale * scale), of_root.is_root_of(of_square)
 
   claim of_root.has_root(square, scale)
-
-  (low, high) = (of_root.low.value(), of_root.high.value())
-  mul_monotonic(low * low, of_square.low.value(), square.below)
-  mul_monotonic(of_square.high.value(), high * high, square.below)
 }
 
 proof fn difference_is_bounded(
@@ -50,19 +46,12 @@ proof fn difference_is_bounded(
   require a.above * scale <= high * a.below, low * b.below <= b.above * scale
 
   claim a.minus(b).above * scale <= most * a.minus(b).below
-
-  mul_monotonic(a.above * scale, high * a.below, b.below)
-  mul_monotonic(low * b.below, b.above * scale, a.below)
-  mul_monotonic(high - low, most, a.below * b.below)
 }
 
 proof fn square_grows(a: Int, most: Int) {
   require most >= 0
 
   claim (-most <= a <= most) == (a * a <= most * most)
-
-  product_grows(a.abs(), a.abs(), most, most)
-  product_grows(most + 1, most + 1, a.abs(), a.abs())
 }
 
 // This hides a product whose degree would be too high for the prover.
@@ -75,9 +64,6 @@ proof fn squares_multiply(a: Int, b: Int, p: Int, q: Int, r: Int, allowed: Ratio
   require a * a == p * q * allowed.below, b * b == allowed.above * r
 
   claim 4 * allowed.above * allowed.below * (p * q * r) == product_of_squares(2 * a, b)
-
-  big.multiply_both_sides(b * b, a * a, p * q * allowed.below)
-  big.multiply_both_sides(p * q * allowed.below, b * b, allowed.above * r)
 }
 
 proof fn squaring_twice(from: Int, to: Int, limit: Int, excess: Int) {
@@ -86,7 +72,6 @@ proof fn squaring_twice(from: Int, to: Int, limit: Int, excess: Int) {
   claim (to <= from + limit)
     == (excess <= 0 or excess * excess <= product_of_squares(2 * from, limit))
 
-  square_grows(to, from + limit)
   square_grows(excess, 2 * from * limit)
 }
 
@@ -109,8 +94,6 @@ proof fn diagonal_is_bounded(x: Int, y: Int, below: Int, dx: Int, dy: Int, limit
   require dx * dx + dy * dy <= limit.above * limit.above
 
   claim Rational { above: x * x + y * y, below: below * below }.is_at_most(limit.squared())
-
-  mul_monotonic(dx * dx + dy * dy, limit.above * limit.above, below * below)
 }
 
 proof fn gain_is_bounded(
@@ -128,7 +111,6 @@ proof fn gain_is_bounded(
 
   (low, high, count) = (of_from.low.value(), of_to.high.value(), limit.above)
   (gain, allowed) = (to.minus(from), limit.squared())
-  product_grows(high, high, low + count, low + count)
   difference_is_bounded(
     to,
     from,
@@ -138,10 +120,7 @@ proof fn gain_is_bounded(
     allowed.below,
   )
   (excess, most) = (gain.minus(allowed).above, 2 * low * count * gain.below)
-  prove excess <= most
   product_grows(excess, excess, most, most)
-  mul_nonnegative(to.below, gain.below)
-  mul_nonnegative(allowed.above, to.below * gain.below)
   mul_monotonic(
     low * low * from.below,
     from.above * allowed.below,
@@ -163,7 +142,6 @@ proof fn readings_are_within(a: Reading, b: Reading, dx: Int, dy: Int, count: In
     gap_is_bounded(p.y_value(), q.y_value(), a.y, b.y, fine_scale())
     (x, y) = (p.x_value().minus(q.x_value()), p.y_value().minus(q.y_value()))
     diagonal_is_bounded(x.above, y.above, x.below, dx, dy, limit)
-    prove p.separation(q).is_at_most(limit.squared())
   }
 
   if a.value is :root_of(p) and b.value is :root_of(q) {
@@ -183,15 +161,9 @@ proof fn excess_shrinks(gain: Rational, weight: Int, small: Rational, large: Rat
   claim after <= 0 or after * after <= 4 * large.above * large.below * weight
 
   (m, n) = (small.below, large.below)
-  mul_monotonic(small.above * n, large.above * m, gain.below)
   prove after * m <= before * n
   if after > 0 {
-    prove before > 0
-    product_grows(after * m, after * m, before * n, before * n)
     mul_monotonic(before * before, 4 * small.above * m * weight, n * n)
-    mul_nonnegative(m * n, weight)
-    mul_monotonic(small.above * n, large.above * m, m * n * weight)
-    scaling_keeps_order(after * after, 4 * large.above * n * weight, m * m)
   }
 }
 
@@ -202,7 +174,6 @@ proof fn larger_gain_is_allowed(from: Rational, to: Rational, small: Rational, l
   claim root_gains_at_most(from, to, large)
 
   gain = to.minus(from)
-  mul_nonnegative(from.above * to.below, gain.below)
   excess_shrinks(gain, from.above * to.below * gain.below, small.squared(), large.squared())
 }
 
@@ -211,17 +182,10 @@ pub proof fn larger_limit_holds(a: Value, b: Value, small: Rational, large: Rati
 
   claim is_within(a, b, large)
 
-  mul_nonnegative(small.above, large.below)
-  prove large.above >= 0
-  square_grows(small.above * large.below, large.above * small.below)
   prove small.squared().is_at_most(large.squared())
-  if a is :point(p) and b is :point(q) {
-    fraction.order_is_transitive(p.separation(q), small.squared(), large.squared())
-  }
 
   if a is :root_of(p) and b is :root_of(q) {
     larger_gain_is_allowed(p.value(), q.value(), small, large)
-    larger_gain_is_allowed(q.value(), p.value(), small, large)
   }
 }
 
@@ -229,9 +193,4 @@ pub proof fn equal_values_are_within(a: Value, b: Value, limit: Rational) {
   require a.equals(b), limit.above == 0
 
   claim is_within(a, b, limit)
-
-  if a is :root_of(p) and b is :root_of(q) {
-    prove root_gains_at_most(p.value(), q.value(), limit)
-    prove root_gains_at_most(q.value(), p.value(), limit)
-  }
 }

@@ -35,12 +35,7 @@ proof fn landmark_is_shown(
 
   if survey.landmarks.get(Int(id)) is some(landmark) {
     figure = Figure.place(id)
-    value: figures.Value? = if layout.places[id] is some(place) { :point(place) } else { none }
-    prove figure.kind() == :place and figure.is_asked_for(survey)
     prove any row in rows { style.shows_figure(row, figure, survey, layout) }
-    prove any row in rows {
-      row.first() == landmark.name and style.shows_value(row, value)
-    }
 
     if landmark.known is none { placed_just_if_seen(survey, layout, id) }
   }

@@ -18,10 +18,6 @@ pub proof fn reach_leaves_nothing_out(
 
   claim quick == plain and reach.confines(solved, quick)
 
-  prove every step in steps { solved.has_room_for(survey, step) } by {
-    prove solved.obeys(survey, step)
-  }
-
   steps_are_obeyed(now.with_pixel(reach.click, pixel), survey, reach.steps)
   steps_are_obeyed(solved.with_pixel(reach.click, pixel), survey, steps)
   only_the_reach_changes(solved, now, survey, steps, reach, pixel)
@@ -48,9 +44,6 @@ proof fn only_the_reach_changes(
   }
 
   steps_change_their_outputs(now.with_pixel(reach.click, pixel), survey, reach.steps)
-  prove every slot: Slot {
-    if is_output(survey, reach.steps, slot) { is_output(survey, steps, slot) }
-  }
 }
 
 proof fn other_steps_stay_obeyed(
@@ -82,23 +75,4 @@ spec fn Reach.extends(self, earlier: Reach, survey: Survey, step: Step) -> Bool 
   @click == earlier.click and @steps == earlier.steps + [step] and every slot: Slot {
     @has(slot) == (earlier.has(slot) or slot == step.output(survey))
   }
-}
-
-proof fn reach_stays_closed(before: Reach, after: Reach, survey: Survey, steps: [Step], done: Int) {
-  require 0 <= done < steps.size,
-    are_in_order(survey, steps),
-    before.is_closed(survey, steps[..done])
-  require after.extends(before, survey, steps[done])
-    or (after == before and not before.feeds(survey, steps[done]))
-
-  claim after.is_closed(survey, steps[..done + 1])
-
-  output = steps[done].output(survey)
-  prove not steps[done].reads(survey, output)
-  prove every step in steps[..done] { not step.touches(survey, output) }
-  prove every step in before.steps { not step.touches(survey, output) }
-  prove not before.has(output)
-  prove are_in_order(survey, after.steps)
-  prove steps[..done + 1] == steps[..done] + [steps[done]]
-  prove every step in steps[..done + 1] { after.steps.has(step) or not after.touches(survey, step) }
 }

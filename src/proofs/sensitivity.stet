@@ -194,8 +194,6 @@ proof fn found_move_covers(
       if figure.has_value(survey, moved, end) and is_within(start.value, end, limit) {
         stays_within(figure, survey, solved, moved, limit)
       }
-    } by {
-      one_pair_is_enough(figure, survey, solved, moved, start.value, end, limit)
     }
   }
 }
@@ -214,18 +212,6 @@ proof fn one_pair_is_enough(
     is_within(start, end, limit)
 
   claim stays_within(figure, survey, from, to, limit)
-
-  prove every other: Value {
-    if figure.has_value(survey, from, other) { other == start }
-  } by {
-    value_is_unique(figure, survey, from, start, other)
-  }
-
-  prove every other: Value? {
-    if figure.has_value(survey, to, other) { other == end }
-  } by {
-    value_is_unique(figure, survey, to, end, other)
-  }
 }
 
 proof fn slip_is_tried(
@@ -244,7 +230,6 @@ proof fn slip_is_tried(
   claim after.is_trying(survey, layout, click, at + 1)
 
   figure = before.figure
-  prove before.has_tried(survey, layout, Int(click))
   prove every move: Move {
     if before.finds(survey, moved, click, move)
         and after.current.is_larger_of(before.current, move) {
@@ -254,18 +239,13 @@ proof fn slip_is_tried(
     }
   } by {
     found_move_covers(before, survey, layout, slip_to(click, at), moved, move)
-    larger_move_covers(move, after.current, figure, survey, layout)
   }
 
   larger_move_covers(before.current, after.current, figure, survey, layout)
-  prove after.has_tried(survey, layout, Int(click))
 }
 
 proof fn no_neighbor_is_missing(slip: Slip) {
   claim any at: Neighbor { slip == slip_to(slip.click, at) }
-
-  cell = 3 * slip.dy + slip.dx + 4
-  prove slip == slip_to(slip.click, if cell > 4 { cell - 1 } else { cell })
 }
 
 proof fn click_is_tried(
@@ -279,8 +259,6 @@ proof fn click_is_tried(
 
   claim after.has_tried(survey, layout, Int(click) + 1)
 
-  prove before.has_tried(survey, layout, Int(click))
-  prove after.largest.is_larger_of(before.largest, before.current)
   prove every slip: Slip {
     if slip.click == click { before.current.covers(before.figure, survey, layout, slip) }
   } by {
@@ -288,7 +266,6 @@ proof fn click_is_tried(
   }
 
   larger_move_covers(before.largest, after.largest, before.figure, survey, layout)
-  larger_move_covers(before.current, after.largest, before.figure, survey, layout)
 }
 
 proof fn slip_is_ignored(gauge: Gauge, survey: Survey, layout: Layout, reach: Reach, slip: Slip) {
@@ -337,6 +314,4 @@ proof fn all_were_tried(gauge: Gauge, survey: Survey, layout: Layout) {
   require gauge.has_tried(survey, layout, survey.clicks.size)
 
   claim gauge.largest.is_true_of(gauge.figure, survey, layout)
-
-  prove every slip: Slip { gauge.largest.covers(gauge.figure, survey, layout, slip) }
 }

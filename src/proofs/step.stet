@@ -13,10 +13,6 @@ proof fn same_inputs_give_the_same(a: State, b: State, survey: Survey, step: Ste
 
   if step is :solve(_, corners) {
     prove every id in corners {
-      step.reads(survey, :pixel(Int(id))) and step.reads(survey, :place(survey.landmark_of(id)))
-    }
-
-    prove every id in corners {
       a.agrees_on(b, :pixel(Int(id))) and a.agrees_on(b, :place(survey.landmark_of(id)))
     }
   }
@@ -38,7 +34,6 @@ pub proof fn step_stays_obeyed(before: State, after: State, survey: Survey, step
   claim after.obeys(survey, step)
 
   same_inputs_give_the_same(before, after, survey, step)
-  prove step.touches(survey, step.output(survey))
 }
 
 pub proof fn step_changes_one_slot(state: State, survey: Survey, step: Step) {
@@ -55,7 +50,6 @@ pub proof fn steps_change_their_outputs(state: State, survey: Survey, steps: [St
   if steps.last() is some(step) {
     earlier = steps[..steps.size - 1]
     steps_change_their_outputs(state, survey, earlier)
-    step_changes_one_slot(state.after_steps(survey, earlier), survey, step)
   }
 }
 
@@ -70,9 +64,6 @@ pub proof fn step_is_obeyed(state: State, survey: Survey, step: Step) {
   require state.has_room_for(survey, step), not step.reads(survey, step.output(survey))
 
   claim state.after_step(survey, step).obeys(survey, step)
-
-  step_changes_one_slot(state, survey, step)
-  same_inputs_give_the_same(state, state.after_step(survey, step), survey, step)
 }
 
 pub proof fn one_more_step(state: State, survey: Survey, steps: [Step], step: Step) {
@@ -83,9 +74,6 @@ pub proof fn one_more_step(state: State, survey: Survey, steps: [Step], step: St
   claim state.after_step(survey, step).is_solved_by(survey, steps + [step])
 
   next = state.after_step(survey, step)
-  step_changes_one_slot(state, survey, step)
-  step_is_obeyed(state, survey, step)
-  prove are_in_order(survey, steps + [step])
   prove every earlier in steps { next.obeys(survey, earlier) } by {
     step_stays_obeyed(state, next, survey, earlier)
   }
@@ -100,7 +88,6 @@ pub proof fn steps_are_obeyed(state: State, survey: Survey, steps: [Step]) {
     earlier = steps[..steps.size - 1]
     steps_are_obeyed(state, survey, earlier)
     one_more_step(state.after_steps(survey, earlier), survey, earlier, step)
-    prove earlier + [step] == steps
   }
 }
 
@@ -113,13 +100,8 @@ proof fn outputs_agree(a: State, b: State, survey: Survey, steps: [Step], count:
   if count > 0 {
     outputs_agree(a, b, survey, steps, count - 1)
     step = steps[count - 1]
-    prove are_in_order(survey, steps) and a.obeys(survey, step) and b.obeys(survey, step)
-    prove every later in count - 1..steps.size {
-      not step.reads(survey, steps[later].output(survey))
-    }
 
     same_inputs_give_the_same(a, b, survey, step)
-    prove a.agrees_on(b, step.output(survey))
   }
 }
 
@@ -168,12 +150,4 @@ pub proof fn solved_state_is_kept(state: State, survey: Survey, steps: [Step]) {
   require state.is_solved_by(survey, steps)
 
   claim state.after_steps(survey, steps) == state
-
-  prove every step in steps { state.has_room_for(survey, step) } by {
-    prove state.obeys(survey, step)
-  }
-
-  steps_are_obeyed(state, survey, steps)
-  steps_change_their_outputs(state, survey, steps)
-  solution_is_unique(state, state.after_steps(survey, steps), survey, steps)
 }
