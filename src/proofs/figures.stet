@@ -1,17 +1,5 @@
 part of figures
 
-// A figure has one value in a state.
-pub proof fn value_is_unique(figure: Figure, survey: Survey, state: State, a: Value?, b: Value?) {
-  require figure.has_value(survey, state, a), figure.has_value(survey, state, b)
-
-  claim a == b
-
-  if a is some(:root_of(p)) and b is some(:root_of(q)) {
-    p.numerator.equals_by_value(q.numerator)
-    p.denominator.equals_by_value(q.denominator)
-  }
-}
-
 spec fn reaches_span(reach: Reach, span: Span) -> Bool {
   reach.has(:place(Int(span.from))) or reach.has(:place(Int(span.to)))
 }

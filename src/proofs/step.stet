@@ -36,12 +36,6 @@ pub proof fn step_stays_obeyed(before: State, after: State, survey: Survey, step
   same_inputs_give_the_same(before, after, survey, step)
 }
 
-pub proof fn step_changes_one_slot(state: State, survey: Survey, step: Step) {
-  claim every slot: Slot {
-    slot == step.output(survey) or state.agrees_on(state.after_step(survey, step), slot)
-  }
-}
-
 pub proof fn steps_change_their_outputs(state: State, survey: Survey, steps: [Step]) {
   claim every slot: Slot {
     is_output(survey, steps, slot) or state.agrees_on(state.after_steps(survey, steps), slot)
@@ -58,12 +52,6 @@ pub spec fn State.has_room_for(self, survey: Survey, step: Step) -> Bool {
     :solve(photo, _) => Int(photo) < @mappings.size
     :measure(click, _) => 0 <= survey.landmark_of(click) < @places.size
   }
-}
-
-pub proof fn step_is_obeyed(state: State, survey: Survey, step: Step) {
-  require state.has_room_for(survey, step), not step.reads(survey, step.output(survey))
-
-  claim state.after_step(survey, step).obeys(survey, step)
 }
 
 pub proof fn one_more_step(state: State, survey: Survey, steps: [Step], step: Step) {
