@@ -74,12 +74,14 @@ spec fn is_row_of(row: Row, survey: Survey, check: Check) -> Bool {
   row is [name, gap, allowed, verdict]
     and name == survey.click_label(check.click)
     and verdict == check.verdict().text
-    and (if check.squared_gap is some(square) {
-      square.value().root_rounds_to(gap, 2)
-    } else {
-      true
-    })
-    and (if check.allowed is some(limit) { limit.value().rounds_to(allowed, 2) } else { true })
+    and match check.squared_gap {
+      some(square) => square.value().root_rounds_to(gap, 2)
+      none => gap == "out of view"
+    }
+    and match check.allowed {
+      some(limit) => limit.value().rounds_to(allowed, 2)
+      none => allowed == "-"
+    }
 }
 
 spec fn judges_every_reference(page: Page, survey: Survey, layout: Layout) -> Bool {
@@ -109,7 +111,7 @@ pub fn report_on(survey: Survey, style: Style) -> Page {
 
   claim fails == (lay_out failed _ or check_scale failed _)
 
-  // Every number in the tables is its figure's exact value, or that value rounded once.
+  // Each figure is shown exactly or rounded once, with a move that no slip exceeds.
   claim if succeeds {
     last lay_out(survey) returned laid_out and shows_every_figure(result, survey, laid_out, style)
   }
@@ -117,15 +119,19 @@ pub fn report_on(survey: Survey, style: Style) -> Page {
   // Without a known length, there are no tables of points or lengths.
   claim if succeeds { (result.sizes is none) == (survey.scale is none) }
 
+  // A known point is shown where it was given, and one beyond every horizon is "not measured".
   claim if succeeds and result.sizes is some(sizes) {
     last lay_out(survey) returned laid_out and every id: LandmarkId {
       shows_landmark(sizes.points.rows, survey, laid_out, style, id)
     }
   }
 
+  // A reference that doesn't agree is flagged.
   claim if succeeds {
     last lay_out(survey) returned laid_out and judges_every_reference(result, survey, laid_out)
   }
+
+  claim if succeeds { last Writer.flags returned flags and result.flags == flags }
 
   layout = lay_out(survey)
   check_scale(survey, layout.places)
