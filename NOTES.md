@@ -35,8 +35,10 @@ The brief is short, so these were decided here.
 - A point beyond one photo's horizon is flagged, and another photo may still measure it.
 - A `length` is refused if an end is beyond the horizon, or if both ends are at one place.
 - A bone of no length is flagged, and no ratio divides by it.
-- When a click is moved, each photo keeps its four defining points. Moves are worked out to 24
-  decimal places and rounded up, and stay decimals under `--exact`.
+- When a click is moved, each photo keeps its four defining points. If that brings a point back from
+  beyond an earlier photo's horizon, that photo places it, and the jump counts as a move.
+- Moves are worked out to 24 decimal places, always rounding up, and stay decimals under `--exact`.
+  A move is shown as 0 only if nothing changes at all.
 - Other decimals are rounded to the nearest, with a tie going away from zero.
 - A reference that the mapping puts behind the camera disagrees. One whose allowance has no bound is
   flagged as "can't tell".

@@ -64,20 +64,47 @@ three are on one line, or if no camera could see them that way, as when two corn
 The slab has to be flat, with the card lying in its plane. Lens distortion isn't corrected.
 
 ## What's proved, and what's tested
-Proved, for every run that finishes:
-- In each solved photo, the four defining clicks land exactly on their positions, and a known
-  position is never changed.
-- Four defining points are refused if three are on one line, in the photo or on the slab. Otherwise
-  they're accepted just when their four triangles are all mirrored in the photo, or none is.
-- Every other point that gets a position has it from a click on the slab's side of the horizon, and is
-  exactly where that click lands. Straight lines stay straight.
-- Without a known length, the figures chosen for the report are all ratios. Printing them is only
-  tested.
+These are proved for every run that finishes, starting from the survey as it was read. The numbers
+are those of the rules in NOTES.md.
 
-Checked on every call: a common factor that's divided out leaves no remainder.
+1. **The four points.** Every photo is solved once, from four of its own clicks, and those land
+   exactly on their positions. A known point is shown at the position it was given.
+2. **Three on a line.** A survey gets a report only if no photo's four have three on one line, in the
+   photo or on the slab. Four points are otherwise accepted just when their triangles are all mirrored
+   in the photo, or none is. A refused survey prints no report, and exits with 2.
+3. **The horizon.** A point that isn't known gets a position just when some photo has a click on it on
+   the slab's side of the horizon, and it's exactly where such a click lands. Otherwise it's "not
+   measured", as is any length or ratio that needs it.
+4. **Only ratios.** Without a known length, the report has no table of points, scale or bones, and
+   each row of its table of ratios is one that was asked for.
+5. **Exact numbers.** Each point, length and ratio that's asked for has a row, whose digits are its
+   exact value, or that value rounded once. If the known positions and the clicks have no error, those
+   values are the real ones, at any slant and down any chain.
+6. **Moves.** No click that's moved to a neighbouring pixel changes a point, a length or a ratio by
+   more than its row says, while each photo keeps its four defining points. A row says `unbounded`
+   only if such a move leaves nothing to measure.
+7. **Checks.** Every reference beyond a photo's four has a row, with its distance from the pixel that
+   would fit exactly. If that's more than is allowed, it's flagged, and any flag makes the exit code 1
+   once the report is written. A reference that fits exactly never disagrees, and nor does one in view
+   that would fit if a single click were a pixel over.
 
-Only tested: reading the input, choosing the four points, lengths, ratios, rounding, moves, checks and
-flags. Lengths are compared with random cameras' true ones. The printed numbers and verdicts are
+The proofs of printing go as far as each table's cells, and say that every table and flag is printed.
+Lining the cells up, their titles and headers, and the names in them are only tested.
+
+Checked on every call: a common factor that's divided out leaves no remainder, and a whole square root
+is the right one. The library proves neither, so the program stops if one is wrong.
+
+Only tested:
+- Reading the input, though it's proved that each photo lists just its own clicks.
+- Which four points define a photo, the order of the photos, and which photo places a point if a
+  moved click lets two more see it.
+- That a move is no larger than it needs to be, and which click it names.
+- That `allowed` is twice the sum of the clicks' effects. It's only proved to be no less than any one
+  of them, so it takes the tests to show that a bad reference exceeds it.
+- Telling that a photo is mirrored, and that `--exact` gives lowest terms.
+- That a run finishes without a crash.
+
+Lengths are compared with random cameras' true ones. The printed numbers, moves and verdicts are
 compared with a separate, plain model in test/reference.py, which needs Python 3.
 
 ## Speed
