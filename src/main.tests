@@ -141,6 +141,33 @@ test "a reference behind the camera, or one that can't be judged, is flagged" wi
   })
 }
 
+// In the first, e is really at (5, 9). In the second, a corner of the card is clicked in the wrong
+// place. Each puts e nearly level with the camera, where a pixel's error has a huge effect.
+test "a reference that's wildly off is flagged, however much is allowed" with scenarios {
+  misclicked = """
+    known a 0 0
+    known b 20 0
+    known c 20 20
+    known d 0 20
+    known e 11 35
+    photo p
+    click a 2972 2707
+    click b 2826 2439
+    click c 2823 2083
+    click d 3225 2563
+    click e 3333 2312
+    """
+  (text, row) = each(
+    ("known e 5 -9\n{card}{slanted}click e 50 47", "e in slanted 947.00 3101.62 can't tell"),
+    (misclicked, "e in p 9569.97 10512.20 can't tell"),
+  )
+
+  with_tool(() => {
+    ran = run_command("", input: text)
+    expect ran.exit_code == 1 and has_row(ran, row)
+  })
+}
+
 test "a known position is printed as it was given" with scenarios {
   with_tool(() => {
     text = "unit cm\n{card.replace("c 10 10", "c 31/3 10.25")}{slanted}"
