@@ -2,7 +2,7 @@
 // expects it. Gaps are in pixels, so they need no known length.
 part proofs/checks
 
-import ./chain { Layout }
+import ./chain { Layout, quad_in_photo }
 import ./figures { Figure }
 import ./fraction { Fraction, Rational, order_is_transitive }
 import ./point { Point }
@@ -41,6 +41,18 @@ pub spec fn Check.is_true_of(self, survey: Survey, layout: Layout) -> Bool {
   }
 }
 
+// The reference is no further off than two of the clicks that define its photo are apart.
+pub spec fn is_near(survey: Survey, layout: Layout, click: ClickId) -> Bool {
+  opaque
+  layout.state(survey).gap(survey, click) is some(gap) and any frame in layout.frames {
+    Int(frame.photo) == survey.photo_of(click)
+      and quad_in_photo(survey, frame.corners) is some(quad)
+      and any a in quad {
+        any b in quad { gap.squared_size().is_at_most(a.separation(b)) }
+      }
+  }
+}
+
 pub fn checks_for(survey: Survey, layout: Layout) -> List<Check> {
   proved require layout.is_solved(survey)
 
@@ -51,6 +63,11 @@ pub fn checks_for(survey: Survey, layout: Layout) -> List<Check> {
   }
 
   claim every check in result { check.is_true_of(survey, layout) }
+
+  // However much is allowed, a reference that's wildly off never agrees.
+  claim every check in result {
+    if check.verdict() == :agrees { is_near(survey, layout, check.click) }
+  }
 
   scene = Scene(survey, layout)
   clicks = layout.frames.flat_map(frame => frame.checks)
