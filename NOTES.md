@@ -41,6 +41,7 @@ The brief is short, so these were decided here.
   A move is shown as 0 only if nothing changes at all.
 - Other decimals are rounded to the nearest, with a tie going away from zero.
 - A reference that the mapping puts behind the camera disagrees. One whose allowance has no bound is
-  flagged as "can't tell".
+  flagged as "can't tell". So is one that's within its allowance, but further off than any two of
+  its photo's four defining clicks are apart.
 - Names are case-sensitive. A name, a known position or a scale that's given twice is refused, as is
   a second click on one point in one photo.

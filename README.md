@@ -56,10 +56,11 @@ three are on one line, or if no camera could see them that way, as when two corn
   one pixel is enough to make it unmeasurable.
 - **Checks** cover every reference beyond the four. One disagrees if it's further off than `allowed`,
   which is twice the sum of what a pixel's error in each click could do. Either it or one of the four
-  is wrong. A large allowance, as at the end of a long chain, means that the check says
-  little.
-- **Flags** list references that disagree, points on or beyond the horizon, unbounded moves, and photos
-  that are mirror images of the first.
+  is wrong. A large allowance, as at the end of a long chain, means that the check says little. The
+  verdict is `can't tell` if the allowance has no bound, or if it lets a reference be further off than
+  the four are apart.
+- **Flags** list references that don't agree, points on or beyond the horizon, unbounded moves, and
+  photos that are mirror images of the first.
 
 The slab has to be flat, with the card lying in its plane. Lens distortion isn't corrected.
 
@@ -84,9 +85,10 @@ are those of the rules in NOTES.md.
    more than its row says, while each photo keeps its four defining points. A row says `unbounded`
    only if such a move leaves nothing to measure.
 7. **Checks.** Every reference beyond a photo's four has a row, with its distance from the pixel that
-   would fit exactly. If that's more than is allowed, it's flagged, and any flag makes the exit code 1
-   once the report is written. A reference that fits exactly never disagrees, and nor does one in view
-   that would fit if a single click were a pixel over.
+   would fit exactly. If that's more than is allowed, or more than the four clicks are apart, it's
+   flagged, and any flag makes the exit code 1 once the report is written. A reference that fits
+   exactly agrees, unless its allowance has no bound. One in view that would fit if a single click
+   were a pixel over never disagrees, though it may get `can't tell`.
 
 The proofs of printing go as far as each table's cells, and say that every table and flag is printed.
 Lining the cells up, their titles and headers, and the names in them are only tested.

@@ -424,7 +424,7 @@ fn Layout.best_first(self, survey: Survey, clicks: [ClickId]) -> List<ClickId> {
   })
 }
 
-fn pixels_of(survey: Survey, corners: [ClickId; 4]) -> Quad {
+pub fn pixels_of(survey: Survey, corners: [ClickId; 4]) -> Quad {
   claim every at in 0..4 {
     survey.clicks.get(Int(corners[at])) is some(click) and result[at] == click.pixel
   }

@@ -2,9 +2,10 @@
 // expects it. Gaps are in pixels, so they need no known length.
 part proofs/checks
 
-import ./chain { Layout, quad_in_photo }
+import ./chain { Layout, pixels_of, quad_in_photo }
 import ./figures { Figure }
 import ./fraction { Fraction, Rational, order_is_transitive }
+import ./mapping { is_squared_width, squared_width }
 import ./point { Point }
 import ./reading { is_within }
 import ./scene { Scene }
@@ -28,16 +29,27 @@ pub data Check {
   click: ClickId,
   squared_gap: Fraction?,  // None if the mapping puts the reference behind the camera.
   allowed: Fraction?,  // What a pixel's error in every click explains. None if that has no bound.
+  squared_width: Fraction,  // How far apart the photo's four defining clicks are, at the most.
 }
 
-// The gap is the reference's true one. No slip changes it by more than is allowed, and the
+// The width and the gap are the true ones. No slip changes the gap by more than is allowed, and the
 // allowance lacks a bound only if a slip leaves no gap to measure.
 pub spec fn Check.is_true_of(self, survey: Survey, layout: Layout) -> Bool {
   opaque
+  if not is_width_at(survey, layout, @click, @squared_width.value()) { return false }
   gap = layout.state(survey).gap(survey, @click) else return @squared_gap is none
   @squared_gap is some(square) and square.value() == gap.squared_size() and match @allowed {
     some(allowed) => no_slip_exceeds(:gap(@click), survey, layout, allowed.value())
     none => any click: ClickId { can_be_lost(:gap(@click), survey, layout, click) }
+  }
+}
+
+spec fn is_width_at(survey: Survey, layout: Layout, click: ClickId, square: Rational) -> Bool {
+  opaque
+  any frame in layout.frames {
+    Int(frame.photo) == survey.photo_of(click)
+      and quad_in_photo(survey, frame.corners) is some(quad)
+      and is_squared_width(square, quad)
   }
 }
 
@@ -72,8 +84,11 @@ pub fn checks_for(survey: Survey, layout: Layout) -> List<Check> {
   scene = Scene(survey, layout)
   clicks = layout.frames.flat_map(frame => frame.checks)
   found = spreads(survey, layout, clicks.map(click => Figure.gap(click)))
-  checks =
-    List.filled_by(clicks.size, at => Check(clicks[at], scene.gap(survey, clicks[at]), found[at]))
+  checks = List.filled_by(clicks.size, at => {
+    click = clicks[at]
+    Check(click, scene.gap(survey, click), found[at], squared_width_at(survey, layout, click))
+  })
+
   prove every at, check in checks { check.is_true_of(survey, layout) } by {
     check_is_true(check, found[at], survey, layout)
   }
@@ -81,14 +96,23 @@ pub fn checks_for(survey: Survey, layout: Layout) -> List<Check> {
   checks
 }
 
-fn Check.new(click: ClickId, gap: Point?, spread: Spread) -> Check {
-  claim result.click == click and result.comes_from(gap, spread)
+fn squared_width_at(survey: Survey, layout: Layout, click: ClickId) -> Fraction {
+  claim is_width_at(survey, layout, click, result.value())
 
-  offset = gap else return Check { click, squared_gap: none, allowed: none }
+  photo = survey.clicks[click].photo
+  frame = layout.frames.first_where(each => each.photo == photo) else panic("every photo is solved")
+  squared_width(pixels_of(survey, frame.corners))
+}
+
+fn Check.new(click: ClickId, gap: Point?, spread: Spread, width: Fraction) -> Check {
+  claim result.click == click and result.squared_width == width and result.comes_from(gap, spread)
+
+  offset = gap else return Check { click, squared_gap: none, allowed: none, squared_width: width }
   Check {
     click,
     squared_gap: offset.squared_distance(Point.whole(0, 0)),
     allowed: spread.total.map(with_margin),
+    squared_width: width,
   }
 }
 
@@ -98,23 +122,32 @@ pub fn Check.verdict(self) -> Verdict {
   claim (result == :agrees)
     == (@squared_gap is some(square)
       and @allowed is some(limit)
-      and square.value().is_at_most(limit.value().squared()))
-  claim (result == :unsure) == (@squared_gap is not none and @allowed is none)
+      and square.value().is_at_most(limit.value().squared())
+      and square.value().is_at_most(@squared_width.value()))
+  claim (result == :disagrees) == match (@squared_gap, @allowed) {
+    (none, _) => true
+    (_, none) => false
+    (some(square), some(limit)) => not square.value().is_at_most(limit.value().squared())
+  }
 
   squared_gap = @squared_gap else return :disagrees
   allowed = @allowed else return :unsure
-  if squared_gap.compare(allowed.times(allowed)) > 0 { :disagrees } else { :agrees }
+  if squared_gap.compare(allowed.times(allowed)) > 0 { return :disagrees }
+
+  // If the mapping puts the reference nearly level with the camera, its expected pixel runs off to
+  // infinity, and the allowance grows even faster than the gap. So a huge gap may be within it.
+  if squared_gap.compare(@squared_width) > 0 { :unsure } else { :agrees }
 }
 
-// A reference that fits exactly never disagrees.
+// A reference that fits exactly never disagrees, and agrees if its allowance has a bound.
 pub proof fn exact_fit_is_accepted(check: Check, survey: Survey, layout: Layout) {
   require check.is_true_of(survey, layout)
   require layout.state(survey).gap(survey, check.click) is some(gap) and gap.is_zero()
 
-  claim check.verdict() != :disagrees
+  claim check.verdict() == if check.allowed is none { :unsure } else { :agrees }
 }
 
-// Nor does one that's in view, and would fit exactly if one click were a pixel over.
+// One that's in view doesn't disagree if it would fit exactly with one click a pixel over.
 pub proof fn one_slip_is_forgiven(check: Check, survey: Survey, layout: Layout, slip: Slip) {
   require check.is_true_of(survey, layout), check.squared_gap is not none
   require slip.outcome(survey, layout) is some(state)

@@ -165,6 +165,7 @@ test "a reference that's wildly off is flagged, however much is allowed" with sc
   with_tool(() => {
     ran = run_command("", input: text)
     expect ran.exit_code == 1 and has_row(ran, row)
+    expect ran.stdout.ends_with("than the four points that define that photo are apart.\n")
   })
 }
 

@@ -2,6 +2,7 @@
 part proofs/mapping, proofs/perspective
 
 import big { Integer }
+import ./fraction { Fraction, Rational }
 import ./matrix { Matrix, outer_product }
 import ./point { Point, equals_subtract, turn, winding }
 import ./vector { Triple, Vector, det, determinant }
@@ -217,6 +218,30 @@ pub proof fn lands_at_one_place(mapping: Mapping, click: Point, place: Point, ot
   require mapping.takes(click, place)
 
   claim mapping.takes(click, other) == place.is_at(other)
+}
+
+// `square` is the square of the longest distance between two of the corners.
+pub spec fn is_squared_width(square: Rational, quad: Quad) -> Bool {
+  (any a in quad {
+    any b in quad { square == a.separation(b) }
+  })
+    and every a in quad {
+      every b in quad { a.separation(b).is_at_most(square) }
+    }
+}
+
+pub fn squared_width(quad: Quad) -> Fraction {
+  claim is_squared_width(result.value(), quad)
+
+  var widest = quad[0].squared_distance(quad[0])
+  for a in quad {
+    for b in quad {
+      square = a.squared_distance(b)
+      if square.compare(widest) > 0 { widest = square }
+    }
+  }
+
+  widest
 }
 
 // Returns the sign of `winding_without` for each corner.

@@ -257,7 +257,9 @@ fn Writer.check_flag(self, check: Check) -> Text? {
   match check.verdict() {
     :agrees => none
     :disagrees => "{name} disagrees with the four points that define that photo."
-    :unsure => "{name} can't be checked, since one pixel's error could put it anywhere."
+    :unsure if check.allowed is none =>
+      "{name} can't be checked, since one pixel's error could put it anywhere."
+    :unsure => "{name} is further off than the four points that define that photo are apart."
   }
 }
 
