@@ -54,7 +54,7 @@ spec fn is_width_at(survey: Survey, layout: Layout, click: ClickId, square: Rati
 }
 
 // The reference is no further off than two of the clicks that define its photo are apart.
-pub spec fn is_near(survey: Survey, layout: Layout, click: ClickId) -> Bool {
+spec fn is_near(survey: Survey, layout: Layout, click: ClickId) -> Bool {
   opaque
   layout.state(survey).gap(survey, click) is some(gap) and any frame in layout.frames {
     Int(frame.photo) == survey.photo_of(click)
@@ -75,11 +75,6 @@ pub fn checks_for(survey: Survey, layout: Layout) -> List<Check> {
   }
 
   claim every check in result { check.is_true_of(survey, layout) }
-
-  // However much is allowed, a reference that's wildly off never agrees.
-  claim every check in result {
-    if check.verdict() == :agrees { is_near(survey, layout, check.click) }
-  }
 
   scene = Scene(survey, layout)
   clicks = layout.frames.flat_map(frame => frame.checks)
@@ -137,6 +132,13 @@ pub fn Check.verdict(self) -> Verdict {
   // If the mapping puts the reference nearly level with the camera, its expected pixel runs off to
   // infinity, and the allowance grows even faster than the gap. So a huge gap may be within it.
   if squared_gap.compare(@squared_width) > 0 { :unsure } else { :agrees }
+}
+
+// However much is allowed, a reference that's wildly off never agrees.
+pub proof fn only_near_ones_agree(check: Check, survey: Survey, layout: Layout) {
+  require check.is_true_of(survey, layout), check.verdict() == :agrees
+
+  claim is_near(survey, layout, check.click)
 }
 
 // A reference that fits exactly never disagrees, and agrees if its allowance has a bound.

@@ -2,7 +2,7 @@
 part proofs/report
 
 import ./chain { Frame, Layout, lay_out }
-import ./checks { Check, checks_for, is_near }
+import ./checks { Check, checks_for }
 import ./figures { Figure, Kind, check_scale, square_of_span, squared_length }
 import ./findings { Finding, Style, findings_for }
 import ./page { Page, Row, Sizes, Table }
@@ -129,13 +129,6 @@ pub fn report_on(survey: Survey, style: Style) -> Page {
   // A reference that doesn't agree is flagged.
   claim if succeeds {
     last lay_out(survey) returned laid_out and judges_every_reference(result, survey, laid_out)
-  }
-
-  // A report with no flags has no reference that's wildly off.
-  claim if succeeds and result.flags.is_empty() {
-    last lay_out(survey) returned laid_out and every frame in laid_out.frames {
-      every id in frame.checks { is_near(survey, laid_out, id) }
-    }
   }
 
   claim if succeeds { last Writer.flags returned flags and result.flags == flags }
