@@ -11,11 +11,22 @@ The brief is short, so these were decided here.
   Counting the diagonal ones errs on the side of a larger move.
 - **When does a reference disagree?** When it is further from where the mapping expects it than
   every click being one pixel off could explain. That's estimated as twice the sum of each click's
-  own effect, since errors compound.
-
+  own effect, since errors compound. It's generous: in the example, the second click on the knee
+  agrees when it's 30 pixels off.
 - **Should a `length` line rescale the coordinates?** It doesn't. The four defining points then
   still land on their positions as written, and coordinates stay fractions. The report gives the
   true length of one unit.
+- **May a large allowance pass?** Yes, while the reference is no further off than its photo's four
+  defining clicks are apart. Past that it's "can't tell", even if the clicks are honest.
+- **Should another four be tried when a photo's four are poor?** They aren't. Three known ticks of a
+  ruler get a photo refused, even if four good landmarks are listed first. And a mosaic can drift
+  until honest clicks are refused as swapped. Taking the four that are most spread out would avoid
+  much of that, but would mix photos more, which is slow.
+- **Must a mosaic be exact, however long that takes?** It is. If each photo mixes references from
+  several others, the time can double with every photo, with no warning. The alternatives are to
+  round shared landmarks, which gives up rule 5, or to refuse such a survey.
+- **Should a known point that no photo clicks be flagged?** It isn't, so a card's marks can all be
+  listed. But then a misspelt click is taken for a new point, and its check is quietly lost.
 
 ## Rules that must always hold
 1. The four points that define a mapping land exactly on their known positions.
@@ -36,7 +47,9 @@ The brief is short, so these were decided here.
 - A `length` is refused if an end is beyond the horizon, or if both ends are at one place.
 - A bone of no length is flagged, and no ratio divides by it.
 - When a click is moved, each photo keeps its four defining points. If that brings a point back from
-  beyond an earlier photo's horizon, that photo places it, and the jump counts as a move.
+  beyond an earlier photo's horizon, that photo places it, and the jump counts as a move. If it
+  takes a point beyond the horizon of the photo that placed it, the move is unbounded, even if a
+  later photo shows the point.
 - Moves are worked out to 24 decimal places, always rounding up, and stay decimals under `--exact`.
   A move is shown as 0 only if nothing changes at all.
 - Other decimals are rounded to the nearest, with a tie going away from zero.

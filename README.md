@@ -53,7 +53,7 @@ three are on one line, or if no camera could see them that way, as when two corn
 ## The report
 - **moves** is the furthest that a number goes when any one click is moved to a neighbouring pixel,
   diagonals included. Several clicks that are off at once can move it further. `unbounded` means that
-  one pixel is enough to make it unmeasurable.
+  one pixel is enough to stop the photos that measured it from doing so.
 - **Checks** cover every reference beyond the four. One disagrees if it's further off than `allowed`,
   which is twice the sum of what a pixel's error in each click could do. Either it or one of the four
   is wrong. A large allowance, as at the end of a long chain, means that the check says little. The
@@ -61,6 +61,9 @@ three are on one line, or if no camera could see them that way, as when two corn
   the four are apart.
 - **Flags** list references that don't agree, points on or beyond the horizon, unbounded moves, and
   photos that are mirror images of the first.
+
+A check can't see every mistake. A dot at the card's centre still agrees if each corner was given its
+neighbour's name, though the lengths are then wrong, so choose a fifth reference that's off-centre.
 
 The slab has to be flat, with the card lying in its plane. Lens distortion isn't corrected.
 
@@ -83,7 +86,8 @@ are those of the rules in NOTES.md.
    values are the real ones, at any slant and down any chain.
 6. **Moves.** No click that's moved to a neighbouring pixel changes a point, a length or a ratio by
    more than its row says, while each photo keeps its four defining points. A row says `unbounded`
-   only if such a move leaves nothing to measure.
+   only if such a move stops it being measured that way. Whether a later photo could then measure it
+   isn't tried.
 7. **Checks.** Every reference beyond a photo's four has a row, with its distance from the pixel that
    would fit exactly. If that's more than is allowed, or more than the four clicks are apart, it's
    flagged, and any flag makes the exit code 1 once the report is written. A reference that fits
@@ -113,4 +117,5 @@ compared with a separate, plain model in test/reference.py, which needs Python 3
 A few photos take a few hundredths of a second. Fractions lengthen with each link of a chain, so a
 single chain with 30 points in each photo takes about 1 s for 10 photos, 7 s for 20 and 35 s for 35.
 They lengthen far faster if photo after photo has to mix references from several others, so let each
-share four landmarks that one earlier photo placed.
+share four landmarks that one earlier photo placed. A survey that mixed them, with 9 points in each
+photo, took 4 s for 20 photos, 16 s for 22 and 87 s for 24.
