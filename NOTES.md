@@ -18,10 +18,6 @@ The brief is short, so these were decided here.
   true length of one unit.
 - **May a large allowance pass?** Yes, while the reference is no further off than its photo's four
   defining clicks are apart. Past that it's "can't tell", even if the clicks are honest.
-- **Should another four be tried when a photo's four are poor?** They aren't. Three known ticks of a
-  ruler get a photo refused, even if four good landmarks are listed first. And a mosaic can drift
-  until honest clicks are refused as swapped. Taking the four that are most spread out would avoid
-  much of that, but would mix photos more, which is slow.
 - **Must a mosaic be exact, however long that takes?** It is. If each photo mixes references from
   several others, the time can double with every photo, with no warning. The alternatives are to
   round shared landmarks, which gives up rule 5, or to refuse such a survey.
@@ -30,7 +26,8 @@ The brief is short, so these were decided here.
 
 ## Rules that must always hold
 1. The four points that define a mapping land exactly on their known positions.
-2. References with three points on one line are refused, whether in the photo or on the slab.
+2. The four that define a photo never have three on one line, whether in the photo or on the slab.
+   A photo that has no usable four is refused.
 3. A point on or beyond the slab's horizon is never measured.
 4. Without a known length, I get only ratios.
 5. A number is worked out exactly and rounded once, so the slant of a photo, or the number of photos
@@ -40,7 +37,9 @@ The brief is short, so these were decided here.
 
 ## Other rules
 - The next photo to be solved is the first in the file that has four references. If one never gets
-  four, the whole survey is refused.
+  four, or has no usable four when its turn comes, the whole survey is refused.
+- If two earlier photos placed equally many of a photo's references, the group of the one that's
+  first in the file comes first. "defined by" and the checks are in the order of the groups.
 - A landmark keeps the place that its first solved photo gave it. Nothing is averaged, and a known
   point is always at its known position.
 - A point beyond one photo's horizon is flagged, and another photo may still measure it.

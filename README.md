@@ -46,9 +46,18 @@ a comment. With neither `unit` nor `length`, you get only ratios:
     grep -v '^unit' examples/hindlimb.txt | tmp/main
 
 A photo needs four *references*: points that are known, or that another photo has placed. Four of
-them define its mapping. Known points are taken first, and then those from the photo that placed the
-most, each in the order you listed them, so list four that are far apart first. They're refused if
-three are on one line, or if no camera could see them that way, as when two corners are swapped.
+them define its mapping, and every other one is checked. The four are chosen like this:
+
+1. The references fall into groups: the known points, and then each earlier photo's landmarks, from
+   the photo that placed the most of them. Within a group they go as this photo lists them. **Only a
+   group's first twelve are candidates,** so don't list a ruler's ticks ahead of everything else.
+2. A four is *usable* unless three of it are on one line, in the photo or on the slab, or no camera
+   could see it that way, as when two corners are swapped.
+3. The first group's candidates are tried. While they hold no usable four, the next group's are added.
+4. The usable four whose smallest triangle has the largest area in the photo is taken. A tie goes to
+   the four whose first member comes earliest, then its second, and so on.
+
+If no four is usable, the survey is refused, with what's wrong with the photo's first four.
 
 ## The report
 - **moves** is the furthest that a number goes when any one click is moved to a neighbouring pixel,

@@ -2,6 +2,7 @@
 // earlier photo has placed, and then it places its other points.
 part proofs/chain
 
+import ./four { Reference, best_four, candidates_among, first_four, in_groups }
 import ./mapping {
   Corner, Mapping, Quad, Refusal, four_points_make_it_invertible, four_points_settle_it,
   has_three_in_line, lands_at_one_place, solve,
@@ -307,17 +308,22 @@ fn Layout.add(edit self, survey: Survey, photo: PhotoId) {
 
   claim fails == (solve failed _)
 
-  found = @best_first(survey, references(survey, @places, photo))
-  corners = [found[0], found[1], found[2], found[3]]
+  found = in_groups(references(survey, @places, photo)
+    .map(click => Reference { click, placed_by: @placed_by[survey.clicks[click].landmark] }))
+
+  // If no four is usable, `solve` says what's wrong with the first.
+  candidates = candidates_among(found)
+  four = best_four(survey, @places, candidates) else first_four
+  corners = four.clicks(candidates)
   mapping = solve(pixels_of(survey, corners), places_of(survey, @places, corners)) catch refusal {
     fail refused(survey, photo, corners, refusal)
   }
 
-  var frame = Frame { photo, mapping, corners, checks: copy found[4..] }
+  checks = found.map(each => each.click).filter(id => not corners.has(id))
+  var frame = Frame { photo, mapping, corners, checks }
   @steps.push(:solve(photo, corners))
   proof solving_is_recorded(old self, self, survey, frame)
   prove every id in corners { frame.fits(survey, @places, id) }
-  prove every id: ClickId { found.has(id) == (corners.has(id) or frame.checks.has(id)) }
   prove frame.has_the_references(survey, @places)
   @finish(survey, frame)
 }
@@ -406,24 +412,6 @@ fn references(survey: Survey, places: Places, photo: PhotoId) -> List<ClickId> {
   survey.photos[photo].clicks.filter(id => places[survey.clicks[id].landmark] is not none)
 }
 
-// Known points come first, since they carry no error from another photo. Then come those of the
-// photo that placed the most. If all four corners are from one photo, its digits cancel and the
-// fractions grow by a little. If they're from two, the fractions get several times longer, which
-// a mosaic of a few dozen photos can't afford.
-fn Layout.best_first(self, survey: Survey, clicks: [ClickId]) -> List<ClickId> {
-  claim is_permutation(result, clicks)
-
-  var shared = Map<PhotoId, Int>()
-  for id in clicks {
-    if @placed_by[survey.clicks[id].landmark] is some(photo) { shared.increment(photo) }
-  }
-
-  clicks.sorted_by(id => match @placed_by[survey.clicks[id].landmark] {
-    none => (0, 0, 0)
-    some(photo) => (1, -shared[photo], Int(photo))
-  })
-}
-
 pub fn pixels_of(survey: Survey, corners: [ClickId; 4]) -> Quad {
   claim every at in 0..4 {
     survey.clicks.get(Int(corners[at])) is some(click) and result[at] == click.pixel
@@ -433,7 +421,7 @@ pub fn pixels_of(survey: Survey, corners: [ClickId; 4]) -> Quad {
   [survey.clicks[a].pixel, survey.clicks[b].pixel, survey.clicks[c].pixel, survey.clicks[d].pixel]
 }
 
-fn places_of(survey: Survey, places: Places, corners: [ClickId; 4]) -> Quad {
+pub fn places_of(survey: Survey, places: Places, corners: [ClickId; 4]) -> Quad {
   claim every at in 0..4 {
     survey.clicks.get(Int(corners[at])) is some(click)
       and places.items.get(Int(click.landmark)) is some(some(place))

@@ -1,4 +1,4 @@
-// Judges each reference beyond a photo's first four, by how far its click is from where the mapping
+// Judges each reference beyond a photo's four, by how far its click is from where the mapping
 // expects it. Gaps are in pixels, so they need no known length.
 part proofs/checks
 

@@ -46,10 +46,11 @@ test "references a pixel from a line can't judge another" {
   expect verdicts(with_center_at("50 50").replace("100 100", "50 51")) == [:unsure]
 }
 
-// The place (5, -9) shows at (50, -900), and the card is 100 pixels wide.
+// The first photo puts e at (5, -9). That shows at (50, -900) in the second, whose card is 100
+// pixels wide.
 test "a gap that's allowed agrees only up to the width of the defining clicks" {
   (row, verdict) = each(("-900", Verdict.agrees), ("-800", :agrees), ("-799.9", :unsure))
-  expect verdicts("known e 5 -9\n{card}{slanted}click e 50 {row}") == [verdict]
+  expect verdicts("{card}{straight}click e 50 -90\n{slanted}click e 50 {row}") == [verdict]
 }
 
 test "errors of one pixel that compound aren't a disagreement" {

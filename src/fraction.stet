@@ -80,6 +80,10 @@ pub fn Fraction.compare(self, other: Fraction) -> Int {
   @numerator.mul(other.denominator).compare(other.numerator.mul(@denominator))
 }
 
+pub fn Fraction.min(take self, take other: Fraction) -> Fraction {
+  if @compare(other) <= 0 { self } else { other }
+}
+
 pub fn Fraction.times(self, other: Fraction) -> Fraction {
   claim result.value() == @value().times(other.value())
 

@@ -141,9 +141,17 @@ test "a reference behind the camera, or one that can't be judged, is flagged" wi
   })
 }
 
-// In the first, e is really at (5, 9). In the second, a corner of the card is clicked in the wrong
-// place. Each puts e nearly level with the camera, where a pixel's error has a huge effect.
+// e is really at (5, 9). This puts it nearly level with the camera, where a pixel's error has a
+// huge effect.
 test "a reference that's wildly off is flagged, however much is allowed" with scenarios {
+  with_tool(() => {
+    ran = run_command("", input: "known e 5 -9\n{card}{slanted}click e 50 47")
+    expect ran.exit_code == 1 and has_row(ran, "e in slanted 947.00 3101.62 can't tell")
+    expect ran.stdout.ends_with("than the four points that define that photo are apart.\n")
+  })
+}
+
+test "a corner of the card that's clicked in the wrong place is flagged" with scenarios {
   misclicked = """
     known a 0 0
     known b 20 0
@@ -157,15 +165,11 @@ test "a reference that's wildly off is flagged, however much is allowed" with sc
     click d 3225 2563
     click e 3333 2312
     """
-  (text, row) = each(
-    ("known e 5 -9\n{card}{slanted}click e 50 47", "e in slanted 947.00 3101.62 can't tell"),
-    (misclicked, "e in p 9569.97 10512.20 can't tell"),
-  )
 
   with_tool(() => {
-    ran = run_command("", input: text)
-    expect ran.exit_code == 1 and has_row(ran, row)
-    expect ran.stdout.ends_with("than the four points that define that photo are apart.\n")
+    ran = run_command("", input: misclicked)
+    expect ran.exit_code == 1 and has_row(ran, "a in p 198.46 7.52 DISAGREES")
+    expect ran.stdout.ends_with("a in p disagrees with the four points that define that photo.\n")
   })
 }
 

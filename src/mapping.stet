@@ -4,7 +4,7 @@ part proofs/mapping, proofs/perspective
 import big { Integer }
 import ./fraction { Fraction, Rational }
 import ./matrix { Matrix, outer_product }
-import ./point { Point, equals_subtract, turn, winding }
+import ./point { Point, doubled_area, equals_subtract, turn, winding }
 import ./vector { Triple, Vector, det, determinant }
 
 // The matrix's last row is the horizon. Its sign is chosen so that the slab's side is positive.
@@ -82,14 +82,7 @@ pub fn solve(clicks: Quad, places: Quad) -> Mapping {
     agreement(clicks, places, corner).sign() == in_photo[corner] * on_slab[corner]
   }
 
-  if on_slab.find(0) is some(corner) { fail Refusal.places_in_line(corner) }
-  if in_photo.find(0) is some(corner) { fail Refusal.clicks_in_line(corner) }
-
-  // A camera shows every triangle the right way round, or else every one mirrored.
-  handedness = in_photo[3] * on_slab[3]
-  for corner in 0..3 {
-    if in_photo[corner] * on_slab[corner] != handedness { fail Refusal.folded }
-  }
+  if refusal_of(in_photo, on_slab) is some(refusal) { fail refusal }
 
   sign = in_photo[0] * in_photo[1] * in_photo[2] * on_slab[3]
   fitted = fit(clicks, places)
@@ -111,6 +104,24 @@ pub fn solve(clicks: Quad, places: Quad) -> Mapping {
   }
 
   Mapping { matrix: reduced }
+}
+
+// Returns whether `solve` would succeed, for much less work.
+pub fn can_solve(clicks: Quad, places: Quad) -> Bool {
+  refusal_of(turns(clicks), turns(places)) is none
+}
+
+fn refusal_of(in_photo: [Int; 4], on_slab: [Int; 4]) -> Refusal? {
+  if on_slab.find(0) is some(corner) { return :places_in_line(corner) }
+  if in_photo.find(0) is some(corner) { return :clicks_in_line(corner) }
+
+  // A camera shows every triangle the right way round, or else every one mirrored.
+  handedness = in_photo[3] * on_slab[3]
+  for corner in 0..3 {
+    if in_photo[corner] * on_slab[corner] != handedness { return :folded }
+  }
+
+  none
 }
 
 // Returns where the point lands, or none if it's on or beyond the horizon.
@@ -242,6 +253,15 @@ pub fn squared_width(quad: Quad) -> Fraction {
   }
 
   widest
+}
+
+// Returns twice the area of the smallest of the quad's four triangles.
+pub fn smallest_triangle(quad: Quad) -> Fraction {
+  [a, b, c, d] = quad
+  doubled_area(d, b, c)
+    .min(doubled_area(a, d, c))
+    .min(doubled_area(a, b, d))
+    .min(doubled_area(a, b, c))
 }
 
 // Returns the sign of `winding_without` for each corner.

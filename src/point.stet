@@ -120,3 +120,11 @@ pub fn turn(a: Point, b: Point, c: Point) -> Int {
 
   determinant(a.vector, b.vector, c.vector).compare(Integer.from_int(0))
 }
+
+// Returns twice the area of the triangle.
+pub fn doubled_area(a: Point, b: Point, c: Point) -> Fraction {
+  Fraction {
+    numerator: determinant(a.vector, b.vector, c.vector).abs(),
+    denominator: a.vector.w.mul(b.vector.w).mul(c.vector.w),
+  }
+}

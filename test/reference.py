@@ -174,7 +174,7 @@ def compare_fours(known, photos):
     shown = [(name, cells[0]) for name, cells in rows.items() if name in photos]
     assert shown == [(photo, ", ".join(four)) for photo, (four, _) in plan.items()], (known, photos)
     checks = [f"{name} in {photo}" for photo, (_, names) in plan.items() for name in names]
-    assert [name for name in rows if re.fullmatch(r"\S+ in \S+", name)] == checks, (known, photos)
+    assert [name for name in rows if re.fullmatch(r"\w+ in \w+", name)] == checks, (known, photos)
     return "solved"
 
 
