@@ -414,6 +414,58 @@ test "only a group's first twelve are candidates" with scenarios {
   })
 }
 
+test "a misspelt click on a known point is flagged" with scenarios {
+  survey = """
+    unit mm
+    known c1 0 0
+    known c2 80 0
+    known c3 80 50
+    known c4 0 50
+    known dot 20 35
+    photo leg
+    click c1 1390 1260
+    click c2 1534 1864
+    click c3 1985 1752
+    click c4 1806 1166
+    click dto 1722 1333
+    click hip 2341 1189
+    click knee 2624 1494
+    bone femur hip knee
+    """
+
+  with_tool(() => {
+    expect run_command("", input: survey) == CommandResult {
+      exit_code: 1,
+      stdout: """
+        Photos
+        photo  defined by
+        leg    c1, c2, c3, c4
+
+        Points, in mm
+        point       x        y  moves  if this click is 1 px off
+        c1      0.000    0.000      0
+        c2     80.000    0.000      0
+        c3     80.000   50.000      0
+        c4      0.000   50.000      0
+        dot    20.000   35.000      0
+        dto    20.082   34.982  0.182  dto in leg
+        hip    19.961  110.054  0.448  c4 in leg
+        knee   67.993  128.031  0.607  c3 in leg
+
+        Bones, in mm
+        bone   length  moves  if this click is 1 px off
+        femur  51.285  0.316  c3 in leg
+
+        No photo has a fifth reference, so none could be checked.
+
+        Flags
+        dot is known, but no photo clicks it.
+
+        """,
+    }
+  })
+}
+
 const example: [u8] = embed "../examples/hindlimb.txt"
 
 // The example's pixels were made from bones of 51.3, 70.7 and 41.3 mm, and then rounded.
