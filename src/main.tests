@@ -466,6 +466,31 @@ test "a misspelt click on a known point is flagged" with scenarios {
   })
 }
 
+// Whichever clicks are misspelt, and in whichever order the known points are listed.
+test "each known point that no photo clicks is flagged, after all else" (
+  are_misspelt: [(Bool, Bool); 3],
+  is_reversed: Bool,
+) with scenarios {
+  var known = List<Text>(), flags = List<Text>(), first = straight + "", second = slanted + ""
+  for at, (in_first, in_second) in are_misspelt {
+    known.push("known k{at} {at + 1} 0\n")
+    first.add("click {if in_first { "x" } else { "k" }}{at} {10 * at + 10} 0\n")
+    second.add("click {if in_second { "y" } else { "k" }}{at} {10 * at + 10} 0\n")
+    if in_first and in_second { flags.push("k{at} is known, but no photo clicks it.\n") }
+  }
+
+  if is_reversed {
+    known.reverse()
+    flags.reverse()
+  }
+
+  uses = "length k0 k1 1 cm\nbone rib k1 k2\nbone stub a twin\nclick twin 0 0\n"
+  with_tool(() => {
+    ran = run_command("", input: "{card}{first}{second}{uses}{known.join("")}")
+    expect ran.stdout.ends_with("Both ends of stub are at the same place.\n{flags.join("")}")
+  })
+}
+
 const example: [u8] = embed "../examples/hindlimb.txt"
 
 // The example's pixels were made from bones of 51.3, 70.7 and 41.3 mm, and then rounded.
