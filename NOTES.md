@@ -21,8 +21,6 @@ The brief is short, so these were decided here.
 - **Must a mosaic be exact, however long that takes?** It is. If each photo mixes references from
   several others, the time can double with every photo, with no warning. The alternatives are to
   round shared landmarks, which gives up rule 5, or to refuse such a survey.
-- **Should a known point that no photo clicks be flagged?** It isn't, so a card's marks can all be
-  listed. But then a misspelt click is taken for a new point, and its check is quietly lost.
 
 ## Rules that must always hold
 1. The four points that define a mapping land exactly on their known positions.
@@ -44,6 +42,8 @@ The brief is short, so these were decided here.
   point is always at its known position.
 - A point beyond one photo's horizon is flagged, and another photo may still measure it.
 - A `length` is refused if an end is beyond the horizon, or if both ends are at one place.
+- A known point that no photo clicks is flagged, even if a bone or a `length` uses it. Those flags
+  come last, in the order of the `known` lines.
 - A bone of no length is flagged, and no ratio divides by it.
 - When a click is moved, each photo keeps its four defining points. If that brings a point back from
   beyond an earlier photo's horizon, that photo places it, and the jump counts as a move. If it

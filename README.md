@@ -68,11 +68,14 @@ If no four is usable, the survey is refused, with what's wrong with the photo's 
   is wrong. A large allowance, as at the end of a long chain, means that the check says little. The
   verdict is `can't tell` if the allowance has no bound, or if it lets a reference be further off than
   the four are apart.
-- **Flags** list references that don't agree, points on or beyond the horizon, unbounded moves, and
-  photos that are mirror images of the first.
+- **Flags** list references that don't agree, points on or beyond the horizon, unbounded moves,
+  photos that are mirror images of the first, and last, known points that no photo clicks.
 
 A check can't see every mistake. A dot at the card's centre still agrees if each corner was given its
 neighbour's name, though the lengths are then wrong, so choose a fifth reference that's off-centre.
+
+A misspelt click on a known point is flagged if no other click has its right name. A misspelt shared
+landmark can't be noticed: it's taken for a new point, and its check is lost.
 
 The slab has to be flat, with the card lying in its plane. Lens distortion isn't corrected.
 

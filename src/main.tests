@@ -107,9 +107,9 @@ test "a photo whose references go round the other way is flagged" with scenarios
 
 test "a reference that disagrees is flagged" with scenarios {
   with_tool(() => {
-    text = "known e 5 5\nknown f 5 5\n{card}{straight}click e 51 50\n"
+    text = "known e 5 5\n{card}{straight}click e 51 50\n"
     expect run_command("", input: text).exit_code == 0
-    ran = run_command("", input: "{text}click f 56 58")
+    ran = run_command("", input: "known f 5 5\n{text}click f 56 58")
     expect ran.exit_code == 1
     expect ran.stdout.ends_with("""
       Checks, in pixels

@@ -106,6 +106,12 @@ spec fn has_empty_bone(survey: Survey, layout: Layout) -> Bool {
   }
 }
 
+spec fn is_never_clicked(survey: Survey, id: LandmarkId) -> Bool {
+  survey.landmarks.get(Int(id)) is some(landmark)
+    and landmark.known is not none
+    and every click in survey.clicks { click.landmark != id }
+}
+
 pub fn report_on(survey: Survey, style: Style) -> Page {
   proved require survey.is_linked()
 
@@ -217,7 +223,8 @@ fn Writer.flags(self) -> List<Text> {
     != ((any check in @checks { check.verdict() != :agrees })
       or (any frame in @layout.frames { is_suspect(frame, @layout) })
       or (any finding in @findings { finding.move is :unbounded(_) })
-      or has_empty_bone(@survey, @layout))
+      or has_empty_bone(@survey, @layout)
+      or (any id: LandmarkId { is_never_clicked(@survey, id) }))
 
   var flags = @checks.filter_map(check => @check_flag(check))
   for frame in @layout.frames { flags.append(@frame_flags(frame)) }
@@ -236,6 +243,24 @@ fn Writer.flags(self) -> List<Text> {
   for bone in @survey.bones {
     if squared_length(@layout.places, bone.span) is some(square) and square.is_zero() {
       flags.push("Both ends of {bone.name} are at the same place.")
+    }
+  }
+
+  flags + unclicked_flags(@survey)
+}
+
+// A misspelt click is taken for a new point, so this is the only sign of it. Only a `known` line
+// can have declared such a landmark, so they're in the order of those lines.
+fn unclicked_flags(survey: Survey) -> List<Text> {
+  claim result.is_empty() != any id: LandmarkId { is_never_clicked(survey, id) }
+
+  var is_clicked = SideTable<LandmarkId, Bool>.filled(survey.landmarks, false)
+  for click in survey.clicks { is_clicked[click.landmark] = true }
+
+  var flags = List<Text>()
+  for id: LandmarkId, landmark in survey.landmarks {
+    if landmark.known is not none and not is_clicked[id] {
+      flags.push("{landmark.name} is known, but no photo clicks it.")
     }
   }
 
