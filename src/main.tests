@@ -505,6 +505,24 @@ test "the README's example is solved, with nothing flagged" with scenarios {
   })
 }
 
+// Gives the example's clicks on card1 to card4 these numbers instead.
+fn example_with_corners(numbers: [Int]) -> Text {
+  var text = example.utf8_lossy()
+  for at, number in numbers {
+    text = text.replace("click card{at + 1}", "click  card{number}")
+  }
+
+  text
+}
+
+test "the example is flagged if its corners are named one step round" with scenarios {
+  with_tool(() => {
+    ran = run_command("", input: example_with_corners(each([2, 3, 4, 1], [4, 1, 2, 3])))
+    expect ran.exit_code == 1
+    expect ran.stdout.contains("card-dot in overview disagrees with the four points")
+  })
+}
+
 test "the help gives the format" with scenarios {
   with_tool(() => {
     expect run_command("--help").stdout.contains("click POINT X Y")
