@@ -523,6 +523,18 @@ test "the example is flagged if its corners are named one step round" with scena
   })
 }
 
+test "the example passes only with each corner's own name" with scenarios {
+  numbers = [each(1..=4), each(1..=4), each(1..=4), each(1..=4)]
+  if Set.of(numbers).size < 4 { return }
+  with_tool(() => {
+    ran = run_command("", input: example_with_corners(numbers))
+    expect (ran.exit_code == 0) == (numbers == [1, 2, 3, 4])
+    if ran.exit_code != 0 {
+      expect ran.stdout.contains("DISAGREES") or ran.stderr.contains("swapped")
+    }
+  })
+}
+
 test "the help gives the format" with scenarios {
   with_tool(() => {
     expect run_command("--help").stdout.contains("click POINT X Y")
