@@ -22,7 +22,7 @@ Part of what that prints:
 
     Checks, in pixels
     reference             off by  allowed  verdict
-    card-dot in overview    0.60     9.36  agrees
+    card-dot in overview    0.40     8.41  agrees
     knee in foot            0.23    30.77  agrees
 
 With no file, it reads standard input. `--digits N` sets the decimal places, and `--exact` prints
@@ -72,7 +72,7 @@ If no four is usable, the survey is refused, with what's wrong with the photo's 
   photos that are mirror images of the first, and last, known points that no photo clicks.
 
 A check can't see every mistake. A dot at the card's centre still agrees if each corner was given its
-neighbour's name, though the lengths are then wrong, so choose a fifth reference that's off-centre.
+neighbour's name, though the lengths are then wrong, so put it off-centre, as the example does.
 
 A misspelt click on a known point is flagged if no other click has its right name. A misspelt shared
 landmark can't be noticed: it's taken for a new point, and its check is lost.

@@ -4,14 +4,14 @@ known card1     0  0
 known card2    80  0
 known card3    80 50
 known card4     0 50
-known card-dot 40 25
+known card-dot 20 35  # Off-centre, so that it shows if the corners are misnamed.
 
 photo overview
   click card1      420  2700
   click card2     2035  2771
   click card3     2094  1970
   click card4      615  1881
-  click card-dot  1305  2314
+  click card-dot   948  2134
   click hip       1153  1086
   click knee      1978   932
   click pit       2370  1813

@@ -529,9 +529,7 @@ test "the example passes only with each corner's own name" with scenarios {
   with_tool(() => {
     ran = run_command("", input: example_with_corners(numbers))
     expect (ran.exit_code == 0) == (numbers == [1, 2, 3, 4])
-    if ran.exit_code != 0 {
-      expect ran.stdout.contains("DISAGREES") or ran.stderr.contains("swapped")
-    }
+    expect (ran.exit_code == 1) == ran.stdout.contains("DISAGREES")
   })
 }
 
