@@ -2,7 +2,7 @@
 """Compares the built program with a slow, plain model on random chains of photos.
 
 The model shares no method with the program. It solves eight linear equations for each mapping, and
-it solves the whole survey again for every click that it moves.
+it solves the whole survey twice for every click that it moves: with the same fours, and afresh.
 """
 import cmath
 import math
@@ -10,6 +10,7 @@ import os
 import random
 import re
 import subprocess
+from collections import namedtuple
 from fractions import Fraction
 from functools import cache
 from itertools import combinations
@@ -18,6 +19,9 @@ KNOWN = {"a": (0, 0), "b": (80, 0), "c": (80, 50), "d": (0, 50), "e": (30, 20)}
 NEIGHBORS = [(x, y) for x in (-1, 0, 1) for y in (-1, 0, 1) if x or y]
 BONES = {"near": ("tip0", "link0.0"), "across": ("tip0", "tip2"), "far": ("tip1", "tip2")}
 DIGITS = 6
+
+# A true length is that of the first bone. Without one, the known positions are in mm.
+Survey = namedtuple("Survey", "known photos bones true_length")
 
 
 class Refused(Exception):
@@ -73,8 +77,9 @@ def best_four(groups, clicks, places):
     raise Refused
 
 
-def make_plan(known, photos):
+def make_plan(survey):
     """Returns each photo with its four and its checks, in the order that they're solved."""
+    known, photos = survey.known, survey.photos
     places, placed, plan = dict(known), {photo: [] for photo in photos}, {}
     while len(plan) < len(photos):
         ready = [p for p in photos if p not in plan and len(photos[p].keys() & places.keys()) >= 4]
@@ -91,24 +96,73 @@ def make_plan(known, photos):
     return plan
 
 
-def model(photos, plan, true_length):
-    """Returns each row's name, with its value as a tuple. A gap is an offset in pixels."""
-    places, gaps = dict(KNOWN), {}
+def model(survey, plan):
+    """Returns each row's name, with its value as a tuple or None. A gap is an offset in pixels."""
+    places = {name: None for clicks in survey.photos.values() for name in clicks} | survey.known
+    gaps = {}
     for photo, (four, checks) in plan.items():
-        clicks = photos[photo]
+        clicks = survey.photos[photo]
         pixels, targets = quad(clicks, four), quad(places, four)
-        flatten, project = solve(pixels, targets), solve(targets, pixels)
+        flatten = all(targets) and solve(pixels, targets)
         for name in checks:
-            expected = project(*places[name])
-            gaps[f"{name} in {photo}"] = tuple(a - b for a, b in zip(clicks[name], expected))
+            seen = flatten and places[name] and solve(targets, pixels)(*places[name])
+            gap = tuple(a - b for a, b in zip(clicks[name], seen)) if seen else None
+            gaps[f"{name} in {photo}"] = gap
         for name in clicks:
-            places.setdefault(name, flatten(*clicks[name]))
-    lengths = {bone: math.dist(places[a], places[b]) for bone, (a, b) in BONES.items()}
-    scale = true_length / lengths["near"] if true_length else 1
-    figures = {**places, **{bone: (length * scale,) for bone, length in lengths.items()}}
-    for bone in ("across", "far"):
-        figures[f"{bone} / near"] = (lengths[bone] / lengths["near"],)
+            if flatten and not places[name] and name not in [*four, *checks]:
+                places[name] = flatten(*clicks[name])
+    lengths = {bone: distance(places[a], places[b]) for bone, (a, b) in survey.bones.items()}
+    first, *others = lengths
+    ratios = {bone: quotient(lengths[bone], lengths[first]) for bone in lengths}
+    numbers = {f"{bone} / {first}": ratios[bone] for bone in others}
+    if survey.true_length:
+        numbers["1 unit"] = quotient(survey.true_length, lengths[first])
+        numbers |= {bone: ratio * survey.true_length for bone, ratio in ratios.items()}
+    else:
+        numbers |= lengths
+    return places | {name: (n,) if n < math.inf else None for name, n in numbers.items()}, gaps
+
+
+def distance(start, end):
+    return math.hypot(*(a - b for a, b in zip(start, end))) if start and end else math.inf
+
+
+def quotient(above, below):
+    return above / below if 0 < below < math.inf else math.inf
+
+
+def fresh_run(survey):
+    figures, gaps = model(survey, make_plan(survey))
+    if survey.true_length and not figures["1 unit"]:
+        raise Refused
     return figures, gaps
+
+
+def slips(survey):
+    for photo, clicks in survey.photos.items():
+        for point, (x, y) in clicks.items():
+            for dx, dy in NEIGHBORS:
+                photos = survey.photos | {photo: clicks | {point: (x + dx, y + dy)}}
+                yield f"{point} in {photo}", survey._replace(photos=photos)
+
+
+def model_moves(survey):
+    """Returns how far each click moves each row, and what the fresh runs were seen to do."""
+    plan, (figures, gaps) = make_plan(survey), fresh_run(survey)
+    start = figures | gaps
+    moves, events = {name: {} for name in start}, set()
+    for click, moved in slips(survey):
+        kept_figures, kept_gaps = model(moved, plan)
+        ends = [kept_figures | kept_gaps]
+        try:
+            ends.append(fresh_run(moved)[0])
+            events.add("same order" if list(make_plan(moved)) == list(plan) else "other order")
+        except Refused:
+            events.add("refused")
+        for end in ends:
+            for name, value in end.items():
+                moves[name][click] = max(moves[name].get(click, 0), distance(start[name], value))
+    return moves, events
 
 
 def random_photos(rng):
@@ -148,11 +202,16 @@ def untidy_survey(rng, size, count):
             x, y = slab[name] if rng.random() < 0.9 else (rng.uniform(0, 50), rng.uniform(0, 900))
             clicks[name] = tuple(round(zoom * each / (1 + tilt * y)) for each in (x, y))
         seen = list(dict.fromkeys(seen + shown))[-rng.randint(4, count) :]
-    return known, dict(rng.sample(list(photos.items()), len(photos)))
+    named = list(known | {name: 0 for clicks in photos.values() for name in clicks})
+    bones = {bone: rng.sample(named, 2) for bone in ("one", "two")}
+    photos = dict(rng.sample(list(photos.items()), len(photos)))
+    return Survey(known, photos, bones, rng.choice([None, 75]))
 
 
-def run(known, photos, bones, true_length, *options):
-    lines = [f"length tip0 link0.0 {true_length} mm" if true_length else "unit mm"]
+def run(survey, *options):
+    known, photos, bones, true_length = survey
+    ends = " ".join(next(iter(bones.values())))
+    lines = [f"length {ends} {true_length} mm" if true_length else "unit mm"]
     lines += [f"known {name} {x} {y}" for name, (x, y) in known.items()]
     lines += [f"bone {bone} {a} {b}" for bone, (a, b) in bones.items()]
     for photo, clicks in photos.items():
@@ -163,49 +222,46 @@ def run(known, photos, bones, true_length, *options):
     return done.returncode, {row[0]: row[1:] for row in rows}
 
 
-def compare_fours(known, photos):
-    code, rows = run(known, photos, {}, None)
+def compare_fours(survey):
+    code, rows = run(survey)
     try:
-        plan = make_plan(known, photos)
+        plan, (_, gaps) = make_plan(survey), fresh_run(survey)
     except Refused:
-        assert code == 2, (known, photos)
+        assert code == 2, survey
         return "refused"
-    assert code in (0, 1), (known, photos)
-    shown = [(name, cells[0]) for name, cells in rows.items() if name in photos]
-    assert shown == [(photo, ", ".join(four)) for photo, (four, _) in plan.items()], (known, photos)
-    checks = [f"{name} in {photo}" for photo, (_, names) in plan.items() for name in names]
-    assert [name for name in rows if re.fullmatch(r"\w+ in \w+", name)] == checks, (known, photos)
+    assert code in (0, 1), survey
+    shown = [(name, cells[0]) for name, cells in rows.items() if name in survey.photos]
+    assert shown == [(photo, ", ".join(four)) for photo, (four, _) in plan.items()], survey
+    assert [name for name in rows if re.fullmatch(r"\w+ in \w+", name)] == list(gaps), survey
     return "solved"
 
 
-def compare(photos, true_length):
-    plan = make_plan(KNOWN, photos)
-    figures, gaps = model(photos, plan, true_length)
-    start = {**figures, **gaps}
-    moves = {name: {} for name in start}
-    for photo, clicks in photos.items():
-        for point, (x, y) in clicks.items():
-            moved = [{**photos, photo: {**clicks, point: (x + dx, y + dy)}} for dx, dy in NEIGHBORS]
-            ends = [a | b for a, b in (model(each, plan, true_length) for each in moved)]
-            for name, value in start.items():
-                furthest = max(math.dist(value, end[name]) for end in ends)
-                moves[name][f"{point} in {photo}"] = furthest
-
-    code, rows = run(KNOWN, photos, BONES, true_length)
-    exact_rows = run(KNOWN, photos, BONES, true_length, "--exact")[1]
+def compare_figures(survey, moves):
+    rows, exact_rows = run(survey)[1], run(survey, "--exact")[1]
     last_place, float_error = 10**-DIGITS, 1e-10
-    for name, value in figures.items():
+    for name, value in fresh_run(survey)[0].items():
         cells, largest = rows[name], max(moves[name].values())
+        if not value:
+            assert cells == ["not measured"], (name, survey)
+            continue
         for cell, number in zip(cells, value):
-            assert abs(float(cell) - number) <= last_place / 2 + float_error, (name, cells, value)
+            assert abs(float(cell) - number) <= last_place / 2 + float_error, (name, survey)
         if len(value) == 2:
-            assert exact_rows[name][:2] == [str(number) for number in value], name
+            assert exact_rows[name][:2] == [str(number) for number in value], (name, survey)
         move, *click = cells[len(value) :]
-        assert -float_error <= float(move) - largest <= last_place + float_error, (name, move)
-        assert largest - (moves[name][click[0]] if click else 0) <= float_error, (name, click)
+        if largest == math.inf:
+            assert move == "unbounded", (name, survey)
+        else:
+            assert -float_error <= float(move) - largest <= last_place + float_error, (name, survey)
+        furthest = [each for each, moved in moves[name].items() if moved >= largest - float_error]
+        assert click == (furthest[:1] if largest > float_error else []), (name, survey)
 
-    verdicts = []
-    for name, offset in gaps.items():
+
+def compare_chain(survey):
+    moves, _ = model_moves(survey)
+    compare_figures(survey, moves)
+    (code, rows), verdicts = run(survey), []
+    for name, offset in fresh_run(survey)[1].items():
         gap, allowed = math.hypot(*offset), 2 * sum(moves[name].values())
         verdicts.append("DISAGREES" if gap > allowed else "agrees")
         assert rows[name] == [f"{gap:.2f}", f"{allowed:.2f}", verdicts[-1]], (name, rows[name])
@@ -213,12 +269,25 @@ def compare(photos, true_length):
     return verdicts
 
 
+def compare_untidy(survey):
+    (moves, events), (_, rows) = model_moves(survey), run(survey)
+    compare_figures(survey, moves)
+    for name in fresh_run(survey)[1]:
+        allowed, cell = 2 * sum(moves[name].values()), rows[name][1]
+        assert cell == "-" if allowed == math.inf else abs(float(cell) - allowed) < 0.00501, survey
+    return events
+
+
 seen = set()
 for seed in range(4):
-    seen.update(compare(random_photos(random.Random(seed)), true_length=75 if seed % 2 else None))
+    photos = random_photos(random.Random(seed))
+    seen.update(compare_chain(Survey(KNOWN, photos, BONES, 75 if seed % 2 else None)))
 assert seen == {"agrees", "DISAGREES"}, "the surveys should try both verdicts"
 
 rng = random.Random(1)
-sizes = [(4, 9)] * 150 + [(6, 30)] * 30
-seen = {compare_fours(*untidy_survey(rng, size, count)) for size, count in sizes}
-assert seen == {"solved", "refused"}, "the surveys should try both outcomes"
+surveys = [untidy_survey(rng, size, count) for size, count in [(4, 9)] * 150 + [(6, 30)] * 30]
+solved = [survey for survey in surveys if compare_fours(survey) == "solved"]
+assert 0 < len(solved) < len(surveys), "some surveys should be solved, and some refused"
+
+seen = set().union(*map(compare_untidy, solved[:36]))
+assert seen == {"same order", "other order", "refused"}, seen
