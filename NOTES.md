@@ -30,7 +30,8 @@ The brief is short, so these were decided here.
 4. Without a known length, I get only ratios.
 5. A number is worked out exactly and rounded once, so the slant of a photo, or the number of photos
    in a chain, never changes a bone's length.
-6. No single click that is one pixel off moves a number further than the report says.
+6. If I move one click by a pixel and get a report again, no point, length or ratio has moved further
+   than my first report said.
 7. A reference that disagrees with the others is flagged, and one that fits them is not.
 
 ## Other rules
@@ -45,10 +46,11 @@ The brief is short, so these were decided here.
 - A known point that no photo clicks is flagged, even if a bone or a `length` uses it. Those flags
   come last, in the order of the `known` lines.
 - A bone of no length is flagged, and no ratio divides by it.
-- When a click is moved, each photo keeps its four defining points. If that brings a point back from
-  beyond an earlier photo's horizon, that photo places it, and the jump counts as a move. If it
-  takes a point beyond the horizon of the photo that placed it, the move is unbounded, even if a
-  later photo shows the point.
+- A move is the larger of two, and a tie names the earlier click. One is what a fresh run shows,
+  which adds nothing if that run is refused. In the other, each photo keeps its four. If the click
+  then brings a point back from beyond an earlier photo's horizon, that photo places it, and the
+  jump counts as a move. If it takes a point beyond the horizon of the photo that placed it, the move
+  is unbounded, even if a later photo shows the point.
 - Moves are worked out to 24 decimal places, always rounding up, and stay decimals under `--exact`.
   A move is shown as 0 only if nothing changes at all.
 - Other decimals are rounded to the nearest, with a tie going away from zero.

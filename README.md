@@ -61,13 +61,14 @@ If no four is usable, the survey is refused, with what's wrong with the photo's 
 
 ## The report
 - **moves** is the furthest that a number goes when any one click is moved to a neighbouring pixel,
-  diagonals included. Several clicks that are off at once can move it further. `unbounded` means that
-  one pixel is enough to stop the photos that measured it from doing so.
+  diagonals included. It's the larger of what happens if each photo keeps its four, and what a fresh
+  run shows, whatever fours and order of photos that takes. `unbounded` means that one pixel leaves
+  the number unmeasured in either. Several clicks that are off at once can move it further.
 - **Checks** cover every reference beyond the four. One disagrees if it's further off than `allowed`,
-  which is twice the sum of what a pixel's error in each click could do. Either it or one of the four
-  is wrong. A large allowance, as at the end of a long chain, means that the check says little. The
-  verdict is `can't tell` if the allowance has no bound, or if it lets a reference be further off than
-  the four are apart.
+  which is twice the sum of what a pixel's error in each click could do, with the fours kept. Either
+  it or one of the four is wrong. A large allowance, as at the end of a long chain, means that the
+  check says little. The verdict is `can't tell` if the allowance has no bound, or if it lets a
+  reference be further off than the four are apart.
 - **Flags** list references that don't agree, points on or beyond the horizon, unbounded moves,
   photos that are mirror images of the first, and last, known points that no photo clicks.
 

@@ -2,7 +2,7 @@
 // earlier photo has placed, and then it places its other points.
 part proofs/chain
 
-import ./four { Reference, best_four, candidates_among, first_four, in_groups }
+import ./four { Candidate, Four, Reference, best_four, candidates_among, first_four, in_groups }
 import ./mapping {
   Corner, Mapping, Quad, Refusal, four_points_make_it_invertible, four_points_settle_it,
   has_three_in_line, lands_at_one_place, solve,
@@ -18,6 +18,8 @@ pub type Places = SideTable<LandmarkId, Point?>
 pub data Frame {
   photo: PhotoId,
   mapping: Mapping,
+  candidates: List<Candidate>,
+  four: Four,                          // Where the corners are among the candidates.
   corners: [ClickId; 4],               // The references that define the mapping.
   checks: List<ClickId>,               // Any further references.
   measured: List<ClickId> = [],        // The clicks that placed a landmark.
@@ -320,7 +322,7 @@ fn Layout.add(edit self, survey: Survey, photo: PhotoId) {
   }
 
   checks = found.map(each => each.click).filter(id => not corners.has(id))
-  var frame = Frame { photo, mapping, corners, checks }
+  var frame = Frame { photo, mapping, candidates, four, corners, checks }
   @steps.push(:solve(photo, corners))
   proof solving_is_recorded(old self, self, survey, frame)
   prove every id in corners { frame.fits(survey, @places, id) }

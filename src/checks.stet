@@ -5,6 +5,7 @@ part proofs/checks
 import ./chain { Layout, pixels_of, quad_in_photo }
 import ./figures { Figure }
 import ./fraction { Fraction, Rational, order_is_transitive }
+import ./lookout { Lookout }
 import ./mapping { is_squared_width, squared_width }
 import ./point { Point }
 import ./reading { is_within }
@@ -78,7 +79,10 @@ pub fn checks_for(survey: Survey, layout: Layout) -> List<Check> {
 
   scene = Scene(survey, layout)
   clicks = layout.frames.flat_map(frame => frame.checks)
-  found = spreads(survey, layout, clicks.map(click => Figure.gap(click)))
+
+  // An allowance is worked out with the fours kept.
+  var no_lookout: Lookout? = none
+  found = spreads(survey, layout, clicks.map(click => Figure.gap(click)), edit no_lookout)
   checks = List.filled_by(clicks.size, at => {
     click = clicks[at]
     Check(click, scene.gap(survey, click), found[at], squared_width_at(survey, layout, click))

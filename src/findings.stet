@@ -6,8 +6,9 @@ import ./chain { Layout }
 import ./figures { Figure, Kind, Value, figures_for }
 import ./fraction { Fraction, Rational, count_in }
 import ./page { Row }
+import ./rerun { moves }
 import ./scene { Scene }
-import ./sensitivity { Move, can_be_lost, no_slip_exceeds, no_slip_exceeds_more, spreads }
+import ./sensitivity { Move, can_be_lost, no_slip_exceeds, no_slip_exceeds_more }
 import ./survey { ClickId, Survey }
 
 pub type Digits = Int where 0 <= it <= 12
@@ -98,7 +99,7 @@ pub spec fn Style.shows_all(self, rows: [Row], kind: Kind, survey: Survey, layou
 }
 
 pub fn findings_for(survey: Survey, layout: Layout) -> List<Finding> {
-  proved require layout.is_solved(survey)
+  proved require survey.is_linked(), layout.is_solved(survey)
 
   claim are_all_findings(result, survey, layout)
 
@@ -109,11 +110,11 @@ pub fn findings_for(survey: Survey, layout: Layout) -> List<Finding> {
 
   figures = figures_for(survey)
   scene = Scene(survey, layout)
-  found = spreads(survey, layout, figures)
+  found = moves(survey, layout, figures)
   findings = List.filled_by(figures.size, at => Finding {
     figure: figures[at],
     value: figures[at].value(survey, scene),
-    move: found[at].largest,
+    move: found[at],
   })
 
   prove every at, figure in figures {

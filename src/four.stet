@@ -71,7 +71,18 @@ pub fn best_four(survey: Survey, places: Places, candidates: [Candidate]) -> Fou
   best?.four
 }
 
-fn Four.is_usable(self, survey: Survey, places: Places, candidates: [Candidate]) -> Bool {
+// Returns the fours that beat this one, but for some that can't be usable.
+pub fn rivals_of(survey: Survey, candidates: [Candidate], four: Four) -> List<Four> {
+  bar = four.rank(survey, candidates)
+  var rivals = List<Four>()
+  for last in 0..candidates.size {
+    for rank in challengers(survey, candidates, last, bar) { rivals.push(rank.four) }
+  }
+
+  rivals
+}
+
+pub fn Four.is_usable(self, survey: Survey, places: Places, candidates: [Candidate]) -> Bool {
   corners = @clicks(candidates)
   can_solve(pixels_of(survey, corners), places_of(survey, places, corners))
 }

@@ -89,7 +89,7 @@ test "a figure that one pixel could take past the horizon is flagged" with scena
     ran = run_command("", input: "{card}{slanted}{leg.replace("160 80", "160 99")}")
     expect ran.exit_code == 1 and ran.stdout.contains("unbounded  a in slanted")
     expect ran.stdout.ends_with(
-      "If a in slanted is one pixel off, some of this can't be measured at all.\n"
+      "If a in slanted is one pixel off, some of this may move without bound.\n"
     )
   })
 }

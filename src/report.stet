@@ -236,7 +236,7 @@ fn Writer.flags(self) -> List<Text> {
 
   for click in fragile {
     flags.push(
-      "If {@survey.click_label(click)} is one pixel off, some of this can't be measured at all."
+      "If {@survey.click_label(click)} is one pixel off, some of this may move without bound."
     )
   }
 

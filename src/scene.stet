@@ -104,7 +104,7 @@ fn Reach.affects(self, survey: Survey, step: Step) -> Bool {
   }
 }
 
-fn Reach.moves_landing(self, survey: Survey, id: ClickId) -> Bool {
+pub fn Reach.moves_landing(self, survey: Survey, id: ClickId) -> Bool {
   id == @click or @photos[survey.clicks[id].photo]
 }
 
@@ -143,6 +143,13 @@ fn Scene.redo(edit self, survey: Survey, step: Step) {
   }
 }
 
+pub fn Scene.has_output(self, survey: Survey, step: Step) -> Bool {
+  match step {
+    :solve(photo, _) => @mappings[photo] is not none
+    :measure(click, _) => @places[survey.clicks[click].landmark] is not none
+  }
+}
+
 // Returns how far a reference's click is from where its photo's mapping expects it, in pixels.
 pub fn Scene.gap(self, survey: Survey, id: ClickId) -> Point? {
   claim result == @state().gap(survey, id)
@@ -172,7 +179,7 @@ fn Scene.place_from(self, survey: Survey, click: ClickId, missed: [ClickId]) -> 
   @flattened(survey, click)
 }
 
-fn Scene.flattened(self, survey: Survey, click: ClickId) -> Point? {
+pub fn Scene.flattened(self, survey: Survey, click: ClickId) -> Point? {
   claim result == @state().landing(survey, click)
 
   (try @mappings[survey.clicks[click].photo]).apply(@pixels[click])

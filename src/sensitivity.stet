@@ -6,6 +6,7 @@ import big { Integer, power }
 import ./chain { Layout }
 import ./figures { Figure, Value }
 import ./fraction { Fraction, Rational }
+import ./lookout { Lookout }
 import ./point { Point }
 import ./reading {
   Reading, are_alike, equal_values_are_within, fine_places, from_fine, is_within,
@@ -44,11 +45,24 @@ type Gauge {
 pub data Slip { click: ClickId, dx: Int, dy: Int }
   where -1 <= dx <= 1 and -1 <= dy <= 1 and (dx != 0 or dy != 0)
 
+pub fn Slip.applied_to(self, survey: Survey) -> Survey {
+  var slipped = survey
+  slipped.clicks[@click].pixel = survey.clicks[@click].pixel.minus(Point.whole(@dx, @dy))
+  slipped
+}
+
 // What comes of doing all the layout's steps again, after the slip.
 pub spec fn Slip.outcome(self, survey: Survey, layout: Layout) -> State? {
   opaque
   pixel = (try survey.clicks.get(Int(@click))).pixel.minus(Point.whole(@dx, @dy))
   layout.state(survey).with_pixel(@click, pixel).after_steps(survey, layout.steps)
+}
+
+pub fn Move.click(self) -> ClickId? {
+  match self {
+    :still => none
+    :up_to(_, click) | :unbounded(click) => click
+  }
 }
 
 pub spec fn Move.limit(self) -> Rational? {
@@ -106,8 +120,14 @@ pub spec fn Move.is_true_of(self, figure: Figure, survey: Survey, layout: Layout
   @limit() is some(limit) and no_slip_exceeds(figure, survey, layout, limit)
 }
 
-// Returns how far each figure can move. One that has no value to begin with is still.
-pub fn spreads(survey: Survey, layout: Layout, figures: [Figure]) -> List<Spread> {
+// Returns how far each figure can move while each photo keeps its four. One that has no value to
+// begin with is still. If there's a lookout, it's shown every slip.
+pub fn spreads(
+  survey: Survey,
+  layout: Layout,
+  figures: [Figure],
+  edit lookout: Lookout?,
+) -> List<Spread> {
   proved require layout.is_solved(survey)
 
   // No slip moves a figure further, and a move is unbounded only if a slip leaves it no value.
@@ -132,7 +152,7 @@ pub fn spreads(survey: Survey, layout: Layout, figures: [Figure]) -> List<Spread
       gauge.figure == figures[at] and gauge.has_tried(survey, layout, Int(id))
     }
 
-    try_click(survey, layout, figures, id, edit scene, edit gauges)
+    try_click(survey, layout, figures, id, edit scene, edit gauges, edit lookout)
   }
 
   prove every gauge in gauges { gauge.largest.is_true_of(gauge.figure, survey, layout) } by {
@@ -150,6 +170,7 @@ fn try_click(
   id: ClickId,
   edit scene: Scene,
   edit gauges: List<Gauge>,
+  edit lookout: Lookout?,
 ) {
   proved require layout.is_solved(survey), scene.state() == layout.state(survey)
   proved require follow(gauges, figures)
@@ -168,7 +189,7 @@ fn try_click(
     click_needs_no_try(gauge, survey, layout, reach)
   }
 
-  if affected.is_empty() { return }
+  if affected.is_empty() and lookout is none { return }
   for done, (dx, dy) in neighbors {
     // The last neighbor changed only what this one works out again.
     invariant reach.confines(solved, scene.state())
@@ -184,6 +205,10 @@ fn try_click(
     proof reach_leaves_nothing_out(solved, scene.state(), survey, layout.steps, reach, moved)
     scene.move_click(survey, reach, moved)
     prove slip_to(id, done).outcome(survey, layout) == scene.state()
+    if edit lookout is some(watching) {
+      watching.watch(survey, layout, Slip { click: id, dx, dy }, reach, scene)
+    }
+
     spec earlier = gauges
     record_all(survey, scene, id, affected, edit gauges)
     prove every at, gauge in gauges {
@@ -255,18 +280,21 @@ fn finish_all(affected: [Int], edit gauges: List<Gauge>) {
   for at in affected { gauges[at].finish_click() }
 }
 
-fn reading_of(figure: Figure, survey: Survey, scene: Scene) -> Reading? {
+pub fn reading_of(figure: Figure, survey: Survey, scene: Scene) -> Reading? {
   claim figure.has_value(survey, scene.state(), value_of(result))
 
   Reading(try figure.value(survey, scene))
+}
+
+pub fn move_between(start: Reading, now: Reading?, click: ClickId) -> Move {
+  if now is some(end) { :up_to(start.distance(end), click) } else { :unbounded(click) }
 }
 
 fn Gauge.record(edit self, survey: Survey, scene: Scene, click: ClickId) {
   claim @figure == old @figure and @has_recorded(old self, survey, scene.state(), click)
 
   start = @start else panic("only a figure that has a value is followed")
-  now = reading_of(@figure, survey, scene)
-  move: Move = if now is some(end) { :up_to(start.distance(end), click) } else { :unbounded(click) }
+  move = move_between(start, reading_of(@figure, survey, scene), click)
   prove (old self).finds(survey, scene.state(), click, move)
   @current = larger(@current, move)
 }
@@ -286,7 +314,7 @@ fn Gauge.spread(self) -> Spread {
 }
 
 // In a tie, the earlier click is the one that's named.
-fn larger(earlier: Move, later: Move) -> Move {
+pub fn larger(earlier: Move, later: Move) -> Move {
   claim result.is_larger_of(earlier, later)
 
   is_larger = match (earlier, later) {

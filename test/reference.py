@@ -50,10 +50,11 @@ def solve(sources, targets):
         pivot = next(k for k in range(i, 8) if rows[k][i])
         rows[i], rows[pivot] = rows[pivot], rows[i]
         first = [cell / rows[i][i] for cell in rows[i]]
-        rows = [[cell - row[i] * above for cell, above in zip(row, first)] for row in rows]
+        rows = [[c - row[i] * f if f and row[i] else c for c, f in zip(row, first)] for row in rows]
         rows[i] = first
     a, b, c, d, e, f, g, h = (row[8] for row in rows)
 
+    @cache
     def apply(x, y):
         x, y = x - left, y - top
         depth = g * x + h * y + 1
@@ -132,10 +133,11 @@ def quotient(above, below):
 
 
 def fresh_run(survey):
-    figures, gaps = model(survey, make_plan(survey))
+    plan = make_plan(survey)
+    figures, gaps = model(survey, plan)
     if survey.true_length and not figures["1 unit"]:
         raise Refused
-    return figures, gaps
+    return figures, gaps, plan
 
 
 def slips(survey):
@@ -148,15 +150,16 @@ def slips(survey):
 
 def model_moves(survey):
     """Returns how far each click moves each row, and what the fresh runs were seen to do."""
-    plan, (figures, gaps) = make_plan(survey), fresh_run(survey)
+    figures, gaps, plan = fresh_run(survey)
     start = figures | gaps
     moves, events = {name: {} for name in start}, set()
     for click, moved in slips(survey):
         kept_figures, kept_gaps = model(moved, plan)
         ends = [kept_figures | kept_gaps]
         try:
-            ends.append(fresh_run(moved)[0])
-            events.add("same order" if list(make_plan(moved)) == list(plan) else "other order")
+            fresh_figures, _, fresh_plan = fresh_run(moved)
+            ends.append(fresh_figures)
+            events.add("same order" if list(fresh_plan) == list(plan) else "other order")
         except Refused:
             events.add("refused")
         for end in ends:
@@ -225,7 +228,7 @@ def run(survey, *options):
 def compare_fours(survey):
     code, rows = run(survey)
     try:
-        plan, (_, gaps) = make_plan(survey), fresh_run(survey)
+        _, gaps, plan = fresh_run(survey)
     except Refused:
         assert code == 2, survey
         return "refused"
