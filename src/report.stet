@@ -107,6 +107,7 @@ spec fn has_empty_bone(survey: Survey, layout: Layout) -> Bool {
 }
 
 spec fn is_never_clicked(survey: Survey, id: LandmarkId) -> Bool {
+  opaque
   survey.landmarks.get(Int(id)) is some(landmark)
     and landmark.known is not none
     and every click in survey.clicks { click.landmark != id }
@@ -226,27 +227,39 @@ fn Writer.flags(self) -> List<Text> {
       or has_empty_bone(@survey, @layout)
       or (any id: LandmarkId { is_never_clicked(@survey, id) }))
 
-  var flags = @checks.filter_map(check => @check_flag(check))
-  for frame in @layout.frames { flags.append(@frame_flags(frame)) }
+  @checks.filter_map(check => @check_flag(check))
+    + @layout.frames.flat_map(frame => @frame_flags(frame))
+    + @unbounded_flags()
+    + @empty_bone_flags()
+    + unclicked_flags(@survey)
+}
+
+fn Writer.unbounded_flags(self) -> List<Text> {
+  claim result.is_empty() != any finding in @findings { finding.move is :unbounded(_) }
 
   var fragile = Set<ClickId>()
-  for finding in @findings {
+  for done, finding in @findings {
+    invariant fragile.is_empty() != any each in @findings[..done] { each.move is :unbounded(_) }
+
     if finding.move is :unbounded(click) { fragile.add(click) }
   }
 
-  for click in fragile {
-    flags.push(
-      "If {@survey.click_label(click)} is one pixel off, some of this may move without bound."
-    )
-  }
+  fragile.keys().map(click => {
+    "If {@survey.click_label(click)} is one pixel off, some of this may move without bound."
+  })
+}
 
+fn Writer.empty_bone_flags(self) -> List<Text> {
+  claim result.is_empty() != has_empty_bone(@survey, @layout)
+
+  var flags = List<Text>()
   for bone in @survey.bones {
     if squared_length(@layout.places, bone.span) is some(square) and square.is_zero() {
       flags.push("Both ends of {bone.name} are at the same place.")
     }
   }
 
-  flags + unclicked_flags(@survey)
+  flags
 }
 
 // A misspelt click is taken for a new point, so this is the only sign of it. Only a `known` line
@@ -255,10 +268,20 @@ fn unclicked_flags(survey: Survey) -> List<Text> {
   claim result.is_empty() != any id: LandmarkId { is_never_clicked(survey, id) }
 
   var is_clicked = SideTable<LandmarkId, Bool>.filled(survey.landmarks, false)
-  for click in survey.clicks { is_clicked[click.landmark] = true }
+  for done, click in survey.clicks {
+    invariant every at, is_set in is_clicked.items {
+      is_set == any each in survey.clicks[..done] { Int(each.landmark) == at }
+    }
+
+    is_clicked[click.landmark] = true
+  }
 
   var flags = List<Text>()
   for id: LandmarkId, landmark in survey.landmarks {
+    invariant flags.is_empty()
+      != any earlier: LandmarkId { Int(earlier) < Int(id) and is_never_clicked(survey, earlier) }
+
+    prove is_never_clicked(survey, id) == (landmark.known is not none and not is_clicked[id])
     if landmark.known is not none and not is_clicked[id] {
       flags.push("{landmark.name} is known, but no photo clicks it.")
     }
