@@ -310,24 +310,42 @@ fn Layout.add(edit self, survey: Survey, photo: PhotoId) {
 
   claim fails == (solve failed _)
 
-  found = in_groups(references(survey, @places, photo)
-    .map(click => Reference { click, placed_by: @placed_by[survey.clicks[click].landmark] }))
+  (found, candidates) = @candidates(survey, photo)
 
   // If no four is usable, `solve` says what's wrong with the first.
-  candidates = candidates_among(found)
   four = best_four(survey, @places, candidates) else first_four
   corners = four.clicks(candidates)
   mapping = solve(pixels_of(survey, corners), places_of(survey, @places, corners)) catch refusal {
     fail refused(survey, photo, corners, refusal)
   }
 
-  checks = found.map(each => each.click).filter(id => not corners.has(id))
+  checks = found.filter(id => not corners.has(id))
   var frame = Frame { photo, mapping, candidates, four, corners, checks }
   @steps.push(:solve(photo, corners))
   proof solving_is_recorded(old self, self, survey, frame)
   prove every id in corners { frame.fits(survey, @places, id) }
+  prove every id in corners { found.has(id) }
+  prove every id: ClickId { found.has(id) == (corners.has(id) or frame.checks.has(id)) }
   prove frame.has_the_references(survey, @places)
   @finish(survey, frame)
+}
+
+// Returns the photo's references in the order of their groups, and the candidates among them.
+fn Layout.candidates(self, survey: Survey, photo: PhotoId) -> (List<ClickId>, List<Candidate>) {
+  claim survey.photos.get(Int(photo)) is some(taken) and every id: ClickId {
+    result.0.has(id) == (taken.clicks.has(id) and place_of(survey, @places, id) is not none)
+  }
+
+  claim every candidate in result.1 { result.0.has(candidate.click) }
+
+  clicks = references(survey, @places, photo)
+  listed =
+    clicks.map(click => Reference { click, placed_by: @placed_by[survey.clicks[click].landmark] })
+  grouped = in_groups(listed)
+  found = grouped.map(each => each.click)
+  prove every at, id in clicks { found.has(id) } by { prove grouped.has(listed[at]) }
+  prove every at, id in found { clicks.has(id) } by { prove listed.has(grouped[at]) }
+  (found, candidates_among(grouped))
 }
 
 // Measures the frame's other clicks, and adds it.

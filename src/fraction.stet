@@ -24,6 +24,10 @@ pub spec fn Rational.is_at_most(self, other: Rational) -> Bool {
   @above * other.below <= other.above * @below
 }
 
+pub spec fn Rational.min(self, other: Rational) -> Rational {
+  if @is_at_most(other) { self } else { other }
+}
+
 pub spec fn Rational.plus(self, other: Rational) -> Rational {
   Rational { above: @above * other.below + other.above * @below, below: @below * other.below }
 }
@@ -81,6 +85,8 @@ pub fn Fraction.compare(self, other: Fraction) -> Int {
 }
 
 pub fn Fraction.min(take self, take other: Fraction) -> Fraction {
+  claim result.value() == (old self).value().min((old other).value())
+
   if @compare(other) <= 0 { self } else { other }
 }
 

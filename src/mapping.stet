@@ -2,9 +2,9 @@
 part proofs/mapping, proofs/perspective
 
 import big { Integer }
-import ./fraction { Fraction, Rational }
+import ./fraction { Fraction, Rational, order_is_transitive }
 import ./matrix { Matrix, outer_product }
-import ./point { Point, doubled_area, equals_subtract, turn, winding }
+import ./point { Point, area_of, doubled_area, equals_subtract, turn, winding }
 import ./vector { Triple, Vector, det, determinant }
 
 // The matrix's last row is the horizon. Its sign is chosen so that the slab's side is positive.
@@ -40,6 +40,41 @@ pub spec fn agreement(clicks: Quad, places: Quad, corner: Corner) -> Int {
   winding_without(clicks, corner) * winding_without(places, corner)
 }
 
+// A camera shows every triangle the right way round, or else every one mirrored.
+pub spec fn could_be_seen(clicks: Quad, places: Quad) -> Bool {
+  (every corner in 0..4 { agreement(clicks, places, corner) > 0 })
+    or (every corner in 0..4 { agreement(clicks, places, corner) < 0 })
+}
+
+pub spec fn area_without(quad: Quad, corner: Corner) -> Rational {
+  [a, b, c, d] = quad
+  match corner {
+    0 => area_of(d, b, c)
+    1 => area_of(a, d, c)
+    2 => area_of(a, b, d)
+    else => area_of(a, b, c)
+  }
+}
+
+pub spec fn least_area(quad: Quad) -> Rational {
+  opaque
+
+  claim result.below > 0 and any corner in 0..4 { result == area_without(quad, corner) }
+  claim every corner in 0..4 { result.is_at_most(area_without(quad, corner)) } by {
+    least_of_four(
+      area_without(quad, 0),
+      area_without(quad, 1),
+      area_without(quad, 2),
+      area_without(quad, 3),
+    )
+  }
+
+  area_without(quad, 0)
+    .min(area_without(quad, 1))
+    .min(area_without(quad, 2))
+    .min(area_without(quad, 3))
+}
+
 pub spec fn Mapping.is_invertible(self) -> Bool { volume_of(@matrix) != 0 }
 
 // Positive on the slab's side of the horizon, and zero on the horizon.
@@ -72,9 +107,7 @@ pub fn solve(clicks: Quad, places: Quad) -> Mapping {
   claim if has_three_in_line(clicks) or has_three_in_line(places) { fails }
 
   // Whatever a camera could have seen is accepted, and nothing else.
-  claim succeeds
-    == ((every corner in 0..4 { agreement(clicks, places, corner) > 0 })
-      or (every corner in 0..4 { agreement(clicks, places, corner) < 0 }))
+  claim succeeds == could_be_seen(clicks, places)
 
   in_photo = turns(clicks)
   on_slab = turns(places)
@@ -108,14 +141,26 @@ pub fn solve(clicks: Quad, places: Quad) -> Mapping {
 
 // Returns whether `solve` would succeed, for much less work.
 pub fn can_solve(clicks: Quad, places: Quad) -> Bool {
-  refusal_of(turns(clicks), turns(places)) is none
+  claim result == could_be_seen(clicks, places)
+
+  (in_photo, on_slab) = (turns(clicks), turns(places))
+  prove every corner in 0..4 {
+    agreement(clicks, places, corner).sign() == in_photo[corner] * on_slab[corner]
+  }
+
+  refusal_of(in_photo, on_slab) is none
 }
 
 fn refusal_of(in_photo: [Int; 4], on_slab: [Int; 4]) -> Refusal? {
+  claim (result is none) == every corner in 0..4 {
+    in_photo[corner] != 0
+      and on_slab[corner] != 0
+      and in_photo[corner] * on_slab[corner] == in_photo[3] * on_slab[3]
+  }
+
   if on_slab.find(0) is some(corner) { return :places_in_line(corner) }
   if in_photo.find(0) is some(corner) { return :clicks_in_line(corner) }
 
-  // A camera shows every triangle the right way round, or else every one mirrored.
   handedness = in_photo[3] * on_slab[3]
   for corner in 0..3 {
     if in_photo[corner] * on_slab[corner] != handedness { return :folded }
@@ -257,6 +302,8 @@ pub fn squared_width(quad: Quad) -> Fraction {
 
 // Returns twice the area of the smallest of the quad's four triangles.
 pub fn smallest_triangle(quad: Quad) -> Fraction {
+  claim result.value() == least_area(quad)
+
   [a, b, c, d] = quad
   doubled_area(d, b, c)
     .min(doubled_area(a, d, c))

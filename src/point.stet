@@ -121,8 +121,21 @@ pub fn turn(a: Point, b: Point, c: Point) -> Int {
   determinant(a.vector, b.vector, c.vector).compare(Integer.from_int(0))
 }
 
-// Returns twice the area of the triangle.
+// Twice the area of the triangle.
+pub spec fn area_of(a: Point, b: Point, c: Point) -> Rational {
+  opaque
+
+  claim result.below > 0 and result.above == winding(a, b, c).abs()
+
+  Rational {
+    above: winding(a, b, c).abs(),
+    below: a.vector.w.value() * b.vector.w.value() * c.vector.w.value(),
+  }
+}
+
 pub fn doubled_area(a: Point, b: Point, c: Point) -> Fraction {
+  claim result.value() == area_of(a, b, c)
+
   Fraction {
     numerator: determinant(a.vector, b.vector, c.vector).abs(),
     denominator: a.vector.w.mul(b.vector.w).mul(c.vector.w),

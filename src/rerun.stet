@@ -29,6 +29,8 @@ pub fn moves(survey: Survey, layout: Layout, figures: [Figure]) -> List<Move> {
 
 // Returns none if the survey would be refused.
 fn fresh_run(survey: Survey, slip: Slip) -> Scene? {
+  proved require survey.is_linked()
+
   slipped = slip.applied_to(survey)
   layout = lay_out(slipped) catch _ { return none }
   check_scale(slipped, layout.places) catch _ { return none }

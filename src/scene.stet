@@ -5,7 +5,7 @@ import ./chain { Layout, Places }
 import ./mapping { Mapping, solve }
 import ./point { Point }
 import ./step {
-  Slot, State, Step, are_in_order, is_output, solution_is_unique, step_stays_obeyed,
+  Slot, State, Step, are_in_order, is_output, solution, solution_is_unique, step_stays_obeyed,
   steps_are_obeyed, steps_change_their_outputs,
 }
 import ./survey { ClickId, LandmarkId, PhotoId, Survey }
@@ -164,7 +164,9 @@ fn Scene.mapping_from(self, survey: Survey, corners: [ClickId; 4]) -> Mapping? {
   [some(p), some(q), some(r), some(s)] =
     corners.map(id => @places[survey.clicks[id].landmark]) else return none
   [a, b, c, d] = corners
-  solve([@pixels[a], @pixels[b], @pixels[c], @pixels[d]], [p, q, r, s]) catch _ { return none }
+  clicks = [@pixels[a], @pixels[b], @pixels[c], @pixels[d]]
+  prove @state().solution(survey, corners) == solution(clicks, [p, q, r, s])
+  solve(clicks, [p, q, r, s]) catch _ { return none }
 }
 
 // A move can bring a missed click onto the slab, and then its photo is the first to place the

@@ -162,3 +162,26 @@ proof fn weights_place_each_corner(matrix: Matrix, clicks: Quad, places: Quad, c
       == places[corner].vector.value().times(multiple(clicks, places, corner))
   }
 }
+
+proof fn least_of_four(a: Rational, b: Rational, c: Rational, d: Rational) {
+  spec least = a.min(b).min(c).min(d)
+
+  require a.below > 0, b.below > 0, c.below > 0, d.below > 0
+
+  claim least.is_at_most(a) and least.is_at_most(b) and least.is_at_most(c) and least.is_at_most(d)
+
+  (of_two, of_three) = (a.min(b), a.min(b).min(c))
+  order_is_transitive(least, of_three, c)
+  order_is_transitive(least, of_three, of_two)
+  order_is_transitive(least, of_two, a)
+  order_is_transitive(least, of_two, b)
+}
+
+pub proof fn what_is_seen_has_area(clicks: Quad, places: Quad) {
+  require could_be_seen(clicks, places)
+
+  claim least_area(clicks).above > 0
+
+  prove every corner in 0..4 { winding_without(clicks, corner) != 0 }
+  prove every corner in 0..4 { area_without(clicks, corner).above > 0 }
+}
