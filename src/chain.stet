@@ -1,11 +1,17 @@
 // Lays every photo out on the slab. A photo is solved from points that are known, or that an
 // earlier photo has placed, and then it places its other points.
-part proofs/chain
+part proofs/chain, proofs/choices
 
 import ./four { Candidate, Four, Reference, best_four, candidates_among, first_four, in_groups }
 import ./mapping {
   Corner, Mapping, Quad, Refusal, four_points_make_it_invertible, four_points_settle_it,
   has_three_in_line, lands_at_one_place, solve,
+}
+import ./plan {
+  are_drawn_from, are_in_turn, are_the_candidates, follows, frame_is_added, have_the_same_clicks,
+  is_next, is_ready, is_run, landing, lands_as_listed, mapping_for, measuring_ignores_pixels,
+  only_adds_measured, placer, references_among, run_grows, stands, tries_the_rest,
+  turns_ignore_pixels,
 }
 import ./point { Point }
 import ./step { Slot, State, Step, one_more_step, solution, with_slot }
@@ -62,7 +68,7 @@ pub spec fn Layout.keeps_known(self, survey: Survey) -> Bool {
   }
 }
 
-spec fn Frame.measures(self, survey: Survey, landmark: Int) -> Bool {
+pub spec fn Frame.measures(self, survey: Survey, landmark: Int) -> Bool {
   any id in @measured {
     survey.clicks.get(Int(id)) is some(click) and Int(click.landmark) == landmark
   }
@@ -148,7 +154,7 @@ pub spec fn Layout.uses_every_reference(self, survey: Survey) -> Bool {
   }
 }
 
-spec fn is_reference(survey: Survey, earlier: [Frame], landmark: Int) -> Bool {
+pub spec fn is_reference(survey: Survey, earlier: [Frame], landmark: Int) -> Bool {
   (survey.landmarks.get(landmark) is some(named) and named.known is not none)
     or any frame in earlier { frame.measures(survey, landmark) }
 }
@@ -223,6 +229,12 @@ pub spec fn recover_the_truth(survey: Survey, places: Places) -> Bool {
   }
 }
 
+// All that it takes to tell whether the steps, done again, still make a run.
+pub spec fn Layout.can_be_replayed(self, survey: Survey) -> Bool {
+  opaque
+  @is_sound(survey) and @is_planned(survey) and @frames.size == survey.photos.size
+}
+
 pub fn lay_out(survey: Survey) -> Layout {
   proved require survey.is_linked()
 
@@ -260,8 +272,13 @@ pub fn lay_out(survey: Survey) -> Layout {
   claim if succeeds { result.has_every_step(survey) }
   claim if succeeds { result.is_solved(survey) }
 
-  // A survey is refused only if `solve` refuses a photo's corners, or a photo lacks references.
+  // The photos are taken in turn, and each is defined by the best usable four of its candidates.
+  claim if succeeds { is_run(result.frames, survey, result.places) }
+  claim if succeeds { result.can_be_replayed(survey) }
+
+  // A survey is refused only if a photo has no usable four, or lacks references.
   claim fails == (solve failed _ or too_few_references called)
+  claim (solve failed _) == (best_four returned none)
 
   var layout = Layout {
     frames: [],
@@ -274,6 +291,7 @@ pub fn lay_out(survey: Survey) -> Layout {
   var waiting = List<PhotoId>()
   for photo: PhotoId, _ in survey.photos {
     invariant waiting.size == Int(photo)
+    invariant every at, each in waiting { Int(each) == at }
     invariant every at in 0..survey.photos.size {
       waiting.count(each => Int(each) == at) == Int(at < waiting.size)
     }
@@ -283,6 +301,7 @@ pub fn lay_out(survey: Survey) -> Layout {
 
   while not waiting.is_empty() {
     invariant layout.is_sound(survey)
+    invariant layout.is_planned(survey) and are_in_file_order(waiting)
     invariant layout.frames.size + waiting.size == survey.photos.size
     invariant every at in 0..survey.photos.size {
       layout.frames.count(frame => Int(frame.photo) == at) + waiting.count(each => Int(each) == at)
@@ -293,6 +312,7 @@ pub fn lay_out(survey: Survey) -> Layout {
       else fail too_few_references(survey, layout.places, waiting)
     spec next = Int(waiting[ready])
     prove next < survey.photos.size and waiting.count(each => Int(each) == next) > 0
+    proof first_ready_is_next(layout, survey, waiting, ready)
     layout.add(survey, waiting.remove(ready))
   }
 
@@ -302,13 +322,15 @@ pub fn lay_out(survey: Survey) -> Layout {
 fn Layout.add(edit self, survey: Survey, photo: PhotoId) {
   proved require survey.is_linked(), @is_sound(survey)
   proved require @frames.count(frame => Int(frame.photo) == Int(photo)) == 0
+  proved require @is_planned(survey), is_next(survey, @frames, photo)
 
-  claim if succeeds { @is_sound(survey) }
+  claim if succeeds { @is_sound(survey) and @is_planned(survey) }
   claim if succeeds {
     @frames.last() is some(added) and added.photo == photo and @frames == old @frames + [added]
   }
 
   claim fails == (solve failed _)
+  claim fails == (best_four returned none)
 
   (found, candidates) = @candidates(survey, photo)
 
@@ -319,6 +341,8 @@ fn Layout.add(edit self, survey: Survey, photo: PhotoId) {
     fail refused(survey, photo, corners, refusal)
   }
 
+  prove four.can_be_used(survey, @places, candidates)
+  prove four.is_best(survey, @places, candidates)
   checks = found.filter(id => not corners.has(id))
   var frame = Frame { photo, mapping, candidates, four, corners, checks }
   @steps.push(:solve(photo, corners))
@@ -327,11 +351,16 @@ fn Layout.add(edit self, survey: Survey, photo: PhotoId) {
   prove every id in corners { found.has(id) }
   prove every id: ClickId { found.has(id) == (corners.has(id) or frame.checks.has(id)) }
   prove frame.has_the_references(survey, @places)
+  spec (unfinished, solved) = (self, frame)
   @finish(survey, frame)
+  proof plan_grows(old self, unfinished, self, survey, solved)
 }
 
 // Returns the photo's references in the order of their groups, and the candidates among them.
 fn Layout.candidates(self, survey: Survey, photo: PhotoId) -> (List<ClickId>, List<Candidate>) {
+  proved require @has_sound_frames(survey), @is_planned(survey)
+
+  claim are_the_candidates(result.1, survey, @frames, photo)
   claim survey.photos.get(Int(photo)) is some(taken) and every id: ClickId {
     result.0.has(id) == (taken.clicks.has(id) and place_of(survey, @places, id) is not none)
   }
@@ -345,7 +374,12 @@ fn Layout.candidates(self, survey: Survey, photo: PhotoId) -> (List<ClickId>, Li
   found = grouped.map(each => each.click)
   prove every at, id in clicks { found.has(id) } by { prove grouped.has(listed[at]) }
   prove every at, id in found { clicks.has(id) } by { prove listed.has(grouped[at]) }
-  (found, candidates_among(grouped))
+  candidates = candidates_among(grouped)
+  proof references_are_listed(self, survey, survey.photos[photo].clicks)
+  proof references_have_places(self, survey)
+  prove listed == references_among(survey, @frames, survey.photos[photo].clicks)
+  prove are_drawn_from(candidates, listed)
+  (found, candidates)
 }
 
 // Measures the frame's other clicks, and adds it.
@@ -360,6 +394,7 @@ fn Layout.finish(edit self, survey: Survey, take solved: Frame) {
   claim @frames.last() is some(added)
     and added.photo == old solved.photo
     and @frames == old @frames + [added]
+  claim @frames.last() is some(added) and @has_measured(old self, survey, added, old solved)
 
   var frame = solved
   clicks = survey.photos[frame.photo].clicks
@@ -367,6 +402,7 @@ fn Layout.finish(edit self, survey: Survey, take solved: Frame) {
   for done, id in clicks {
     invariant @is_recording(survey, frame)
     invariant keeps_places(old @places, @places)
+    invariant @has_measured(old self, survey, frame, old solved)
     invariant every each in frame.measured {
       clicks.has(each) and frame.fits(survey, @places, each)
     }
@@ -385,7 +421,9 @@ fn Layout.finish(edit self, survey: Survey, take solved: Frame) {
       place == (old @places).items[at] or frame.measures(survey, at)
     }
 
+    spec (earlier, earlier_frame) = (self, frame)
     @measure(survey, edit frame, id)
+    proof measuring_goes_on(old self, old solved, earlier, earlier_frame, self, frame, survey, id)
   }
 
   prove frame.has_its_own_clicks(survey)
@@ -404,6 +442,7 @@ fn Layout.measure(edit self, survey: Survey, edit frame: Frame, id: ClickId) {
   proved require @is_recording(survey, frame), survey.photo_of(id) == Int(frame.photo)
 
   claim @is_recording(survey, frame)
+  claim @has_tried(old self, survey, frame, old frame, id)
 
   click = survey.clicks[id]
   if @places[click.landmark] is not none { return }

@@ -78,7 +78,16 @@ pub spec fn Four.is_better(self, other: Four, survey: Survey, candidates: [Candi
 
 pub spec fn Four.is_best(self, survey: Survey, places: Places, candidates: [Candidate]) -> Bool {
   opaque
-  @can_be_used(survey, places, candidates) and every other: Four {
+  @can_be_used(survey, places, candidates) and @is_unbeaten(survey, places, candidates)
+}
+
+pub spec fn Four.is_unbeaten(
+  self,
+  survey: Survey,
+  places: Places,
+  candidates: [Candidate],
+) -> Bool {
+  every other: Four {
     if other.can_be_used(survey, places, candidates) {
       not other.is_better(self, survey, candidates)
     }

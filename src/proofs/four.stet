@@ -101,3 +101,20 @@ proof fn last_three_bound_it(
     }
   }
 }
+
+pub proof fn best_is_unique(
+  ours: Four,
+  theirs: Four,
+  survey: Survey,
+  places: Places,
+  candidates: [Candidate],
+) {
+  require ours.is_best(survey, places, candidates), theirs.is_best(survey, places, candidates)
+
+  claim ours == theirs
+
+  usable_fours_have_area(ours, survey, places, candidates)
+  usable_fours_have_area(theirs, survey, places, candidates)
+  prove not ours.is_better(theirs, survey, candidates)
+    and not theirs.is_better(ours, survey, candidates)
+}

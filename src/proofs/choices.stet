@@ -1,0 +1,218 @@
+part of chain
+
+spec fn are_in_file_order(photos: [PhotoId]) -> Bool {
+  every at, photo in photos {
+    every earlier in 0..at { Int(photos[earlier]) < Int(photo) }
+  }
+}
+
+// Each step that measures is one of these frames'.
+spec fn are_measured_by(steps: [Step], survey: Survey, frames: [Frame]) -> Bool {
+  every step in steps {
+    if step is :measure(click, _) {
+      any frame in frames { frame.measures(survey, survey.landmark_of(click)) }
+    }
+  }
+}
+
+spec fn Layout.is_planned(self, survey: Survey) -> Bool {
+  opaque
+  is_run(@frames, survey, @places)
+    and are_measured_by(@steps, survey, @frames)
+    and @placed_by.items.size == survey.landmarks.size
+    and every at, photo in @placed_by.items { photo == placer(survey, @frames, at) }
+}
+
+// What `measure` does with one click.
+spec fn Layout.has_tried(
+  self,
+  before: Layout,
+  survey: Survey,
+  frame: Frame,
+  earlier: Frame,
+  id: ClickId,
+) -> Bool {
+  opaque
+  (landmark, landed) = (survey.landmark_of(id), landing(survey, earlier.mapping, id))
+  if not (0 <= landmark < before.places.items.size) { return false }
+  if before.places.items[landmark] is not none { return self == before and frame == earlier }
+  if landed is none {
+    return self == Layout { ..before, missed: @missed }
+      and frame == Frame { ..earlier, beyond_horizon: frame.beyond_horizon }
+      and frame.beyond_horizon == earlier.beyond_horizon + [id]
+  }
+
+  @places.items == before.places.items.with_item_at(landmark, landed)
+    and @placed_by.items == with_slot(before.placed_by.items, landmark, some(earlier.photo))
+    and @steps.last() is some(step)
+    and step is :measure(click, _)
+    and click == id
+    and @steps == before.steps + [step]
+    and frame == Frame { ..earlier, measured: frame.measured }
+    and frame.measured == earlier.measured + [id]
+}
+
+// What the clicks that `finish` has tried so far have done.
+spec fn Layout.has_measured(
+  self,
+  before: Layout,
+  survey: Survey,
+  frame: Frame,
+  solved: Frame,
+) -> Bool {
+  opaque
+  frame == Frame { ..solved, measured: frame.measured, beyond_horizon: frame.beyond_horizon }
+    and lands_as_listed(frame, survey, @places, frame.mapping)
+    and (every id in frame.measured { place_of(survey, before.places, id) is none })
+    and (every id in frame.beyond_horizon { place_of(survey, before.places, id) is none })
+    and keeps_places(before.places, @places)
+    and (every at, place in @places.items {
+      place == before.places.items[at] or frame.measures(survey, at)
+    })
+    and @placed_by.items.size == before.placed_by.items.size
+    and (every at, photo in @placed_by.items {
+      photo
+        == if frame.measures(survey, at) { some(frame.photo) } else { before.placed_by.items[at] }
+    })
+    and every step in @steps {
+      if step is :measure(click, _) {
+        before.steps.has(step) or frame.measures(survey, survey.landmark_of(click))
+      }
+    }
+}
+
+proof fn measuring_goes_on(
+  start: Layout,
+  solved: Frame,
+  before: Layout,
+  earlier: Frame,
+  after: Layout,
+  frame: Frame,
+  survey: Survey,
+  id: ClickId,
+) {
+  require before.has_measured(start, survey, earlier, solved),
+    after.has_tried(before, survey, frame, earlier, id)
+
+  claim after.has_measured(start, survey, frame, solved)
+
+  landmark = survey.landmark_of(id)
+  if before.places.items[landmark] is none {
+    prove place_of(survey, start.places, id) is none
+    if landing(survey, earlier.mapping, id) is none {
+      prove every at: Int { frame.measures(survey, at) == earlier.measures(survey, at) }
+    } else {
+      prove every at: Int {
+        frame.measures(survey, at) == (earlier.measures(survey, at) or at == landmark)
+      }
+
+      prove lands_as_listed(frame, survey, after.places, frame.mapping)
+    }
+  }
+}
+
+proof fn references_have_places(layout: Layout, survey: Survey) {
+  require layout.has_sound_frames(survey)
+
+  claim every at: Int {
+    is_reference(survey, layout.frames, at) == (layout.places.items.get(at) is some(some(_)))
+  }
+
+  prove layout.is_exact(survey) and layout.keeps_known(survey) and layout.invents_nothing(survey)
+}
+
+proof fn references_are_listed(layout: Layout, survey: Survey, clicks: [ClickId]) {
+  spec placed = clicks.filter(id => place_of(survey, layout.places, id) is not none)
+  spec listed = references_among(survey, layout.frames, clicks)
+
+  require layout.has_sound_frames(survey)
+
+  claim listed == placed.map(click => Reference {
+    click,
+    placed_by: placer(survey, layout.frames, survey.landmark_of(click)),
+  })
+
+  claim listed.size == clicks.count(id => place_of(survey, layout.places, id) is not none)
+
+  references_have_places(layout, survey)
+  if clicks.last() is some(click) {
+    earlier = clicks[..clicks.size - 1]
+    references_are_listed(layout, survey, earlier)
+    prove clicks == earlier + [click]
+    prove is_reference(survey, layout.frames, survey.landmark_of(click))
+      == (place_of(survey, layout.places, click) is not none)
+  }
+}
+
+spec fn Layout.has_four_for(self, survey: Survey, photo: PhotoId) -> Bool {
+  survey.photos.get(Int(photo)) is some(taken)
+    and taken.clicks.count(id => place_of(survey, @places, id) is not none) >= 4
+}
+
+proof fn first_ready_is_next(layout: Layout, survey: Survey, waiting: [PhotoId], ready: Int) {
+  require layout.has_sound_frames(survey), are_in_file_order(waiting), 0 <= ready < waiting.size
+  require every at in 0..survey.photos.size {
+    layout.frames.count(frame => Int(frame.photo) == at) + waiting.count(each => Int(each) == at)
+      == 1
+  }
+
+  require layout.has_four_for(survey, waiting[ready]),
+    every at in 0..ready { not layout.has_four_for(survey, waiting[at]) }
+
+  claim is_next(survey, layout.frames, waiting[ready])
+
+  next = Int(waiting[ready])
+  references_are_listed(layout, survey, survey.photos[next].clicks)
+  prove waiting.count(each => Int(each) == next) > 0
+  prove layout.frames.count(frame => Int(frame.photo) == next) == 0
+  prove is_ready(survey, layout.frames, next)
+  prove every other in 0..next { not is_ready(survey, layout.frames, other) } by {
+    references_are_listed(layout, survey, survey.photos[other].clicks)
+    if waiting.find_where(each => Int(each) == other) is some(at) {
+      prove at < ready
+    } else {
+      prove waiting.count(each => Int(each) == other) == 0
+      prove layout.frames.count(frame => Int(frame.photo) == other) > 0
+    }
+  }
+}
+
+proof fn plan_grows(
+  before: Layout,
+  unfinished: Layout,
+  after: Layout,
+  survey: Survey,
+  solved: Frame,
+) {
+  require before.has_sound_frames(survey), before.is_planned(survey), after.has_sound_frames(survey)
+  require unfinished == Layout { ..before, steps: unfinished.steps },
+    unfinished.steps == before.steps + [:solve(solved.photo, solved.corners)]
+  require is_next(survey, before.frames, solved.photo),
+    are_the_candidates(solved.candidates, survey, before.frames, solved.photo)
+  require solved.four.corners(solved.candidates) == solved.corners,
+    solved.four.is_best(survey, before.places, solved.candidates)
+  require mapping_for(survey, before.places, solved.corners) == solved.mapping,
+    solved.has_the_references(survey, before.places)
+  require after.frames.last() is some(added)
+    and after.frames == before.frames + [added]
+    and after.has_measured(unfinished, survey, added, solved)
+
+  claim after.is_planned(survey)
+
+  added = after.frames[after.frames.size - 1]
+  references_have_places(before, survey)
+  prove added.has_its_own_clicks(survey)
+  prove added.has_the_references(survey, before.places)
+  prove every id: ClickId {
+    is_reference(survey, before.frames, survey.landmark_of(id))
+      == (place_of(survey, before.places, id) is not none)
+  }
+
+  prove tries_the_rest(added, survey, before.frames)
+  prove follows(added, survey, before.frames)
+  run_grows(before.frames, added, survey, before.places, after.places)
+  prove are_measured_by(after.steps, survey, after.frames)
+  prove every at, photo in after.placed_by.items { photo == placer(survey, after.frames, at) } by {
+    frame_is_added(survey, before.frames, added, at)
+  }
+}
