@@ -14,7 +14,10 @@ import ./plan {
   turns_ignore_pixels,
 }
 import ./point { Point }
-import ./step { Slot, State, Step, one_more_step, solution, with_slot }
+import ./step {
+  Slot, State, Step, is_output, one_more_step, solution, steps_are_obeyed,
+  steps_change_their_outputs, with_slot,
+}
 import ./survey { ClickId, LandmarkId, PhotoId, Problem, Survey }
 
 // Where each landmark is on the slab, if anything has placed it.

@@ -6,9 +6,9 @@ import ./chain { Layout }
 import ./figures { Figure, Kind, Value, figures_for }
 import ./fraction { Fraction, Rational, count_in }
 import ./page { Row }
-import ./rerun { moves }
+import ./rerun { may_be_lost, move_holds, moves, no_run_exceeds, no_run_exceeds_more }
 import ./scene { Scene }
-import ./sensitivity { Move, can_be_lost, no_slip_exceeds, no_slip_exceeds_more }
+import ./sensitivity { Move }
 import ./survey { ClickId, Survey }
 
 pub type Digits = Int where 0 <= it <= 12
@@ -18,7 +18,7 @@ pub data Finding { figure: Figure, value: Value?, move: Move }
 
 pub spec fn Finding.is_true_of(self, survey: Survey, layout: Layout) -> Bool {
   @figure.has_value(survey, layout.state(survey), @value)
-    and @move.is_true_of(@figure, survey, layout)
+    and move_holds(@move, @figure, survey, layout)
 }
 
 pub spec fn Style.shows(self, cell: [u8], number: Rational) -> Bool {
@@ -29,16 +29,15 @@ pub spec fn Style.shows_root(self, cell: [u8], square: Rational) -> Bool {
   if @is_exact { square.root_is_written(cell) } else { square.root_rounds_to(cell, @digits) }
 }
 
-// No slip moves the figure further than the cell says.
+// No slip moves the figure further than the cell says, with the fours kept or in a fresh run.
 spec fn Style.shows_move(self, cell: [u8], figure: Figure, survey: Survey, layout: Layout) -> Bool {
   opaque
-  (cell == "0" and no_slip_exceeds(figure, survey, layout, Rational { above: 0, below: 1 }))
-    or (cell == "unbounded" and any click: ClickId { can_be_lost(figure, survey, layout, click) })
-    or (count_in(cell, @digits) is some(count)
-      and no_slip_exceeds(figure, survey, layout, Rational {
-        above: count,
-        below: power(10, @digits),
-      }))
+  (cell == "0" and no_run_exceeds(figure, survey, layout, Rational { above: 0, below: 1 }))
+    or (cell == "unbounded" and any click: ClickId { may_be_lost(figure, survey, layout, click) })
+    or (count_in(cell, @digits) is some(count) and no_run_exceeds(figure, survey, layout, Rational {
+      above: count,
+      below: power(10, @digits),
+    }))
 }
 
 pub spec fn Style.shows_value(self, row: Row, value: Value?) -> Bool {
@@ -99,7 +98,7 @@ pub spec fn Style.shows_all(self, rows: [Row], kind: Kind, survey: Survey, layou
 }
 
 pub fn findings_for(survey: Survey, layout: Layout) -> List<Finding> {
-  proved require survey.is_linked(), layout.is_solved(survey)
+  proved require survey.is_linked(), layout.can_be_replayed(survey)
 
   claim are_all_findings(result, survey, layout)
 

@@ -1,21 +1,72 @@
 // Finds the slips after which a fresh run might choose differently. After any other slip, it would
 // take the same fours in the same order, and so show just what keeping the fours does.
-import ./chain { Frame, Layout }
-import ./four { Four, rivals_of }
+part proofs/lookout
+
+import ./chain {
+  Frame, Layout, Places, is_filled, pixels_in, place_of, quad_in_photo, quad_on_slab,
+  replay_can_start, replay_is_a_run,
+}
+import ./four { Candidate, Four, rivals_of, usable_fours_have_area }
+import ./plan { is_run, runs_agree }
 import ./scene { Reach, Scene }
-import ./sensitivity { Slip }
+import ./sensitivity { Slip, slip_moves_one_pixel }
+import ./step { State }
 import ./survey { ClickId, Survey }
 
 pub type Lookout {
+  missed: List<ClickId>,     // The clicks that would place a point if they were on the slab.
   rivals: List<List<Four>>,  // For each frame, the fours that would win if they were usable.
   pub readonly upsets: List<Slip> = [],
 }
 
-pub fn Lookout.new(survey: Survey, layout: Layout) -> Lookout {
-  Lookout { rivals: layout.frames.map(frame => rivals_of(survey, frame.candidates, frame.four)) }
+// Any run that follows the rules after the slip puts every point where keeping the fours does.
+pub spec fn is_harmless(slip: Slip, survey: Survey, layout: Layout) -> Bool {
+  opaque
+  every slipped: Survey {
+    every fresh: Layout {
+      if slip.makes(survey, slipped)
+          and fresh.frames.size == survey.photos.size
+          and is_run(fresh.frames, slipped, fresh.places) {
+        slip.outcome(survey, layout) is some(kept) and kept.places == fresh.places.items
+      }
+    }
+  }
 }
 
-// `scene` is what comes of the slip while each photo keeps its four.
+// The scene is what comes of the slip while each photo keeps its four.
+pub spec fn is_shown_in(
+  slip: Slip,
+  scene: Scene,
+  reach: Reach,
+  survey: Survey,
+  layout: Layout,
+) -> Bool {
+  slip.outcome(survey, layout) == scene.state()
+    and reach.click == slip.click
+    and reach.is_closed(survey, layout.steps)
+    and reach.confines(layout.state(survey), scene.state())
+}
+
+pub spec fn Lookout.is_ready(self, survey: Survey, layout: Layout) -> Bool {
+  layout.can_be_replayed(survey) and @is_for(survey, layout)
+}
+
+pub spec fn Lookout.has_judged(self, slip: Slip, survey: Survey, layout: Layout) -> Bool {
+  @upsets.has(slip) or is_harmless(slip, survey, layout)
+}
+
+pub fn Lookout.new(survey: Survey, layout: Layout) -> Lookout {
+  proved require layout.can_be_replayed(survey)
+
+  claim result.is_ready(survey, layout)
+
+  proof replay_can_start(layout, survey)
+  Lookout {
+    missed: layout.missed.items.flat_map(clicks => clicks),
+    rivals: layout.frames.map(frame => rivals_of(survey, frame.candidates, frame.four)),
+  }
+}
+
 pub fn Lookout.watch(
   edit self,
   survey: Survey,
@@ -24,6 +75,11 @@ pub fn Lookout.watch(
   reach: Reach,
   scene: Scene,
 ) {
+  proved require @is_ready(survey, layout), is_shown_in(slip, scene, reach, survey, layout)
+
+  claim @is_ready(survey, layout) and @has_judged(slip, survey, layout)
+  claim every earlier in old @upsets { @upsets.has(earlier) }
+
   if not @is_undisturbed(survey, layout, slip, reach, scene) { @upsets.push(slip) }
 }
 
@@ -35,14 +91,28 @@ fn Lookout.is_undisturbed(
   reach: Reach,
   scene: Scene,
 ) -> Bool {
+  proved require @is_ready(survey, layout), is_shown_in(slip, scene, reach, survey, layout)
+
+  claim if result { is_harmless(slip, survey, layout) }
+
+  proof replay_can_start(layout, survey)
   if not reach.steps.all(step => scene.has_output(survey, step)) { return false }
-  for at, frame in layout.frames {
-    if frame.beyond_horizon.any(id => comes_back(survey, reach, scene, id))
-        or loses_its_four(frame, @rivals[at], survey, slip, reach, scene) {
-      return false
+  if @missed.any(id => comes_back(survey, reach, scene, id)) { return false }
+  prove every id in @missed { scene.state().landing(survey, id) is none } by {
+    if id != reach.click and not reach.has(:mapping(survey.photo_of(id))) {
+      unreached_click_lands_alike(id, survey, reach, layout.state(survey), scene.state())
     }
   }
 
+  for at, frame in layout.frames {
+    invariant every earlier in layout.frames[..at] {
+      stays_unbeaten(earlier, slip, survey, scene.places)
+    }
+
+    if not keeps_its_four(frame, @rivals[at], survey, layout, slip, reach, scene) { return false }
+  }
+
+  proof slip_changes_nothing(slip, survey, layout, reach, scene)
   true
 }
 
@@ -51,23 +121,54 @@ fn comes_back(survey: Survey, reach: Reach, scene: Scene, missed: ClickId) -> Bo
 }
 
 // Fours are ranked by their pixels, so only a slip of a candidate can bring new rivals.
-fn loses_its_four(
+fn keeps_its_four(
   frame: Frame,
   rivals: [Four],
   survey: Survey,
+  layout: Layout,
   slip: Slip,
   reach: Reach,
   scene: Scene,
 ) -> Bool {
+  proved require frame.four.is_best(survey, layout.places, frame.candidates),
+    frame.four.has_rivals(rivals, survey, frame.candidates)
+  proved require reach.confines(layout.state(survey), scene.state())
+
+  claim if result { stays_unbeaten(frame, slip, survey, scene.places) }
+
   candidates = frame.candidates
   if candidates.any(each => each.click == slip.click) {
     slipped = slip.applied_to(survey)
-    return rivals_of(slipped, candidates, frame.four)
-      .any(rival => rival.is_usable(slipped, scene.places, candidates))
+    new_rivals = rivals_of(slipped, candidates, frame.four)
+    if new_rivals.any(rival => rival.is_usable(slipped, scene.places, candidates)) { return false }
+    proof new_rivals_lose(frame.four, new_rivals, slipped, scene.places, candidates)
+    prove every other: Survey {
+      if slip.makes(survey, other) { other == slipped }
+    }
+
+    return true
   }
 
-  rivals.any(rival => {
-    rival.clicks(candidates).any(id => reach.landmarks[survey.clicks[id].landmark])
-      and rival.is_usable(survey, scene.places, candidates)
-  })
+  for done, rival in rivals {
+    invariant every each in rivals[..done] {
+      if each.can_be_used(survey, scene.places, candidates) {
+        each.can_be_used(survey, layout.places, candidates)
+      }
+    }
+
+    if rival.clicks(candidates).any(id => reach.landmarks[survey.clicks[id].landmark]) {
+      if rival.is_usable(survey, scene.places, candidates) { return false }
+    } else {
+      proof unreached_four_is_unchanged(rival, candidates, survey, layout, reach, scene)
+    }
+  }
+
+  prove every slipped: Survey {
+    if slip.makes(survey, slipped) { frame.four.is_unbeaten(slipped, scene.places, candidates) }
+  } by {
+    slip_moves_one_pixel(slip, survey, slipped)
+    old_rivals_still_lose(frame, rivals, survey, layout.places, slipped, scene.places)
+  }
+
+  true
 }

@@ -6,6 +6,7 @@ import ./checks { Check, checks_for }
 import ./figures { Figure, Kind, check_scale, square_of_span, squared_length }
 import ./findings { Finding, Style, findings_for }
 import ./page { Page, Row, Sizes, Table }
+import ./rerun { accepted_layout }
 import ./survey { ClickId, LandmarkId, Survey }
 
 const pixel_digits = 2
@@ -116,11 +117,12 @@ spec fn is_never_clicked(survey: Survey, id: LandmarkId) -> Bool {
 pub fn report_on(survey: Survey, style: Style) -> Page {
   proved require survey.is_linked()
 
-  claim fails == (lay_out failed _ or check_scale failed _)
+  claim succeeds == (accepted_layout(survey) is not none)
 
   // Each figure is shown exactly or rounded once, with a move that no slip exceeds.
   claim if succeeds {
-    last lay_out(survey) returned laid_out and shows_every_figure(result, survey, laid_out, style)
+    accepted_layout(survey) is some(laid_out)
+      and shows_every_figure(result, survey, laid_out, style)
   }
 
   // Without a known length, there are no tables of points or lengths.
@@ -128,14 +130,14 @@ pub fn report_on(survey: Survey, style: Style) -> Page {
 
   // A known point is shown where it was given, and one beyond every horizon is "not measured".
   claim if succeeds and result.sizes is some(sizes) {
-    last lay_out(survey) returned laid_out and every id: LandmarkId {
+    accepted_layout(survey) is some(laid_out) and every id: LandmarkId {
       shows_landmark(sizes.points.rows, survey, laid_out, style, id)
     }
   }
 
   // A reference that doesn't agree is flagged.
   claim if succeeds {
-    last lay_out(survey) returned laid_out and judges_every_reference(result, survey, laid_out)
+    accepted_layout(survey) is some(laid_out) and judges_every_reference(result, survey, laid_out)
   }
 
   claim if succeeds { last Writer.flags returned flags and result.flags == flags }

@@ -1,44 +1,210 @@
 // Each figure's move, whether the photos keep their fours or the survey is solved afresh.
-import ./chain { Layout, lay_out }
-import ./figures { Figure, check_scale }
-import ./lookout { Lookout }
+part proofs/rerun
+
+import ./chain { Layout, lay_out, replay_can_start }
+import ./figures { Figure, Value, check_scale }
+import ./fraction { Rational }
+import ./lookout { Lookout, is_harmless }
+import ./plan { is_run }
+import ./reading { Reading, are_alike, is_within }
 import ./scene { Scene }
-import ./sensitivity { Move, Slip, larger, move_between, reading_of, spreads }
-import ./survey { Survey }
+import ./sensitivity {
+  Move, Slip, larger, move_between, one_pair_is_enough, reading_of, slip_moves_one_pixel, spreads,
+  stays_within, stays_within_more, value_of,
+}
+import ./step { State }
+import ./survey { ClickId, Survey }
+
+// The state is what comes of solving the survey from scratch after the slip, and that's accepted.
+spec fn is_fresh_outcome(state: State, slip: Slip, survey: Survey) -> Bool {
+  opaque
+  any slipped: Survey {
+    slip.makes(survey, slipped)
+      and slipped.is_linked()
+      and accepted_layout(slipped) is some(fresh)
+      and fresh.state(slipped) == state
+  }
+}
+
+spec fn can_lead_to(slip: Slip, survey: Survey, layout: Layout, state: State) -> Bool {
+  slip.outcome(survey, layout) == state or is_fresh_outcome(state, slip, survey)
+}
+
+pub spec fn no_run_exceeds(
+  figure: Figure,
+  survey: Survey,
+  layout: Layout,
+  limit: Rational,
+) -> Bool {
+  opaque
+  every slip: Slip {
+    every state: State {
+      if can_lead_to(slip, survey, layout, state) {
+        stays_within(figure, survey, layout.state(survey), state, limit)
+      }
+    }
+  }
+}
+
+pub spec fn may_be_lost(figure: Figure, survey: Survey, layout: Layout, click: ClickId) -> Bool {
+  opaque
+  any slip: Slip {
+    slip.click == click and any state: State {
+      can_lead_to(slip, survey, layout, state) and figure.has_value(survey, state, none)
+    }
+  }
+}
+
+pub spec fn move_holds(move: Move, figure: Figure, survey: Survey, layout: Layout) -> Bool {
+  opaque
+  if move is :unbounded(click) { return may_be_lost(figure, survey, layout, click) }
+  move.limit() is some(limit) and no_run_exceeds(figure, survey, layout, limit)
+}
 
 pub fn moves(survey: Survey, layout: Layout, figures: [Figure]) -> List<Move> {
-  proved require survey.is_linked(), layout.is_solved(survey)
+  proved require survey.is_linked(), layout.can_be_replayed(survey)
+  proved require every figure in figures { figure is not :gap(_) }
 
+  // No slip moves a figure further, whatever fours and order of photos a fresh run takes.
+  claim result.size == figures.size
+    and every at, move in result { move_holds(move, figures[at], survey, layout) }
+
+  proof replay_can_start(layout, survey)
   var watching: Lookout? = Lookout(survey, layout)
-  var found = spreads(survey, layout, figures, edit watching).map(spread => spread.largest)
-  lookout = watching else panic("spreads keeps its lookout")
+  kept = spreads(survey, layout, figures, edit watching)
+  lookout = watching else panic("`spreads` keeps its lookout")
+  var found = kept.map(spread => spread.largest)
+  prove every at, move in found { has_rerun(move, figures[at], survey, layout, []) } by {
+    kept_move_is_a_start(move, figures[at], survey, layout)
+  }
 
   scene = Scene(survey, layout)
   starts = figures.map(figure => reading_of(figure, survey, scene))
-  for slip in lookout.upsets {
-    fresh = fresh_run(survey, slip) else continue
-    for at, figure in figures {
-      start = starts[at] else continue
-      move = move_between(start, reading_of(figure, survey, fresh), slip.click)
-      found[at] = furthest(found[at], move)
+  for done, slip in lookout.upsets {
+    invariant found.size == figures.size and every at, move in found {
+      has_rerun(move, figures[at], survey, layout, lookout.upsets[..done])
     }
+
+    spec tried = lookout.upsets[..done]
+    prove lookout.upsets[..done + 1] == tried + [slip]
+    if fresh_run(survey, slip) is some(fresh) {
+      spec earlier = found
+      found = List.filled_by(figures.size, at => {
+        furthest(found[at], move_in(fresh, figures[at], starts[at], survey, slip.click))
+      })
+
+      prove every at, move in found {
+        has_rerun(move, figures[at], survey, layout, tried + [slip])
+      } by {
+        step = move_in(fresh, figures[at], starts[at], survey, slip.click)
+        one_more_run(
+          earlier[at],
+          step,
+          move,
+          figures[at],
+          survey,
+          layout,
+          tried,
+          slip,
+          fresh.state(),
+        )
+      }
+    }
+  }
+
+  prove every at, move in found { move_holds(move, figures[at], survey, layout) } by {
+    the_rest_are_harmless(move, figures[at], survey, layout, lookout.upsets)
   }
 
   found
 }
 
-// Returns none if the survey would be refused.
+// So if a click is moved and there's a report again, its value is within the first report's move.
+pub proof fn next_report_is_within(
+  figure: Figure,
+  survey: Survey,
+  layout: Layout,
+  limit: Rational,
+  slip: Slip,
+  slipped: Survey,
+  start: Value,
+  end: Value?,
+) {
+  require figure is not :gap(_), no_run_exceeds(figure, survey, layout, limit)
+  require figure.has_value(survey, layout.state(survey), start)
+  require slip.makes(survey, slipped), slipped.is_linked()
+  require accepted_layout(slipped) is some(fresh)
+    and figure.has_value(slipped, fresh.state(slipped), end)
+
+  claim end is some(moved) and is_within(start, moved, limit)
+
+  if accepted_layout(slipped) is some(fresh) {
+    state = fresh.state(slipped)
+    prove can_lead_to(slip, survey, layout, state)
+    prove stays_within(figure, survey, layout.state(survey), state, limit)
+    prove slipped.bones == survey.bones and slipped.scale == survey.scale
+    prove figure.has_value(survey, state, end)
+  }
+}
+
 fn fresh_run(survey: Survey, slip: Slip) -> Scene? {
   proved require survey.is_linked()
 
+  claim every state: State {
+    is_fresh_outcome(state, slip, survey) == (result is some(scene) and scene.state() == state)
+  }
+
   slipped = slip.applied_to(survey)
-  layout = lay_out(slipped) catch _ { return none }
-  check_scale(slipped, layout.places) catch _ { return none }
-  Scene(slipped, layout)
+  proof slip_moves_one_pixel(slip, survey, slipped)
+  prove every other: Survey {
+    if slip.makes(survey, other) { other == slipped }
+  }
+
+  Scene(slipped, try accepted_layout(slipped))
+}
+
+// Returns the layout that a report would be made from, or none if the survey is refused.
+pub fn accepted_layout(survey: Survey) -> Layout? {
+  proved require survey.is_linked()
+
+  claim (result is none) == (lay_out failed _ or check_scale failed _)
+  claim if result is some(layout) {
+    layout.frames.size == survey.photos.size and is_run(layout.frames, survey, layout.places)
+  }
+
+  layout = lay_out(survey) catch _ { return none }
+  check_scale(survey, layout.places) catch _ { return none }
+  layout
+}
+
+// A figure that has no value to begin with is still.
+fn move_in(fresh: Scene, figure: Figure, start: Reading?, survey: Survey, click: ClickId) -> Move {
+  claim every layout: Layout {
+    if figure.has_value(survey, layout.state(survey), value_of(start)) {
+      is_move_to(result, figure, survey, layout, fresh.state(), click)
+    }
+  }
+
+  before = start else return :still
+  now = reading_of(figure, survey, fresh)
+  move = move_between(before, now, click)
+  prove every layout: Layout {
+    if figure.has_value(survey, layout.state(survey), before.value) {
+      spans(move, figure, survey, layout, fresh.state())
+    }
+  } by {
+    if now is some(end) {
+      distance_spans(move, figure, survey, layout, fresh.state(), before.value, end.value)
+    }
+  }
+
+  move
 }
 
 // In a tie, the earlier click is the one that's named.
 fn furthest(a: Move, b: Move) -> Move {
+  claim result.is_larger_of(a, b)
+
   if (a.click(), b.click()) is (some(first), some(second)) and Int(second) < Int(first) {
     larger(b, a)
   } else {

@@ -1,7 +1,7 @@
 // A working copy of a layout's numbers, in which a click can be moved to see what follows.
 part proofs/scene
 
-import ./chain { Layout, Places }
+import ./chain { Layout, Places, is_filled }
 import ./mapping { Mapping, solve }
 import ./point { Point }
 import ./step {
@@ -144,6 +144,8 @@ fn Scene.redo(edit self, survey: Survey, step: Step) {
 }
 
 pub fn Scene.has_output(self, survey: Survey, step: Step) -> Bool {
+  claim result == is_filled(@state(), step.output(survey))
+
   match step {
     :solve(photo, _) => @mappings[photo] is not none
     :measure(click, _) => @places[survey.clicks[click].landmark] is not none

@@ -3,10 +3,11 @@
 part proofs/sensitivity
 
 import big { Integer, power }
-import ./chain { Layout }
+import ./chain { Layout, pixels_in }
 import ./figures { Figure, Value }
 import ./fraction { Fraction, Rational }
-import ./lookout { Lookout }
+import ./lookout { Lookout, is_harmless, is_shown_in }
+import ./plan { have_the_same_clicks }
 import ./point { Point }
 import ./reading {
   Reading, are_alike, equal_values_are_within, fine_places, from_fine, is_within,
@@ -14,7 +15,7 @@ import ./reading {
 }
 import ./scene { Reach, Scene, reach_leaves_nothing_out }
 import ./step { State, solved_state_is_kept }
-import ./survey { ClickId, Survey }
+import ./survey { Click, ClickId, Survey }
 
 const neighbors = [(-1, -1), (0, -1), (1, -1), (-1, 0), (1, 0), (-1, 1), (0, 1), (1, 1)]
 
@@ -45,7 +46,23 @@ type Gauge {
 pub data Slip { click: ClickId, dx: Int, dy: Int }
   where -1 <= dx <= 1 and -1 <= dy <= 1 and (dx != 0 or dy != 0)
 
+pub spec fn Slip.pixel(self, survey: Survey) -> Point? {
+  opaque
+  (try survey.clicks.get(Int(@click))).pixel.minus(Point.whole(@dx, @dy))
+}
+
+// `slipped` is the survey with the click moved, and nothing else changed.
+pub spec fn Slip.makes(self, survey: Survey, slipped: Survey) -> Bool {
+  opaque
+  survey.clicks.get(Int(@click)) is some(click)
+    and @pixel(survey) is some(pixel)
+    and slipped == Survey { ..survey, clicks: slipped.clicks }
+    and slipped.clicks == survey.clicks.with_item_at(Int(@click), Click { ..click, pixel })
+}
+
 pub fn Slip.applied_to(self, survey: Survey) -> Survey {
+  claim @makes(survey, result)
+
   var slipped = survey
   slipped.clicks[@click].pixel = survey.clicks[@click].pixel.minus(Point.whole(@dx, @dy))
   slipped
@@ -54,8 +71,7 @@ pub fn Slip.applied_to(self, survey: Survey) -> Survey {
 // What comes of doing all the layout's steps again, after the slip.
 pub spec fn Slip.outcome(self, survey: Survey, layout: Layout) -> State? {
   opaque
-  pixel = (try survey.clicks.get(Int(@click))).pixel.minus(Point.whole(@dx, @dy))
-  layout.state(survey).with_pixel(@click, pixel).after_steps(survey, layout.steps)
+  layout.state(survey).with_pixel(@click, try @pixel(survey)).after_steps(survey, layout.steps)
 }
 
 pub fn Move.click(self) -> ClickId? {
@@ -129,6 +145,11 @@ pub fn spreads(
   edit lookout: Lookout?,
 ) -> List<Spread> {
   proved require layout.is_solved(survey)
+  proved require if lookout is some(watching) { watching.is_ready(survey, layout) }
+
+  claim if lookout is some(watching) {
+    every slip: Slip { watching.has_judged(slip, survey, layout) }
+  }
 
   // No slip moves a figure further, and a move is unbounded only if a slip leaves it no value.
   claim result.size == figures.size
@@ -148,6 +169,7 @@ pub fn spreads(
   for id: ClickId, _ in survey.clicks {
     // Each click is put back before the next is moved.
     invariant scene.state() == layout.state(survey)
+    invariant has_watched(lookout, survey, layout, Int(id))
     invariant every at, gauge in gauges {
       gauge.figure == figures[at] and gauge.has_tried(survey, layout, Int(id))
     }
@@ -157,6 +179,10 @@ pub fn spreads(
 
   prove every gauge in gauges { gauge.largest.is_true_of(gauge.figure, survey, layout) } by {
     all_were_tried(gauge, survey, layout)
+  }
+
+  prove every slip: Slip {
+    if Int(slip.click) >= survey.clicks.size { is_harmless(slip, survey, layout) }
   }
 
   gauges.map(gauge => gauge.spread())
@@ -175,7 +201,9 @@ fn try_click(
   proved require layout.is_solved(survey), scene.state() == layout.state(survey)
   proved require follow(gauges, figures)
   proved require every gauge in gauges { gauge.has_tried(survey, layout, Int(id)) }
+  proved require has_watched(lookout, survey, layout, Int(id))
 
+  claim has_watched(lookout, survey, layout, Int(id) + 1)
   claim scene.state() == layout.state(survey) and follow_the_same(gauges, old gauges)
   claim every gauge in gauges { gauge.has_tried(survey, layout, Int(id) + 1) }
 
@@ -193,6 +221,7 @@ fn try_click(
   for done, (dx, dy) in neighbors {
     // The last neighbor changed only what this one works out again.
     invariant reach.confines(solved, scene.state())
+    invariant is_watching(lookout, survey, layout, id, done)
     invariant every at, gauge in gauges {
       if affected.has(at) {
         gauge.is_trying(survey, layout, id, done)
@@ -205,10 +234,7 @@ fn try_click(
     proof reach_leaves_nothing_out(solved, scene.state(), survey, layout.steps, reach, moved)
     scene.move_click(survey, reach, moved)
     prove slip_to(id, done).outcome(survey, layout) == scene.state()
-    if edit lookout is some(watching) {
-      watching.watch(survey, layout, Slip { click: id, dx, dy }, reach, scene)
-    }
-
+    show_slip(edit lookout, survey, layout, id, done, reach, scene)
     spec earlier = gauges
     record_all(survey, scene, id, affected, edit gauges)
     prove every at, gauge in gauges {
@@ -218,6 +244,7 @@ fn try_click(
     }
   }
 
+  proof click_is_watched(lookout, survey, layout, id)
   spec tried = gauges
   finish_all(affected, edit gauges)
   prove every at, gauge in gauges {
@@ -230,6 +257,26 @@ fn try_click(
   prove solved.with_pixel(id, pixel) == solved
   proof solved_state_is_kept(solved, survey, layout.steps)
   scene.move_click(survey, reach, pixel)
+}
+
+fn show_slip(
+  edit lookout: Lookout?,
+  survey: Survey,
+  layout: Layout,
+  click: ClickId,
+  neighbor: Neighbor,
+  reach: Reach,
+  scene: Scene,
+) {
+  proved require is_watching(lookout, survey, layout, click, neighbor)
+  proved require is_shown_in(slip_to(click, neighbor), scene, reach, survey, layout)
+
+  claim is_watching(lookout, survey, layout, click, neighbor + 1)
+
+  (dx, dy) = neighbors[neighbor]
+  if edit lookout is some(watching) {
+    watching.watch(survey, layout, Slip { click, dx, dy }, reach, scene)
+  }
 }
 
 // This goes through every figure for every click, so it reads their own list, which is compact.

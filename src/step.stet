@@ -1,7 +1,7 @@
 // The steps that solve a survey, and a plain model of doing them all, for claims to compare with.
 part proofs/step
 
-import ./mapping { Mapping, Quad, solve }
+import ./mapping { Mapping, Quad, could_be_seen, solve }
 import ./point { Point }
 import ./survey { ClickId, PhotoId, Survey }
 
@@ -65,6 +65,10 @@ pub spec fn are_in_order(survey: Survey, steps: [Step]) -> Bool {
 
 pub spec fn solution(clicks: Quad, places: Quad) -> Mapping? {
   opaque
+
+  claim result is none or could_be_seen(clicks, places)
+
+  if not could_be_seen(clicks, places) { return none }
   if solve(clicks, places) returns mapping { mapping } else { none }
 }
 

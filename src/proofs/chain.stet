@@ -131,7 +131,7 @@ proof fn references_stay_used(before: Layout, after: Layout, survey: Survey, add
   claim after.uses_every_reference(survey)
 }
 
-spec fn is_filled(state: State, slot: Slot) -> Bool {
+pub spec fn is_filled(state: State, slot: Slot) -> Bool {
   match slot {
     :pixel(_) => true
     :mapping(photo) => state.mapping(photo) is not none

@@ -216,3 +216,148 @@ proof fn plan_grows(
     frame_is_added(survey, before.frames, added, at)
   }
 }
+
+pub proof fn replay_can_start(layout: Layout, survey: Survey) {
+  spec state = layout.state(survey)
+
+  require layout.can_be_replayed(survey)
+
+  claim layout.is_solved(survey) and layout.frames.size == survey.photos.size
+  claim every step in layout.steps { is_filled(state, step.output(survey)) }
+  claim every clicks in layout.missed.items {
+    every id in clicks { state.landing(survey, id) is none }
+  }
+
+  claim every frame in layout.frames { frame.four.is_best(survey, layout.places, frame.candidates) }
+
+  prove is_built_by(state, survey, layout.steps)
+    and misses_are_true(state, survey, layout.missed.items)
+  prove every frame in layout.frames { stands(frame, survey, layout.places) }
+}
+
+// If the steps are done again with other pixels, and no choice is upset, that's a run on those.
+pub proof fn replay_is_a_run(
+  layout: Layout,
+  survey: Survey,
+  slipped: Survey,
+  start: State,
+  places: Places,
+) {
+  spec state = start.after_steps(survey, layout.steps)
+
+  require layout.can_be_replayed(survey), have_the_same_clicks(survey, slipped)
+  require start == State { ..layout.state(survey), pixels: pixels_in(slipped) },
+    places.items == state.places
+  require every step in layout.steps { is_filled(state, step.output(survey)) }
+  require every clicks in layout.missed.items {
+    every id in clicks { state.landing(survey, id) is none }
+  }
+
+  require every frame in layout.frames { frame.four.is_unbeaten(slipped, places, frame.candidates) }
+
+  claim is_run(layout.frames, slipped, places)
+
+  replay_can_start(layout, survey)
+  prove layout.is_planned(survey) and layout.has_every_step(survey)
+  prove are_in_turn(layout.frames, survey)
+  turns_ignore_pixels(layout.frames, survey, slipped)
+  steps_are_obeyed(start, survey, layout.steps)
+  steps_change_their_outputs(start, survey, layout.steps)
+  prove slipped.landmarks == survey.landmarks
+  prove only_adds_measured(layout.frames, survey, layout.places)
+  prove every at, place in places.items {
+    place == survey.landmarks[at].known or any frame in layout.frames { frame.measures(survey, at) }
+  } by {
+    prove is_output(survey, layout.steps, :place(at)) or start.agrees_on(state, :place(at))
+  }
+
+  prove every frame in layout.frames {
+    every at: Int { frame.measures(survey, at) == frame.measures(slipped, at) }
+  } by {
+    measuring_ignores_pixels(frame, survey, slipped)
+  }
+
+  prove only_adds_measured(layout.frames, slipped, places)
+  prove every at, frame in layout.frames { stands(frame, slipped, places) } by {
+    prove follows(frame, survey, layout.frames[..at])
+    prove tries_the_rest(frame, survey, layout.frames[..at])
+    replayed_frame_stands(frame, layout, survey, slipped, state, places)
+  }
+}
+
+proof fn replayed_frame_stands(
+  frame: Frame,
+  layout: Layout,
+  survey: Survey,
+  slipped: Survey,
+  state: State,
+  places: Places,
+) {
+  require have_the_same_clicks(survey, slipped),
+    state.pixels == pixels_in(slipped),
+    places.items == state.places
+  require frame.has_its_steps(survey, layout), frame.four.corners(frame.candidates) == frame.corners
+  require every id: ClickId {
+    if frame.measured.has(id) or frame.beyond_horizon.has(id) {
+      survey.photo_of(id) == Int(frame.photo)
+    }
+  }
+
+  require every step in layout.steps {
+    state.obeys(survey, step) and is_filled(state, step.output(survey))
+  }
+
+  require every clicks in layout.missed.items {
+    every id in clicks { state.landing(survey, id) is none }
+  }
+
+  require frame.four.is_unbeaten(slipped, places, frame.candidates)
+
+  claim stands(frame, slipped, places)
+
+  step = Step.solve(frame.photo, frame.corners)
+  prove layout.steps.has(step)
+  prove state.obeys(survey, step) and is_filled(state, step.output(survey))
+  prove every id: ClickId {
+    place_of(slipped, places, id) == state.place(survey.landmark_of(id))
+  } by {
+    prove slipped.landmark_of(id) == survey.landmark_of(id)
+  }
+
+  prove state.solution(survey, frame.corners) == mapping_for(slipped, places, frame.corners)
+  if state.mapping(Int(frame.photo)) is some(mapping) {
+    prove mapping_for(slipped, places, frame.corners) == mapping
+    solved_four_can_be_used(frame, slipped, places)
+    prove frame.four.can_be_used(slipped, places, frame.candidates)
+    prove every id: ClickId {
+      if survey.photo_of(id) == Int(frame.photo) {
+        landing(slipped, mapping, id) == state.landing(survey, id)
+      }
+    }
+
+    prove every id in frame.beyond_horizon { landing(slipped, mapping, id) is none }
+    prove every id in frame.measured {
+      landing(slipped, mapping, id) is not none
+        and place_of(slipped, places, id) == landing(slipped, mapping, id)
+    } by {
+      missed = layout.missed.items[survey.landmark_of(id)]
+      prove layout.steps.has(:measure(id, missed))
+      prove state.obeys(survey, :measure(id, missed))
+        and is_filled(state, :place(survey.landmark_of(id)))
+      prove every each in missed { state.landing(survey, each) is none }
+      prove state.first_landing(survey, missed + [id]) == state.landing(survey, id)
+    }
+  }
+}
+
+proof fn solved_four_can_be_used(frame: Frame, survey: Survey, places: Places) {
+  require frame.four.corners(frame.candidates) == frame.corners,
+    mapping_for(survey, places, frame.corners) is not none
+
+  claim frame.four.can_be_used(survey, places, frame.candidates)
+
+  if quad_in_photo(survey, frame.corners) is some(in_photo)
+      and quad_on_slab(survey, places, frame.corners) is some(on_slab) {
+    prove solution(in_photo, on_slab) is not none
+  }
+}

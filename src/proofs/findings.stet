@@ -45,7 +45,7 @@ proof fn move_is_shown(style: Style, cell: [u8], finding: Finding, survey: Surve
 
   if finding.move is :up_to(distance, _) and count_in(cell, style.digits) is some(count) {
     shown = Rational { above: count, below: power(10, style.digits) }
-    no_slip_exceeds_more(finding.figure, survey, layout, distance.value(), shown)
+    no_run_exceeds_more(finding.figure, survey, layout, distance.value(), shown)
   }
 }
 

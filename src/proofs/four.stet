@@ -43,7 +43,7 @@ proof fn bar_is_raised(survey: Survey, candidates: [Candidate], best: Rank?, ran
   }
 }
 
-proof fn usable_fours_have_area(
+pub proof fn usable_fours_have_area(
   four: Four,
   survey: Survey,
   places: Places,

@@ -1,6 +1,6 @@
 part of sensitivity
 
-spec fn value_of(reading: Reading?) -> Value? { (try reading).value }
+pub spec fn value_of(reading: Reading?) -> Value? { (try reading).value }
 
 spec fn in_fine_places(count: Int) -> Rational {
   Rational { above: count, below: power(10, fine_places) }
@@ -26,12 +26,12 @@ spec fn slip_to(click: ClickId, at: Neighbor) -> Slip {
   Slip { click, dx: neighbors[at].0, dy: neighbors[at].1 }
 }
 
-spec fn Move.is_at_most(self, other: Move) -> Bool {
+pub spec fn Move.is_at_most(self, other: Move) -> Bool {
   large = other.limit() else return true
   @limit() is some(small) and small.is_at_most(large)
 }
 
-spec fn Move.is_larger_of(self, a: Move, b: Move) -> Bool {
+pub spec fn Move.is_larger_of(self, a: Move, b: Move) -> Bool {
   opaque
   (self == a or self == b) and a.is_at_most(self) and b.is_at_most(self)
 }
@@ -102,7 +102,7 @@ spec fn Gauge.has_finished(self, earlier: Gauge) -> Bool {
     and @largest.is_larger_of(earlier.largest, earlier.current)
 }
 
-proof fn stays_within_more(
+pub proof fn stays_within_more(
   figure: Figure,
   survey: Survey,
   from: State,
@@ -198,7 +198,7 @@ proof fn found_move_covers(
   }
 }
 
-proof fn one_pair_is_enough(
+pub proof fn one_pair_is_enough(
   figure: Figure,
   survey: Survey,
   from: State,
@@ -314,4 +314,65 @@ proof fn all_were_tried(gauge: Gauge, survey: Survey, layout: Layout) {
   require gauge.has_tried(survey, layout, survey.clicks.size)
 
   claim gauge.largest.is_true_of(gauge.figure, survey, layout)
+}
+
+// If there's a lookout, it has judged every slip of the first `count` clicks.
+spec fn has_watched(lookout: Lookout?, survey: Survey, layout: Layout, count: Int) -> Bool {
+  opaque
+  watching = lookout else return true
+  watching.is_ready(survey, layout) and every slip: Slip {
+    if Int(slip.click) < count { watching.has_judged(slip, survey, layout) }
+  }
+}
+
+// It has also judged this click's first `count` neighbors.
+spec fn is_watching(
+  lookout: Lookout?,
+  survey: Survey,
+  layout: Layout,
+  click: ClickId,
+  count: Int,
+) -> Bool {
+  opaque
+  watching = lookout else return true
+  has_watched(lookout, survey, layout, Int(click)) and every at: Neighbor {
+    if at < count { watching.has_judged(slip_to(click, at), survey, layout) }
+  }
+}
+
+proof fn click_is_watched(lookout: Lookout?, survey: Survey, layout: Layout, click: ClickId) {
+  require is_watching(lookout, survey, layout, click, neighbors.size)
+
+  claim has_watched(lookout, survey, layout, Int(click) + 1)
+
+  if lookout is some(watching) {
+    prove every slip: Slip {
+      if slip.click == click { watching.has_judged(slip, survey, layout) }
+    } by {
+      no_neighbor_is_missing(slip)
+    }
+  }
+}
+
+pub proof fn slip_moves_one_pixel(slip: Slip, survey: Survey, slipped: Survey) {
+  require slip.makes(survey, slipped)
+
+  claim have_the_same_clicks(survey, slipped) and (slipped.is_linked() or not survey.is_linked())
+  claim every id: ClickId {
+    id == slip.click or slipped.clicks.get(Int(id)) == survey.clicks.get(Int(id))
+  }
+
+  claim every layout: Layout {
+    slip.outcome(survey, layout)
+      == State { ..layout.state(survey), pixels: pixels_in(slipped) }.after_steps(
+        survey, layout.steps,
+      )
+  }
+
+  prove slip.pixel(survey) is some(pixel)
+    and pixels_in(slipped) == pixels_in(survey).with_item_at(Int(slip.click), pixel)
+  prove every id: ClickId {
+    survey.photo_of(id) == slipped.photo_of(id)
+      and survey.landmark_of(id) == slipped.landmark_of(id)
+  }
 }

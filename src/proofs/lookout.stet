@@ -1,0 +1,178 @@
+part of lookout
+
+spec fn Lookout.is_for(self, survey: Survey, layout: Layout) -> Bool {
+  opaque
+  (every clicks in layout.missed.items {
+    every id in clicks { @missed.has(id) }
+  })
+    and (every id in @missed { layout.state(survey).landing(survey, id) is none })
+    and @rivals.size == layout.frames.size
+    and every at, frame in layout.frames {
+      frame.four.has_rivals(@rivals[at], survey, frame.candidates)
+    }
+}
+
+// None of the rivals can be used, or else it could have been before the slip.
+proof fn old_rivals_still_lose(
+  frame: Frame,
+  rivals: [Four],
+  survey: Survey,
+  before: Places,
+  slipped: Survey,
+  after: Places,
+) {
+  spec candidates = frame.candidates
+
+  require frame.four.is_best(survey, before, candidates),
+    frame.four.has_rivals(rivals, survey, candidates)
+  require every each in candidates {
+    slipped.clicks.get(Int(each.click)) == survey.clicks.get(Int(each.click))
+  }
+
+  require every rival in rivals {
+    if rival.can_be_used(survey, after, candidates) {
+      rival.can_be_used(survey, before, candidates)
+    }
+  }
+
+  claim frame.four.is_unbeaten(slipped, after, candidates)
+
+  prove every four: Four {
+    four.standing(slipped, candidates) == four.standing(survey, candidates)
+      and four.can_be_used(slipped, after, candidates)
+        == four.can_be_used(survey, after, candidates)
+  } by {
+    if four.corners(candidates) is some(corners) {
+      prove every id in corners { slipped.clicks.get(Int(id)) == survey.clicks.get(Int(id)) }
+      prove quad_in_photo(slipped, corners) == quad_in_photo(survey, corners)
+      prove quad_on_slab(slipped, after, corners) == quad_on_slab(survey, after, corners)
+    }
+  }
+
+  prove every four: Four {
+    if four.can_be_used(slipped, after, candidates) {
+      not four.is_better(frame.four, slipped, candidates)
+    }
+  } by {
+    usable_fours_have_area(four, slipped, after, candidates)
+    prove four.is_better(frame.four, slipped, candidates)
+      == four.is_better(frame.four, survey, candidates)
+  }
+}
+
+proof fn new_rivals_lose(
+  four: Four,
+  rivals: [Four],
+  survey: Survey,
+  places: Places,
+  candidates: [Candidate],
+) {
+  require four.has_rivals(rivals, survey, candidates),
+    every rival in rivals { not rival.can_be_used(survey, places, candidates) }
+
+  claim four.is_unbeaten(survey, places, candidates)
+
+  prove every other: Four {
+    if other.can_be_used(survey, places, candidates) {
+      not other.is_better(four, survey, candidates)
+    }
+  } by {
+    usable_fours_have_area(other, survey, places, candidates)
+  }
+}
+
+proof fn unreached_four_is_unchanged(
+  four: Four,
+  candidates: [Candidate],
+  survey: Survey,
+  layout: Layout,
+  reach: Reach,
+  scene: Scene,
+) {
+  require reach.confines(layout.state(survey), scene.state())
+  require four.corners(candidates) is some(corners)
+    and every id in corners { not reach.has(:place(survey.landmark_of(id))) }
+
+  claim four.can_be_used(survey, scene.places, candidates)
+    == four.can_be_used(survey, layout.places, candidates)
+
+  if four.corners(candidates) is some(corners) {
+    prove every id in corners {
+      place_of(survey, scene.places, id) == place_of(survey, layout.places, id)
+    } by {
+      prove layout.state(survey).agrees_on(scene.state(), :place(survey.landmark_of(id)))
+    }
+
+    prove quad_on_slab(survey, scene.places, corners)
+      == quad_on_slab(survey, layout.places, corners)
+  }
+}
+
+proof fn unreached_click_lands_alike(
+  id: ClickId,
+  survey: Survey,
+  reach: Reach,
+  a: State,
+  b: State,
+) {
+  require reach.confines(a, b), id != reach.click, not reach.has(:mapping(survey.photo_of(id)))
+
+  claim a.landing(survey, id) == b.landing(survey, id)
+
+  prove a.agrees_on(b, :pixel(Int(id))) and a.agrees_on(b, :mapping(survey.photo_of(id)))
+}
+
+spec fn stays_unbeaten(frame: Frame, slip: Slip, survey: Survey, places: Places) -> Bool {
+  opaque
+  every slipped: Survey {
+    if slip.makes(survey, slipped) { frame.four.is_unbeaten(slipped, places, frame.candidates) }
+  }
+}
+
+proof fn slip_changes_nothing(
+  slip: Slip,
+  survey: Survey,
+  layout: Layout,
+  reach: Reach,
+  scene: Scene,
+) {
+  require layout.can_be_replayed(survey), is_shown_in(slip, scene, reach, survey, layout)
+  require every step in reach.steps { is_filled(scene.state(), step.output(survey)) }
+  require every clicks in layout.missed.items {
+    every id in clicks { scene.state().landing(survey, id) is none }
+  }
+
+  require every frame in layout.frames { stays_unbeaten(frame, slip, survey, scene.places) }
+
+  claim is_harmless(slip, survey, layout)
+
+  (solved, state) = (layout.state(survey), scene.state())
+  replay_can_start(layout, survey)
+  prove every step in layout.steps { is_filled(state, step.output(survey)) } by {
+    if not reach.steps.has(step) {
+      prove not reach.has(step.output(survey))
+      prove solved.agrees_on(state, step.output(survey))
+    }
+  }
+
+  prove every slipped: Survey {
+    if slip.makes(survey, slipped) { is_run(layout.frames, slipped, scene.places) }
+  } by {
+    slip_moves_one_pixel(slip, survey, slipped)
+    start = State { ..solved, pixels: pixels_in(slipped) }
+    prove state == start.after_steps(survey, layout.steps)
+    replay_is_a_run(layout, survey, slipped, start, scene.places)
+  }
+
+  prove every slipped: Survey {
+    every fresh: Layout {
+      if slip.makes(survey, slipped)
+          and fresh.frames.size == survey.photos.size
+          and is_run(fresh.frames, slipped, fresh.places) {
+        scene.places.items == fresh.places.items
+      }
+    }
+  } by {
+    runs_agree(slipped, layout.frames, scene.places, fresh.frames, fresh.places)
+  }
+}

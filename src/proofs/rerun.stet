@@ -1,0 +1,198 @@
+part of rerun
+
+spec fn spans(move: Move, figure: Figure, survey: Survey, layout: Layout, state: State?) -> Bool {
+  opaque
+  (some(limit), some(moved)) = (move.limit(), state) else return true
+  stays_within(figure, survey, layout.state(survey), moved, limit)
+}
+
+// The move covers every slip with the fours kept, and these slips' fresh runs.
+spec fn has_rerun(
+  move: Move,
+  figure: Figure,
+  survey: Survey,
+  layout: Layout,
+  slips: [Slip],
+) -> Bool {
+  opaque
+  (if move is :unbounded(click) { may_be_lost(figure, survey, layout, click) })
+    and (every slip: Slip {
+      spans(move, figure, survey, layout, slip.outcome(survey, layout))
+    })
+    and every slip in slips {
+      every state: State {
+        if is_fresh_outcome(state, slip, survey) { spans(move, figure, survey, layout, state) }
+      }
+    }
+}
+
+proof fn kept_move_is_a_start(move: Move, figure: Figure, survey: Survey, layout: Layout) {
+  require move.is_true_of(figure, survey, layout)
+
+  claim has_rerun(move, figure, survey, layout, [])
+}
+
+proof fn larger_move_spans(
+  small: Move,
+  large: Move,
+  figure: Figure,
+  survey: Survey,
+  layout: Layout,
+) {
+  require small.is_at_most(large)
+
+  claim every state: State? {
+    if spans(small, figure, survey, layout, state) { spans(large, figure, survey, layout, state) }
+  } by {
+    if small.limit() is some(low) and large.limit() is some(high) and state is some(moved) {
+      stays_within_more(figure, survey, layout.state(survey), moved, low, high)
+    }
+  }
+}
+
+// The move is at least what the figure moves in this state, and is unbounded only if it's lost
+// there.
+spec fn is_move_to(
+  move: Move,
+  figure: Figure,
+  survey: Survey,
+  layout: Layout,
+  state: State,
+  click: ClickId,
+) -> Bool {
+  spans(move, figure, survey, layout, state)
+    and if move is :unbounded(named) { named == click and figure.has_value(survey, state, none) }
+}
+
+proof fn distance_spans(
+  move: Move,
+  figure: Figure,
+  survey: Survey,
+  layout: Layout,
+  state: State,
+  start: Value,
+  end: Value,
+) {
+  require figure.has_value(survey, layout.state(survey), start),
+    figure.has_value(survey, state, end)
+  require move.limit() is some(limit)
+    and (not are_alike(start, end) or is_within(start, end, limit))
+
+  claim spans(move, figure, survey, layout, state)
+
+  prove are_alike(start, end)
+
+  if move.limit() is some(limit) {
+    one_pair_is_enough(figure, survey, layout.state(survey), state, start, end, limit)
+  }
+}
+
+proof fn one_more_run(
+  before: Move,
+  found: Move,
+  after: Move,
+  figure: Figure,
+  survey: Survey,
+  layout: Layout,
+  tried: [Slip],
+  slip: Slip,
+  state: State,
+) {
+  require has_rerun(before, figure, survey, layout, tried), after.is_larger_of(before, found)
+  require every other: State { is_fresh_outcome(other, slip, survey) == (other == state) }
+  require is_move_to(found, figure, survey, layout, state, slip.click)
+
+  claim has_rerun(after, figure, survey, layout, tried + [slip])
+
+  larger_move_spans(before, after, figure, survey, layout)
+  larger_move_spans(found, after, figure, survey, layout)
+  prove can_lead_to(slip, survey, layout, state)
+  prove if found is :unbounded(click) { may_be_lost(figure, survey, layout, click) }
+}
+
+proof fn only_places_matter(
+  figure: Figure,
+  survey: Survey,
+  from: State,
+  a: State,
+  b: State,
+  limit: Rational,
+) {
+  require figure is not :gap(_), a.places == b.places, stays_within(figure, survey, from, a, limit)
+
+  claim stays_within(figure, survey, from, b, limit)
+
+  prove every value: Value? {
+    figure.has_value(survey, a, value) == figure.has_value(survey, b, value)
+  }
+}
+
+proof fn harmless_slip_keeps_places(slip: Slip, survey: Survey, layout: Layout, state: State) {
+  require is_harmless(slip, survey, layout), is_fresh_outcome(state, slip, survey)
+
+  claim slip.outcome(survey, layout) is some(kept) and kept.places == state.places
+
+  prove every slipped: Survey {
+    if slip.makes(survey, slipped) { slipped.photos == survey.photos }
+  }
+}
+
+proof fn the_rest_are_harmless(
+  move: Move,
+  figure: Figure,
+  survey: Survey,
+  layout: Layout,
+  upsets: [Slip],
+) {
+  require figure is not :gap(_), has_rerun(move, figure, survey, layout, upsets)
+  require every slip: Slip { upsets.has(slip) or is_harmless(slip, survey, layout) }
+
+  claim move_holds(move, figure, survey, layout)
+
+  if move.limit() is some(limit) {
+    solved = layout.state(survey)
+    prove every slip: Slip {
+      every state: State {
+        if can_lead_to(slip, survey, layout, state) {
+          stays_within(figure, survey, solved, state, limit)
+        }
+      }
+    } by {
+      prove spans(move, figure, survey, layout, slip.outcome(survey, layout))
+      if is_fresh_outcome(state, slip, survey) {
+        if upsets.has(slip) {
+          prove spans(move, figure, survey, layout, state)
+        } else {
+          harmless_slip_keeps_places(slip, survey, layout, state)
+          if slip.outcome(survey, layout) is some(kept) {
+            only_places_matter(figure, survey, solved, kept, state, limit)
+          }
+        }
+      }
+    }
+  }
+}
+
+pub proof fn no_run_exceeds_more(
+  figure: Figure,
+  survey: Survey,
+  layout: Layout,
+  small: Rational,
+  large: Rational,
+) {
+  require small.below > 0,
+    large.below > 0,
+    small.is_at_most(large),
+    no_run_exceeds(figure, survey, layout, small)
+
+  claim no_run_exceeds(figure, survey, layout, large)
+
+  solved = layout.state(survey)
+  prove every moved: State {
+    if stays_within(figure, survey, solved, moved, small) {
+      stays_within(figure, survey, solved, moved, large)
+    }
+  } by {
+    stays_within_more(figure, survey, solved, moved, small, large)
+  }
+}
