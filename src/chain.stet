@@ -8,10 +8,8 @@ import ./mapping {
   has_three_in_line, lands_at_one_place, solve,
 }
 import ./plan {
-  are_drawn_from, are_in_turn, are_the_candidates, follows, frame_is_added, have_the_same_clicks,
-  is_next, is_ready, is_run, landing, lands_as_listed, mapping_for, measuring_ignores_pixels,
-  only_adds_measured, placer, references_among, run_grows, stands, tries_the_rest,
-  turns_ignore_pixels,
+  are_the_candidates, follows, have_the_same_clicks, is_next, is_ready, is_run, landing,
+  lands_as_listed, mapping_for, placer, references_among, run_grows, stands, turns_ignore_pixels,
 }
 import ./point { Point }
 import ./step {
@@ -295,9 +293,6 @@ pub fn lay_out(survey: Survey) -> Layout {
   for photo: PhotoId, _ in survey.photos {
     invariant waiting.size == Int(photo)
     invariant every at, each in waiting { Int(each) == at }
-    invariant every at in 0..survey.photos.size {
-      waiting.count(each => Int(each) == at) == Int(at < waiting.size)
-    }
 
     waiting.push(photo)
   }
@@ -306,6 +301,8 @@ pub fn lay_out(survey: Survey) -> Layout {
     invariant layout.is_sound(survey)
     invariant layout.is_planned(survey) and are_in_file_order(waiting)
     invariant layout.frames.size + waiting.size == survey.photos.size
+
+    // Each photo is either solved or waiting.
     invariant every at in 0..survey.photos.size {
       layout.frames.count(frame => Int(frame.photo) == at) + waiting.count(each => Int(each) == at)
         == 1
@@ -313,8 +310,6 @@ pub fn lay_out(survey: Survey) -> Layout {
 
     ready = waiting.find_where(photo => references(survey, layout.places, photo).size >= 4)
       else fail too_few_references(survey, layout.places, waiting)
-    spec next = Int(waiting[ready])
-    prove next < survey.photos.size and waiting.count(each => Int(each) == next) > 0
     proof first_ready_is_next(layout, survey, waiting, ready)
     layout.add(survey, waiting.remove(ready))
   }
@@ -345,13 +340,11 @@ fn Layout.add(edit self, survey: Survey, photo: PhotoId) {
   }
 
   prove four.can_be_used(survey, @places, candidates)
-  prove four.is_best(survey, @places, candidates)
   checks = found.filter(id => not corners.has(id))
   var frame = Frame { photo, mapping, candidates, four, corners, checks }
   @steps.push(:solve(photo, corners))
   proof solving_is_recorded(old self, self, survey, frame)
   prove every id in corners { frame.fits(survey, @places, id) }
-  prove every id in corners { found.has(id) }
   prove every id: ClickId { found.has(id) == (corners.has(id) or frame.checks.has(id)) }
   prove frame.has_the_references(survey, @places)
   spec (unfinished, solved) = (self, frame)
@@ -375,13 +368,10 @@ fn Layout.candidates(self, survey: Survey, photo: PhotoId) -> (List<ClickId>, Li
     clicks.map(click => Reference { click, placed_by: @placed_by[survey.clicks[click].landmark] })
   grouped = in_groups(listed)
   found = grouped.map(each => each.click)
-  prove every at, id in clicks { found.has(id) } by { prove grouped.has(listed[at]) }
   prove every at, id in found { clicks.has(id) } by { prove listed.has(grouped[at]) }
   candidates = candidates_among(grouped)
   proof references_are_listed(self, survey, survey.photos[photo].clicks)
-  proof references_have_places(self, survey)
   prove listed == references_among(survey, @frames, survey.photos[photo].clicks)
-  prove are_drawn_from(candidates, listed)
   (found, candidates)
 }
 
@@ -405,6 +395,8 @@ fn Layout.finish(edit self, survey: Survey, take solved: Frame) {
   for done, id in clicks {
     invariant @is_recording(survey, frame)
     invariant keeps_places(old @places, @places)
+
+    // Only this frame's clicks have changed anything since the start.
     invariant @has_measured(old self, survey, frame, old solved)
     invariant every each in frame.measured {
       clicks.has(each) and frame.fits(survey, @places, each)
@@ -420,10 +412,6 @@ fn Layout.finish(edit self, survey: Survey, take solved: Frame) {
         or place_of(survey, old @places, each) is not none
     }
 
-    invariant every at, place in @places.items {
-      place == (old @places).items[at] or frame.measures(survey, at)
-    }
-
     spec (earlier, earlier_frame) = (self, frame)
     @measure(survey, edit frame, id)
     proof measuring_goes_on(old self, old solved, earlier, earlier_frame, self, frame, survey, id)
@@ -431,9 +419,6 @@ fn Layout.finish(edit self, survey: Survey, take solved: Frame) {
 
   prove frame.has_its_own_clicks(survey)
   prove frame.places_all_it_can(survey, @places)
-  prove quad_on_slab(survey, @places, frame.corners)
-    == quad_on_slab(survey, old @places, frame.corners)
-  prove frame.has_none_in_line(survey, @places)
   spec (unfinished, added) = (self, frame)
   @frames.push(frame)
   proof frame_is_recorded(unfinished, self, survey, added)

@@ -2,10 +2,7 @@
 // take the same fours in the same order, and so show just what keeping the fours does.
 part proofs/lookout
 
-import ./chain {
-  Frame, Layout, Places, is_filled, pixels_in, place_of, quad_in_photo, quad_on_slab,
-  replay_can_start, replay_is_a_run,
-}
+import ./chain { Frame, Layout, Places, is_filled, pixels_in, replay_can_start, replay_is_a_run }
 import ./four { Candidate, Four, rivals_of, usable_fours_have_area }
 import ./plan { is_run, runs_agree }
 import ./scene { Reach, Scene }
@@ -105,10 +102,6 @@ fn Lookout.is_undisturbed(
   }
 
   for at, frame in layout.frames {
-    invariant every earlier in layout.frames[..at] {
-      stays_unbeaten(earlier, slip, survey, scene.places)
-    }
-
     if not keeps_its_four(frame, @rivals[at], survey, layout, slip, reach, scene) { return false }
   }
 
@@ -142,20 +135,11 @@ fn keeps_its_four(
     new_rivals = rivals_of(slipped, candidates, frame.four)
     if new_rivals.any(rival => rival.is_usable(slipped, scene.places, candidates)) { return false }
     proof new_rivals_lose(frame.four, new_rivals, slipped, scene.places, candidates)
-    prove every other: Survey {
-      if slip.makes(survey, other) { other == slipped }
-    }
 
     return true
   }
 
-  for done, rival in rivals {
-    invariant every each in rivals[..done] {
-      if each.can_be_used(survey, scene.places, candidates) {
-        each.can_be_used(survey, layout.places, candidates)
-      }
-    }
-
+  for rival in rivals {
     if rival.clicks(candidates).any(id => reach.landmarks[survey.clicks[id].landmark]) {
       if rival.is_usable(survey, scene.places, candidates) { return false }
     } else {
@@ -166,7 +150,6 @@ fn keeps_its_four(
   prove every slipped: Survey {
     if slip.makes(survey, slipped) { frame.four.is_unbeaten(slipped, scene.places, candidates) }
   } by {
-    slip_moves_one_pixel(slip, survey, slipped)
     old_rivals_still_lose(frame, rivals, survey, layout.places, slipped, scene.places)
   }
 

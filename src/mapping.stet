@@ -111,10 +111,6 @@ pub fn solve(clicks: Quad, places: Quad) -> Mapping {
 
   in_photo = turns(clicks)
   on_slab = turns(places)
-  prove every corner in 0..4 {
-    agreement(clicks, places, corner).sign() == in_photo[corner] * on_slab[corner]
-  }
-
   if refusal_of(in_photo, on_slab) is some(refusal) { fail refusal }
 
   sign = in_photo[0] * in_photo[1] * in_photo[2] * on_slab[3]
@@ -143,12 +139,7 @@ pub fn solve(clicks: Quad, places: Quad) -> Mapping {
 pub fn can_solve(clicks: Quad, places: Quad) -> Bool {
   claim result == could_be_seen(clicks, places)
 
-  (in_photo, on_slab) = (turns(clicks), turns(places))
-  prove every corner in 0..4 {
-    agreement(clicks, places, corner).sign() == in_photo[corner] * on_slab[corner]
-  }
-
-  refusal_of(in_photo, on_slab) is none
+  refusal_of(turns(clicks), turns(places)) is none
 }
 
 fn refusal_of(in_photo: [Int; 4], on_slab: [Int; 4]) -> Refusal? {

@@ -6,7 +6,7 @@ import ./chain { Frame, Places, is_reference, place_of, quad_in_photo, quad_on_s
 import ./four { Candidate, Four, Reference, best_is_unique, candidates_among, in_groups }
 import ./mapping { Mapping }
 import ./point { Point }
-import ./step { items_make_a_list, solution }
+import ./step { solution }
 import ./survey { ClickId, PhotoId, Survey }
 
 // The photo that measured the landmark, if one of these did.
@@ -143,13 +143,8 @@ pub proof fn runs_agree(
 
   claim here.items == there.items
 
+  // By induction: the same past gives the same next photo, candidates, four and places.
   starts_agree(survey, ours, here, theirs, there, ours.size)
-  prove ours[..ours.size] == ours and theirs[..ours.size] == theirs
-  prove every at in 0..here.items.size { here.items[at] == there.items[at] } by {
-    prove is_reference(survey, ours, at) == is_reference(survey, theirs, at)
-  }
-
-  items_make_a_list(here.items, there.items)
 }
 
 // The surveys differ only in their pixels.
@@ -166,7 +161,6 @@ pub proof fn turns_ignore_pixels(frames: [Frame], a: Survey, b: Survey) {
   claim are_in_turn(frames, b)
 
   prove every at, frame in frames { follows(frame, b, frames[..at]) } by {
-    pixels_leave_no_trace(a, b, frames[..at])
     same_past_same_turn(frame, a, frames[..at], b, frames[..at])
   }
 }

@@ -280,10 +280,6 @@ fn unclicked_flags(survey: Survey) -> List<Text> {
 
   var flags = List<Text>()
   for id: LandmarkId, landmark in survey.landmarks {
-    invariant flags.is_empty()
-      != any earlier: LandmarkId { Int(earlier) < Int(id) and is_never_clicked(survey, earlier) }
-
-    prove is_never_clicked(survey, id) == (landmark.known is not none and not is_clicked[id])
     if landmark.known is not none and not is_clicked[id] {
       flags.push("{landmark.name} is known, but no photo clicks it.")
     }

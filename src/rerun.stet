@@ -1,7 +1,7 @@
 // Each figure's move, whether the photos keep their fours or the survey is solved afresh.
 part proofs/rerun
 
-import ./chain { Layout, lay_out, replay_can_start }
+import ./chain { Layout, lay_out }
 import ./figures { Figure, Value, check_scale }
 import ./fraction { Rational }
 import ./lookout { Lookout, is_harmless }
@@ -9,8 +9,8 @@ import ./plan { is_run }
 import ./reading { Reading, are_alike, is_within }
 import ./scene { Scene }
 import ./sensitivity {
-  Move, Slip, larger, move_between, one_pair_is_enough, reading_of, slip_moves_one_pixel, spreads,
-  stays_within, stays_within_more, value_of,
+  Move, Slip, larger, move_between, one_pair_is_enough, reading_of, spreads, stays_within,
+  stays_within_more, value_of,
 }
 import ./step { State }
 import ./survey { ClickId, Survey }
@@ -69,7 +69,6 @@ pub fn moves(survey: Survey, layout: Layout, figures: [Figure]) -> List<Move> {
   claim result.size == figures.size
     and every at, move in result { move_holds(move, figures[at], survey, layout) }
 
-  proof replay_can_start(layout, survey)
   var watching: Lookout? = Lookout(survey, layout)
   kept = spreads(survey, layout, figures, edit watching)
   lookout = watching else panic("`spreads` keeps its lookout")
@@ -86,7 +85,6 @@ pub fn moves(survey: Survey, layout: Layout, figures: [Figure]) -> List<Move> {
     }
 
     spec tried = lookout.upsets[..done]
-    prove lookout.upsets[..done + 1] == tried + [slip]
     if fresh_run(survey, slip) is some(fresh) {
       spec earlier = found
       found = List.filled_by(figures.size, at => {
@@ -142,8 +140,6 @@ pub proof fn next_report_is_within(
     state = fresh.state(slipped)
     prove can_lead_to(slip, survey, layout, state)
     prove stays_within(figure, survey, layout.state(survey), state, limit)
-    prove slipped.bones == survey.bones and slipped.scale == survey.scale
-    prove figure.has_value(survey, state, end)
   }
 }
 
@@ -155,7 +151,6 @@ fn fresh_run(survey: Survey, slip: Slip) -> Scene? {
   }
 
   slipped = slip.applied_to(survey)
-  proof slip_moves_one_pixel(slip, survey, slipped)
   prove every other: Survey {
     if slip.makes(survey, other) { other == slipped }
   }

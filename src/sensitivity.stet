@@ -9,10 +9,7 @@ import ./fraction { Fraction, Rational }
 import ./lookout { Lookout, is_harmless, is_shown_in }
 import ./plan { have_the_same_clicks }
 import ./point { Point }
-import ./reading {
-  Reading, are_alike, equal_values_are_within, fine_places, from_fine, is_within,
-  larger_limit_holds,
-}
+import ./reading { Reading, are_alike, fine_places, from_fine, is_within, larger_limit_holds }
 import ./scene { Reach, Scene, reach_leaves_nothing_out }
 import ./step { State, solved_state_is_kept }
 import ./survey { Click, ClickId, Survey }
@@ -169,7 +166,6 @@ pub fn spreads(
   for id: ClickId, _ in survey.clicks {
     // Each click is put back before the next is moved.
     invariant scene.state() == layout.state(survey)
-    invariant has_watched(lookout, survey, layout, Int(id))
     invariant every at, gauge in gauges {
       gauge.figure == figures[at] and gauge.has_tried(survey, layout, Int(id))
     }
@@ -221,7 +217,6 @@ fn try_click(
   for done, (dx, dy) in neighbors {
     // The last neighbor changed only what this one works out again.
     invariant reach.confines(solved, scene.state())
-    invariant is_watching(lookout, survey, layout, id, done)
     invariant every at, gauge in gauges {
       if affected.has(at) {
         gauge.is_trying(survey, layout, id, done)

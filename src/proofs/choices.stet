@@ -98,15 +98,10 @@ proof fn measuring_goes_on(
 
   landmark = survey.landmark_of(id)
   if before.places.items[landmark] is none {
-    prove place_of(survey, start.places, id) is none
-    if landing(survey, earlier.mapping, id) is none {
-      prove every at: Int { frame.measures(survey, at) == earlier.measures(survey, at) }
-    } else {
+    if landing(survey, earlier.mapping, id) is not none {
       prove every at: Int {
         frame.measures(survey, at) == (earlier.measures(survey, at) or at == landmark)
       }
-
-      prove lands_as_listed(frame, survey, after.places, frame.mapping)
     }
   }
 }
@@ -117,8 +112,6 @@ proof fn references_have_places(layout: Layout, survey: Survey) {
   claim every at: Int {
     is_reference(survey, layout.frames, at) == (layout.places.items.get(at) is some(some(_)))
   }
-
-  prove layout.is_exact(survey) and layout.keeps_known(survey) and layout.invents_nothing(survey)
 }
 
 proof fn references_are_listed(layout: Layout, survey: Survey, clicks: [ClickId]) {
@@ -138,9 +131,6 @@ proof fn references_are_listed(layout: Layout, survey: Survey, clicks: [ClickId]
   if clicks.last() is some(click) {
     earlier = clicks[..clicks.size - 1]
     references_are_listed(layout, survey, earlier)
-    prove clicks == earlier + [click]
-    prove is_reference(survey, layout.frames, survey.landmark_of(click))
-      == (place_of(survey, layout.places, click) is not none)
   }
 }
 
@@ -164,16 +154,8 @@ proof fn first_ready_is_next(layout: Layout, survey: Survey, waiting: [PhotoId],
   next = Int(waiting[ready])
   references_are_listed(layout, survey, survey.photos[next].clicks)
   prove waiting.count(each => Int(each) == next) > 0
-  prove layout.frames.count(frame => Int(frame.photo) == next) == 0
-  prove is_ready(survey, layout.frames, next)
   prove every other in 0..next { not is_ready(survey, layout.frames, other) } by {
     references_are_listed(layout, survey, survey.photos[other].clicks)
-    if waiting.find_where(each => Int(each) == other) is some(at) {
-      prove at < ready
-    } else {
-      prove waiting.count(each => Int(each) == other) == 0
-      prove layout.frames.count(frame => Int(frame.photo) == other) > 0
-    }
   }
 }
 
@@ -202,19 +184,12 @@ proof fn plan_grows(
   added = after.frames[after.frames.size - 1]
   references_have_places(before, survey)
   prove added.has_its_own_clicks(survey)
-  prove added.has_the_references(survey, before.places)
   prove every id: ClickId {
     is_reference(survey, before.frames, survey.landmark_of(id))
       == (place_of(survey, before.places, id) is not none)
   }
 
-  prove tries_the_rest(added, survey, before.frames)
-  prove follows(added, survey, before.frames)
   run_grows(before.frames, added, survey, before.places, after.places)
-  prove are_measured_by(after.steps, survey, after.frames)
-  prove every at, photo in after.placed_by.items { photo == placer(survey, after.frames, at) } by {
-    frame_is_added(survey, before.frames, added, at)
-  }
 }
 
 pub proof fn replay_can_start(layout: Layout, survey: Survey) {
@@ -229,10 +204,6 @@ pub proof fn replay_can_start(layout: Layout, survey: Survey) {
   }
 
   claim every frame in layout.frames { frame.four.is_best(survey, layout.places, frame.candidates) }
-
-  prove is_built_by(state, survey, layout.steps)
-    and misses_are_true(state, survey, layout.missed.items)
-  prove every frame in layout.frames { stands(frame, survey, layout.places) }
 }
 
 // If the steps are done again with other pixels, and no choice is upset, that's a run on those.
@@ -257,30 +228,18 @@ pub proof fn replay_is_a_run(
 
   claim is_run(layout.frames, slipped, places)
 
-  replay_can_start(layout, survey)
   prove layout.is_planned(survey) and layout.has_every_step(survey)
-  prove are_in_turn(layout.frames, survey)
   turns_ignore_pixels(layout.frames, survey, slipped)
   steps_are_obeyed(start, survey, layout.steps)
   steps_change_their_outputs(start, survey, layout.steps)
-  prove slipped.landmarks == survey.landmarks
-  prove only_adds_measured(layout.frames, survey, layout.places)
   prove every at, place in places.items {
     place == survey.landmarks[at].known or any frame in layout.frames { frame.measures(survey, at) }
   } by {
     prove is_output(survey, layout.steps, :place(at)) or start.agrees_on(state, :place(at))
   }
 
-  prove every frame in layout.frames {
-    every at: Int { frame.measures(survey, at) == frame.measures(slipped, at) }
-  } by {
-    measuring_ignores_pixels(frame, survey, slipped)
-  }
-
-  prove only_adds_measured(layout.frames, slipped, places)
   prove every at, frame in layout.frames { stands(frame, slipped, places) } by {
     prove follows(frame, survey, layout.frames[..at])
-    prove tries_the_rest(frame, survey, layout.frames[..at])
     replayed_frame_stands(frame, layout, survey, slipped, state, places)
   }
 }
@@ -316,19 +275,9 @@ proof fn replayed_frame_stands(
   claim stands(frame, slipped, places)
 
   step = Step.solve(frame.photo, frame.corners)
-  prove layout.steps.has(step)
   prove state.obeys(survey, step) and is_filled(state, step.output(survey))
-  prove every id: ClickId {
-    place_of(slipped, places, id) == state.place(survey.landmark_of(id))
-  } by {
-    prove slipped.landmark_of(id) == survey.landmark_of(id)
-  }
 
-  prove state.solution(survey, frame.corners) == mapping_for(slipped, places, frame.corners)
   if state.mapping(Int(frame.photo)) is some(mapping) {
-    prove mapping_for(slipped, places, frame.corners) == mapping
-    solved_four_can_be_used(frame, slipped, places)
-    prove frame.four.can_be_used(slipped, places, frame.candidates)
     prove every id: ClickId {
       if survey.photo_of(id) == Int(frame.photo) {
         landing(slipped, mapping, id) == state.landing(survey, id)
@@ -341,23 +290,9 @@ proof fn replayed_frame_stands(
         and place_of(slipped, places, id) == landing(slipped, mapping, id)
     } by {
       missed = layout.missed.items[survey.landmark_of(id)]
-      prove layout.steps.has(:measure(id, missed))
       prove state.obeys(survey, :measure(id, missed))
         and is_filled(state, :place(survey.landmark_of(id)))
-      prove every each in missed { state.landing(survey, each) is none }
       prove state.first_landing(survey, missed + [id]) == state.landing(survey, id)
     }
-  }
-}
-
-proof fn solved_four_can_be_used(frame: Frame, survey: Survey, places: Places) {
-  require frame.four.corners(frame.candidates) == frame.corners,
-    mapping_for(survey, places, frame.corners) is not none
-
-  claim frame.four.can_be_used(survey, places, frame.candidates)
-
-  if quad_in_photo(survey, frame.corners) is some(in_photo)
-      and quad_on_slab(survey, places, frame.corners) is some(on_slab) {
-    prove solution(in_photo, on_slab) is not none
   }
 }

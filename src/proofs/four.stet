@@ -15,20 +15,6 @@ spec fn Four.challenges(self, survey: Survey, candidates: [Candidate], best: Ran
   own.area.above > 0 and (best is none or (best is some(bar) and own.beats(bar.standing())))
 }
 
-proof fn beating_is_transitive(a: Standing, b: Standing, c: Standing) {
-  require a.area.below > 0, b.area.below > 0, c.area.below > 0, a.beats(b), b.beats(c)
-
-  claim a.beats(c)
-
-  if a.group == b.group and b.group == c.group {
-    order_is_transitive(c.area, b.area, a.area)
-    if a.area.is_at_most(c.area) {
-      order_is_transitive(a.area, c.area, b.area)
-      order_is_transitive(b.area, a.area, c.area)
-    }
-  }
-}
-
 proof fn bar_is_raised(survey: Survey, candidates: [Candidate], best: Rank?, rank: Rank) {
   require rank.is_true(survey, candidates)
   require if best is some(bar) { rank.standing().beats(bar.standing()) }
@@ -36,10 +22,6 @@ proof fn bar_is_raised(survey: Survey, candidates: [Candidate], best: Rank?, ran
   claim not rank.four.challenges(survey, candidates, rank)
   claim every four: Four {
     if four.challenges(survey, candidates, rank) { four.challenges(survey, candidates, best) }
-  } by {
-    if four.standing(survey, candidates) is some(own) and best is some(bar) {
-      beating_is_transitive(own, rank.standing(), bar.standing())
-    }
   }
 }
 
@@ -94,12 +76,7 @@ proof fn last_three_bound_it(
     candidates[four.d].group < bar.group or bar.area.value().is_at_most(area)
   }
 
-  if four.standing(survey, candidates) is some(own) {
-    prove own.area.is_at_most(area)
-    if best is some(bar) and own.group == bar.group {
-      order_is_transitive(bar.area.value(), own.area, area)
-    }
-  }
+  if four.standing(survey, candidates) is some(own) { prove own.area.is_at_most(area) }
 }
 
 pub proof fn best_is_unique(
@@ -113,7 +90,6 @@ pub proof fn best_is_unique(
 
   claim ours == theirs
 
-  usable_fours_have_area(ours, survey, places, candidates)
   usable_fours_have_area(theirs, survey, places, candidates)
   prove not ours.is_better(theirs, survey, candidates)
     and not theirs.is_better(ours, survey, candidates)

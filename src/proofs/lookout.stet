@@ -41,12 +41,6 @@ proof fn old_rivals_still_lose(
     four.standing(slipped, candidates) == four.standing(survey, candidates)
       and four.can_be_used(slipped, after, candidates)
         == four.can_be_used(survey, after, candidates)
-  } by {
-    if four.corners(candidates) is some(corners) {
-      prove every id in corners { slipped.clicks.get(Int(id)) == survey.clicks.get(Int(id)) }
-      prove quad_in_photo(slipped, corners) == quad_in_photo(survey, corners)
-      prove quad_on_slab(slipped, after, corners) == quad_on_slab(survey, after, corners)
-    }
   }
 
   prove every four: Four {
@@ -95,17 +89,6 @@ proof fn unreached_four_is_unchanged(
 
   claim four.can_be_used(survey, scene.places, candidates)
     == four.can_be_used(survey, layout.places, candidates)
-
-  if four.corners(candidates) is some(corners) {
-    prove every id in corners {
-      place_of(survey, scene.places, id) == place_of(survey, layout.places, id)
-    } by {
-      prove layout.state(survey).agrees_on(scene.state(), :place(survey.landmark_of(id)))
-    }
-
-    prove quad_on_slab(survey, scene.places, corners)
-      == quad_on_slab(survey, layout.places, corners)
-  }
 }
 
 proof fn unreached_click_lands_alike(
@@ -148,19 +131,12 @@ proof fn slip_changes_nothing(
 
   (solved, state) = (layout.state(survey), scene.state())
   replay_can_start(layout, survey)
-  prove every step in layout.steps { is_filled(state, step.output(survey)) } by {
-    if not reach.steps.has(step) {
-      prove not reach.has(step.output(survey))
-      prove solved.agrees_on(state, step.output(survey))
-    }
-  }
 
   prove every slipped: Survey {
     if slip.makes(survey, slipped) { is_run(layout.frames, slipped, scene.places) }
   } by {
     slip_moves_one_pixel(slip, survey, slipped)
     start = State { ..solved, pixels: pixels_in(slipped) }
-    prove state == start.after_steps(survey, layout.steps)
     replay_is_a_run(layout, survey, slipped, start, scene.places)
   }
 

@@ -170,11 +170,7 @@ proof fn least_of_four(a: Rational, b: Rational, c: Rational, d: Rational) {
 
   claim least.is_at_most(a) and least.is_at_most(b) and least.is_at_most(c) and least.is_at_most(d)
 
-  (of_two, of_three) = (a.min(b), a.min(b).min(c))
-  order_is_transitive(least, of_three, c)
-  order_is_transitive(least, of_three, of_two)
-  order_is_transitive(least, of_two, a)
-  order_is_transitive(least, of_two, b)
+  order_is_transitive(least, a.min(b).min(c), c)
 }
 
 pub proof fn what_is_seen_has_area(clicks: Quad, places: Quad) {

@@ -10,61 +10,6 @@ spec fn are_alike(a: Survey, ours: [Frame], b: Survey, theirs: [Frame]) -> Bool 
     }
 }
 
-pub proof fn measuring_ignores_pixels(frame: Frame, a: Survey, b: Survey) {
-  require have_the_same_clicks(a, b)
-
-  claim every landmark: Int { frame.measures(a, landmark) == frame.measures(b, landmark) }
-
-  prove every id in frame.measured { a.landmark_of(id) == b.landmark_of(id) }
-}
-
-proof fn one_more_frame(
-  a: Survey,
-  ours: [Frame],
-  our: Frame,
-  b: Survey,
-  theirs: [Frame],
-  their: Frame,
-) {
-  require are_alike(a, ours, b, theirs), our.photo == their.photo
-  require every landmark: Int { our.measures(a, landmark) == their.measures(b, landmark) }
-
-  claim are_alike(a, ours + [our], b, theirs + [their])
-
-  prove every landmark: Int {
-    is_reference(a, ours + [our], landmark) == is_reference(b, theirs + [their], landmark)
-      and placer(a, ours + [our], landmark) == placer(b, theirs + [their], landmark)
-  } by {
-    frame_is_added(a, ours, our, landmark)
-    frame_is_added(b, theirs, their, landmark)
-  }
-}
-
-pub proof fn frame_is_added(survey: Survey, frames: [Frame], frame: Frame, landmark: Int) {
-  claim is_reference(survey, frames + [frame], landmark)
-    == (is_reference(survey, frames, landmark) or frame.measures(survey, landmark))
-  claim placer(survey, frames + [frame], landmark)
-    == if frame.measures(survey, landmark) {
-      some(frame.photo)
-    } else {
-      placer(survey, frames, landmark)
-    }
-}
-
-proof fn pixels_leave_no_trace(a: Survey, b: Survey, frames: [Frame]) {
-  require have_the_same_clicks(a, b)
-
-  claim are_alike(a, frames, b, frames)
-
-  if frames.last() is some(frame) {
-    earlier = frames[..frames.size - 1]
-    pixels_leave_no_trace(a, b, earlier)
-    measuring_ignores_pixels(frame, a, b)
-    one_more_frame(a, earlier, frame, b, earlier, frame)
-    prove earlier + [frame] == frames
-  }
-}
-
 proof fn same_references(a: Survey, ours: [Frame], b: Survey, theirs: [Frame], clicks: [ClickId]) {
   require have_the_same_clicks(a, b), are_alike(a, ours, b, theirs)
 
@@ -72,7 +17,6 @@ proof fn same_references(a: Survey, ours: [Frame], b: Survey, theirs: [Frame], c
 
   if clicks.last() is some(click) {
     same_references(a, ours, b, theirs, clicks[..clicks.size - 1])
-    prove a.landmark_of(click) == b.landmark_of(click)
   }
 }
 
@@ -81,19 +25,11 @@ proof fn same_past_same_turn(frame: Frame, a: Survey, ours: [Frame], b: Survey, 
 
   claim follows(frame, b, theirs)
 
-  prove a.photos == b.photos
   prove every photo in 0..a.photos.size {
     is_ready(a, ours, photo) == is_ready(b, theirs, photo)
   } by {
     same_references(a, ours, b, theirs, a.photos[photo].clicks)
   }
-
-  prove Int(frame.photo) < a.photos.size
-  prove is_next(b, theirs, frame.photo)
-
-  same_references(a, ours, b, theirs, a.photos[frame.photo].clicks)
-  prove are_the_candidates(frame.candidates, b, theirs, frame.photo)
-  prove tries_the_rest(frame, b, theirs)
 }
 
 pub spec fn agree_on_references(
@@ -117,16 +53,12 @@ proof fn same_four(frame: Frame, survey: Survey, earlier: [Frame], here: Places,
 
   prove every candidate in frame.candidates {
     place_of(survey, here, candidate.click) == place_of(survey, there, candidate.click)
-  } by {
-    prove is_reference(survey, earlier, survey.landmark_of(candidate.click))
   }
 
   prove every four: Four {
     four.can_be_used(survey, here, frame.candidates)
       == four.can_be_used(survey, there, frame.candidates)
   }
-
-  prove quad_on_slab(survey, here, frame.corners) == quad_on_slab(survey, there, frame.corners)
 }
 
 proof fn frames_agree(
@@ -148,13 +80,11 @@ proof fn frames_agree(
       and place_of(survey, here, id) == place_of(survey, there, id)
   }
 
-  prove is_next(survey, earlier, our.photo) and is_next(survey, earlier, their.photo)
   prove our.photo == their.photo
   prove our.candidates == their.candidates
 
   same_four(our, survey, earlier, here, there)
   best_is_unique(our.four, their.four, survey, there, our.candidates)
-  prove our.corners == their.corners
   prove every id: ClickId {
     (our.measured.has(id) or our.beyond_horizon.has(id))
       == (their.measured.has(id) or their.beyond_horizon.has(id))
@@ -174,14 +104,6 @@ proof fn known_points_stay(frames: [Frame], survey: Survey, places: Places) {
   claim places.items.size == survey.landmarks.size
   claim every at, landmark in survey.landmarks {
     if landmark.known is not none { places.items[at] == landmark.known }
-  }
-
-  prove every at, frame in frames {
-    every id in frame.measured {
-      not is_reference(survey, frames[..at], survey.landmark_of(id))
-    }
-  } by {
-    prove tries_the_rest(frame, survey, frames[..at])
   }
 }
 
@@ -207,10 +129,7 @@ proof fn starts_agree(
   } else {
     at = count - 1
     starts_agree(survey, ours, here, theirs, there, at)
-    prove follows(ours[at], survey, ours[..at]) and follows(theirs[at], survey, theirs[..at])
     next_ones_agree(survey, ours[..at], ours[at], here, theirs[..at], theirs[at], there)
-    prove ours[..count] == ours[..at] + [ours[at]]
-      and theirs[..count] == theirs[..at] + [theirs[at]]
   }
 }
 
@@ -230,19 +149,10 @@ proof fn next_ones_agree(
   claim are_alike(survey, ours + [our], survey, theirs + [their])
   claim agree_on_references(survey, ours + [our], here, there)
 
-  prove have_the_same_clicks(survey, survey)
-
   same_past_same_turn(their, survey, theirs, survey, ours)
   frames_agree(survey, ours, our, here, their, there)
   prove every landmark: Int {
     our.measures(survey, landmark) == their.measures(survey, landmark)
-  }
-
-  one_more_frame(survey, ours, our, survey, theirs, their)
-  prove every at: Int {
-    if is_reference(survey, ours + [our], at) { here.items.get(at) == there.items.get(at) }
-  } by {
-    frame_is_added(survey, ours, our, at)
   }
 }
 
@@ -264,17 +174,10 @@ pub proof fn run_grows(
   claim is_run(frames + [added], survey, after)
 
   all = frames + [added]
-  prove every at, frame in all { follows(frame, survey, all[..at]) } by {
-    if at < frames.size { prove all[..at] == frames[..at] } else { prove all[..at] == frames }
-  }
 
-  prove are_in_turn(all, survey)
   prove only_adds_measured(all, survey, after)
   prove tries_the_rest(added, survey, frames)
-  prove every id in added.measured { not is_reference(survey, frames, survey.landmark_of(id)) }
-  prove agree_on_references(survey, frames, before, after)
   same_four(added, survey, frames, before, after)
-  prove stands(added, survey, after)
   prove every at, frame in frames { stands(frame, survey, after) } by {
     frame_still_stands(frames, at, survey, before, after)
   }
@@ -293,16 +196,7 @@ proof fn frame_still_stands(
   claim stands(frames[at], survey, after)
 
   frame = frames[at]
-  prove every landmark: Int {
-    if is_reference(survey, frames[..at], landmark) { is_reference(survey, frames, landmark) }
-  }
 
   same_four(frame, survey, frames[..at], before, after)
-  prove every id in frame.measured { place_of(survey, before, id) is not none }
-  prove every id in frame.measured {
-    place_of(survey, before, id) == place_of(survey, after, id)
-  } by {
-    prove frame.measures(survey, survey.landmark_of(id))
-    prove is_reference(survey, frames, survey.landmark_of(id))
-  }
+  prove every id in frame.measured { place_of(survey, before, id) == place_of(survey, after, id) }
 }

@@ -188,9 +188,3 @@ pub proof fn larger_limit_holds(a: Value, b: Value, small: Rational, large: Rati
     larger_gain_is_allowed(p.value(), q.value(), small, large)
   }
 }
-
-pub proof fn equal_values_are_within(a: Value, b: Value, limit: Rational) {
-  require a.equals(b), limit.above == 0
-
-  claim is_within(a, b, limit)
-}

@@ -80,8 +80,6 @@ proof fn distance_spans(
 
   claim spans(move, figure, survey, layout, state)
 
-  prove are_alike(start, end)
-
   if move.limit() is some(limit) {
     one_pair_is_enough(figure, survey, layout.state(survey), state, start, end, limit)
   }
@@ -105,9 +103,6 @@ proof fn one_more_run(
   claim has_rerun(after, figure, survey, layout, tried + [slip])
 
   larger_move_spans(before, after, figure, survey, layout)
-  larger_move_spans(found, after, figure, survey, layout)
-  prove can_lead_to(slip, survey, layout, state)
-  prove if found is :unbounded(click) { may_be_lost(figure, survey, layout, click) }
 }
 
 proof fn only_places_matter(
@@ -121,20 +116,6 @@ proof fn only_places_matter(
   require figure is not :gap(_), a.places == b.places, stays_within(figure, survey, from, a, limit)
 
   claim stays_within(figure, survey, from, b, limit)
-
-  prove every value: Value? {
-    figure.has_value(survey, a, value) == figure.has_value(survey, b, value)
-  }
-}
-
-proof fn harmless_slip_keeps_places(slip: Slip, survey: Survey, layout: Layout, state: State) {
-  require is_harmless(slip, survey, layout), is_fresh_outcome(state, slip, survey)
-
-  claim slip.outcome(survey, layout) is some(kept) and kept.places == state.places
-
-  prove every slipped: Survey {
-    if slip.makes(survey, slipped) { slipped.photos == survey.photos }
-  }
 }
 
 proof fn the_rest_are_harmless(
@@ -158,12 +139,8 @@ proof fn the_rest_are_harmless(
         }
       }
     } by {
-      prove spans(move, figure, survey, layout, slip.outcome(survey, layout))
       if is_fresh_outcome(state, slip, survey) {
-        if upsets.has(slip) {
-          prove spans(move, figure, survey, layout, state)
-        } else {
-          harmless_slip_keeps_places(slip, survey, layout, state)
+        if not upsets.has(slip) {
           if slip.outcome(survey, layout) is some(kept) {
             only_places_matter(figure, survey, solved, kept, state, limit)
           }

@@ -276,9 +276,6 @@ proof fn slip_is_ignored(gauge: Gauge, survey: Survey, layout: Layout, reach: Re
   claim Move.still.covers(gauge.figure, survey, layout, slip)
 
   (figure, solved, zero) = (gauge.figure, layout.state(survey), Rational { above: 0, below: 1 })
-  if gauge.start is none {
-    prove every start: Value { not figure.has_value(survey, solved, start) }
-  }
 
   if gauge.start is some(start) and slip.outcome(survey, layout) is some(moved) {
     prove every pixel: Point {
@@ -287,8 +284,6 @@ proof fn slip_is_ignored(gauge: Gauge, survey: Survey, layout: Layout, reach: Re
       reach_leaves_nothing_out(solved, solved, survey, layout.steps, reach, pixel)
     }
 
-    prove reach.confines(solved, moved)
-    equal_values_are_within(start.value, start.value, zero)
     one_pair_is_enough(figure, survey, solved, moved, start.value, start.value, zero)
   }
 }
@@ -344,14 +339,6 @@ proof fn click_is_watched(lookout: Lookout?, survey: Survey, layout: Layout, cli
   require is_watching(lookout, survey, layout, click, neighbors.size)
 
   claim has_watched(lookout, survey, layout, Int(click) + 1)
-
-  if lookout is some(watching) {
-    prove every slip: Slip {
-      if slip.click == click { watching.has_judged(slip, survey, layout) }
-    } by {
-      no_neighbor_is_missing(slip)
-    }
-  }
 }
 
 pub proof fn slip_moves_one_pixel(slip: Slip, survey: Survey, slipped: Survey) {
@@ -367,12 +354,5 @@ pub proof fn slip_moves_one_pixel(slip: Slip, survey: Survey, slipped: Survey) {
       == State { ..layout.state(survey), pixels: pixels_in(slipped) }.after_steps(
         survey, layout.steps,
       )
-  }
-
-  prove slip.pixel(survey) is some(pixel)
-    and pixels_in(slipped) == pixels_in(survey).with_item_at(Int(slip.click), pixel)
-  prove every id: ClickId {
-    survey.photo_of(id) == slipped.photo_of(id)
-      and survey.landmark_of(id) == slipped.landmark_of(id)
   }
 }

@@ -126,7 +126,7 @@ proof fn slots_make_a_state(a: State, b: State) {
   items_make_a_list(a.places, b.places)
 }
 
-pub proof fn items_make_a_list<T: Exact>(a: [T], b: [T]) {
+proof fn items_make_a_list<T: Exact>(a: [T], b: [T]) {
   require every at in 0..=a.size { a.get(at) == b.get(at) }
 
   claim a == b
