@@ -275,7 +275,8 @@ fn challengers(survey: Survey, candidates: [Candidate], d: Size, best: Rank?) ->
 fn Four.is_challenger(self, survey: Survey, candidates: [Candidate], best: Rank?) -> Bool {
   claim if @challenges(survey, candidates, best) { result }
 
-  @rank(survey, candidates).beats(best)
+  rank = @rank(survey, candidates)
+  not rank.area.is_zero() and rank.beats(best)
 }
 
 // Most fours are ruled out by the triangle of their last three members.

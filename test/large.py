@@ -51,6 +51,12 @@ def expect_length(lines, ends, length):
 
 expect_length(mosaic(5), "across0-0.0 across3-4.0", "1500")
 
+# Each photo has thirty points, and shares fifteen with the next, so it has twelve candidates.
+strips = [{f"s{i}.{j}": (150 * i + 7 * j, j * j % 97) for j in range(15)} for i in range(1, 21)]
+links = [patch("across0-0", 0, 100)] + strips
+chain = [line for i in range(20) for line in photo(f"p{i}", 150 * i, 0, links[i] | links[i + 1])]
+expect_length(chain, "s1.0 s20.0", "2850")
+
 crowd = {f"n{i}": (3 * (i % 100), 4 * (i // 100)) for i in range(5000)}
 bones = [f"bone b{i} n{i} n{i + 1}" for i in range(4999)]
 expect_length(photo("crowded", 0, 0, patch("across0-0", 0, 100) | crowd) + bones, "n0 n4949", "245")
