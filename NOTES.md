@@ -1,26 +1,11 @@
 # Notes
 
 ## Open questions
-The brief is short, so these were decided here.
-
-- **Are coordinates "only ratios"?** Taken strictly: without a known length, no coordinates and no
-  lengths are printed, not even in made-up units.
-- **Which references may not be in a line?** The four that define a photo's mapping. Further
-  references are only checked, so they may lie anywhere, as the ticks of a ruler do.
-- **What is "one pixel off"?** One click at a time, moved to each of its eight neighbouring pixels.
-  Counting the diagonal ones errs on the side of a larger move.
-- **When does a reference disagree?** When it is further from where the mapping expects it than
-  every click being one pixel off could explain. That's estimated as twice the sum of each click's
-  own effect, since errors compound. It's generous: in the example, the second click on the knee
-  agrees when it's 30 pixels off.
-- **Should a `length` line rescale the coordinates?** It doesn't. The four defining points then
-  still land on their positions as written, and coordinates stay fractions. The report gives the
-  true length of one unit.
-- **May a large allowance pass?** Yes, while the reference is no further off than its photo's four
-  defining clicks are apart. Past that it's "can't tell", even if the clicks are honest.
-- **Must a mosaic be exact, however long that takes?** It is. If each photo mixes references from
-  several others, the time can double with every photo, with no warning. The alternatives are to
-  round shared landmarks, which gives up rule 5, or to refuse such a survey.
+- **Does a move bound the exact numbers, or the printed ones?** The exact ones. Each coordinate is
+  rounded by itself, so two printed points can be a last digit or so further apart than the move.
+- **Should swapped corners still be named as such when there's a fifth reference?** They aren't, if
+  that makes some other four usable. A check then disagrees, or a later photo is refused for lack of
+  references, because the wrong mapping's horizon hid them.
 
 ## Rules that must always hold
 1. The four points that define a mapping land exactly on their known positions.
@@ -35,6 +20,10 @@ The brief is short, so these were decided here.
 7. A reference that disagrees with the others is flagged, and one that fits them is not.
 
 ## Other rules
+- Without a known length, no coordinates and no lengths are printed, not even in made-up units.
+- A `length` line doesn't rescale the coordinates. The report gives the true length of one unit.
+- References beyond a photo's four are only checked, so they may lie on a line, as a ruler's ticks do.
+- A mosaic is exact, however long that takes. No landmark is rounded, and there's no warning.
 - The next photo to be solved is the first in the file that has four references. If one never gets
   four, or has no usable four when its turn comes, the whole survey is refused.
 - If two earlier photos placed equally many of a photo's references, the group of the one that's
@@ -54,8 +43,10 @@ The brief is short, so these were decided here.
 - Moves are worked out to 24 decimal places, always rounding up, and stay decimals under `--exact`.
   A move is shown as 0 only if nothing changes at all.
 - Other decimals are rounded to the nearest, with a tie going away from zero.
+- An allowance is generous: in the example, the second click on the knee agrees when it's 30 pixels
+  off. It's twice the sum of the clicks' effects because errors compound.
 - A reference that the mapping puts behind the camera disagrees. One whose allowance has no bound is
   flagged as "can't tell". So is one that's within its allowance, but further off than any two of
-  its photo's four defining clicks are apart.
+  its photo's four defining clicks are apart, even if the clicks are honest.
 - Names are case-sensitive. A name, a known position or a scale that's given twice is refused, as is
   a second click on one point in one photo.

@@ -87,8 +87,10 @@ are those of the rules in NOTES.md.
 1. **The four points.** Every photo is solved once, from four of its own clicks, and those land
    exactly on their positions. A known point is shown at the position it was given.
 2. **Three on a line.** A survey gets a report only if no photo's four have three on one line, in the
-   photo or on the slab. Four points are otherwise accepted just when their triangles are all mirrored
-   in the photo, or none is. A refused survey prints no report, and exits with 2.
+   photo or on the slab. Four points are otherwise usable just when their triangles are all mirrored
+   in the photo, or none is. Each photo takes the best usable four of its candidates, by the rule
+   above, and is refused for its four only if none is usable. A refused survey prints no report, and
+   exits with 2.
 3. **The horizon.** A point that isn't known gets a position just when some photo has a click on it on
    the slab's side of the horizon, and it's exactly where such a click lands. Otherwise it's "not
    measured", as is any length or ratio that needs it.
@@ -98,14 +100,15 @@ are those of the rules in NOTES.md.
    exact value, or that value rounded once. If the known positions and the clicks have no error, those
    values are the real ones, at any slant and down any chain.
 6. **Moves.** No click that's moved to a neighbouring pixel changes a point, a length or a ratio by
-   more than its row says, while each photo keeps its four defining points. A row says `unbounded`
-   only if such a move stops it being measured that way. Whether a later photo could then measure it
-   isn't tried.
+   more than its row says. That holds in a fresh run that gives a report, whatever fours and order of
+   photos it takes, and also while each photo keeps its four. A row says `unbounded` only if such a
+   move leaves the number unmeasured in one of those two.
 7. **Checks.** Every reference beyond a photo's four has a row, with its distance from the pixel that
    would fit exactly. If that's more than is allowed, or more than the four clicks are apart, it's
    flagged, and any flag makes the exit code 1 once the report is written. A reference that fits
-   exactly agrees, unless its allowance has no bound. One in view that would fit if a single click
-   were a pixel over never disagrees, though it may get `can't tell`.
+   exactly agrees, unless its allowance has no bound. One in view that the same fours would fit if
+   a single click were a pixel over never disagrees, though it may get `can't tell`. A survey with a
+   known point that no photo clicks always has a flag.
 
 The proofs of printing go as far as each table's cells, and say that every table and flag is printed.
 Lining the cells up, their titles and headers, and the names in them are only tested.
@@ -115,20 +118,25 @@ is the right one. The library proves neither, so the program stops if one is wro
 
 Only tested:
 - Reading the input, though it's proved that each photo lists just its own clicks.
-- Which four points define a photo, the order of the photos, and which photo places a point if a
-  moved click lets two more see it.
+- Which references are candidates, with their groups, their order and the limit of twelve.
+- Which photo places a point if the fours are kept and a moved click lets two more see it.
+- The wording and order of the flags.
 - That a move is no larger than it needs to be, and which click it names.
 - That `allowed` is twice the sum of the clicks' effects. It's only proved to be no less than any one
   of them, so it takes the tests to show that a bad reference exceeds it.
 - Telling that a photo is mirrored, and that `--exact` gives lowest terms.
 - That a run finishes without a crash.
 
-Lengths are compared with random cameras' true ones. The printed numbers, moves and verdicts are
-compared with a separate, plain model in test/reference.py, which needs Python 3.
+Lengths are compared with random cameras' true ones. The fours, printed numbers, moves and verdicts
+are compared with a separate, plain model in test/reference.py, which needs Python 3.
 
 ## Speed
 A few photos take a few hundredths of a second. Fractions lengthen with each link of a chain, so a
 single chain with 30 points in each photo takes about 1 s for 10 photos, 7 s for 20 and 35 s for 35.
 They lengthen far faster if photo after photo has to mix references from several others, so let each
-share four landmarks that one earlier photo placed. A survey that mixed them, with 9 points in each
-photo, took 4 s for 20 photos, 16 s for 22 and 87 s for 24.
+share four landmarks that one earlier photo placed. Otherwise the time can double with each photo.
+
+A slip that could change a four, or take a point across a horizon, costs a whole run of its own. Those
+are rare, but a chain in which every photo's best fours are nearly tied takes half as long again. The
+search for a four is slow only if it needs many groups: 60 landmarks on one line, from five photos,
+with two off it from a sixth, took 12 s.
