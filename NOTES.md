@@ -1,26 +1,28 @@
 # Notes
 
 ## Open questions
-- **Does a move bound the exact numbers, or the printed ones?** The exact ones. Each coordinate is
-  rounded by itself, so two printed points can be a last digit or so further apart than the move.
-- **Should swapped corners still be named as such when there's a fifth reference?** They aren't, if
-  that makes some other four usable. A check then disagrees, or a later photo is refused for lack of
-  references, because the wrong mapping's horizon hid them.
+- **Should a traced pixel that's just short of the horizon be flagged?** It isn't, since a trace gets
+  no moves. It's drawn where it lands, which can be very far off. The page is then huge, or with no
+  known length, the fossil is tiny.
 
 ## Rules that must always hold
 1. The four points that define a mapping land exactly on their known positions.
 2. The four that define a photo never have three on one line, whether in the photo or on the slab.
    A photo that has no usable four is refused.
 3. A point on or beyond the slab's horizon is never measured.
-4. Without a known length, I get only ratios.
+4. Without a known length, I get only ratios. A drawing then shows only the shape, and says so.
 5. A number is worked out exactly and rounded once, so the slant of a photo, or the number of photos
    in a chain, never changes a bone's length.
 6. If I move one click by a pixel and get a report again, no point, length or ratio has moved further
    than my first report said.
 7. A reference that disagrees with the others is flagged, and one that fits them is not.
+8. Before rounding, every distance between drawn points or traced pixels is the slab's times one
+   factor, which is my scale if a length is known. The drawing never mirrors the first photo solved.
+9. A pixel on or beyond its photo's horizon is never drawn, and no line bridges the gap.
+10. A trace changes no number in the report.
 
 ## Other rules
-- Without a known length, no coordinates and no lengths are printed, not even in made-up units.
+- Without a known length, a report has no coordinates and no lengths, not even in made-up units.
 - A `length` line doesn't rescale the coordinates. The report gives the true length of one unit.
 - References beyond a photo's four are only checked, so they may lie on a line, as a ruler's ticks do.
 - A mosaic is exact, however long that takes. No landmark is rounded, and there's no warning.
@@ -28,18 +30,21 @@
   four, or has no usable four when its turn comes, the whole survey is refused.
 - If two earlier photos placed equally many of a photo's references, the group of the one that's
   first in the file comes first. "defined by" and the checks are in the order of the groups.
+- Swapped corners aren't named as such if a fifth reference makes some other four usable.
 - A landmark keeps the place that its first solved photo gave it. Nothing is averaged, and a known
   point is always at its known position.
 - A point beyond one photo's horizon is flagged, and another photo may still measure it.
 - A `length` is refused if an end is beyond the horizon, or if both ends are at one place.
 - A known point that no photo clicks is flagged, even if a bone or a `length` uses it. Those flags
-  come last, in the order of the `known` lines.
+  come last but for the traces', in the order of the `known` lines.
 - A bone of no length is flagged, and no ratio divides by it.
 - A move is the larger of two, and a tie names the earlier click. One is what a fresh run shows,
   which adds nothing if that run is refused. In the other, each photo keeps its four. If the click
   then brings a point back from beyond an earlier photo's horizon, that photo places it, and the
   jump counts as a move. If it takes a point beyond the horizon of the photo that placed it, the move
   is unbounded, even if a later photo shows the point.
+- A move bounds the exact numbers. Each coordinate is rounded by itself, so two printed points can be
+  a last digit or so further apart than the move.
 - Moves are worked out to 24 decimal places, always rounding up, and stay decimals under `--exact`.
   A move is shown as 0 only if nothing changes at all.
 - Other decimals are rounded to the nearest, with a tie going away from zero.
@@ -50,3 +55,11 @@
   its photo's four defining clicks are apart, even if the clicks are honest.
 - Names are case-sensitive. A name, a known position or a scale that's given twice is refused, as is
   a second click on one point in one photo.
+- A trace may share its name with a point, a bone or another photo's trace.
+- A trace is flattened by its own photo alone, so it can just miss a landmark that another placed.
+- A piece of one pixel doesn't count towards the size of the page.
+- A survey that the report would refuse gets that refusal under `--svg` too, ahead of any for its
+  unit or for `--scale`. With no known length, even `--scale 1` is refused.
+- Under `--svg`, standard error has each flag on a line of its own, with no heading.
+- The scale bar's label is exact, whatever `--digits` is.
+- In a drawing, a character of a name that XML forbids (U+FFFE or U+FFFF) becomes U+FFFD.
