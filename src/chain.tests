@@ -2,14 +2,14 @@ import ./parser { parse }
 import ./samples { card, detail, shared_clicks, slanted, straight }
 
 fn place_of(text: Str, name: Str) -> Text? {
-  survey = parse(text)
+  survey = parse(text).survey
   at = survey.landmarks.find_where(landmark => landmark.name == name) else panic("no such name")
   place = try lay_out(survey).places.items[at]
   "{place.x().exact()} {place.y().exact()}"
 }
 
 fn refusal_of(text: Str) -> Text {
-  _ = lay_out(parse(text)) catch problem { return problem.message }
+  _ = lay_out(parse(text).survey) catch problem { return problem.message }
   "accepted"
 }
 
@@ -21,14 +21,15 @@ test "a photo without the card is chained through shared landmarks, in either or
 }
 
 test "the next photo is the first in the file that has four references" {
-  survey = parse("{card}{detail}{slanted}{shared_clicks}{straight}")
+  survey = parse("{card}{detail}{slanted}{shared_clicks}{straight}").survey
   expect lay_out(survey).frames.map(frame => survey.photos[frame.photo].name)
     == ["slanted", "detail", "straight"]
 }
 
 test "known points define a mapping before shared landmarks do" {
-  survey =
-    parse("{card}{slanted}{shared_clicks}{straight.replace("click a", "click e 9 9\nclick a")}")
+  survey = parse(
+    "{card}{slanted}{shared_clicks}{straight.replace("click a", "click e 9 9\nclick a")}"
+  ).survey
   frame = lay_out(survey).frames[1]
   expect survey.names_clicked(frame.corners) == "a, b, c, d"
   expect survey.names_clicked(frame.checks) == "e"
@@ -36,7 +37,7 @@ test "known points define a mapping before shared landmarks do" {
 
 test "shared landmarks are taken from the photo that placed the most of them" {
   text = "{card}{straight}click i 250 50\n{slanted}{shared_clicks}{detail}"
-  survey = parse(text.replace("click e 500", "click i 400 400\nclick e 500"))
+  survey = parse(text.replace("click e 500", "click i 400 400\nclick e 500")).survey
   frame = lay_out(survey).frames[2]
   expect survey.names_clicked(frame.corners) == "e, f, g, h"
   expect survey.names_clicked(frame.checks) == "i"

@@ -3,7 +3,7 @@ import ./parser { parse }
 import ./samples { card, detail, shared_clicks, slanted, straight }
 
 fn verdicts(text: Str) -> List<Verdict> {
-  survey = parse(text)
+  survey = parse(text).survey
   checks_for(survey, lay_out(survey)).map(check => check.verdict())
 }
 
@@ -13,7 +13,7 @@ fn with_center_at(pixel: Str) -> Text { "known e 5 5\n{card}{straight}click e {p
 test "four references leave nothing to check" { expect verdicts("{card}{slanted}").is_empty() }
 
 test "a gap is measured in pixels" {
-  survey = parse(with_center_at("53 46"))
+  survey = parse(with_center_at("53 46")).survey
   expect checks_for(survey, lay_out(survey))[0].squared_gap?.exact_root() == "5"
 }
 
@@ -61,7 +61,8 @@ test "errors of one pixel that compound aren't a disagreement" {
 type Offset = Int where -1 <= it <= 1
 
 test "clicks that are each within a pixel agree" (slips: [(Offset, Offset); 6]) {
-  var survey = parse("known e 20 0\nknown g 30 10\n{card}{slanted}click e 200 0\nclick g 175 50")
+  var survey =
+    parse("known e 20 0\nknown g 30 10\n{card}{slanted}click e 200 0\nclick g 175 50").survey
   for at, (dx, dy) in slips {
     survey.clicks[at].pixel = survey.clicks[at].pixel.minus(Point.whole(dx, dy))
   }

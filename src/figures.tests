@@ -3,7 +3,7 @@ import ./parser { parse }
 import ./samples { card, leg, slanted }
 
 fn values_of(text: Str) -> List<Text> {
-  survey = parse(text)
+  survey = parse(text).survey
   scene = Scene(survey, lay_out(survey))
   check_scale(survey, scene.places)
   figures_for(survey).map(figure => match figure.value(survey, scene) {

@@ -3,7 +3,7 @@ import ./parser { parse }
 import ./samples { card, straight }
 
 fn four_of(text: Str) -> Text {
-  survey = parse(text)
+  survey = parse(text).survey
   survey.names_clicked(lay_out(survey).frames[0].corners)
 }
 

@@ -16,6 +16,7 @@ import ./survey { Problem }
 //   length POINT POINT NUMBER UNIT  or else, one true distance
 //   photo NAME                      starts a photo
 //   click POINT X Y                 a point's pixel position in that photo
+//   trace NAME X Y X Y ...          a line through pixels of that photo, to draw
 //   bone NAME POINT POINT           a bone and its two ends
 //   ratio BONE BONE                 a ratio to give (by default, each bone to the first)
 data Options {
@@ -36,7 +37,7 @@ fn read_and_solve(options: Options) -> Page {
   path = if options.file is some(file) { file.path() } else { none }
   text = io.reader_or_stdin(path).read_all().into_text()
     else fail Problem { line: none, message: "the input isn't UTF-8 text" }
-  report_on(parse(text), Style { digits: options.digits, is_exact: options.exact })
+  report_on(parse(text).survey, Style { digits: options.digits, is_exact: options.exact })
 }
 
 fn refuse(problem: Problem) -> u8 {
@@ -57,7 +58,7 @@ fn main() -> u8 {
 
   // The report is on the survey that was read, in the style that was asked for.
   claim before report_on(survey, style) {
-    (last parse returned parsed and parsed == survey)
+    (last parse returned parsed and parsed.survey == survey)
       and any cli.read<Options>(_, _, _, _, _) returned asked {
         style.digits == asked.digits and style.is_exact == asked.exact
       }

@@ -2,8 +2,8 @@
 import ./fraction { Fraction }
 import ./point { Point }
 import ./survey {
-  Bone, BoneId, Click, ClickId, Landmark, LandmarkId, Measured, Photo, PhotoId, Problem, Ratio,
-  Scale, Span, Survey,
+  Bone, BoneId, Click, ClickId, Input, Landmark, LandmarkId, Measured, Photo, PhotoId, Problem,
+  Ratio, Scale, Span, Survey, Trace,
 }
 
 // A line may use a name that's declared further down, so each kind waits for the pass after those
@@ -16,22 +16,25 @@ table Keyword | pass: Int | form: Str {
   length      | 1         | "length POINT POINT NUMBER UNIT"
   bone        | 1         | "bone NAME POINT POINT"
   ratio       | 2         | "ratio BONE BONE"
+  trace       | 0         | "trace NAME X Y X Y ..."
 }
 
 type Line { number: Int, keyword: Keyword, operands: List<Text> }
 
 type Parser {
   survey: Survey = Survey {},
+  traces: List<Trace> = [],
   landmarks: Map<Text, LandmarkId> = Map(),
   bones: Map<Text, BoneId> = Map(),
   photos: Set<Text> = Set(),
   clicked: Set<(PhotoId, LandmarkId)> = Set(),
+  traced: Set<(PhotoId, Text)> = Set(),
 }
   claim @survey.is_linked()
   claim every click in @survey.clicks { @clicked.has((click.photo, click.landmark)) }
 
-pub fn parse(text: Str) -> Survey {
-  claim if succeeds { result.is_linked() }
+pub fn parse(text: Str) -> Input {
+  claim if succeeds { result.survey.is_linked() }
 
   var lines = List<Line>(), parser = Parser {}
   for index, line in text.trim_prefix("\u{feff}").lines() {
@@ -46,7 +49,7 @@ pub fn parse(text: Str) -> Survey {
   }
 
   if survey.ratios.is_empty() { survey.ratios = ratios_to_first_bone(survey) }
-  survey
+  Input { survey, traces: parser.traces }
 }
 
 // Returns none if the line is blank or only a comment.
@@ -92,6 +95,10 @@ fn Parser.add(edit self, line: Line) {
     (:known, [name, x, y]) => @add_known(line, name, line.point(x, y))
     (:photo, [name]) => @add_photo(line, name)
     (:click, [name, x, y]) => @add_click(line, name, line.point(x, y))
+    (:trace, [name, _, _, _, _, ..]) if line.operands.size % 2 == 1 => {
+      pixels = line.operands[1..].chunks(2).map(pair => line.point(pair[0], pair[1]))
+      @add_trace(line, name, pixels)
+    }
     (:unit, [unit]) => @set_scale(line, unit, none)
     (:length, [from, to, number, unit]) => {
       length = line.fraction(number)
@@ -121,8 +128,7 @@ fn Parser.add_photo(edit self, line: Line, name: Str) {
 }
 
 fn Parser.add_click(edit self, line: Line, name: Str, pixel: Point) {
-  if @survey.photos.is_empty() { fail line.problem("a click needs a photo line above it") }
-  photo = PhotoId.at(@survey.photos, @survey.photos.size - 1)
+  photo = @photo_above(line)
   landmark = @declare(name)
   if @clicked.has((photo, landmark)) {
     fail line.problem("{name} is already clicked in this photo")
@@ -131,6 +137,13 @@ fn Parser.add_click(edit self, line: Line, name: Str, pixel: Point) {
   @clicked.add((photo, landmark))
   @survey.clicks.push(Click { photo, landmark, pixel })
   @survey.photos[photo].clicks.push(ClickId.at(@survey.clicks, @survey.clicks.size - 1))
+}
+
+fn Parser.add_trace(edit self, line: Line, name: Text, take pixels: List<Point>) {
+  photo = @photo_above(line)
+  if @traced.has((photo, name)) { fail line.problem("{name} is already traced in this photo") }
+  @traced.add((photo, name))
+  @traces.push(Trace { name, photo, pixels })
 }
 
 fn Parser.add_bone(edit self, line: Line, name: Str, span: Span) {
@@ -156,6 +169,14 @@ fn Parser.declare(edit self, name: Str) -> LandmarkId {
   id = LandmarkId.at(@survey.landmarks, @survey.landmarks.size - 1)
   @landmarks[name] = id
   id
+}
+
+fn Parser.photo_above(self, line: Line) -> PhotoId {
+  if @survey.photos.is_empty() {
+    fail line.problem("a {line.keyword.name} needs a photo line above it")
+  }
+
+  PhotoId.at(@survey.photos, @survey.photos.size - 1)
 }
 
 fn Parser.span(self, line: Line, from: Str, to: Str) -> Span {

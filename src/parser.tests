@@ -19,7 +19,7 @@ fn ratio_names(survey: Survey) -> List<Text> {
 }
 
 test "every kind of line is read" {
-  survey = parse(each(sample, "\u{feff}{sample.replace("\n", "\r\n")}"))
+  survey = parse(each(sample, "\u{feff}{sample.replace("\n", "\r\n")}")).survey
   expect survey.landmarks.map(landmark => landmark.name) == ["tip", "hip", "knee", "ankle"]
   expect survey.landmarks[0].known?.x().exact() == "-1/2"
   expect survey.photos.map(photo => photo.name) == ["slab#1", "detail"]
@@ -32,13 +32,13 @@ test "every kind of line is read" {
 }
 
 test "bones are compared with the first, unless ratios are named" {
-  expect ratio_names(parse(sample)) == ["tibia/femur", "toe/femur"]
-  expect ratio_names(parse("ratio femur toe\n{sample}")) == ["femur/toe"]
+  expect ratio_names(parse(sample).survey) == ["tibia/femur", "toe/femur"]
+  expect ratio_names(parse("ratio femur toe\n{sample}").survey) == ["femur/toe"]
 }
 
 test "a mistake is refused, with its line" {
   (line, message) = each(
-    ("clik a 1 2", "'clik' isn't one of known, photo, click, unit, length, bone, ratio"),
+    ("clik a 1 2", "'clik' isn't one of known, photo, click, unit, length, bone, ratio, trace"),
     ("click a 1", "expected 'click POINT X Y'"),
     ("photo left foot", "expected 'photo NAME'"),
     ("click a 1,5 2", "'1,5' isn't a number such as 12, -0.75 or 3/8"),
@@ -50,6 +50,11 @@ test "a mistake is refused, with its line" {
     ("bone rib hip hip", "both ends are hip"),
     ("bone rib hip kne", "kne is neither known nor clicked in any photo"),
     ("ratio femur rib", "there's no bone called rib"),
+    ("trace", "expected 'trace NAME X Y X Y ...'"),
+    ("trace rib 1 2", "expected 'trace NAME X Y X Y ...'"),
+    ("trace rib 1 2 3 4 5", "expected 'trace NAME X Y X Y ...'"),
+    ("trace 1 2 3 4 5 6", "expected 'trace NAME X Y X Y ...'"),
+    ("trace rib 1 2 3 4 5 x", "'x' isn't a number such as 12, -0.75 or 3/8"),
     ("unit mm", "line 5 already sets the scale"),
     ("length hip knee 0 mm", "a length has to be more than 0"),
   )
@@ -61,4 +66,30 @@ test "a survey needs a photo, and a unit needs a name" {
   expect parse("") fails Problem { line: none, .. }
   expect parse("click a 1 2\nphoto p") fails Problem { line: some(1), .. }
   expect parse("photo p\nunit 10") fails Problem { line: some(2), .. }
+}
+
+const traced = """
+  photo one
+  trace rib 1 2 3.5 -4 1/3 6  # a comment
+  click rib 7 8
+  photo two
+  trace spine 0 0 0 0
+  trace rib 9 8 7 6
+
+  """
+
+test "a trace belongs to the photo above it, and its pixels aren't clicks" {
+  Input { survey, traces } = parse(traced)
+  expect traces.map(trace => "{trace.name} in {survey.photos[trace.photo].name}")
+    == ["rib in one", "spine in two", "rib in two"]
+  expect traces[0].pixels.map(pixel => "{pixel.x().exact()} {pixel.y().exact()}")
+    == ["1 2", "7/2 -4", "1/3 6"]
+  expect survey == parse(traced.replace("trace", "#")).survey
+}
+
+test "a trace needs a photo, and a name that's new in that photo" {
+  expect parse("trace rib 1 2 3 4\nphoto p") fails problem
+    and problem == Problem { line: 1, message: "a trace needs a photo line above it" }
+  expect parse("{traced}trace spine 1 2 3 4") fails twice
+    and twice == Problem { line: 7, message: "spine is already traced in this photo" }
 }

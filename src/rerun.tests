@@ -5,7 +5,7 @@ import ./survey { ClickId, LandmarkId }
 
 // Returns how far the point z moves, with the click that causes it.
 fn move_of_z(text: Str) -> Text {
-  survey = parse(text)
+  survey = parse(text).survey
   z = survey.landmarks.find_where(landmark => landmark.name == "z") else panic("there's no z")
   match moves(survey, lay_out(survey), [:place(LandmarkId.at(survey.landmarks, z))])[0] {
     :still => "still"
@@ -34,7 +34,7 @@ test "a slip in an earlier photo can make a better four usable" {
 }
 
 test "a tie names the earlier click, in whichever order the moves are found" {
-  survey = parse("{card}{straight}")
+  survey = parse("{card}{straight}").survey
   (first, second) = (ClickId.at(survey.clicks, 0), ClickId.at(survey.clicks, 1))
   (early, late) = each(
     (Move.unbounded(first), Move.unbounded(second)),

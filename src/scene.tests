@@ -3,7 +3,7 @@ import ./parser { parse }
 import ./samples { card, detail, leg, shared_clicks, slanted, straight }
 
 fn chained() -> Survey {
-  parse("{card}{slanted}{shared_clicks}{leg}{detail}click tip 1 400")
+  parse("{card}{slanted}{shared_clicks}{leg}{detail}click tip 1 400").survey
 }
 
 fn shown(places: Places) -> List<Text> {
@@ -33,7 +33,7 @@ test "a move that spoils a mapping loses what follows from it, until it's undone
 }
 
 test "a click that comes back from the horizon places its point, until it's undone" {
-  survey = parse("{card}{slanted}click e 50 100\n{straight}click e 50 200")
+  survey = parse("{card}{slanted}click e 50 100\n{straight}click e 50 200").survey
   layout = lay_out(survey)
   reach = Reach(survey, layout.steps, ClickId.at(survey.clicks, 4))
   var scene = Scene(survey, layout)
@@ -45,7 +45,8 @@ test "a click that comes back from the horizon places its point, until it's undo
 
 test "if two photos come to see a point, the earlier one places it" {
   missed = "{slanted}click e 50 100\n"
-  survey = parse("{card}{missed}{missed.replace("slanted", "again")}{straight}click e 50 200")
+  survey =
+    parse("{card}{missed}{missed.replace("slanted", "again")}{straight}click e 50 200").survey
   layout = lay_out(survey)
   var scene = Scene(survey, layout)
   for (click, row, place) in [(9, 98, "5 490"), (4, 99, "5 990")] {

@@ -5,7 +5,7 @@ import ./samples { card, detail, shared_clicks, slanted, straight }
 
 // Returns each figure's move, with the click that causes it.
 fn moves_of(text: Str) -> List<Text> {
-  survey = parse(text)
+  survey = parse(text).survey
   var no_lookout: Lookout? = none
   spreads(survey, lay_out(survey), figures_for(survey), edit no_lookout)
     .map(spread => match spread.largest {

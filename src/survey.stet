@@ -1,4 +1,4 @@
-// What the user has entered: known positions, clicks in photos, and bones.
+// What the user has entered: known positions, clicks in photos, bones and traces.
 import ./fraction { Fraction }
 import ./point { Point }
 
@@ -6,6 +6,9 @@ pub type LandmarkId = index of Survey.landmarks
 pub type PhotoId = index of Survey.photos
 pub type ClickId = index of Survey.clicks
 pub type BoneId = index of Survey.bones
+
+// The traces are kept out of the survey, so that nothing that solves or measures it can read them.
+pub data Input { survey: Survey, traces: List<Trace> }
 
 pub data Survey {
   landmarks: List<Landmark> = [],
@@ -20,6 +23,7 @@ pub data Survey {
 pub data Landmark { name: Text, known: Point? = none }
 pub data Photo { name: Text, line: Int, clicks: List<ClickId> = [] }
 pub data Click { photo: PhotoId, landmark: LandmarkId, pixel: Point }
+pub data Trace { name: Text, photo: PhotoId, pixels: List<Point> }
 pub data Span { from: LandmarkId, to: LandmarkId }
 pub data Bone { name: Text, span: Span }
 pub data Ratio { above: BoneId, below: BoneId }
