@@ -317,6 +317,11 @@ pub fn lay_out(survey: Survey) -> Layout {
   layout
 }
 
+pub fn Layout.mapping_of(self, photo: PhotoId) -> Mapping {
+  frame = @frames.first_where(frame => frame.photo == photo) else panic("every photo is solved")
+  frame.mapping
+}
+
 fn Layout.add(edit self, survey: Survey, photo: PhotoId) {
   proved require survey.is_linked(), @is_sound(survey)
   proved require @frames.count(frame => Int(frame.photo) == Int(photo)) == 0

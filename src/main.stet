@@ -8,7 +8,7 @@ import ./findings { Digits, Style }
 import ./page { Page }
 import ./parser { parse }
 import ./report { report_on }
-import ./survey { Problem }
+import ./survey { Input, Problem }
 
 // Recovers the true proportions of a flat fossil from slanted photos. FILE, or standard input, has:
 //   known POINT X Y                 a reference point's position on the slab
@@ -37,7 +37,8 @@ fn read_and_solve(options: Options) -> Page {
   path = if options.file is some(file) { file.path() } else { none }
   text = io.reader_or_stdin(path).read_all().into_text()
     else fail Problem { line: none, message: "the input isn't UTF-8 text" }
-  report_on(parse(text).survey, Style { digits: options.digits, is_exact: options.exact })
+  Input { survey, traces } = parse(text)
+  report_on(survey, traces, Style { digits: options.digits, is_exact: options.exact })
 }
 
 fn refuse(problem: Problem) -> u8 {
@@ -48,7 +49,7 @@ fn refuse(problem: Problem) -> u8 {
 fn main() -> u8 {
   // Unless output is lost, the report is just what's printed, and any flag makes the exit code 1.
   claim report_on.calls.size <= 1
-  claim every report_on(_, _) returned page {
+  claim every report_on(_, _, _) returned page {
     if io.with_stdout failed _ {
       result == 3
     } else {
@@ -57,8 +58,8 @@ fn main() -> u8 {
   }
 
   // The report is on the survey that was read, in the style that was asked for.
-  claim before report_on(survey, style) {
-    (last parse returned parsed and parsed.survey == survey)
+  claim before report_on(survey, traces, style) {
+    (last parse returned parsed and parsed.survey == survey and parsed.traces == traces)
       and any cli.read<Options>(_, _, _, _, _) returned asked {
         style.digits == asked.digits and style.is_exact == asked.exact
       }

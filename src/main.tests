@@ -1,6 +1,6 @@
 // These tests run the real main on a simulated machine.
 import server/scenarios { CommandResult, run_command, start_command, write_file }
-import ./samples { card, leg, slanted, straight }
+import ./samples { card, leg, shared_clicks, slanted, straight }
 
 fn with_tool(scene: fn()) {
   scenarios.run(main, autostart: false, files: [("leg", "{card}{slanted}{leg}unit cm")], scene)
@@ -638,6 +638,100 @@ test "an unbounded move is flagged as one that may happen" with scenarios {
 
         """,
     }
+  })
+}
+
+// The horizon is the row of pixels at 1000.
+const past_the_horizon = """
+  unit cm
+  known a 0 0
+  known b 10 0
+  known c 10 10
+  known d 0 10
+  known spare 12 3
+  photo s
+  click a 0 0
+  click b 1000 0
+  click c 750 500
+  click d 250 500
+  click hip 330 210
+  click knee 560 570
+  click far 520 1200
+  trace tail 400 200 450 400 500 1000 500 900 520 1100 600 550 700 300
+  bone femur hip knee
+  bone tibia knee far
+
+  """
+
+test "a trace that reaches the horizon is flagged, last" with scenarios {
+  with_tool(() => {
+    expect run_command("", input: past_the_horizon) == CommandResult {
+      exit_code: 1,
+      stdout: """
+        Photos
+        photo  defined by
+        s      a, b, c, d
+
+        Points, in cm
+        point             x       y  moves  if this click is 1 px off
+        a             0.000   0.000      0
+        b            10.000   0.000      0
+        c            10.000  10.000      0
+        d             0.000  10.000      0
+        spare        12.000   3.000      0
+        hip           2.848   2.658  0.023  hip in s
+        knee          6.395  13.256  0.061  knee in s
+        far    not measured
+
+        Bones, in cm
+        bone         length  moves  if this click is 1 px off
+        femur        11.175  0.060  knee in s
+        tibia  not measured
+
+        Ratios
+        bones                 ratio  moves  if this click is 1 px off
+        tibia / femur  not measured
+
+        No photo has a fifth reference, so none could be checked.
+
+        Flags
+        far is on or beyond the slab's horizon in s, so it isn't measured there.
+        spare is known, but no photo clicks it.
+        The trace tail in s reaches the slab's horizon, so it isn't all drawn.
+
+        """,
+    }
+  })
+}
+
+// `detail` is solved second, and its horizon is the row of pixels at 700.
+test "traces are flagged in the file's order, each by its own photo's horizon" with scenarios {
+  detail = "photo detail\nclick e 0 600\nclick f 100 600\nclick g 75 650\nclick h 25 650\n"
+  traces = "trace on 0 0 0 700\ntrace low 0 100 0 699\n"
+  with_tool(() => {
+    ran = run_command("", input: "{card}{detail}{traces}{slanted}{shared_clicks}{traces}")
+    expect ran.exit_code == 1 and ran.stdout.ends_with("""
+
+      Flags
+      The trace on in detail reaches the slab's horizon, so it isn't all drawn.
+      The trace on in slanted reaches the slab's horizon, so it isn't all drawn.
+      The trace low in slanted reaches the slab's horizon, so it isn't all drawn.
+
+      """)
+  })
+}
+
+test "a trace adds nothing to a report but its flag" (xs: (i8, i8), ys: (u8, u8)) with scenarios {
+  flag = "\nFlags\nThe trace hip in slanted reaches the slab's horizon, so it isn't all drawn.\n"
+  traced = "{card}{slanted}trace hip {xs.0} {ys.0} {xs.1} {ys.1}\n{leg}unit cm"
+  with_tool(() => {
+    plain = run_command("leg")
+    expect run_command("", input: traced)
+      == if max(ys.0, ys.1) < 100 {
+        plain
+      } else {
+        CommandResult { exit_code: 1, stdout: plain.stdout + flag }
+      }
   })
 }
 

@@ -7,7 +7,7 @@ import ./figures { Figure, Kind, check_scale, square_of_span, squared_length }
 import ./findings { Finding, Style, findings_for }
 import ./page { Page, Row, Sizes, Table }
 import ./rerun { accepted_layout }
-import ./survey { ClickId, LandmarkId, Survey }
+import ./survey { ClickId, LandmarkId, Survey, Trace }
 
 const pixel_digits = 2
 const move_header: Row = ["moves", "if this click is 1 px off"]
@@ -114,7 +114,7 @@ spec fn is_never_clicked(survey: Survey, id: LandmarkId) -> Bool {
     and every click in survey.clicks { click.landmark != id }
 }
 
-pub fn report_on(survey: Survey, style: Style) -> Page {
+pub fn report_on(survey: Survey, traces: [Trace], style: Style) -> Page {
   proved require survey.is_linked()
 
   claim succeeds == (accepted_layout(survey) is not none)
@@ -140,7 +140,11 @@ pub fn report_on(survey: Survey, style: Style) -> Page {
     accepted_layout(survey) is some(laid_out) and judges_every_reference(result, survey, laid_out)
   }
 
-  claim if succeeds { last Writer.flags returned flags and result.flags == flags }
+  claim if succeeds {
+    last Writer.flags returned flags
+      and last trace_flags returned for_traces
+      and result.flags == flags + for_traces
+  }
 
   layout = lay_out(survey)
   check_scale(survey, layout.places)
@@ -155,7 +159,7 @@ pub fn report_on(survey: Survey, style: Style) -> Page {
     }
   }
 
-  written
+  Page { ..written, flags: written.flags + trace_flags(survey, writer.layout, traces) }
 }
 
 fn Writer.page(self) -> Page {
@@ -282,6 +286,19 @@ fn unclicked_flags(survey: Survey) -> List<Text> {
   for id: LandmarkId, landmark in survey.landmarks {
     if landmark.known is not none and not is_clicked[id] {
       flags.push("{landmark.name} is known, but no photo clicks it.")
+    }
+  }
+
+  flags
+}
+
+fn trace_flags(survey: Survey, layout: Layout, traces: [Trace]) -> List<Text> {
+  var flags = List<Text>()
+  for trace in traces {
+    mapping = layout.mapping_of(trace.photo)
+    if trace.pixels.any(pixel => mapping.apply(pixel) is none) {
+      name = "{trace.name} in {survey.photos[trace.photo].name}"
+      flags.push("The trace {name} reaches the slab's horizon, so it isn't all drawn.")
     }
   }
 
