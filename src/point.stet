@@ -82,6 +82,10 @@ pub fn Point.minus(self, other: Point) -> Point {
   }
 }
 
+pub fn Point.halfway_to(self, other: Point) -> Point {
+  Point { vector: @vector.times(other.vector.w).plus(other.vector.times(@vector.w)) }
+}
+
 // The square of the distance between two points.
 pub spec fn Point.separation(self, other: Point) -> Rational {
   opaque
