@@ -90,6 +90,10 @@ pub fn Fraction.min(take self, take other: Fraction) -> Fraction {
   if @compare(other) <= 0 { self } else { other }
 }
 
+pub fn Fraction.max(take self, take other: Fraction) -> Fraction {
+  if @compare(other) <= 0 { other } else { self }
+}
+
 pub fn Fraction.times(self, other: Fraction) -> Fraction {
   claim result.value() == @value().times(other.value())
 
@@ -199,14 +203,22 @@ pub fn Fraction.decimal_rounded_up(self, places: Size) -> Text {
 pub fn Fraction.root_decimal(self, places: Size) -> Text {
   claim @value().root_rounds_to(result, places)
 
+  with_point(@nearest_root(places), places)
+}
+
+// Like `root_decimal`, for the root plus a whole number.
+pub fn Fraction.root_decimal_plus(self, whole: Int, places: Size) -> Text {
+  with_point(@nearest_root(places).add(power_of_ten(places).mul_int(whole)), places)
+}
+
+fn Fraction.nearest_root(self, places: Size) -> Integer {
+  claim is_nearest_root(result.value(), @value(), power(10, places))
+
   // Every tie has just one more place, so cutting the root off there can't move it across one.
   cut_off = Fraction { numerator: @scaled_root(places + 1), denominator: power_of_ten(places + 1) }
-  text = cut_off.decimal(places)
-  proof if count_in(text, places) is some(count) {
-    one_more_place_is_enough(@value(), power(10, places), cut_off.value().above, count)
-  }
-
-  text
+  count = cut_off.scaled(places, :half_up)
+  proof one_more_place_is_enough(@value(), power(10, places), cut_off.value().above, count.value())
+  count
 }
 
 spec fn Rational.spelling(self) -> [u8] {
