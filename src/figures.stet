@@ -239,7 +239,8 @@ pub fn squared_length(places: Places, span: Span) -> Fraction? {
   (try places[span.from]).squared_distance(try places[span.to])
 }
 
-fn squared_scale(survey: Survey, places: Places) -> Fraction? {
+// The square of the true length of one unit of the known positions.
+pub fn squared_scale(survey: Survey, places: Places) -> Fraction? {
   measured = (try survey.scale).measured else return Fraction.whole(1)
   measured.length.times(measured.length).over(try squared_length(places, measured.span))
 }

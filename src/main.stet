@@ -1,14 +1,15 @@
 // truelen [FILE]
 //
-// Reads a survey of a slab's photos, and prints its true lengths and ratios.
+// Reads a survey of a slab's photos, and prints its true lengths and ratios, or draws it.
 import cli
 import io
 import system
+import ./drawing { draw }
 import ./findings { Digits, Style }
-import ./page { Page }
 import ./parser { parse }
 import ./report { report_on }
 import ./survey { Input, Problem }
+import ./svg { svg_of }
 
 // Recovers the true proportions of a flat fossil from slanted photos. FILE, or standard input, has:
 //   known POINT X Y                 a reference point's position on the slab
@@ -23,7 +24,8 @@ data Options {
   file: cli.FileOrDash?,
   digits: Digits = 3,  // show N decimal places
   exact: Bool,         // show fractions and square roots in place of decimals
-}
+  svg: Bool,           // print a drawing, true to scale, in place of the report
+} where not (svg and exact), "--svg can't be used with --exact"
 
 Options is cli.Cli {
   file as "FILE", digits as "-d --digits", exact as "-e --exact"
@@ -33,12 +35,18 @@ const exit_flagged: u8 = 1
 const exit_refused: u8 = 2
 const exit_output_lost: u8 = 3
 
-fn read_and_solve(options: Options) -> Page {
+data Output { text: Text, flags: List<Text> }
+
+fn read_and_solve(options: Options) -> Output {
   path = if options.file is some(file) { file.path() } else { none }
   text = io.reader_or_stdin(path).read_all().into_text()
     else fail Problem { line: none, message: "the input isn't UTF-8 text" }
   Input { survey, traces } = parse(text)
-  report_on(survey, traces, Style { digits: options.digits, is_exact: options.exact })
+
+  // The drawing is first, so that a wrong unit is refused without waiting for the moves.
+  picture = if options.svg { some(svg_of(draw(survey, traces), options.digits)) } else { none }
+  page = report_on(survey, traces, Style { digits: options.digits, is_exact: options.exact })
+  Output { text: picture else page.text(), flags: page.flags }
 }
 
 fn refuse(problem: Problem) -> u8 {
@@ -47,15 +55,20 @@ fn refuse(problem: Problem) -> u8 {
 }
 
 fn main() -> u8 {
-  // Unless output is lost, the report is just what's printed, and any flag makes the exit code 1.
-  claim report_on.calls.size <= 1
+  // Unless output is lost, any flag of the report's makes the exit code 1, with or without --svg.
+  claim report_on.calls.size <= 1 and svg_of.calls.size <= 1
   claim every report_on(_, _, _) returned page {
-    if io.with_stdout failed _ {
-      result == 3
-    } else {
-      io.printed() == page.text().bytes and result == if page.flags.is_empty() { 0 } else { 1 }
-    }
+    result == if io.with_stdout failed _ { 3 } else if page.flags.is_empty() { 0 } else { 1 }
   }
+
+  // The drawing, or else the report, is just what's printed.
+  claim io.with_stdout failed _
+    or svg_of called
+    or every report_on(_, _, _) returned page { io.printed() == page.text().bytes }
+
+  claim io.with_stdout failed _
+    or report_on failed _
+    or every svg_of(_, _) returned picture { io.printed() == picture.bytes }
 
   // The report is on the survey that was read, in the style that was asked for.
   claim before report_on(survey, traces, style) {
@@ -69,19 +82,25 @@ fn main() -> u8 {
   claim cli.read failed _ or report_on returned _ or result == 2
 
   // A survey that's refused prints nothing.
-  claim if parse failed _ or report_on failed _ { result == 2 and io.printed() == "".bytes }
+  claim if parse failed _ or draw failed _ or report_on failed _ {
+    result == 2 and io.printed() == "".bytes
+  }
 
   options = cli.read<Options>("truelen") catch e { return cli.report(e) }
-  page = read_and_solve(options) catch e {
+  output = read_and_solve(options) catch e {
     return match e {
       Problem(problem) => refuse(problem)
       io.Error(reason) => io.report(exit_refused, "truelen: {reason}")
     }
   }
 
-  io.with_stdout(add => add(page.text())) catch e {
+  io.with_stdout(add => add(output.text)) catch e {
     return io.report(exit_output_lost, "truelen: the output is incomplete: {e}")
   }
 
-  if page.flags.is_empty() { 0 } else { exit_flagged }
+  if options.svg {
+    for flag in output.flags { io.print_error(flag) }
+  }
+
+  if output.flags.is_empty() { 0 } else { exit_flagged }
 }

@@ -735,6 +735,173 @@ test "a trace adds nothing to a report but its flag" (xs: (i8, i8), ys: (u8, u8)
   })
 }
 
+test "a drawing is life-size, and its y runs up if down would mirror the photo" with scenarios {
+  survey = """
+    unit mm
+    known card1 0 0
+    known card2 80 0
+    known card3 80 50
+    known card4 0 50
+    known card-dot 20 35
+    photo overview
+    click card1 420 2700
+    click card2 2035 2771
+    click card3 2094 1970
+    click card4 615 1881
+    click card-dot 948 2134
+    click hip 1153 1086
+    click knee 1978 932
+    click pit 2370 1813
+    click crack 3139 1751
+    click chip 3025 770
+    click shell 2307 798
+    trace femur 1120 1030 1560 985 1990 875 2015 980 1575 1035 1150 1145 1120 1030
+    photo foot
+    click pit 1110 2489
+    click crack 2132 2091
+    click chip 1558 435
+    click shell 494 744
+    click knee 62 1119
+    click ankle 1773 1570
+    click toe 2419 986
+    trace claw 2419 986 2500 900 2600 880 2690 930
+    bone femur hip knee
+    bone tibia knee ankle
+    bone foot ankle toe
+
+    """
+
+  with_tool(() => {
+    expect run_command("--svg", input: survey) == CommandResult {
+      stdout: """
+        <svg xmlns="http://www.w3.org/2000/svg" width="219.395mm" height="190.366mm" viewBox="0 0 219.395 190.366" font-family="sans-serif" font-size="3">
+        <g id="traces" fill="none" stroke="black" stroke-width="0.25">
+        <polyline points="37.437,55.935 62.961,49.439 88.427,37.191 90.592,45.991 64.298,53.460 40.489,64.904 37.437,55.935"><title>femur</title></polyline>
+        <polyline points="186.294,52.092 191.101,48.562 195.940,48.319 199.395,51.393"><title>claw</title></polyline>
+        </g>
+        <g id="bones" stroke="steelblue" stroke-width="0.5">
+        <line x1="39.997" y1="60.218" x2="88.026" y2="42.171"/>
+        <line x1="88.026" y1="42.171" x2="151.149" y2="74.204"/>
+        <line x1="151.149" y1="74.204" x2="186.294" y2="52.092"/>
+        </g>
+        <g id="points">
+        <circle cx="20.000" cy="170.366" r="0.6"/>
+        <circle cx="100.000" cy="170.366" r="0.6"/>
+        <circle cx="100.000" cy="120.366" r="0.6"/>
+        <circle cx="20.000" cy="120.366" r="0.6"/>
+        <circle cx="40.000" cy="135.366" r="0.6"/>
+        <circle cx="39.997" cy="60.218" r="0.6"/>
+        <circle cx="88.026" cy="42.171" r="0.6"/>
+        <circle cx="115.030" cy="108.338" r="0.6"/>
+        <circle cx="160.153" cy="100.277" r="0.6"/>
+        <circle cx="155.236" cy="20.000" r="0.6"/>
+        <circle cx="108.092" cy="28.106" r="0.6"/>
+        <circle cx="151.149" cy="74.204" r="0.6"/>
+        <circle cx="186.294" cy="52.092" r="0.6"/>
+        </g>
+        <g id="names" text-anchor="middle">
+        <text x="20.000" y="170.366" dy="-1.5">card1</text>
+        <text x="100.000" y="170.366" dy="-1.5">card2</text>
+        <text x="100.000" y="120.366" dy="-1.5">card3</text>
+        <text x="20.000" y="120.366" dy="-1.5">card4</text>
+        <text x="40.000" y="135.366" dy="-1.5">card-dot</text>
+        <text x="39.997" y="60.218" dy="-1.5">hip</text>
+        <text x="88.026" y="42.171" dy="-1.5">knee</text>
+        <text x="115.030" y="108.338" dy="-1.5">pit</text>
+        <text x="160.153" y="100.277" dy="-1.5">crack</text>
+        <text x="155.236" y="20.000" dy="-1.5">chip</text>
+        <text x="108.092" y="28.106" dy="-1.5">shell</text>
+        <text x="151.149" y="74.204" dy="-1.5">ankle</text>
+        <text x="186.294" y="52.092" dy="-1.5">toe</text>
+        <text x="64.011" y="51.195" dy="-1.5">femur</text>
+        <text x="119.587" y="58.188" dy="-1.5">tibia</text>
+        <text x="168.722" y="63.148" dy="-1.5">foot</text>
+        </g>
+        <g id="scale">
+        <line x1="20.000" y1="180.366" x2="70.000" y2="180.366" stroke="black" stroke-width="0.5"/>
+        <text x="20.000" y="180.366" dy="-1.5">50 mm</text>
+        </g>
+        </svg>
+
+        """,
+    }
+  })
+}
+
+test "with no known length, a drawing is 180 mm long and has a note for a bar" with scenarios {
+  survey = """
+    known a 0 0
+    known b 10 0
+    known c 10 10
+    known d 0 10
+    photo s
+    click a 0 0
+    click b 1000 0
+    click c 750 500
+    click d 250 500
+    click hip 330 210
+    click knee 560 640
+    trace rib -200 100 420 160 500 300
+    bone femur hip knee
+
+    """
+
+  with_tool(() => {
+    expect run_command("--svg", input: survey) == CommandResult {
+      stdout: """
+        <svg xmlns="http://www.w3.org/2000/svg" width="169.375mm" height="220.000mm" viewBox="0 0 169.375 220.000" font-family="sans-serif" font-size="3">
+        <g id="traces" fill="none" stroke="black" stroke-width="0.25">
+        <polyline points="20.000,31.250 89.107,39.286 98.750,63.393"><title>rib</title></polyline>
+        </g>
+        <g id="bones" stroke="steelblue" stroke-width="0.5">
+        <line x1="76.962" y1="46.915" x2="115.625" y2="200.000"/>
+        </g>
+        <g id="points">
+        <circle cx="48.125" cy="20.000" r="0.6"/>
+        <circle cx="149.375" cy="20.000" r="0.6"/>
+        <circle cx="149.375" cy="121.250" r="0.6"/>
+        <circle cx="48.125" cy="121.250" r="0.6"/>
+        <circle cx="76.962" cy="46.915" r="0.6"/>
+        <circle cx="115.625" cy="200.000" r="0.6"/>
+        </g>
+        <g id="names" text-anchor="middle">
+        <text x="48.125" y="20.000" dy="-1.5">a</text>
+        <text x="149.375" y="20.000" dy="-1.5">b</text>
+        <text x="149.375" y="121.250" dy="-1.5">c</text>
+        <text x="48.125" y="121.250" dy="-1.5">d</text>
+        <text x="76.962" y="46.915" dy="-1.5">hip</text>
+        <text x="115.625" y="200.000" dy="-1.5">knee</text>
+        <text x="96.294" y="123.457" dy="-1.5">femur</text>
+        </g>
+        <g id="scale">
+        <text x="20.000" y="210.000" dy="-1.5">Shape only: no length is known.</text>
+        </g>
+        </svg>
+
+        """,
+    }
+  })
+}
+
+test "a drawing is refused if the report is, or for its unit, or with --exact" with scenarios {
+  with_tool(() => {
+    in_cubits = "unit cubits\n{card}{slanted}"
+    expect run_command("", input: in_cubits).exit_code == 0
+    expect run_command("--svg", input: in_cubits)
+      == refusal("line 1: to draw, the unit has to be mm, cm, m or in, and not cubits")
+    for text in [
+      in_cubits.replace("75 50", "50 0"),
+      "{card}{slanted}click e 0 100\nlength a e 1 ft",
+    ] {
+      refused = run_command("", input: text)
+      expect refused.exit_code == 2 and run_command("--svg", input: text) == refused
+    }
+
+    ran = run_command("leg --svg --exact")
+    expect ran.exit_code == 2 and ran.stdout == "" and ran.stderr.contains("with --exact")
+  })
+}
+
 const example: [u8] = embed "../examples/hindlimb.txt"
 
 // The example's pixels were made from bones of 51.3, 70.7 and 41.3 mm, and then rounded.

@@ -1,0 +1,45 @@
+// The flattened fossil on a page, true to scale.
+import big { Integer }
+import ./bar { Bar }
+import ./chain { lay_out }
+import ./figures { check_scale, squared_scale }
+import ./fraction { Fraction }
+import ./sheet { Sheet }
+import ./sketch { Sketch }
+import ./survey { Problem, Scale, Survey, Trace }
+
+// There's no bar if no length is known.
+pub data Drawing { sketch: Sketch, sheet: Sheet, bar: Bar? }
+
+pub fn draw(survey: Survey, traces: [Trace]) -> Drawing {
+  proved require survey.is_linked()
+
+  layout = lay_out(survey)
+  check_scale(survey, layout.places)
+  sketch = Sketch(survey, layout, traces)
+
+  // A photo's y runs down, as the page's does.
+  is_y_up = layout.frames[0].mapping.handedness() < 0
+  scale = survey.scale
+    else return Drawing { sketch, sheet: Sheet(sketch.places(), is_y_up, none), bar: none }
+
+  unit_length = millimetres_in(scale)
+  in_units = squared_scale(survey, layout.places) else panic("the scale was checked")
+  sheet = Sheet(sketch.places(), is_y_up, in_units.times(unit_length.times(unit_length)))
+  Drawing { sketch, sheet, bar: Bar(scale.unit, unit_length) }
+}
+
+fn millimetres_in(scale: Scale) -> Fraction {
+  tenths = match scale.unit {
+    "mm" => 10
+    "cm" => 100
+    "m" => 10_000
+    "in" => 254
+    else => fail Problem {
+      line: scale.line,
+      message: "to draw, the unit has to be mm, cm, m or in, and not {scale.unit}",
+    }
+  }
+
+  Fraction { numerator: Integer.from_int(tenths), denominator: Integer.from_int(10) }
+}
