@@ -11,7 +11,23 @@ import ./survey { Problem, Scale, Survey, Trace }
 // There's no bar if no length is known.
 pub data Drawing { sketch: Sketch, sheet: Sheet, bar: Bar? }
 
-pub fn draw(survey: Survey, traces: [Trace]) -> Drawing {
+// How many times life-size to draw.
+pub data Zoom { factor: Fraction } where factor.numerator.sign() > 0
+
+pub Zoom is Shown {
+  fn text(self) -> Text { "{@factor.numerator}/{@factor.denominator}" }
+}
+
+pub Zoom is FromText {
+  misfit = "must be a number above 0, such as 1/4 or 2.5"
+
+  fn read(text: Str) -> Zoom? {
+    factor = try Fraction.parse(text)
+    if factor.numerator.sign() > 0 { Zoom { factor } } else { none }
+  }
+}
+
+pub fn draw(survey: Survey, traces: [Trace], zoom: Zoom?) -> Drawing {
   proved require survey.is_linked()
 
   layout = lay_out(survey)
@@ -20,10 +36,15 @@ pub fn draw(survey: Survey, traces: [Trace]) -> Drawing {
 
   // A photo's y runs down, as the page's does.
   is_y_up = layout.frames[0].mapping.handedness() < 0
-  scale = survey.scale
-    else return Drawing { sketch, sheet: Sheet(sketch.places(), is_y_up, none), bar: none }
+  scale = survey.scale else {
+    if zoom is not none {
+      fail Problem { line: none, message: "--scale needs a known length, from unit or length" }
+    }
 
-  unit_length = millimetres_in(scale)
+    return Drawing { sketch, sheet: Sheet(sketch.places(), is_y_up, none), bar: none }
+  }
+
+  unit_length = millimetres_in(scale).times(zoom?.factor else Fraction.whole(1))
   in_units = squared_scale(survey, layout.places) else panic("the scale was checked")
   sheet = Sheet(sketch.places(), is_y_up, in_units.times(unit_length.times(unit_length)))
   Drawing { sketch, sheet, bar: Bar(scale.unit, unit_length) }

@@ -4,7 +4,7 @@
 import cli
 import io
 import system
-import ./drawing { draw }
+import ./drawing { Zoom, draw }
 import ./findings { Digits, Style }
 import ./parser { parse }
 import ./report { report_on }
@@ -25,10 +25,13 @@ data Options {
   digits: Digits = 3,  // show N decimal places
   exact: Bool,         // show fractions and square roots in place of decimals
   svg: Bool,           // print a drawing, true to scale, in place of the report
-} where not (svg and exact), "--svg can't be used with --exact"
+  scale: Zoom?,        // draw at N times life-size, such as 1/4 or 2.5
+}
+  where not (svg and exact), "--svg can't be used with --exact",
+    svg or scale is none, "--scale needs --svg"
 
 Options is cli.Cli {
-  file as "FILE", digits as "-d --digits", exact as "-e --exact"
+  file as "FILE", digits as "-d --digits", exact as "-e --exact", scale as "--scale N"
 }
 
 const exit_flagged: u8 = 1
@@ -44,7 +47,12 @@ fn read_and_solve(options: Options) -> Output {
   Input { survey, traces } = parse(text)
 
   // The drawing is first, so that a wrong unit is refused without waiting for the moves.
-  picture = if options.svg { some(svg_of(draw(survey, traces), options.digits)) } else { none }
+  picture = if options.svg {
+    some(svg_of(draw(survey, traces, options.scale), options.digits))
+  } else {
+    none
+  }
+
   page = report_on(survey, traces, Style { digits: options.digits, is_exact: options.exact })
   Output { text: picture else page.text(), flags: page.flags }
 }

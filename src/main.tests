@@ -902,6 +902,83 @@ test "a drawing is refused if the report is, or for its unit, or with --exact" w
   })
 }
 
+test "--scale multiplies the size, and a narrow page is widened" with scenarios {
+  survey = """
+    unit in
+    known a 0 0
+    known b 10 0
+    known c 10 10
+    known d 0 10
+    photo s
+    click a 0 0
+    click b 1000 0
+    click c 750 500
+    click d 250 500
+    click <hip> 130 210
+    click knee 560 640
+    trace r&d 100 -100 400 -150 700 -60
+    bone tib&fib <hip> knee
+
+    """
+
+  with_tool(() => {
+    expect run_command("--svg --scale 1/8 --digits 1", input: survey) == CommandResult {
+      stdout: """
+        <svg xmlns="http://www.w3.org/2000/svg" width="90.0mm" height="100.6mm" viewBox="0 0 90.0 100.6" font-family="sans-serif" font-size="3">
+        <g id="traces" fill="none" stroke="black" stroke-width="0.25">
+        <polyline points="24.3,21.3 33.1,20.0 41.9,22.3"><title>r&amp;d</title></polyline>
+        </g>
+        <g id="bones" stroke="steelblue" stroke-width="0.5">
+        <line x1="21.0" y1="32.6" x2="41.2" y2="80.6"/>
+        </g>
+        <g id="points">
+        <circle cx="20.0" cy="24.1" r="0.6"/>
+        <circle cx="51.8" cy="24.1" r="0.6"/>
+        <circle cx="51.8" cy="55.9" r="0.6"/>
+        <circle cx="20.0" cy="55.9" r="0.6"/>
+        <circle cx="21.0" cy="32.6" r="0.6"/>
+        <circle cx="41.2" cy="80.6" r="0.6"/>
+        </g>
+        <g id="names" text-anchor="middle">
+        <text x="20.0" y="24.1" dy="-1.5">a</text>
+        <text x="51.8" y="24.1" dy="-1.5">b</text>
+        <text x="51.8" y="55.9" dy="-1.5">c</text>
+        <text x="20.0" y="55.9" dy="-1.5">d</text>
+        <text x="21.0" y="32.6" dy="-1.5">&lt;hip&gt;</text>
+        <text x="41.2" y="80.6" dy="-1.5">knee</text>
+        <text x="31.1" y="56.6" dy="-1.5">tib&amp;fib</text>
+        </g>
+        <g id="scale">
+        <line x1="20.0" y1="90.6" x2="51.8" y2="90.6" stroke="black" stroke-width="0.5"/>
+        <text x="20.0" y="90.6" dy="-1.5">10 in</text>
+        </g>
+        </svg>
+
+        """,
+    }
+  })
+}
+
+test "--scale has to be above 0, and needs --svg and a known length" with scenarios {
+  with_tool(() => {
+    for (args, message) in [
+      ("--svg --scale 0", "above 0"),
+      ("--svg --scale -1/4", "above 0"),
+      ("--svg --scale 1/0", "above 0"),
+      ("--svg --scale half", "above 0"),
+      ("--scale 1", "--scale needs --svg"),
+    ] {
+      ran = run_command("leg {args}")
+      expect ran.exit_code == 2 and ran.stdout == "" and ran.stderr.contains(message)
+    }
+
+    for scale in [1, 2] {
+      expect run_command("--svg --scale {scale}", input: "{card}{slanted}{leg}")
+        == refusal("--scale needs a known length, from unit or length")
+    }
+  })
+}
+
 const example: [u8] = embed "../examples/hindlimb.txt"
 
 // The example's pixels were made from bones of 51.3, 70.7 and 41.3 mm, and then rounded.
