@@ -979,6 +979,112 @@ test "--scale has to be above 0, and needs --svg and a known length" with scenar
   })
 }
 
+test "a measured length makes the drawing life-size" with scenarios {
+  survey = """
+    known a 0 0
+    known b 10 0
+    known c 10 10
+    known d 0 10
+    photo s
+    click a 0 0
+    click b 1000 0
+    click c 750 500
+    click d 250 500
+    click hip 330 210
+    click knee 560 640
+    trace rib 300 100 420.5 160 500 901/3
+    length a c 12.5 cm
+    bone femur hip knee
+
+    """
+
+  with_tool(() => {
+    expect run_command("--svg", input: survey) == CommandResult {
+      stdout: """
+        <svg xmlns="http://www.w3.org/2000/svg" width="128.388mm" height="197.135mm" viewBox="0 0 128.388 197.135" font-family="sans-serif" font-size="3">
+        <g id="traces" fill="none" stroke="black" stroke-width="0.25">
+        <polyline points="44.552,29.821 55.829,36.836 64.194,57.941"><title>rib</title></polyline>
+        </g>
+        <g id="bones" stroke="steelblue" stroke-width="0.5">
+        <line x1="45.174" y1="43.496" x2="78.926" y2="177.135"/>
+        </g>
+        <g id="points">
+        <circle cx="20.000" cy="20.000" r="0.6"/>
+        <circle cx="108.388" cy="20.000" r="0.6"/>
+        <circle cx="108.388" cy="108.388" r="0.6"/>
+        <circle cx="20.000" cy="108.388" r="0.6"/>
+        <circle cx="45.174" cy="43.496" r="0.6"/>
+        <circle cx="78.926" cy="177.135" r="0.6"/>
+        </g>
+        <g id="names" text-anchor="middle">
+        <text x="20.000" y="20.000" dy="-1.5">a</text>
+        <text x="108.388" y="20.000" dy="-1.5">b</text>
+        <text x="108.388" y="108.388" dy="-1.5">c</text>
+        <text x="20.000" y="108.388" dy="-1.5">d</text>
+        <text x="45.174" y="43.496" dy="-1.5">hip</text>
+        <text x="78.926" y="177.135" dy="-1.5">knee</text>
+        <text x="62.050" y="110.315" dy="-1.5">femur</text>
+        </g>
+        <g id="scale">
+        <line x1="20.000" y1="187.135" x2="70.000" y2="187.135" stroke="black" stroke-width="0.5"/>
+        <text x="20.000" y="187.135" dy="-1.5">5 cm</text>
+        </g>
+        </svg>
+
+        """,
+    }
+  })
+}
+
+test "a drawing stops at the horizon, and its flags go to standard error" with scenarios {
+  with_tool(() => {
+    expect run_command("--svg", input: past_the_horizon) == CommandResult {
+      exit_code: 1,
+      stderr: """
+        far is on or beyond the slab's horizon in s, so it isn't measured there.
+        spare is known, but no photo clicks it.
+        The trace tail in s reaches the slab's horizon, so it isn't all drawn.
+
+        """,
+      stdout: """
+        <svg xmlns="http://www.w3.org/2000/svg" width="160.000mm" height="172.558mm" viewBox="0 0 160.000 172.558" font-family="sans-serif" font-size="3">
+        <g id="traces" fill="none" stroke="black" stroke-width="0.25">
+        <polyline points="57.500,45.000 61.667,86.667"><title>tail</title></polyline>
+        <polyline points="92.222,142.222 98.571,62.857"><title>tail</title></polyline>
+        </g>
+        <g id="bones" stroke="steelblue" stroke-width="0.5">
+        <line x1="48.481" y1="46.582" x2="83.953" y2="152.558"/>
+        </g>
+        <g id="points">
+        <circle cx="20.000" cy="20.000" r="0.6"/>
+        <circle cx="120.000" cy="20.000" r="0.6"/>
+        <circle cx="120.000" cy="120.000" r="0.6"/>
+        <circle cx="20.000" cy="120.000" r="0.6"/>
+        <circle cx="140.000" cy="50.000" r="0.6"/>
+        <circle cx="48.481" cy="46.582" r="0.6"/>
+        <circle cx="83.953" cy="152.558" r="0.6"/>
+        </g>
+        <g id="names" text-anchor="middle">
+        <text x="20.000" y="20.000" dy="-1.5">a</text>
+        <text x="120.000" y="20.000" dy="-1.5">b</text>
+        <text x="120.000" y="120.000" dy="-1.5">c</text>
+        <text x="20.000" y="120.000" dy="-1.5">d</text>
+        <text x="140.000" y="50.000" dy="-1.5">spare</text>
+        <text x="48.481" y="46.582" dy="-1.5">hip</text>
+        <text x="83.953" y="152.558" dy="-1.5">knee</text>
+        <text x="66.217" y="99.570" dy="-1.5">femur</text>
+        </g>
+        <g id="scale">
+        <line x1="20.000" y1="162.558" x2="70.000" y2="162.558" stroke="black" stroke-width="0.5"/>
+        <text x="20.000" y="162.558" dy="-1.5">5 cm</text>
+        </g>
+        </svg>
+
+        """,
+    }
+  })
+}
+
 const example: [u8] = embed "../examples/hindlimb.txt"
 
 // The example's pixels were made from bones of 51.3, 70.7 and 41.3 mm, and then rounded.

@@ -11,14 +11,18 @@ import random
 import re
 import subprocess
 from collections import namedtuple
+from decimal import ROUND_HALF_UP, Decimal, getcontext
 from fractions import Fraction
 from functools import cache
-from itertools import combinations
+from itertools import combinations, groupby
+from xml.etree import ElementTree
 
 KNOWN = {"a": (0, 0), "b": (80, 0), "c": (80, 50), "d": (0, 50), "e": (30, 20)}
 NEIGHBORS = [(x, y) for x in (-1, 0, 1) for y in (-1, 0, 1) if x or y]
 BONES = {"near": ("tip0", "link0.0"), "across": ("tip0", "tip2"), "far": ("tip1", "tip2")}
 DIGITS = 6
+MILLIMETRES = {"mm": 1, "cm": 10, "m": 1000, "in": Fraction("25.4")}
+getcontext().prec = 120
 
 # A true length is that of the first bone. Without one, the known positions are in mm.
 Survey = namedtuple("Survey", "known photos bones true_length")
@@ -211,16 +215,22 @@ def untidy_survey(rng, size, count):
     return Survey(known, photos, bones, rng.choice([None, 75]))
 
 
-def run(survey, *options):
+def execute(survey, options, unit="mm", traces=()):
     known, photos, bones, true_length = survey
     ends = " ".join(next(iter(bones.values())))
-    lines = [f"length {ends} {true_length} mm" if true_length else "unit mm"]
+    lines = [f"length {ends} {true_length} {unit}" if true_length else f"unit {unit}"] if unit else []
     lines += [f"known {name} {x} {y}" for name, (x, y) in known.items()]
     lines += [f"bone {bone} {a} {b}" for bone, (a, b) in bones.items()]
     for photo, clicks in photos.items():
         lines += [f"photo {photo}"] + [f"click {name} {x} {y}" for name, (x, y) in clicks.items()]
-    command = [os.environ["PROGRAM"], "--digits", str(DIGITS), *options]
-    done = subprocess.run(command, input="\n".join(lines), capture_output=True, text=True)
+        for name, pixels in ((name, pixels) for on, name, pixels in traces if on == photo):
+            lines.append(f"trace {name} " + " ".join(f"{x} {y}" for x, y in pixels))
+    command = [os.environ["PROGRAM"], *options]
+    return subprocess.run(command, input="\n".join(lines), capture_output=True, encoding="utf-8")
+
+
+def run(survey, *options):
+    done = execute(survey, ["--digits", str(DIGITS), *options])
     rows = [re.split(" {2,}", line) for line in done.stdout.splitlines()]
     return done.returncode, {row[0]: row[1:] for row in rows}
 
@@ -281,6 +291,105 @@ def compare_untidy(survey):
     return events
 
 
+def decimal(number):
+    return Decimal(number.numerator) / number.denominator
+
+
+def winding(a, b, c):
+    return (b[0] - a[0]) * (c[1] - a[1]) - (c[0] - a[0]) * (b[1] - a[1])
+
+
+def model_drawing(survey, traces, unit, scale, digits):
+    """Returns the page's size, each group's elements as numbers and text, and the traces' flags."""
+    places, _, plan = fresh_run(survey)
+    quads = {p: (quad(survey.photos[p], four), quad(places, four)) for p, (four, _) in plan.items()}
+    clicked = [name for clicks in survey.photos.values() for name in clicks]
+    points = {name: places[name] for name in [*survey.known, *clicked] if places[name]}
+    bones = {n: quad(points, ends) for n, ends in survey.bones.items() if points.keys() >= {*ends}}
+    pieces, flags = [], []
+    for photo, name, pixels in traces:
+        landed = [solve(*quads[photo])(*pixel) for pixel in pixels]
+        runs = [list(run) for is_on_slab, run in groupby(landed, bool) if is_on_slab]
+        pieces += [(name, run) for run in runs if len(run) > 1]
+        if None in landed:
+            flags.append(
+                f"The trace {name} in {photo} reaches the slab's horizon, so it isn't all drawn."
+            )
+
+    xs, ys = zip(*points.values(), *(place for _, run in pieces for place in run))
+    sides = max(xs) - min(xs), max(ys) - min(ys)
+    in_photo, on_slab = next(iter(quads.values()))
+    top = min(ys) if winding(*in_photo[:3]) * winding(*on_slab[:3]) > 0 else max(ys)
+    per_unit = unit and MILLIMETRES[unit] * scale
+    square = Fraction(per_unit or Fraction(180) / max(sides)) ** 2
+    if unit and survey.true_length:
+        squared_length = sum((a - b) ** 2 for a, b in zip(*next(iter(bones.values()))))
+        square *= Fraction(survey.true_length**2) / squared_length
+
+    def on_page(length):
+        return decimal(length**2 * square).sqrt()
+
+    def rounded(*numbers):
+        last_place = Decimal(1).scaleb(-digits)
+        return [f"{Decimal(n).quantize(last_place, ROUND_HALF_UP):f}" for n in numbers]
+
+    def at(*some):
+        return [n for x, y in some for n in rounded(20 + on_page(x - min(xs)), 20 + on_page(y - top))]
+
+    height = 40 + on_page(sides[1])
+    middles = {n: [Fraction(a + b) / 2 for a, b in zip(*ends)] for n, ends in bones.items()}
+    groups = {
+        "traces": [(at(*run), name) for name, run in pieces],
+        "bones": [(at(*ends), "") for ends in bones.values()],
+        "points": [(at(place), "") for place in points.values()],
+        "names": [(at(place), name) for name, place in (points | middles).items()],
+        "scale": [(rounded(20, height - 10), "Shape only: no length is known.")],
+    }
+    if unit:
+        lengths = [digit * Fraction(10) ** power for digit in (1, 2, 5) for power in range(-9, 9)]
+        bar = max(length for length in lengths if length * per_unit <= 50)
+        groups["scale"] = [
+            (rounded(20, height - 10, 20 + decimal(bar * per_unit), height - 10), ""),
+            (rounded(20, height - 10), f"{decimal(bar):f} {unit}"),
+        ]
+    return rounded(max(90, 40 + on_page(sides[0])), height), groups, flags
+
+
+def read_element(element):
+    numbers = [element.get(key, "") for key in "points x1 y1 x2 y2 cx cy x y".split()]
+    return " ".join(numbers).replace(",", " ").split(), "".join(element.itertext())
+
+
+def compare_drawing(survey, rng):
+    def pixel():
+        return rng.randint(-300, 300), Fraction(rng.randint(-900, 900), rng.randint(1, 3))
+
+    if rng.random() < 0.5:
+        survey = survey._replace(known={name: (x, -y) for name, (x, y) in survey.known.items()})
+    traces = [
+        (photo, name, [pixel() for _ in range(rng.randint(2, 9))])
+        for photo in survey.photos
+        for name in rng.sample(["n1", "one", "<a&b>", "]]>", "'\"", "&amp;", "côte"], 2)
+    ]
+    unit, digits = rng.choice([None, *MILLIMETRES]), rng.choice([0, 1, 3, 12])
+    scale = Fraction(rng.randint(1, 30), rng.choice([1, 4, 300]))
+    options = ["--svg", "--digits", str(digits)] + (["--scale", str(scale)] if unit else [])
+    done, report = execute(survey, options, unit, traces), execute(survey, [], unit, traces)
+    size, groups, flags = model_drawing(survey, traces, unit, scale, digits)
+    svg = ElementTree.fromstring(done.stdout)
+    assert [svg.get("width"), svg.get("height")] == [f"{side}mm" for side in size], survey
+    assert svg.get("viewBox").split() == ["0", "0", *size], survey
+    drawn = [(group.get("id"), list(map(read_element, group))) for group in svg]
+    assert drawn == list(groups.items()), survey
+
+    tables, _, all_flags = report.stdout.partition("\nFlags\n")
+    assert (done.returncode, done.stderr) == (report.returncode, all_flags), survey
+    plain_tables, _, plain_flags = execute(survey, [], unit).stdout.partition("\nFlags\n")
+    assert tables == plain_tables, survey
+    assert all_flags.splitlines() == plain_flags.splitlines() + flags, survey
+    return bool(flags)
+
+
 seen = set()
 for seed in range(4):
     photos = random_photos(random.Random(seed))
@@ -294,3 +403,5 @@ assert 0 < len(solved) < len(surveys), "some surveys should be solved, and some 
 
 seen = set().union(*map(compare_untidy, solved[:36]))
 assert seen == {"same order", "other order", "refused"}, seen
+
+assert {compare_drawing(survey, rng) for survey in solved} == {True, False}, "some should break"

@@ -40,7 +40,14 @@ echo 'click sky 50 100' >> survey
 expect_exit 1 "$PROGRAM" < survey
 expect_text out "sky is on or beyond the slab's horizon"
 
+# U+FFFF is allowed in a name, but not in XML.
+printf 'click <\357\277\277&"]]> 40 40\n' >> survey
+expect_exit 1 "$PROGRAM" --svg survey
+expect_text err "sky is on or beyond the slab's horizon"
+python3 -c 'from xml.etree import ElementTree; ElementTree.parse("out")'
+
 if [ -w /dev/full ]; then
+  expect_exit 3 sh -c '"$PROGRAM" --svg survey > /dev/full'
   expect_exit 3 sh -c '"$PROGRAM" survey > /dev/full'
   expect_text err 'the output is incomplete'
 fi
