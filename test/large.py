@@ -1,9 +1,13 @@
 #!/usr/bin/env python3
-"""Runs surveys far larger than one slab needs, and checks that a far bone is still exact."""
+"""Runs surveys far larger than one slab needs, and checks that a far bone is still exact.
+
+Then it draws 21,000 traced pixels.
+"""
 import os
 import random
 import subprocess
 from fractions import Fraction
+from xml.etree import ElementTree
 
 rng = random.Random(1)
 CORNERS = [(0, 0), (100, 0), (100, 100), (0, 100)]
@@ -13,14 +17,18 @@ def patch(name, left, top):
     return {f"{name}.{i}": (left + x, top + y) for i, (x, y) in enumerate(CORNERS)}
 
 
-def photo(name, left, top, points):
+def photo(name, left, top, points, outline=()):
     """Returns the lines for exact clicks on `points`, from a camera with a random slant."""
     g, h = rng.randint(0, 9), rng.randint(1, 20)
-    lines = [f"photo {name}"]
-    for point, (x, y) in points.items():
+
+    def pixel(x, y):
         x, y = x - left, y - top
         depth = 1 + Fraction(g * x + h * y, 10000)
-        lines.append(f"click {point} {(20 * x + y) / depth} {20 * y / depth}")
+        return f"{(20 * x + y) / depth} {20 * y / depth}"
+
+    lines = [f"photo {name}"] + [f"click {point} {pixel(*at)}" for point, at in points.items()]
+    if outline:
+        lines.append("trace outline " + " ".join(pixel(*at) for at in outline))
     return lines
 
 
@@ -40,13 +48,18 @@ def mosaic(size):
     return lines
 
 
-def expect_length(lines, ends, length):
+def run(option, lines):
     card = [f"known {name} {x} {y}" for name, (x, y) in patch("across0-0", 0, 100).items()]
-    survey = "\n".join(["unit mm", f"bone far {ends}"] + card + lines)
-    command = [os.environ["PROGRAM"], "--exact"]
+    survey = "\n".join(["unit mm"] + card + lines)
+    command = [os.environ["PROGRAM"], option]
     done = subprocess.run(command, input=survey, capture_output=True, text=True, timeout=120)
     assert done.returncode == 0, (done.returncode, done.stderr, done.stdout[-500:])
-    assert ["far", length] in [line.split()[:2] for line in done.stdout.splitlines()]
+    return done.stdout
+
+
+def expect_length(lines, ends, length):
+    report = run("--exact", [f"bone far {ends}"] + lines)
+    assert ["far", length] in [line.split()[:2] for line in report.splitlines()]
 
 
 expect_length(mosaic(5), "across0-0.0 across3-4.0", "1500")
@@ -60,3 +73,10 @@ expect_length(chain, "s1.0 s20.0", "2850")
 crowd = {f"n{i}": (3 * (i % 100), 4 * (i // 100)) for i in range(5000)}
 bones = [f"bone b{i} n{i} n{i + 1}" for i in range(4999)]
 expect_length(photo("crowded", 0, 0, patch("across0-0", 0, 100) | crowd) + bones, "n0 n4949", "245")
+
+outlines = [[(150 * i + j % 200, j // 200) for j in range(7000)] for i in range(3)]
+traced = [photo(f"p{i}", 150 * i, 0, links[i] | links[i + 1], outlines[i]) for i in range(3)]
+drawn = ElementTree.fromstring(run("--svg", sum(traced, [])))[0]
+assert [piece.get("points").split() for piece in drawn] == [
+    [f"{x + 20}.000,{y + 20}.000" for x, y in outline] for outline in outlines
+]
