@@ -2,7 +2,8 @@
 
 Recovers the true proportions of a flat fossil from slanted photos. You give it pixel positions for
 known points and for the ends of bones. It solves each photo's perspective in exact fractions, chains
-photos through shared landmarks, and prints flattened coordinates, lengths and ratios.
+photos through shared landmarks, and prints flattened coordinates, lengths and ratios. It can also
+draw the fossil, flattened and true to scale, for you to trace over.
 
     stet build
     tmp/main examples/hindlimb.txt
@@ -26,7 +27,7 @@ Part of what that prints:
     knee in foot            0.23    30.77  agrees
 
 With no file, it reads standard input. `--digits N` sets the decimal places, and `--exact` prints
-fractions and square roots. It exits with 0 if all is well, 1 if the report ends with flags, 2 if the
+fractions and square roots. It exits with 0 if all is well, 1 if the report has flags, 2 if the
 input is refused, and 3 if the output couldn't be written.
 
 ## The input
@@ -37,6 +38,7 @@ input is refused, and 3 if the output couldn't be written.
 | `length POINT POINT NUMBER UNIT` | Or else: they give only a shape, and this one distance is true. |
 | `photo NAME` | Starts a photo. |
 | `click POINT X Y` | A point's pixel position in that photo. Use the same name in every photo. |
+| `trace NAME X Y X Y ...` | A line through two or more pixels of that photo, such as a bone's outline. |
 | `bone NAME POINT POINT` | A bone and its two ends. |
 | `ratio BONE BONE` | A ratio to give. With none of these, each bone is compared with the first. |
 
@@ -57,7 +59,9 @@ them define its mapping, and every other one is checked. The four are chosen lik
 4. The usable four whose smallest triangle has the largest area in the photo is taken. A tie goes to
    the four whose first member comes earliest, then its second, and so on.
 
-If no four is usable, the survey is refused, with what's wrong with the photo's first four.
+If no four is usable, the survey is refused, with what's wrong with the photo's first four. If
+there's a fifth reference, swapped corners may leave some other four usable. A check then disagrees,
+or a later photo is refused for lack of references, because the wrong mapping's horizon hid them.
 
 ## The report
 - **moves** is the furthest that a number goes when any one click is moved to a neighbouring pixel,
@@ -70,7 +74,8 @@ If no four is usable, the survey is refused, with what's wrong with the photo's 
   check says little. The verdict is `can't tell` if the allowance has no bound, or if it lets a
   reference be further off than the four are apart.
 - **Flags** list references that don't agree, points on or beyond the horizon, unbounded moves,
-  photos that are mirror images of the first, and last, known points that no photo clicks.
+  photos that are mirror images of the first, known points that no photo clicks, and last, traces
+  that reach the horizon.
 
 A check can't see every mistake. A dot at the card's centre still agrees if each corner was given its
 neighbour's name, though the lengths are then wrong, so put it off-centre, as the example does.
@@ -79,6 +84,25 @@ A misspelt click on a known point is flagged if no other click has its right nam
 landmark can't be noticed: it's taken for a new point, and its check is lost.
 
 The slab has to be flat, with the card lying in its plane. Lens distortion isn't corrected.
+
+## The drawing
+    tmp/main --svg examples/hindlimb.txt > hindlimb.svg
+    tmp/main --svg --scale 1/2 examples/hindlimb.txt > half-size.svg
+
+`--svg` prints an SVG in place of the report. The refusals and the exit code are the report's, and
+its flags go to standard error. The drawing has five groups: the traces, the bones, the points, their
+names, and a scale bar. Print it at 100%, and check the bar with a ruler.
+
+- **Traces** are flattened by their own photo's mapping. Their pixels aren't clicks, so they get no
+  rows or moves. A pixel on or beyond the horizon is left out, and the trace breaks there and is
+  flagged. A piece of one pixel isn't drawn.
+- **Size.** The fossil is life-size, times any `--scale`, such as `1/4` or `2.5`. The unit has to be
+  mm, cm, m or in. With no known length, the longer side is 180 mm, a note replaces the bar, and
+  `--scale` is refused.
+- **The page** has 20 mm on every side, and is at least 90 mm wide. Its numbers are in millimetres,
+  rounded to `--digits` places, so `--exact` is refused.
+- **Which way up.** The slab's x runs to the right. Its y runs down, or up if down would mirror the
+  first photo solved.
 
 ## What's proved, and what's tested
 These are proved for every run that finishes, starting from the survey as it was read. The numbers
@@ -135,6 +159,9 @@ A few photos take a few hundredths of a second. Fractions lengthen with each lin
 single chain with 30 points in each photo takes about 1 s for 10 photos, 7 s for 20 and 35 s for 35.
 They lengthen far faster if photo after photo has to mix references from several others, so let each
 share four landmarks that one earlier photo placed. Otherwise the time can double with each photo.
+
+Drawing three photos with 20,000 traced pixels takes about 0.2 s, and with a million, about 5 s. A
+drawing needs the report's flags, so it's never quicker than the report.
 
 A slip that could change a four, or take a point across a horizon, costs a whole run of its own. Those
 are rare, but a chain in which every photo's best fours are nearly tied takes half as long again. The

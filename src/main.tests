@@ -1099,6 +1099,17 @@ test "the README's example is solved, with nothing flagged" with scenarios {
   })
 }
 
+test "the README's example is drawn, with its outlines" with scenarios {
+  with_tool(() => {
+    write_file("hindlimb", example)
+    ran = run_command(each("--svg hindlimb", "--svg --scale 1/2 hindlimb"))
+    expect ran.exit_code == 0 and ran.stderr == ""
+    for name in ["femur", "tibia", "foot", "claw"] {
+      expect ran.stdout.count("<title>{name}</title>") == 1
+    }
+  })
+}
+
 // Gives the example's clicks on card1 to card4 these numbers instead.
 fn example_with_corners(numbers: [Int]) -> Text {
   var text = example.utf8_lossy()
