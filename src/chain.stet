@@ -317,7 +317,14 @@ pub fn lay_out(survey: Survey) -> Layout {
   layout
 }
 
+pub spec fn Layout.mapping(self, photo: PhotoId) -> Mapping? {
+  opaque
+  @frames[try @frames.find_where(frame => frame.photo == photo)].mapping
+}
+
 pub fn Layout.mapping_of(self, photo: PhotoId) -> Mapping {
+  claim @mapping(photo) == result
+
   frame = @frames.first_where(frame => frame.photo == photo) else panic("every photo is solved")
   frame.mapping
 }

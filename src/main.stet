@@ -86,6 +86,21 @@ fn main() -> u8 {
       }
   }
 
+  // So is the drawing, and there's one just if it was asked for.
+  claim before draw(survey, traces, zoom) {
+    (last parse returned parsed and parsed.survey == survey and parsed.traces == traces)
+      and any cli.read<Options>(_, _, _, _, _) returned asked { asked.svg and zoom == asked.scale }
+  }
+
+  claim before svg_of(drawing, digits) {
+    (last draw returned drawn and drawn == drawing)
+      and any cli.read<Options>(_, _, _, _, _) returned asked { digits == asked.digits }
+  }
+
+  claim before report_on(_, _, _) {
+    svg_of called or any cli.read<Options>(_, _, _, _, _) returned asked { not asked.svg }
+  }
+
   // With valid options, there's a report or else a refusal.
   claim cli.read failed _ or report_on returned _ or result == 2
 

@@ -114,6 +114,11 @@ spec fn is_never_clicked(survey: Survey, id: LandmarkId) -> Bool {
     and every click in survey.clicks { click.landmark != id }
 }
 
+spec fn reaches_horizon(trace: Trace, layout: Layout) -> Bool {
+  layout.mapping(trace.photo) is some(mapping)
+    and any pixel in trace.pixels { mapping.side(pixel) <= 0 }
+}
+
 pub fn report_on(survey: Survey, traces: [Trace], style: Style) -> Page {
   proved require survey.is_linked()
 
@@ -140,6 +145,12 @@ pub fn report_on(survey: Survey, traces: [Trace], style: Style) -> Page {
     accepted_layout(survey) is some(laid_out) and judges_every_reference(result, survey, laid_out)
   }
 
+  // The tables come from the survey and the style alone, so a trace changes no number.
+  claim if succeeds {
+    accepted_layout(survey) is some(laid_out)
+      and result == Page { ..Writer(survey, laid_out, style).page(), flags: result.flags }
+  }
+
   claim if succeeds {
     last Writer.flags returned flags
       and last trace_flags returned for_traces
@@ -148,8 +159,7 @@ pub fn report_on(survey: Survey, traces: [Trace], style: Style) -> Page {
 
   layout = lay_out(survey)
   check_scale(survey, layout.places)
-  findings = findings_for(survey, layout)
-  writer = Writer { survey, layout, findings, checks: checks_for(survey, layout), style }
+  writer = Writer(survey, layout, style)
   written = writer.page()
   proof if written.sizes is some(sizes) {
     prove every id: LandmarkId {
@@ -159,7 +169,17 @@ pub fn report_on(survey: Survey, traces: [Trace], style: Style) -> Page {
     }
   }
 
-  Page { ..written, flags: written.flags + trace_flags(survey, writer.layout, traces) }
+  page = Page { ..written, flags: written.flags + trace_flags(survey, writer.layout, traces) }
+  prove every check in writer.checks { shows_check(page, survey, check) }
+  page
+}
+
+fn Writer.new(survey: Survey, take layout: Layout, style: Style) -> Writer {
+  proved require survey.is_linked(), layout.can_be_replayed(survey)
+
+  findings = findings_for(survey, layout)
+  checks = checks_for(survey, layout)
+  Writer { survey, layout, findings, checks, style }
 }
 
 fn Writer.page(self) -> Page {
@@ -293,6 +313,8 @@ fn unclicked_flags(survey: Survey) -> List<Text> {
 }
 
 fn trace_flags(survey: Survey, layout: Layout, traces: [Trace]) -> List<Text> {
+  claim result.size == traces.count(trace => reaches_horizon(trace, layout))
+
   var flags = List<Text>()
   for trace in traces {
     mapping = layout.mapping_of(trace.photo)

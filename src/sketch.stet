@@ -1,8 +1,10 @@
 // What a drawing shows, and where each part of it lies on the slab.
+part proofs/sketch
+
 import ./chain { Layout }
 import ./mapping { Mapping }
 import ./point { Point }
-import ./survey { Bone, LandmarkId, Span, Survey, Trace }
+import ./survey { Bone, LandmarkId, Survey, Trace }
 
 pub data Sketch { pieces: List<Piece>, bones: List<Segment>, points: List<Mark> }
 
@@ -11,17 +13,88 @@ pub data Piece { name: Text, start: Size, places: List<Point> }
 pub data Segment { name: Text, from: Point, to: Point }
 pub data Mark { name: Text, place: Point }
 
+// The places are where two or more pixels in a row land, all on the slab's side of the horizon. So
+// no line of it skips a pixel.
+pub spec fn Piece.is_part_of(self, trace: Trace, mapping: Mapping) -> Bool {
+  opaque
+  @name == trace.name and @places.size >= 2 and every at, place in @places {
+    trace.pixels.get(@start + at) is some(pixel) and mapping.takes(pixel, place)
+  }
+}
+
+// Each two pixels in a row that are both on the slab are joined in some piece.
+pub spec fn cover(pieces: [Piece], trace: Trace, mapping: Mapping) -> Bool {
+  opaque
+  every at in 1..trace.pixels.size {
+    if mapping.side(trace.pixels[at - 1]) > 0 and mapping.side(trace.pixels[at]) > 0 {
+      any piece in pieces {
+        piece.is_part_of(trace, mapping) and piece.start < at < piece.start + piece.places.size
+      }
+    }
+  }
+}
+
+pub spec fn are_the_traces(pieces: [Piece], layout: Layout, traces: [Trace]) -> Bool {
+  opaque
+  (every piece in pieces {
+    any trace in traces {
+      layout.mapping(trace.photo) is some(mapping) and piece.is_part_of(trace, mapping)
+    }
+  })
+    and every trace in traces {
+      layout.mapping(trace.photo) is some(mapping) and cover(pieces, trace, mapping)
+    }
+}
+
+pub spec fn Mark.is_of(self, survey: Survey, layout: Layout, at: Int) -> Bool {
+  survey.landmarks.get(at) is some(landmark)
+    and landmark.name == @name
+    and layout.places.items.get(at) is some(some(place))
+    and place == @place
+}
+
+// They're just the landmarks that have places, and each is at its own.
+pub spec fn are_the_points(points: [Mark], survey: Survey, layout: Layout) -> Bool {
+  opaque
+  every mark: Mark {
+    points.has(mark) == any at in 0..survey.landmarks.size { mark.is_of(survey, layout, at) }
+  }
+}
+
+pub spec fn Segment.is_of(self, bone: Bone, layout: Layout) -> Bool {
+  @name == bone.name
+    and layout.places.items.get(Int(bone.span.from)) is some(some(from))
+    and from == @from
+    and layout.places.items.get(Int(bone.span.to)) is some(some(to))
+    and to == @to
+}
+
+pub spec fn are_the_bones(bones: [Segment], survey: Survey, layout: Layout) -> Bool {
+  opaque
+  every segment: Segment {
+    bones.has(segment) == any bone in survey.bones { segment.is_of(bone, layout) }
+  }
+}
+
+pub spec fn Sketch.is_true_of(self, survey: Survey, layout: Layout, traces: [Trace]) -> Bool {
+  are_the_traces(@pieces, layout, traces)
+    and are_the_bones(@bones, survey, layout)
+    and are_the_points(@points, survey, layout)
+}
+
 pub fn Sketch.new(survey: Survey, layout: Layout, traces: [Trace]) -> Sketch {
-  var points = List<Mark>()
-  for id: LandmarkId, landmark in survey.landmarks {
-    if layout.places[id] is some(place) { points.push(Mark { name: landmark.name, place }) }
+  claim result.is_true_of(survey, layout, traces)
+
+  var pieces = List<Piece>()
+  for done, trace in traces {
+    invariant are_the_traces(pieces, layout, traces[..done])
+
+    more = pieces_of(trace, layout.mapping_of(trace.photo))
+    proof one_more_trace(pieces, more, layout, traces[..done], trace)
+    pieces.append(more)
   }
 
-  Sketch {
-    pieces: traces.flat_map(trace => pieces_of(trace, layout.mapping_of(trace.photo))),
-    bones: survey.bones.filter_map(bone => segment_of(bone, layout)),
-    points,
-  }
+  Sketch { pieces, bones: bones_of(survey, layout), points: points_of(survey, layout) }
 }
 
 // Returns every place that's drawn. A bone's ends are among the points.
@@ -36,8 +109,21 @@ pub fn Sketch.labels(self) -> List<Mark> {
 
 // Flattens the trace, and breaks it at each pixel that's on or beyond the horizon.
 fn pieces_of(trace: Trace, mapping: Mapping) -> List<Piece> {
+  claim every piece in result { piece.is_part_of(trace, mapping) }
+  claim cover(result, trace, mapping)
+
   var pieces = List<Piece>(), open = Piece { name: trace.name, start: 0, places: [] }
   for at, pixel in trace.pixels {
+    invariant open.name == trace.name and open.start + open.places.size == at
+    invariant every k, place in open.places { mapping.takes(trace.pixels[open.start + k], place) }
+    invariant open.start == 0 or mapping.side(trace.pixels[open.start - 1]) <= 0
+    invariant every piece in pieces { piece.is_part_of(trace, mapping) }
+    invariant every k in 1..open.start {
+      if mapping.side(trace.pixels[k - 1]) > 0 and mapping.side(trace.pixels[k]) > 0 {
+        any piece in pieces { piece.start < k < piece.start + piece.places.size }
+      }
+    }
+
     if mapping.apply(pixel) is some(place) {
       open.places.push(place)
     } else {
@@ -50,7 +136,34 @@ fn pieces_of(trace: Trace, mapping: Mapping) -> List<Piece> {
   pieces
 }
 
-fn segment_of(bone: Bone, layout: Layout) -> Segment? {
-  Span { from, to } = bone.span
-  Segment { name: bone.name, from: try layout.places[from], to: try layout.places[to] }
+fn bones_of(survey: Survey, layout: Layout) -> List<Segment> {
+  claim are_the_bones(result, survey, layout)
+
+  var bones = List<Segment>()
+  for done, bone in survey.bones {
+    invariant every segment: Segment {
+      bones.has(segment) == any each in survey.bones[..done] { segment.is_of(each, layout) }
+    }
+
+    if layout.places[bone.span.from] is some(from) and layout.places[bone.span.to] is some(to) {
+      bones.push(Segment { name: bone.name, from, to })
+    }
+  }
+
+  bones
+}
+
+fn points_of(survey: Survey, layout: Layout) -> List<Mark> {
+  claim are_the_points(result, survey, layout)
+
+  var points = List<Mark>()
+  for id: LandmarkId, landmark in survey.landmarks {
+    invariant every mark: Mark {
+      points.has(mark) == any at in 0..Int(id) { mark.is_of(survey, layout, at) }
+    }
+
+    if layout.places[id] is some(place) { points.push(Mark { name: landmark.name, place }) }
+  }
+
+  points
 }
