@@ -43,7 +43,7 @@ spec fn quotient(above: Rational, below: Rational) -> Rational? {
   if below.above == 0 { none } else { above.over(below) }
 }
 
-spec fn square_of_scale(survey: Survey, state: State) -> Rational? {
+pub spec fn square_of_scale(survey: Survey, state: State) -> Rational? {
   measured = (try survey.scale).measured else return Rational { above: 1, below: 1 }
   quotient(measured.length.value().squared(), try square_of_span(state.places, measured.span))
 }

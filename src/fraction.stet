@@ -28,6 +28,10 @@ pub spec fn Rational.min(self, other: Rational) -> Rational {
   if @is_at_most(other) { self } else { other }
 }
 
+pub spec fn Rational.max(self, other: Rational) -> Rational {
+  if @is_at_most(other) { other } else { self }
+}
+
 pub spec fn Rational.plus(self, other: Rational) -> Rational {
   Rational { above: @above * other.below + other.above * @below, below: @below * other.below }
 }
@@ -91,6 +95,8 @@ pub fn Fraction.min(take self, take other: Fraction) -> Fraction {
 }
 
 pub fn Fraction.max(take self, take other: Fraction) -> Fraction {
+  claim result.value() == (old self).value().max((old other).value())
+
   if @compare(other) <= 0 { other } else { self }
 }
 
@@ -152,7 +158,7 @@ pub spec fn is_floor_of_root(count: Int, square: Rational, scale: Int) -> Bool {
 }
 
 // `count` is within a half of that root, and is the larger one in a tie.
-spec fn is_nearest_root(count: Int, square: Rational, scale: Int) -> Bool {
+pub spec fn is_nearest_root(count: Int, square: Rational, scale: Int) -> Bool {
   (low, high) = (max(2 * count - 1, 0), 2 * count + 1)
   count >= 0
     and low * low * square.below <= 4 * square.above * scale * scale
@@ -208,6 +214,9 @@ pub fn Fraction.root_decimal(self, places: Size) -> Text {
 
 // Like `root_decimal`, for the root plus a whole number.
 pub fn Fraction.root_decimal_plus(self, whole: Int, places: Size) -> Text {
+  claim count_in(result, places) is some(count)
+    and is_nearest_root(count - whole * power(10, places), @value(), power(10, places))
+
   with_point(@nearest_root(places).add(power_of_ten(places).mul_int(whole)), places)
 }
 

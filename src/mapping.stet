@@ -77,6 +77,8 @@ pub spec fn least_area(quad: Quad) -> Rational {
 
 pub spec fn Mapping.is_invertible(self) -> Bool { volume_of(@matrix) != 0 }
 
+pub spec fn Mapping.turns_over(self) -> Bool { @matrix.det() < 0 }
+
 // Positive on the slab's side of the horizon, and zero on the horizon.
 pub spec fn Mapping.side(self, point: Point) -> Int { @matrix.image(point.vector.value()).w }
 
@@ -232,6 +234,20 @@ pub proof fn keeps_every_triangle(mapping: Mapping, a: Point, b: Point, c: Point
     b.vector.value(),
     c.vector.value(),
   )
+}
+
+pub proof fn handedness_tells_direction(mapping: Mapping, a: Point, b: Point, c: Point) {
+  require mapping.is_invertible()
+
+  claim if mapping.apply(a) is some(p)
+      and mapping.apply(b) is some(q)
+      and mapping.apply(c) is some(r) {
+    winding(p, q, r).sign()
+      == if mapping.turns_over() { -winding(a, b, c).sign() } else { winding(a, b, c).sign() }
+  }
+
+  keeps_every_triangle(mapping, a, b, c)
+  prove mapping.matrix.det() != 0
 }
 
 // Four pairs of points leave no choice, so a solved mapping is the camera's own, whatever its

@@ -83,7 +83,12 @@ pub fn Point.minus(self, other: Point) -> Point {
 }
 
 // Returns the mirror image in the x axis.
-pub fn Point.flipped(self) -> Point { Point { vector: Vector { ..@vector, y: @vector.y.neg() } } }
+pub fn Point.flipped(self) -> Point {
+  claim result.x_value() == @x_value()
+  claim result.y_value() == Rational { ..@y_value(), above: -@y_value().above }
+
+  Point { vector: Vector { ..@vector, y: @vector.y.neg() } }
+}
 
 pub fn Point.halfway_to(self, other: Point) -> Point {
   Point { vector: @vector.times(other.vector.w).plus(other.vector.times(@vector.w)) }

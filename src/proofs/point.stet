@@ -18,7 +18,7 @@ pub proof fn equals_subtract(a: Rational, b: Rational, p: Rational, q: Rational)
   claim a.minus(b).equals(p.minus(q))
 }
 
-proof fn equal_sides(x: Int, y: Int, w: Int, p: Int, q: Int, r: Int) {
+pub proof fn equal_sides(x: Int, y: Int, w: Int, p: Int, q: Int, r: Int) {
   require x * r == p * w, y * r == q * w
 
   claim (x * x + y * y) * (r * r) == (p * p + q * q) * (w * w)
