@@ -133,12 +133,26 @@ are those of the rules in NOTES.md.
    exactly agrees, unless its allowance has no bound. One in view that the same fours would fit if
    a single click were a pixel over never disagrees, though it may get `can't tell`. A survey with a
    known point that no photo clicks always has a flag.
+8. **True to scale.** A place's position on the page comes from moving the slab, perhaps turning it
+   over, and magnifying it by one factor, and each coordinate is rounded once. With a known length,
+   that factor gives life size times `--scale`. Any three pixels of the first photo solved go the same
+   way round on the page. The drawing has just the points and bones that have positions, at those
+   positions. A survey that gets a report is refused a drawing only for its unit, or for `--scale`
+   with no known length.
+9. **Traces and the horizon.** Each piece is where two or more pixels in a row of one trace land, by
+   its own photo's mapping, and all of them are on the slab's side of the horizon. Every two such
+   pixels in a row are joined. A trace that reaches the horizon always means a flag.
+10. **Traces and the report.** The tables depend only on the options and on the survey without its
+    traces. That reading a `trace` line leaves the rest of the survey alone is only tested.
 
-The proofs of printing go as far as each table's cells, and say that every table and flag is printed.
-Lining the cells up, their titles and headers, and the names in them are only tested.
+The proofs of printing go as far as each table's cells, and say that a report has every table and
+flag. Lining the cells up, their titles and headers, and the names in them are only tested. For a
+drawing, they go as far as what's to be drawn, and the digits for any one place. Putting those into
+the SVG, in order and with the names escaped, is only tested, as is sending flags to standard error.
 
 Checked on every call: a common factor that's divided out leaves no remainder, and a whole square root
-is the right one. The library proves neither, so the program stops if one is wrong.
+is the right one. The library proves neither, so the program stops if one is wrong. It also stops if
+a place would be drawn in the left or top margin.
 
 Only tested:
 - Reading the input, though it's proved that each photo lists just its own clicks.
@@ -149,10 +163,11 @@ Only tested:
 - That `allowed` is twice the sum of the clicks' effects. It's only proved to be no less than any one
   of them, so it takes the tests to show that a bad reference exceeds it.
 - Telling that a photo is mirrored, and that `--exact` gives lowest terms.
+- The box around a drawing, and so the page's size and the 180 mm. The scale bar, and where names go.
 - That a run finishes without a crash.
 
-Lengths are compared with random cameras' true ones. The fours, printed numbers, moves and verdicts
-are compared with a separate, plain model in test/reference.py, which needs Python 3.
+Lengths are compared with random cameras' true ones. The fours, printed numbers, moves, verdicts and
+drawings are compared with a separate, plain model in test/reference.py, which needs Python 3.
 
 ## Speed
 A few photos take a few hundredths of a second. Fractions lengthen with each link of a chain, so a

@@ -151,6 +151,12 @@ pub fn report_on(survey: Survey, traces: [Trace], style: Style) -> Page {
       and result == Page { ..Writer(survey, laid_out, style).page(), flags: result.flags }
   }
 
+  // There's always a flag if a trace reaches its photo's horizon.
+  claim if succeeds and result.flags.is_empty() {
+    accepted_layout(survey) is some(laid_out)
+      and every trace in traces { not reaches_horizon(trace, laid_out) }
+  }
+
   claim if succeeds {
     last Writer.flags returned flags
       and last trace_flags returned for_traces
