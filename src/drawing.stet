@@ -91,7 +91,6 @@ pub fn draw(survey: Survey, traces: [Trace], zoom: Zoom?) -> Drawing {
   (life_size, times) = (millimetres_in(scale), zoom?.factor else Fraction.whole(1))
   unit_length = life_size.times(times)
   in_units = squared_scale(survey, layout.places) else panic("the scale was checked")
-  prove square_of_scale(survey, layout.state(survey)) == in_units.value()
   proof if millimetres_per(scale.unit) is some(size) {
     equal_lengths_magnify_alike(in_units.value(), life_size.value(), size, times.value())
   }

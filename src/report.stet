@@ -157,6 +157,7 @@ pub fn report_on(survey: Survey, traces: [Trace], style: Style) -> Page {
       and every trace in traces { not reaches_horizon(trace, laid_out) }
   }
 
+  // The traces' flags come after all the others.
   claim if succeeds {
     last Writer.flags returned flags
       and last trace_flags returned for_traces

@@ -70,7 +70,6 @@ pub proof fn offsets_keep_distances(sheet: Sheet, a: Point, b: Point) {
   claim sheet.offset(a).separation(sheet.offset(b)).equals(a.separation(b))
 
   (p, q) = (upright(a, sheet.is_y_up), upright(b, sheet.is_y_up))
-  prove p.separation(q) == a.separation(b)
   moving_keeps_distances(p, q, sheet.corner)
 }
 

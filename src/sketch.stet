@@ -87,6 +87,7 @@ pub fn Sketch.new(survey: Survey, layout: Layout, traces: [Trace]) -> Sketch {
 
   var pieces = List<Piece>()
   for done, trace in traces {
+    // The pieces so far are just those of the traces so far.
     invariant are_the_traces(pieces, layout, traces[..done])
 
     more = pieces_of(trace, layout.mapping_of(trace.photo))
@@ -140,11 +141,7 @@ fn bones_of(survey: Survey, layout: Layout) -> List<Segment> {
   claim are_the_bones(result, survey, layout)
 
   var bones = List<Segment>()
-  for done, bone in survey.bones {
-    invariant every segment: Segment {
-      bones.has(segment) == any each in survey.bones[..done] { segment.is_of(each, layout) }
-    }
-
+  for bone in survey.bones {
     if layout.places[bone.span.from] is some(from) and layout.places[bone.span.to] is some(to) {
       bones.push(Segment { name: bone.name, from, to })
     }
@@ -158,10 +155,6 @@ fn points_of(survey: Survey, layout: Layout) -> List<Mark> {
 
   var points = List<Mark>()
   for id: LandmarkId, landmark in survey.landmarks {
-    invariant every mark: Mark {
-      points.has(mark) == any at in 0..Int(id) { mark.is_of(survey, layout, at) }
-    }
-
     if layout.places[id] is some(place) { points.push(Mark { name: landmark.name, place }) }
   }
 

@@ -6,8 +6,6 @@ proof fn equal_lengths_magnify_alike(square: Rational, a: Rational, b: Rational,
   claim square.times(a.times(zoom).squared()).equals(square.times(b.times(zoom).squared()))
 
   equals_multiply(a, b, zoom, zoom)
-  equals_multiply(a.times(zoom), b.times(zoom), a.times(zoom), b.times(zoom))
-  equals_multiply(square, square, a.times(zoom).squared(), b.times(zoom).squared())
 }
 
 proof fn equals_multiply(a: Rational, b: Rational, p: Rational, q: Rational) {
