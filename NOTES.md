@@ -1,9 +1,9 @@
 # Notes
 
 ## Open questions
-- **Should a traced pixel that's just short of the horizon be flagged?** It isn't, since a trace gets
-  no moves. It's drawn where it lands, which can be very far off. The page is then huge, or with no
-  known length, the fossil is tiny.
+- **Should a total be given as a ratio when no length is known?** The ticket doesn't say. A total is a
+  length, so by rule 4 there's no table of totals then, as there's none of bones. Its line is still
+  checked, and nothing is flagged.
 
 ## Rules that must always hold
 1. The four points that define a mapping land exactly on their known positions.
@@ -13,13 +13,15 @@
 4. Without a known length, I get only ratios. A drawing then shows only the shape, and says so.
 5. A number is worked out exactly and rounded once, so the slant of a photo, or the number of photos
    in a chain, never changes a bone's length.
-6. If I move one click by a pixel and get a report again, no point, length or ratio has moved further
-   than my first report said.
+6. If I move one click by a pixel and get a report again, no point, length, total or ratio has moved
+   further than my first report said.
 7. A reference that disagrees with the others is flagged, and one that fits them is not.
 8. Before rounding, every distance between drawn points or traced pixels is the slab's times one
    factor, which is my scale if a length is known. The drawing never mirrors the first photo solved.
 9. A pixel on or beyond its photo's horizon is never drawn, and no line bridges the gap.
 10. A trace changes no number in the report.
+11. The order of a total's bones changes neither its value nor its moves.
+12. A `total` line changes no other row of the report, and nothing in the drawing.
 
 ## Other rules
 - Without a known length, a report has no coordinates and no lengths, not even in made-up units.
@@ -38,6 +40,9 @@
 - A known point that no photo clicks is flagged, even if a bone or a `length` uses it. Those flags
   come last but for the traces', in the order of the `known` lines.
 - A bone of no length is flagged, and no ratio divides by it.
+- A total is the exact sum rounded once, so it can differ from the sum of its bones' printed lengths.
+- A total is "not measured" if any of its bones is. A bone of no length adds 0.
+- A total adds no flag. If its move is unbounded, so is one of its bones', for the same click.
 - A move is the larger of two, and a tie names the earlier click. One is what a fresh run shows,
   which adds nothing if that run is refused. In the other, each photo keeps its four. If the click
   then brings a point back from beyond an earlier photo's horizon, that photo places it, and the
@@ -57,6 +62,7 @@
   a second click on one point in one photo.
 - A trace may share its name with a point, a bone or another photo's trace.
 - A trace is flattened by its own photo alone, so it can just miss a landmark that another placed.
+- A traced pixel just short of the horizon isn't flagged. It's drawn where it lands, however far off.
 - A piece of one pixel doesn't count towards the size of the page.
 - A survey that the report would refuse gets that refusal under `--svg` too, ahead of any for its
   unit or for `--scale`. With no known length, even `--scale 1` is refused.

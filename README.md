@@ -95,7 +95,9 @@ names, and a scale bar. Print it at 100%, and check the bar with a ruler.
 
 - **Traces** are flattened by their own photo's mapping. Their pixels aren't clicks, so they get no
   rows or moves. A pixel on or beyond the horizon is left out, and the trace breaks there and is
-  flagged. A piece of one pixel isn't drawn.
+  flagged. A piece of one pixel isn't drawn. A pixel just short of the horizon isn't flagged, and
+  can land very far off. So one stray pixel can make the page huge or, with no known length, the
+  fossil tiny.
 - **Size.** The fossil is life-size, times any `--scale`, such as `1/4` or `2.5`. The unit has to be
   mm, cm, m or in. With no known length, the longer side is 180 mm, a note replaces the bar, and
   `--scale` is refused.
