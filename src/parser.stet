@@ -3,7 +3,7 @@ import ./fraction { Fraction }
 import ./point { Point }
 import ./survey {
   Bone, BoneId, Click, ClickId, Input, Landmark, LandmarkId, Measured, Photo, PhotoId, Problem,
-  Ratio, Scale, Span, Survey, Trace,
+  Ratio, Scale, Span, Survey, Total, Trace,
 }
 
 // A line may use a name that's declared further down, so each kind waits for the pass after those
@@ -17,6 +17,7 @@ table Keyword | pass: Int | form: Str {
   bone        | 1         | "bone NAME POINT POINT"
   ratio       | 2         | "ratio BONE BONE"
   trace       | 0         | "trace NAME X Y X Y ..."
+  total       | 2         | "total NAME BONE BONE ..."
 }
 
 type Line { number: Int, keyword: Keyword, operands: List<Text> }
@@ -27,6 +28,7 @@ type Parser {
   landmarks: Map<Text, LandmarkId> = Map(),
   bones: Map<Text, BoneId> = Map(),
   photos: Set<Text> = Set(),
+  totals: Set<Text> = Set(),
   clicked: Set<(PhotoId, LandmarkId)> = Set(),
   traced: Set<(PhotoId, Text)> = Set(),
 }
@@ -106,6 +108,7 @@ fn Parser.add(edit self, line: Line) {
       @set_scale(line, unit, Measured { span: @span(line, from, to), length })
     }
     (:bone, [name, from, to]) => @add_bone(line, name, @span(line, from, to))
+    (:total, [name, _, _, ..]) => @add_total(line, name, line.operands[1..])
     (:ratio, [above, below]) => {
       ratio = Ratio { above: @bone(line, above), below: @bone(line, below) }
       @survey.ratios.push(ratio)
@@ -150,6 +153,22 @@ fn Parser.add_bone(edit self, line: Line, name: Str, span: Span) {
   if @bones.has(name) { fail line.problem("there's already a bone called {name}") }
   @survey.bones.push(Bone { name, span })
   @bones[name] = BoneId.at(@survey.bones, @survey.bones.size - 1)
+}
+
+fn Parser.add_total(edit self, line: Line, name: Str, bone_names: [Text]) {
+  if @totals.has(name) { fail line.problem("there's already a total called {name}") }
+  var bones = Set<BoneId>()
+  for bone_name in bone_names {
+    bone = @bone(line, bone_name)
+    if bones.has(bone) {
+      fail line.problem("{bone_name} is listed twice in this total")
+    }
+
+    bones.add(bone)
+  }
+
+  @totals.add(name)
+  @survey.totals.push(Total { name, bones: bones.keys() })
 }
 
 fn Parser.set_scale(edit self, line: Line, unit: Str, measured: Measured?) {

@@ -38,7 +38,10 @@ test "bones are compared with the first, unless ratios are named" {
 
 test "a mistake is refused, with its line" {
   (line, message) = each(
-    ("clik a 1 2", "'clik' isn't one of known, photo, click, unit, length, bone, ratio, trace"),
+    (
+      "clik a 1 2",
+      "'clik' isn't one of known, photo, click, unit, length, bone, ratio, trace, total",
+    ),
     ("click a 1", "expected 'click POINT X Y'"),
     ("photo left foot", "expected 'photo NAME'"),
     ("click a 1,5 2", "'1,5' isn't a number such as 12, -0.75 or 3/8"),
@@ -55,6 +58,11 @@ test "a mistake is refused, with its line" {
     ("trace rib 1 2 3 4 5", "expected 'trace NAME X Y X Y ...'"),
     ("trace 1 2 3 4 5 6", "expected 'trace NAME X Y X Y ...'"),
     ("trace rib 1 2 3 4 5 x", "'x' isn't a number such as 12, -0.75 or 3/8"),
+    ("total", "expected 'total NAME BONE BONE ...'"),
+    ("total leg", "expected 'total NAME BONE BONE ...'"),
+    ("total leg femur", "expected 'total NAME BONE BONE ...'"),
+    ("total leg femur rib", "there's no bone called rib"),
+    ("total leg femur tibia femur", "femur is listed twice in this total"),
     ("unit mm", "line 5 already sets the scale"),
     ("length hip knee 0 mm", "a length has to be more than 0"),
   )
@@ -92,4 +100,24 @@ test "a trace needs a photo, and a name that's new in that photo" {
     and problem == Problem { line: 1, message: "a trace needs a photo line above it" }
   expect parse("{traced}trace spine 1 2 3 4") fails twice
     and twice == Problem { line: 7, message: "spine is already traced in this photo" }
+}
+
+test "a total may stand anywhere, and share its name with a point, a bone or a trace" {
+  text = "total toe toe femur\n{sample}\ntrace hip 1 2 3 4\ntotal hip femur tibia toe"
+  survey = parse(text).survey
+  expect survey.totals.map(total => total.name) == ["toe", "hip"]
+  expect survey.totals.map(total => total.bones.map(bone => survey.bones[bone].name).join(" "))
+    == ["toe femur", "femur tibia toe"]
+  expect Survey { ..survey, totals: [] } == parse(text.replace("total", "#")).survey
+}
+
+test "a total isn't a bone, and its name is new among the totals" {
+  (line, message) = each(
+    ("ratio leg femur", "there's no bone called leg"),
+    ("total limb leg toe", "there's no bone called leg"),
+    ("total leg tibia toe", "there's already a total called leg"),
+  )
+
+  expect parse("total leg femur tibia\n{sample}\n{line}") fails problem
+    and problem == Problem { line: 15, message }
 }

@@ -1,4 +1,4 @@
-// What the user has entered: known positions, clicks in photos, bones and traces.
+// What the user has entered: known positions, clicks in photos, bones, totals and traces.
 import ./fraction { Fraction }
 import ./point { Point }
 
@@ -6,6 +6,7 @@ pub type LandmarkId = index of Survey.landmarks
 pub type PhotoId = index of Survey.photos
 pub type ClickId = index of Survey.clicks
 pub type BoneId = index of Survey.bones
+pub type TotalId = index of Survey.totals
 
 // The traces are kept out of the survey, so that nothing that solves or measures it can read them.
 pub data Input { survey: Survey, traces: List<Trace> }
@@ -15,6 +16,7 @@ pub data Survey {
   photos: List<Photo> = [],
   clicks: List<Click> = [],
   bones: List<Bone> = [],
+  totals: List<Total> = [],
   ratios: List<Ratio> = [],
   scale: Scale? = none,
 }
@@ -26,6 +28,7 @@ pub data Click { photo: PhotoId, landmark: LandmarkId, pixel: Point }
 pub data Trace { name: Text, photo: PhotoId, pixels: List<Point> }
 pub data Span { from: LandmarkId, to: LandmarkId }
 pub data Bone { name: Text, span: Span }
+pub data Total { name: Text, bones: List<BoneId> }
 pub data Ratio { above: BoneId, below: BoneId }
 
 // The known length. Without `measured`, it's the known positions themselves that are in `unit`.
