@@ -279,7 +279,7 @@ pub fn Fraction.exact_root(self) -> Text {
   if root.times(root).compare(self) == 0 { root.exact() } else { "sqrt({@exact()})" }
 }
 
-fn Fraction.in_lowest_terms(self) -> Fraction {
+pub fn Fraction.in_lowest_terms(self) -> Fraction {
   claim result.value().equals(@value())
 
   common = @numerator.magnitude.gcd(@denominator.magnitude).to_integer()
