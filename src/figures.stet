@@ -6,25 +6,28 @@ import ./fraction { Fraction, Rational }
 import ./point { Point, same_places_are_as_far_apart }
 import ./scene { Reach, Scene }
 import ./step { State }
-import ./survey { BoneId, ClickId, LandmarkId, Problem, Ratio, Span, Survey }
+import ./sum { Sum }
+import ./survey { BoneId, ClickId, LandmarkId, Problem, Ratio, Span, Survey, TotalId }
 
 pub type Figure =
   | place(LandmarkId)
   | scale  // The true length of one unit of the known positions.
   | length(BoneId)
+  | total(TotalId)
   | ratio(Ratio)
   | gap(ClickId)  // How far a reference's click is from where it's expected.
 
-pub type Kind = place | scale | length | ratio | gap
+pub type Kind = place | scale | length | total | ratio | gap
 
-// A length or a ratio is kept as its square, which is exact.
-pub type Value = point(Point) | root_of(Square)
+// A length or a ratio is kept as its square, which is exact, and a total as its bones' squares.
+pub type Value = point(Point) | root_of(Square) | sum(Sum)
 pub type Square = Fraction where not it.numerator.negative
 
 pub spec fn Value.equals(self, other: Value) -> Bool {
   match (self, other) {
     (:point(p), :point(q)) => p.is_at(q)
     (:root_of(p), :root_of(q)) => p.value().equals(q.value())
+    (:sum(p), :sum(q)) => p.has_the_terms_of(q)
     else => false
   }
 }
@@ -69,6 +72,19 @@ spec fn is_root(value: Value?, expected: Rational?) -> Bool {
   value is some(:root_of(found)) and found.value() == square
 }
 
+spec fn is_total(value: Value?, survey: Survey, state: State, id: TotalId) -> Bool {
+  total = survey.totals.get(Int(id)) else return value is none
+  if any bone in total.bones { square_of_length(survey, state, bone) is none } {
+    return value is none
+  }
+
+  value is some(:sum(found))
+    and found.squares.size == total.bones.size
+    and every at, bone in total.bones {
+      square_of_length(survey, state, bone) == found.squares[at].value()
+    }
+}
+
 // What each figure means, in exact arithmetic.
 pub spec fn Figure.has_value(self, survey: Survey, state: State, value: Value?) -> Bool {
   opaque
@@ -77,6 +93,7 @@ pub spec fn Figure.has_value(self, survey: Survey, state: State, value: Value?) 
     :gap(click) => is_point(value, state.gap(survey, click))
     :scale => is_root(value, square_of_scale(survey, state))
     :length(bone) => is_root(value, square_of_length(survey, state, bone))
+    :total(total) => is_total(value, survey, state, total)
     :ratio(ratio) => is_root(value, square_of_ratio(survey, state, ratio))
   }
 }
@@ -86,6 +103,7 @@ pub spec fn Figure.is_asked_for(self, survey: Survey) -> Bool {
     :place(landmark) => survey.scale is not none and Int(landmark) < survey.landmarks.size
     :scale => survey.scale is some(scale) and scale.measured is not none
     :length(bone) => survey.scale is not none and Int(bone) < survey.bones.size
+    :total(total) => survey.scale is not none and Int(total) < survey.totals.size
     :ratio(ratio) => survey.ratios.has(ratio)
     :gap(_) => false
   }
@@ -106,6 +124,7 @@ pub fn figures_for(survey: Survey) -> List<Figure> {
   if scale.measured is not none { sizes.push(:scale) }
   for landmark: LandmarkId, _ in survey.landmarks { sizes.push(:place(landmark)) }
   for bone: BoneId, _ in survey.bones { sizes.push(:length(bone)) }
+  for total: TotalId, _ in survey.totals { sizes.push(:total(total)) }
   sizes + ratios
 }
 
@@ -114,6 +133,7 @@ pub fn Figure.kind(self) -> Kind {
     :place(_) => :place
     :scale => :scale
     :length(_) => :length
+    :total(_) => :total
     :ratio(_) => :ratio
     :gap(_) => :gap
   }
@@ -129,6 +149,7 @@ pub fn Figure.label(self, survey: Survey) -> Text {
     :place(landmark) => survey.landmarks[landmark].name
     :scale => "1 unit"
     :length(bone) => survey.bones[bone].name
+    :total(total) => survey.totals[total].name
     :ratio(ratio) => "{survey.bones[ratio.above].name} / {survey.bones[ratio.below].name}"
     :gap(click) => survey.click_label(click)
   }
@@ -143,9 +164,14 @@ pub fn Figure.value(self, survey: Survey, scene: Scene) -> Value? {
     :place(landmark) => :point(try places[landmark])
     :gap(click) => :point(try scene.gap(survey, click))
     :scale => :root_of(try squared_scale(survey, places))
-    :length(bone) => {
-      on_slab = try squared_length(places, survey.bones[bone].span)
-      :root_of(on_slab.times(try squared_scale(survey, places)))
+    :length(bone) => :root_of(try squared_true_length(survey, places, bone))
+    :total(total) => {
+      var squares = List<Square>()
+      for bone in survey.totals[total].bones {
+        squares.push(try squared_true_length(survey, places, bone))
+      }
+
+      :sum(Sum { squares })
     }
     :ratio(ratio) => {
       above = try squared_length(places, survey.bones[ratio.above].span)
@@ -197,6 +223,8 @@ pub fn Figure.depends_on(self, survey: Survey, reach: Reach) -> Bool {
     }
     :scale => moves_scale(survey, reach)
     :length(bone) => moves_span(reach, survey.bones[bone].span) or moves_scale(survey, reach)
+    :total(total) => moves_scale(survey, reach)
+      or survey.totals[total].bones.any(bone => moves_span(reach, survey.bones[bone].span))
     :ratio(ratio) => moves_span(reach, survey.bones[ratio.above].span)
       or moves_span(reach, survey.bones[ratio.below].span)
   }
@@ -237,6 +265,11 @@ pub fn squared_length(places: Places, span: Span) -> Fraction? {
   }
 
   (try places[span.from]).squared_distance(try places[span.to])
+}
+
+fn squared_true_length(survey: Survey, places: Places, bone: BoneId) -> Square? {
+  on_slab = try squared_length(places, survey.bones[bone].span)
+  on_slab.times(try squared_scale(survey, places))
 }
 
 // The square of the true length of one unit of the known positions.

@@ -9,6 +9,7 @@ fn values_of(text: Str) -> List<Text> {
   figures_for(survey).map(figure => match figure.value(survey, scene) {
     some(:point(point)) => "{point.x().exact()} {point.y().exact()}"
     some(:root_of(square)) => square.exact_root()
+    some(:sum(sum)) => sum.exact()
     none => "none"
   })
 }

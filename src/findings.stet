@@ -9,6 +9,7 @@ import ./page { Row }
 import ./rerun { may_be_lost, move_holds, moves, no_run_exceeds, no_run_exceeds_more }
 import ./scene { Scene }
 import ./sensitivity { Move }
+import ./sum { Sum }
 import ./survey { ClickId, Survey }
 
 pub type Digits = Int where 0 <= it <= 12
@@ -47,6 +48,7 @@ pub spec fn Style.shows_value(self, row: Row, value: Value?) -> Bool {
     some(:point(point)) =>
       row.size > 3 and @shows(row[1], point.x_value()) and @shows(row[2], point.y_value())
     some(:root_of(square)) => row.size > 2 and @shows_root(row[1], square.value())
+    some(:sum(_)) => row.size > 2
   }
 }
 
@@ -146,6 +148,7 @@ fn Style.row(self, survey: Survey, finding: Finding) -> Row {
   cells: Row = match value {
     :point(point) => [name, @number(point.x()), @number(point.y())]
     :root_of(square) => [name, @root(square)]
+    :sum(sum) => [name, @sum(sum)]
   }
 
   cells + @move_cells(survey, finding.move)
@@ -167,4 +170,8 @@ fn Style.number(self, number: Fraction) -> Text {
 
 fn Style.root(self, square: Fraction) -> Text {
   if @is_exact { square.exact_root() } else { square.root_decimal(@digits) }
+}
+
+fn Style.sum(self, sum: Sum) -> Text {
+  if @is_exact { sum.exact() } else { sum.decimal(@digits) }
 }

@@ -7,7 +7,7 @@ pub type Row = List<Text>
 pub data Table { title: Text, header: Row, numbers: Size, align: Align, rows: List<Row> }
 
 // The tables that need a known length.
-pub data Sizes { points: Table, scale: Table, bones: Table }
+pub data Sizes { points: Table, scale: Table, bones: Table, totals: Table }
 
 pub data Page { photos: Table, sizes: Sizes?, ratios: Table, checks: Table, flags: List<Text> }
 
@@ -18,14 +18,22 @@ pub fn Page.text(self) -> Text {
   // No table and no flag is left out.
   claim @photos.is_in(result) and @ratios.is_in(result) and @checks.is_in(result)
   claim if @sizes is some(sizes) {
-    sizes.points.is_in(result) and sizes.scale.is_in(result) and sizes.bones.is_in(result)
+    sizes.points.is_in(result)
+      and sizes.scale.is_in(result)
+      and sizes.bones.is_in(result)
+      and sizes.totals.is_in(result)
   }
 
   claim every flag in @flags { result.contains(flag) }
 
   var sections: List<Text> = [@photos.text()]
   if @sizes is some(sizes) {
-    sections.append([sizes.points.text(), sizes.scale.text(), sizes.bones.text()])
+    sections.append([
+      sizes.points.text(),
+      sizes.scale.text(),
+      sizes.bones.text(),
+      sizes.totals.text(),
+    ])
   } else {
     hint = if @ratios.rows.is_empty() { " A ratio needs two bones." } else { "" }
     sections.push("No length is known, so there are only ratios.{hint}\n")

@@ -6,6 +6,7 @@ import big { Integer, power }
 import ./figures { Value }
 import ./fraction { Fraction, Rational, power_of_ten, whole_root }
 import ./point { Point }
+import ./sum { Counts }
 
 // Twice as many as a report can show.
 pub const fine_places = 24
@@ -13,11 +14,12 @@ pub const fine_places = 24
 // A number is from `low` to `high`, in counts of the last fine place.
 type Bounds { low: Integer, high: Integer }
 
-// For a length or a ratio, y is 0.
+// For a length, a total or a ratio, y is 0.
 pub type Reading { pub readonly value: Value, x: Bounds, y: Bounds }
   claim match @value {
     :point(point) => @x.has(point.x_value(), fine_scale()) and @y.has(point.y_value(), fine_scale())
     :root_of(square) => @x.has_root(square.value(), fine_scale())
+    :sum(_) => true
   }
 
 // The two values are no further apart than `limit`.
@@ -70,6 +72,11 @@ pub fn Reading.new(take value: Value) -> Reading {
       proof root_is_bounded(of_square, of_root, square.value(), fine_scale())
       (of_root, Bounds { low: zero, high: zero })
     }
+    :sum(sum) => {
+      zero = Integer.from_int(0)
+      Counts { low, high } = sum.scaled(fine_places)
+      (Bounds { low, high }, Bounds { low: zero, high: zero })
+    }
   }
 
   Reading { value, x, y }
@@ -104,6 +111,7 @@ fn are_equal(a: Value, b: Value) -> Bool {
   match (a, b) {
     (:point(p), :point(q)) => p.x().compare(q.x()) == 0 and p.y().compare(q.y()) == 0
     (:root_of(p), :root_of(q)) => p.compare(q) == 0
+    (:sum(p), :sum(q)) => p.matches(q)
     else => false
   }
 }

@@ -26,6 +26,7 @@ spec fn shows_every_figure(page: Page, survey: Survey, layout: Layout, style: St
     some(sizes) => style.shows_all(sizes.points.rows, :place, survey, layout)
       and style.shows_all(sizes.scale.rows, :scale, survey, layout)
       and style.shows_all(sizes.bones.rows, :length, survey, layout)
+      and style.shows_all(sizes.totals.rows, :total, survey, layout)
   }
 }
 
@@ -221,6 +222,7 @@ fn Writer.sizes(self) -> Sizes? {
       @rows(:scale),
     ),
     bones: @table("Bones, in {scale.unit}", ["bone", "length"] + move_header, 2, @rows(:length)),
+    totals: @table("Totals, in {scale.unit}", ["total", "length"] + move_header, 2, @rows(:total)),
   }
 }
 

@@ -12,6 +12,20 @@ pub data Sum { squares: List<Square> }
 // A number is from `low` to `high`, in counts of some small unit.
 pub data Counts { low: Integer, high: Integer }
 
+pub spec fn Sum.has_the_terms_of(self, other: Sum) -> Bool {
+  @squares.size == other.squares.size
+    and every at, square in @squares { square.value().equals(other.squares[at].value()) }
+}
+
+pub fn Sum.matches(self, other: Sum) -> Bool {
+  if @squares.size != other.squares.size { return false }
+  for at, square in @squares {
+    if square.compare(other.squares[at]) != 0 { return false }
+  }
+
+  true
+}
+
 // Returns the sum as a count of its last decimal place, rounded down and rounded up.
 pub fn Sum.scaled(self, places: Size) -> Counts {
   var finer = power_of_ten(spare_places)

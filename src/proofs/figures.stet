@@ -22,6 +22,9 @@ spec fn Figure.is_reached(self, survey: Survey, reach: Reach) -> Bool {
       or reach.has(:place(survey.landmark_of(id)))
     :scale => reaches_scale(reach, survey)
     :length(bone) => reaches_bone(reach, survey, bone) or reaches_scale(reach, survey)
+    :total(id) => reaches_scale(reach, survey)
+      or (survey.totals.get(Int(id)) is some(total)
+        and any bone in total.bones { reaches_bone(reach, survey, bone) })
     :ratio(ratio) =>
       reaches_bone(reach, survey, ratio.above) or reaches_bone(reach, survey, ratio.below)
   }
