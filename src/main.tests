@@ -1429,6 +1429,81 @@ test "a total is refused for too few bones, or by name" with scenarios {
   })
 }
 
+test "without a known length, a total adds nothing" with scenarios {
+  text = "{card}{slanted}{leg}"
+  with_tool(() => {
+    expect run_command("", input: "{text}total leg femur shin") == run_command("", input: text)
+  })
+}
+
+test "a total is unmeasured or unbounded if a bone is, and a bone of no length adds 0"
+    with scenarios {
+  (toe, row) = each(
+    ("160 120", "leg not measured"),
+    ("160 99", "leg 1481.293 unbounded a in slanted"),
+    ("150 60", "leg 30.000 4.636 c in slanted"),
+  )
+
+  text = "unit cm\n{card}{slanted}{leg.replace("160 80", toe)}total leg femur shin"
+  with_tool(() => {
+    ran = run_command("", input: text)
+    expect ran.exit_code == 1 and has_row(ran, row)
+  })
+}
+
+// The bones are a third and a sixth of the known length, so they add up to just half of it.
+test "a total that no click changes has a move of 0, and a tie is rounded up" with scenarios {
+  points = "known e 10/3 0\nknown f 5 0\nlength a b 1 m\n"
+  bones = "bone third a e\nbone sixth e f\ntotal half third sixth\n"
+  with_tool(() => {
+    expect has_row(run_command("-d 0", input: "{card}{points}{slanted}{bones}"), "half 1 0")
+  })
+}
+
+// Each of the four ends moves the total by a tenth of a diagonal.
+test "a total names the earliest of the clicks that tie" with scenarios {
+  clicks = "click e 40 40\nclick f 43 43\nclick g 50 50\nclick h 57 57\n"
+  bones = "bone short e f\nbone long g h\ntotal both {each("short long", "long short")}"
+  with_tool(() => {
+    ran = run_command("", input: "unit cm\n{card}{straight}{clicks}{bones}")
+    expect has_row(ran, "both 1.414 0.142 e in straight")
+  })
+}
+
+// Some of these pixels are near the horizon, or beyond it.
+fn chain_of_bones(pixels: [(u8, u8); 4], is_measured: Bool) -> Text {
+  var text = "{card}{slanted}{if is_measured { "length a p0 7 cm" } else { "unit cm" }}\n"
+  for at, (x, y) in pixels { text.add("click p{at} {x} {y % 110}\n") }
+  text + "bone b0 p0 p1\nbone b1 p1 p2\nbone b2 p2 p3\n"
+}
+
+test "the order of a total's bones changes nothing" (
+  pixels: [(u8, u8); 4],
+  is_measured: Bool,
+  pick: u8,
+) with scenarios {
+  order = ["b0 b2 b1", "b1 b0 b2", "b1 b2 b0", "b2 b0 b1", "b2 b1 b0"][pick % 5]
+  text = chain_of_bones(pixels, is_measured)
+  with_tool(() => {
+    expect run_command("-d 12", input: "{text}total all {order}")
+      == run_command("-d 12", input: "{text}total all b0 b1 b2")
+  })
+}
+
+test "a total adds its table to a report, and changes nothing else" (
+  pixels: [(u8, u8); 4],
+  is_measured: Bool,
+  pick: u8,
+) with scenarios {
+  options = ["-d 12", "--exact", "--svg"][pick % 3]
+  text = chain_of_bones(pixels, is_measured)
+  with_tool(() => {
+    ran = run_command(options, input: "{text}total p1 b2 b1\ntotal b0 b0 b1 b2")
+    rest = ran.stdout.split_text("\n\n").filter(part => not part.starts_with("Totals, in cm\n"))
+    expect CommandResult { ..ran, stdout: rest.join("\n\n") } == run_command(options, input: text)
+  })
+}
+
 const example: [u8] = embed "../examples/hindlimb.txt"
 
 // The example's pixels were made from bones of 51.3, 70.7 and 41.3 mm, and then rounded.
