@@ -1,7 +1,7 @@
 #!/usr/bin/env python3
 """Runs surveys far larger than one slab needs, and checks that a far bone is still exact.
 
-Then it draws 21,000 traced pixels.
+Then it adds up 300 bones, and draws 21,000 traced pixels.
 """
 import os
 import random
@@ -73,6 +73,13 @@ expect_length(chain, "s1.0 s20.0", "2850")
 crowd = {f"n{i}": (3 * (i % 100), 4 * (i // 100)) for i in range(5000)}
 bones = [f"bone b{i} n{i} n{i + 1}" for i in range(4999)]
 expect_length(photo("crowded", 0, 0, patch("across0-0", 0, 100) | crowd) + bones, "n0 n4949", "245")
+
+# A zigzag of 3-4-5 triangles.
+joints = {f"j{i}": (3 * i, 4 * (i % 2)) for i in range(301)}
+spine = [f"bone v{i} j{i} j{i + 1}" for i in range(300)]
+spine.append("total spine " + " ".join(f"v{i}" for i in range(300)))
+report = run("--digits=12", photo("long", 0, 0, patch("across0-0", 0, 100) | joints) + spine)
+assert ["spine", "1500.000000000000"] in [line.split()[:2] for line in report.splitlines()]
 
 outlines = [[(150 * i + j % 200, j // 200) for j in range(7000)] for i in range(3)]
 traced = [photo(f"p{i}", 150 * i, 0, links[i] | links[i + 1], outlines[i]) for i in range(3)]

@@ -25,6 +25,7 @@ MILLIMETRES = {"mm": 1, "cm": 10, "m": 1000, "in": Fraction("25.4")}
 getcontext().prec = 120
 
 # A true length is that of the first bone. Without one, the known positions are in mm.
+# The total "all" adds up every bone.
 Survey = namedtuple("Survey", "known photos bones true_length")
 
 
@@ -125,6 +126,7 @@ def model(survey, plan):
         numbers |= {bone: ratio * survey.true_length for bone, ratio in ratios.items()}
     else:
         numbers |= lengths
+    numbers["all"] = sum(numbers[bone] for bone in lengths)
     return places | {name: (n,) if n < math.inf else None for name, n in numbers.items()}, gaps
 
 
@@ -215,12 +217,13 @@ def untidy_survey(rng, size, count):
     return Survey(known, photos, bones, rng.choice([None, 75]))
 
 
-def execute(survey, options, unit="mm", traces=()):
+def execute(survey, options, unit="mm", traces=(), has_total=True):
     known, photos, bones, true_length = survey
     ends = " ".join(next(iter(bones.values())))
     lines = [f"length {ends} {true_length} {unit}" if true_length else f"unit {unit}"] if unit else []
     lines += [f"known {name} {x} {y}" for name, (x, y) in known.items()]
     lines += [f"bone {bone} {a} {b}" for bone, (a, b) in bones.items()]
+    lines += ["total all " + " ".join(reversed(bones))] if has_total else []
     for photo, clicks in photos.items():
         lines += [f"photo {photo}"] + [f"click {name} {x} {y}" for name, (x, y) in clicks.items()]
         for name, pixels in ((name, pixels) for on, name, pixels in traces if on == photo):
@@ -285,6 +288,9 @@ def compare_chain(survey):
 def compare_untidy(survey):
     (moves, events), (_, rows) = model_moves(survey), run(survey)
     compare_figures(survey, moves)
+    plain, full = execute(survey, [], has_total=False), execute(survey, [])
+    rest = re.sub(r"Totals, in mm\ntotal .*\nall .*\n\n", "", full.stdout)
+    assert (plain.returncode, plain.stdout) == (full.returncode, rest), survey
     for name in fresh_run(survey)[1]:
         allowed, cell = 2 * sum(moves[name].values()), rows[name][1]
         assert cell == "-" if allowed == math.inf else abs(float(cell) - allowed) < 0.00501, survey
