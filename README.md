@@ -2,8 +2,8 @@
 
 Recovers the true proportions of a flat fossil from slanted photos. You give it pixel positions for
 known points and for the ends of bones. It solves each photo's perspective in exact fractions, chains
-photos through shared landmarks, and prints flattened coordinates, lengths and ratios. It can also
-draw the fossil, flattened and true to scale, for you to trace over.
+photos through shared landmarks, and prints flattened coordinates, lengths, totals and ratios. It can
+also draw the fossil, flattened and true to scale, for you to trace over.
 
     stet build
     tmp/main examples/hindlimb.txt
@@ -15,6 +15,10 @@ Part of what that prints:
     femur  51.307  0.143  card3 in overview
     tibia  70.787  0.167  card3 in overview
     foot   41.523  0.287  card3 in overview
+
+    Totals, in mm
+    total   length  moves  if this click is 1 px off
+    leg    163.616  0.596  card3 in overview
 
     Ratios
     bones          ratio  moves  if this click is 1 px off
@@ -40,6 +44,7 @@ input is refused, and 3 if the output couldn't be written.
 | `click POINT X Y` | A point's pixel position in that photo. Use the same name in every photo. |
 | `trace NAME X Y X Y ...` | A line through two or more pixels of that photo, such as a bone's outline. |
 | `bone NAME POINT POINT` | A bone and its two ends. |
+| `total NAME BONE BONE ...` | Two or more bones to add up, such as a neck's vertebrae. They needn't touch. |
 | `ratio BONE BONE` | A ratio to give. With none of these, each bone is compared with the first. |
 
 A name is one word, a number looks like `12`, `-0.75` or `3/8`, and a word that starts with `#` begins
@@ -68,6 +73,11 @@ or a later photo is refused for lack of references, because the wrong mapping's 
   diagonals included. It's the larger of what happens if each photo keeps its four, and what a fresh
   run shows, whatever fours and order of photos that takes. `unbounded` means that one pixel leaves
   the number unmeasured in either. Several clicks that are off at once can move it further.
+- **Totals** add up their bones' lengths, so they need a known length. A total's move is its own, and
+  is often much less than its bones' moves added up. `--exact` writes the bones' exact lengths in the
+  line's order, as in `sqrt(61) + 10 + 10`. A `total` line may stand anywhere, and may share its name
+  with a point, a bone or a trace, but not with another total. It can't list a bone twice. A total
+  isn't a bone, so it can't be in a `ratio` or in another total, and it isn't drawn.
 - **Checks** cover every reference beyond the four. One disagrees if it's further off than `allowed`,
   which is twice the sum of what a pixel's error in each click could do, with the fours kept. Either
   it or one of the four is wrong. A large allowance, as at the end of a long chain, means that the
@@ -176,6 +186,9 @@ A few photos take a few hundredths of a second. Fractions lengthen with each lin
 single chain with 30 points in each photo takes about 1 s for 10 photos, 7 s for 20 and 35 s for 35.
 They lengthen far faster if photo after photo has to mix references from several others, so let each
 share four landmarks that one earlier photo placed. Otherwise the time can double with each photo.
+
+A total is added up again for each click that moves it, so its time grows with the square of its
+bones: about 0.1 s for 80 bones in one photo, 1.5 s for 300 and 10 s for 1,000.
 
 Drawing three photos with 20,000 traced pixels takes about 0.2 s, and with a million, about 5 s. A
 drawing needs the report's flags, so it's never quicker than the report.

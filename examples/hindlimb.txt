@@ -37,3 +37,4 @@ photo foot
 bone femur hip knee
 bone tibia knee ankle
 bone foot ankle toe
+total leg femur tibia foot

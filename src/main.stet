@@ -19,6 +19,7 @@ import ./svg { svg_of }
 //   click POINT X Y                 a point's pixel position in that photo
 //   trace NAME X Y X Y ...          a line through pixels of that photo, to draw
 //   bone NAME POINT POINT           a bone and its two ends
+//   total NAME BONE BONE ...        two or more bones, whose lengths are added up
 //   ratio BONE BONE                 a ratio to give (by default, each bone to the first)
 data Options {
   file: cli.FileOrDash?,

@@ -1515,6 +1515,8 @@ test "the README's example is solved, with nothing flagged" with scenarios {
     for row in ["femur  51.307  0.143", "tibia  70.787  0.167", "foot   41.523  0.287"] {
       expect ran.stdout.contains(row)
     }
+
+    expect has_row(ran, "leg 163.616 0.596 card3 in overview")
   })
 }
 
@@ -1560,6 +1562,7 @@ test "the example passes only with each corner's own name" with scenarios {
 test "the help gives the format" with scenarios {
   with_tool(() => {
     expect run_command("--help").stdout.contains("click POINT X Y")
+    expect run_command("--help").stdout.contains("total NAME BONE BONE ...")
   })
 }
 
