@@ -6,7 +6,7 @@ import ./fraction { Fraction, Rational }
 import ./point { Point, same_places_are_as_far_apart }
 import ./scene { Reach, Scene }
 import ./step { State }
-import ./sum { Sum }
+import ./sum { Roots, Sum }
 import ./survey { BoneId, ClickId, LandmarkId, Problem, Ratio, Span, Survey, TotalId }
 
 pub type Figure =
@@ -27,7 +27,7 @@ pub spec fn Value.equals(self, other: Value) -> Bool {
   match (self, other) {
     (:point(p), :point(q)) => p.is_at(q)
     (:root_of(p), :root_of(q)) => p.value().equals(q.value())
-    (:sum(p), :sum(q)) => p.has_the_terms_of(q)
+    (:sum(p), :sum(q)) => p.value().has_the_terms_of(q.value())
     else => false
   }
 }
@@ -55,6 +55,25 @@ spec fn square_of_length(survey: Survey, state: State, bone: BoneId) -> Rational
   (try square_of_bone(survey, state, bone)).times(try square_of_scale(survey, state))
 }
 
+// The bones' lengths in this order, or none if any of them has no length.
+pub spec fn sum_of_bones(survey: Survey, state: State, bones: [BoneId]) -> Roots? {
+  opaque
+
+  claim (result is none) == any bone in bones { square_of_length(survey, state, bone) is none }
+  claim if result is some(sum) {
+    sum.squares.size == bones.size
+      and every at, bone in bones { square_of_length(survey, state, bone) == sum.squares[at] }
+  }
+
+  bone = bones.last() else return Roots { squares: [] }
+  earlier = try sum_of_bones(survey, state, bones[..bones.size - 1])
+  Roots { squares: earlier.squares + [try square_of_length(survey, state, bone)] }
+}
+
+spec fn sum_of_total(survey: Survey, state: State, total: TotalId) -> Roots? {
+  sum_of_bones(survey, state, (try survey.totals.get(Int(total))).bones)
+}
+
 spec fn square_of_ratio(survey: Survey, state: State, ratio: Ratio) -> Rational? {
   quotient(
     try square_of_bone(survey, state, ratio.above),
@@ -72,17 +91,9 @@ spec fn is_root(value: Value?, expected: Rational?) -> Bool {
   value is some(:root_of(found)) and found.value() == square
 }
 
-spec fn is_total(value: Value?, survey: Survey, state: State, id: TotalId) -> Bool {
-  total = survey.totals.get(Int(id)) else return value is none
-  if any bone in total.bones { square_of_length(survey, state, bone) is none } {
-    return value is none
-  }
-
-  value is some(:sum(found))
-    and found.squares.size == total.bones.size
-    and every at, bone in total.bones {
-      square_of_length(survey, state, bone) == found.squares[at].value()
-    }
+spec fn is_sum(value: Value?, expected: Roots?) -> Bool {
+  roots = expected else return value is none
+  value is some(:sum(found)) and found.value() == roots
 }
 
 // What each figure means, in exact arithmetic.
@@ -93,7 +104,7 @@ pub spec fn Figure.has_value(self, survey: Survey, state: State, value: Value?) 
     :gap(click) => is_point(value, state.gap(survey, click))
     :scale => is_root(value, square_of_scale(survey, state))
     :length(bone) => is_root(value, square_of_length(survey, state, bone))
-    :total(total) => is_total(value, survey, state, total)
+    :total(total) => is_sum(value, sum_of_total(survey, state, total))
     :ratio(ratio) => is_root(value, square_of_ratio(survey, state, ratio))
   }
 }
@@ -164,15 +175,8 @@ pub fn Figure.value(self, survey: Survey, scene: Scene) -> Value? {
     :place(landmark) => :point(try places[landmark])
     :gap(click) => :point(try scene.gap(survey, click))
     :scale => :root_of(try squared_scale(survey, places))
-    :length(bone) => :root_of(try squared_true_length(survey, places, bone))
-    :total(total) => {
-      var squares = List<Square>()
-      for bone in survey.totals[total].bones {
-        squares.push(try squared_true_length(survey, places, bone))
-      }
-
-      :sum(Sum { squares })
-    }
+    :length(bone) => :root_of(try squared_true_length(survey, scene, bone))
+    :total(total) => :sum(try sum_of(survey, scene, survey.totals[total].bones))
     :ratio(ratio) => {
       above = try squared_length(places, survey.bones[ratio.above].span)
       :root_of(try above.over(try squared_length(places, survey.bones[ratio.below].span)))
@@ -180,7 +184,7 @@ pub fn Figure.value(self, survey: Survey, scene: Scene) -> Value? {
   }
 }
 
-// So where `lay_out` recovers the real places, every length and ratio is the real one too.
+// So where `lay_out` recovers the real places, every length, total and ratio is the real one too.
 pub proof fn real_places_give_real_figures(
   figure: Figure,
   survey: Survey,
@@ -267,9 +271,26 @@ pub fn squared_length(places: Places, span: Span) -> Fraction? {
   (try places[span.from]).squared_distance(try places[span.to])
 }
 
-fn squared_true_length(survey: Survey, places: Places, bone: BoneId) -> Square? {
-  on_slab = try squared_length(places, survey.bones[bone].span)
-  on_slab.times(try squared_scale(survey, places))
+fn squared_true_length(survey: Survey, scene: Scene, bone: BoneId) -> Square? {
+  claim result?.value() == square_of_length(survey, scene.state(), bone)
+
+  on_slab = try squared_length(scene.places, survey.bones[bone].span)
+  on_slab.times(try squared_scale(survey, scene.places))
+}
+
+fn sum_of(survey: Survey, scene: Scene, bones: [BoneId]) -> Sum? {
+  claim result?.value() == sum_of_bones(survey, scene.state(), bones)
+
+  var squares = List<Square>()
+  for done, bone in bones {
+    invariant squares.size == done and every at, square in squares {
+      square_of_length(survey, scene.state(), bones[at]) == square.value()
+    }
+
+    squares.push(try squared_true_length(survey, scene, bone))
+  }
+
+  Sum { squares }
 }
 
 // The square of the true length of one unit of the known positions.

@@ -9,7 +9,7 @@ import ./page { Row }
 import ./rerun { may_be_lost, move_holds, moves, no_run_exceeds, no_run_exceeds_more }
 import ./scene { Scene }
 import ./sensitivity { Move }
-import ./sum { Sum }
+import ./sum { Roots, Sum }
 import ./survey { ClickId, Survey }
 
 pub type Digits = Int where 0 <= it <= 12
@@ -30,6 +30,10 @@ pub spec fn Style.shows_root(self, cell: [u8], square: Rational) -> Bool {
   if @is_exact { square.root_is_written(cell) } else { square.root_rounds_to(cell, @digits) }
 }
 
+pub spec fn Style.shows_sum(self, cell: [u8], sum: Roots) -> Bool {
+  if @is_exact { sum.is_written(cell) } else { sum.rounds_to(cell, @digits) }
+}
+
 // No slip moves the figure further than the cell says, with the fours kept or in a fresh run.
 spec fn Style.shows_move(self, cell: [u8], figure: Figure, survey: Survey, layout: Layout) -> Bool {
   opaque
@@ -48,7 +52,7 @@ pub spec fn Style.shows_value(self, row: Row, value: Value?) -> Bool {
     some(:point(point)) =>
       row.size > 3 and @shows(row[1], point.x_value()) and @shows(row[2], point.y_value())
     some(:root_of(square)) => row.size > 2 and @shows_root(row[1], square.value())
-    some(:sum(_)) => row.size > 2
+    some(:sum(sum)) => row.size > 2 and @shows_sum(row[1], sum.value())
   }
 }
 

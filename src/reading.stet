@@ -6,7 +6,7 @@ import big { Integer, power }
 import ./figures { Value }
 import ./fraction { Fraction, Rational, power_of_ten, whole_root }
 import ./point { Point }
-import ./sum { Counts }
+import ./sum { Counts, same_terms_gain_nothing, sum_gain_is_bounded, sum_may_gain_more }
 
 // Twice as many as a report can show.
 pub const fine_places = 24
@@ -19,7 +19,9 @@ pub type Reading { pub readonly value: Value, x: Bounds, y: Bounds }
   claim match @value {
     :point(point) => @x.has(point.x_value(), fine_scale()) and @y.has(point.y_value(), fine_scale())
     :root_of(square) => @x.has_root(square.value(), fine_scale())
-    :sum(_) => true
+    :sum(sum) => sum.value().is_just_between(@x.low.value(), @x.high.value(), fine_scale())
+      and @y.low.value() == 0
+      and @y.high.value() == 0
   }
 
 // The two values are no further apart than `limit`.
@@ -29,6 +31,8 @@ pub spec fn is_within(a: Value, b: Value, limit: Rational) -> Bool {
     (:point(p), :point(q)) => p.separation(q).is_at_most(limit.squared())
     (:root_of(p), :root_of(q)) => root_gains_at_most(p.value(), q.value(), limit)
       and root_gains_at_most(q.value(), p.value(), limit)
+    (:sum(p), :sum(q)) =>
+      p.value().gains_at_most(q.value(), limit) and q.value().gains_at_most(p.value(), limit)
     else => false
   }
 }
@@ -57,8 +61,10 @@ pub proof fn gain_of_exact_roots(from: Rational, to: Rational, limit: Rational) 
   squares_multiply(a, most, from.squared().above, to.squared().below, gain.below, allowed)
 }
 
-// Both are points, or neither is.
-pub spec fn are_alike(a: Value, b: Value) -> Bool { (a is :point(_)) == (b is :point(_)) }
+// Both are points, or both are roots, or both are sums.
+pub spec fn are_alike(a: Value, b: Value) -> Bool {
+  (a is :point(_)) == (b is :point(_)) and (a is :sum(_)) == (b is :sum(_))
+}
 
 pub fn Reading.new(take value: Value) -> Reading {
   claim result.value == old value
@@ -89,6 +95,7 @@ pub fn Reading.distance(self, other: Reading) -> Fraction {
 
   // Comparing the bounds is much quicker, and nearly always settles it.
   if @x == other.x and @y == other.y and are_equal(@value, other.value) {
+    proof equal_values_are_within(@value, other.value, fine_scale())
     return from_fine(Integer.from_int(0))
   }
 

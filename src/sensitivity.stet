@@ -9,7 +9,10 @@ import ./fraction { Fraction, Rational }
 import ./lookout { Lookout, is_harmless, is_shown_in }
 import ./plan { have_the_same_clicks }
 import ./point { Point }
-import ./reading { Reading, are_alike, fine_places, from_fine, is_within, larger_limit_holds }
+import ./reading {
+  Reading, are_alike, equal_values_are_within, fine_places, from_fine, is_within,
+  larger_limit_holds,
+}
 import ./scene { Reach, Scene, reach_leaves_nothing_out }
 import ./step { State, solved_state_is_kept }
 import ./survey { Click, ClickId, Survey }

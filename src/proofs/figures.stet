@@ -113,13 +113,23 @@ proof fn figures_are_equal(
     are_equal(square_of_bone(survey, a, bone), square_of_bone(survey, b, bone))
   }
 
-  if figure is :length(bone) {
+  prove every bone: BoneId {
+    are_equal(square_of_length(survey, a, bone), square_of_length(survey, b, bone))
+  } by {
     equals_multiply(
       square_of_bone(survey, a, bone),
       square_of_bone(survey, b, bone),
       square_of_scale(survey, a),
       square_of_scale(survey, b),
     )
+  }
+
+  if figure is :total(id)
+      and survey.totals.get(Int(id)) is some(total)
+      and sum_of_bones(survey, a, total.bones) is some(p)
+      and sum_of_bones(survey, b, total.bones) is some(q) {
+    prove every at, bone in total.bones { p.squares[at].equals(q.squares[at]) }
+    prove p.has_the_terms_of(q)
   }
 
   if figure is :ratio(ratio) {

@@ -149,6 +149,23 @@ proof fn readings_are_within(a: Reading, b: Reading, dx: Int, dy: Int, count: In
     gain_is_bounded(p.value(), q.value(), a.x, b.x, limit)
     gain_is_bounded(q.value(), p.value(), b.x, a.x, limit)
   }
+
+  if a.value is :sum(p) and b.value is :sum(q) {
+    square_grows(dx, count)
+    sum_gain_is_bounded(p.value(), q.value(), a.x.low.value(), b.x.high.value(), limit)
+    sum_gain_is_bounded(q.value(), p.value(), b.x.low.value(), a.x.high.value(), limit)
+  }
+}
+
+pub proof fn equal_values_are_within(a: Value, b: Value, scale: Int) {
+  require a.equals(b), scale > 0
+
+  claim is_within(a, b, Rational { above: 0, below: scale })
+
+  if a is :sum(p) and b is :sum(q) {
+    same_terms_gain_nothing(p.value(), q.value(), scale)
+    same_terms_gain_nothing(q.value(), p.value(), scale)
+  }
 }
 
 proof fn excess_shrinks(gain: Rational, weight: Int, small: Rational, large: Rational) {
@@ -186,5 +203,10 @@ pub proof fn larger_limit_holds(a: Value, b: Value, small: Rational, large: Rati
 
   if a is :root_of(p) and b is :root_of(q) {
     larger_gain_is_allowed(p.value(), q.value(), small, large)
+  }
+
+  if a is :sum(p) and b is :sum(q) {
+    sum_may_gain_more(p.value(), q.value(), small, large)
+    sum_may_gain_more(q.value(), p.value(), small, large)
   }
 }

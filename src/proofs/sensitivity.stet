@@ -284,6 +284,7 @@ proof fn slip_is_ignored(gauge: Gauge, survey: Survey, layout: Layout, reach: Re
       reach_leaves_nothing_out(solved, solved, survey, layout.steps, reach, pixel)
     }
 
+    equal_values_are_within(start.value, start.value, 1)
     one_pair_is_enough(figure, survey, solved, moved, start.value, start.value, zero)
   }
 }
