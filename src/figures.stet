@@ -91,7 +91,7 @@ spec fn is_root(value: Value?, expected: Rational?) -> Bool {
   value is some(:root_of(found)) and found.value() == square
 }
 
-spec fn is_sum(value: Value?, expected: Roots?) -> Bool {
+pub spec fn is_sum(value: Value?, expected: Roots?) -> Bool {
   roots = expected else return value is none
   value is some(:sum(found)) and found.value() == roots
 }
@@ -201,6 +201,29 @@ pub proof fn real_places_give_real_figures(
   claim found.equals(real)
 
   figures_are_equal(figure, survey, state, real_state, found, real)
+}
+
+// Listing a total's bones in another order only reorders its terms.
+pub proof fn order_only_moves_terms(
+  survey: Survey,
+  state: State,
+  bones: [BoneId],
+  reordered: [BoneId],
+) {
+  require is_permutation(bones, reordered)
+
+  claim match (sum_of_bones(survey, state, bones), sum_of_bones(survey, state, reordered)) {
+    (some(a), some(b)) => is_permutation(a.squares, b.squares)
+    (a, b) => a is none and b is none
+  }
+
+  permutation_has_same_items(bones, reordered)
+  if sum_of_bones(survey, state, bones) is some(a)
+      and sum_of_bones(survey, state, reordered) is some(b) {
+    permutation_map(bones, reordered, bone => term_of(survey, state, bone))
+    prove a.squares == bones.map(bone => term_of(survey, state, bone))
+    prove b.squares == reordered.map(bone => term_of(survey, state, bone))
+  }
 }
 
 // Nothing that changes inside the reach changes the figure's value.

@@ -3,10 +3,14 @@
 part proofs/reading
 
 import big { Integer, power }
-import ./figures { Value }
+import ./figures { Value, is_sum, order_keeps_equal_terms, order_only_moves_terms, sum_of_bones }
 import ./fraction { Fraction, Rational, power_of_ten, whole_root }
 import ./point { Point }
-import ./sum { Counts, same_terms_gain_nothing, sum_gain_is_bounded, sum_may_gain_more }
+import ./step { State }
+import ./survey { BoneId, Survey }
+import ./sum {
+  Counts, order_keeps_bounds, same_terms_gain_nothing, sum_gain_is_bounded, sum_may_gain_more,
+}
 
 // Twice as many as a report can show.
 pub const fine_places = 24
@@ -92,6 +96,14 @@ pub fn Reading.new(take value: Value) -> Reading {
 pub fn Reading.distance(self, other: Reading) -> Fraction {
   claim if are_alike(@value, other.value) { is_within(@value, other.value, result.value()) }
   claim result.value().above >= 0
+  claim if @value is :sum(_) and other.value is :sum(_) {
+    result.value() == Rational { above: @count_to(other), below: fine_scale() }
+  }
+
+  proof @x.low.equals_by_value(other.x.low)
+  proof @x.high.equals_by_value(other.x.high)
+  proof @y.low.equals_by_value(other.y.low)
+  proof @y.high.equals_by_value(other.y.high)
 
   // Comparing the bounds is much quicker, and nearly always settles it.
   if @x == other.x and @y == other.y and are_equal(@value, other.value) {
@@ -102,8 +114,36 @@ pub fn Reading.distance(self, other: Reading) -> Fraction {
   (dx, dy) = (@x.furthest_from(other.x), @y.furthest_from(other.y))
   square = dx.mul(dx).add(dy.mul(dy))
   count = Bounds { low: square, high: square }.root().high
+  proof if dy.value() == 0 { root_of_a_square(dx.value(), count.value()) }
   proof readings_are_within(self, other, dx.value(), dy.value(), count.value())
   from_fine(count)
+}
+
+// Whatever a slip does, it's found to move a total just as far with its bones in another order.
+pub proof fn order_changes_no_distance(
+  survey: Survey,
+  from: State,
+  to: State,
+  bones: [BoneId],
+  reordered: [BoneId],
+  starts: (Reading, Reading),
+  ends: (Reading, Reading),
+) {
+  require is_permutation(bones, reordered)
+  require is_sum(starts.0.value, sum_of_bones(survey, from, bones))
+  require is_sum(starts.1.value, sum_of_bones(survey, from, reordered))
+  require is_sum(ends.0.value, sum_of_bones(survey, to, bones))
+  require is_sum(ends.1.value, sum_of_bones(survey, to, reordered))
+
+  claim if starts.0.distance(ends.0) returns first {
+    if starts.1.distance(ends.1) returns second { first.value() == second.value() }
+  }
+
+  order_only_moves_terms(survey, from, bones, reordered)
+  order_only_moves_terms(survey, to, bones, reordered)
+  order_keeps_equal_terms(survey, from, to, bones, reordered)
+  order_keeps_the_reading(starts.0, starts.1)
+  order_keeps_the_reading(ends.0, ends.1)
 }
 
 pub fn from_fine(count: Integer) -> Fraction {
@@ -138,6 +178,9 @@ fn Bounds.root(self) -> Bounds {
   proved require 0 <= @low.value() and @high.value() <= @low.value() + 1
 
   claim result.is_root_of(self)
+  claim if @low == @high and result.high.value() > 0 {
+    (result.high.value() - 1) * (result.high.value() - 1) < @high.value()
+  }
 
   low = whole_root(@low.magnitude)
   Bounds { low, high: if low.mul(low).compare(@high) == 0 { low } else { low.add_int(1) } }

@@ -103,6 +103,19 @@ pub spec fn Roots.has_the_terms_of(self, other: Roots) -> Bool {
     and every at, square in @squares { square.equals(other.squares[at]) }
 }
 
+// In whatever order its terms are, a sum rounds to the same number.
+pub proof fn order_changes_no_digit(a: Roots, b: Roots, of_a: [u8], of_b: [u8], places: Size) {
+  require is_permutation(a.squares, b.squares), a.rounds_to(of_a, places), b.rounds_to(of_b, places)
+
+  claim count_in(of_a, places) == count_in(of_b, places)
+
+  if count_in(of_a, places) is some(m) and count_in(of_b, places) is some(n) {
+    scale = 2 * power(10, places)
+    order_keeps_bounds(a, b, 2 * m - 1, 2 * n + 1, scale)
+    order_keeps_bounds(b, a, 2 * n - 1, 2 * m + 1, scale)
+  }
+}
+
 pub fn Sum.matches(self, other: Sum) -> Bool {
   claim result == @value().has_the_terms_of(other.value())
 

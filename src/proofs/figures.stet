@@ -136,3 +136,26 @@ proof fn figures_are_equal(
     prove are_equal(square_of_ratio(survey, a, ratio), square_of_ratio(survey, b, ratio))
   }
 }
+
+spec fn term_of(survey: Survey, state: State, bone: BoneId) -> Rational {
+  square_of_length(survey, state, bone) else Rational { above: 0, below: 1 }
+}
+
+pub proof fn order_keeps_equal_terms(
+  survey: Survey,
+  from: State,
+  to: State,
+  bones: [BoneId],
+  reordered: [BoneId],
+) {
+  require is_permutation(bones, reordered)
+
+  claim if sum_of_bones(survey, from, bones) is some(a)
+      and sum_of_bones(survey, to, bones) is some(b)
+      and sum_of_bones(survey, from, reordered) is some(c)
+      and sum_of_bones(survey, to, reordered) is some(d) {
+    a.has_the_terms_of(b) == c.has_the_terms_of(d)
+  }
+
+  permutation_has_same_items(bones, reordered)
+}

@@ -210,3 +210,33 @@ pub proof fn larger_limit_holds(a: Value, b: Value, small: Rational, large: Rati
     sum_may_gain_more(q.value(), p.value(), small, large)
   }
 }
+
+spec fn Bounds.equals(self, other: Bounds) -> Bool {
+  @low.value() == other.low.value() and @high.value() == other.high.value()
+}
+
+// The distance between two sums, in counts of the last fine place.
+spec fn Reading.count_to(self, other: Reading) -> Int {
+  if @x.equals(other.x) and @value.equals(other.value) { 0 } else { @x.widest_gap(other.x).abs() }
+}
+
+proof fn order_keeps_the_reading(a: Reading, b: Reading) {
+  require a.value is :sum(p)
+    and b.value is :sum(q)
+    and is_permutation(p.value().squares, q.value().squares)
+
+  claim a.x.equals(b.x)
+
+  if a.value is :sum(p) and b.value is :sum(q) {
+    order_keeps_bounds(p.value(), q.value(), a.x.low.value(), b.x.low.value() + 1, fine_scale())
+    order_keeps_bounds(q.value(), p.value(), b.x.low.value(), a.x.low.value() + 1, fine_scale())
+    order_keeps_bounds(p.value(), q.value(), a.x.high.value(), b.x.high.value() - 1, fine_scale())
+    order_keeps_bounds(q.value(), p.value(), b.x.high.value(), a.x.high.value() - 1, fine_scale())
+  }
+}
+
+proof fn root_of_a_square(n: Int, root: Int) {
+  require root >= 0, n * n <= root * root, root == 0 or (root - 1) * (root - 1) < n * n
+
+  claim root == n.abs()
+}

@@ -212,3 +212,24 @@ pub proof fn sum_may_gain_more(from: Roots, to: Roots, small: Rational, large: R
     order_is_transitive(gain, small, large)
   }
 }
+
+pub proof fn order_keeps_bounds(a: Roots, b: Roots, ours: Int, theirs: Int, scale: Int) {
+  require is_permutation(a.squares, b.squares), scale > 0
+
+  claim if a.is_at_least(ours, scale) and not b.is_at_least(theirs, scale) { ours < theirs }
+  claim if a.is_at_most(ours, scale) and not b.is_at_most(theirs, scale) { ours > theirs }
+
+  prove every grid: Grid {
+    a.down(grid.scale) == b.down(grid.scale) and a.up(grid.scale) == b.up(grid.scale)
+  } by {
+    permutation_sum(a.squares, b.squares, square => root_down(square, grid.scale))
+    permutation_sum(a.squares, b.squares, square => root_up(square, grid.scale))
+  }
+
+  prove a.is_at_least(ours, scale) == b.is_at_least(ours, scale)
+  prove a.is_at_most(ours, scale) == b.is_at_most(ours, scale)
+
+  (p, q) = (Rational { above: ours, below: scale }, Rational { above: theirs, below: scale })
+  if theirs <= ours { bounds_can_loosen(b, q, p) }
+  if ours <= theirs { bounds_can_loosen(b, p, q) }
+}
