@@ -129,16 +129,17 @@ are those of the rules in NOTES.md.
    exits with 2.
 3. **The horizon.** A point that isn't known gets a position just when some photo has a click on it on
    the slab's side of the horizon, and it's exactly where such a click lands. Otherwise it's "not
-   measured", as is any length or ratio that needs it.
-4. **Only ratios.** Without a known length, the report has no table of points, scale or bones, and
-   each row of its table of ratios is one that was asked for.
-5. **Exact numbers.** Each point, length and ratio that's asked for has a row, whose digits are its
-   exact value, or that value rounded once. If the known positions and the clicks have no error, those
-   values are the real ones, at any slant and down any chain.
-6. **Moves.** No click that's moved to a neighbouring pixel changes a point, a length or a ratio by
-   more than its row says. That holds in a fresh run that gives a report, whatever fours and order of
-   photos it takes, and also while each photo keeps its four. A row says `unbounded` only if such a
-   move leaves the number unmeasured in one of those two.
+   measured", as is any length, total or ratio that needs it.
+4. **Only ratios.** Without a known length, the report has no table of points, scale, bones or
+   totals, and each row of its table of ratios is one that was asked for.
+5. **Exact numbers.** Each point, length, total and ratio that's asked for has a row, whose digits are
+   its exact value, or that value rounded once. A total's value is the sum of its bones' exact
+   lengths. If the known positions and the clicks have no error, those values are the real ones, at
+   any slant and down any chain.
+6. **Moves.** No click that's moved to a neighbouring pixel changes a point, a length, a total or a
+   ratio by more than its row says. That holds in a fresh run that gives a report, whatever fours and
+   order of photos it takes, and also while each photo keeps its four. A row says `unbounded` only if
+   such a move leaves the number unmeasured in one of those two.
 7. **Checks.** Every reference beyond a photo's four has a row, with its distance from the pixel that
    would fit exactly. If that's more than is allowed, or more than the four clicks are apart, it's
    flagged, and any flag makes the exit code 1 once the report is written. A reference that fits
@@ -156,6 +157,12 @@ are those of the rules in NOTES.md.
    pixels in a row are joined. A trace that reaches the horizon always means a flag.
 10. **Traces and the report.** The tables depend only on the options and on the survey without its
     traces. That reading a `trace` line leaves the rest of the survey alone is only tested.
+11. **The order of a total's bones.** In any order, they round to the same number, and each moved
+    click is found to move them just as far. That the largest of those moves, and the click that's
+    named, then come out the same is only tested.
+12. **Totals and the rest.** If two surveys differ only in their totals and both get reports, every
+    point has the same place in both, and the scale and each length and ratio the same value. That the
+    other rows' moves, the checks, the flags and the drawing stay just the same is only tested.
 
 The proofs of printing go as far as each table's cells, and say that a report has every table and
 flag. Lining the cells up, their titles and headers, and the names in them are only tested. For a
@@ -170,13 +177,14 @@ Only tested:
 - Reading the input, though it's proved that each photo lists just its own clicks.
 - Which references are candidates, with their groups, their order and the limit of twelve.
 - Which photo places a point if the fours are kept and a moved click lets two more see it.
-- The wording and order of the flags.
+- The order of a table's rows, and the wording and order of the flags.
 - That a move is no larger than it needs to be, and which click it names.
 - That `allowed` is twice the sum of the clicks' effects. It's only proved to be no less than any one
   of them, so it takes the tests to show that a bad reference exceeds it.
 - Telling that a photo is mirrored, and that `--exact` gives lowest terms.
 - The box around a drawing, and so the page's size and the 180 mm. The scale bar, and where names go.
-- That a run finishes without a crash.
+- That a run finishes without a crash. A total is narrowed down until its digits are certain, which
+  takes more tries the nearer it is to a tie.
 
 Lengths are compared with random cameras' true ones. The fours, printed numbers, moves, verdicts and
 drawings are compared with a separate, plain model in test/reference.py, which needs Python 3.
