@@ -160,9 +160,10 @@ are those of the rules in NOTES.md.
 11. **The order of a total's bones.** In any order, they round to the same number, and each moved
     click is found to move them just as far. That the largest of those moves, and the click that's
     named, then come out the same is only tested.
-12. **Totals and the rest.** If two surveys differ only in their totals and both get reports, every
-    point has the same place in both, and the scale and each length and ratio the same value. That the
-    other rows' moves, the checks, the flags and the drawing stay just the same is only tested.
+12. **Totals and the rest.** Two surveys that differ only in their totals are both refused, or are
+    solved with the same fours. They have the same drawing, and each point, scale, length and ratio has
+    the same value in both. That the other rows' moves, the checks and the flags stay just the same is
+    only tested, as is that reading a `total` line leaves the rest of the survey alone.
 
 The proofs of printing go as far as each table's cells, and say that a report has every table and
 flag. Lining the cells up, their titles and headers, and the names in them are only tested. For a

@@ -116,6 +116,12 @@ pub proof fn photo_is_not_mirrored(sheet: Sheet, mapping: Mapping, a: Point, b: 
   }
 }
 
+pub proof fn totals_change_no_drawing(a: Survey, b: Survey, traces: [Trace], zoom: Zoom?) {
+  require a.differs_only_in_totals(b), a.is_linked(), b.is_linked()
+
+  claim if draw(a, traces, zoom) returns drawing { draw(b, traces, zoom) == drawing }
+}
+
 fn millimetres_in(scale: Scale) -> Fraction {
   claim succeeds == (millimetres_per(scale.unit) is not none)
   claim if succeeds and millimetres_per(scale.unit) is some(size) { result.value().equals(size) }

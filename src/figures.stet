@@ -217,10 +217,8 @@ pub proof fn order_only_moves_terms(
     (a, b) => a is none and b is none
   }
 
-  permutation_has_same_items(bones, reordered)
   if sum_of_bones(survey, state, bones) is some(a)
       and sum_of_bones(survey, state, reordered) is some(b) {
-    permutation_map(bones, reordered, bone => term_of(survey, state, bone))
     prove a.squares == bones.map(bone => term_of(survey, state, bone))
     prove b.squares == reordered.map(bone => term_of(survey, state, bone))
   }

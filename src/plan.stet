@@ -164,23 +164,3 @@ pub proof fn turns_ignore_pixels(frames: [Frame], a: Survey, b: Survey) {
     same_past_same_turn(frame, a, frames[..at], b, frames[..at])
   }
 }
-
-pub spec fn differ_only_in_totals(a: Survey, b: Survey) -> Bool {
-  a == Survey { ..b, totals: a.totals }
-}
-
-pub proof fn runs_ignore_totals(frames: [Frame], a: Survey, b: Survey, places: Places) {
-  require differ_only_in_totals(a, b), is_run(frames, a, places)
-
-  claim is_run(frames, b, places)
-
-  prove every at, frame in frames { follows(frame, b, frames[..at]) } by {
-    turn_ignores_totals(frame, frames[..at], a, b)
-  }
-
-  prove are_in_turn(frames, b)
-  prove only_adds_measured(frames, b, places)
-  prove every frame in frames { stands(frame, b, places) } by {
-    four_ignores_totals(frame, a, b, places)
-  }
-}

@@ -8,9 +8,7 @@ import ./fraction { Fraction, Rational, power_of_ten, whole_root }
 import ./point { Point }
 import ./step { State }
 import ./survey { BoneId, Survey }
-import ./sum {
-  Counts, order_keeps_bounds, same_terms_gain_nothing, sum_gain_is_bounded, sum_may_gain_more,
-}
+import ./sum { Counts, order_keeps_bounds, same_terms_gain_nothing, sum_gain_is_bounded }
 
 // Twice as many as a report can show.
 pub const fine_places = 24
@@ -139,8 +137,8 @@ pub proof fn order_changes_no_distance(
     if starts.1.distance(ends.1) returns second { first.value() == second.value() }
   }
 
+  // The order changes neither a reading's bounds, nor whether the slip leaves each bone as it was.
   order_only_moves_terms(survey, from, bones, reordered)
-  order_only_moves_terms(survey, to, bones, reordered)
   order_keeps_equal_terms(survey, from, to, bones, reordered)
   order_keeps_the_reading(starts.0, starts.1)
   order_keeps_the_reading(ends.0, ends.1)

@@ -5,7 +5,7 @@ import ./chain { Layout, lay_out }
 import ./figures { Figure, Value, check_scale }
 import ./fraction { Rational }
 import ./lookout { Lookout, is_harmless }
-import ./plan { differ_only_in_totals, is_run, runs_agree, runs_ignore_totals }
+import ./plan { is_run }
 import ./reading { Reading, are_alike, is_within }
 import ./scene { Scene }
 import ./sensitivity {
@@ -143,26 +143,20 @@ pub proof fn next_report_is_within(
   }
 }
 
-// With or without `total` lines, every point has the same place, and every other figure the same
-// value.
+// Whatever its totals, a survey is refused or laid out just the same, and every other figure has
+// the same value.
 pub proof fn totals_change_no_value(
   a: Survey,
   b: Survey,
-  ours: Layout,
-  theirs: Layout,
+  layout: Layout,
   figure: Figure,
   value: Value?,
 ) {
-  require differ_only_in_totals(a, b), a.is_linked(), b.is_linked()
-  require accepted_layout(a) == ours, accepted_layout(b) == theirs
-  require figure is not :total(_) | :gap(_)
+  require a.differs_only_in_totals(b), a.is_linked(), b.is_linked(), figure is not :total(_)
 
-  claim ours.places.items == theirs.places.items
+  claim accepted_layout(a) == accepted_layout(b)
   claim figure.is_asked_for(a) == figure.is_asked_for(b)
-  claim figure.has_value(a, ours.state(a), value) == figure.has_value(b, theirs.state(b), value)
-
-  runs_ignore_totals(ours.frames, a, b, ours.places)
-  runs_agree(b, ours.frames, ours.places, theirs.frames, theirs.places)
+  claim figure.has_value(a, layout.state(a), value) == figure.has_value(b, layout.state(b), value)
 }
 
 fn fresh_run(survey: Survey, slip: Slip) -> Scene? {

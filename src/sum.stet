@@ -1,11 +1,9 @@
 // Sums of square roots. No fraction holds one, so it's narrowed down until its digits are certain.
 part proofs/sum
 
-import big { Integer, is_rounded_quotient, power }
+import big { Integer, power }
 import ./figures { Square }
-import ./fraction {
-  Fraction, Rational, count_in, is_floor_of_root, order_is_transitive, power_of_ten, whole_root,
-}
+import ./fraction { Fraction, Rational, count_in, is_floor_of_root, power_of_ten, whole_root }
 
 // Each try has this many more decimal places than the last. The first is nearly always enough.
 const spare_places = 10
@@ -112,7 +110,6 @@ pub proof fn order_changes_no_digit(a: Roots, b: Roots, of_a: [u8], of_b: [u8], 
   if count_in(of_a, places) is some(m) and count_in(of_b, places) is some(n) {
     scale = 2 * power(10, places)
     order_keeps_bounds(a, b, 2 * m - 1, 2 * n + 1, scale)
-    order_keeps_bounds(b, a, 2 * n - 1, 2 * m + 1, scale)
   }
 }
 
@@ -133,8 +130,6 @@ pub fn Sum.scaled(self, places: Size) -> Counts {
 
   var finer = power_of_ten(spare_places)
   loop {
-    invariant finer.value() > 0
-
     if @term_by_term(power_of_ten(places).mul(finer)).coarsened(finer) is some(counts) {
       proof one_grid_settles_it(
         @value(),

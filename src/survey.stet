@@ -64,6 +64,10 @@ pub spec fn Survey.is_linked(self) -> Bool {
     }
 }
 
+pub spec fn Survey.differs_only_in_totals(self, other: Survey) -> Bool {
+  self == Survey { ..other, totals: @totals }
+}
+
 pub fn Survey.name_clicked(self, click: ClickId) -> Text {
   @landmarks[@clicks[click].landmark].name
 }

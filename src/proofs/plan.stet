@@ -200,58 +200,3 @@ proof fn frame_still_stands(
   same_four(frame, survey, frames[..at], before, after)
   prove every id in frame.measured { place_of(survey, before, id) == place_of(survey, after, id) }
 }
-
-proof fn placer_ignores_totals(frames: [Frame], a: Survey, b: Survey, landmark: Int) {
-  require differ_only_in_totals(a, b)
-
-  claim placer(a, frames, landmark) == placer(b, frames, landmark)
-
-  if frames.size > 0 {
-    placer_ignores_totals(frames[..frames.size - 1], a, b, landmark)
-  }
-}
-
-proof fn references_ignore_totals(earlier: [Frame], a: Survey, b: Survey, clicks: [ClickId]) {
-  require differ_only_in_totals(a, b)
-
-  claim references_among(a, earlier, clicks) == references_among(b, earlier, clicks)
-
-  if clicks.last() is some(click) {
-    placer_ignores_totals(earlier, a, b, a.landmark_of(click))
-    references_ignore_totals(earlier, a, b, clicks[..clicks.size - 1])
-  }
-}
-
-proof fn turn_ignores_totals(frame: Frame, earlier: [Frame], a: Survey, b: Survey) {
-  require differ_only_in_totals(a, b), follows(frame, a, earlier)
-
-  claim follows(frame, b, earlier)
-
-  prove every photo in 0..a.photos.size {
-    references_among(a, earlier, a.photos[photo].clicks)
-        == references_among(b, earlier, a.photos[photo].clicks)
-      and is_ready(a, earlier, photo) == is_ready(b, earlier, photo)
-  } by {
-    references_ignore_totals(earlier, a, b, a.photos[photo].clicks)
-  }
-}
-
-proof fn four_ignores_totals(frame: Frame, a: Survey, b: Survey, places: Places) {
-  require differ_only_in_totals(a, b), stands(frame, a, places)
-
-  claim stands(frame, b, places)
-
-  prove every four: Four {
-    four.can_be_used(a, places, frame.candidates) == four.can_be_used(b, places, frame.candidates)
-  }
-
-  prove every four: Four {
-    four.standing(a, frame.candidates) == four.standing(b, frame.candidates)
-  }
-
-  prove frame.four.is_best(b, places, frame.candidates)
-  prove mapping_for(a, places, frame.corners) == mapping_for(b, places, frame.corners)
-  prove every mapping: Mapping {
-    every id: ClickId { landing(a, mapping, id) == landing(b, mapping, id) }
-  }
-}

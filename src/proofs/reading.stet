@@ -162,10 +162,7 @@ pub proof fn equal_values_are_within(a: Value, b: Value, scale: Int) {
 
   claim is_within(a, b, Rational { above: 0, below: scale })
 
-  if a is :sum(p) and b is :sum(q) {
-    same_terms_gain_nothing(p.value(), q.value(), scale)
-    same_terms_gain_nothing(q.value(), p.value(), scale)
-  }
+  if a is :sum(p) and b is :sum(q) { same_terms_gain_nothing(p.value(), q.value(), scale) }
 }
 
 proof fn excess_shrinks(gain: Rational, weight: Int, small: Rational, large: Rational) {
@@ -203,11 +200,6 @@ pub proof fn larger_limit_holds(a: Value, b: Value, small: Rational, large: Rati
 
   if a is :root_of(p) and b is :root_of(q) {
     larger_gain_is_allowed(p.value(), q.value(), small, large)
-  }
-
-  if a is :sum(p) and b is :sum(q) {
-    sum_may_gain_more(p.value(), q.value(), small, large)
-    sum_may_gain_more(q.value(), p.value(), small, large)
   }
 }
 

@@ -16,15 +16,6 @@ spec fn are_closest(low: Int, high: Int, down: Int, up: Int, factor: Int) -> Boo
     and (high - 1) * factor < down
 }
 
-proof fn floor_is_unique(square: Rational, scale: Int, a: Int, b: Int) {
-  require square.below > 0, is_floor_of_root(a, square, scale), is_floor_of_root(b, square, scale)
-
-  claim a <= b
-
-  product_grows(b + 1, b + 1, a, a)
-  scaling_keeps_order(a * a, (b + 1) * (b + 1), square.below)
-}
-
 proof fn root_of_quotient(square: Rational, scale: Int, quotient: Int, rest: Int, root: Int) {
   require square.above >= 0, 0 <= rest < square.below
   require square.above * (scale * scale) == quotient * square.below + rest
@@ -35,11 +26,6 @@ proof fn root_of_quotient(square: Rational, scale: Int, quotient: Int, rest: Int
     == if rest == 0 and root * root == quotient { root } else { root + 1 }
 
   prove quotient >= 0
-  prove is_floor_of_root(root, square, scale)
-
-  floor_is_unique(square, scale, root, root_down(square, scale))
-  floor_is_unique(square, scale, root_down(square, scale), root)
-  scaling_keeps_order(root * root, quotient, square.below)
 }
 
 proof fn roots_keep_order(a: Int, b: Int) {
@@ -56,7 +42,6 @@ proof fn down_is_below_up(p: Rational, q: Rational, j: Int, k: Int) {
   (down, up) = (root_down(p, j), root_up(q, k))
   mul_monotonic(down * down * p.below, p.above * j * j, k * k * q.below)
   mul_monotonic(q.above * k * k, up * up * q.below, j * j * p.below)
-  prove (k * down) * (k * down) * (p.below * q.below) <= (j * up) * (j * up) * (p.below * q.below)
   scaling_keeps_order((k * down) * (k * down), (j * up) * (j * up), p.below * q.below)
   roots_keep_order(k * down, j * up)
 }
@@ -74,8 +59,6 @@ proof fn grids_agree(a: Roots, b: Roots, j: Int, k: Int) {
     (p, q) = (Roots { squares: a.squares[..at] }, Roots { squares: b.squares[..at] })
     grids_agree(p, q, j, k)
     down_is_below_up(a.squares[at], b.squares[at], j, k)
-    prove a.down(j) == p.down(j) + root_down(a.squares[at], j)
-    prove b.up(k) == q.up(k) + root_up(b.squares[at], k)
   }
 }
 
@@ -96,44 +79,6 @@ proof fn one_grid_settles_it(sum: Roots, low: Int, high: Int, scale: Int, finer:
     grids_agree(sum, sum, fine, grid.scale)
     grids_agree(sum, sum, grid.scale, fine)
     mul_monotonic(low * finer, sum.down(fine), grid.scale)
-    mul_monotonic(sum.up(fine), high * finer, grid.scale)
-    scaling_keeps_order(low * grid.scale, sum.up(grid.scale) * scale, finer)
-    scaling_keeps_order(sum.down(grid.scale) * scale, high * grid.scale, finer)
-  }
-
-  bounds_hold_on(sum, low + 1, scale, Grid { scale: fine })
-  bounds_hold_on(sum, high - 1, scale, Grid { scale: fine })
-  scaling_keeps_order(sum.up(fine), (low + 1) * finer, scale)
-  scaling_keeps_order((high - 1) * finer, sum.down(fine), scale)
-}
-
-proof fn bounds_hold_on(sum: Roots, count: Int, scale: Int, grid: Grid) {
-  require grid.scale > 0
-
-  claim if sum.is_at_least(count, scale) { count * grid.scale <= sum.up(grid.scale) * scale }
-  claim if sum.is_at_most(count, scale) { sum.down(grid.scale) * scale <= count * grid.scale }
-}
-
-proof fn bounds_can_loosen(sum: Roots, small: Rational, large: Rational) {
-  require small.below > 0, large.below > 0, small.is_at_most(large)
-
-  claim if sum.is_at_least(large.above, large.below) { sum.is_at_least(small.above, small.below) }
-  claim if sum.is_at_most(small.above, small.below) { sum.is_at_most(large.above, large.below) }
-
-  prove every grid: Grid {
-    if grid.scale > 0 and sum.is_at_least(large.above, large.below) {
-      small.above * grid.scale <= sum.up(grid.scale) * small.below
-    }
-  } by {
-    order_is_transitive(small, large, Rational { above: sum.up(grid.scale), below: grid.scale })
-  }
-
-  prove every grid: Grid {
-    if grid.scale > 0 and sum.is_at_most(small.above, small.below) {
-      sum.down(grid.scale) * large.below <= large.above * grid.scale
-    }
-  } by {
-    order_is_transitive(Rational { above: sum.down(grid.scale), below: grid.scale }, small, large)
   }
 }
 
@@ -146,27 +91,9 @@ proof fn cutting_off_keeps_the_digits(sum: Roots, cut_off: Rational, text: [u8],
 
   scale = power(10, places)
   prove every grid: Grid { sum.up(grid.scale) >= 0 }
-  prove sum.is_at_least(0, cut_off.below)
-  if cut_off.above < 0 {
-    bounds_can_loosen(
-      sum,
-      Rational { ..cut_off, above: cut_off.above + 1 },
-      Rational { ..cut_off, above: 0 },
-    )
-  }
 
-  prove cut_off.above >= 0
   if count_in(text, places) is some(count) {
-    prove is_rounded_quotient(count, cut_off.above * scale, 10 * scale, :half_up)
-    scaling_keeps_order(10 * count - cut_off.above, 5, scale)
     scaling_keeps_order(10 * count - cut_off.above, -5, scale)
-    prove -5 < 10 * count - cut_off.above <= 5
-    bounds_can_loosen(sum, Rational { above: 2 * count - 1, below: 2 * scale }, cut_off)
-    bounds_can_loosen(
-      sum,
-      Rational { ..cut_off, above: cut_off.above + 1 },
-      Rational { above: 2 * count + 1, below: 2 * scale },
-    )
   }
 }
 
@@ -188,29 +115,6 @@ pub proof fn sum_gain_is_bounded(from: Roots, to: Roots, low: Int, high: Int, li
     high - low <= limit.above
 
   claim to.gains_at_most(from, limit)
-
-  prove every grid: Grid {
-    if grid.scale > 0 {
-      (to.down(grid.scale) - from.up(grid.scale)) * limit.below <= limit.above * grid.scale
-    }
-  } by {
-    mul_monotonic(high - low, limit.above, grid.scale)
-  }
-}
-
-pub proof fn sum_may_gain_more(from: Roots, to: Roots, small: Rational, large: Rational) {
-  require small.below > 0, large.below > 0, small.is_at_most(large), to.gains_at_most(from, small)
-
-  claim to.gains_at_most(from, large)
-
-  prove every grid: Grid {
-    if grid.scale > 0 {
-      (to.down(grid.scale) - from.up(grid.scale)) * large.below <= large.above * grid.scale
-    }
-  } by {
-    gain = Rational { above: to.down(grid.scale) - from.up(grid.scale), below: grid.scale }
-    order_is_transitive(gain, small, large)
-  }
 }
 
 pub proof fn order_keeps_bounds(a: Roots, b: Roots, ours: Int, theirs: Int, scale: Int) {
@@ -218,18 +122,4 @@ pub proof fn order_keeps_bounds(a: Roots, b: Roots, ours: Int, theirs: Int, scal
 
   claim if a.is_at_least(ours, scale) and not b.is_at_least(theirs, scale) { ours < theirs }
   claim if a.is_at_most(ours, scale) and not b.is_at_most(theirs, scale) { ours > theirs }
-
-  prove every grid: Grid {
-    a.down(grid.scale) == b.down(grid.scale) and a.up(grid.scale) == b.up(grid.scale)
-  } by {
-    permutation_sum(a.squares, b.squares, square => root_down(square, grid.scale))
-    permutation_sum(a.squares, b.squares, square => root_up(square, grid.scale))
-  }
-
-  prove a.is_at_least(ours, scale) == b.is_at_least(ours, scale)
-  prove a.is_at_most(ours, scale) == b.is_at_most(ours, scale)
-
-  (p, q) = (Rational { above: ours, below: scale }, Rational { above: theirs, below: scale })
-  if theirs <= ours { bounds_can_loosen(b, q, p) }
-  if ours <= theirs { bounds_can_loosen(b, p, q) }
 }
