@@ -117,75 +117,68 @@ names, and a scale bar. Print it at 100%, and check the bar with a ruler.
   first photo solved.
 
 ## What's proved, and what's tested
-These are proved for every run that finishes, starting from the survey as it was read. The numbers
-are those of the rules in NOTES.md.
+These rules are proved for every run that finishes, except where they say otherwise. Their numbers
+are those in NOTES.md. Two steps are only tested, for all of them:
+
+- **Reading your file.** The proofs start from the survey as it was read. So it's only tested that
+  reading a `trace` or `total` line leaves the other lines alone.
+- **Writing the final text.** For a report, the proofs stop at the numbers and verdicts in each row.
+  Setting the rows out as tables, with their names, titles and units, is only tested. For a drawing,
+  they stop at what's to be drawn, and how a position is rounded. Writing the SVG is only tested, so
+  check the printed bar with a ruler.
 
 1. **The four points.** Every photo is solved once, from four of its own clicks, and those land
    exactly on their positions. A known point is shown at the position it was given.
-2. **Three on a line.** A survey gets a report only if no photo's four have three on one line, in the
-   photo or on the slab. Four points are otherwise usable just when their triangles are all mirrored
-   in the photo, or none is. Each photo takes the best usable four of its candidates, by the rule
-   above, and is refused for its four only if none is usable. A refused survey prints no report, and
-   exits with 2.
-3. **The horizon.** A point that isn't known gets a position just when some photo has a click on it on
-   the slab's side of the horizon, and it's exactly where such a click lands. Otherwise it's "not
-   measured", as is any length, total or ratio that needs it.
+2. **Three on a line.** No report comes from a four with three on one line, in the photo or on the
+   slab. Each photo takes the best usable four of its candidates, by the rule above, and is refused
+   for its four only if they hold none. Which references are candidates is only tested. A refused
+   survey prints no report, and exits with 2.
+3. **The horizon.** A point that isn't known is measured only from a click on the slab's side of the
+   horizon, and is exactly where that click lands. It's "not measured" just when no photo has such a
+   click, and then so is any length, total or ratio that needs it.
 4. **Only ratios.** Without a known length, the report has no table of points, scale, bones or
-   totals, and each row of its table of ratios is one that was asked for.
-5. **Exact numbers.** Each point, length, total and ratio that's asked for has a row, whose digits are
-   its exact value, or that value rounded once. A total's value is the sum of its bones' exact
-   lengths. If the known positions and the clicks have no error, those values are the real ones, at
-   any slant and down any chain.
-6. **Moves.** No click that's moved to a neighbouring pixel changes a point, a length, a total or a
-   ratio by more than its row says. That holds in a fresh run that gives a report, whatever fours and
-   order of photos it takes, and also while each photo keeps its four. A row says `unbounded` only if
-   such a move leaves the number unmeasured in one of those two.
-7. **Checks.** Every reference beyond a photo's four has a row, with its distance from the pixel that
-   would fit exactly. If that's more than is allowed, or more than the four clicks are apart, it's
-   flagged, and any flag makes the exit code 1 once the report is written. A reference that fits
-   exactly agrees, unless its allowance has no bound. One in view that the same fours would fit if
-   a single click were a pixel over never disagrees, though it may get `can't tell`. A survey with a
-   known point that no photo clicks always has a flag.
-8. **True to scale.** A place's position on the page comes from moving the slab, perhaps turning it
-   over, and magnifying it by one factor, and each coordinate is rounded once. With a known length,
-   that factor gives life size times `--scale`. Any three pixels of the first photo solved go the same
-   way round on the page. The drawing has just the points and bones that have positions, at those
-   positions. A survey that gets a report is refused a drawing only for its unit, or for `--scale`
-   with no known length.
-9. **Traces and the horizon.** Each piece is where two or more pixels in a row of one trace land, by
-   its own photo's mapping, and all of them are on the slab's side of the horizon. Every two such
-   pixels in a row are joined. A trace that reaches the horizon always means a flag.
-10. **Traces and the report.** The tables depend only on the options and on the survey without its
-    traces. That reading a `trace` line leaves the rest of the survey alone is only tested.
-11. **The order of a total's bones.** In any order, they round to the same number, and each moved
-    click is found to move them just as far. That the largest of those moves, and the click that's
-    named, then come out the same is only tested.
-12. **Totals and the rest.** Two surveys that differ only in their totals are both refused, or are
-    solved with the same fours. They have the same drawing, and each point, scale, length and ratio has
-    the same value in both. That the other rows' moves, the checks and the flags stay just the same is
-    only tested, as is that reading a `total` line leaves the rest of the survey alone.
+   totals, and its table of ratios holds only ratios.
+5. **Exact numbers.** Each point, length, total and ratio that's asked for has a row, with its exact
+   value, or that value rounded once. A total is the sum of its bones' exact lengths. If nothing that
+   you entered has any error, those values are the real ones, at any slant and down any chain.
+6. **Moves.** Moving one click to a neighbouring pixel changes no point, length, total or ratio by
+   more than its row says, whether each photo keeps its four or you run it afresh. That's before
+   rounding, so two printed values can be a last digit or so further apart. A row says `unbounded`
+   only if such a move leaves the number unmeasured.
+7. **Checks.** Every reference beyond a photo's four has a row that says how far off it is. It's
+   flagged if that's more than `allowed`, or more than the four clicks are apart. **That `allowed` is
+   small enough to catch a bad reference is only tested.** An exact fit agrees, unless its allowance
+   has no bound. A reference never disagrees if it's in view and only one click, a pixel off, keeps it
+   from fitting the same fours. A known point that no photo clicks always means a flag, and a report
+   with any flag exits with 1 once it's written.
+8. **True to scale.** Before rounding, every distance in the drawing is the slab's times one factor.
+   With a known length, that's life size times `--scale`. The drawing never mirrors the first photo
+   solved, and has just the points and bones that have positions. A survey that gets a report is
+   refused a drawing only for its unit, or for `--scale` with no known length.
+9. **Traces and the horizon.** A trace is drawn where its own photo's mapping puts its pixels. Two
+   pixels are joined just when they're next to each other in the trace, and both are on the slab's
+   side of the horizon. A trace that reaches the horizon always means a flag.
+10. **Traces and the report.** A trace changes nothing in the report's tables.
+11. **The order of a total's bones.** The order changes neither the total's rounded value, nor how
+    far any one moved click shifts it. That its row then shows the same move and the same click is
+    only tested.
+12. **Totals and the rest.** A total changes no photo's four, nothing in the drawing, and the value of
+    no point, scale, length or ratio. That the other rows' moves, the checks and the flags stay the
+    same is only tested.
 
-The proofs of printing go as far as each table's cells, and say that a report has every table and
-flag. Lining the cells up, their titles and headers, and the names in them are only tested. For a
-drawing, they go as far as what's to be drawn, and the digits for any one place. Putting those into
-the SVG, in order and with the names escaped, is only tested, as is sending flags to standard error.
+Checked on every call: the library's common factors and whole square roots aren't proved, so the
+program checks them, and stops if one is wrong. It also stops if anything would be placed in the
+drawing's left or top margin.
 
-Checked on every call: a common factor that's divided out leaves no remainder, and a whole square root
-is the right one. The library proves neither, so the program stops if one is wrong. It also stops if
-a place would be drawn in the left or top margin.
-
-Only tested:
-- Reading the input, though it's proved that each photo lists just its own clicks.
-- Which references are candidates, with their groups, their order and the limit of twelve.
-- Which photo places a point if the fours are kept and a moved click lets two more see it.
-- The order of a table's rows, and the wording and order of the flags.
+Also only tested:
 - That a move is no larger than it needs to be, and which click it names.
-- That `allowed` is twice the sum of the clicks' effects. It's only proved to be no less than any one
-  of them, so it takes the tests to show that a bad reference exceeds it.
-- Telling that a photo is mirrored, and that `--exact` gives lowest terms.
-- The box around a drawing, and so the page's size and the 180 mm. The scale bar, and where names go.
-- That a run finishes without a crash. A total is narrowed down until its digits are certain, which
-  takes more tries the nearer it is to a tie.
+- Which photo places a point, when a moved click brings it back from beyond two photos' horizons.
+- That `allowed` is twice the sum of the clicks' effects. It's proved to be no less than any one.
+- The order of a table's rows, the wording and order of the flags, and that `--svg` sends the flags to
+  standard error.
+- Flagging a mirrored photo, and that `--exact` gives lowest terms.
+- The page's size, the 180 mm, the scale bar, and where names go.
+- That a run finishes without a crash.
 
 Lengths are compared with random cameras' true ones. The fours, printed numbers, moves, verdicts and
 drawings are compared with a separate, plain model in test/reference.py, which needs Python 3.
