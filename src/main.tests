@@ -1653,6 +1653,34 @@ test "a four is thin at just a fiftieth, even if no length is known" with scenar
   })
 }
 
+type Lift = Int where 1 <= it <= 40
+
+// b is `lift` pixels off the line from a to c, which are 1,000 apart, and d is well clear of it.
+test "a four is thin or not in any order, and whichever way the photo is turned" (
+  along: u8,
+  lift: Lift,
+  order: [u8; 4],
+  is_turned: Bool,
+  is_drawn: Bool,
+) with scenarios {
+  corners = [("a", 0, 0), ("b", 250 + 2 * Int(along), Int(lift)), ("c", 1000, 0), ("d", 500, -700)]
+  var known = "", clicks = "photo p\n"
+  for at in [0, 1, 2, 3].sorted_by(at => order[at]) {
+    (name, x, y) = corners[at]
+    pixel = if is_turned { "{3 * x - 4 * y}/5 {4 * x + 3 * y}/5" } else { "{x} {y}" }
+    known.add("known {name} {x} {y * 3}\n")
+    clicks.add("click {name} {pixel}\n")
+  }
+
+  flag =
+    "Three of the four points that define p are nearly on one line, so don't trust that photo.\n"
+  with_tool(() => {
+    ran = run_command(if is_drawn { "--svg" } else { "" }, input: known + clicks)
+    expect ran.exit_code == if lift <= 20 { 1 } else { 0 }
+    expect (if is_drawn { ran.stderr } else { ran.stdout }).ends_with(flag) == (lift <= 20)
+  })
+}
+
 const example: [u8] = embed "../examples/hindlimb.txt"
 
 // The example's pixels were made from bones of 51.3, 70.7 and 41.3 mm, and then rounded.

@@ -4,7 +4,7 @@ part proofs/mapping, proofs/perspective
 import big { Integer }
 import ./fraction { Fraction, Rational, order_is_transitive }
 import ./matrix { Matrix, outer_product }
-import ./point { Point, area_of, doubled_area, equals_subtract, turn, winding }
+import ./point { Point, area_of, doubled_area, equals_subtract, is_near_line, turn, winding }
 import ./vector { Triple, Vector, det, determinant }
 
 // The matrix's last row is the horizon. Its sign is chosen so that the slab's side is positive.
@@ -32,6 +32,18 @@ pub spec fn winding_without(quad: Quad, corner: Corner) -> Int {
 
 pub spec fn has_three_in_line(quad: Quad) -> Bool {
   any corner in 0..4 { winding_without(quad, corner) == 0 }
+}
+
+// One corner is no further from the line through two others than a fiftieth of their distance.
+pub spec fn has_three_nearly_in_line(quad: Quad) -> Bool {
+  opaque
+  any a in 0..4 {
+    any b in 0..4 {
+      any c in 0..4 {
+        a != b and a != c and b < c and is_near_line(quad[a], quad[b], quad[c], 50)
+      }
+    }
+  }
 }
 
 // Positive if those three corners go the same way round in both quads, negative if they go opposite

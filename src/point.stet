@@ -153,3 +153,11 @@ pub fn doubled_area(a: Point, b: Point, c: Point) -> Fraction {
     denominator: a.vector.w.mul(b.vector.w).mul(c.vector.w),
   }
 }
+
+// a is no further from the line through b and c than the distance between them, over `parts`.
+pub spec fn is_near_line(a: Point, b: Point, c: Point, parts: Int) -> Bool {
+  opaque
+  squared_base = b.separation(c)
+  squared_height = area_of(a, b, c).squared().over(squared_base)
+  squared_height.is_at_most(squared_base.over(Rational { above: parts * parts, below: 1 }))
+}

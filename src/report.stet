@@ -1,10 +1,11 @@
 // Solves a survey and writes up the result.
 part proofs/report
 
-import ./chain { Frame, Layout, lay_out }
+import ./chain { Frame, Layout, lay_out, quad_in_photo }
 import ./checks { Check, checks_for }
 import ./figures { Figure, Kind, check_scale, square_of_span, squared_length }
 import ./findings { Finding, Style, findings_for }
+import ./mapping { has_three_nearly_in_line }
 import ./page { Page, Row, Sizes, Table }
 import ./rerun { accepted_layout }
 import ./survey { ClickId, LandmarkId, Survey, Trace }
@@ -96,6 +97,10 @@ spec fn judges_every_reference(page: Page, survey: Survey, layout: Layout) -> Bo
   }
 }
 
+spec fn has_thin_four(frame: Frame, survey: Survey) -> Bool {
+  quad_in_photo(survey, frame.corners) is some(quad) and has_three_nearly_in_line(quad)
+}
+
 spec fn is_suspect(frame: Frame, layout: Layout) -> Bool {
   not frame.beyond_horizon.is_empty()
     or (layout.frames.first() is some(first)
@@ -144,6 +149,12 @@ pub fn report_on(survey: Survey, traces: [Trace], style: Style) -> Page {
   // A reference that doesn't agree is flagged.
   claim if succeeds {
     accepted_layout(survey) is some(laid_out) and judges_every_reference(result, survey, laid_out)
+  }
+
+  // There's always a flag if a photo's four is thin, whatever is measured or drawn from it.
+  claim if succeeds and result.flags.is_empty() {
+    accepted_layout(survey) is some(laid_out)
+      and every frame in laid_out.frames { not has_thin_four(frame, survey) }
   }
 
   // The tables come from the survey and the style alone, so a trace changes no number.
