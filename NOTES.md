@@ -22,6 +22,7 @@
 10. A trace changes no number in the report.
 11. The order of a total's bones changes neither its value nor its moves.
 12. A `total` line changes no other row of the report, and nothing in the drawing.
+13. If a photo's four is thin, I get a flag and exit code 1, for a drawing as for a report.
 
 ## Other rules
 - Without a known length, a report has no coordinates and no lengths, not even in made-up units.
@@ -32,6 +33,9 @@
   four, or has no usable four when its turn comes, the whole survey is refused.
 - If two earlier photos placed equally many of a photo's references, the group of the one that's
   first in the file comes first. "defined by" and the checks are in the order of the groups.
+- Thinness plays no part in choosing a four, so a thin one is taken even if another isn't thin.
+- A photo's own flags go in this order: its clicks on or beyond the horizon, its being a mirror
+  image, and its four being thin.
 - Swapped corners aren't named as such if a fifth reference makes some other four usable.
 - A landmark keeps the place that its first solved photo gave it. Nothing is averaged, and a known
   point is always at its known position.

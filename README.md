@@ -68,6 +68,10 @@ If no four is usable, the survey is refused, with what's wrong with the photo's 
 there's a fifth reference, swapped corners may leave some other four usable. A check then disagrees,
 or a later photo is refused for lack of references, because the wrong mapping's horizon hid them.
 
+A four is *thin* if, in the photo, one of it is no further from the line through two others than a
+fiftieth of the distance between those two. It's still used, but its photo is flagged, even if nothing
+is measured there. A four that's almost thin can be poor without a flag, so spread your landmarks out.
+
 ## The report
 - **moves** is the furthest that a number goes when any one click is moved to a neighbouring pixel,
   diagonals included. It's the larger of what happens if each photo keeps its four, and what a fresh
@@ -84,8 +88,8 @@ or a later photo is refused for lack of references, because the wrong mapping's 
   check says little. The verdict is `can't tell` if the allowance has no bound, or if it lets a
   reference be further off than the four are apart.
 - **Flags** list references that don't agree, points on or beyond the horizon, unbounded moves,
-  photos that are mirror images of the first, known points that no photo clicks, and last, traces
-  that reach the horizon.
+  photos that are mirror images of the first, thin fours, known points that no photo clicks, and
+  last, traces that reach the horizon.
 
 A check can't see every mistake. A dot at the card's centre still agrees if each corner was given its
 neighbour's name, though the lengths are then wrong, so put it off-centre, as the example does.
@@ -165,6 +169,8 @@ are those in NOTES.md. Two steps are only tested, for all of them:
 12. **Totals and the rest.** A total changes no photo's four, nothing in the drawing, and the value of
     no point, scale, length or ratio. That the other rows' moves, the checks and the flags stay the
     same is only tested.
+13. **Thin fours.** A thin four always means a flag, and so exit code 1, for a report or a drawing.
+    That each such photo is named is only tested.
 
 Checked on every call: the library's common factors and whole square roots aren't proved, so the
 program checks them, and stops if one is wrong. It also stops if anything would be placed in the

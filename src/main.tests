@@ -135,9 +135,13 @@ test "a reference behind the camera, or one that can't be judged, is flagged" wi
     nearly_in_line = straight.replace("100 100", "50 51")
     unsure = run_command("", input: "known e 0 0\n{card}{nearly_in_line}click e 3 4")
     expect unsure.exit_code == 1 and has_row(unsure, "e in straight 5.00 - can't tell")
-    expect unsure.stdout.ends_with(
-      "\nFlags\ne in straight can't be checked, since one pixel's error could put it anywhere.\n"
-    )
+    expect unsure.stdout.ends_with("""
+
+      Flags
+      e in straight can't be checked, since one pixel's error could put it anywhere.
+      Three of the four points that define straight are nearly on one line, so don't trust that photo.
+
+      """)
   })
 }
 

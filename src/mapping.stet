@@ -4,8 +4,13 @@ part proofs/mapping, proofs/perspective
 import big { Integer }
 import ./fraction { Fraction, Rational, order_is_transitive }
 import ./matrix { Matrix, outer_product }
-import ./point { Point, area_of, doubled_area, equals_subtract, is_near_line, turn, winding }
+import ./point {
+  Point, area_of, doubled_area, equals_subtract, is_near_line, lies_near_line, turn, winding,
+}
 import ./vector { Triple, Vector, det, determinant }
+
+// A quad is thin if one of its triangles is this many times as long as it's high, or more.
+const thin_aspect = 50
 
 // The matrix's last row is the horizon. Its sign is chosen so that the slab's side is positive.
 pub type Mapping { matrix: Matrix }
@@ -317,6 +322,22 @@ pub fn squared_width(quad: Quad) -> Fraction {
   }
 
   widest
+}
+
+pub fn is_thin(quad: Quad) -> Bool {
+  claim result == has_three_nearly_in_line(quad)
+
+  for a in 0..4 {
+    for c in 0..4 {
+      for b in 0..c {
+        if a != b and a != c and lies_near_line(quad[a], quad[b], quad[c], thin_aspect) {
+          return true
+        }
+      }
+    }
+  }
+
+  false
 }
 
 // Returns twice the area of the smallest of the quad's four triangles.

@@ -161,3 +161,15 @@ pub spec fn is_near_line(a: Point, b: Point, c: Point, parts: Int) -> Bool {
   squared_height = area_of(a, b, c).squared().over(squared_base)
   squared_height.is_at_most(squared_base.over(Rational { above: parts * parts, below: 1 }))
 }
+
+pub fn lies_near_line(a: Point, b: Point, c: Point, parts: Size) -> Bool {
+  claim result == is_near_line(a, b, c, parts)
+
+  // Twice the triangle's area is its height times its base, so no root is needed.
+  (area, square) = (doubled_area(a, b, c), b.squared_distance(c))
+  proof squares_keep_order(
+    area.value().above * parts * square.value().below,
+    square.value().above * area.value().below,
+  )
+  area.times(Fraction.whole(parts)).compare(square) <= 0
+}

@@ -1,11 +1,11 @@
 // Solves a survey and writes up the result.
 part proofs/report
 
-import ./chain { Frame, Layout, lay_out, quad_in_photo }
+import ./chain { Frame, Layout, lay_out, pixels_of, quad_in_photo }
 import ./checks { Check, checks_for }
 import ./figures { Figure, Kind, check_scale, square_of_span, squared_length }
 import ./findings { Finding, Style, findings_for }
-import ./mapping { has_three_nearly_in_line }
+import ./mapping { has_three_nearly_in_line, is_thin }
 import ./page { Page, Row, Sizes, Table }
 import ./rerun { accepted_layout }
 import ./survey { ClickId, LandmarkId, Survey, Trace }
@@ -101,8 +101,9 @@ spec fn has_thin_four(frame: Frame, survey: Survey) -> Bool {
   quad_in_photo(survey, frame.corners) is some(quad) and has_three_nearly_in_line(quad)
 }
 
-spec fn is_suspect(frame: Frame, layout: Layout) -> Bool {
+spec fn is_suspect(frame: Frame, survey: Survey, layout: Layout) -> Bool {
   not frame.beyond_horizon.is_empty()
+    or has_thin_four(frame, survey)
     or (layout.frames.first() is some(first)
       and first.mapping.handedness() != frame.mapping.handedness())
 }
@@ -268,7 +269,7 @@ fn Writer.flags(self) -> List<Text> {
   // Each of these is flagged, and nothing else is.
   claim result.is_empty()
     != ((any check in @checks { check.verdict() != :agrees })
-      or (any frame in @layout.frames { is_suspect(frame, @layout) })
+      or (any frame in @layout.frames { is_suspect(frame, @survey, @layout) })
       or (any finding in @findings { finding.move is :unbounded(_) })
       or has_empty_bone(@survey, @layout)
       or (any id: LandmarkId { is_never_clicked(@survey, id) }))
@@ -362,7 +363,7 @@ fn Writer.check_flag(self, check: Check) -> Text? {
 }
 
 fn Writer.frame_flags(self, frame: Frame) -> List<Text> {
-  claim result.is_empty() != is_suspect(frame, @layout)
+  claim result.is_empty() != is_suspect(frame, @survey, @layout)
 
   photo = @survey.photos[frame.photo].name
   var flags = frame.beyond_horizon.map(click => {
@@ -374,6 +375,12 @@ fn Writer.frame_flags(self, frame: Frame) -> List<Text> {
   if frame.mapping.handedness() != first.mapping.handedness() {
     other = @survey.photos[first.photo].name
     flags.push("{photo} is a mirror image of {other}. Were its points named in reverse order?")
+  }
+
+  if is_thin(pixels_of(@survey, frame.corners)) {
+    flags.push(
+      "Three of the four points that define {photo} are nearly on one line, so don't trust that photo."
+    )
   }
 
   flags

@@ -14,7 +14,7 @@ from collections import namedtuple
 from decimal import ROUND_HALF_UP, Decimal, getcontext
 from fractions import Fraction
 from functools import cache
-from itertools import combinations, groupby
+from itertools import combinations, groupby, permutations
 from xml.etree import ElementTree
 
 KNOWN = {"a": (0, 0), "b": (80, 0), "c": (80, 50), "d": (0, 50), "e": (30, 20)}
@@ -70,6 +70,16 @@ def solve(sources, targets):
 
 def quad(points, four):
     return tuple(points[name] for name in four)
+
+
+def is_thin(pixels):
+    """Drops a perpendicular from each pixel to the line through each two others."""
+    for (x, y), (ax, ay), (bx, by) in permutations(pixels, 3):
+        dx, dy = bx - ax, by - ay
+        along = Fraction((x - ax) * dx + (y - ay) * dy, dx**2 + dy**2)
+        if (ax + along * dx - x) ** 2 + (ay + along * dy - y) ** 2 <= Fraction(dx**2 + dy**2, 50**2):
+            return True
+    return False
 
 
 def best_four(groups, clicks, places):
@@ -252,6 +262,35 @@ def compare_fours(survey):
     return "solved"
 
 
+def model_photo_flags(survey):
+    places, _, plan = fresh_run(survey)
+    first, is_first_turned = next(iter(plan)), None
+    for photo, (four, checks) in plan.items():
+        clicks = survey.photos[photo]
+        pixels, targets = quad(clicks, four), quad(places, four)
+        for name, pixel in clicks.items():
+            if name not in checks and not solve(pixels, targets)(*pixel):
+                yield f"{name} is on or beyond the slab's horizon in {photo}, so it isn't measured there."
+        is_turned = winding(*pixels[:3]) * winding(*targets[:3]) < 0
+        if photo == first:
+            is_first_turned = is_turned
+        if is_turned != is_first_turned:
+            yield f"{photo} is a mirror image of {first}. Were its points named in reverse order?"
+        if is_thin(pixels):
+            yield (
+                f"Three of the four points that define {photo} are nearly on one line,"
+                " so don't trust that photo."
+            )
+
+
+def compare_photo_flags(survey):
+    """Returns the kinds of flag that the survey's photos get."""
+    kind = re.compile("beyond the slab's horizon|mirror image|nearly on one line")
+    flags = list(filter(kind.search, execute(survey, []).stdout.splitlines()))
+    assert flags == list(model_photo_flags(survey)), survey
+    return {kind.search(flag)[0] for flag in flags}
+
+
 def compare_figures(survey, moves):
     rows, exact_rows = run(survey)[1], run(survey, "--exact")[1]
     last_place, float_error = 10**-DIGITS, 1e-10
@@ -406,6 +445,8 @@ rng = random.Random(1)
 surveys = [untidy_survey(rng, size, count) for size, count in [(4, 9)] * 150 + [(6, 30)] * 30]
 solved = [survey for survey in surveys if compare_fours(survey) == "solved"]
 assert 0 < len(solved) < len(surveys), "some surveys should be solved, and some refused"
+
+assert len(set().union(*map(compare_photo_flags, solved))) == 3, "each kind should be flagged"
 
 seen = set().union(*map(compare_untidy, solved[:36]))
 assert seen == {"same order", "other order", "refused"}, seen

@@ -31,3 +31,9 @@ proof fn squares_add(a: Rational, b: Rational) {
     a.squared().plus(b.squared())
   )
 }
+
+proof fn squares_keep_order(a: Int, b: Int) {
+  require a >= 0, b >= 0
+
+  claim (a <= b) == (a * a <= b * b)
+}
