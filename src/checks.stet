@@ -54,14 +54,18 @@ spec fn is_width_at(survey: Survey, layout: Layout, click: ClickId, square: Rati
   }
 }
 
-// The reference is no further off than two of the clicks that define its photo are apart.
+// Ten times the reference's gap is no more than two of the clicks that define its photo are apart.
 spec fn is_near(survey: Survey, layout: Layout, click: ClickId) -> Bool {
   opaque
   layout.state(survey).gap(survey, click) is some(gap) and any frame in layout.frames {
     Int(frame.photo) == survey.photo_of(click)
       and quad_in_photo(survey, frame.corners) is some(quad)
       and any a in quad {
-        any b in quad { gap.squared_size().is_at_most(a.separation(b)) }
+        any b in quad {
+          gap.squared_size()
+            .times(Rational { above: 10 * 10, below: 1 })
+            .is_at_most(a.separation(b))
+        }
       }
   }
 }
@@ -138,7 +142,7 @@ pub fn Check.verdict(self) -> Verdict {
   if squared_gap.compare(@squared_width) > 0 { :unsure } else { :agrees }
 }
 
-// However much is allowed, a reference that's wildly off never agrees.
+// However much is allowed, a reference that's off by more than a tenth of the span never agrees.
 pub proof fn only_near_ones_agree(check: Check, survey: Survey, layout: Layout) {
   require check.is_true_of(survey, layout), check.verdict() == :agrees
 

@@ -53,6 +53,21 @@ test "a gap that's allowed agrees only up to the width of the defining clicks" {
   expect verdicts("{card}{straight}click e 50 -90\n{slanted}click e 50 {row}") == [verdict]
 }
 
+type Zoom = Int where 1 <= it <= 5
+type Miss = Int where -40 <= it <= 40
+
+// The card's diagonal is 100 pixels times the zoom. e is so far from it that much is allowed.
+test "an allowed gap agrees just up to a tenth of the span" (zoom: Zoom, dx: Miss, dy: Miss) {
+  var text = "photo p\n"
+  for (name, x, y) in [("a", 0, 0), ("b", 8, 0), ("c", 8, 6), ("d", 0, 6)] {
+    text.add("known {name} {x} {y}\nclick {name} {10 * zoom * x} {10 * zoom * y}\n")
+  }
+
+  text.add("known e 40 30\nclick e {400 * zoom + dx} {300 * zoom + dy}\n")
+  is_near = dx * dx + dy * dy <= 100 * zoom * zoom
+  expect verdicts(text) == [if is_near { Verdict.agrees } else { :unsure }]
+}
+
 test "errors of one pixel that compound aren't a disagreement" {
   corners = "photo p\nclick a 0 -1\nclick b 99 1\nclick c 74 49\nclick d 25 51\n"
   expect verdicts("known e 20 0\n{card}{corners}click e 200 0") == [:agrees]
