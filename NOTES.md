@@ -23,6 +23,7 @@
 11. The order of a total's bones changes neither its value nor its moves.
 12. A `total` line changes no other row of the report, and nothing in the drawing.
 13. If a photo's four is thin, I get a flag and exit code 1, for a drawing as for a report.
+14. A reference that's off by more than a tenth of its four's span never "agrees".
 
 ## Other rules
 - Without a known length, a report has no coordinates and no lengths, not even in made-up units.
@@ -60,8 +61,8 @@
 - An allowance is generous: in the example, the second click on the knee agrees when it's 30 pixels
   off. It's twice the sum of the clicks' effects because errors compound.
 - A reference that the mapping puts behind the camera disagrees. One whose allowance has no bound is
-  flagged as "can't tell". So is one that's within its allowance, but further off than any two of
-  its photo's four defining clicks are apart, even if the clicks are honest.
+  flagged as "can't tell". So is one that's within its allowance, but off by more than a tenth of the
+  span, even if every click is within a pixel, as can happen far from a small card.
 - Names are case-sensitive. A name, a known position or a scale that's given twice is refused, as is
   a second click on one point in one photo.
 - A trace may share its name with a point, a bone or another photo's trace.

@@ -86,7 +86,8 @@ is measured there. A four that's almost thin can be poor without a flag, so spre
   which is twice the sum of what a pixel's error in each click could do, with the fours kept. Either
   it or one of the four is wrong. A large allowance, as at the end of a long chain, means that the
   check says little. The verdict is `can't tell` if the allowance has no bound, or if it lets a
-  reference be further off than the four are apart.
+  reference be off by more than a tenth of the four's *span*, the longest distance between two of
+  their clicks.
 - **Flags** list references that don't agree, points on or beyond the horizon, unbounded moves,
   photos that are mirror images of the first, thin fours, known points that no photo clicks, and
   last, traces that reach the horizon.
@@ -150,11 +151,11 @@ are those in NOTES.md. Two steps are only tested, for all of them:
    rounding, so two printed values can be a last digit or so further apart. A row says `unbounded`
    only if such a move leaves the number unmeasured.
 7. **Checks.** Every reference beyond a photo's four has a row that says how far off it is. It's
-   flagged if that's more than `allowed`, or more than the four clicks are apart. **That `allowed` is
-   small enough to catch a bad reference is only tested.** An exact fit agrees, unless its allowance
-   has no bound. A reference never disagrees if it's in view and only one click, a pixel off, keeps it
-   from fitting the same fours. A known point that no photo clicks always means a flag, and a report
-   with any flag exits with 1 once it's written.
+   flagged if that's more than `allowed`. **That `allowed` is small enough to catch a bad reference is
+   only tested.** An exact fit agrees, unless its allowance has no bound. A reference never disagrees
+   if it's in view and only one click, a pixel off, keeps it from fitting the same fours. A known
+   point that no photo clicks always means a flag, and a report with any flag exits with 1 once it's
+   written.
 8. **True to scale.** Before rounding, every distance in the drawing is the slab's times one factor.
    With a known length, that's life size times `--scale`. The drawing never mirrors the first photo
    solved, and has just the points and bones that have positions. A survey that gets a report is
@@ -171,6 +172,7 @@ are those in NOTES.md. Two steps are only tested, for all of them:
     same is only tested.
 13. **Thin fours.** A thin four always means a flag, and so exit code 1, for a report or a drawing.
     That each such photo is named is only tested.
+14. **A tenth of the span.** A reference that's further off than that never agrees, and is flagged.
 
 Checked on every call: the library's common factors and whole square roots aren't proved, so the
 program checks them, and stops if one is wrong. It also stops if anything would be placed in the

@@ -20,6 +20,9 @@ import ./survey { ClickId, Survey }
 // with a card 50 pixels wide and a reference several cards away.
 const margin_for_compounding = 2
 
+// A reference agrees only if its photo's span is at least this many times its gap.
+const gaps_per_span = 10
+
 pub table Verdict | text: Str {
   agrees          | "agrees"
   disagrees       | "DISAGREES"
@@ -30,7 +33,7 @@ pub data Check {
   click: ClickId,
   squared_gap: Fraction?,  // None if the mapping puts the reference behind the camera.
   allowed: Fraction?,  // What a pixel's error in every click explains. None if that has no bound.
-  squared_width: Fraction,  // How far apart the photo's four defining clicks are, at the most.
+  squared_width: Fraction,  // The span: the longest distance between two of the defining clicks.
 }
 
 // The width and the gap are the true ones. No slip changes the gap by more than is allowed, and the
@@ -126,7 +129,9 @@ pub fn Check.verdict(self) -> Verdict {
     == (@squared_gap is some(square)
       and @allowed is some(limit)
       and square.value().is_at_most(limit.value().squared())
-      and square.value().is_at_most(@squared_width.value()))
+      and square.value()
+        .times(Rational { above: 10 * 10, below: 1 })
+        .is_at_most(@squared_width.value()))
   claim (result == :disagrees) == match (@squared_gap, @allowed) {
     (none, _) => true
     (_, none) => false
@@ -139,7 +144,8 @@ pub fn Check.verdict(self) -> Verdict {
 
   // If the mapping puts the reference nearly level with the camera, its expected pixel runs off to
   // infinity, and the allowance grows even faster than the gap. So a huge gap may be within it.
-  if squared_gap.compare(@squared_width) > 0 { :unsure } else { :agrees }
+  needed = squared_gap.times(Fraction.whole(gaps_per_span * gaps_per_span))
+  if needed.compare(@squared_width) > 0 { :unsure } else { :agrees }
 }
 
 // However much is allowed, a reference that's off by more than a tenth of the span never agrees.

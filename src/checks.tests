@@ -48,8 +48,14 @@ test "references a pixel from a line can't judge another" {
 
 // The first photo puts e at (5, -9). That shows at (50, -900) in the second, whose card is 100
 // pixels wide.
-test "a gap that's allowed agrees only up to the width of the defining clicks" {
-  (row, verdict) = each(("-900", Verdict.agrees), ("-800", :agrees), ("-799.9", :unsure))
+test "a gap that's allowed agrees only up to a tenth of the width of the defining clicks" {
+  (row, verdict) = each(
+    ("-900", Verdict.agrees),
+    ("-890", :agrees),
+    ("-889.9", :unsure),
+    ("-800", :unsure),
+    ("-799.9", :unsure),
+  )
   expect verdicts("{card}{straight}click e 50 -90\n{slanted}click e 50 {row}") == [verdict]
 }
 
@@ -68,19 +74,26 @@ test "an allowed gap agrees just up to a tenth of the span" (zoom: Zoom, dx: Mis
   expect verdicts(text) == [if is_near { Verdict.agrees } else { :unsure }]
 }
 
+// The gap is within the allowance, though it's more than a tenth of this small card's span.
 test "errors of one pixel that compound aren't a disagreement" {
   corners = "photo p\nclick a 0 -1\nclick b 99 1\nclick c 74 49\nclick d 25 51\n"
-  expect verdicts("known e 20 0\n{card}{corners}click e 200 0") == [:agrees]
+  expect verdicts("known e 20 0\n{card}{corners}click e 200 0") == [:unsure]
 }
 
 type Offset = Int where -1 <= it <= 1
 
-test "clicks that are each within a pixel agree" (slips: [(Offset, Offset); 6]) {
+test "clicks that are each within a pixel agree, up to a tenth of the span" (
+  slips: [(Offset, Offset); 6],
+) {
   var survey =
     parse("known e 20 0\nknown g 30 10\n{card}{slanted}click e 200 0\nclick g 175 50").survey
   for at, (dx, dy) in slips {
     survey.clicks[at].pixel = survey.clicks[at].pixel.minus(Point.whole(dx, dy))
   }
 
-  expect checks_for(survey, lay_out(survey)).all(check => check.verdict() == :agrees)
+  for check in checks_for(survey, lay_out(survey)) {
+    square = check.squared_gap else panic("the reference is in view")
+    is_near = square.times(Fraction.whole(100)).compare(check.squared_width) <= 0
+    expect check.verdict() == if is_near { Verdict.agrees } else { :unsure }
+  }
 }

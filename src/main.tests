@@ -151,7 +151,7 @@ test "a reference that's wildly off is flagged, however much is allowed" with sc
   with_tool(() => {
     ran = run_command("", input: "known e 5 -9\n{card}{slanted}click e 50 47")
     expect ran.exit_code == 1 and has_row(ran, "e in slanted 947.00 3101.62 can't tell")
-    expect ran.stdout.ends_with("than the four points that define that photo are apart.\n")
+    expect ran.stdout.ends_with("a tenth of the span of the four points that define that photo.\n")
   })
 }
 

@@ -358,7 +358,8 @@ fn Writer.check_flag(self, check: Check) -> Text? {
     :disagrees => "{name} disagrees with the four points that define that photo."
     :unsure if check.allowed is none =>
       "{name} can't be checked, since one pixel's error could put it anywhere."
-    :unsure => "{name} is further off than the four points that define that photo are apart."
+    :unsure =>
+      "{name} is off by more than a tenth of the span of the four points that define that photo."
   }
 }
 

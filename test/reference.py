@@ -312,16 +312,29 @@ def compare_figures(survey, moves):
         assert click == (furthest[:1] if largest > float_error else []), (name, survey)
 
 
+def model_verdicts(survey, moves):
+    _, gaps, plan = fresh_run(survey)
+    for name, offset in gaps.items():
+        photo, allowed = name.split(" in ")[1], 2 * sum(moves[name].values())
+        pixels = quad(survey.photos[photo], plan[photo][0])
+        squared_span = max((a - c) ** 2 + (b - d) ** 2 for (a, b), (c, d) in combinations(pixels, 2))
+        if not offset or math.hypot(*offset) > allowed:
+            yield name, "DISAGREES"
+        elif allowed == math.inf or sum((10 * each) ** 2 for each in offset) > squared_span:
+            yield name, "can't tell"
+        else:
+            yield name, "agrees"
+
+
 def compare_chain(survey):
     moves, _ = model_moves(survey)
     compare_figures(survey, moves)
-    (code, rows), verdicts = run(survey), []
+    (code, rows), verdicts = run(survey), dict(model_verdicts(survey, moves))
     for name, offset in fresh_run(survey)[1].items():
         gap, allowed = math.hypot(*offset), 2 * sum(moves[name].values())
-        verdicts.append("DISAGREES" if gap > allowed else "agrees")
-        assert rows[name] == [f"{gap:.2f}", f"{allowed:.2f}", verdicts[-1]], (name, rows[name])
-    assert code == (1 if "DISAGREES" in verdicts else 0)
-    return verdicts
+        assert rows[name] == [f"{gap:.2f}", f"{allowed:.2f}", verdicts[name]], (name, rows[name])
+    assert code == (1 if "DISAGREES" in verdicts.values() else 0)
+    return verdicts.values()
 
 
 def compare_untidy(survey):
@@ -330,7 +343,8 @@ def compare_untidy(survey):
     plain, full = execute(survey, [], has_total=False), execute(survey, [])
     rest = re.sub(r"Totals, in mm\ntotal .*\nall .*\n\n", "", full.stdout)
     assert (plain.returncode, plain.stdout) == (full.returncode, rest), survey
-    for name in fresh_run(survey)[1]:
+    for name, verdict in model_verdicts(survey, moves):
+        assert rows[name][2] == verdict, (name, survey)
         allowed, cell = 2 * sum(moves[name].values()), rows[name][1]
         assert cell == "-" if allowed == math.inf else abs(float(cell) - allowed) < 0.00501, survey
     return events
