@@ -65,8 +65,9 @@ them define its mapping, and every other one is checked. The four are chosen lik
    the four whose first member comes earliest, then its second, and so on.
 
 If no four is usable, the survey is refused, with what's wrong with the photo's first four. If
-there's a fifth reference, swapped corners may leave some other four usable. A check then disagrees,
-or a later photo is refused for lack of references, because the wrong mapping's horizon hid them.
+there's a fifth reference, swapped corners may leave some other four usable. A check then usually
+disagrees, or a later photo is refused for lack of references, because the wrong mapping's horizon hid
+them. But some swaps pass every check.
 
 A four is *thin* if, in the photo, one of it is no further from the line through two others than a
 fiftieth of the distance between those two. It's still used, but its photo is flagged, even if nothing
@@ -92,8 +93,9 @@ is measured there. A four that's almost thin can be poor without a flag, so spre
   photos that are mirror images of the first, thin fours, known points that no photo clicks, and
   last, traces that reach the horizon.
 
-A check can't see every mistake. A dot at the card's centre still agrees if each corner was given its
-neighbour's name, though the lengths are then wrong, so put it off-centre, as the example does.
+A check can't see every mistake. Keep the dot off the card's diagonals and centre lines, as the example
+does. A dot on one of those can fit exactly with the corners misnamed, though the lengths are then
+wrong. Wherever the dot is, some swaps of corners or landmarks pass every check.
 
 A misspelt click on a known point is flagged if no other click has its right name. A misspelt shared
 landmark can't be noticed: it's taken for a new point, and its check is lost.
