@@ -1805,6 +1805,31 @@ test "a reference agrees at just a tenth of the span, and no further" with scena
   })
 }
 
+test "a length that's a mixed number is refused" with scenarios {
+  survey = """
+    known a 0 0
+    known b 10 0
+    known c 10 10
+    known d 0 10
+    length hip knee 2 1/16in
+    photo s
+    click a 0 0
+    click b 100 0
+    click c 75 50
+    click d 25 50
+    click hip 30 10
+    click knee 70 30
+    bone femur hip knee
+
+    """
+
+  with_tool(() => {
+    expect run_command(each("", "--svg"), input: survey) == refusal(
+      "line 5: a unit can't begin with a digit; write the length as one number, such as 33/16 or 2.0625"
+    )
+  })
+}
+
 const example: [u8] = embed "../examples/hindlimb.txt"
 
 // The example's pixels were made from bones of 51.3, 70.7 and 41.3 mm, and then rounded.
