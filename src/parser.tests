@@ -76,6 +76,23 @@ test "a survey needs a photo, and a unit needs a name" {
   expect parse("photo p\nunit 10") fails Problem { line: some(2), .. }
 }
 
+const two_points = "photo p\nclick a 0 0\nclick b 9 9\n"
+
+// The number may go on as a mixed number's fraction, a group of thousands or its decimals.
+test "no part of a length is taken for its unit" (whole: u8, rest: u16, below: u8, pick: u8) {
+  tail = ["{rest}/{below}", "{rest.zero_pad(3)}", "{rest}.{below}"][pick % 3]
+  unit = ["in", "mm", "µm", "\"", ""][pick % 5]
+  expect parse("{two_points}length a b {whole} {tail}{unit}") fails Problem {
+    line: some(4),
+    message,
+  } and message.contains("as one number, such as 33/16 or 2.0625")
+}
+
+test "a digit may begin a unit line's unit, or come later in any unit" {
+  (line, unit) = each(("unit 5mm", "5mm"), ("unit 1/16in", "1/16in"), ("length a b 2 x5", "x5"))
+  expect parse("{two_points}{line}").survey.scale is some(scale) and scale.unit == unit
+}
+
 const traced = """
   photo one
   trace rib 1 2 3.5 -4 1/3 6  # a comment
