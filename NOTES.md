@@ -1,9 +1,9 @@
 # Notes
 
 ## Open questions
-- **Should a total be given as a ratio when no length is known?** The ticket doesn't say. A total is a
-  length, so by rule 4 there's no table of totals then, as there's none of bones. Its line is still
-  checked, and nothing is flagged.
+- **Should a `length` line's unit be refused if it begins like a number in some other way?** Only the
+  digits 0 to 9 are. So `length a b 2 ½in` is still 2 of a unit called "½in", and the same goes for
+  `.5in` and `-1/16in`.
 
 ## Rules that must always hold
 1. The four points that define a mapping land exactly on their known positions.
@@ -45,6 +45,7 @@
 - A known point that no photo clicks is flagged, even if a bone or a `length` uses it. Those flags
   come last but for the traces', in the order of the `known` lines.
 - A bone of no length is flagged, and no ratio divides by it.
+- With no known length, there's no table of totals and no flag for that. Their lines are still checked.
 - A total is the exact sum rounded once, so it can differ from the sum of its bones' printed lengths.
 - A total is "not measured" if any of its bones is. A bone of no length adds 0.
 - A total adds no flag. If its move is unbounded, so is one of its bones', for the same click.

@@ -48,7 +48,8 @@ input is refused, and 3 if the output couldn't be written.
 | `ratio BONE BONE` | A ratio to give. With none of these, each bone is compared with the first. |
 
 A name is one word, a number looks like `12`, `-0.75` or `3/8`, and a word that starts with `#` begins
-a comment. With neither `unit` nor `length`, you get only ratios:
+a comment. Write a length as one number, such as `33/16` or `2.0625`: a `length` line's unit can't
+begin with a digit, though `unit 5mm` is fine. With neither `unit` nor `length`, you get only ratios:
 
     grep -v '^unit' examples/hindlimb.txt | tmp/main
 

@@ -103,6 +103,13 @@ fn Parser.add(edit self, line: Line) {
     }
     (:unit, [unit]) => @set_scale(line, unit, none)
     (:length, [from, to, number, unit]) => {
+      // Such a unit is most likely the rest of the number, as in `2 1/16in`.
+      if unit[0].is_digit() {
+        fail line.problem(
+          "a unit can't begin with a digit; write the length as one number, such as 33/16 or 2.0625"
+        )
+      }
+
       length = line.fraction(number)
       if length.numerator.sign() <= 0 { fail line.problem("a length has to be more than 0") }
       @set_scale(line, unit, Measured { span: @span(line, from, to), length })
