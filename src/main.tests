@@ -1830,6 +1830,52 @@ test "a length that's a mixed number is refused" with scenarios {
   })
 }
 
+// The horizon is the row of pixels at 100.
+test "a reference beyond the horizon is flagged, and keeps its check" with scenarios {
+  survey = """
+    unit mm
+    known a 0 0
+    known b 10 0
+    known c 10 10
+    known d 0 10
+    known far 5 2000
+    photo s
+    click a 0 0
+    click b 100 0
+    click c 75 50
+    click d 25 50
+    click far 50 101
+
+    """
+
+  with_tool(() => {
+    expect run_command("", input: survey) == CommandResult {
+      exit_code: 1,
+      stdout: """
+        Photos
+        photo  defined by
+        s      a, b, c, d
+
+        Points, in mm
+        point       x         y  moves  if this click is 1 px off
+        a       0.000     0.000      0
+        b      10.000     0.000      0
+        c      10.000    10.000      0
+        d       0.000    10.000      0
+        far     5.000  2000.000      0
+
+        Checks, in pixels
+        reference  off by  allowed  verdict
+        far in s     1.50    22.92  agrees
+
+        Flags
+        far is on or beyond the slab's horizon in s, so it isn't measured there.
+
+        """,
+    }
+  })
+}
+
 const example: [u8] = embed "../examples/hindlimb.txt"
 
 // The example's pixels were made from bones of 51.3, 70.7 and 41.3 mm, and then rounded.
