@@ -1876,6 +1876,36 @@ test "a reference beyond the horizon is flagged, and keeps its check" with scena
   })
 }
 
+type Role = new | known | placed
+type NearHorizon = Int where 98 <= it <= 102
+
+// The clicks are about where the card's sides meet, so its corners stay the four.
+test "every click on or beyond the horizon is flagged, in the photo's order" (
+  clicks: [(Role, NearHorizon); 3],
+) with scenarios {
+  var known = card + "", first = straight + "", second = slanted + "", flags = List<Text>()
+  for at, (role, y) in clicks {
+    match role {
+      :new => {}
+      :known => known.add("known p{at} 5 -20\n")
+      :placed => first.add("click p{at} 50 20000\n")
+    }
+
+    second.add("click p{at} 50 {y}\n")
+    if y >= 100 {
+      flags.push("p{at} is on or beyond the slab's horizon in slanted, so it isn't measured there.")
+    }
+  }
+
+  with_tool(() => {
+    ran = run_command("", input: known + first + second)
+    expect has_row(ran, "slanted a, b, c, d")
+    expect ran.stdout.lines().filter(line => line.contains("horizon")).join("\n")
+      == flags.join("\n")
+    expect ran.exit_code == 1 or flags.is_empty()
+  })
+}
+
 const example: [u8] = embed "../examples/hindlimb.txt"
 
 // The example's pixels were made from bones of 51.3, 70.7 and 41.3 mm, and then rounded.

@@ -97,6 +97,20 @@ spec fn judges_every_reference(page: Page, survey: Survey, layout: Layout) -> Bo
   }
 }
 
+// Each of the photo's clicks that isn't on the slab's side of its horizon has its flag.
+spec fn flags_the_horizon(flags: [Text], survey: Survey, frame: Frame) -> Bool {
+  every id: ClickId {
+    if survey.photo_of(id) == Int(frame.photo) and not frame.is_on_slab(survey, id) {
+      any flag in flags { is_horizon_flag(flag, survey, id) }
+    }
+  }
+}
+
+spec fn is_horizon_flag(flag: Text, survey: Survey, click: ClickId) -> Bool {
+  opaque
+  flag == horizon_flag(survey, click)
+}
+
 spec fn has_thin_four(frame: Frame, survey: Survey) -> Bool {
   quad_in_photo(survey, frame.corners) is some(quad) and has_three_nearly_in_line(quad)
 }
@@ -150,6 +164,12 @@ pub fn report_on(survey: Survey, traces: [Trace], style: Style) -> Page {
   // A reference that doesn't agree is flagged.
   claim if succeeds {
     accepted_layout(survey) is some(laid_out) and judges_every_reference(result, survey, laid_out)
+  }
+
+  // So is every click on or beyond its photo's horizon, whether or not it's a reference.
+  claim if succeeds {
+    accepted_layout(survey) is some(laid_out)
+      and every frame in laid_out.frames { flags_the_horizon(result.flags, survey, frame) }
   }
 
   // There's always a flag if a photo's four is thin, whatever is measured or drawn from it.
@@ -367,10 +387,7 @@ fn Writer.frame_flags(self, frame: Frame) -> List<Text> {
   claim result.is_empty() != is_suspect(frame, @survey, @layout)
 
   photo = @survey.photos[frame.photo].name
-  var flags = frame.beyond_horizon.map(click => {
-    name = @survey.name_clicked(click)
-    "{name} is on or beyond the slab's horizon in {photo}, so it isn't measured there."
-  })
+  var flags = frame.beyond_horizon.map(click => horizon_flag(@survey, click))
 
   first = @layout.frames[0]
   if frame.mapping.handedness() != first.mapping.handedness() {
@@ -385,6 +402,11 @@ fn Writer.frame_flags(self, frame: Frame) -> List<Text> {
   }
 
   flags
+}
+
+fn horizon_flag(survey: Survey, click: ClickId) -> Text {
+  (name, photo) = (survey.name_clicked(click), survey.photos[survey.clicks[click].photo].name)
+  "{name} is on or beyond the slab's horizon in {photo}, so it isn't measured there."
 }
 
 fn Writer.table(self, title: Str, header: Row, numbers: Size, take rows: List<Row>) -> Table {

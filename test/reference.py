@@ -265,11 +265,11 @@ def compare_fours(survey):
 def model_photo_flags(survey):
     places, _, plan = fresh_run(survey)
     first, is_first_turned = next(iter(plan)), None
-    for photo, (four, checks) in plan.items():
+    for photo, (four, _) in plan.items():
         clicks = survey.photos[photo]
         pixels, targets = quad(clicks, four), quad(places, four)
         for name, pixel in clicks.items():
-            if name not in checks and not solve(pixels, targets)(*pixel):
+            if not solve(pixels, targets)(*pixel):
                 yield f"{name} is on or beyond the slab's horizon in {photo}, so it isn't measured there."
         is_turned = winding(*pixels[:3]) * winding(*targets[:3]) < 0
         if photo == first:
