@@ -24,6 +24,7 @@
 12. A `total` line changes no other row of the report, and nothing in the drawing.
 13. If a photo's four is thin, I get a flag and exit code 1, for a drawing as for a report.
 14. A reference that's off by more than a tenth of its four's span never "agrees".
+15. Every click on or beyond its photo's horizon is flagged.
 
 ## Other rules
 - Without a known length, a report has no coordinates and no lengths, not even in made-up units.
@@ -35,12 +36,13 @@
 - If two earlier photos placed equally many of a photo's references, the group of the one that's
   first in the file comes first. "defined by" and the checks are in the order of the groups.
 - Thinness plays no part in choosing a four, so a thin one is taken even if another isn't thin.
-- A photo's own flags go in this order: its clicks on or beyond the horizon, its being a mirror
-  image, and its four being thin.
+- A photo's own flags go in this order: its clicks on or beyond the horizon, as it lists them, then
+  its being a mirror image, and then its four being thin.
 - Swapped corners aren't named as such if a fifth reference makes some other four usable.
 - A landmark keeps the place that its first solved photo gave it. Nothing is averaged, and a known
   point is always at its known position.
-- A point beyond one photo's horizon is flagged, and another photo may still measure it.
+- A point beyond one photo's horizon may still be measured by another photo. A reference that's
+  beyond it is checked as usual, so it can agree and yet have the horizon's flag.
 - A `length` is refused if an end is beyond the horizon, or if both ends are at one place.
 - A known point that no photo clicks is flagged, even if a bone or a `length` uses it. Those flags
   come last but for the traces', in the order of the `known` lines.

@@ -90,7 +90,7 @@ is measured there. A four that's almost thin can be poor without a flag, so spre
   check says little. The verdict is `can't tell` if the allowance has no bound, or if it lets a
   reference be off by more than a tenth of the four's *span*, the longest distance between two of
   their clicks.
-- **Flags** list references that don't agree, points on or beyond the horizon, unbounded moves,
+- **Flags** list references that don't agree, clicks on or beyond the horizon, unbounded moves,
   photos that are mirror images of the first, thin fours, known points that no photo clicks, and
   last, traces that reach the horizon.
 
@@ -176,6 +176,8 @@ are those in NOTES.md. Two steps are only tested, for all of them:
 13. **Thin fours.** A thin four always means a flag, and so exit code 1, for a report or a drawing.
     That each such photo is named is only tested.
 14. **A tenth of the span.** A reference that's further off than that never agrees, and is flagged.
+15. **Clicks and the horizon.** Every click on or beyond its photo's horizon has a flag that names it,
+    whether or not it's a reference.
 
 Checked on every call: the library's common factors and whole square roots aren't proved, so the
 program checks them, and stops if one is wrong. It also stops if anything would be placed in the

@@ -173,7 +173,11 @@ test "a corner of the card that's clicked in the wrong place is flagged" with sc
   with_tool(() => {
     ran = run_command("", input: misclicked)
     expect ran.exit_code == 1 and has_row(ran, "a in p 198.46 7.52 DISAGREES")
-    expect ran.stdout.ends_with("a in p disagrees with the four points that define that photo.\n")
+    expect ran.stdout.ends_with("""
+      a in p disagrees with the four points that define that photo.
+      a is on or beyond the slab's horizon in p, so it isn't measured there.
+
+      """)
   })
 }
 

@@ -20,6 +20,7 @@ type Writer {
   checks: List<Check>,
   style: Style,
 }
+  claim @survey.is_linked()
 
 spec fn shows_every_figure(page: Page, survey: Survey, layout: Layout, style: Style) -> Bool {
   style.shows_all(page.ratios.rows, :ratio, survey, layout) and match page.sizes {
@@ -97,10 +98,14 @@ spec fn judges_every_reference(page: Page, survey: Survey, layout: Layout) -> Bo
   }
 }
 
-// Each of the photo's clicks that isn't on the slab's side of its horizon has its flag.
+// The click is in the frame's photo, and is on or beyond its horizon.
+spec fn is_off_slab(id: ClickId, survey: Survey, frame: Frame) -> Bool {
+  survey.photo_of(id) == Int(frame.photo) and not frame.is_on_slab(survey, id)
+}
+
 spec fn flags_the_horizon(flags: [Text], survey: Survey, frame: Frame) -> Bool {
   every id: ClickId {
-    if survey.photo_of(id) == Int(frame.photo) and not frame.is_on_slab(survey, id) {
+    if is_off_slab(id, survey, frame) {
       any flag in flags { is_horizon_flag(flag, survey, id) }
     }
   }
@@ -116,7 +121,7 @@ spec fn has_thin_four(frame: Frame, survey: Survey) -> Bool {
 }
 
 spec fn is_suspect(frame: Frame, survey: Survey, layout: Layout) -> Bool {
-  not frame.beyond_horizon.is_empty()
+  (any id: ClickId { is_off_slab(id, survey, frame) })
     or has_thin_four(frame, survey)
     or (layout.frames.first() is some(first)
       and first.mapping.handedness() != frame.mapping.handedness())
@@ -224,6 +229,7 @@ fn Writer.new(survey: Survey, take layout: Layout, style: Style) -> Writer {
 
 fn Writer.page(self) -> Page {
   claim every check in @checks { shows_check(result, @survey, check) }
+  claim every frame in @layout.frames { flags_the_horizon(result.flags, @survey, frame) }
 
   Page {
     photos: @photos(),
@@ -285,6 +291,8 @@ fn Writer.flags(self) -> List<Text> {
   claim every check in @checks {
     check.verdict() == :agrees or any flag in result { names_click(flag, @survey, check.click) }
   }
+
+  claim every frame in @layout.frames { flags_the_horizon(result, @survey, frame) }
 
   // Each of these is flagged, and nothing else is.
   claim result.is_empty()
@@ -385,9 +393,10 @@ fn Writer.check_flag(self, check: Check) -> Text? {
 
 fn Writer.frame_flags(self, frame: Frame) -> List<Text> {
   claim result.is_empty() != is_suspect(frame, @survey, @layout)
+  claim flags_the_horizon(result, @survey, frame)
 
   photo = @survey.photos[frame.photo].name
-  var flags = frame.beyond_horizon.map(click => horizon_flag(@survey, click))
+  var flags = horizon_flags(@survey, frame)
 
   first = @layout.frames[0]
   if frame.mapping.handedness() != first.mapping.handedness() {
@@ -401,6 +410,19 @@ fn Writer.frame_flags(self, frame: Frame) -> List<Text> {
     )
   }
 
+  flags
+}
+
+fn horizon_flags(survey: Survey, frame: Frame) -> List<Text> {
+  proved require survey.is_linked()
+
+  claim result.is_empty() != any id: ClickId { is_off_slab(id, survey, frame) }
+  claim flags_the_horizon(result, survey, frame)
+
+  clicks = survey.photos[frame.photo].clicks
+  beyond = clicks.filter(id => frame.mapping.apply(survey.clicks[id].pixel) is none)
+  flags = beyond.map(id => horizon_flag(survey, id))
+  prove every at, id in beyond { is_horizon_flag(flags[at], survey, id) }
   flags
 }
 
