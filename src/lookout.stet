@@ -13,6 +13,7 @@ import ./survey { ClickId, Survey }
 pub type Lookout {
   missed: List<ClickId>,     // The clicks that would place a point if they were on the slab.
   rivals: List<List<Four>>,  // For each frame, the fours that would win if they were usable.
+  slipped: Survey,           // A copy of the survey, which has the slip that's being judged.
   pub readonly upsets: List<Slip> = [],
 }
 
@@ -45,7 +46,7 @@ pub spec fn is_shown_in(
 }
 
 pub spec fn Lookout.is_ready(self, survey: Survey, layout: Layout) -> Bool {
-  layout.can_be_replayed(survey) and @is_for(survey, layout)
+  layout.can_be_replayed(survey) and @is_for(survey, layout) and @slipped == survey
 }
 
 pub spec fn Lookout.has_judged(self, slip: Slip, survey: Survey, layout: Layout) -> Bool {
@@ -61,6 +62,7 @@ pub fn Lookout.new(survey: Survey, layout: Layout) -> Lookout {
   Lookout {
     missed: layout.missed.items.flat_map(clicks => clicks),
     rivals: layout.frames.map(frame => rivals_of(survey, frame.candidates, frame.four)),
+    slipped: survey,
   }
 }
 
@@ -77,7 +79,9 @@ pub fn Lookout.watch(
   claim @is_ready(survey, layout) and @has_judged(slip, survey, layout)
   claim every earlier in old @upsets { @upsets.has(earlier) }
 
+  slip.apply(edit @slipped)
   if not @is_undisturbed(survey, layout, slip, reach, scene) { @upsets.push(slip) }
+  slip.undo(edit @slipped, survey)
 }
 
 fn Lookout.is_undisturbed(
@@ -88,7 +92,8 @@ fn Lookout.is_undisturbed(
   reach: Reach,
   scene: Scene,
 ) -> Bool {
-  proved require @is_ready(survey, layout), is_shown_in(slip, scene, reach, survey, layout)
+  proved require layout.can_be_replayed(survey), @is_for(survey, layout)
+  proved require slip.makes(survey, @slipped), is_shown_in(slip, scene, reach, survey, layout)
 
   claim if result { is_harmless(slip, survey, layout) }
 
@@ -102,10 +107,12 @@ fn Lookout.is_undisturbed(
   }
 
   for at, frame in layout.frames {
-    if not keeps_its_four(frame, @rivals[at], survey, layout, slip, reach, scene) { return false }
+    if not keeps_its_four(frame, @rivals[at], survey, @slipped, layout, slip, reach, scene) {
+      return false
+    }
   }
 
-  proof slip_changes_nothing(slip, survey, layout, reach, scene)
+  proof slip_changes_nothing(slip, survey, @slipped, layout, reach, scene)
   true
 }
 
@@ -118,6 +125,7 @@ fn keeps_its_four(
   frame: Frame,
   rivals: [Four],
   survey: Survey,
+  slipped: Survey,
   layout: Layout,
   slip: Slip,
   reach: Reach,
@@ -125,13 +133,14 @@ fn keeps_its_four(
 ) -> Bool {
   proved require frame.four.is_best(survey, layout.places, frame.candidates),
     frame.four.has_rivals(rivals, survey, frame.candidates)
-  proved require reach.confines(layout.state(survey), scene.state())
+  proved require slip.makes(survey, slipped), reach.confines(layout.state(survey), scene.state())
 
-  claim if result { stays_unbeaten(frame, slip, survey, scene.places) }
+  claim if result {
+    frame.four.is_unbeaten(slipped, scene.places, frame.candidates)
+  }
 
   candidates = frame.candidates
   if candidates.any(each => each.click == slip.click) {
-    slipped = slip.applied_to(survey)
     new_rivals = rivals_of(slipped, candidates, frame.four)
     if new_rivals.any(rival => rival.is_usable(slipped, scene.places, candidates)) { return false }
     proof new_rivals_lose(frame.four, new_rivals, slipped, scene.places, candidates)
@@ -147,11 +156,6 @@ fn keeps_its_four(
     }
   }
 
-  prove every slipped: Survey {
-    if slip.makes(survey, slipped) { frame.four.is_unbeaten(slipped, scene.places, candidates) }
-  } by {
-    old_rivals_still_lose(frame, rivals, survey, layout.places, slipped, scene.places)
-  }
-
+  proof old_rivals_still_lose(frame, rivals, survey, layout.places, slipped, scene.places)
   true
 }

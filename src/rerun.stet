@@ -166,7 +166,8 @@ fn fresh_run(survey: Survey, slip: Slip) -> Scene? {
     is_fresh_outcome(state, slip, survey) == (result is some(scene) and scene.state() == state)
   }
 
-  slipped = slip.applied_to(survey)
+  var slipped = survey
+  slip.apply(edit slipped)
   prove every other: Survey {
     if slip.makes(survey, other) { other == slipped }
   }

@@ -60,12 +60,19 @@ pub spec fn Slip.makes(self, survey: Survey, slipped: Survey) -> Bool {
     and slipped.clicks == survey.clicks.with_item_at(Int(@click), Click { ..click, pixel })
 }
 
-pub fn Slip.applied_to(self, survey: Survey) -> Survey {
-  claim @makes(survey, result)
+// A survey can take longer to copy than a slip does to try, so one copy serves for every slip.
+pub fn Slip.apply(self, edit survey: Survey) {
+  claim @makes(old survey, survey)
 
-  var slipped = survey
-  slipped.clicks[@click].pixel = survey.clicks[@click].pixel.minus(Point.whole(@dx, @dy))
-  slipped
+  survey.clicks[@click].pixel = survey.clicks[@click].pixel.minus(Point.whole(@dx, @dy))
+}
+
+pub fn Slip.undo(self, edit slipped: Survey, survey: Survey) {
+  proved require @makes(survey, slipped)
+
+  claim slipped == survey
+
+  slipped.clicks[@click].pixel = survey.clicks[@click].pixel
 }
 
 // What comes of doing all the layout's steps again, after the slip.

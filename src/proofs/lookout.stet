@@ -105,16 +105,10 @@ proof fn unreached_click_lands_alike(
   prove a.agrees_on(b, :pixel(Int(id))) and a.agrees_on(b, :mapping(survey.photo_of(id)))
 }
 
-spec fn stays_unbeaten(frame: Frame, slip: Slip, survey: Survey, places: Places) -> Bool {
-  opaque
-  every slipped: Survey {
-    if slip.makes(survey, slipped) { frame.four.is_unbeaten(slipped, places, frame.candidates) }
-  }
-}
-
 proof fn slip_changes_nothing(
   slip: Slip,
   survey: Survey,
+  slipped: Survey,
   layout: Layout,
   reach: Reach,
   scene: Scene,
@@ -125,28 +119,27 @@ proof fn slip_changes_nothing(
     every id in clicks { scene.state().landing(survey, id) is none }
   }
 
-  require every frame in layout.frames { stays_unbeaten(frame, slip, survey, scene.places) }
+  require slip.makes(survey, slipped)
+  require every frame in layout.frames {
+    frame.four.is_unbeaten(slipped, scene.places, frame.candidates)
+  }
 
   claim is_harmless(slip, survey, layout)
 
-  (solved, state) = (layout.state(survey), scene.state())
+  solved = layout.state(survey)
   replay_can_start(layout, survey)
 
-  prove every slipped: Survey {
-    if slip.makes(survey, slipped) { is_run(layout.frames, slipped, scene.places) }
-  } by {
-    slip_moves_one_pixel(slip, survey, slipped)
-    start = State { ..solved, pixels: pixels_in(slipped) }
-    replay_is_a_run(layout, survey, slipped, start, scene.places)
+  slip_moves_one_pixel(slip, survey, slipped)
+  start = State { ..solved, pixels: pixels_in(slipped) }
+  replay_is_a_run(layout, survey, slipped, start, scene.places)
+
+  prove every other: Survey {
+    if slip.makes(survey, other) { other == slipped }
   }
 
-  prove every slipped: Survey {
-    every fresh: Layout {
-      if slip.makes(survey, slipped)
-          and fresh.frames.size == survey.photos.size
-          and is_run(fresh.frames, slipped, fresh.places) {
-        scene.places.items == fresh.places.items
-      }
+  prove every fresh: Layout {
+    if fresh.frames.size == survey.photos.size and is_run(fresh.frames, slipped, fresh.places) {
+      scene.places.items == fresh.places.items
     }
   } by {
     runs_agree(slipped, layout.frames, scene.places, fresh.frames, fresh.places)
