@@ -203,12 +203,16 @@ They lengthen far faster if photo after photo has to mix references from several
 share four landmarks that one earlier photo placed. Otherwise the time can double with each photo.
 
 A total is added up again for each click that moves it, so its time grows with the square of its
-bones: about 0.1 s for 80 bones in one photo, 1.5 s for 300 and 10 s for 1,000.
+bones: about 0.1 s for 80 bones in one photo, 1.5 s for 300 and 10 s for 1,000. But 300 that are clicked
+exactly along one line, and add up to just the known `length`, take over a minute.
 
 Drawing three photos with 20,000 traced pixels takes about 0.2 s, and with a million, about 5 s. A
 drawing needs the report's flags, so it's never quicker than the report.
 
-A slip that could change a four, or take a point across a horizon, costs a whole run of its own. Those
-are rare, but a chain in which every photo's best fours are nearly tied takes half as long again. The
-search for a four is slow only if it needs many groups: 60 landmarks on one line, from five photos,
-with two off it from a sixth, took 12 s.
+Photos that share only known points take about as long together as one at a time. With a checkerboard
+of 9 by 6 known corners in each, that's about 5 s for 100 photos, and 35 s for 400.
+
+If a slip changes a four, only the photos that it reaches are solved again. It costs a whole run only
+if it takes a shared landmark across a horizon, gets the survey refused, or is the first to make a
+move unbounded. The search for a four is slow only if it needs many groups: 60 landmarks on one line,
+from five photos, with two off it from a sixth, took 12 s.

@@ -22,7 +22,7 @@ pub spec fn references_among(
   earlier: [Frame],
   clicks: [ClickId],
 ) -> List<Reference> {
-  claim result.size <= clicks.size
+  claim result.size <= clicks.size and every reference in result { clicks.has(reference.click) }
 
   click = clicks.last() else return []
   before = references_among(survey, earlier, clicks[..clicks.size - 1])

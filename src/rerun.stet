@@ -1,19 +1,27 @@
 // Each figure's move, whether the photos keep their fours or the survey is solved afresh.
 part proofs/rerun
 
-import ./chain { Layout, lay_out }
+import ./chain { Layout, Places, lay_out }
 import ./figures { Figure, Value, check_scale }
 import ./fraction { Rational }
 import ./lookout { Lookout, is_harmless }
 import ./plan { is_run }
 import ./reading { Reading, are_alike, is_within }
+import ./refit { refit }
 import ./scene { Scene }
 import ./sensitivity {
-  Move, Slip, larger, move_between, one_pair_is_enough, reading_of, spreads, stays_within,
-  stays_within_more, value_of,
+  Move, Slip, larger, move_between, one_pair_is_enough, reading_of, slip_moves_one_pixel, spreads,
+  stays_within, stays_within_more, value_of,
 }
 import ./step { State }
 import ./survey { ClickId, Survey }
+
+// What the fresh runs work in, so that none has to copy every click.
+type Rerun {
+  starts: List<Reading?>,
+  slipped: Survey,
+  scene: Scene,  // Only its places are read.
+}
 
 // The state is what comes of solving the survey from scratch after the slip, and that's accepted.
 spec fn is_fresh_outcome(state: State, slip: Slip, survey: Survey) -> Bool {
@@ -77,36 +85,21 @@ pub fn moves(survey: Survey, layout: Layout, figures: [Figure]) -> List<Move> {
     kept_move_is_a_start(move, figures[at], survey, layout)
   }
 
-  scene = Scene(survey, layout)
-  starts = figures.map(figure => reading_of(figure, survey, scene))
+  var rerun = Rerun(survey, layout, figures)
   for done, slip in lookout.upsets {
+    invariant rerun.is_for(survey, layout, figures) and rerun.slipped == survey
     invariant found.size == figures.size and every at, move in found {
       has_rerun(move, figures[at], survey, layout, lookout.upsets[..done])
     }
 
-    spec tried = lookout.upsets[..done]
-    if fresh_run(survey, slip) is some(fresh) {
-      spec earlier = found
-      found = List.filled_by(figures.size, at => {
-        furthest(found[at], move_in(fresh, figures[at], starts[at], survey, slip.click))
-      })
-
-      prove every at, move in found {
-        has_rerun(move, figures[at], survey, layout, tried + [slip])
-      } by {
-        step = move_in(fresh, figures[at], starts[at], survey, slip.click)
-        one_more_run(
-          earlier[at],
-          step,
-          move,
-          figures[at],
-          survey,
-          layout,
-          tried,
-          slip,
-          fresh.state(),
-        )
-      }
+    spec (earlier, tried) = (found, lookout.upsets[..done])
+    slip.apply(edit rerun.slipped)
+    found = rerun.widened(found, survey, layout, figures, slip)
+    slip.undo(edit rerun.slipped, survey)
+    prove every at, move in found {
+      has_rerun(move, figures[at], survey, layout, tried + [slip])
+    } by {
+      one_more_run(earlier[at], move, figures[at], survey, layout, tried, slip)
     }
   }
 
@@ -159,20 +152,106 @@ pub proof fn totals_change_no_value(
   claim figure.has_value(a, layout.state(a), value) == figure.has_value(b, layout.state(b), value)
 }
 
-fn fresh_run(survey: Survey, slip: Slip) -> Scene? {
-  proved require survey.is_linked()
+fn Rerun.new(survey: Survey, layout: Layout, figures: [Figure]) -> Rerun {
+  proved require every figure in figures { figure is not :gap(_) }
 
-  claim every state: State {
-    is_fresh_outcome(state, slip, survey) == (result is some(scene) and scene.state() == state)
+  claim result.is_for(survey, layout, figures) and result.slipped == survey
+
+  scene = Scene(survey, layout)
+  Rerun { starts: figures.map(figure => reading_of(figure, survey, scene)), slipped: survey, scene }
+}
+
+// Returns each move, or else what a fresh run of the slipped survey shows, if that's further.
+fn Rerun.widened(
+  edit self,
+  found: [Move],
+  survey: Survey,
+  layout: Layout,
+  figures: [Figure],
+  slip: Slip,
+) -> List<Move> {
+  proved require survey.is_linked(), layout.can_be_replayed(survey), found.size == figures.size
+  proved require @is_for(survey, layout, figures), slip.makes(survey, @slipped)
+
+  claim @is_for(survey, layout, figures) and @slipped == old @slipped
+  claim result.size == figures.size and every at, move in result {
+    widens(move, found[at], figures[at], survey, layout, slip)
+      and adds_no_false_loss(move, found[at], figures[at], survey, layout)
   }
 
-  var slipped = survey
-  slip.apply(edit slipped)
+  proof slip_moves_one_pixel(slip, survey, @slipped)
   prove every other: Survey {
-    if slip.makes(survey, other) { other == slipped }
+    if slip.makes(survey, other) { other == @slipped }
   }
 
-  Scene(slipped, try accepted_layout(slipped))
+  if refit(survey, layout, slip, @slipped) is some(places) and keeps_the_scale(survey, places) {
+    prove leads_only_to(slip, survey, places)
+    wider = @widened_to(places, found, survey, layout, figures, slip)
+
+    // A move is only called unbounded once a whole run has shown it.
+    if has_no_new_loss(wider, found) { return wider }
+  }
+
+  fresh = accepted_layout(@slipped) else return found
+  prove leads_only_to(slip, survey, fresh.places)
+  prove is_fresh_outcome(fresh.state(@slipped), slip, survey)
+  @widened_to(fresh.places, found, survey, layout, figures, slip)
+}
+
+fn Rerun.widened_to(
+  edit self,
+  places: Places,
+  found: [Move],
+  survey: Survey,
+  layout: Layout,
+  figures: [Figure],
+  slip: Slip,
+) -> List<Move> {
+  proved require @is_for(survey, layout, figures),
+    leads_only_to(slip, survey, places),
+    found.size == figures.size
+
+  claim @is_for(survey, layout, figures) and @slipped == old @slipped
+  claim result.size == figures.size and every at, move in result {
+    is_widened(move, found[at], figures[at], survey, layout, slip)
+  }
+
+  @scene.places = places
+  wider = List.filled_by(figures.size, at => {
+    furthest(found[at], move_in(@scene, figures[at], @starts[at], survey, slip.click))
+  })
+
+  prove every at, move in wider {
+    is_widened(move, found[at], figures[at], survey, layout, slip)
+  } by {
+    step = move_in(@scene, figures[at], @starts[at], survey, slip.click)
+    places_settle_the_move(
+      found[at],
+      step,
+      move,
+      figures[at],
+      survey,
+      layout,
+      slip,
+      @scene.state(),
+      places,
+    )
+  }
+
+  wider
+}
+
+fn keeps_the_scale(survey: Survey, places: Places) -> Bool {
+  check_scale(survey, places) catch _ { return false }
+  true
+}
+
+fn has_no_new_loss(wider: [Move], found: [Move]) -> Bool {
+  for at, move in wider {
+    if move is :unbounded(_) and move != found[at] { return false }
+  }
+
+  true
 }
 
 // Returns the layout that a report would be made from, or none if the survey is refused.

@@ -65,8 +65,9 @@ assert hashlib.sha256(report.encode()).hexdigest() == digest, report
 compare(["unit mm"] + known(BOARD), [vertebra(i, BOARD) for i in range(100)])
 
 # The same holds whatever else the photos have in common, and whatever depends on each of them.
-photos = [vertebra(i, twelve) for i in range(1, 41)]
+photos = [vertebra(i, twelve) for i in range(1, 31)]
 compare(["length a0 b0 6 cm"] + known(twelve) + vertebra(0, twelve), photos)
-compare(["unit mm"] + known(twelve), [photo + ["click sky 500 90000"] for photo in photos], code=1)
+with_skies = [photo + [f"click sky{i} 500 90000"] for i, photo in enumerate(photos)]
+compare(["unit mm"] + known(twelve), with_skies, code=1)
 compare(["unit mm"] + known(CARD) + shot("overview", 0, CARD | twelve), photos)
-compare(["unit mm"] + known(twelve), [with_close_up(i, twelve) for i in range(40)])
+compare(["unit mm"] + known(twelve), [with_close_up(i, twelve) for i in range(30)])

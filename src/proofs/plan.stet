@@ -10,8 +10,18 @@ spec fn are_alike(a: Survey, ours: [Frame], b: Survey, theirs: [Frame]) -> Bool 
     }
 }
 
-proof fn same_references(a: Survey, ours: [Frame], b: Survey, theirs: [Frame], clicks: [ClickId]) {
-  require have_the_same_clicks(a, b), are_alike(a, ours, b, theirs)
+pub proof fn same_references(
+  a: Survey,
+  ours: [Frame],
+  b: Survey,
+  theirs: [Frame],
+  clicks: [ClickId],
+) {
+  require have_the_same_clicks(a, b),
+    every id in clicks {
+      is_reference(a, ours, a.landmark_of(id)) == is_reference(b, theirs, a.landmark_of(id))
+        and placer(a, ours, a.landmark_of(id)) == placer(b, theirs, a.landmark_of(id))
+    }
 
   claim references_among(a, ours, clicks) == references_among(b, theirs, clicks)
 
@@ -30,6 +40,8 @@ proof fn same_past_same_turn(frame: Frame, a: Survey, ours: [Frame], b: Survey, 
   } by {
     same_references(a, ours, b, theirs, a.photos[photo].clicks)
   }
+
+  same_references(a, ours, b, theirs, a.photos[Int(frame.photo)].clicks)
 }
 
 pub spec fn agree_on_references(
@@ -44,7 +56,13 @@ pub spec fn agree_on_references(
 }
 
 // What a frame makes of the places depends only on those of its references.
-proof fn same_four(frame: Frame, survey: Survey, earlier: [Frame], here: Places, there: Places) {
+pub proof fn same_four(
+  frame: Frame,
+  survey: Survey,
+  earlier: [Frame],
+  here: Places,
+  there: Places,
+) {
   require follows(frame, survey, earlier), agree_on_references(survey, earlier, here, there)
 
   claim frame.four.is_best(survey, here, frame.candidates)
@@ -98,7 +116,7 @@ proof fn frames_agree(
   }
 }
 
-proof fn known_points_stay(frames: [Frame], survey: Survey, places: Places) {
+pub proof fn known_points_stay(frames: [Frame], survey: Survey, places: Places) {
   require are_in_turn(frames, survey), only_adds_measured(frames, survey, places)
 
   claim places.items.size == survey.landmarks.size

@@ -85,20 +85,103 @@ proof fn distance_spans(
   }
 }
 
-proof fn one_more_run(
+spec fn Rerun.is_for(self, survey: Survey, layout: Layout, figures: [Figure]) -> Bool {
+  @starts.size == figures.size and every at, figure in figures {
+    figure is not :gap(_) and figure.has_value(survey, layout.state(survey), value_of(@starts[at]))
+  }
+}
+
+spec fn leads_only_to(slip: Slip, survey: Survey, places: Places) -> Bool {
+  opaque
+  every state: State {
+    if is_fresh_outcome(state, slip, survey) { state.places == places.items }
+  }
+}
+
+// The move is no less than it was, and covers the slip's fresh run.
+spec fn widens(
+  move: Move,
+  before: Move,
+  figure: Figure,
+  survey: Survey,
+  layout: Layout,
+  slip: Slip,
+) -> Bool {
+  opaque
+  before.is_at_most(move) and every state: State {
+    if is_fresh_outcome(state, slip, survey) { spans(move, figure, survey, layout, state) }
+  }
+}
+
+spec fn adds_no_false_loss(
+  move: Move,
+  before: Move,
+  figure: Figure,
+  survey: Survey,
+  layout: Layout,
+) -> Bool {
+  :unbounded(click) = move else return true
+  move == before or may_be_lost(figure, survey, layout, click)
+}
+
+spec fn is_widened(
+  move: Move,
+  before: Move,
+  figure: Figure,
+  survey: Survey,
+  layout: Layout,
+  slip: Slip,
+) -> Bool {
+  widens(move, before, figure, survey, layout, slip) and every state: State {
+    if is_fresh_outcome(state, slip, survey) {
+      adds_no_false_loss(move, before, figure, survey, layout)
+    }
+  }
+}
+
+proof fn places_settle_the_move(
   before: Move,
   found: Move,
   after: Move,
   figure: Figure,
   survey: Survey,
   layout: Layout,
+  slip: Slip,
+  shown: State,
+  places: Places,
+) {
+  require figure is not :gap(_), leads_only_to(slip, survey, places), shown.places == places.items
+  require is_move_to(found, figure, survey, layout, shown, slip.click),
+    after.is_larger_of(before, found)
+
+  claim is_widened(after, before, figure, survey, layout, slip)
+
+  prove every state: State {
+    if is_fresh_outcome(state, slip, survey) {
+      can_lead_to(slip, survey, layout, state)
+        and is_move_to(found, figure, survey, layout, state, slip.click)
+    }
+  } by {
+    if found.limit() is some(limit) {
+      only_places_matter(figure, survey, layout.state(survey), shown, state, limit)
+    }
+  }
+
+  larger_move_spans(found, after, figure, survey, layout)
+}
+
+proof fn one_more_run(
+  before: Move,
+  after: Move,
+  figure: Figure,
+  survey: Survey,
+  layout: Layout,
   tried: [Slip],
   slip: Slip,
-  state: State,
 ) {
-  require has_rerun(before, figure, survey, layout, tried), after.is_larger_of(before, found)
-  require every other: State { is_fresh_outcome(other, slip, survey) == (other == state) }
-  require is_move_to(found, figure, survey, layout, state, slip.click)
+  require has_rerun(before, figure, survey, layout, tried),
+    widens(after, before, figure, survey, layout, slip)
+  require adds_no_false_loss(after, before, figure, survey, layout)
 
   claim has_rerun(after, figure, survey, layout, tried + [slip])
 
