@@ -97,7 +97,6 @@ fn Lookout.is_undisturbed(
 
   claim if result { is_harmless(slip, survey, layout) }
 
-  proof replay_can_start(layout, survey)
   if not reach.steps.all(step => scene.has_output(survey, step)) { return false }
   if @missed.any(id => comes_back(survey, reach, scene, id)) { return false }
   prove every id in @missed { scene.state().landing(survey, id) is none } by {
@@ -143,8 +142,6 @@ fn keeps_its_four(
   if candidates.any(each => each.click == slip.click) {
     new_rivals = rivals_of(slipped, candidates, frame.four)
     if new_rivals.any(rival => rival.is_usable(slipped, scene.places, candidates)) { return false }
-    proof new_rivals_lose(frame.four, new_rivals, slipped, scene.places, candidates)
-
     return true
   }
 

@@ -8,9 +8,9 @@ import ./chain {
 import ./four { Four, best_four, best_is_unique }
 import ./mapping { Mapping, solve }
 import ./plan {
-  agree_on_references, are_drawn_from, references_among, are_in_turn, follows, is_ready, is_run,
-  known_points_stay, landing, lands_as_listed, mapping_for, only_adds_measured, placer, same_four,
-  same_references, stands, tries_the_rest, turns_ignore_pixels,
+  agree_on_references, are_drawn_from, are_in_turn, follows, is_ready, is_run, known_points_stay,
+  landing, lands_as_listed, mapping_for, only_adds_measured, placer, references_among, same_four,
+  stands, tries_the_rest, turns_ignore_pixels,
 }
 import ./sensitivity { Slip, slip_moves_one_pixel }
 import ./step { solution }
@@ -30,6 +30,7 @@ pub fn refit(survey: Survey, layout: Layout, slip: Slip, slipped: Survey) -> Pla
   proof refit_can_start(survey, layout, slip, slipped)
   var places = layout.places
   for done, frame in layout.frames {
+    // The photos so far have put their points where any run does, and no other point has moved.
     invariant are_refitted(layout, done, slipped, places)
 
     spec before = places
@@ -66,7 +67,6 @@ fn refit_photo(frame: Frame, survey: Survey, take before: Places) -> Places? {
   prove quad_in_photo(survey, corners) == in_photo
     and quad_on_slab(survey, places, corners) == on_slab
   prove solution(in_photo, on_slab) == mapping
-  prove mapping_for(survey, places, corners) == mapping
   tried = frame.measured + frame.beyond_horizon
   for done, id in tried {
     invariant are_measured(tried[..done], frame, survey, mapping, old before, places)
@@ -74,6 +74,8 @@ fn refit_photo(frame: Frame, survey: Survey, take before: Places) -> Places? {
     click = survey.clicks[id]
     (place, was_measured) = (mapping.apply(click.pixel), done < frame.measured.size)
     if (place is not none) != was_measured and is_shared(survey, id) { return none }
+
+    // A landmark that this photo still misses keeps any place that another photo gave it.
     if was_measured or place is not none { places[click.landmark] = place }
   }
 

@@ -185,7 +185,6 @@ fn Rerun.widened(
   }
 
   if refit(survey, layout, slip, @slipped) is some(places) and keeps_the_scale(survey, places) {
-    prove leads_only_to(slip, survey, places)
     wider = @widened_to(places, found, survey, layout, figures, slip)
 
     // A move is only called unbounded once a whole run has shown it.
@@ -193,7 +192,6 @@ fn Rerun.widened(
   }
 
   fresh = accepted_layout(@slipped) else return found
-  prove leads_only_to(slip, survey, fresh.places)
   prove is_fresh_outcome(fresh.state(@slipped), slip, survey)
   @widened_to(fresh.places, found, survey, layout, figures, slip)
 }

@@ -54,27 +54,6 @@ proof fn old_rivals_still_lose(
   }
 }
 
-proof fn new_rivals_lose(
-  four: Four,
-  rivals: [Four],
-  survey: Survey,
-  places: Places,
-  candidates: [Candidate],
-) {
-  require four.has_rivals(rivals, survey, candidates),
-    every rival in rivals { not rival.can_be_used(survey, places, candidates) }
-
-  claim four.is_unbeaten(survey, places, candidates)
-
-  prove every other: Four {
-    if other.can_be_used(survey, places, candidates) {
-      not other.is_better(four, survey, candidates)
-    }
-  } by {
-    usable_fours_have_area(other, survey, places, candidates)
-  }
-}
-
 proof fn unreached_four_is_unchanged(
   four: Four,
   candidates: [Candidate],
@@ -132,10 +111,6 @@ proof fn slip_changes_nothing(
   slip_moves_one_pixel(slip, survey, slipped)
   start = State { ..solved, pixels: pixels_in(slipped) }
   replay_is_a_run(layout, survey, slipped, start, scene.places)
-
-  prove every other: Survey {
-    if slip.makes(survey, other) { other == slipped }
-  }
 
   prove every fresh: Layout {
     if fresh.frames.size == survey.photos.size and is_run(fresh.frames, slipped, fresh.places) {

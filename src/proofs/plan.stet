@@ -10,18 +10,8 @@ spec fn are_alike(a: Survey, ours: [Frame], b: Survey, theirs: [Frame]) -> Bool 
     }
 }
 
-pub proof fn same_references(
-  a: Survey,
-  ours: [Frame],
-  b: Survey,
-  theirs: [Frame],
-  clicks: [ClickId],
-) {
-  require have_the_same_clicks(a, b),
-    every id in clicks {
-      is_reference(a, ours, a.landmark_of(id)) == is_reference(b, theirs, a.landmark_of(id))
-        and placer(a, ours, a.landmark_of(id)) == placer(b, theirs, a.landmark_of(id))
-    }
+proof fn same_references(a: Survey, ours: [Frame], b: Survey, theirs: [Frame], clicks: [ClickId]) {
+  require have_the_same_clicks(a, b), are_alike(a, ours, b, theirs)
 
   claim references_among(a, ours, clicks) == references_among(b, theirs, clicks)
 
@@ -40,8 +30,6 @@ proof fn same_past_same_turn(frame: Frame, a: Survey, ours: [Frame], b: Survey, 
   } by {
     same_references(a, ours, b, theirs, a.photos[photo].clicks)
   }
-
-  same_references(a, ours, b, theirs, a.photos[Int(frame.photo)].clicks)
 }
 
 pub spec fn agree_on_references(

@@ -142,8 +142,6 @@ proof fn refit_can_start(survey: Survey, layout: Layout, slip: Slip, slipped: Su
   slip_moves_one_pixel(slip, survey, slipped)
   prove is_whole_run(layout, survey)
   turns_ignore_pixels(layout.frames, survey, slipped)
-  prove only_adds_measured(layout.frames, slipped, layout.places)
-  known_points_stay(layout.frames, slipped, layout.places)
   prove every fresh: Layout {
     if is_whole_run(fresh, slipped) {
       keep_pace(
@@ -160,7 +158,6 @@ proof fn refit_can_start(survey: Survey, layout: Layout, slip: Slip, slipped: Su
   }
 
   prove every at, frame in layout.frames { tries_each_landmark_once(frame, slipped) } by {
-    prove stands(frame, survey, layout.places)
     prove every id in frame.measured { not frame.beyond_horizon.has(id) }
     prove follows(frame, slipped, layout.frames[..at])
     prove every id in frame.measured + frame.beyond_horizon {
@@ -176,9 +173,6 @@ proof fn candidates_are_its_own(frame: Frame, survey: Survey, earlier: [Frame]) 
 
   listed = references_among(survey, earlier, survey.photos[Int(frame.photo)].clicks)
   prove are_drawn_from(frame.candidates, listed)
-  prove every each in frame.candidates {
-    any reference in listed { reference.click == each.click }
-  }
 }
 
 proof fn same_turn(frame: Frame, survey: Survey, ours: [Frame], theirs: [Frame]) {
@@ -188,15 +182,10 @@ proof fn same_turn(frame: Frame, survey: Survey, ours: [Frame], theirs: [Frame])
 
   prove every photo in 0..survey.photos.size {
     is_ready(survey, ours, photo) == is_ready(survey, theirs, photo)
-  } by {
-    if every each in ours { Int(each.photo) != photo } {
-      same_references(survey, ours, survey, theirs, survey.photos[photo].clicks)
-    }
   }
 
   prove is_ready(survey, ours, Int(frame.photo))
 
-  same_references(survey, ours, survey, theirs, survey.photos[Int(frame.photo)].clicks)
   candidates_are_its_own(frame, survey, ours)
   prove tries_the_rest(frame, survey, theirs)
 }
@@ -245,7 +234,6 @@ proof fn pace_is_kept(
   claim keep_pace(survey, ours + [our], here, theirs + [their], there, after)
 
   same_turn(our, survey, ours, theirs)
-  prove agree_on_references(survey, theirs, before, there)
   prove every four: Four {
     if is_refit_by(four, our, survey, before, after) {
       keep_pace(survey, ours + [our], here, theirs + [their], there, after)
@@ -283,15 +271,6 @@ proof fn only_lone_ones_differ(
       our.measures(survey, survey.landmark_of(id)) == their.measures(survey, survey.landmark_of(id))
     }
   }
-
-  prove every id: ClickId {
-    if every frame in ours + [our] { Int(frame.photo) != survey.photo_of(id) } {
-      are_placed_alike(survey, ours + [our], theirs + [their], survey.landmark_of(id))
-    }
-  } by {
-    prove every frame in ours { Int(frame.photo) != survey.photo_of(id) }
-    prove are_placed_alike(survey, ours, theirs, survey.landmark_of(id))
-  }
 }
 
 proof fn places_keep_pace(
@@ -324,10 +303,6 @@ proof fn places_keep_pace(
     if our.measures(survey, at) and not their.measures(survey, at) {
       place is none and not is_reference(survey, theirs, at)
     }
-  }
-
-  prove every at, place in after.items {
-    our.measures(survey, at) or their.measures(survey, at) or place == before.items[at]
   }
 
   prove every at: Int {
@@ -373,8 +348,6 @@ proof fn next_frames_keep_pace(
     before,
     after,
   )
-  prove ours[..at + 1] == ours[..at] + [ours[at]]
-    and theirs[..at + 1] == theirs[..at] + [theirs[at]]
 }
 
 proof fn one_more_photo(layout: Layout, at: Int, survey: Survey, before: Places, after: Places) {
@@ -419,9 +392,6 @@ proof fn unreached_photo_is_kept(
   claim are_refitted(layout, at + 1, slipped, places)
 
   (frame, earlier) = (layout.frames[at], layout.frames[..at])
-  slip_moves_one_pixel(slip, survey, slipped)
-  prove is_whole_run(layout, survey)
-  prove follows(frame, survey, earlier) and follows(frame, slipped, earlier)
   candidates_are_its_own(frame, survey, earlier)
   prove every id in frame.measured + frame.beyond_horizon {
     survey.photo_of(id) == Int(frame.photo)
@@ -459,9 +429,6 @@ proof fn later_points_are_unmoved(
     follows(our, survey, ours)
 
   claim every id in our.measured { place_of(survey, places, id) == place_of(survey, here, id) }
-
-  same_turn(our, survey, ours, theirs)
-  prove tries_the_rest(our, survey, ours) and tries_the_rest(our, survey, theirs)
 }
 
 proof fn same_inputs_need_no_refit(
@@ -504,8 +471,5 @@ proof fn all_are_refitted(layout: Layout, survey: Survey, places: Places) {
 
   claim every fresh: Layout {
     if is_whole_run(fresh, survey) { fresh.places.items == places.items }
-  } by {
-    prove keep_pace(survey, layout.frames, layout.places, fresh.frames, fresh.places, places)
-    prove every at, place in places.items { place == fresh.places.items[at] }
   }
 }
