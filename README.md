@@ -176,8 +176,8 @@ are those in NOTES.md. Two steps are only tested, for all of them:
 13. **Thin fours.** A thin four always means a flag, and so exit code 1, for a report or a drawing.
     That each such photo is named is only tested.
 14. **A tenth of the span.** A reference that's further off than that never agrees, and is flagged.
-15. **Clicks and the horizon.** Every click on or beyond its photo's horizon has a flag that names it,
-    whether or not it's a reference.
+15. **Clicks and the horizon.** Every click on or beyond its photo's horizon gets the flag for that,
+    whether or not it's a reference. What the flag says is only tested.
 
 Checked on every call: the library's common factors and whole square roots aren't proved, so the
 program checks them, and stops if one is wrong. It also stops if anything would be placed in the
@@ -193,8 +193,9 @@ Also only tested:
 - The page's size, the 180 mm, the scale bar, and where names go.
 - That a run finishes without a crash.
 
-Lengths are compared with random cameras' true ones. The fours, printed numbers, moves, verdicts and
-drawings are compared with a separate, plain model in test/reference.py, which needs Python 3.
+Lengths are compared with random cameras' true ones. The fours, printed numbers, moves, verdicts, each
+photo's flags and the drawings are compared with a separate, plain model in test/reference.py, which
+needs Python 3.
 
 ## Speed
 A few photos take a few hundredths of a second. Fractions lengthen with each link of a chain, so a
