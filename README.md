@@ -49,12 +49,15 @@ input is refused, and 3 if the output couldn't be written.
 
 A name is one word, a number looks like `12`, `-0.75` or `3/8`, and a word that starts with `#` begins
 a comment. Write a length as one number, such as `33/16` or `2.0625`: a `length` line's unit can't
-begin with a digit, though `unit 5mm` is fine. With neither `unit` nor `length`, you get only ratios:
+begin with a digit, though `unit 5mm` is fine. Only 0 to 9 count as digits, so `2 ½in` is read as 2 of
+a unit called "½in". With neither `unit` nor `length`, you get only ratios:
 
     grep -v '^unit' examples/hindlimb.txt | tmp/main
 
-A photo needs four *references*: points that are known, or that another photo has placed. Four of
-them define its mapping, and every other one is checked. The four are chosen like this:
+A photo needs four *references*: points that are known, or that another photo has placed. The next
+photo to be solved is always the first in the file that has four, and if one never gets four, the
+survey is refused. Four of them define its mapping, and every other one is checked. The four are
+chosen like this:
 
 1. The references fall into groups: the known points, and then each earlier photo's landmarks, from
    the photo that placed the most of them. Within a group they go as this photo lists them. **Only a
@@ -140,10 +143,14 @@ are those in NOTES.md. Two steps are only tested, for all of them:
 2. **Three on a line.** No report comes from a four with three on one line, in the photo or on the
    slab. Each photo takes the best usable four of its candidates, by the rule above, and is refused
    for its four only if they hold none. Which references are candidates is only tested. A refused
-   survey prints no report, and exits with 2.
+   survey prints no report, and exits with 2. A thin four always means a flag, and so exit code 1,
+   for a report or a drawing. That each such photo is named is only tested.
 3. **The horizon.** A point that isn't known is measured only from a click on the slab's side of the
    horizon, and is exactly where that click lands. It's "not measured" just when no photo has such a
-   click, and then so is any length, total or ratio that needs it.
+   click, and then so is any length, total or ratio that needs it. Two pixels of a trace are joined
+   just when they're next to each other in it, and both are on the slab's side. Every click on or
+   beyond its photo's horizon gets the flag for that, whether or not it's a reference, and a trace
+   that reaches the horizon always means a flag. What those flags say is only tested.
 4. **Only ratios.** Without a known length, the report has no table of points, scale, bones or
    totals, and its table of ratios holds only ratios.
 5. **Exact numbers.** Each point, length, total and ratio that's asked for has a row, with its exact
@@ -154,30 +161,21 @@ are those in NOTES.md. Two steps are only tested, for all of them:
    rounding, so two printed values can be a last digit or so further apart. A row says `unbounded`
    only if such a move leaves the number unmeasured.
 7. **Checks.** Every reference beyond a photo's four has a row that says how far off it is. It's
-   flagged if that's more than `allowed`. **That `allowed` is small enough to catch a bad reference is
-   only tested.** An exact fit agrees, unless its allowance has no bound. A reference never disagrees
-   if it's in view and only one click, a pixel off, keeps it from fitting the same fours. A known
-   point that no photo clicks always means a flag, and a report with any flag exits with 1 once it's
-   written.
+   flagged if that's more than `allowed`, or more than a tenth of the span, and then it never agrees.
+   **That `allowed` is small enough to catch a bad reference is only tested.** An exact fit agrees,
+   unless its allowance has no bound. A reference never disagrees if it's in view and only one click,
+   a pixel off, keeps it from fitting the same fours. A known point that no photo clicks always means
+   a flag, and a report with any flag exits with 1 once it's written.
 8. **True to scale.** Before rounding, every distance in the drawing is the slab's times one factor.
    With a known length, that's life size times `--scale`. The drawing never mirrors the first photo
-   solved, and has just the points and bones that have positions. A survey that gets a report is
-   refused a drawing only for its unit, or for `--scale` with no known length.
-9. **Traces and the horizon.** A trace is drawn where its own photo's mapping puts its pixels. Two
-   pixels are joined just when they're next to each other in the trace, and both are on the slab's
-   side of the horizon. A trace that reaches the horizon always means a flag.
-10. **Traces and the report.** A trace changes nothing in the report's tables.
-11. **The order of a total's bones.** The order changes neither the total's rounded value, nor how
-    far any one moved click shifts it. That its row then shows the same move and the same click is
-    only tested.
-12. **Totals and the rest.** A total changes no photo's four, nothing in the drawing, and the value of
-    no point, scale, length or ratio. That the other rows' moves, the checks and the flags stay the
-    same is only tested.
-13. **Thin fours.** A thin four always means a flag, and so exit code 1, for a report or a drawing.
-    That each such photo is named is only tested.
-14. **A tenth of the span.** A reference that's further off than that never agrees, and is flagged.
-15. **Clicks and the horizon.** Every click on or beyond its photo's horizon gets the flag for that,
-    whether or not it's a reference. What the flag says is only tested.
+   solved, and has just the points and bones that have positions. A trace is drawn where its own
+   photo's mapping puts its pixels. A survey that gets a report is refused a drawing only for its
+   unit, or for `--scale` with no known length.
+9. **Traces.** A trace changes nothing in the report's tables.
+10. **Totals.** A total changes no photo's four, nothing in the drawing, and the value of no point,
+    scale, length or ratio. That the other rows' moves, the checks and the flags stay the same is
+    only tested. The order of its bones changes neither its rounded value, nor how far any one moved
+    click shifts it. That its row then shows the same move and the same click is only tested.
 
 Checked on every call: the library's common factors and whole square roots aren't proved, so the
 program checks them, and stops if one is wrong. It also stops if anything would be placed in the
