@@ -1,4 +1,4 @@
-fn number(text: Str) -> Fraction { Fraction.parse(text) else panic("a test's number is valid") }
+import ./notation { number }
 
 test "the bar is the longest of 1, 2 or 5 times a power of ten that fits in 50 mm" {
   (unit_length, label, length) = each(

@@ -1,11 +1,11 @@
+import ./notation { shown }
 import ./parser { parse }
 import ./samples { card, detail, shared_clicks, slanted, straight }
 
-fn place_of(text: Str, name: Str) -> Text? {
+fn place_named(text: Str, name: Str) -> Text {
   survey = parse(text).survey
   at = survey.landmarks.find_where(landmark => landmark.name == name) else panic("no such name")
-  place = try lay_out(survey).places.items[at]
-  "{place.x().exact()} {place.y().exact()}"
+  shown(lay_out(survey).places.items[at])
 }
 
 fn refusal_of(text: Str) -> Text {
@@ -16,8 +16,8 @@ fn refusal_of(text: Str) -> Text {
 test "a photo without the card is chained through shared landmarks, in either order" {
   (first, second) = ("{slanted}{shared_clicks}", "{detail}click tip 1 400\n")
   text = each("{card}{first}{second}", "{second}{first}{card}")
-  expect place_of(text, "g") == "30 10"
-  expect place_of(text, "tip") == "899/20 5"
+  expect place_named(text, "g") == "30 10"
+  expect place_named(text, "tip") == "899/20 5"
 }
 
 test "the next photo is the first in the file that has four references" {
@@ -44,13 +44,13 @@ test "shared landmarks are taken from the photo that placed the most of them" {
 }
 
 test "a later photo doesn't move a landmark" {
-  expect place_of("{card}{slanted}{shared_clicks}{straight}click e 9 9", "e") == "20 0"
+  expect place_named("{card}{slanted}{shared_clicks}{straight}click e 9 9", "e") == "20 0"
 }
 
 test "a point beyond the horizon has no place, unless another photo shows it" {
   text = "{card}{slanted}click far 50 {each(100, 250)}\n"
-  expect place_of(text, "far") is none
-  expect place_of("{text}{straight}click far 50 9000", "far") == "5 900"
+  expect place_named(text, "far") == "none"
+  expect place_named("{text}{straight}click far 50 9000", "far") == "5 900"
 }
 
 test "a point beyond the horizon can't be a reference" {

@@ -1,4 +1,5 @@
 import ./chain { lay_out }
+import ./notation { shown }
 import ./parser { parse }
 import ./samples { card, leg, slanted }
 
@@ -7,7 +8,7 @@ fn values_of(text: Str) -> List<Text> {
   scene = Scene(survey, lay_out(survey))
   check_scale(survey, scene.places)
   figures_for(survey).map(figure => match figure.value(survey, scene) {
-    some(:point(point)) => "{point.x().exact()} {point.y().exact()}"
+    some(:point(point)) => shown(point)
     some(:root_of(square)) => square.exact_root()
     some(:sum(sum)) => sum.exact()
     none => "none"

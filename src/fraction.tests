@@ -1,4 +1,4 @@
-fn number(text: Str) -> Fraction { Fraction.parse(text) else panic("a test's number is valid") }
+import ./notation { number }
 
 test "whole numbers, decimals and fractions are read exactly" {
   for (text, exact) in [

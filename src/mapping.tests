@@ -1,4 +1,4 @@
-import ./fraction { Fraction }
+import ./notation { point_at, shown }
 
 fn quad(corners: [(Int, Int); 4]) -> Quad {
   [a, b, c, d] = corners
@@ -10,13 +10,8 @@ fn square() -> Quad { quad([(0, 0), (10, 0), (10, 10), (0, 10)]) }
 // The square as a camera sees it. Its sides meet at (50, 100), so the horizon is y = 100.
 fn trapezoid() -> Quad { quad([(0, 0), (100, 0), (75, 50), (25, 50)]) }
 
-fn shown(point: Point?) -> Text {
-  found = point else return "none"
-  "{found.x().exact()} {found.y().exact()}"
-}
-
 test "the diagonals cross at the square's center" {
-  center = Point(Fraction.whole(50), Fraction.parse("100/3") else panic("it's a number"))
+  center = point_at("50", "100/3")
   expect shown(solve(trapezoid(), square()).apply(center)) == "5 5"
 }
 

@@ -1,3 +1,5 @@
+import ./notation { shown }
+
 const sample = """
   # A bone may come before its ends.
   bone femur hip knee
@@ -107,8 +109,7 @@ test "a trace belongs to the photo above it, and its pixels aren't clicks" {
   Input { survey, traces } = parse(traced)
   expect traces.map(trace => "{trace.name} in {survey.photos[trace.photo].name}")
     == ["rib in one", "spine in two", "rib in two"]
-  expect traces[0].pixels.map(pixel => "{pixel.x().exact()} {pixel.y().exact()}")
-    == ["1 2", "7/2 -4", "1/3 6"]
+  expect traces[0].pixels.map(pixel => shown(pixel)) == ["1 2", "7/2 -4", "1/3 6"]
   expect survey == parse(traced.replace("trace", "#")).survey
 }
 

@@ -1,25 +1,24 @@
+import ./notation { number, point_at }
 import ./point { Point }
 
-fn number(text: Str) -> Fraction { Fraction.parse(text) else panic("a test's number is valid") }
-
-fn point(x: Str, y: Str) -> Reading { Reading(:point(Point(number(x), number(y)))) }
+fn place(x: Str, y: Str) -> Reading { Reading(:point(point_at(x, y))) }
 
 fn root_of(square: Str) -> Reading { Reading(:root_of(number(square))) }
 
 const a_little = "00000000000000000000000000000001"
 
 test "a distance that's a short decimal is exact" {
-  expect point("1", "-2").distance(point("1.3", "-2.4")).exact() == "1/2"
+  expect place("1", "-2").distance(place("1.3", "-2.4")).exact() == "1/2"
   expect root_of("9").distance(root_of("6.25")).exact() == "1/2"
 }
 
 test "equal values are no distance apart, however they're written" {
-  expect point("1/3", "2/7").distance(point("2/6", "6/21")).is_zero()
+  expect place("1/3", "2/7").distance(place("2/6", "6/21")).is_zero()
   expect root_of("2").distance(root_of("6/3")).is_zero()
 }
 
 test "a difference beyond the last fine place is still rounded up" {
-  expect point("0", "0").distance(point("0.3", "0.4{a_little}")).decimal_rounded_up(3) == "0.501"
+  expect place("0", "0").distance(place("0.3", "0.4{a_little}")).decimal_rounded_up(3) == "0.501"
   expect root_of("4").distance(root_of("9.{a_little}")).decimal_rounded_up(3) == "1.001"
   expect root_of("2").distance(root_of("2.{a_little}")).decimal_rounded_up(3) == "0.001"
 }

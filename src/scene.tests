@@ -1,4 +1,5 @@
 import ./chain { lay_out }
+import ./notation { shown }
 import ./parser { parse }
 import ./samples { card, detail, leg, shared_clicks, slanted, straight }
 
@@ -6,9 +7,7 @@ fn chained() -> Survey {
   parse("{card}{slanted}{shared_clicks}{leg}{detail}click tip 1 400").survey
 }
 
-fn shown(places: Places) -> List<Text> {
-  places.items.map(place => place.map(at => "{at.x().exact()} {at.y().exact()}") else "none")
-}
+fn all_shown(places: Places) -> List<Text> { places.items.map(place => shown(place)) }
 
 test "moving a click gives what solving the whole survey again would" {
   var survey = chained()
@@ -18,7 +17,7 @@ test "moving a click gives what solving the whole survey again would" {
   var scene = Scene(survey, layout)
   scene.move_click(survey, Reach(survey, layout.steps, click), pixel)
   survey.clicks[click].pixel = pixel
-  expect shown(scene.places) == shown(lay_out(survey).places)
+  expect all_shown(scene.places) == all_shown(lay_out(survey).places)
 }
 
 test "a move that spoils a mapping loses what follows from it, until it's undone" {
@@ -27,9 +26,9 @@ test "a move that spoils a mapping loses what follows from it, until it's undone
   reach = Reach(survey, layout.steps, ClickId.at(survey.clicks, 2))
   var scene = Scene(survey, layout)
   scene.move_click(survey, reach, Point.whole(50, 0))
-  expect shown(scene.places).count(place => place != "none") == 4
+  expect all_shown(scene.places).count(place => place != "none") == 4
   scene.move_click(survey, reach, survey.clicks[reach.click].pixel)
-  expect shown(scene.places) == shown(layout.places)
+  expect all_shown(scene.places) == all_shown(layout.places)
 }
 
 test "a click that comes back from the horizon places its point, until it's undone" {
@@ -38,9 +37,9 @@ test "a click that comes back from the horizon places its point, until it's undo
   reach = Reach(survey, layout.steps, ClickId.at(survey.clicks, 4))
   var scene = Scene(survey, layout)
   scene.move_click(survey, reach, Point.whole(50, 99))
-  expect shown(scene.places)[4] == "5 990"
+  expect all_shown(scene.places)[4] == "5 990"
   scene.move_click(survey, reach, Point.whole(50, 100))
-  expect shown(scene.places)[4] == "5 20"
+  expect all_shown(scene.places)[4] == "5 20"
 }
 
 test "if two photos come to see a point, the earlier one places it" {
@@ -52,6 +51,6 @@ test "if two photos come to see a point, the earlier one places it" {
   for (click, row, place) in [(9, 98, "5 490"), (4, 99, "5 990")] {
     reach = Reach(survey, layout.steps, ClickId.at(survey.clicks, click))
     scene.move_click(survey, reach, Point.whole(50, row))
-    expect shown(scene.places)[4] == place
+    expect all_shown(scene.places)[4] == place
   }
 }

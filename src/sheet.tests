@@ -1,3 +1,5 @@
+import ./notation { number }
+
 const places: List<Point> = [Point.whole(-3, 1), Point.whole(0, 0), Point.whole(57, 10)]
 
 // Returns the page's size, and then each place's position.
@@ -14,8 +16,7 @@ test "the page is the box with its margins, whichever way y runs" {
 }
 
 test "a narrow page is widened on the right, and a tie is rounded up" {
-  expect written(Sheet(places, false, Fraction.parse("1/4") else panic("it's a number")), 0)
-    == ["90 45", "20 21", "22 20", "50 25"]
+  expect written(Sheet(places, false, number("1/4")), 0) == ["90 45", "20 21", "22 20", "50 25"]
 }
 
 test "a factor that's a square root is rounded only in the positions" {

@@ -1,4 +1,4 @@
-fn number(text: Str) -> Fraction { Fraction.parse(text) else panic("a test's number is valid") }
+import ./notation { number }
 
 fn sum_of(squares: Str) -> Sum { Sum { squares: squares.words().map(word => number(word)) } }
 
