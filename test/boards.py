@@ -56,11 +56,14 @@ def compare(shared, photos, code=0):
     assert together < 2 * apart, f"{together:.1f} s together, and {apart:.1f} s apart"
 
 
-# The ticket gave this survey's whole report.
+# Solving only the photos that a slip reaches must give just what solving them all did. This is the
+# SHA-256 of the 545-line report that the program printed for 40 vertebrae when it solved them all.
+# To read that report, see the output on line 7 of `git show 7c5b4b7:ticket.jsonl`.
+FORTY_VERTEBRAE = "c76bf4a91791b961ad448ea82ee28dd9e4aaa31b9e3eacacf22c925b504f6a58"
+
 twelve = dict(list(BOARD.items())[:12])
 report, _ = run(["unit mm"] + known(twelve) + sum((vertebra(i, twelve) for i in range(40)), []))
-digest = "c76bf4a91791b961ad448ea82ee28dd9e4aaa31b9e3eacacf22c925b504f6a58"
-assert hashlib.sha256(report.encode()).hexdigest() == digest, report
+assert hashlib.sha256(report.encode()).hexdigest() == FORTY_VERTEBRAE, report
 
 compare(["unit mm"] + known(BOARD), [vertebra(i, BOARD) for i in range(100)])
 
