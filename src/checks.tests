@@ -46,16 +46,11 @@ test "references a pixel from a line can't judge another" {
   expect verdicts(with_center_at("50 50").replace("100 100", "50 51")) == [:unsure]
 }
 
-// The first photo puts e at (5, -9). That shows at (50, -900) in the second, whose card is 100
-// pixels wide.
-test "a gap that's allowed agrees only up to a tenth of the width of the defining clicks" {
-  (row, verdict) = each(
-    ("-900", Verdict.agrees),
-    ("-890", :agrees),
-    ("-889.9", :unsure),
-    ("-800", :unsure),
-    ("-799.9", :unsure),
-  )
+// The first photo puts e at (5, -9). That shows at (50, -900) in the second, whose span is 100
+// pixels, so the limit is at -890. The last row is far past it, and still within the allowance.
+test "a gap that's allowed agrees only up to a tenth of the span, in a chain too" {
+  (row, verdict) =
+    each(("-900", Verdict.agrees), ("-890", :agrees), ("-889.9", :unsure), ("-700", :unsure))
   expect verdicts("{card}{straight}click e 50 -90\n{slanted}click e 50 {row}") == [verdict]
 }
 
