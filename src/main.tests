@@ -1,6 +1,9 @@
 // These tests run the real main on a simulated machine.
 import server/scenarios { CommandResult, run_command, start_command, write_file }
-import ./samples { card, leg, shared_clicks, slanted, straight }
+import ./samples {
+  card, large_slant, leg, limb_foot, limb_overview, scale_card, shared_clicks, slanted, small_slant,
+  straight,
+}
 
 fn with_tool(scene: fn()) {
   scenarios.run(main, autostart: false, files: [("leg", "{card}{slanted}{leg}unit cm")], scene)
@@ -225,11 +228,7 @@ test "what can't be solved is refused, with nothing printed" with scenarios {
 // m1, m2 and m3 are nearly on one line.
 test "a photo is defined by its best four, and not its first" with scenarios {
   survey = """
-    unit mm
-    known c1 0 0
-    known c2 80 0
-    known c3 80 50
-    known c4 0 50
+    {scale_card}
     photo body
     click c1 2390 895
     click c2 1913 1303
@@ -292,11 +291,7 @@ test "a photo is defined by its best four, and not its first" with scenarios {
 
 test "known ticks of a ruler are joined by landmarks to make a four" with scenarios {
   survey = """
-    unit mm
-    known c1 0 0
-    known c2 80 0
-    known c3 80 50
-    known c4 0 50
+    {scale_card}
     known t1 100 0
     known t2 130 0
     known t3 160 0
@@ -424,11 +419,7 @@ test "only a group's first twelve are candidates" with scenarios {
 
 test "a misspelt click on a known point is flagged" with scenarios {
   survey = """
-    unit mm
-    known c1 0 0
-    known c2 80 0
-    known c3 80 50
-    known c4 0 50
+    {scale_card}
     known dot 20 35
     photo leg
     click c1 1390 1260
@@ -503,15 +494,7 @@ test "each known point that no photo clicks is flagged, after all else" (
 test "a move covers a run in which a point comes back from the horizon" with scenarios {
   survey = """
     unit cm
-    known a 0 0
-    known b 10 0
-    known c 10 10
-    known d 0 10
-    photo s
-    click a 0 0
-    click b 100 0
-    click c 75 50
-    click d 25 50
+    {card}{small_slant}
     click e 20 100
     click f 77 20
     click g 29 34
@@ -611,15 +594,7 @@ test "a move covers a run that takes another four" with scenarios {
 test "an unbounded move is flagged as one that may happen" with scenarios {
   survey = """
     unit cm
-    known a 0 0
-    known b 10 0
-    known c 10 10
-    known d 0 10
-    photo s
-    click a 0 0
-    click b 100 0
-    click c 75 50
-    click d 25 50
+    {card}{small_slant}
     click far 40 99
     """
 
@@ -649,19 +624,11 @@ test "an unbounded move is flagged as one that may happen" with scenarios {
   })
 }
 
-// The horizon is the row of pixels at 1000.
 const past_the_horizon = """
   unit cm
-  known a 0 0
-  known b 10 0
-  known c 10 10
-  known d 0 10
+  {card}
   known spare 12 3
-  photo s
-  click a 0 0
-  click b 1000 0
-  click c 750 500
-  click d 250 500
+  {large_slant}
   click hip 330 210
   click knee 560 570
   click far 520 1200
@@ -744,41 +711,9 @@ test "a trace adds nothing to a report but its flag" (xs: (i8, i8), ys: (u8, u8)
 }
 
 test "a drawing is life-size, and its y runs up if down would mirror the photo" with scenarios {
-  survey = """
-    unit mm
-    known card1 0 0
-    known card2 80 0
-    known card3 80 50
-    known card4 0 50
-    known card-dot 20 35
-    photo overview
-    click card1 420 2700
-    click card2 2035 2771
-    click card3 2094 1970
-    click card4 615 1881
-    click card-dot 948 2134
-    click hip 1153 1086
-    click knee 1978 932
-    click pit 2370 1813
-    click crack 3139 1751
-    click chip 3025 770
-    click shell 2307 798
-    trace femur 1120 1030 1560 985 1990 875 2015 980 1575 1035 1150 1145 1120 1030
-    photo foot
-    click pit 1110 2489
-    click crack 2132 2091
-    click chip 1558 435
-    click shell 494 744
-    click knee 62 1119
-    click ankle 1773 1570
-    click toe 2419 986
-    trace claw 2419 986 2500 900 2600 880 2690 930
-    bone femur hip knee
-    bone tibia knee ankle
-    bone foot ankle toe
-
-    """
-
+  femur = "trace femur 1120 1030 1560 985 1990 875 2015 980 1575 1035 1150 1145 1120 1030\n"
+  claw = "trace claw 2419 986 2500 900 2600 880 2690 930\n"
+  survey = "{limb_overview}{femur}{limb_foot}{claw}"
   with_tool(() => {
     expect run_command("--svg", input: survey) == CommandResult {
       stdout: """
@@ -838,15 +773,7 @@ test "a drawing is life-size, and its y runs up if down would mirror the photo" 
 
 test "with no known length, a drawing is 180 mm long and has a note for a bar" with scenarios {
   survey = """
-    known a 0 0
-    known b 10 0
-    known c 10 10
-    known d 0 10
-    photo s
-    click a 0 0
-    click b 1000 0
-    click c 750 500
-    click d 250 500
+    {card}{large_slant}
     click hip 330 210
     click knee 560 640
     trace rib -200 100 420 160 500 300
@@ -913,15 +840,7 @@ test "a drawing is refused if the report is, or for its unit, or with --exact" w
 test "--scale multiplies the size, and a narrow page is widened" with scenarios {
   survey = """
     unit in
-    known a 0 0
-    known b 10 0
-    known c 10 10
-    known d 0 10
-    photo s
-    click a 0 0
-    click b 1000 0
-    click c 750 500
-    click d 250 500
+    {card}{large_slant}
     click <hip> 130 210
     click knee 560 640
     trace r&d 100 -100 400 -150 700 -60
@@ -989,15 +908,7 @@ test "--scale has to be above 0, and needs --svg and a known length" with scenar
 
 test "a measured length makes the drawing life-size" with scenarios {
   survey = """
-    known a 0 0
-    known b 10 0
-    known c 10 10
-    known d 0 10
-    photo s
-    click a 0 0
-    click b 1000 0
-    click c 750 500
-    click d 250 500
+    {card}{large_slant}
     click hip 330 210
     click knee 560 640
     trace rib 300 100 420.5 160 500 901/3
@@ -1094,39 +1005,7 @@ test "a drawing stops at the horizon, and its flags go to standard error" with s
 }
 
 test "a total has a table after the bones'" with scenarios {
-  text = """
-    unit mm
-    known card1     0  0
-    known card2    80  0
-    known card3    80 50
-    known card4     0 50
-    known card-dot 20 35
-    photo overview
-    click card1      420  2700
-    click card2     2035  2771
-    click card3     2094  1970
-    click card4      615  1881
-    click card-dot   948  2134
-    click hip       1153  1086
-    click knee      1978   932
-    click pit       2370  1813
-    click crack     3139  1751
-    click chip      3025   770
-    click shell     2307   798
-    photo foot
-    click pit       1110  2489
-    click crack     2132  2091
-    click chip      1558   435
-    click shell      494   744
-    click knee        62  1119
-    click ankle     1773  1570
-    click toe       2419   986
-    bone femur hip knee
-    bone tibia knee ankle
-    bone foot ankle toe
-    total leg femur tibia
-    """
-
+  text = "{limb_overview}{limb_foot}total leg femur tibia"
   with_tool(() => {
     expect run_command("", input: text) == CommandResult {
       stdout: """
@@ -1178,11 +1057,7 @@ test "a total has a table after the bones'" with scenarios {
 
 test "a total's move is its own, and less than its bones' added up" with scenarios {
   text = """
-    unit mm
-    known c1 0 0
-    known c2 80 0
-    known c3 80 50
-    known c4 0 50
+    {scale_card}
     photo neck
     click c1 1436 1459
     click c2 1816 2004
@@ -1250,15 +1125,7 @@ test "totals go in the file's order, and a measured length scales them" with sce
   text = """
     total tibia tibia femur
     total edges side top
-    known a 0 0
-    known b 10 0
-    known c 10 10
-    known d 0 10
-    photo s
-    click a 0 0
-    click b 1000 0
-    click c 750 500
-    click d 250 500
+    {card}{large_slant}
     click hip 330 200
     click knee 560 600
     click ankle 700 310
@@ -1314,17 +1181,7 @@ test "totals go in the file's order, and a measured length scales them" with sce
   })
 }
 
-const two_bones = """
-  unit cm
-  known a 0 0
-  known b 10 0
-  known c 10 10
-  known d 0 10
-  photo s
-  click a 0 0
-  click b 1000 0
-  click c 750 500
-  click d 250 500
+const two_bones = "unit cm\n{card}{large_slant}" + """
   click hip 330 200
   click knee 560 600
   click ankle 700 310
@@ -1514,11 +1371,7 @@ test "a total adds its table to a report, and changes nothing else" (
 
 // r0, r1 and r2 lie along a straight crack. The rib is really 51 mm long.
 const along_a_crack = """
-  unit mm
-  known c1 0 0
-  known c2 80 0
-  known c3 80 50
-  known c4 0 50
+  {scale_card}
   known dot 20 35
   photo wide
   click c1 3767 2280
@@ -1692,11 +1545,7 @@ test "a four is thin or not in any order, and whichever way the photo is turned"
 // m2 and m4 are swapped in photo b. The bone is really 60 mm long.
 test "two swapped landmarks don't agree, though the allowance covers them" with scenarios {
   survey = """
-    unit mm
-    known c1 0 0
-    known c2 80 0
-    known c3 80 50
-    known c4 0 50
+    {scale_card}
     known dot 20 35
     photo a
     click c1 3735 1740
@@ -1810,17 +1659,7 @@ test "a reference agrees at just a tenth of the span, and no further" with scena
 }
 
 test "a length that's a mixed number is refused" with scenarios {
-  survey = """
-    known a 0 0
-    known b 10 0
-    known c 10 10
-    known d 0 10
-    length hip knee 2 1/16in
-    photo s
-    click a 0 0
-    click b 100 0
-    click c 75 50
-    click d 25 50
+  survey = "{card}length hip knee 2 1/16in\n{small_slant}" + """
     click hip 30 10
     click knee 70 30
     bone femur hip knee
@@ -1834,20 +1673,12 @@ test "a length that's a mixed number is refused" with scenarios {
   })
 }
 
-// The horizon is the row of pixels at 100.
 test "a reference beyond the horizon is flagged, and keeps its check" with scenarios {
   survey = """
     unit mm
-    known a 0 0
-    known b 10 0
-    known c 10 10
-    known d 0 10
+    {card}
     known far 5 2000
-    photo s
-    click a 0 0
-    click b 100 0
-    click c 75 50
-    click d 25 50
+    {small_slant}
     click far 50 101
 
     """
