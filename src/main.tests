@@ -1,12 +1,22 @@
-// These tests run the real main on a simulated machine.
+// These tests run the real main on a simulated machine. So do those in end_to_end/, which has a
+// file for each subject, and uses these helpers.
 import server/scenarios { CommandResult, run_command, start_command, write_file }
 import ./samples {
-  card, large_slant, leg, limb_foot, limb_overview, scale_card, shared_clicks, slanted, small_slant,
-  straight,
+  card, large_slant, leg, limb_foot, limb_overview, scale_card, slanted, small_slant, straight,
 }
 
-fn with_tool(scene: fn()) {
+// Runs the scene on a machine that has a survey in the file `leg`.
+pub fn with_tool(scene: fn()) {
   scenarios.run(main, autostart: false, files: [("leg", "{card}{slanted}{leg}unit cm")], scene)
+}
+
+// Ignores how the columns are spaced.
+pub fn has_row(ran: CommandResult, row: Str) -> Bool {
+  ran.stdout.lines().any(line => line.words().list().join(" ") == row)
+}
+
+pub fn refusal(message: Str) -> CommandResult {
+  CommandResult { exit_code: 2, stderr: "truelen: {message}\n" }
 }
 
 test "a survey with a unit gives points, bones and ratios" with scenarios {
@@ -72,31 +82,6 @@ test "a measured length gives the bones its unit" with scenarios {
   })
 }
 
-test "a point beyond the horizon is flagged, and the rest is measured" with scenarios {
-  with_tool(() => {
-    ran = run_command("", input: "{card}{slanted}{leg.replace("160 80", "160 120")}unit cm")
-    expect ran.exit_code == 1 and ran.stderr == ""
-    for name in ["toe", "shin", "shin / femur"] {
-      expect ran.stdout.lines().any(line => line.words().list().join(" ") == "{name} not measured")
-    }
-
-    expect ran.stdout.contains(" 30.000")
-    expect ran.stdout.ends_with(
-      "\nFlags\ntoe is on or beyond the slab's horizon in slanted, so it isn't measured there.\n"
-    )
-  })
-}
-
-test "a figure that one pixel could take past the horizon is flagged" with scenarios {
-  with_tool(() => {
-    ran = run_command("", input: "{card}{slanted}{leg.replace("160 80", "160 99")}")
-    expect ran.exit_code == 1 and ran.stdout.contains("unbounded  a in slanted")
-    expect ran.stdout.ends_with(
-      "If a in slanted is one pixel off, some of this may move without bound.\n"
-    )
-  })
-}
-
 test "a photo whose references go round the other way is flagged" with scenarios {
   with_tool(() => {
     expect run_command("", input: "{card}{slanted}{straight}").exit_code == 0
@@ -125,10 +110,6 @@ test "a reference that disagrees is flagged" with scenarios {
 
       """)
   })
-}
-
-fn has_row(ran: CommandResult, row: Str) -> Bool {
-  ran.stdout.lines().any(line => line.words().list().join(" ") == row)
 }
 
 test "a reference behind the camera, or one that can't be judged, is flagged" with scenarios {
@@ -192,25 +173,11 @@ test "a known position is printed as it was given" with scenarios {
   })
 }
 
-// A pixel is 0.3 by 0.4, so its diagonal is 0.5.
-test "a move is rounded up, however little it's over" with scenarios {
-  (height, move) = each(("40", "0.500"), ("40.00000000000000000000000001", "0.501"))
-  known = "known a 0 0\nknown b 30 0\nknown c 30 {height}\nknown d 0 {height}\n"
-  with_tool(() => {
-    ran = run_command("", input: "unit cm\n{known}{straight}click e 50 50")
-    expect has_row(ran, "e 15.000 20.000 {move} e in straight")
-  })
-}
-
 test "a bone of no length is flagged" with scenarios {
   with_tool(() => {
     ran = run_command("", input: "{card}{slanted}{leg.replace("150 60", "30 60")}")
     expect ran.exit_code == 1 and ran.stdout.contains("Both ends of femur are at the same place.")
   })
-}
-
-fn refusal(message: Str) -> CommandResult {
-  CommandResult { exit_code: 2, stderr: "truelen: {message}\n" }
 }
 
 test "what can't be solved is refused, with nothing printed" with scenarios {
@@ -490,212 +457,6 @@ test "each known point that no photo clicks is flagged, after all else" (
   })
 }
 
-// With a at (1, 1), the first photo places e, which is then one of the second's four.
-test "a move covers a run in which a point comes back from the horizon" with scenarios {
-  survey = """
-    unit cm
-    {card}{small_slant}
-    click e 20 100
-    click f 77 20
-    click g 29 34
-    click h 70 20
-    click i 61 65
-    photo t
-    click e 140 350
-    click f 84 25
-    click g 18 52
-    click h 75 25
-    click i 81 186
-    click z 70 200
-    """
-
-  with_tool(() => {
-    expect run_command("", input: survey) == CommandResult {
-      exit_code: 1,
-      stdout: """
-        Photos
-        photo  defined by
-        s      a, b, c, d
-        t      f, g, h, i
-
-        Points, in cm
-        point       x       y      moves  if this click is 1 px off
-        a       0.000   0.000          0
-        b      10.000   0.000          0
-        c      10.000  10.000          0
-        d       0.000  10.000          0
-        e      14.337  35.793  unbounded  f in s
-        f       8.375   2.500      0.232  f in s
-        g       1.818   5.152      0.309  g in s
-        h       7.500   2.500      0.224  h in s
-        i       8.143  18.571      1.285  c in s
-        z       7.027  20.091     20.842  a in s
-
-        No photo has a fifth reference, so none could be checked.
-
-        Flags
-        e is on or beyond the slab's horizon in s, so it isn't measured there.
-        If f in s is one pixel off, some of this may move without bound.
-
-        """,
-    }
-  })
-}
-
-test "a move covers a run that takes another four" with scenarios {
-  survey = """
-    unit mm
-    known a 0 0
-    known b 90 0
-    known c 100 60
-    known d 0 60
-    known e 4 66
-    photo leg
-    click a 2085 1323
-    click b 1823 1413
-    click c 1849 1582
-    click d 2165 1474
-    click e 2165 1497
-    click hip 2066 1418
-    click knee 1986 1636
-    bone femur hip knee
-    """
-
-  with_tool(() => {
-    expect run_command("", input: survey) == CommandResult {
-      stdout: """
-        Photos
-        photo  defined by
-        leg    a, b, c, d
-
-        Points, in mm
-        point        x       y  moves  if this click is 1 px off
-        a        0.000   0.000      0
-        b       90.000   0.000      0
-        c      100.000  60.000      0
-        d        0.000  60.000      0
-        e        4.000  66.000      0
-        hip     19.294  30.986  0.556  a in leg
-        knee    67.874  89.991  1.234  c in leg
-
-        Bones, in mm
-        bone   length  moves  if this click is 1 px off
-        femur  76.431  1.033  c in leg
-
-        Checks, in pixels
-        reference  off by  allowed  verdict
-        e in leg     4.55     6.80  agrees
-
-        """,
-    }
-  })
-}
-
-test "an unbounded move is flagged as one that may happen" with scenarios {
-  survey = """
-    unit cm
-    {card}{small_slant}
-    click far 40 99
-    """
-
-  with_tool(() => {
-    expect run_command("", input: survey) == CommandResult {
-      exit_code: 1,
-      stdout: """
-        Photos
-        photo  defined by
-        s      a, b, c, d
-
-        Points, in cm
-        point        x        y      moves  if this click is 1 px off
-        a        0.000    0.000          0
-        b       10.000    0.000          0
-        c       10.000   10.000          0
-        d        0.000   10.000          0
-        far    -95.000  990.000  unbounded  a in s
-
-        No photo has a fifth reference, so none could be checked.
-
-        Flags
-        If a in s is one pixel off, some of this may move without bound.
-
-        """,
-    }
-  })
-}
-
-const past_the_horizon = """
-  unit cm
-  {card}
-  known spare 12 3
-  {large_slant}
-  click hip 330 210
-  click knee 560 570
-  click far 520 1200
-  trace tail 400 200 450 400 500 1000 500 900 520 1100 600 550 700 300
-  bone femur hip knee
-  bone tibia knee far
-
-  """
-
-test "a trace that reaches the horizon is flagged, last" with scenarios {
-  with_tool(() => {
-    expect run_command("", input: past_the_horizon) == CommandResult {
-      exit_code: 1,
-      stdout: """
-        Photos
-        photo  defined by
-        s      a, b, c, d
-
-        Points, in cm
-        point             x       y  moves  if this click is 1 px off
-        a             0.000   0.000      0
-        b            10.000   0.000      0
-        c            10.000  10.000      0
-        d             0.000  10.000      0
-        spare        12.000   3.000      0
-        hip           2.848   2.658  0.023  hip in s
-        knee          6.395  13.256  0.061  knee in s
-        far    not measured
-
-        Bones, in cm
-        bone         length  moves  if this click is 1 px off
-        femur        11.175  0.060  knee in s
-        tibia  not measured
-
-        Ratios
-        bones                 ratio  moves  if this click is 1 px off
-        tibia / femur  not measured
-
-        No photo has a fifth reference, so none could be checked.
-
-        Flags
-        far is on or beyond the slab's horizon in s, so it isn't measured there.
-        spare is known, but no photo clicks it.
-        The trace tail in s reaches the slab's horizon, so it isn't all drawn.
-
-        """,
-    }
-  })
-}
-
-// `detail` is solved second, and its horizon is the row of pixels at 700.
-test "traces are flagged in the file's order, each by its own photo's horizon" with scenarios {
-  detail = "photo detail\nclick e 0 600\nclick f 100 600\nclick g 75 650\nclick h 25 650\n"
-  traces = "trace on 0 0 0 700\ntrace low 0 100 0 699\n"
-  with_tool(() => {
-    ran = run_command("", input: "{card}{detail}{traces}{slanted}{shared_clicks}{traces}")
-    expect ran.exit_code == 1 and ran.stdout.ends_with("""
-
-      Flags
-      The trace on in detail reaches the slab's horizon, so it isn't all drawn.
-      The trace on in slanted reaches the slab's horizon, so it isn't all drawn.
-      The trace low in slanted reaches the slab's horizon, so it isn't all drawn.
-
-      """)
-  })
-}
-
 test "a trace adds nothing to a report but its flag" (xs: (i8, i8), ys: (u8, u8)) with scenarios {
   flag = "\nFlags\nThe trace hip in slanted reaches the slab's horizon, so it isn't all drawn.\n"
   traced = "{card}{slanted}trace hip {xs.0} {ys.0} {xs.1} {ys.1}\n{leg}unit cm"
@@ -947,55 +708,6 @@ test "a measured length makes the drawing life-size" with scenarios {
         <g id="scale">
         <line x1="20.000" y1="187.135" x2="70.000" y2="187.135" stroke="black" stroke-width="0.5"/>
         <text x="20.000" y="187.135" dy="-1.5">5 cm</text>
-        </g>
-        </svg>
-
-        """,
-    }
-  })
-}
-
-test "a drawing stops at the horizon, and its flags go to standard error" with scenarios {
-  with_tool(() => {
-    expect run_command("--svg", input: past_the_horizon) == CommandResult {
-      exit_code: 1,
-      stderr: """
-        far is on or beyond the slab's horizon in s, so it isn't measured there.
-        spare is known, but no photo clicks it.
-        The trace tail in s reaches the slab's horizon, so it isn't all drawn.
-
-        """,
-      stdout: """
-        <svg xmlns="http://www.w3.org/2000/svg" width="160.000mm" height="172.558mm" viewBox="0 0 160.000 172.558" font-family="sans-serif" font-size="3">
-        <g id="traces" fill="none" stroke="black" stroke-width="0.25">
-        <polyline points="57.500,45.000 61.667,86.667"><title>tail</title></polyline>
-        <polyline points="92.222,142.222 98.571,62.857"><title>tail</title></polyline>
-        </g>
-        <g id="bones" stroke="steelblue" stroke-width="0.5">
-        <line x1="48.481" y1="46.582" x2="83.953" y2="152.558"/>
-        </g>
-        <g id="points">
-        <circle cx="20.000" cy="20.000" r="0.6"/>
-        <circle cx="120.000" cy="20.000" r="0.6"/>
-        <circle cx="120.000" cy="120.000" r="0.6"/>
-        <circle cx="20.000" cy="120.000" r="0.6"/>
-        <circle cx="140.000" cy="50.000" r="0.6"/>
-        <circle cx="48.481" cy="46.582" r="0.6"/>
-        <circle cx="83.953" cy="152.558" r="0.6"/>
-        </g>
-        <g id="names" text-anchor="middle">
-        <text x="20.000" y="20.000" dy="-1.5">a</text>
-        <text x="120.000" y="20.000" dy="-1.5">b</text>
-        <text x="120.000" y="120.000" dy="-1.5">c</text>
-        <text x="20.000" y="120.000" dy="-1.5">d</text>
-        <text x="140.000" y="50.000" dy="-1.5">spare</text>
-        <text x="48.481" y="46.582" dy="-1.5">hip</text>
-        <text x="83.953" y="152.558" dy="-1.5">knee</text>
-        <text x="66.217" y="99.570" dy="-1.5">femur</text>
-        </g>
-        <g id="scale">
-        <line x1="20.000" y1="162.558" x2="70.000" y2="162.558" stroke="black" stroke-width="0.5"/>
-        <text x="20.000" y="162.558" dy="-1.5">5 cm</text>
         </g>
         </svg>
 
@@ -1670,74 +1382,6 @@ test "a length that's a mixed number is refused" with scenarios {
     expect run_command(each("", "--svg"), input: survey) == refusal(
       "line 5: a unit can't begin with a digit; write the length as one number, such as 33/16 or 2.0625"
     )
-  })
-}
-
-test "a reference beyond the horizon is flagged, and keeps its check" with scenarios {
-  survey = """
-    unit mm
-    {card}
-    known far 5 2000
-    {small_slant}
-    click far 50 101
-
-    """
-
-  with_tool(() => {
-    expect run_command("", input: survey) == CommandResult {
-      exit_code: 1,
-      stdout: """
-        Photos
-        photo  defined by
-        s      a, b, c, d
-
-        Points, in mm
-        point       x         y  moves  if this click is 1 px off
-        a       0.000     0.000      0
-        b      10.000     0.000      0
-        c      10.000    10.000      0
-        d       0.000    10.000      0
-        far     5.000  2000.000      0
-
-        Checks, in pixels
-        reference  off by  allowed  verdict
-        far in s     1.50    22.92  agrees
-
-        Flags
-        far is on or beyond the slab's horizon in s, so it isn't measured there.
-
-        """,
-    }
-  })
-}
-
-type Role = new | known | placed
-type NearHorizon = Int where 98 <= it <= 102
-
-// The clicks are about where the card's sides meet, so its corners stay the four.
-test "every click on or beyond the horizon is flagged, in the photo's order" (
-  clicks: [(Role, NearHorizon); 3],
-) with scenarios {
-  var known = card + "", first = straight + "", second = slanted + "", flags = List<Text>()
-  for at, (role, y) in clicks {
-    match role {
-      :new => {}
-      :known => known.add("known p{at} 5 -20\n")
-      :placed => first.add("click p{at} 50 20000\n")
-    }
-
-    second.add("click p{at} 50 {y}\n")
-    if y >= 100 {
-      flags.push("p{at} is on or beyond the slab's horizon in slanted, so it isn't measured there.")
-    }
-  }
-
-  with_tool(() => {
-    ran = run_command("", input: known + first + second)
-    expect has_row(ran, "slanted a, b, c, d")
-    expect ran.stdout.lines().filter(line => line.contains("horizon")).join("\n")
-      == flags.join("\n")
-    expect ran.exit_code == 1 or flags.is_empty()
   })
 }
 
