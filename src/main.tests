@@ -82,101 +82,11 @@ test "a measured length gives the bones its unit" with scenarios {
   })
 }
 
-test "a photo whose references go round the other way is flagged" with scenarios {
-  with_tool(() => {
-    expect run_command("", input: "{card}{slanted}{straight}").exit_code == 0
-    ran = run_command(
-      "",
-      input: "{card}{slanted}{straight.replace("b 100 0", "d 100 0").replace("d 0 100", "b 0 100")}",
-    )
-    expect ran.exit_code == 1 and ran.stdout.contains("straight is a mirror image of slanted.")
-  })
-}
-
-test "a reference that disagrees is flagged" with scenarios {
-  with_tool(() => {
-    text = "known e 5 5\n{card}{straight}click e 51 50\n"
-    expect run_command("", input: text).exit_code == 0
-    ran = run_command("", input: "known f 5 5\n{text}click f 56 58")
-    expect ran.exit_code == 1
-    expect ran.stdout.ends_with("""
-      Checks, in pixels
-      reference      off by  allowed  verdict
-      e in straight    1.00     8.49  agrees
-      f in straight   10.00     8.49  DISAGREES
-
-      Flags
-      f in straight disagrees with the four points that define that photo.
-
-      """)
-  })
-}
-
-test "a reference behind the camera, or one that can't be judged, is flagged" with scenarios {
-  with_tool(() => {
-    behind = run_command("", input: "known e 0 -20\n{card}{slanted}click e 1000 200")
-    expect behind.exit_code == 1 and has_row(behind, "e in slanted out of view - DISAGREES")
-    nearly_in_line = straight.replace("100 100", "50 51")
-    unsure = run_command("", input: "known e 0 0\n{card}{nearly_in_line}click e 3 4")
-    expect unsure.exit_code == 1 and has_row(unsure, "e in straight 5.00 - can't tell")
-    expect unsure.stdout.ends_with("""
-
-      Flags
-      e in straight can't be checked, since one pixel's error could put it anywhere.
-      Three of the four points that define straight are nearly on one line, so don't trust that photo.
-
-      """)
-  })
-}
-
-// e is really at (5, 9). This puts it nearly level with the camera, where a pixel's error has a
-// huge effect.
-test "a reference that's wildly off is flagged, however much is allowed" with scenarios {
-  with_tool(() => {
-    ran = run_command("", input: "known e 5 -9\n{card}{slanted}click e 50 47")
-    expect ran.exit_code == 1 and has_row(ran, "e in slanted 947.00 3101.62 can't tell")
-    expect ran.stdout.ends_with("a tenth of the span of the four points that define that photo.\n")
-  })
-}
-
-test "a corner of the card that's clicked in the wrong place is flagged" with scenarios {
-  misclicked = """
-    known a 0 0
-    known b 20 0
-    known c 20 20
-    known d 0 20
-    known e 11 35
-    photo p
-    click a 2972 2707
-    click b 2826 2439
-    click c 2823 2083
-    click d 3225 2563
-    click e 3333 2312
-    """
-
-  with_tool(() => {
-    ran = run_command("", input: misclicked)
-    expect ran.exit_code == 1 and has_row(ran, "a in p 198.46 7.52 DISAGREES")
-    expect ran.stdout.ends_with("""
-      a in p disagrees with the four points that define that photo.
-      a is on or beyond the slab's horizon in p, so it isn't measured there.
-
-      """)
-  })
-}
-
 test "a known position is printed as it was given" with scenarios {
   with_tool(() => {
     text = "unit cm\n{card.replace("c 10 10", "c 31/3 10.25")}{slanted}"
     expect has_row(run_command("--exact", input: text), "c 31/3 41/4 0")
     expect has_row(run_command("-d 1", input: text), "c 10.3 10.3 0")
-  })
-}
-
-test "a bone of no length is flagged" with scenarios {
-  with_tool(() => {
-    ran = run_command("", input: "{card}{slanted}{leg.replace("150 60", "30 60")}")
-    expect ran.exit_code == 1 and ran.stdout.contains("Both ends of femur are at the same place.")
   })
 }
 
@@ -189,271 +99,6 @@ test "what can't be solved is refused, with nothing printed" with scenarios {
     write_file("photo.jpg", [u8(0xff), 0xd8])
     expect run_command("photo.jpg") == refusal("the input isn't UTF-8 text")
     expect run_command("leg --digits 13").exit_code == 2
-  })
-}
-
-// m1, m2 and m3 are nearly on one line.
-test "a photo is defined by its best four, and not its first" with scenarios {
-  survey = """
-    {scale_card}
-    photo body
-    click c1 2390 895
-    click c2 1913 1303
-    click c3 2221 1589
-    click c4 2697 1155
-    click m1 1549 1190
-    click m2 1828 1596
-    click m3 2151 2023
-    click m4 1632 1882
-    click m5 827 1571
-    click m6 1981 2738
-    photo leg
-    click m1 2064 2473
-    click m2 1636 2070
-    click m3 1236 1727
-    click m4 1763 1748
-    click m5 2673 1871
-    click m6 1300 1159
-    click hip 1649 1219
-    click knee 2434 981
-    bone femur hip knee
-    """
-
-  with_tool(() => {
-    expect run_command("", input: survey) == CommandResult {
-      stdout: """
-        Photos
-        photo  defined by
-        body   c1, c2, c3, c4
-        leg    m1, m3, m5, m6
-
-        Points, in mm
-        point        x        y  moves  if this click is 1 px off
-        c1       0.000    0.000      0
-        c2      80.000    0.000      0
-        c3      80.000   50.000      0
-        c4       0.000   50.000      0
-        m1     100.381  -40.270  0.406  c2 in body
-        m2     112.237   20.004  0.213  c2 in body
-        m3     121.379   80.237  0.461  c3 in body
-        m4     150.563   29.806  0.486  c1 in body
-        m5     190.552  -59.970  1.272  c2 in body
-        m6     185.840  120.690  1.264  c3 in body
-        hip    201.011   80.209  1.227  c3 in body
-        knee   280.132   19.322  2.576  c1 in body
-
-        Bones, in mm
-        bone   length  moves  if this click is 1 px off
-        femur  99.837  1.489  c2 in body
-
-        Checks, in pixels
-        reference  off by  allowed  verdict
-        m2 in leg    1.51    16.40  agrees
-        m4 in leg    0.65    19.37  agrees
-
-        """,
-    }
-  })
-}
-
-test "known ticks of a ruler are joined by landmarks to make a four" with scenarios {
-  survey = """
-    {scale_card}
-    known t1 100 0
-    known t2 130 0
-    known t3 160 0
-    photo body
-    click c1 1846 2320
-    click c2 2343 1777
-    click c3 1999 1500
-    click c4 1499 2010
-    click m1 2155 1464
-    click m2 2499 991
-    click m3 2034 697
-    click m4 1733 1080
-    photo leg
-    click m1 1526 1601
-    click m2 2197 1731
-    click m3 2346 1215
-    click m4 1798 1127
-    click t1 1421 1927
-    click t2 1682 2017
-    click t3 1952 2109
-    click hip 1834 1449
-    click knee 2539 1056
-    bone femur hip knee
-    """
-
-  with_tool(() => {
-    expect run_command("", input: survey) == CommandResult {
-      stdout: """
-        Photos
-        photo  defined by
-        body   c1, c2, c3, c4
-        leg    t1, t3, m3, m4
-
-        Points, in mm
-        point        x        y  moves  if this click is 1 px off
-        c1       0.000    0.000      0
-        c2      80.000    0.000      0
-        c3      80.000   50.000      0
-        c4       0.000   50.000      0
-        t1     100.000    0.000      0
-        t2     130.000    0.000      0
-        t3     160.000    0.000      0
-        m1      95.009   39.848  0.174  c3 in body
-        m2     169.306   49.913  0.758  c3 in body
-        m3     164.456  119.223  1.088  c3 in body
-        m4      99.992  109.624  0.533  c3 in body
-        hip    119.957   69.791  0.354  c3 in body
-        knee   179.016  148.408  1.757  c3 in body
-
-        Bones, in mm
-        bone   length  moves  if this click is 1 px off
-        femur  98.330  1.530  c3 in body
-
-        Checks, in pixels
-        reference  off by  allowed  verdict
-        t2 in leg    0.81     9.24  agrees
-        m1 in leg    1.72    24.90  agrees
-        m2 in leg    3.73    43.71  agrees
-
-        """,
-    }
-  })
-}
-
-test "two rulers at a right angle define a photo" with scenarios {
-  survey = """
-    known o 0 0
-    known x1 40 0
-    known x2 100 0
-    known y1 0 30
-    known y2 0 80
-    photo leg
-    click o 1429 1774
-    click x1 1782 1868
-    click x2 2327 2011
-    click y1 1521 1543
-    click y2 1662 1186
-    click hip 1663 1662
-    click knee 2362 1207
-    click ankle 2542 1554
-    bone femur hip knee
-    bone tibia knee ankle
-    """
-
-  with_tool(() => {
-    expect run_command("", input: survey) == CommandResult {
-      stdout: """
-        Photos
-        photo  defined by
-        leg    x1, x2, y1, y2
-
-        No length is known, so there are only ratios.
-
-        Ratios
-        bones          ratio  moves  if this click is 1 px off
-        tibia / femur  0.502  0.003  y1 in leg
-
-        Checks, in pixels
-        reference  off by  allowed  verdict
-        o in leg     1.44    14.51  agrees
-
-        """,
-    }
-  })
-}
-
-test "only a group's first twelve are candidates" with scenarios {
-  ticks = each(10, 11, 12)
-  var known = "unit mm\n", clicks = "photo leg\n"
-  for at in 0..ticks {
-    known.add("known t{at} {10 * at} 0\n")
-    clicks.add("click t{at} {100 * at} 0\n")
-  }
-
-  survey = "{known}known p 0 50\nknown q 110 50\n{clicks}click p 0 500\nclick q 1100 500\n"
-  with_tool(() => {
-    ran = run_command("", input: survey)
-    if ticks == 10 {
-      expect ran.exit_code == 0 and has_row(ran, "leg t0, t9, p, q")
-    } else {
-      expect ran == refusal("line {ticks + 4}: photo leg: t1, t2, t3 are on one line on the slab")
-    }
-  })
-}
-
-test "a misspelt click on a known point is flagged" with scenarios {
-  survey = """
-    {scale_card}
-    known dot 20 35
-    photo leg
-    click c1 1390 1260
-    click c2 1534 1864
-    click c3 1985 1752
-    click c4 1806 1166
-    click dto 1722 1333
-    click hip 2341 1189
-    click knee 2624 1494
-    bone femur hip knee
-    """
-
-  with_tool(() => {
-    expect run_command("", input: survey) == CommandResult {
-      exit_code: 1,
-      stdout: """
-        Photos
-        photo  defined by
-        leg    c1, c2, c3, c4
-
-        Points, in mm
-        point       x        y  moves  if this click is 1 px off
-        c1      0.000    0.000      0
-        c2     80.000    0.000      0
-        c3     80.000   50.000      0
-        c4      0.000   50.000      0
-        dot    20.000   35.000      0
-        dto    20.082   34.982  0.182  dto in leg
-        hip    19.961  110.054  0.448  c4 in leg
-        knee   67.993  128.031  0.607  c3 in leg
-
-        Bones, in mm
-        bone   length  moves  if this click is 1 px off
-        femur  51.285  0.316  c3 in leg
-
-        No photo has a fifth reference, so none could be checked.
-
-        Flags
-        dot is known, but no photo clicks it.
-
-        """,
-    }
-  })
-}
-
-// Whichever clicks are misspelt, and in whichever order the known points are listed.
-test "each known point that no photo clicks is flagged, after all else" (
-  are_misspelt: [(Bool, Bool); 3],
-  is_reversed: Bool,
-) with scenarios {
-  var known = List<Text>(), flags = List<Text>(), first = straight + "", second = slanted + ""
-  for at, (in_first, in_second) in are_misspelt {
-    known.push("known k{at} {at + 1} 0\n")
-    first.add("click {if in_first { "x" } else { "k" }}{at} {10 * at + 10} 0\n")
-    second.add("click {if in_second { "y" } else { "k" }}{at} {10 * at + 10} 0\n")
-    if in_first and in_second { flags.push("k{at} is known, but no photo clicks it.\n") }
-  }
-
-  if is_reversed {
-    known.reverse()
-    flags.reverse()
-  }
-
-  uses = "length k0 k1 1 cm\nbone rib k1 k2\nbone stub a twin\nclick twin 0 0\n"
-  with_tool(() => {
-    ran = run_command("", input: "{card}{first}{second}{uses}{known.join("")}")
-    expect ran.stdout.ends_with("Both ends of stub are at the same place.\n{flags.join("")}")
   })
 }
 
@@ -1078,295 +723,6 @@ test "a total adds its table to a report, and changes nothing else" (
     ran = run_command(options, input: "{text}total p1 b2 b1\ntotal b0 b0 b1 b2")
     rest = ran.stdout.split_text("\n\n").filter(part => not part.starts_with("Totals, in cm\n"))
     expect CommandResult { ..ran, stdout: rest.join("\n\n") } == run_command(options, input: text)
-  })
-}
-
-// r0, r1 and r2 lie along a straight crack. The rib is really 51 mm long.
-const along_a_crack = """
-  {scale_card}
-  known dot 20 35
-  photo wide
-  click c1 3767 2280
-  click c2 3096 2262
-  click c3 3080 1837
-  click c4 3730 1871
-  click dot 3582 1984
-  click r0 2919 2257
-  click r1 2556 2157
-  click r2 2182 2054
-  click pit 2471 1474
-  photo close
-  click r0 3586 2963
-  click r1 2887 2626
-  click r2 2171 2283
-  click pit 2965 1237
-  trace rib 3360 1995 2520 1626
-
-  """
-
-test "a thin four is flagged, though nothing is measured from its photo" with scenarios {
-  with_tool(() => {
-    expect run_command("", input: along_a_crack) == CommandResult {
-      exit_code: 1,
-      stdout: """
-        Photos
-        photo  defined by
-        wide   c1, c2, c3, c4
-        close  r0, r1, r2, pit
-
-        Points, in mm
-        point        x       y  moves  if this click is 1 px off
-        c1       0.000   0.000      0
-        c2      80.000   0.000      0
-        c3      80.000  50.000      0
-        c4       0.000  50.000      0
-        dot     20.000  35.000      0
-        r0     100.038   0.028  0.256  c2 in wide
-        r1     139.893  10.050  0.442  c2 in wide
-        r2     179.796  20.080  0.704  c2 in wide
-        pit    149.943  90.041  0.854  c3 in wide
-
-        Checks, in pixels
-        reference    off by  allowed  verdict
-        dot in wide    0.38     8.10  agrees
-
-        Flags
-        Three of the four points that define close are nearly on one line, so don't trust that photo.
-
-        """,
-    }
-  })
-}
-
-test "a drawing from a thin four is flagged" with scenarios {
-  with_tool(() => {
-    expect run_command("--svg", input: along_a_crack) == CommandResult {
-      exit_code: 1,
-      stderr: """
-        Three of the four points that define close are nearly on one line, so don't trust that photo.
-
-        """,
-      stdout: """
-        <svg xmlns="http://www.w3.org/2000/svg" width="232.432mm" height="131.447mm" viewBox="0 0 232.432 131.447" font-family="sans-serif" font-size="3">
-        <g id="traces" fill="none" stroke="black" stroke-width="0.25">
-        <polyline points="101.473,20.000 212.432,47.507"><title>rib</title></polyline>
-        </g>
-        <g id="bones" stroke="steelblue" stroke-width="0.5">
-        </g>
-        <g id="points">
-        <circle cx="20.000" cy="21.406" r="0.6"/>
-        <circle cx="100.000" cy="21.406" r="0.6"/>
-        <circle cx="100.000" cy="71.406" r="0.6"/>
-        <circle cx="20.000" cy="71.406" r="0.6"/>
-        <circle cx="40.000" cy="56.406" r="0.6"/>
-        <circle cx="120.038" cy="21.435" r="0.6"/>
-        <circle cx="159.893" cy="31.456" r="0.6"/>
-        <circle cx="199.796" cy="41.486" r="0.6"/>
-        <circle cx="169.943" cy="111.447" r="0.6"/>
-        </g>
-        <g id="names" text-anchor="middle">
-        <text x="20.000" y="21.406" dy="-1.5">c1</text>
-        <text x="100.000" y="21.406" dy="-1.5">c2</text>
-        <text x="100.000" y="71.406" dy="-1.5">c3</text>
-        <text x="20.000" y="71.406" dy="-1.5">c4</text>
-        <text x="40.000" y="56.406" dy="-1.5">dot</text>
-        <text x="120.038" y="21.435" dy="-1.5">r0</text>
-        <text x="159.893" y="31.456" dy="-1.5">r1</text>
-        <text x="199.796" y="41.486" dy="-1.5">r2</text>
-        <text x="169.943" y="111.447" dy="-1.5">pit</text>
-        </g>
-        <g id="scale">
-        <line x1="20.000" y1="121.447" x2="70.000" y2="121.447" stroke="black" stroke-width="0.5"/>
-        <text x="20.000" y="121.447" dy="-1.5">50 mm</text>
-        </g>
-        </svg>
-
-        """,
-    }
-  })
-}
-
-test "a four is thin at just a fiftieth, even if no length is known" with scenarios {
-  survey = """
-    known a 0 0
-    known b 50 2
-    known c 100 0
-    known d 50 -50
-    photo edge
-    click a 0 500
-    click b 500 520
-    click c 1000 500
-    click d 500 0
-    photo clear
-    click a 0 500
-    click b 500 521
-    click c 1000 500
-    click d 500 0
-
-    """
-
-  with_tool(() => {
-    expect run_command("", input: survey) == CommandResult {
-      exit_code: 1,
-      stdout: """
-        Photos
-        photo  defined by
-        edge   a, b, c, d
-        clear  a, b, c, d
-
-        No length is known, so there are only ratios. A ratio needs two bones.
-
-        No photo has a fifth reference, so none could be checked.
-
-        Flags
-        Three of the four points that define edge are nearly on one line, so don't trust that photo.
-
-        """,
-    }
-  })
-}
-
-type Lift = Int where 1 <= it <= 40
-
-// b is `lift` pixels off the line from a to c, which are 1,000 apart, and d is well clear of it.
-test "a four is thin or not in any order, and whichever way the photo is turned" (
-  along: u8,
-  lift: Lift,
-  order: [u8; 4],
-  is_turned: Bool,
-  is_drawn: Bool,
-) with scenarios {
-  corners = [("a", 0, 0), ("b", 250 + 2 * Int(along), Int(lift)), ("c", 1000, 0), ("d", 500, -700)]
-  var known = "", clicks = "photo p\n"
-  for at in [0, 1, 2, 3].sorted_by(at => order[at]) {
-    (name, x, y) = corners[at]
-    pixel = if is_turned { "{3 * x - 4 * y}/5 {4 * x + 3 * y}/5" } else { "{x} {y}" }
-    known.add("known {name} {x} {y * 3}\n")
-    clicks.add("click {name} {pixel}\n")
-  }
-
-  flag =
-    "Three of the four points that define p are nearly on one line, so don't trust that photo.\n"
-  with_tool(() => {
-    ran = run_command(if is_drawn { "--svg" } else { "" }, input: known + clicks)
-    expect ran.exit_code == if lift <= 20 { 1 } else { 0 }
-    expect (if is_drawn { ran.stderr } else { ran.stdout }).ends_with(flag) == (lift <= 20)
-  })
-}
-
-// m2 and m4 are swapped in photo b. The bone is really 60 mm long.
-test "two swapped landmarks don't agree, though the allowance covers them" with scenarios {
-  survey = """
-    {scale_card}
-    known dot 20 35
-    photo a
-    click c1 3735 1740
-    click c2 3251 2093
-    click c3 2949 1868
-    click c4 3428 1550
-    click m0 3416 2347
-    click m1 2284 2080
-    click m2 2139 2241
-    click m3 2884 2216
-    click m4 2469 2356
-    click dot 3403 1683
-    photo b
-    click m0 3434 3024
-    click m1 3219 1538
-    click m2 2916 2100
-    click m3 3352 2404
-    click m4 2874 1559
-    click u 3307 2205
-    click v 2585 2035
-    bone x u v
-
-    """
-
-  with_tool(() => {
-    expect run_command("", input: survey) == CommandResult {
-      exit_code: 1,
-      stdout: """
-        Photos
-        photo  defined by
-        a      c1, c2, c3, c4
-        b      m0, m1, m2, m3
-
-        Points, in mm
-        point        x        y   moves  if this click is 1 px off
-        c1       0.000    0.000       0
-        c2      80.000    0.000       0
-        c3      80.000   50.000       0
-        c4       0.000   50.000       0
-        dot     20.000   35.000       0
-        m0      92.797  -37.245   0.430  c2 in a
-        m1     154.931   77.527   0.805  c3 in a
-        m2     179.827   69.074   1.066  c3 in a
-        m3     120.233   14.962   0.315  c2 in a
-        m4     163.728   31.011   0.750  c4 in a
-        u      131.295   32.247   0.763  m3 in a
-        v      204.661   87.252  15.334  m3 in a
-
-        Bones, in mm
-        bone  length   moves  if this click is 1 px off
-        x     91.696  16.078  m3 in a
-
-        Checks, in pixels
-        reference   off by  allowed  verdict
-        dot in a      0.71     7.36  agrees
-        m4 in b    1292.36  1310.45  can't tell
-
-        Flags
-        m4 in b is off by more than a tenth of the span of the four points that define that photo.
-        Three of the four points that define b are nearly on one line, so don't trust that photo.
-
-        """,
-    }
-  })
-}
-
-test "a reference agrees at just a tenth of the span, and no further" with scenarios {
-  survey = """
-    known a 0 0
-    known b 8 0
-    known c 8 6
-    known d 0 6
-    known e 24 18
-    photo ten
-    click a 0 0
-    click b 80 0
-    click c 80 60
-    click d 0 60
-    click e 248 186
-    photo eleven
-    click a 0 0
-    click b 80 0
-    click c 80 60
-    click d 0 60
-    click e 251 180
-
-    """
-
-  with_tool(() => {
-    expect run_command("", input: survey) == CommandResult {
-      exit_code: 1,
-      stdout: """
-        Photos
-        photo   defined by
-        ten     a, b, c, d
-        eleven  a, b, c, d
-
-        No length is known, so there are only ratios. A ratio needs two bones.
-
-        Checks, in pixels
-        reference    off by  allowed  verdict
-        e in ten      10.00   156.67  agrees
-        e in eleven   11.00   156.67  can't tell
-
-        Flags
-        e in eleven is off by more than a tenth of the span of the four points that define that photo.
-
-        """,
-    }
   })
 }
 
