@@ -1,7 +1,7 @@
 // Mistakes that are flagged, though no check finds them.
 import server/scenarios { CommandResult, run_command }
 import ../main { with_tool }
-import ../samples { card, leg, scale_card, slanted, straight }
+import ../samples { card, leg, scale_card, slanted, small_slant, straight }
 
 test "a photo whose references go round the other way is flagged" with scenarios {
   with_tool(() => {
@@ -91,5 +91,114 @@ test "each known point that no photo clicks is flagged, after all else" (
   with_tool(() => {
     ran = run_command("", input: "{card}{first}{second}{uses}{known.join("")}")
     expect ran.stdout.ends_with("Both ends of stub are at the same place.\n{flags.join("")}")
+  })
+}
+
+test "a check's flag comes before a mirrored photo's" with scenarios {
+  survey = """
+    {scale_card}
+    known dot 20 35
+    photo left
+    click c1 2556 1188
+    click c2 1910 1025
+    click c3 1776 1361
+    click c4 2453 1541
+    click dot 2315 1386
+    click hip 2131 1965
+    click knee 1645 1992
+    photo right
+    click c1 2501 996
+    click c4 1875 1210
+    click c3 2033 1576
+    click c2 2682 1343
+    click dot 2469 1291
+    click ankle 1648 1859
+    click toe 1316 1906
+    bone femur hip knee
+    bone foot ankle toe
+
+    """
+
+  with_tool(() => {
+    expect run_command("", input: survey) == CommandResult {
+      exit_code: 1,
+      stdout: """
+        Photos
+        photo  defined by
+        left   c1, c2, c3, c4
+        right  c1, c4, c3, c2
+
+        Points, in mm
+        point        x        y  moves  if this click is 1 px off
+        c1       0.000    0.000      0
+        c2      80.000    0.000      0
+        c3      80.000   50.000      0
+        c4       0.000   50.000      0
+        dot     20.000   35.000      0
+        hip     19.997  109.949  0.432  c4 in left
+        knee    67.906  127.969  0.532  c3 in left
+        ankle  105.402   81.894  0.515  c3 in right
+        toe     92.672  103.779  0.638  c3 in right
+
+        Bones, in mm
+        bone   length  moves  if this click is 1 px off
+        femur  51.186  0.229  c3 in left
+        foot   25.318  0.198  c4 in right
+
+        Ratios
+        bones         ratio  moves  if this click is 1 px off
+        foot / femur  0.495  0.004  c4 in right
+
+        Checks, in pixels
+        reference     off by  allowed  verdict
+        dot in left     0.78     8.37  agrees
+        dot in right  367.63     8.29  DISAGREES
+
+        Flags
+        dot in right disagrees with the four points that define that photo.
+        right is a mirror image of left. Were its points named in reverse order?
+
+        """,
+    }
+  })
+}
+
+test "a check's flag comes before a bone's, and that before a known point's" with scenarios {
+  survey = """
+    {card}
+    known e 0 -20
+    known twin 0 0
+    {small_slant}
+    click e 40 20
+    bone stub a twin
+    bone top a b
+
+    """
+
+  with_tool(() => {
+    expect run_command("", input: survey) == CommandResult {
+      exit_code: 1,
+      stdout: """
+        Photos
+        photo  defined by
+        s      a, b, c, d
+
+        No length is known, so there are only ratios.
+
+        Ratios
+        bones              ratio  moves  if this click is 1 px off
+        top / stub  not measured
+
+        Checks, in pixels
+        reference       off by  allowed  verdict
+        e in s     out of view        -  DISAGREES
+
+        Flags
+        e in s disagrees with the four points that define that photo.
+        Both ends of stub are at the same place.
+        twin is known, but no photo clicks it.
+
+        """,
+    }
   })
 }

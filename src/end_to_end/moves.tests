@@ -156,3 +156,67 @@ test "an unbounded move is flagged as one that may happen" with scenarios {
     }
   })
 }
+
+test "a move follows a run that takes another four down a chain" with scenarios {
+  survey = """
+    unit mm
+    known a 0 0
+    known b 90 0
+    known c 100 60
+    known d 0 60
+    known e 4 66
+    photo wide
+    click a 2209 1343
+    click b 1894 1298
+    click c 1820 1474
+    click d 2179 1525
+    click e 2163 1541
+    click m1 2095 1578
+    click m2 1878 1565
+    click m3 1866 1711
+    click m4 2056 1707
+    photo close
+    click m1 1632 1946
+    click m2 2535 1571
+    click m3 2216 979
+    click m4 1526 1336
+    click u 1795 1645
+    click v 2148 1222
+    bone rib u v
+
+    """
+
+  with_tool(() => {
+    expect run_command("", input: survey) == CommandResult {
+      stdout: """
+        Photos
+        photo  defined by
+        wide   a, b, c, e
+        close  m1, m2, m3, m4
+
+        Points, in mm
+        point        x        y  moves  if this click is 1 px off
+        a        0.000    0.000      0
+        b       90.000    0.000      0
+        c      100.000   60.000      0
+        d        0.000   60.000      0
+        e        4.000   66.000      0
+        m1      20.765   80.435  0.951  d in wide
+        m2      79.473   85.662  0.677  c in wide
+        m3      74.900  129.888  1.109  c in wide
+        m4      25.286  121.091  1.145  d in wide
+        u       35.746   95.503  0.927  d in wide
+        v       65.262  115.141  0.894  c in wide
+
+        Bones, in mm
+        bone  length  moves  if this click is 1 px off
+        rib   35.452  0.502  c in wide
+
+        Checks, in pixels
+        reference  off by  allowed  verdict
+        d in wide    1.49     6.32  agrees
+
+        """,
+    }
+  })
+}

@@ -29,3 +29,30 @@ test "a length that's a mixed number is refused" with scenarios {
     )
   })
 }
+
+test "a photo whose only four has two corners swapped is refused" with scenarios {
+  swapped = "photo s\nclick a 0 0\nclick b 100 0\nclick d 75 50\nclick c 25 50\n"
+  with_tool(() => {
+    expect run_command("", input: "{card}{swapped}") == refusal(
+      "line 5: photo s: no camera could see a, b, d, c like this; are two of them swapped?"
+    )
+  })
+}
+
+test "a photo is refused if the horizon hides one of its four landmarks" with scenarios {
+  marks = "click e 200 0\nclick f 300 0\nclick g 175 50\nclick h 125 100\n"
+  second = "photo t\nclick e 0 0\nclick f 90 0\nclick g 90 90\nclick h 0 90\n"
+  with_tool(() => {
+    expect run_command("", input: "{card}{small_slant}{marks}{second}") == refusal(
+      "line 14: photo t: it needs 4 points that are known or placed by another photo, and has only e, f, g"
+    )
+  })
+}
+
+test "a drawing is refused if an end of the known length is on the horizon" with scenarios {
+  survey = "{card}length a far 3 cm\n{small_slant}click far 50 100\n"
+  with_tool(() => {
+    expect run_command("--svg", input: survey)
+      == refusal("line 5: an end of this length is beyond the horizon")
+  })
+}
