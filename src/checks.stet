@@ -6,7 +6,7 @@ import ./chain { Layout, pixels_of, quad_in_photo }
 import ./figures { Figure }
 import ./fraction { Fraction, Rational, order_is_transitive }
 import ./lookout { Lookout }
-import ./mapping { is_squared_width, squared_width }
+import ./mapping { is_squared_span, squared_span }
 import ./point { Point }
 import ./reading { is_within }
 import ./scene { Scene }
@@ -33,14 +33,14 @@ pub data Check {
   click: ClickId,
   squared_gap: Fraction?,  // None if the mapping puts the reference behind the camera.
   allowed: Fraction?,  // What a pixel's error in every click explains. None if that has no bound.
-  squared_width: Fraction,  // The span: the longest distance between two of the defining clicks.
+  squared_span: Fraction,  // A span is the longest distance between two of the defining clicks.
 }
 
-// The width and the gap are the true ones. No slip changes the gap by more than is allowed, and the
+// The span and the gap are the true ones. No slip changes the gap by more than is allowed, and the
 // allowance lacks a bound only if a slip leaves no gap to measure.
 pub spec fn Check.is_true_of(self, survey: Survey, layout: Layout) -> Bool {
   opaque
-  if not is_width_at(survey, layout, @click, @squared_width.value()) { return false }
+  if not is_span_at(survey, layout, @click, @squared_span.value()) { return false }
   gap = layout.state(survey).gap(survey, @click) else return @squared_gap is none
   @squared_gap is some(square) and square.value() == gap.squared_size() and match @allowed {
     some(allowed) => no_slip_exceeds(:gap(@click), survey, layout, allowed.value())
@@ -48,12 +48,12 @@ pub spec fn Check.is_true_of(self, survey: Survey, layout: Layout) -> Bool {
   }
 }
 
-spec fn is_width_at(survey: Survey, layout: Layout, click: ClickId, square: Rational) -> Bool {
+spec fn is_span_at(survey: Survey, layout: Layout, click: ClickId, square: Rational) -> Bool {
   opaque
   any frame in layout.frames {
     Int(frame.photo) == survey.photo_of(click)
       and quad_in_photo(survey, frame.corners) is some(quad)
-      and is_squared_width(square, quad)
+      and is_squared_span(square, quad)
   }
 }
 
@@ -92,7 +92,7 @@ pub fn checks_for(survey: Survey, layout: Layout) -> List<Check> {
   found = spreads(survey, layout, clicks.map(click => Figure.gap(click)), edit no_lookout)
   checks = List.filled_by(clicks.size, at => {
     click = clicks[at]
-    Check(click, scene.gap(survey, click), found[at], squared_width_at(survey, layout, click))
+    Check(click, scene.gap(survey, click), found[at], squared_span_at(survey, layout, click))
   })
 
   prove every at, check in checks { check.is_true_of(survey, layout) } by {
@@ -102,23 +102,23 @@ pub fn checks_for(survey: Survey, layout: Layout) -> List<Check> {
   checks
 }
 
-fn squared_width_at(survey: Survey, layout: Layout, click: ClickId) -> Fraction {
-  claim is_width_at(survey, layout, click, result.value())
+fn squared_span_at(survey: Survey, layout: Layout, click: ClickId) -> Fraction {
+  claim is_span_at(survey, layout, click, result.value())
 
   photo = survey.clicks[click].photo
   frame = layout.frames.first_where(each => each.photo == photo) else panic("every photo is solved")
-  squared_width(pixels_of(survey, frame.corners))
+  squared_span(pixels_of(survey, frame.corners))
 }
 
-fn Check.new(click: ClickId, gap: Point?, spread: Spread, width: Fraction) -> Check {
-  claim result.click == click and result.squared_width == width and result.comes_from(gap, spread)
+fn Check.new(click: ClickId, gap: Point?, spread: Spread, span: Fraction) -> Check {
+  claim result.click == click and result.squared_span == span and result.comes_from(gap, spread)
 
-  offset = gap else return Check { click, squared_gap: none, allowed: none, squared_width: width }
+  offset = gap else return Check { click, squared_gap: none, allowed: none, squared_span: span }
   Check {
     click,
     squared_gap: offset.squared_distance(Point.whole(0, 0)),
     allowed: spread.total.map(with_margin),
-    squared_width: width,
+    squared_span: span,
   }
 }
 
@@ -131,7 +131,7 @@ pub fn Check.verdict(self) -> Verdict {
       and square.value().is_at_most(limit.value().squared())
       and square.value()
         .times(Rational { above: 10 * 10, below: 1 })
-        .is_at_most(@squared_width.value()))
+        .is_at_most(@squared_span.value()))
   claim (result == :disagrees) == match (@squared_gap, @allowed) {
     (none, _) => true
     (_, none) => false
@@ -145,7 +145,7 @@ pub fn Check.verdict(self) -> Verdict {
   // If the mapping puts the reference nearly level with the camera, its expected pixel runs off to
   // infinity, and the allowance grows even faster than the gap. So a huge gap may be within it.
   needed = squared_gap.times(Fraction.whole(gaps_per_span * gaps_per_span))
-  if needed.compare(@squared_width) > 0 { :unsure } else { :agrees }
+  if needed.compare(@squared_span) > 0 { :unsure } else { :agrees }
 }
 
 // However much is allowed, a reference that's off by more than a tenth of the span never agrees.

@@ -88,7 +88,7 @@ test "clicks that are each within a pixel agree, up to a tenth of the span" (
 
   for check in checks_for(survey, lay_out(survey)) {
     square = check.squared_gap else panic("the reference is in view")
-    is_near = square.times(Fraction.whole(100)).compare(check.squared_width) <= 0
+    is_near = square.times(Fraction.whole(100)).compare(check.squared_span) <= 0
     expect check.verdict() == if is_near { Verdict.agrees } else { :unsure }
   }
 }

@@ -7,7 +7,7 @@ import ./point { Point, same_places_are_as_far_apart }
 import ./scene { Reach, Scene }
 import ./step { State }
 import ./sum { Roots, Sum }
-import ./survey { BoneId, ClickId, LandmarkId, Problem, Ratio, Span, Survey, TotalId }
+import ./survey { BoneId, ClickId, LandmarkId, Problem, Ratio, Ends, Survey, TotalId }
 
 pub type Figure =
   | place(LandmarkId)
@@ -32,14 +32,14 @@ pub spec fn Value.equals(self, other: Value) -> Bool {
   }
 }
 
-// The square of a span's length, in the units of the known positions.
-pub spec fn square_of_span(places: [Point?], span: Span) -> Rational? {
-  (from, to) = (try places.get(Int(span.from)), try places.get(Int(span.to)))
+// The square of the distance between two landmarks, in the units of the known positions.
+pub spec fn square_between(places: [Point?], ends: Ends) -> Rational? {
+  (from, to) = (try places.get(Int(ends.from)), try places.get(Int(ends.to)))
   (try from).separation(try to)
 }
 
 spec fn square_of_bone(survey: Survey, state: State, bone: BoneId) -> Rational? {
-  square_of_span(state.places, (try survey.bones.get(Int(bone))).span)
+  square_between(state.places, (try survey.bones.get(Int(bone))).ends)
 }
 
 spec fn quotient(above: Rational, below: Rational) -> Rational? {
@@ -48,7 +48,7 @@ spec fn quotient(above: Rational, below: Rational) -> Rational? {
 
 pub spec fn square_of_scale(survey: Survey, state: State) -> Rational? {
   measured = (try survey.scale).measured else return Rational { above: 1, below: 1 }
-  quotient(measured.length.value().squared(), try square_of_span(state.places, measured.span))
+  quotient(measured.length.value().squared(), try square_between(state.places, measured.ends))
 }
 
 spec fn square_of_length(survey: Survey, state: State, bone: BoneId) -> Rational? {
@@ -178,8 +178,8 @@ pub fn Figure.value(self, survey: Survey, scene: Scene) -> Value? {
     :length(bone) => :root_of(try squared_true_length(survey, scene, bone))
     :total(total) => :sum(try sum_of(survey, scene, survey.totals[total].bones))
     :ratio(ratio) => {
-      above = try squared_length(places, survey.bones[ratio.above].span)
-      :root_of(try above.over(try squared_length(places, survey.bones[ratio.below].span)))
+      above = try squared_length(places, survey.bones[ratio.above].ends)
+      :root_of(try above.over(try squared_length(places, survey.bones[ratio.below].ends)))
     }
   }
 }
@@ -247,22 +247,22 @@ pub fn Figure.depends_on(self, survey: Survey, reach: Reach) -> Bool {
       id == reach.click or reach.photos[click.photo] or reach.landmarks[click.landmark]
     }
     :scale => moves_scale(survey, reach)
-    :length(bone) => moves_span(reach, survey.bones[bone].span) or moves_scale(survey, reach)
+    :length(bone) => moves_an_end(reach, survey.bones[bone].ends) or moves_scale(survey, reach)
     :total(total) => moves_scale(survey, reach)
-      or survey.totals[total].bones.any(bone => moves_span(reach, survey.bones[bone].span))
-    :ratio(ratio) => moves_span(reach, survey.bones[ratio.above].span)
-      or moves_span(reach, survey.bones[ratio.below].span)
+      or survey.totals[total].bones.any(bone => moves_an_end(reach, survey.bones[bone].ends))
+    :ratio(ratio) => moves_an_end(reach, survey.bones[ratio.above].ends)
+      or moves_an_end(reach, survey.bones[ratio.below].ends)
   }
 }
 
-fn moves_span(reach: Reach, span: Span) -> Bool {
-  reach.landmarks[span.from] or reach.landmarks[span.to]
+fn moves_an_end(reach: Reach, ends: Ends) -> Bool {
+  reach.landmarks[ends.from] or reach.landmarks[ends.to]
 }
 
 fn moves_scale(survey: Survey, reach: Reach) -> Bool {
   survey.scale is some(scale)
     and scale.measured is some(measured)
-    and moves_span(reach, measured.span)
+    and moves_an_end(reach, measured.ends)
 }
 
 // Refuses a known length that can't give a scale.
@@ -270,11 +270,11 @@ pub fn check_scale(survey: Survey, places: Places) {
   claim fails
     == (survey.scale is some(given)
       and given.measured is some(known)
-      and not (square_of_span(places.items, known.span) is some(square) and square.above > 0))
+      and not (square_between(places.items, known.ends) is some(square) and square.above > 0))
 
   scale = survey.scale else return
   measured = scale.measured else return
-  on_slab = squared_length(places, measured.span)
+  on_slab = squared_length(places, measured.ends)
     else fail Problem { line: scale.line, message: "an end of this length is beyond the horizon" }
   if on_slab.is_zero() {
     fail Problem { line: scale.line, message: "both ends of this length are at the same place" }
@@ -282,20 +282,20 @@ pub fn check_scale(survey: Survey, places: Places) {
 }
 
 // In the units of the known positions.
-pub fn squared_length(places: Places, span: Span) -> Fraction? {
+pub fn squared_length(places: Places, ends: Ends) -> Fraction? {
   claim if result is some(square) {
-    square_of_span(places.items, span) == square.value()
+    square_between(places.items, ends) == square.value()
   } else {
-    square_of_span(places.items, span) is none
+    square_between(places.items, ends) is none
   }
 
-  (try places[span.from]).squared_distance(try places[span.to])
+  (try places[ends.from]).squared_distance(try places[ends.to])
 }
 
 fn squared_true_length(survey: Survey, scene: Scene, bone: BoneId) -> Square? {
   claim result?.value() == square_of_length(survey, scene.state(), bone)
 
-  on_slab = try squared_length(scene.places, survey.bones[bone].span)
+  on_slab = try squared_length(scene.places, survey.bones[bone].ends)
   on_slab.times(try squared_scale(survey, scene.places))
 }
 
@@ -317,5 +317,5 @@ fn sum_of(survey: Survey, scene: Scene, bones: [BoneId]) -> Sum? {
 // The square of the true length of one unit of the known positions.
 pub fn squared_scale(survey: Survey, places: Places) -> Fraction? {
   measured = (try survey.scale).measured else return Fraction.whole(1)
-  measured.length.times(measured.length).over(try squared_length(places, measured.span))
+  measured.length.times(measured.length).over(try squared_length(places, measured.ends))
 }

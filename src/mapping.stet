@@ -300,8 +300,8 @@ pub proof fn lands_at_one_place(mapping: Mapping, click: Point, place: Point, ot
   claim mapping.takes(click, other) == place.is_at(other)
 }
 
-// `square` is the square of the longest distance between two of the corners.
-pub spec fn is_squared_width(square: Rational, quad: Quad) -> Bool {
+// `square` is the square of the quad's span, the longest distance between two of its corners.
+pub spec fn is_squared_span(square: Rational, quad: Quad) -> Bool {
   (any a in quad {
     any b in quad { square == a.separation(b) }
   })
@@ -310,18 +310,18 @@ pub spec fn is_squared_width(square: Rational, quad: Quad) -> Bool {
     }
 }
 
-pub fn squared_width(quad: Quad) -> Fraction {
-  claim is_squared_width(result.value(), quad)
+pub fn squared_span(quad: Quad) -> Fraction {
+  claim is_squared_span(result.value(), quad)
 
-  var widest = quad[0].squared_distance(quad[0])
+  var longest = quad[0].squared_distance(quad[0])
   for a in quad {
     for b in quad {
       square = a.squared_distance(b)
-      if square.compare(widest) > 0 { widest = square }
+      if square.compare(longest) > 0 { longest = square }
     }
   }
 
-  widest
+  longest
 }
 
 pub fn is_thin(quad: Quad) -> Bool {

@@ -3,7 +3,7 @@ import ./fraction { Fraction }
 import ./point { Point }
 import ./survey {
   Bone, BoneId, Click, ClickId, Input, Landmark, LandmarkId, Measured, Photo, PhotoId, Problem,
-  Ratio, Scale, Span, Survey, Total, Trace,
+  Ratio, Scale, Ends, Survey, Total, Trace,
 }
 
 // A line may use a name that's declared further down, so each kind waits for the pass after those
@@ -112,9 +112,9 @@ fn Parser.add(edit self, line: Line) {
 
       length = line.fraction(number)
       if length.numerator.sign() <= 0 { fail line.problem("a length has to be more than 0") }
-      @set_scale(line, unit, Measured { span: @span(line, from, to), length })
+      @set_scale(line, unit, Measured { ends: @ends(line, from, to), length })
     }
-    (:bone, [name, from, to]) => @add_bone(line, name, @span(line, from, to))
+    (:bone, [name, from, to]) => @add_bone(line, name, @ends(line, from, to))
     (:total, [name, _, _, ..]) => @add_total(line, name, line.operands[1..])
     (:ratio, [above, below]) => {
       ratio = Ratio { above: @bone(line, above), below: @bone(line, below) }
@@ -156,9 +156,9 @@ fn Parser.add_trace(edit self, line: Line, name: Text, take pixels: List<Point>)
   @traces.push(Trace { name, photo, pixels })
 }
 
-fn Parser.add_bone(edit self, line: Line, name: Str, span: Span) {
+fn Parser.add_bone(edit self, line: Line, name: Str, ends: Ends) {
   if @bones.has(name) { fail line.problem("there's already a bone called {name}") }
-  @survey.bones.push(Bone { name, span })
+  @survey.bones.push(Bone { name, ends })
   @bones[name] = BoneId.at(@survey.bones, @survey.bones.size - 1)
 }
 
@@ -205,9 +205,9 @@ fn Parser.photo_above(self, line: Line) -> PhotoId {
   PhotoId.at(@survey.photos, @survey.photos.size - 1)
 }
 
-fn Parser.span(self, line: Line, from: Str, to: Str) -> Span {
+fn Parser.ends(self, line: Line, from: Str, to: Str) -> Ends {
   if from == to { fail line.problem("both ends are {from}") }
-  Span { from: @landmark(line, from), to: @landmark(line, to) }
+  Ends { from: @landmark(line, from), to: @landmark(line, to) }
 }
 
 fn Parser.landmark(self, line: Line, name: Str) -> LandmarkId {

@@ -3,7 +3,7 @@ part proofs/report
 
 import ./chain { Frame, Layout, lay_out, pixels_of, quad_in_photo }
 import ./checks { Check, checks_for }
-import ./figures { Figure, Kind, check_scale, square_of_span, squared_length }
+import ./figures { Figure, Kind, check_scale, square_between, squared_length }
 import ./findings { Finding, Style, findings_for }
 import ./mapping { has_three_nearly_in_line, is_thin }
 import ./page { Page, Row, Sizes, Table }
@@ -129,7 +129,7 @@ spec fn is_suspect(frame: Frame, survey: Survey, layout: Layout) -> Bool {
 
 spec fn has_empty_bone(survey: Survey, layout: Layout) -> Bool {
   any bone in survey.bones {
-    square_of_span(layout.places.items, bone.span) is some(square) and square.above == 0
+    square_between(layout.places.items, bone.ends) is some(square) and square.above == 0
   }
 }
 
@@ -329,7 +329,7 @@ fn Writer.empty_bone_flags(self) -> List<Text> {
 
   var flags = List<Text>()
   for bone in @survey.bones {
-    if squared_length(@layout.places, bone.span) is some(square) and square.is_zero() {
+    if squared_length(@layout.places, bone.ends) is some(square) and square.is_zero() {
       flags.push("Both ends of {bone.name} are at the same place.")
     }
   }

@@ -279,11 +279,11 @@ fn move_in(fresh: Scene, figure: Figure, start: Reading?, survey: Survey, click:
   move = move_between(before, now, click)
   prove every layout: Layout {
     if figure.has_value(survey, layout.state(survey), before.value) {
-      spans(move, figure, survey, layout, fresh.state())
+      covers_state(move, figure, survey, layout, fresh.state())
     }
   } by {
     if now is some(end) {
-      distance_spans(move, figure, survey, layout, fresh.state(), before.value, end.value)
+      distance_covers_state(move, figure, survey, layout, fresh.state(), before.value, end.value)
     }
   }
 

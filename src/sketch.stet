@@ -63,9 +63,9 @@ pub spec fn are_the_points(points: [Mark], survey: Survey, layout: Layout) -> Bo
 
 pub spec fn Segment.is_of(self, bone: Bone, layout: Layout) -> Bool {
   @name == bone.name
-    and layout.places.items.get(Int(bone.span.from)) is some(some(from))
+    and layout.places.items.get(Int(bone.ends.from)) is some(some(from))
     and from == @from
-    and layout.places.items.get(Int(bone.span.to)) is some(some(to))
+    and layout.places.items.get(Int(bone.ends.to)) is some(some(to))
     and to == @to
 }
 
@@ -142,7 +142,7 @@ fn bones_of(survey: Survey, layout: Layout) -> List<Segment> {
 
   var bones = List<Segment>()
   for bone in survey.bones {
-    if layout.places[bone.span.from] is some(from) and layout.places[bone.span.to] is some(to) {
+    if layout.places[bone.ends.from] is some(from) and layout.places[bone.ends.to] is some(to) {
       bones.push(Segment { name: bone.name, from, to })
     }
   }

@@ -26,14 +26,14 @@ pub data Landmark { name: Text, known: Point? = none }
 pub data Photo { name: Text, line: Int, clicks: List<ClickId> = [] }
 pub data Click { photo: PhotoId, landmark: LandmarkId, pixel: Point }
 pub data Trace { name: Text, photo: PhotoId, pixels: List<Point> }
-pub data Span { from: LandmarkId, to: LandmarkId }
-pub data Bone { name: Text, span: Span }
+pub data Ends { from: LandmarkId, to: LandmarkId }
+pub data Bone { name: Text, ends: Ends }
 pub data Total { name: Text, bones: List<BoneId> }
 pub data Ratio { above: BoneId, below: BoneId }
 
 // The known length. Without `measured`, it's the known positions themselves that are in `unit`.
 pub data Scale { unit: Text, line: Int, measured: Measured? = none }
-pub data Measured { span: Span, length: Fraction }
+pub data Measured { ends: Ends, length: Fraction }
 
 // Why a survey is refused, in words for the user.
 pub data Problem { line: Int?, message: Text }

@@ -12,7 +12,7 @@ spec fn Check.comes_from(self, gap: Point?, spread: Spread) -> Bool {
 
 proof fn check_is_true(check: Check, spread: Spread, survey: Survey, layout: Layout) {
   require check.comes_from(layout.state(survey).gap(survey, check.click), spread)
-  require is_width_at(survey, layout, check.click, check.squared_width.value())
+  require is_span_at(survey, layout, check.click, check.squared_span.value())
   require spread.largest.is_true_of(:gap(check.click), survey, layout)
   require if spread.largest.limit() is some(limit) {
     spread.total is some(total) and limit.is_at_most(total.value())

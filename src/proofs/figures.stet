@@ -1,17 +1,17 @@
 part of figures
 
-spec fn reaches_span(reach: Reach, span: Span) -> Bool {
-  reach.has(:place(Int(span.from))) or reach.has(:place(Int(span.to)))
+spec fn reaches_an_end(reach: Reach, ends: Ends) -> Bool {
+  reach.has(:place(Int(ends.from))) or reach.has(:place(Int(ends.to)))
 }
 
 spec fn reaches_bone(reach: Reach, survey: Survey, id: BoneId) -> Bool {
-  survey.bones.get(Int(id)) is some(bone) and reaches_span(reach, bone.span)
+  survey.bones.get(Int(id)) is some(bone) and reaches_an_end(reach, bone.ends)
 }
 
 spec fn reaches_scale(reach: Reach, survey: Survey) -> Bool {
   survey.scale is some(scale)
     and scale.measured is some(measured)
-    and reaches_span(reach, measured.span)
+    and reaches_an_end(reach, measured.ends)
 }
 
 spec fn Figure.is_reached(self, survey: Survey, reach: Reach) -> Bool {
@@ -99,10 +99,10 @@ proof fn figures_are_equal(
 
   claim in_a.equals(in_b)
 
-  prove every span: Span {
-    are_equal(square_of_span(a.places, span), square_of_span(b.places, span))
+  prove every ends: Ends {
+    are_equal(square_between(a.places, ends), square_between(b.places, ends))
   } by {
-    (from, to) = (Int(span.from), Int(span.to))
+    (from, to) = (Int(ends.from), Int(ends.to))
     if (a.place(from), a.place(to), b.place(from), b.place(to))
         is (some(p), some(q), some(r), some(s)) {
       same_places_are_as_far_apart(p, q, r, s)

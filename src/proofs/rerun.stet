@@ -1,6 +1,12 @@
 part of rerun
 
-spec fn spans(move: Move, figure: Figure, survey: Survey, layout: Layout, state: State?) -> Bool {
+spec fn covers_state(
+  move: Move,
+  figure: Figure,
+  survey: Survey,
+  layout: Layout,
+  state: State?,
+) -> Bool {
   opaque
   (some(limit), some(moved)) = (move.limit(), state) else return true
   stays_within(figure, survey, layout.state(survey), moved, limit)
@@ -17,11 +23,13 @@ spec fn has_rerun(
   opaque
   (if move is :unbounded(click) { may_be_lost(figure, survey, layout, click) })
     and (every slip: Slip {
-      spans(move, figure, survey, layout, slip.outcome(survey, layout))
+      covers_state(move, figure, survey, layout, slip.outcome(survey, layout))
     })
     and every slip in slips {
       every state: State {
-        if is_fresh_outcome(state, slip, survey) { spans(move, figure, survey, layout, state) }
+        if is_fresh_outcome(state, slip, survey) {
+          covers_state(move, figure, survey, layout, state)
+        }
       }
     }
 }
@@ -32,7 +40,7 @@ proof fn kept_move_is_a_start(move: Move, figure: Figure, survey: Survey, layout
   claim has_rerun(move, figure, survey, layout, [])
 }
 
-proof fn larger_move_spans(
+proof fn larger_move_covers_state(
   small: Move,
   large: Move,
   figure: Figure,
@@ -42,7 +50,9 @@ proof fn larger_move_spans(
   require small.is_at_most(large)
 
   claim every state: State? {
-    if spans(small, figure, survey, layout, state) { spans(large, figure, survey, layout, state) }
+    if covers_state(small, figure, survey, layout, state) {
+      covers_state(large, figure, survey, layout, state)
+    }
   } by {
     if small.limit() is some(low) and large.limit() is some(high) and state is some(moved) {
       stays_within_more(figure, survey, layout.state(survey), moved, low, high)
@@ -60,11 +70,11 @@ spec fn is_move_to(
   state: State,
   click: ClickId,
 ) -> Bool {
-  spans(move, figure, survey, layout, state)
+  covers_state(move, figure, survey, layout, state)
     and if move is :unbounded(named) { named == click and figure.has_value(survey, state, none) }
 }
 
-proof fn distance_spans(
+proof fn distance_covers_state(
   move: Move,
   figure: Figure,
   survey: Survey,
@@ -78,7 +88,7 @@ proof fn distance_spans(
   require move.limit() is some(limit)
     and (not are_alike(start, end) or is_within(start, end, limit))
 
-  claim spans(move, figure, survey, layout, state)
+  claim covers_state(move, figure, survey, layout, state)
 
   if move.limit() is some(limit) {
     one_pair_is_enough(figure, survey, layout.state(survey), state, start, end, limit)
@@ -109,7 +119,7 @@ spec fn widens(
 ) -> Bool {
   opaque
   before.is_at_most(move) and every state: State {
-    if is_fresh_outcome(state, slip, survey) { spans(move, figure, survey, layout, state) }
+    if is_fresh_outcome(state, slip, survey) { covers_state(move, figure, survey, layout, state) }
   }
 }
 
@@ -167,7 +177,7 @@ proof fn places_settle_the_move(
     }
   }
 
-  larger_move_spans(found, after, figure, survey, layout)
+  larger_move_covers_state(found, after, figure, survey, layout)
 }
 
 proof fn one_more_run(
@@ -185,7 +195,7 @@ proof fn one_more_run(
 
   claim has_rerun(after, figure, survey, layout, tried + [slip])
 
-  larger_move_spans(before, after, figure, survey, layout)
+  larger_move_covers_state(before, after, figure, survey, layout)
 }
 
 proof fn only_places_matter(
