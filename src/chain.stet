@@ -21,16 +21,17 @@ import ./survey { ClickId, LandmarkId, PhotoId, Problem, Survey }
 // Where each landmark is on the slab, if anything has placed it.
 pub type Places = SideTable<LandmarkId, Point?>
 
-// A solved photo. Each of its clicks is in exactly one of the four groups.
+// A solved photo. Each of its clicks is in just one of `corners`, `checks`, `measured` and
+// `missed`. A further reference is in `checks` even if it's clicked beyond the horizon.
 pub data Frame {
   photo: PhotoId,
   mapping: Mapping,
   candidates: List<Candidate>,
-  four: Four,                          // Where the corners are among the candidates.
-  corners: [ClickId; 4],               // The references that define the mapping.
-  checks: List<ClickId>,               // Any further references.
-  measured: List<ClickId> = [],        // The clicks that placed a landmark.
-  beyond_horizon: List<ClickId> = [],  // Those that would have, if they were on the slab.
+  four: Four,                    // Where the corners are among the candidates.
+  corners: [ClickId; 4],         // The references that define the mapping.
+  checks: List<ClickId>,         // Any further references.
+  measured: List<ClickId> = [],  // The clicks that placed a landmark.
+  missed: List<ClickId> = [],    // Those that would have, but for the horizon.
 }
 
 // The frames and steps are in the order they were solved, so each depends only on earlier ones.
@@ -38,8 +39,9 @@ pub data Layout {
   frames: List<Frame>,
   steps: List<Step>,
   places: Places,
-  placed_by: SideTable<LandmarkId, PhotoId?>,    // None for a known landmark.
-  missed: SideTable<LandmarkId, List<ClickId>>,  // Its clicks that were beyond the horizon.
+  placed_by: SideTable<LandmarkId, PhotoId?>,  // None for a known landmark.
+  // The clicks that the horizon kept from placing it.
+  missed: SideTable<LandmarkId, List<ClickId>>,
 }
 
 // The frame's mapping takes this click exactly to its landmark's place.
@@ -119,12 +121,12 @@ pub spec fn Layout.solves_each_photo_once(self, survey: Survey) -> Bool {
   }
 }
 
-// The frame's groups have all its photo's clicks, and no others.
+// The frame lists all its photo's clicks, and no others.
 pub spec fn Frame.has_its_own_clicks(self, survey: Survey) -> Bool {
   opaque
   every id: ClickId {
     (survey.photo_of(id) == Int(@photo))
-      == (@corners.has(id) or @checks.has(id) or @measured.has(id) or @beyond_horizon.has(id))
+      == (@corners.has(id) or @checks.has(id) or @measured.has(id) or @missed.has(id))
   }
 }
 
@@ -135,9 +137,9 @@ pub spec fn Frame.is_on_slab(self, survey: Survey, id: ClickId) -> Bool {
 // Only the horizon keeps a click from giving its landmark a place.
 pub spec fn Frame.places_all_it_can(self, survey: Survey, places: Places) -> Bool {
   opaque
-  (every id in @beyond_horizon { not @is_on_slab(survey, id) }) and every id: ClickId {
+  (every id in @missed { not @is_on_slab(survey, id) }) and every id: ClickId {
     if survey.photo_of(id) == Int(@photo) {
-      @beyond_horizon.has(id) or place_of(survey, places, id) is not none
+      @missed.has(id) or place_of(survey, places, id) is not none
     }
   }
 }
@@ -192,7 +194,7 @@ spec fn Layout.has_every_step(self, survey: Survey) -> Bool {
 spec fn Frame.has_its_steps(self, survey: Survey, layout: Layout) -> Bool {
   opaque
   layout.steps.has(:solve(@photo, @corners))
-    and (every id in @beyond_horizon {
+    and (every id in @missed {
       layout.missed.items.get(survey.landmark_of(id)) is some(missed) and missed.has(id)
     })
     and every id in @measured {
@@ -393,7 +395,7 @@ fn Layout.finish(edit self, survey: Survey, take solved: Frame) {
   proved require solved.has_none_in_line(survey, @places),
     solved.has_the_references(survey, @places)
   proved require every id in solved.corners { solved.fits(survey, @places, id) }
-  proved require solved.measured.is_empty(), solved.beyond_horizon.is_empty()
+  proved require solved.measured.is_empty(), solved.missed.is_empty()
 
   claim @is_sound(survey)
   claim @frames.last() is some(added)
@@ -414,12 +416,10 @@ fn Layout.finish(edit self, survey: Survey, take solved: Frame) {
       clicks.has(each) and frame.fits(survey, @places, each)
     }
 
-    invariant every each in frame.beyond_horizon {
-      clicks.has(each) and not frame.is_on_slab(survey, each)
-    }
+    invariant every each in frame.missed { clicks.has(each) and not frame.is_on_slab(survey, each) }
 
     invariant every each in clicks[..done] {
-      frame.beyond_horizon.has(each)
+      frame.missed.has(each)
         or frame.measured.has(each)
         or place_of(survey, old @places, each) is not none
     }
@@ -454,7 +454,7 @@ fn Layout.measure(edit self, survey: Survey, edit frame: Frame, id: ClickId) {
     proof place_is_recorded(old self, self, survey, old frame, frame, id)
   } else {
     @missed[click.landmark].push(id)
-    frame.beyond_horizon.push(id)
+    frame.missed.push(id)
     proof miss_is_recorded(old self, self, survey, old frame, frame, id)
   }
 }

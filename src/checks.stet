@@ -117,12 +117,14 @@ fn Check.new(click: ClickId, gap: Point?, spread: Spread, span: Fraction) -> Che
   Check {
     click,
     squared_gap: offset.squared_distance(Point.whole(0, 0)),
-    allowed: spread.total.map(with_margin),
+    allowed: spread.combined.map(with_margin),
     squared_span: span,
   }
 }
 
-fn with_margin(total: Fraction) -> Fraction { total.times(Fraction.whole(margin_for_compounding)) }
+fn with_margin(combined: Fraction) -> Fraction {
+  combined.times(Fraction.whole(margin_for_compounding))
+}
 
 pub fn Check.verdict(self) -> Verdict {
   claim (result == :agrees)

@@ -66,7 +66,7 @@ pub spec fn are_the_candidates(
 pub spec fn tries_the_rest(frame: Frame, survey: Survey, earlier: [Frame]) -> Bool {
   opaque
   every id: ClickId {
-    (frame.measured.has(id) or frame.beyond_horizon.has(id))
+    (frame.measured.has(id) or frame.missed.has(id))
       == (survey.photo_of(id) == Int(frame.photo)
         and not is_reference(survey, earlier, survey.landmark_of(id)))
   }
@@ -102,7 +102,7 @@ pub spec fn lands_as_listed(
   places: Places,
   mapping: Mapping,
 ) -> Bool {
-  (every id in frame.beyond_horizon { landing(survey, mapping, id) is none })
+  (every id in frame.missed { landing(survey, mapping, id) is none })
     and every id in frame.measured {
       landing(survey, mapping, id) is not none
         and place_of(survey, places, id) == landing(survey, mapping, id)

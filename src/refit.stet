@@ -67,7 +67,7 @@ fn refit_photo(frame: Frame, survey: Survey, take before: Places) -> Places? {
   prove quad_in_photo(survey, corners) == in_photo
     and quad_on_slab(survey, places, corners) == on_slab
   prove solution(in_photo, on_slab) == mapping
-  tried = frame.measured + frame.beyond_horizon
+  tried = frame.measured + frame.missed
   for done, id in tried {
     invariant are_measured(tried[..done], frame, survey, mapping, old before, places)
 

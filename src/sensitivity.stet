@@ -28,7 +28,7 @@ pub type Move =
 
 pub data Spread {
   largest: Move,
-  total: Fraction?,  // Each click's largest move, added up. None if one is unbounded.
+  combined: Fraction?,  // Each click's largest move, added up. None if one is unbounded.
 }
 
 // Follows one figure as the clicks move.
@@ -37,10 +37,10 @@ type Gauge {
   start: Reading?,
   current: Move = :still,  // The largest move from the click that's being tried.
   largest: Move = :still,
-  total: Integer = Integer.from_int(0),  // In counts of the last fine place.
+  combined: Integer = Integer.from_int(0),  // In counts of the last fine place.
 }
-  claim @total.value() >= 0
-  claim if @largest.limit() is some(limit) { limit.is_at_most(in_fine_places(@total.value())) }
+  claim @combined.value() >= 0
+  claim if @largest.limit() is some(limit) { limit.is_at_most(in_fine_places(@combined.value())) }
 
 // One click, moved to a neighboring pixel.
 pub data Slip { click: ClickId, dx: Int, dy: Int }
@@ -162,12 +162,12 @@ pub fn spreads(
   claim result.size == figures.size
     and every at, spread in result { spread.largest.is_true_of(figures[at], survey, layout) }
 
-  // The total is at least as large.
+  // The combined move is at least as large.
   claim every spread in result {
     if spread.largest.limit() is some(limit) {
-      spread.total is some(total) and limit.is_at_most(total.value())
+      spread.combined is some(combined) and limit.is_at_most(combined.value())
     } else {
-      spread.total is none
+      spread.combined is none
     }
   }
 
@@ -354,14 +354,17 @@ fn Gauge.record(edit self, survey: Survey, scene: Scene, click: ClickId) {
 fn Gauge.finish_click(edit self) {
   claim @figure == old @figure and @has_finished(old self)
 
-  if @current is :up_to(distance, _) { @total = @total.add(distance.scaled(fine_places, :ceiling)) }
+  if @current is :up_to(distance, _) {
+    @combined = @combined.add(distance.scaled(fine_places, :ceiling))
+  }
+
   @largest = larger(@largest, replace(edit @current, :still))
 }
 
 fn Gauge.spread(self) -> Spread {
   Spread {
     largest: @largest,
-    total: if @largest is :unbounded(_) { none } else { from_fine(@total) },
+    combined: if @largest is :unbounded(_) { none } else { from_fine(@combined) },
   }
 }
 

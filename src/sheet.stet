@@ -19,11 +19,12 @@ pub type Sheet {
   pub readonly squared_factor: Square,
 }
 
-// `whole` millimetres, and the root of `square` more. It's exact until it's written.
-pub data Distance { whole: Int, square: Square }
+// A distance on the page: `whole` millimetres, and the root of `square` more. It's exact until it's
+// written.
+pub data Millimetres { whole: Int, square: Square }
 
 // The distance is `whole` millimetres more than `on_slab`, magnified.
-pub spec fn Distance.is_magnified(self, whole: Int, on_slab: Rational, sheet: Sheet) -> Bool {
+pub spec fn Millimetres.is_magnified(self, whole: Int, on_slab: Rational, sheet: Sheet) -> Bool {
   @whole == whole
     and on_slab.above >= 0
     and @square.value() == on_slab.squared().times(sheet.squared_factor.value())
@@ -54,7 +55,7 @@ pub fn Sheet.new(places: [Point], is_y_up: Bool, squared_factor: Square?) -> She
 }
 
 // Returns how far the place is from the page's left, and from its top. It has to be inside the box.
-pub fn Sheet.position(self, place: Point) -> (Distance, Distance) {
+pub fn Sheet.position(self, place: Point) -> (Millimetres, Millimetres) {
   claim result.0.is_magnified(20, @offset(place).x_value(), self)
   claim result.1.is_magnified(20, @offset(place).y_value(), self)
 
@@ -82,15 +83,15 @@ pub proof fn only_y_up_turns_over(sheet: Sheet, a: Point, b: Point, c: Point) {
   moving_keeps_winding(p, q, r, sheet.corner)
 }
 
-pub fn Sheet.width(self) -> Distance {
+pub fn Sheet.width(self) -> Millimetres {
   fitted = @distance(2 * margin, @size.x())
   narrowest = Fraction.whole(least_width - 2 * margin)
-  Distance { ..fitted, square: fitted.square.max(narrowest.times(narrowest)) }
+  Millimetres { ..fitted, square: fitted.square.max(narrowest.times(narrowest)) }
 }
 
-pub fn Sheet.height(self) -> Distance { @distance(2 * margin, @size.y()) }
+pub fn Sheet.height(self) -> Millimetres { @distance(2 * margin, @size.y()) }
 
-pub fn Distance.decimal(self, digits: Size) -> Text {
+pub fn Millimetres.decimal(self, digits: Size) -> Text {
   // It's rounded once, to the nearest.
   claim count_in(result, digits) is some(count)
     and is_nearest_root(count - @whole * power(10, digits), @square.value(), power(10, digits))
@@ -98,10 +99,10 @@ pub fn Distance.decimal(self, digits: Size) -> Text {
   @square.root_decimal_plus(@whole, digits)
 }
 
-fn Sheet.distance(self, whole: Int, on_slab: Fraction) -> Distance {
+fn Sheet.distance(self, whole: Int, on_slab: Fraction) -> Millimetres {
   require not on_slab.numerator.negative
 
-  Distance { whole, square: on_slab.times(on_slab).times(@squared_factor) }
+  Millimetres { whole, square: on_slab.times(on_slab).times(@squared_factor) }
 }
 
 fn upright(place: Point, is_y_up: Bool) -> Point {

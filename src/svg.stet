@@ -4,7 +4,7 @@ import ./bar { Bar }
 import ./drawing { Drawing }
 import ./fraction { Fraction }
 import ./point { Point }
-import ./sheet { Distance, Sheet, margin }
+import ./sheet { Millimetres, Sheet, margin }
 import ./sketch { Mark, Piece, Segment }
 
 const bar_above_bottom = 10
@@ -62,9 +62,9 @@ fn Pen.label(self, label: Mark) -> Html {
 fn Pen.scale(self, scale_bar: Bar?) -> Html {
   height = @sheet.height()
   x = Fraction.whole(margin).decimal(@digits)
-  y = Distance { ..height, whole: height.whole - bar_above_bottom }.decimal(@digits)
+  y = Millimetres { ..height, whole: height.whole - bar_above_bottom }.decimal(@digits)
   bar = scale_bar else return text_at(x, y, "Shape only: no length is known.")
-  end = Distance { whole: margin, square: bar.length.times(bar.length) }.decimal(@digits)
+  end = Millimetres { whole: margin, square: bar.length.times(bar.length) }.decimal(@digits)
   """
     <line x1="{x}" y1="{y}" x2="{end}" y2="{y}" stroke="black" stroke-width="0.5"/>
     {text_at(x, y, bar.label)}

@@ -205,7 +205,7 @@ proof fn solving_is_recorded(before: Layout, after: Layout, survey: Survey, fram
     misses_are_true(state, survey, before.missed.items)
   require Int(frame.photo) < survey.photos.size,
     every each in before.frames { each.photo != frame.photo }
-  require frame.measured.is_empty(), frame.beyond_horizon.is_empty()
+  require frame.measured.is_empty(), frame.missed.is_empty()
   require quad_in_photo(survey, frame.corners) is some(in_photo)
     and quad_on_slab(survey, before.places, frame.corners) is some(on_slab)
     and solution(in_photo, on_slab) == frame.mapping
@@ -268,8 +268,7 @@ proof fn miss_is_recorded(
   require after.missed.items
     == before.missed.items.with_item_at(landmark, before.missed.items[landmark] + [id])
   require after == Layout { ..before, missed: after.missed }
-  require grown == Frame { ..frame, beyond_horizon: grown.beyond_horizon },
-    grown.beyond_horizon == frame.beyond_horizon + [id]
+  require grown == Frame { ..frame, missed: grown.missed }, grown.missed == frame.missed + [id]
 
   claim after.is_recording(survey, grown)
 

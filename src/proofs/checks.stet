@@ -3,11 +3,13 @@ part of checks
 spec fn Check.comes_from(self, gap: Point?, spread: Spread) -> Bool {
   opaque
   offset = gap else return @squared_gap is none
-  @squared_gap is some(square) and square.value() == offset.squared_size() and match spread.total {
-    some(total) => @allowed is some(allowed)
-      and allowed.value() == total.value().times(Rational { above: 2, below: 1 })
-    none => @allowed is none
-  }
+  @squared_gap is some(square)
+    and square.value() == offset.squared_size()
+    and match spread.combined {
+      some(combined) => @allowed is some(allowed)
+        and allowed.value() == combined.value().times(Rational { above: 2, below: 1 })
+      none => @allowed is none
+    }
 }
 
 proof fn check_is_true(check: Check, spread: Spread, survey: Survey, layout: Layout) {
@@ -15,9 +17,9 @@ proof fn check_is_true(check: Check, spread: Spread, survey: Survey, layout: Lay
   require is_span_at(survey, layout, check.click, check.squared_span.value())
   require spread.largest.is_true_of(:gap(check.click), survey, layout)
   require if spread.largest.limit() is some(limit) {
-    spread.total is some(total) and limit.is_at_most(total.value())
+    spread.combined is some(combined) and limit.is_at_most(combined.value())
   } else {
-    spread.total is none
+    spread.combined is none
   }
 
   claim check.is_true_of(survey, layout)

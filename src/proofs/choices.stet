@@ -38,8 +38,8 @@ spec fn Layout.has_tried(
   if before.places.items[landmark] is not none { return self == before and frame == earlier }
   if landed is none {
     return self == Layout { ..before, missed: @missed }
-      and frame == Frame { ..earlier, beyond_horizon: frame.beyond_horizon }
-      and frame.beyond_horizon == earlier.beyond_horizon + [id]
+      and frame == Frame { ..earlier, missed: frame.missed }
+      and frame.missed == earlier.missed + [id]
   }
 
   @places.items == before.places.items.with_item_at(landmark, landed)
@@ -61,10 +61,10 @@ spec fn Layout.has_measured(
   solved: Frame,
 ) -> Bool {
   opaque
-  frame == Frame { ..solved, measured: frame.measured, beyond_horizon: frame.beyond_horizon }
+  frame == Frame { ..solved, measured: frame.measured, missed: frame.missed }
     and lands_as_listed(frame, survey, @places, frame.mapping)
     and (every id in frame.measured { place_of(survey, before.places, id) is none })
-    and (every id in frame.beyond_horizon { place_of(survey, before.places, id) is none })
+    and (every id in frame.missed { place_of(survey, before.places, id) is none })
     and keeps_places(before.places, @places)
     and (every at, place in @places.items {
       place == before.places.items[at] or frame.measures(survey, at)
@@ -257,9 +257,7 @@ proof fn replayed_frame_stands(
     places.items == state.places
   require frame.has_its_steps(survey, layout), frame.four.corners(frame.candidates) == frame.corners
   require every id: ClickId {
-    if frame.measured.has(id) or frame.beyond_horizon.has(id) {
-      survey.photo_of(id) == Int(frame.photo)
-    }
+    if frame.measured.has(id) or frame.missed.has(id) { survey.photo_of(id) == Int(frame.photo) }
   }
 
   require every step in layout.steps {
@@ -284,7 +282,7 @@ proof fn replayed_frame_stands(
       }
     }
 
-    prove every id in frame.beyond_horizon { landing(slipped, mapping, id) is none }
+    prove every id in frame.missed { landing(slipped, mapping, id) is none }
     prove every id in frame.measured {
       landing(slipped, mapping, id) is not none
         and place_of(slipped, places, id) == landing(slipped, mapping, id)

@@ -92,8 +92,7 @@ proof fn frames_agree(
   same_four(our, survey, earlier, here, there)
   best_is_unique(our.four, their.four, survey, there, our.candidates)
   prove every id: ClickId {
-    (our.measured.has(id) or our.beyond_horizon.has(id))
-      == (their.measured.has(id) or their.beyond_horizon.has(id))
+    (our.measured.has(id) or our.missed.has(id)) == (their.measured.has(id) or their.missed.has(id))
   } by {
     prove tries_the_rest(our, survey, earlier) and tries_the_rest(their, survey, earlier)
   }

@@ -15,9 +15,9 @@ spec fn is_lone(survey: Survey, id: ClickId) -> Bool {
 }
 
 spec fn tries_each_landmark_once(frame: Frame, survey: Survey) -> Bool {
-  (every id in frame.measured { not frame.beyond_horizon.has(id) })
-    and every a in frame.measured + frame.beyond_horizon {
-      every b in frame.measured + frame.beyond_horizon {
+  (every id in frame.measured { not frame.missed.has(id) })
+    and every a in frame.measured + frame.missed {
+      every b in frame.measured + frame.missed {
         a == b or survey.landmark_of(a) != survey.landmark_of(b)
       }
     }
@@ -66,7 +66,7 @@ spec fn is_refit_by(
   four.is_best(survey, before, frame.candidates)
     and four.corners(frame.candidates) is some(corners)
     and mapping_for(survey, before, corners) is some(mapping)
-    and are_measured(frame.measured + frame.beyond_horizon, frame, survey, mapping, before, after)
+    and are_measured(frame.measured + frame.missed, frame, survey, mapping, before, after)
 }
 
 spec fn are_refitted(layout: Layout, count: Int, survey: Survey, places: Places) -> Bool {
@@ -158,11 +158,9 @@ proof fn refit_can_start(survey: Survey, layout: Layout, slip: Slip, slipped: Su
   }
 
   prove every at, frame in layout.frames { tries_each_landmark_once(frame, slipped) } by {
-    prove every id in frame.measured { not frame.beyond_horizon.has(id) }
+    prove every id in frame.measured { not frame.missed.has(id) }
     prove follows(frame, slipped, layout.frames[..at])
-    prove every id in frame.measured + frame.beyond_horizon {
-      slipped.photo_of(id) == Int(frame.photo)
-    }
+    prove every id in frame.measured + frame.missed { slipped.photo_of(id) == Int(frame.photo) }
   }
 }
 
@@ -291,7 +289,7 @@ proof fn places_keep_pace(
     tries_the_rest(our, survey, theirs),
     tries_the_rest(their, survey, theirs)
   require lands_as_listed(their, survey, there, mapping)
-  require are_measured(our.measured + our.beyond_horizon, our, survey, mapping, before, after)
+  require are_measured(our.measured + our.missed, our, survey, mapping, before, after)
 
   claim keep_pace(survey, ours + [our], here, theirs + [their], there, after)
 
@@ -393,9 +391,7 @@ proof fn unreached_photo_is_kept(
 
   (frame, earlier) = (layout.frames[at], layout.frames[..at])
   candidates_are_its_own(frame, survey, earlier)
-  prove every id in frame.measured + frame.beyond_horizon {
-    survey.photo_of(id) == Int(frame.photo)
-  }
+  prove every id in frame.measured + frame.missed { survey.photo_of(id) == Int(frame.photo) }
 
   prove every fresh: Layout {
     if is_whole_run(fresh, slipped) { is_refit(frame, slipped, places, places) }
@@ -439,7 +435,7 @@ proof fn same_inputs_need_no_refit(
   places: Places,
 ) {
   require stands(frame, a, here), frame.four.corners(frame.candidates) == frame.corners
-  require every id in frame.measured + frame.beyond_horizon {
+  require every id in frame.measured + frame.missed {
     a.clicks.get(Int(id)) == b.clicks.get(Int(id))
   }
 
