@@ -7,12 +7,12 @@ import ./figures { Figure }
 import ./fraction { Fraction, Rational, order_is_transitive }
 import ./lookout { Lookout }
 import ./mapping { is_squared_span, squared_span }
+import ./moves { can_be_lost, no_slip_exceeds, no_slip_exceeds_more, stays_within }
 import ./point { Point }
 import ./reading { is_within }
 import ./scene { Scene }
-import ./sensitivity {
-  Slip, Spread, can_be_lost, no_slip_exceeds, no_slip_exceeds_more, spreads, stays_within,
-}
+import ./sensitivity { Spread, spreads_for }
+import ./slips { Slip }
 import ./survey { ClickId, Survey }
 
 // Clicks that are off together move a gap by more than their separate moves add up to, since
@@ -89,7 +89,7 @@ pub fn checks_for(survey: Survey, layout: Layout) -> List<Check> {
 
   // An allowance is worked out with the fours kept.
   var no_lookout: Lookout? = none
-  found = spreads(survey, layout, clicks.map(click => Figure.gap(click)), edit no_lookout)
+  found = spreads_for(survey, layout, clicks.map(click => Figure.gap(click)), edit no_lookout)
   checks = List.filled_by(clicks.size, at => {
     click = clicks[at]
     Check(click, scene.gap(survey, click), found[at], squared_span_at(survey, layout, click))

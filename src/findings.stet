@@ -5,10 +5,10 @@ import big { power }
 import ./chain { Layout }
 import ./figures { Figure, Kind, Value, figures_for }
 import ./fraction { Fraction, Rational, count_in }
+import ./moves { Move }
 import ./page { Row }
-import ./rerun { may_be_lost, move_holds, moves, no_run_exceeds, no_run_exceeds_more }
+import ./rerun { may_be_lost, move_holds, moves_for, no_run_exceeds, no_run_exceeds_more }
 import ./scene { Scene }
-import ./sensitivity { Move }
 import ./sum { Roots, Sum }
 import ./survey { ClickId, Survey }
 
@@ -115,7 +115,7 @@ pub fn findings_for(survey: Survey, layout: Layout) -> List<Finding> {
 
   figures = figures_for(survey)
   scene = Scene(survey, layout)
-  found = moves(survey, layout, figures)
+  found = moves_for(survey, layout, figures)
   findings = List.filled_by(figures.size, at => Finding {
     figure: figures[at],
     value: figures[at].value(survey, scene),

@@ -6,7 +6,7 @@ import ./chain { Frame, Layout, Places, is_filled, pixels_in, replay_can_start, 
 import ./four { Candidate, Four, rivals_of, usable_fours_have_area }
 import ./plan { is_run, runs_agree }
 import ./scene { Reach, Scene }
-import ./sensitivity { Slip, slip_moves_one_pixel }
+import ./slips { Slip, slip_moves_one_pixel }
 import ./step { State }
 import ./survey { ClickId, Survey }
 

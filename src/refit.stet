@@ -12,7 +12,7 @@ import ./plan {
   landing, lands_as_listed, mapping_for, only_adds_measured, placer, references_among, same_four,
   stands, tries_the_rest, turns_ignore_pixels,
 }
-import ./sensitivity { Slip, slip_moves_one_pixel }
+import ./slips { Slip, slip_moves_one_pixel }
 import ./step { solution }
 import ./survey { ClickId, Survey }
 

@@ -5,14 +5,16 @@ import ./chain { Layout, Places, lay_out }
 import ./figures { Figure, Value, check_scale }
 import ./fraction { Rational }
 import ./lookout { Lookout, is_harmless }
+import ./moves {
+  Move, larger, move_between, one_pair_is_enough, reading_of, stays_within, stays_within_more,
+  value_of,
+}
 import ./plan { is_run }
 import ./reading { Reading, are_alike, is_within }
 import ./refit { refit }
 import ./scene { Scene }
-import ./sensitivity {
-  Move, Slip, larger, move_between, one_pair_is_enough, reading_of, slip_moves_one_pixel, spreads,
-  stays_within, stays_within_more, value_of,
-}
+import ./sensitivity { spreads_for }
+import ./slips { Slip, slip_moves_one_pixel }
 import ./step { State }
 import ./survey { ClickId, Survey }
 
@@ -69,7 +71,7 @@ pub spec fn move_holds(move: Move, figure: Figure, survey: Survey, layout: Layou
   move.limit() is some(limit) and no_run_exceeds(figure, survey, layout, limit)
 }
 
-pub fn moves(survey: Survey, layout: Layout, figures: [Figure]) -> List<Move> {
+pub fn moves_for(survey: Survey, layout: Layout, figures: [Figure]) -> List<Move> {
   proved require survey.is_linked(), layout.can_be_replayed(survey)
   proved require every figure in figures { figure is not :gap(_) }
 
@@ -78,8 +80,8 @@ pub fn moves(survey: Survey, layout: Layout, figures: [Figure]) -> List<Move> {
     and every at, move in result { move_holds(move, figures[at], survey, layout) }
 
   var watching: Lookout? = Lookout(survey, layout)
-  kept = spreads(survey, layout, figures, edit watching)
-  lookout = watching else panic("`spreads` keeps its lookout")
+  kept = spreads_for(survey, layout, figures, edit watching)
+  lookout = watching else panic("`spreads_for` keeps its lookout")
   var found = kept.map(spread => spread.largest)
   prove every at, move in found { has_rerun(move, figures[at], survey, layout, []) } by {
     kept_move_is_a_start(move, figures[at], survey, layout)

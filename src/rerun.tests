@@ -7,7 +7,7 @@ import ./survey { ClickId, LandmarkId }
 fn move_of_z(text: Str) -> Text {
   survey = parse(text).survey
   z = survey.landmarks.find_where(landmark => landmark.name == "z") else panic("there's no z")
-  match moves(survey, lay_out(survey), [:place(LandmarkId.at(survey.landmarks, z))])[0] {
+  match moves_for(survey, lay_out(survey), [:place(LandmarkId.at(survey.landmarks, z))])[0] {
     :still => "still"
     :up_to(distance, click) => "{distance.decimal(3)} {survey.click_label(click)}"
     :unbounded(click) => "unbounded {survey.click_label(click)}"

@@ -3,28 +3,20 @@
 part proofs/sensitivity
 
 import big { Integer, power }
-import ./chain { Layout, pixels_in }
+import ./chain { Layout }
 import ./figures { Figure, Value }
 import ./fraction { Fraction, Rational }
 import ./lookout { Lookout, is_harmless, is_shown_in }
-import ./plan { have_the_same_clicks }
-import ./point { Point }
-import ./reading {
-  Reading, are_alike, equal_values_are_within, fine_places, from_fine, is_within,
-  larger_limit_holds,
+import ./moves {
+  Move, larger, larger_move_covers, move_between, one_pair_is_enough, reading_of, stays_within,
+  value_of,
 }
+import ./point { Point }
+import ./reading { Reading, are_alike, equal_values_are_within, fine_places, from_fine, is_within }
 import ./scene { Reach, Scene, reach_leaves_nothing_out }
+import ./slips { Neighbor, Slip, neighbors, no_neighbor_is_missing, slip_to }
 import ./step { State, solved_state_is_kept }
-import ./survey { Click, ClickId, Survey }
-
-const neighbors = [(-1, -1), (0, -1), (1, -1), (-1, 0), (1, 0), (-1, 1), (0, 1), (1, 1)]
-
-pub type Distance = Fraction where not it.numerator.negative
-
-pub type Move =
-  | still  // No click moves the figure.
-  | up_to(distance: Distance, click: ClickId)  // This click moves it the furthest.
-  | unbounded(click: ClickId)  // With this click a pixel off, the figure has no value at all.
+import ./survey { ClickId, Survey }
 
 pub data Spread {
   largest: Move,
@@ -42,110 +34,9 @@ type Gauge {
   claim @combined.value() >= 0
   claim if @largest.limit() is some(limit) { limit.is_at_most(in_fine_places(@combined.value())) }
 
-// One click, moved to a neighboring pixel.
-pub data Slip { click: ClickId, dx: Int, dy: Int }
-  where -1 <= dx <= 1 and -1 <= dy <= 1 and (dx != 0 or dy != 0)
-
-pub spec fn Slip.pixel(self, survey: Survey) -> Point? {
-  opaque
-  (try survey.clicks.get(Int(@click))).pixel.minus(Point.whole(@dx, @dy))
-}
-
-// `slipped` is the survey with the click moved, and nothing else changed.
-pub spec fn Slip.makes(self, survey: Survey, slipped: Survey) -> Bool {
-  opaque
-  survey.clicks.get(Int(@click)) is some(click)
-    and @pixel(survey) is some(pixel)
-    and slipped == Survey { ..survey, clicks: slipped.clicks }
-    and slipped.clicks == survey.clicks.with_item_at(Int(@click), Click { ..click, pixel })
-}
-
-// A survey can take longer to copy than a slip does to try, so one copy serves for every slip.
-pub fn Slip.apply(self, edit survey: Survey) {
-  claim @makes(old survey, survey)
-
-  survey.clicks[@click].pixel = survey.clicks[@click].pixel.minus(Point.whole(@dx, @dy))
-}
-
-pub fn Slip.undo(self, edit slipped: Survey, survey: Survey) {
-  proved require @makes(survey, slipped)
-
-  claim slipped == survey
-
-  slipped.clicks[@click].pixel = survey.clicks[@click].pixel
-}
-
-// What comes of doing all the layout's steps again, after the slip.
-pub spec fn Slip.outcome(self, survey: Survey, layout: Layout) -> State? {
-  opaque
-  layout.state(survey).with_pixel(@click, try @pixel(survey)).after_steps(survey, layout.steps)
-}
-
-pub fn Move.click(self) -> ClickId? {
-  match self {
-    :still => none
-    :up_to(_, click) | :unbounded(click) => click
-  }
-}
-
-pub spec fn Move.limit(self) -> Rational? {
-  match self {
-    :still => Rational { above: 0, below: 1 }
-    :up_to(distance, _) => distance.value()
-    :unbounded(_) => none
-  }
-}
-
-// If the figure has a value in the first state, it has one in the second, at most `limit` away.
-pub spec fn stays_within(
-  figure: Figure,
-  survey: Survey,
-  from: State,
-  to: State,
-  limit: Rational,
-) -> Bool {
-  opaque
-  every start: Value {
-    every end: Value? {
-      if figure.has_value(survey, from, start) and figure.has_value(survey, to, end) {
-        end is some(moved) and is_within(start, moved, limit)
-      }
-    }
-  }
-}
-
-pub spec fn no_slip_exceeds(
-  figure: Figure,
-  survey: Survey,
-  layout: Layout,
-  limit: Rational,
-) -> Bool {
-  opaque
-  every slip: Slip {
-    if slip.outcome(survey, layout) is some(moved) {
-      stays_within(figure, survey, layout.state(survey), moved, limit)
-    }
-  }
-}
-
-pub spec fn can_be_lost(figure: Figure, survey: Survey, layout: Layout, click: ClickId) -> Bool {
-  opaque
-  any slip: Slip {
-    slip.click == click
-      and slip.outcome(survey, layout) is some(moved)
-      and figure.has_value(survey, moved, none)
-  }
-}
-
-pub spec fn Move.is_true_of(self, figure: Figure, survey: Survey, layout: Layout) -> Bool {
-  opaque
-  if self is :unbounded(click) { return can_be_lost(figure, survey, layout, click) }
-  @limit() is some(limit) and no_slip_exceeds(figure, survey, layout, limit)
-}
-
 // Returns how far each figure can move while each photo keeps its four. One that has no value to
 // begin with is still. If there's a lookout, it's shown every slip.
-pub fn spreads(
+pub fn spreads_for(
   survey: Survey,
   layout: Layout,
   figures: [Figure],
@@ -332,16 +223,6 @@ fn finish_all(affected: [Int], edit gauges: List<Gauge>) {
   for at in affected { gauges[at].finish_click() }
 }
 
-pub fn reading_of(figure: Figure, survey: Survey, scene: Scene) -> Reading? {
-  claim figure.has_value(survey, scene.state(), value_of(result))
-
-  Reading(try figure.value(survey, scene))
-}
-
-pub fn move_between(start: Reading, now: Reading?, click: ClickId) -> Move {
-  if now is some(end) { :up_to(start.distance(end), click) } else { :unbounded(click) }
-}
-
 fn Gauge.record(edit self, survey: Survey, scene: Scene, click: ClickId) {
   claim @figure == old @figure and @has_recorded(old self, survey, scene.state(), click)
 
@@ -366,18 +247,4 @@ fn Gauge.spread(self) -> Spread {
     largest: @largest,
     combined: if @largest is :unbounded(_) { none } else { from_fine(@combined) },
   }
-}
-
-// In a tie, the earlier click is the one that's named.
-pub fn larger(earlier: Move, later: Move) -> Move {
-  claim result.is_larger_of(earlier, later)
-
-  is_larger = match (earlier, later) {
-    (:unbounded(_), _) | (_, :still) => false
-    (_, :unbounded(_)) => true
-    (:still, :up_to(distance, _)) => not distance.is_zero()
-    (:up_to(before, _), :up_to(distance, _)) => distance.compare(before) > 0
-  }
-
-  if is_larger { later } else { earlier }
 }

@@ -7,7 +7,7 @@ import ./samples { card, detail, shared_clicks, slanted, straight }
 fn moves_of(text: Str) -> List<Text> {
   survey = parse(text).survey
   var no_lookout: Lookout? = none
-  spreads(survey, lay_out(survey), figures_for(survey), edit no_lookout)
+  spreads_for(survey, lay_out(survey), figures_for(survey), edit no_lookout)
     .map(spread => match spread.largest {
       :still => "still"
       :up_to(distance, click) => "{distance.decimal(6)} {survey.name_clicked(click)}"

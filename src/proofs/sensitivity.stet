@@ -1,7 +1,5 @@
 part of sensitivity
 
-pub spec fn value_of(reading: Reading?) -> Value? { (try reading).value }
-
 spec fn in_fine_places(count: Int) -> Rational {
   Rational { above: count, below: power(10, fine_places) }
 }
@@ -18,34 +16,6 @@ spec fn follow(gauges: [Gauge], figures: [Figure]) -> Bool {
 
 spec fn follow_the_same(a: [Gauge], b: [Gauge]) -> Bool {
   a.size == b.size and every at, gauge in a { gauge.figure == b[at].figure }
-}
-
-type Neighbor = Int where 0 <= it < neighbors.size
-
-spec fn slip_to(click: ClickId, at: Neighbor) -> Slip {
-  Slip { click, dx: neighbors[at].0, dy: neighbors[at].1 }
-}
-
-pub spec fn Move.is_at_most(self, other: Move) -> Bool {
-  large = other.limit() else return true
-  @limit() is some(small) and small.is_at_most(large)
-}
-
-pub spec fn Move.is_larger_of(self, a: Move, b: Move) -> Bool {
-  opaque
-  (self == a or self == b) and a.is_at_most(self) and b.is_at_most(self)
-}
-
-spec fn Move.covers(self, figure: Figure, survey: Survey, layout: Layout, slip: Slip) -> Bool {
-  opaque
-  limit = @limit() else return true
-  moved = slip.outcome(survey, layout) else return true
-  stays_within(figure, survey, layout.state(survey), moved, limit)
-}
-
-spec fn Move.is_earned(self, figure: Figure, survey: Survey, layout: Layout) -> Bool {
-  :unbounded(click) = self else return true
-  can_be_lost(figure, survey, layout, click)
 }
 
 // The gauge has tried every slip of the first `count` clicks.
@@ -102,74 +72,6 @@ spec fn Gauge.has_finished(self, earlier: Gauge) -> Bool {
     and @largest.is_larger_of(earlier.largest, earlier.current)
 }
 
-pub proof fn stays_within_more(
-  figure: Figure,
-  survey: Survey,
-  from: State,
-  to: State,
-  small: Rational,
-  large: Rational,
-) {
-  require small.below > 0,
-    large.below > 0,
-    small.is_at_most(large),
-    stays_within(figure, survey, from, to, small)
-
-  claim stays_within(figure, survey, from, to, large)
-
-  prove every start: Value {
-    every end: Value {
-      if is_within(start, end, small) { is_within(start, end, large) }
-    }
-  } by {
-    larger_limit_holds(start, end, small, large)
-  }
-}
-
-pub proof fn no_slip_exceeds_more(
-  figure: Figure,
-  survey: Survey,
-  layout: Layout,
-  small: Rational,
-  large: Rational,
-) {
-  require small.below > 0,
-    large.below > 0,
-    small.is_at_most(large),
-    no_slip_exceeds(figure, survey, layout, small)
-
-  claim no_slip_exceeds(figure, survey, layout, large)
-
-  solved = layout.state(survey)
-  prove every moved: State {
-    if stays_within(figure, survey, solved, moved, small) {
-      stays_within(figure, survey, solved, moved, large)
-    }
-  } by {
-    stays_within_more(figure, survey, solved, moved, small, large)
-  }
-}
-
-proof fn larger_move_covers(
-  small: Move,
-  large: Move,
-  figure: Figure,
-  survey: Survey,
-  layout: Layout,
-) {
-  require small.is_at_most(large)
-
-  claim every slip: Slip {
-    if small.covers(figure, survey, layout, slip) { large.covers(figure, survey, layout, slip) }
-  } by {
-    if small.limit() is some(low)
-        and large.limit() is some(high)
-        and slip.outcome(survey, layout) is some(moved) {
-      stays_within_more(figure, survey, layout.state(survey), moved, low, high)
-    }
-  }
-}
-
 proof fn found_move_covers(
   gauge: Gauge,
   survey: Survey,
@@ -196,22 +98,6 @@ proof fn found_move_covers(
       }
     }
   }
-}
-
-pub proof fn one_pair_is_enough(
-  figure: Figure,
-  survey: Survey,
-  from: State,
-  to: State,
-  start: Value,
-  end: Value,
-  limit: Rational,
-) {
-  require figure.has_value(survey, from, start),
-    figure.has_value(survey, to, end),
-    is_within(start, end, limit)
-
-  claim stays_within(figure, survey, from, to, limit)
 }
 
 proof fn slip_is_tried(
@@ -242,10 +128,6 @@ proof fn slip_is_tried(
   }
 
   larger_move_covers(before.current, after.current, figure, survey, layout)
-}
-
-proof fn no_neighbor_is_missing(slip: Slip) {
-  claim any at: Neighbor { slip == slip_to(slip.click, at) }
 }
 
 proof fn click_is_tried(
@@ -340,20 +222,4 @@ proof fn click_is_watched(lookout: Lookout?, survey: Survey, layout: Layout, cli
   require is_watching(lookout, survey, layout, click, neighbors.size)
 
   claim has_watched(lookout, survey, layout, Int(click) + 1)
-}
-
-pub proof fn slip_moves_one_pixel(slip: Slip, survey: Survey, slipped: Survey) {
-  require slip.makes(survey, slipped)
-
-  claim have_the_same_clicks(survey, slipped) and (slipped.is_linked() or not survey.is_linked())
-  claim every id: ClickId {
-    id == slip.click or slipped.clicks.get(Int(id)) == survey.clicks.get(Int(id))
-  }
-
-  claim every layout: Layout {
-    slip.outcome(survey, layout)
-      == State { ..layout.state(survey), pixels: pixels_in(slipped) }.after_steps(
-        survey, layout.steps,
-      )
-  }
 }
