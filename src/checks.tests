@@ -83,7 +83,7 @@ test "clicks that are each within a pixel agree, up to a tenth of the span" (
   var survey =
     parse("known e 20 0\nknown g 30 10\n{card}{slanted}click e 200 0\nclick g 175 50").survey
   for at, (dx, dy) in slips {
-    survey.clicks[at].pixel = survey.clicks[at].pixel.minus(Point.whole(dx, dy))
+    survey.clicks[at].pixel = survey.clicks[at].pixel.shifted(dx, dy)
   }
 
   for check in checks_for(survey, lay_out(survey)) {

@@ -67,6 +67,16 @@ pub spec fn Point.is_offset(self, from: Point, to: Point) -> Bool {
     and @y_value().equals(to.y_value().minus(from.y_value()))
 }
 
+// Returns the point that's this many whole units further along each axis.
+pub fn Point.shifted(self, dx: Int, dy: Int) -> Point {
+  claim result.x_value() == @x_value().plus(Rational { above: dx, below: 1 })
+  claim result.y_value() == @y_value().plus(Rational { above: dy, below: 1 })
+
+  w = @vector.w
+  (x, y) = (@vector.x.add(Integer.from_int(dx).mul(w)), @vector.y.add(Integer.from_int(dy).mul(w)))
+  Point { vector: Vector { x, y, w } }
+}
+
 // Returns the point whose coordinates are this one's minus `other`'s.
 pub fn Point.minus(self, other: Point) -> Point {
   claim result.x_value() == @x_value().minus(other.x_value())

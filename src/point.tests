@@ -1,4 +1,4 @@
-import ./notation { point_at }
+import ./notation { point_at, shown }
 
 test "a point keeps its coordinates" (x: Fraction, y: Fraction) {
   expect Point(x, y).x().compare(x) == 0 and Point(x, y).y().compare(y) == 0
@@ -15,4 +15,8 @@ test "a turn is zero only exactly on the line" {
   expect turn(a, b, b) == 0
   expect turn(a, b, point_at("1/3", "1.00000000000000000000001")) == 1
   expect turn(b, a, point_at("1/3", "1.00000000000000000000001")) == -1
+}
+
+test "a point is shifted by whole units, whatever its denominator" {
+  expect shown(point_at("1/3", "-2.5").shifted(1, -1)) == "4/3 -7/2"
 }

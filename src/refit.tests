@@ -8,7 +8,7 @@ fn whole_runs_for(text: Str) -> Int {
   layout = lay_out(survey)
   var slipped = copy survey, count = 0
   for click: ClickId, _ in survey.clicks {
-    for (dx, dy) in [(-1, -1), (1, -1), (0, 1)] {
+    for (dx, dy) in [(1, 1), (-1, 1), (0, -1)] {
       slip = Slip { click, dx, dy }
       slip.apply(edit slipped)
       if refit(survey, layout, slip, slipped) is some(places) {

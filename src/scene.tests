@@ -13,7 +13,7 @@ test "moving a click gives what solving the whole survey again would" {
   var survey = chained()
   layout = lay_out(survey)
   click = ClickId.at(survey.clicks, each(0..survey.clicks.size))
-  pixel = survey.clicks[click].pixel.minus(Point.whole(2, -1))
+  pixel = survey.clicks[click].pixel.shifted(-2, 1)
   var scene = Scene(survey, layout)
   scene.move_click(survey, Reach(survey, layout.steps, click), pixel)
   survey.clicks[click].pixel = pixel

@@ -126,7 +126,7 @@ fn try_click(
       }
     }
 
-    moved = pixel.minus(Point.whole(dx, dy))
+    moved = pixel.shifted(dx, dy)
     proof reach_leaves_nothing_out(solved, scene.state(), survey, layout.steps, reach, moved)
     scene.move_click(survey, reach, moved)
     prove slip_to(id, done).outcome(survey, layout) == scene.state()

@@ -5,7 +5,7 @@ import ./point { Point }
 import ./step { State }
 import ./survey { Click, ClickId, Survey }
 
-pub const neighbors = [(-1, -1), (0, -1), (1, -1), (-1, 0), (1, 0), (-1, 1), (0, 1), (1, 1)]
+pub const neighbors = [(1, 1), (0, 1), (-1, 1), (1, 0), (-1, 0), (1, -1), (0, -1), (-1, -1)]
 
 // A position in `neighbors`.
 pub type Neighbor = Int where 0 <= it < neighbors.size
@@ -15,7 +15,7 @@ pub data Slip { click: ClickId, dx: Int, dy: Int }
 
 pub spec fn Slip.pixel(self, survey: Survey) -> Point? {
   opaque
-  (try survey.clicks.get(Int(@click))).pixel.minus(Point.whole(@dx, @dy))
+  (try survey.clicks.get(Int(@click))).pixel.shifted(@dx, @dy)
 }
 
 // `slipped` is the survey with the click moved, and nothing else changed.
@@ -41,7 +41,7 @@ pub spec fn slip_to(click: ClickId, at: Neighbor) -> Slip {
 pub fn Slip.apply(self, edit survey: Survey) {
   claim @makes(old survey, survey)
 
-  survey.clicks[@click].pixel = survey.clicks[@click].pixel.minus(Point.whole(@dx, @dy))
+  survey.clicks[@click].pixel = survey.clicks[@click].pixel.shifted(@dx, @dy)
 }
 
 pub fn Slip.undo(self, edit slipped: Survey, survey: Survey) {
