@@ -94,23 +94,20 @@ pub fn move_between(start: Reading, now: Reading?, click: ClickId) -> Move {
   if now is some(end) { :up_to(start.distance(end), click) } else { :unbounded(click) }
 }
 
-pub fn Move.click(self) -> ClickId? {
-  match self {
-    :still => none
-    :up_to(_, click) | :unbounded(click) => click
-  }
-}
+// In a tie, the click that's earlier in the survey is the one that's named.
+pub fn larger(a: Move, b: Move) -> Move {
+  claim result.is_larger_of(a, b)
 
-// In a tie, the earlier click is the one that's named.
-pub fn larger(earlier: Move, later: Move) -> Move {
-  claim result.is_larger_of(earlier, later)
-
-  is_larger = match (earlier, later) {
+  is_b = match (a, b) {
+    (:unbounded(of_a), :unbounded(of_b)) => Int(of_b) < Int(of_a)
     (:unbounded(_), _) | (_, :still) => false
     (_, :unbounded(_)) => true
     (:still, :up_to(distance, _)) => not distance.is_zero()
-    (:up_to(before, _), :up_to(distance, _)) => distance.compare(before) > 0
+    (:up_to(other, of_a), :up_to(distance, of_b)) => {
+      order = distance.compare(other)
+      order > 0 or (order == 0 and Int(of_b) < Int(of_a))
+    }
   }
 
-  if is_larger { later } else { earlier }
+  if is_b { b } else { a }
 }

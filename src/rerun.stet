@@ -218,7 +218,7 @@ fn Rerun.widened_to(
 
   @scene.places = places
   wider = List.filled_by(figures.size, at => {
-    furthest(found[at], move_in(@scene, figures[at], @starts[at], survey, slip.click))
+    larger(found[at], move_in(@scene, figures[at], @starts[at], survey, slip.click))
   })
 
   prove every at, move in wider {
@@ -290,15 +290,4 @@ fn move_in(fresh: Scene, figure: Figure, start: Reading?, survey: Survey, click:
   }
 
   move
-}
-
-// In a tie, the earlier click is the one that's named.
-fn furthest(a: Move, b: Move) -> Move {
-  claim result.is_larger_of(a, b)
-
-  if (a.click(), b.click()) is (some(first), some(second)) and Int(second) < Int(first) {
-    larger(b, a)
-  } else {
-    larger(a, b)
-  }
 }

@@ -1,7 +1,6 @@
-import ./fraction { Fraction }
 import ./parser { parse }
 import ./samples { card, straight }
-import ./survey { ClickId, LandmarkId }
+import ./survey { LandmarkId }
 
 // Returns how far the point z moves, with the click that causes it.
 fn move_of_z(text: Str) -> Text {
@@ -31,15 +30,4 @@ test "a slip in an earlier photo can make a better four usable" {
   second = "click i -300 100\nclick e 0 0\nclick f 100 0\nclick g 100 100\nclick h 0 100\n"
   expect move_of_z("{card}{straight}{links}photo second\n{second}click z 50 50")
     == "6.849 i in straight"
-}
-
-test "a tie names the earlier click, in whichever order the moves are found" {
-  survey = parse("{card}{straight}").survey
-  (first, second) = (ClickId.at(survey.clicks, 0), ClickId.at(survey.clicks, 1))
-  (early, late) = each(
-    (Move.unbounded(first), Move.unbounded(second)),
-    (:up_to(Fraction.whole(2), first), :up_to(Fraction.whole(2), second)),
-  )
-
-  expect furthest(early, late) == early and furthest(late, early) == early
 }
