@@ -4,7 +4,7 @@ part proofs/lookout
 
 import ./chain { Frame, Layout, Places, is_filled, pixels_in, replay_can_start, replay_is_a_run }
 import ./four { Candidate, Four, rivals_of, usable_fours_have_area }
-import ./plan { is_run, runs_agree }
+import ./plan { is_whole_run, runs_agree }
 import ./scene { Reach, Scene }
 import ./slips { Slip, slip_moves_one_pixel }
 import ./step { State }
@@ -22,9 +22,7 @@ pub spec fn is_harmless(slip: Slip, survey: Survey, layout: Layout) -> Bool {
   opaque
   every slipped: Survey {
     every fresh: Layout {
-      if slip.makes(survey, slipped)
-          and fresh.frames.size == survey.photos.size
-          and is_run(fresh.frames, slipped, fresh.places) {
+      if slip.makes(survey, slipped) and is_whole_run(fresh, slipped) {
         slip.outcome(survey, layout) is some(kept) and kept.places == fresh.places.items
       }
     }

@@ -2,7 +2,7 @@
 // rules leave no freedom, so claims can say what a fresh run would do without making one.
 part proofs/plan
 
-import ./chain { Frame, Places, is_reference, place_of, quad_in_photo, quad_on_slab }
+import ./chain { Frame, Layout, Places, is_reference, place_of, quad_in_photo, quad_on_slab }
 import ./four { Candidate, Four, Reference, best_is_unique, candidates_among, in_groups }
 import ./mapping { Mapping }
 import ./point { Point }
@@ -130,6 +130,11 @@ pub spec fn is_run(frames: [Frame], survey: Survey, places: Places) -> Bool {
   are_in_turn(frames, survey)
     and only_adds_measured(frames, survey, places)
     and every frame in frames { stands(frame, survey, places) }
+}
+
+// The layout is a run that has solved every photo.
+pub spec fn is_whole_run(layout: Layout, survey: Survey) -> Bool {
+  layout.frames.size == survey.photos.size and is_run(layout.frames, survey, layout.places)
 }
 
 pub proof fn runs_agree(

@@ -8,9 +8,9 @@ import ./chain {
 import ./four { Four, best_four, best_is_unique }
 import ./mapping { Mapping, solve }
 import ./plan {
-  agree_on_references, are_drawn_from, are_in_turn, follows, is_ready, is_run, known_points_stay,
-  landing, lands_as_listed, mapping_for, only_adds_measured, placer, references_among, same_four,
-  stands, tries_the_rest, turns_ignore_pixels,
+  agree_on_references, are_drawn_from, are_in_turn, follows, is_ready, is_whole_run,
+  known_points_stay, landing, lands_as_listed, mapping_for, only_adds_measured, placer,
+  references_among, same_four, stands, tries_the_rest, turns_ignore_pixels,
 }
 import ./slips { Slip, slip_moves_one_pixel }
 import ./step { solution }

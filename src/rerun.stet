@@ -9,7 +9,7 @@ import ./moves {
   Move, larger, move_between, one_pair_is_enough, reading_of, stays_within, stays_within_more,
   value_of,
 }
-import ./plan { is_run }
+import ./plan { is_whole_run }
 import ./reading { Reading, are_alike, is_within }
 import ./refit { refit }
 import ./scene { Scene }
@@ -259,9 +259,7 @@ pub fn accepted_layout(survey: Survey) -> Layout? {
   proved require survey.is_linked()
 
   claim (result is none) == (lay_out failed _ or check_scale failed _)
-  claim if result is some(layout) {
-    layout.frames.size == survey.photos.size and is_run(layout.frames, survey, layout.places)
-  }
+  claim if result is some(layout) { is_whole_run(layout, survey) }
 
   layout = lay_out(survey) catch _ { return none }
   check_scale(survey, layout.places) catch _ { return none }

@@ -113,9 +113,7 @@ proof fn slip_changes_nothing(
   replay_is_a_run(layout, survey, slipped, start, scene.places)
 
   prove every fresh: Layout {
-    if fresh.frames.size == survey.photos.size and is_run(fresh.frames, slipped, fresh.places) {
-      scene.places.items == fresh.places.items
-    }
+    if is_whole_run(fresh, slipped) { scene.places.items == fresh.places.items }
   } by {
     runs_agree(slipped, layout.frames, scene.places, fresh.frames, fresh.places)
   }

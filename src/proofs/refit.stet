@@ -1,9 +1,5 @@
 part of refit
 
-pub spec fn is_whole_run(layout: Layout, survey: Survey) -> Bool {
-  layout.frames.size == survey.photos.size and is_run(layout.frames, survey, layout.places)
-}
-
 // No other photo clicks the landmark.
 spec fn is_lone(survey: Survey, id: ClickId) -> Bool {
   opaque
