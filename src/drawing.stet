@@ -2,13 +2,13 @@
 part proofs/drawing
 
 import big { Integer }
+import ./acceptance { accept, accepted_layout }
 import ./bar { Bar }
-import ./chain { Layout, lay_out }
-import ./figures { check_scale, square_of_scale, squared_scale }
+import ./chain { Layout }
+import ./figures { square_of_scale, squared_scale }
 import ./fraction { Fraction, Rational }
 import ./mapping { Mapping, handedness_tells_direction }
 import ./point { Point, winding }
-import ./rerun { accepted_layout }
 import ./sheet { Sheet, only_y_up_turns_over }
 import ./sketch { Sketch }
 import ./survey { Problem, Scale, Survey, Trace }
@@ -74,8 +74,7 @@ pub fn draw(survey: Survey, traces: [Trace], zoom: Zoom?) -> Drawing {
 
   claim if succeeds { (result.bar is none) == (survey.scale is none) }
 
-  layout = lay_out(survey)
-  check_scale(survey, layout.places)
+  layout = accept(survey)
   sketch = Sketch(survey, layout, traces)
 
   // A photo's y runs down, as the page's does.

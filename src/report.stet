@@ -1,13 +1,13 @@
 // Solves a survey and writes up the result.
 part proofs/report
 
-import ./chain { Frame, Layout, lay_out, pixels_of, quad_in_photo }
+import ./acceptance { accept, accepted_layout }
+import ./chain { Frame, Layout, pixels_of, quad_in_photo }
 import ./checks { Check, checks_for }
-import ./figures { Figure, Kind, check_scale, square_between, squared_length }
+import ./figures { Figure, Kind, square_between, squared_length }
 import ./findings { Finding, Style, findings_for }
 import ./mapping { has_three_nearly_in_line, is_thin }
 import ./page { Page, Row, Sizes, Table }
-import ./rerun { accepted_layout }
 import ./survey { ClickId, LandmarkId, Survey, Trace }
 
 const pixel_digits = 2
@@ -202,8 +202,7 @@ pub fn report_on(survey: Survey, traces: [Trace], style: Style) -> Page {
       and result.flags == flags + for_traces
   }
 
-  layout = lay_out(survey)
-  check_scale(survey, layout.places)
+  layout = accept(survey)
   writer = Writer(survey, layout, style)
   written = writer.page()
   proof if written.sizes is some(sizes) {

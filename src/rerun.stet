@@ -1,7 +1,8 @@
 // Each figure's move, whether the photos keep their fours or the survey is solved afresh.
 part proofs/rerun
 
-import ./chain { Layout, Places, lay_out }
+import ./acceptance { accepted_layout }
+import ./chain { Layout, Places }
 import ./figures { Figure, Value, check_scale }
 import ./fraction { Rational }
 import ./lookout { Lookout, is_harmless }
@@ -9,7 +10,6 @@ import ./moves {
   Move, larger, move_between, one_pair_is_enough, reading_of, stays_within, stays_within_more,
   value_of,
 }
-import ./plan { is_whole_run }
 import ./reading { Reading, are_alike, is_within }
 import ./refit { refit }
 import ./scene { Scene }
@@ -138,22 +138,6 @@ pub proof fn next_report_is_within(
   }
 }
 
-// Whatever its totals, a survey is refused or laid out just the same, and every other figure has
-// the same value.
-pub proof fn totals_change_no_value(
-  a: Survey,
-  b: Survey,
-  layout: Layout,
-  figure: Figure,
-  value: Value?,
-) {
-  require a.differs_only_in_totals(b), a.is_linked(), b.is_linked(), figure is not :total(_)
-
-  claim accepted_layout(a) == accepted_layout(b)
-  claim figure.is_asked_for(a) == figure.is_asked_for(b)
-  claim figure.has_value(a, layout.state(a), value) == figure.has_value(b, layout.state(b), value)
-}
-
 fn Rerun.new(survey: Survey, layout: Layout, figures: [Figure]) -> Rerun {
   proved require every figure in figures { figure is not :gap(_) }
 
@@ -252,18 +236,6 @@ fn has_no_new_loss(wider: [Move], found: [Move]) -> Bool {
   }
 
   true
-}
-
-// Returns the layout that a report would be made from, or none if the survey is refused.
-pub fn accepted_layout(survey: Survey) -> Layout? {
-  proved require survey.is_linked()
-
-  claim (result is none) == (lay_out failed _ or check_scale failed _)
-  claim if result is some(layout) { is_whole_run(layout, survey) }
-
-  layout = lay_out(survey) catch _ { return none }
-  check_scale(survey, layout.places) catch _ { return none }
-  layout
 }
 
 // A figure that has no value to begin with is still.

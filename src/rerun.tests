@@ -1,3 +1,4 @@
+import ./chain { lay_out }
 import ./parser { parse }
 import ./samples { card, straight }
 import ./survey { LandmarkId }
