@@ -45,7 +45,7 @@ spec fn is_to_scale(sheet: Sheet, survey: Survey, layout: Layout, zoom: Zoom?) -
   scale = survey.scale else return sheet.is_fitted()
   times = if zoom is some(given) { given.factor.value() } else { Rational { above: 1, below: 1 } }
   millimetres_per(scale.unit) is some(millimetres)
-    and square_of_scale(survey, layout.state(survey)) is some(square)
+    and square_of_scale(survey, layout.places.items) is some(square)
     and sheet.squared_factor.value().equals(square.times(millimetres.times(times).squared()))
 }
 

@@ -38,46 +38,46 @@ pub spec fn square_between(places: [Point?], ends: Ends) -> Rational? {
   (try from).separation(try to)
 }
 
-spec fn square_of_bone(survey: Survey, state: State, bone: BoneId) -> Rational? {
-  square_between(state.places, (try survey.bones.get(Int(bone))).ends)
+spec fn square_of_bone(survey: Survey, places: [Point?], bone: BoneId) -> Rational? {
+  square_between(places, (try survey.bones.get(Int(bone))).ends)
 }
 
 spec fn quotient(above: Rational, below: Rational) -> Rational? {
   if below.above == 0 { none } else { above.over(below) }
 }
 
-pub spec fn square_of_scale(survey: Survey, state: State) -> Rational? {
+pub spec fn square_of_scale(survey: Survey, places: [Point?]) -> Rational? {
   measured = (try survey.scale).measured else return Rational { above: 1, below: 1 }
-  quotient(measured.length.value().squared(), try square_between(state.places, measured.ends))
+  quotient(measured.length.value().squared(), try square_between(places, measured.ends))
 }
 
-spec fn square_of_length(survey: Survey, state: State, bone: BoneId) -> Rational? {
-  (try square_of_bone(survey, state, bone)).times(try square_of_scale(survey, state))
+spec fn square_of_length(survey: Survey, places: [Point?], bone: BoneId) -> Rational? {
+  (try square_of_bone(survey, places, bone)).times(try square_of_scale(survey, places))
 }
 
 // The bones' lengths in this order, or none if any of them has no length.
-pub spec fn sum_of_bones(survey: Survey, state: State, bones: [BoneId]) -> Roots? {
+pub spec fn sum_of_bones(survey: Survey, places: [Point?], bones: [BoneId]) -> Roots? {
   opaque
 
-  claim (result is none) == any bone in bones { square_of_length(survey, state, bone) is none }
+  claim (result is none) == any bone in bones { square_of_length(survey, places, bone) is none }
   claim if result is some(sum) {
     sum.squares.size == bones.size
-      and every at, bone in bones { square_of_length(survey, state, bone) == sum.squares[at] }
+      and every at, bone in bones { square_of_length(survey, places, bone) == sum.squares[at] }
   }
 
   bone = bones.last() else return Roots { squares: [] }
-  earlier = try sum_of_bones(survey, state, bones[..bones.size - 1])
-  Roots { squares: earlier.squares + [try square_of_length(survey, state, bone)] }
+  earlier = try sum_of_bones(survey, places, bones[..bones.size - 1])
+  Roots { squares: earlier.squares + [try square_of_length(survey, places, bone)] }
 }
 
-spec fn sum_of_total(survey: Survey, state: State, total: TotalId) -> Roots? {
-  sum_of_bones(survey, state, (try survey.totals.get(Int(total))).bones)
+spec fn sum_of_total(survey: Survey, places: [Point?], total: TotalId) -> Roots? {
+  sum_of_bones(survey, places, (try survey.totals.get(Int(total))).bones)
 }
 
-spec fn square_of_ratio(survey: Survey, state: State, ratio: Ratio) -> Rational? {
+spec fn square_of_ratio(survey: Survey, places: [Point?], ratio: Ratio) -> Rational? {
   quotient(
-    try square_of_bone(survey, state, ratio.above),
-    try square_of_bone(survey, state, ratio.below),
+    try square_of_bone(survey, places, ratio.above),
+    try square_of_bone(survey, places, ratio.below),
   )
 }
 
@@ -102,10 +102,10 @@ pub spec fn Figure.has_value(self, survey: Survey, state: State, value: Value?) 
   match self {
     :place(landmark) => is_point(value, state.place(Int(landmark)))
     :gap(click) => is_point(value, state.gap(survey, click))
-    :scale => is_root(value, square_of_scale(survey, state))
-    :length(bone) => is_root(value, square_of_length(survey, state, bone))
-    :total(total) => is_sum(value, sum_of_total(survey, state, total))
-    :ratio(ratio) => is_root(value, square_of_ratio(survey, state, ratio))
+    :scale => is_root(value, square_of_scale(survey, state.places))
+    :length(bone) => is_root(value, square_of_length(survey, state.places, bone))
+    :total(total) => is_sum(value, sum_of_total(survey, state.places, total))
+    :ratio(ratio) => is_root(value, square_of_ratio(survey, state.places, ratio))
   }
 }
 
@@ -170,13 +170,24 @@ pub fn Figure.label(self, survey: Survey) -> Text {
 pub fn Figure.value(self, survey: Survey, scene: Scene) -> Value? {
   claim @has_value(survey, scene.state(), result)
 
-  places = scene.places
+  if self is :gap(click) { return :point(try scene.gap(survey, click)) }
+  @value_from(survey, scene.places)
+}
+
+// Every figure but a gap depends on the places alone.
+pub fn Figure.value_from(self, survey: Survey, places: Places) -> Value? {
+  proved require self is not :gap(_)
+
+  claim every state: State {
+    if state.places == places.items { @has_value(survey, state, result) }
+  }
+
   match self {
     :place(landmark) => :point(try places[landmark])
-    :gap(click) => :point(try scene.gap(survey, click))
+    :gap(_) => panic("a gap needs a scene")
     :scale => :root_of(try squared_scale(survey, places))
-    :length(bone) => :root_of(try squared_true_length(survey, scene, bone))
-    :total(total) => :sum(try sum_of(survey, scene, survey.totals[total].bones))
+    :length(bone) => :root_of(try squared_true_length(survey, places, bone))
+    :total(total) => :sum(try sum_of(survey, places, survey.totals[total].bones))
     :ratio(ratio) => {
       above = try squared_length(places, survey.bones[ratio.above].ends)
       :root_of(try above.over(try squared_length(places, survey.bones[ratio.below].ends)))
@@ -212,15 +223,18 @@ pub proof fn order_only_moves_terms(
 ) {
   require is_permutation(bones, reordered)
 
-  claim match (sum_of_bones(survey, state, bones), sum_of_bones(survey, state, reordered)) {
+  claim match (
+    sum_of_bones(survey, state.places, bones),
+    sum_of_bones(survey, state.places, reordered),
+  ) {
     (some(a), some(b)) => is_permutation(a.squares, b.squares)
     (a, b) => a is none and b is none
   }
 
-  if sum_of_bones(survey, state, bones) is some(a)
-      and sum_of_bones(survey, state, reordered) is some(b) {
-    prove a.squares == bones.map(bone => term_of(survey, state, bone))
-    prove b.squares == reordered.map(bone => term_of(survey, state, bone))
+  if sum_of_bones(survey, state.places, bones) is some(a)
+      and sum_of_bones(survey, state.places, reordered) is some(b) {
+    prove a.squares == bones.map(bone => term_of(survey, state.places, bone))
+    prove b.squares == reordered.map(bone => term_of(survey, state.places, bone))
   }
 }
 
@@ -292,23 +306,23 @@ pub fn squared_length(places: Places, ends: Ends) -> Fraction? {
   (try places[ends.from]).squared_distance(try places[ends.to])
 }
 
-fn squared_true_length(survey: Survey, scene: Scene, bone: BoneId) -> Square? {
-  claim result?.value() == square_of_length(survey, scene.state(), bone)
+fn squared_true_length(survey: Survey, places: Places, bone: BoneId) -> Square? {
+  claim result?.value() == square_of_length(survey, places.items, bone)
 
-  on_slab = try squared_length(scene.places, survey.bones[bone].ends)
-  on_slab.times(try squared_scale(survey, scene.places))
+  on_slab = try squared_length(places, survey.bones[bone].ends)
+  on_slab.times(try squared_scale(survey, places))
 }
 
-fn sum_of(survey: Survey, scene: Scene, bones: [BoneId]) -> Sum? {
-  claim result?.value() == sum_of_bones(survey, scene.state(), bones)
+fn sum_of(survey: Survey, places: Places, bones: [BoneId]) -> Sum? {
+  claim result?.value() == sum_of_bones(survey, places.items, bones)
 
   var squares = List<Square>()
   for done, bone in bones {
     invariant squares.size == done and every at, square in squares {
-      square_of_length(survey, scene.state(), bones[at]) == square.value()
+      square_of_length(survey, places.items, bones[at]) == square.value()
     }
 
-    squares.push(try squared_true_length(survey, scene, bone))
+    squares.push(try squared_true_length(survey, places, bone))
   }
 
   Sum { squares }

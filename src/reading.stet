@@ -128,10 +128,10 @@ pub proof fn order_changes_no_distance(
   ends: (Reading, Reading),
 ) {
   require is_permutation(bones, reordered)
-  require is_sum(starts.0.value, sum_of_bones(survey, from, bones))
-  require is_sum(starts.1.value, sum_of_bones(survey, from, reordered))
-  require is_sum(ends.0.value, sum_of_bones(survey, to, bones))
-  require is_sum(ends.1.value, sum_of_bones(survey, to, reordered))
+  require is_sum(starts.0.value, sum_of_bones(survey, from.places, bones))
+  require is_sum(starts.1.value, sum_of_bones(survey, from.places, reordered))
+  require is_sum(ends.0.value, sum_of_bones(survey, to.places, bones))
+  require is_sum(ends.1.value, sum_of_bones(survey, to.places, reordered))
 
   claim if starts.0.distance(ends.0) returns first {
     if starts.1.distance(ends.1) returns second { first.value() == second.value() }

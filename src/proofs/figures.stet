@@ -110,35 +110,38 @@ proof fn figures_are_equal(
   }
 
   prove every bone: BoneId {
-    are_equal(square_of_bone(survey, a, bone), square_of_bone(survey, b, bone))
+    are_equal(square_of_bone(survey, a.places, bone), square_of_bone(survey, b.places, bone))
   }
 
   prove every bone: BoneId {
-    are_equal(square_of_length(survey, a, bone), square_of_length(survey, b, bone))
+    are_equal(square_of_length(survey, a.places, bone), square_of_length(survey, b.places, bone))
   } by {
     equals_multiply(
-      square_of_bone(survey, a, bone),
-      square_of_bone(survey, b, bone),
-      square_of_scale(survey, a),
-      square_of_scale(survey, b),
+      square_of_bone(survey, a.places, bone),
+      square_of_bone(survey, b.places, bone),
+      square_of_scale(survey, a.places),
+      square_of_scale(survey, b.places),
     )
   }
 
   if figure is :total(id)
       and survey.totals.get(Int(id)) is some(total)
-      and sum_of_bones(survey, a, total.bones) is some(p)
-      and sum_of_bones(survey, b, total.bones) is some(q) {
+      and sum_of_bones(survey, a.places, total.bones) is some(p)
+      and sum_of_bones(survey, b.places, total.bones) is some(q) {
     prove every at, bone in total.bones { p.squares[at].equals(q.squares[at]) }
     prove p.has_the_terms_of(q)
   }
 
   if figure is :ratio(ratio) {
-    prove are_equal(square_of_ratio(survey, a, ratio), square_of_ratio(survey, b, ratio))
+    prove are_equal(
+      square_of_ratio(survey, a.places, ratio),
+      square_of_ratio(survey, b.places, ratio),
+    )
   }
 }
 
-spec fn term_of(survey: Survey, state: State, bone: BoneId) -> Rational {
-  square_of_length(survey, state, bone) else Rational { above: 0, below: 1 }
+spec fn term_of(survey: Survey, places: [Point?], bone: BoneId) -> Rational {
+  square_of_length(survey, places, bone) else Rational { above: 0, below: 1 }
 }
 
 pub proof fn order_keeps_equal_terms(
@@ -150,10 +153,10 @@ pub proof fn order_keeps_equal_terms(
 ) {
   require is_permutation(bones, reordered)
 
-  claim if sum_of_bones(survey, from, bones) is some(a)
-      and sum_of_bones(survey, to, bones) is some(b)
-      and sum_of_bones(survey, from, reordered) is some(c)
-      and sum_of_bones(survey, to, reordered) is some(d) {
+  claim if sum_of_bones(survey, from.places, bones) is some(a)
+      and sum_of_bones(survey, to.places, bones) is some(b)
+      and sum_of_bones(survey, from.places, reordered) is some(c)
+      and sum_of_bones(survey, to.places, reordered) is some(d) {
     a.has_the_terms_of(b) == c.has_the_terms_of(d)
   }
 
