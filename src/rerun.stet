@@ -7,22 +7,19 @@ import ./figures { Figure, Value, check_scale }
 import ./fraction { Rational }
 import ./lookout { Lookout, is_harmless }
 import ./moves {
-  Move, larger, move_between, one_pair_is_enough, reading_of, stays_within, stays_within_more,
-  value_of,
+  Move, larger, move_between, one_pair_is_enough, stays_within, stays_within_more, value_of,
 }
 import ./reading { Reading, are_alike, is_within }
 import ./refit { refit }
-import ./scene { Scene }
 import ./sensitivity { spreads_for }
 import ./slips { Slip, slip_moves_one_pixel }
 import ./step { State }
 import ./survey { ClickId, Survey }
 
-// What the fresh runs work in, so that none has to copy every click.
+// What all the fresh runs share.
 type Rerun {
-  starts: List<Reading?>,
-  slipped: Survey,
-  scene: Scene,  // Only its places are read.
+  starts: List<Reading?>,  // Each figure with no click moved.
+  slipped: Survey,         // A copy of the survey, which has the slip that's being tried.
 }
 
 // The state is what comes of solving the survey from scratch after the slip, and that's accepted.
@@ -96,7 +93,7 @@ pub fn moves_for(survey: Survey, layout: Layout, figures: [Figure]) -> List<Move
 
     spec (earlier, tried) = (found, lookout.upsets[..done])
     slip.apply(edit rerun.slipped)
-    found = rerun.widened(found, survey, layout, figures, slip)
+    found = rerun.widened_by_fresh_run(found, survey, layout, figures, slip)
     slip.undo(edit rerun.slipped, survey)
     prove every at, move in found {
       has_rerun(move, figures[at], survey, layout, tried + [slip])
@@ -143,13 +140,13 @@ fn Rerun.new(survey: Survey, layout: Layout, figures: [Figure]) -> Rerun {
 
   claim result.is_for(survey, layout, figures) and result.slipped == survey
 
-  scene = Scene(survey, layout)
-  Rerun { starts: figures.map(figure => reading_of(figure, survey, scene)), slipped: survey, scene }
+  starts = figures.map(figure => reading_from(layout.places, figure, survey))
+  Rerun { starts, slipped: survey }
 }
 
-// Returns each move, or else what a fresh run of the slipped survey shows, if that's further.
-fn Rerun.widened(
-  edit self,
+// Solves the slipped survey, as cheaply as it can, and widens the moves by the places that it gets.
+fn Rerun.widened_by_fresh_run(
+  self,
   found: [Move],
   survey: Survey,
   layout: Layout,
@@ -159,7 +156,6 @@ fn Rerun.widened(
   proved require survey.is_linked(), layout.can_be_replayed(survey), found.size == figures.size
   proved require @is_for(survey, layout, figures), slip.makes(survey, @slipped)
 
-  claim @is_for(survey, layout, figures) and @slipped == old @slipped
   claim result.size == figures.size and every at, move in result {
     widens(move, found[at], figures[at], survey, layout, slip)
       and adds_no_false_loss(move, found[at], figures[at], survey, layout)
@@ -171,7 +167,7 @@ fn Rerun.widened(
   }
 
   if refit(survey, layout, slip, @slipped) is some(places) and keeps_the_scale(survey, places) {
-    wider = @widened_to(places, found, survey, layout, figures, slip)
+    wider = @widened_by_places(places, found, survey, layout, figures, slip)
 
     // A move is only called unbounded once a whole run has shown it.
     if has_no_new_loss(wider, found) { return wider }
@@ -179,11 +175,12 @@ fn Rerun.widened(
 
   fresh = accepted_layout(@slipped) else return found
   prove is_fresh_outcome(fresh.state(@slipped), slip, survey)
-  @widened_to(fresh.places, found, survey, layout, figures, slip)
+  @widened_by_places(fresh.places, found, survey, layout, figures, slip)
 }
 
-fn Rerun.widened_to(
-  edit self,
+// Returns each move, or else how far these places take its figure, if that's further.
+fn Rerun.widened_by_places(
+  self,
   places: Places,
   found: [Move],
   survey: Survey,
@@ -195,31 +192,19 @@ fn Rerun.widened_to(
     leads_only_to(slip, survey, places),
     found.size == figures.size
 
-  claim @is_for(survey, layout, figures) and @slipped == old @slipped
   claim result.size == figures.size and every at, move in result {
     is_widened(move, found[at], figures[at], survey, layout, slip)
   }
 
-  @scene.places = places
   wider = List.filled_by(figures.size, at => {
-    larger(found[at], move_in(@scene, figures[at], @starts[at], survey, slip.click))
+    larger(found[at], move_to(places, figures[at], @starts[at], survey, slip.click))
   })
 
   prove every at, move in wider {
     is_widened(move, found[at], figures[at], survey, layout, slip)
   } by {
-    step = move_in(@scene, figures[at], @starts[at], survey, slip.click)
-    places_settle_the_move(
-      found[at],
-      step,
-      move,
-      figures[at],
-      survey,
-      layout,
-      slip,
-      @scene.state(),
-      places,
-    )
+    step = move_to(places, figures[at], @starts[at], survey, slip.click)
+    places_settle_the_move(found[at], step, move, figures[at], survey, layout, slip, places)
   }
 
   wider
@@ -238,24 +223,45 @@ fn has_no_new_loss(wider: [Move], found: [Move]) -> Bool {
   true
 }
 
+fn reading_from(places: Places, figure: Figure, survey: Survey) -> Reading? {
+  proved require figure is not :gap(_)
+
+  claim every state: State {
+    if state.places == places.items { figure.has_value(survey, state, value_of(result)) }
+  }
+
+  Reading(try figure.value_from(survey, places))
+}
+
 // A figure that has no value to begin with is still.
-fn move_in(fresh: Scene, figure: Figure, start: Reading?, survey: Survey, click: ClickId) -> Move {
+fn move_to(
+  places: Places,
+  figure: Figure,
+  start: Reading?,
+  survey: Survey,
+  click: ClickId,
+) -> Move {
+  proved require figure is not :gap(_)
+
   claim every layout: Layout {
     if figure.has_value(survey, layout.state(survey), value_of(start)) {
-      is_move_to(result, figure, survey, layout, fresh.state(), click)
+      is_move_to(result, figure, survey, layout, places, click)
     }
   }
 
   before = start else return :still
-  now = reading_of(figure, survey, fresh)
+  now = reading_from(places, figure, survey)
   move = move_between(before, now, click)
   prove every layout: Layout {
-    if figure.has_value(survey, layout.state(survey), before.value) {
-      covers_state(move, figure, survey, layout, fresh.state())
+    every state: State {
+      if state.places == places.items
+          and figure.has_value(survey, layout.state(survey), before.value) {
+        covers_state(move, figure, survey, layout, state)
+      }
     }
   } by {
     if now is some(end) {
-      distance_covers_state(move, figure, survey, layout, fresh.state(), before.value, end.value)
+      distance_covers_state(move, figure, survey, layout, state, before.value, end.value)
     }
   }
 

@@ -60,18 +60,24 @@ proof fn larger_move_covers_state(
   }
 }
 
-// The move is at least what the figure moves in this state, and is unbounded only if it's lost
-// there.
+// The move is at least what the figure moves in any state with these places, and is unbounded only
+// if it's lost there.
 spec fn is_move_to(
   move: Move,
   figure: Figure,
   survey: Survey,
   layout: Layout,
-  state: State,
+  places: Places,
   click: ClickId,
 ) -> Bool {
-  covers_state(move, figure, survey, layout, state)
-    and if move is :unbounded(named) { named == click and figure.has_value(survey, state, none) }
+  every state: State {
+    if state.places == places.items {
+      covers_state(move, figure, survey, layout, state)
+        and if move is :unbounded(named) {
+          named == click and figure.has_value(survey, state, none)
+        }
+    }
+  }
 }
 
 proof fn distance_covers_state(
@@ -157,11 +163,10 @@ proof fn places_settle_the_move(
   survey: Survey,
   layout: Layout,
   slip: Slip,
-  shown: State,
   places: Places,
 ) {
-  require figure is not :gap(_), leads_only_to(slip, survey, places), shown.places == places.items
-  require is_move_to(found, figure, survey, layout, shown, slip.click),
+  require leads_only_to(slip, survey, places)
+  require is_move_to(found, figure, survey, layout, places, slip.click),
     after.is_larger_of(before, found)
 
   claim is_widened(after, before, figure, survey, layout, slip)
@@ -169,11 +174,7 @@ proof fn places_settle_the_move(
   prove every state: State {
     if is_fresh_outcome(state, slip, survey) {
       can_lead_to(slip, survey, layout, state)
-        and is_move_to(found, figure, survey, layout, state, slip.click)
-    }
-  } by {
-    if found.limit() is some(limit) {
-      only_places_matter(figure, survey, layout.state(survey), shown, state, limit)
+        and covers_state(found, figure, survey, layout, state)
     }
   }
 
