@@ -5,15 +5,15 @@ part proofs/checks
 import ./chain { Layout, pixels_of, quad_in_photo }
 import ./figures { Figure }
 import ./fraction { Fraction, Rational, order_is_transitive }
-import ./lookout { Lookout }
 import ./mapping { is_squared_span, squared_span }
 import ./moves { can_be_lost, no_slip_exceeds, no_slip_exceeds_more, stays_within }
 import ./point { Point }
 import ./reading { is_within }
 import ./scene { Scene }
-import ./sensitivity { Spread, spreads_for }
+import ./sensitivity { spreads_for }
 import ./slips { Slip }
 import ./survey { ClickId, Survey }
+import ./sweep { Spread }
 
 // Clicks that are off together move a gap by more than their separate moves add up to, since
 // perspective isn't linear. That's a few percent with a card of a usual size, and nears this only
@@ -88,8 +88,7 @@ pub fn checks_for(survey: Survey, layout: Layout) -> List<Check> {
   clicks = layout.frames.flat_map(frame => frame.checks)
 
   // An allowance is worked out with the fours kept.
-  var no_lookout: Lookout? = none
-  found = spreads_for(survey, layout, clicks.map(click => Figure.gap(click)), edit no_lookout)
+  found = spreads_for(survey, layout, clicks.map(click => Figure.gap(click)))
   checks = List.filled_by(clicks.size, at => {
     click = clicks[at]
     Check(click, scene.gap(survey, click), found[at], squared_span_at(survey, layout, click))

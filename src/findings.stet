@@ -7,8 +7,9 @@ import ./figures { Figure, Kind, Value, figures_for }
 import ./fraction { Fraction, Rational, count_in }
 import ./moves { Move }
 import ./page { Row }
-import ./rerun { may_be_lost, move_holds, moves_for, no_run_exceeds, no_run_exceeds_more }
+import ./rerun { may_be_lost, move_holds, no_run_exceeds, no_run_exceeds_more }
 import ./scene { Scene }
+import ./sensitivity { moves_for }
 import ./sum { Roots, Sum }
 import ./survey { ClickId, Survey }
 

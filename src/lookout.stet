@@ -6,7 +6,7 @@ import ./chain { Frame, Layout, Places, is_filled, pixels_in, replay_can_start, 
 import ./four { Candidate, Four, rivals_of, usable_fours_have_area }
 import ./plan { is_whole_run, runs_agree }
 import ./scene { Reach, Scene }
-import ./slips { Slip, slip_moves_one_pixel }
+import ./slips { Slip, is_shown_in, slip_moves_one_pixel }
 import ./step { State }
 import ./survey { ClickId, Survey }
 
@@ -27,20 +27,6 @@ pub spec fn is_harmless(slip: Slip, survey: Survey, layout: Layout) -> Bool {
       }
     }
   }
-}
-
-// The scene is what comes of the slip while each photo keeps its four.
-pub spec fn is_shown_in(
-  slip: Slip,
-  scene: Scene,
-  reach: Reach,
-  survey: Survey,
-  layout: Layout,
-) -> Bool {
-  slip.outcome(survey, layout) == scene.state()
-    and reach.click == slip.click
-    and reach.is_closed(survey, layout.steps)
-    and reach.confines(layout.state(survey), scene.state())
 }
 
 pub spec fn Lookout.is_ready(self, survey: Survey, layout: Layout) -> Bool {

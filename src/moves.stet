@@ -5,7 +5,6 @@ import ./chain { Layout }
 import ./figures { Figure, Value }
 import ./fraction { Fraction, Rational }
 import ./reading { Reading, is_within, larger_limit_holds }
-import ./scene { Scene }
 import ./slips { Slip }
 import ./step { State }
 import ./survey { ClickId, Survey }
@@ -83,12 +82,6 @@ pub spec fn Move.is_true_of(self, figure: Figure, survey: Survey, layout: Layout
 }
 
 pub spec fn value_of(reading: Reading?) -> Value? { (try reading).value }
-
-pub fn reading_of(figure: Figure, survey: Survey, scene: Scene) -> Reading? {
-  claim figure.has_value(survey, scene.state(), value_of(result))
-
-  Reading(try figure.value(survey, scene))
-}
 
 pub fn move_between(start: Reading, now: Reading?, click: ClickId) -> Move {
   if now is some(end) { :up_to(start.distance(end), click) } else { :unbounded(click) }

@@ -1,17 +1,16 @@
-// Each figure's move, whether the photos keep their fours or the survey is solved afresh.
+// Widens the moves that were found with the fours kept, so that they cover fresh runs too.
 part proofs/rerun
 
 import ./acceptance { accepted_layout }
 import ./chain { Layout, Places }
 import ./figures { Figure, Value, check_scale }
 import ./fraction { Rational }
-import ./lookout { Lookout, is_harmless }
+import ./lookout { is_harmless }
 import ./moves {
   Move, larger, move_between, one_pair_is_enough, stays_within, stays_within_more, value_of,
 }
 import ./reading { Reading, are_alike, is_within }
 import ./refit { refit }
-import ./sensitivity { spreads_for }
 import ./slips { Slip, slip_moves_one_pixel }
 import ./step { State }
 import ./survey { ClickId, Survey }
@@ -68,30 +67,34 @@ pub spec fn move_holds(move: Move, figure: Figure, survey: Survey, layout: Layou
   move.limit() is some(limit) and no_run_exceeds(figure, survey, layout, limit)
 }
 
-pub fn moves_for(survey: Survey, layout: Layout, figures: [Figure]) -> List<Move> {
+pub fn widened_by_upsets(
+  kept: [Move],
+  upsets: [Slip],
+  survey: Survey,
+  layout: Layout,
+  figures: [Figure],
+) -> List<Move> {
   proved require survey.is_linked(), layout.can_be_replayed(survey)
   proved require every figure in figures { figure is not :gap(_) }
+  proved require kept.size == figures.size,
+    every at, move in kept { move.is_true_of(figures[at], survey, layout) }
+  proved require every slip: Slip { upsets.has(slip) or is_harmless(slip, survey, layout) }
 
-  // No slip moves a figure further, whatever fours and order of photos a fresh run takes.
   claim result.size == figures.size
     and every at, move in result { move_holds(move, figures[at], survey, layout) }
 
-  var watching: Lookout? = Lookout(survey, layout)
-  kept = spreads_for(survey, layout, figures, edit watching)
-  lookout = watching else panic("`spreads_for` keeps its lookout")
-  var found = kept.map(spread => spread.largest)
+  var found = copy kept
   prove every at, move in found { has_rerun(move, figures[at], survey, layout, []) } by {
     kept_move_is_a_start(move, figures[at], survey, layout)
   }
 
   var rerun = Rerun(survey, layout, figures)
-  for done, slip in lookout.upsets {
+  for done, slip in upsets {
     invariant rerun.is_for(survey, layout, figures) and rerun.slipped == survey
-    invariant found.size == figures.size and every at, move in found {
-      has_rerun(move, figures[at], survey, layout, lookout.upsets[..done])
-    }
+    invariant found.size == figures.size
+      and every at, move in found { has_rerun(move, figures[at], survey, layout, upsets[..done]) }
 
-    spec (earlier, tried) = (found, lookout.upsets[..done])
+    spec (earlier, tried) = (found, upsets[..done])
     slip.apply(edit rerun.slipped)
     found = rerun.widened_by_fresh_run(found, survey, layout, figures, slip)
     slip.undo(edit rerun.slipped, survey)
@@ -103,7 +106,7 @@ pub fn moves_for(survey: Survey, layout: Layout, figures: [Figure]) -> List<Move
   }
 
   prove every at, move in found { move_holds(move, figures[at], survey, layout) } by {
-    the_rest_are_harmless(move, figures[at], survey, layout, lookout.upsets)
+    the_rest_are_harmless(move, figures[at], survey, layout, upsets)
   }
 
   found

@@ -1,6 +1,7 @@
 import ./chain { lay_out }
 import ./parser { parse }
 import ./samples { card, straight }
+import ./sensitivity { moves_for }
 import ./survey { LandmarkId }
 
 // Returns how far the point z moves, with the click that causes it.

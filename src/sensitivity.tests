@@ -6,13 +6,11 @@ import ./samples { card, detail, shared_clicks, slanted, straight }
 // Returns each figure's move, with the click that causes it.
 fn moves_of(text: Str) -> List<Text> {
   survey = parse(text).survey
-  var no_lookout: Lookout? = none
-  spreads_for(survey, lay_out(survey), figures_for(survey), edit no_lookout)
-    .map(spread => match spread.largest {
-      :still => "still"
-      :up_to(distance, click) => "{distance.decimal(6)} {survey.name_clicked(click)}"
-      :unbounded(click) => "unbounded {survey.name_clicked(click)}"
-    })
+  spreads_for(survey, lay_out(survey), figures_for(survey)).map(spread => match spread.largest {
+    :still => "still"
+    :up_to(distance, click) => "{distance.decimal(6)} {survey.name_clicked(click)}"
+    :unbounded(click) => "unbounded {survey.name_clicked(click)}"
+  })
 }
 
 test "at 10 pixels to a unit, a point inside the card moves a tenth of a diagonal" {

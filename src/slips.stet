@@ -2,6 +2,7 @@
 import ./chain { Layout, pixels_in }
 import ./plan { have_the_same_clicks }
 import ./point { Point }
+import ./scene { Reach, Scene }
 import ./step { State }
 import ./survey { Click, ClickId, Survey }
 
@@ -31,6 +32,20 @@ pub spec fn Slip.makes(self, survey: Survey, slipped: Survey) -> Bool {
 pub spec fn Slip.outcome(self, survey: Survey, layout: Layout) -> State? {
   opaque
   layout.state(survey).with_pixel(@click, try @pixel(survey)).after_steps(survey, layout.steps)
+}
+
+// The scene is what comes of the slip while each photo keeps its four.
+pub spec fn is_shown_in(
+  slip: Slip,
+  scene: Scene,
+  reach: Reach,
+  survey: Survey,
+  layout: Layout,
+) -> Bool {
+  slip.outcome(survey, layout) == scene.state()
+    and reach.click == slip.click
+    and reach.is_closed(survey, layout.steps)
+    and reach.confines(layout.state(survey), scene.state())
 }
 
 pub spec fn slip_to(click: ClickId, at: Neighbor) -> Slip {

@@ -16,11 +16,7 @@ proof fn check_is_true(check: Check, spread: Spread, survey: Survey, layout: Lay
   require check.comes_from(layout.state(survey).gap(survey, check.click), spread)
   require is_span_at(survey, layout, check.click, check.squared_span.value())
   require spread.largest.is_true_of(:gap(check.click), survey, layout)
-  require if spread.largest.limit() is some(limit) {
-    spread.combined is some(combined) and limit.is_at_most(combined.value())
-  } else {
-    spread.combined is none
-  }
+  require spread.is_consistent()
 
   claim check.is_true_of(survey, layout)
 
