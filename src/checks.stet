@@ -26,7 +26,8 @@ const gaps_per_span = 10
 pub table Verdict | text: Str {
   agrees          | "agrees"
   disagrees       | "DISAGREES"
-  unsure          | "can't tell"
+  unbounded       | "can't tell"  // The allowance has no bound.
+  too_far         | "can't tell"  // It's within the allowance, but not a tenth of the span.
 }
 
 pub data Check {
@@ -139,14 +140,16 @@ pub fn Check.verdict(self) -> Verdict {
     (some(square), some(limit)) => not square.value().is_at_most(limit.value().squared())
   }
 
+  claim (result == :unbounded) == (@squared_gap is not none and @allowed is none)
+
   squared_gap = @squared_gap else return :disagrees
-  allowed = @allowed else return :unsure
+  allowed = @allowed else return :unbounded
   if squared_gap.compare(allowed.times(allowed)) > 0 { return :disagrees }
 
   // If the mapping puts the reference nearly level with the camera, its expected pixel runs off to
   // infinity, and the allowance grows even faster than the gap. So a huge gap may be within it.
   needed = squared_gap.times(Fraction.whole(gaps_per_span * gaps_per_span))
-  if needed.compare(@squared_span) > 0 { :unsure } else { :agrees }
+  if needed.compare(@squared_span) > 0 { :too_far } else { :agrees }
 }
 
 // However much is allowed, a reference that's off by more than a tenth of the span never agrees.
@@ -161,7 +164,7 @@ pub proof fn exact_fit_is_accepted(check: Check, survey: Survey, layout: Layout)
   require check.is_true_of(survey, layout)
   require layout.state(survey).gap(survey, check.click) is some(gap) and gap.is_zero()
 
-  claim check.verdict() == if check.allowed is none { :unsure } else { :agrees }
+  claim check.verdict() == if check.allowed is none { :unbounded } else { :agrees }
 }
 
 // One that's in view doesn't disagree if it would fit exactly with one click a pixel over.

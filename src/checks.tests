@@ -43,14 +43,14 @@ test "a reference that would be behind the camera disagrees" {
 }
 
 test "references a pixel from a line can't judge another" {
-  expect verdicts(with_center_at("50 50").replace("100 100", "50 51")) == [:unsure]
+  expect verdicts(with_center_at("50 50").replace("100 100", "50 51")) == [:unbounded]
 }
 
 // The first photo puts e at (5, -9). That shows at (50, -900) in the second, whose span is 100
 // pixels, so the limit is at -890. The last row is far past it, and still within the allowance.
 test "a gap that's allowed agrees only up to a tenth of the span, in a chain too" {
   (row, verdict) =
-    each(("-900", Verdict.agrees), ("-890", :agrees), ("-889.9", :unsure), ("-700", :unsure))
+    each(("-900", Verdict.agrees), ("-890", :agrees), ("-889.9", :too_far), ("-700", :too_far))
   expect verdicts("{card}{straight}click e 50 -90\n{slanted}click e 50 {row}") == [verdict]
 }
 
@@ -66,13 +66,13 @@ test "an allowed gap agrees just up to a tenth of the span" (zoom: Zoom, dx: Mis
 
   text.add("known e 40 30\nclick e {400 * zoom + dx} {300 * zoom + dy}\n")
   is_near = dx * dx + dy * dy <= 100 * zoom * zoom
-  expect verdicts(text) == [if is_near { Verdict.agrees } else { :unsure }]
+  expect verdicts(text) == [if is_near { Verdict.agrees } else { :too_far }]
 }
 
 // The gap is within the allowance, though it's more than a tenth of this small card's span.
 test "errors of one pixel that compound aren't a disagreement" {
   corners = "photo p\nclick a 0 -1\nclick b 99 1\nclick c 74 49\nclick d 25 51\n"
-  expect verdicts("known e 20 0\n{card}{corners}click e 200 0") == [:unsure]
+  expect verdicts("known e 20 0\n{card}{corners}click e 200 0") == [:too_far]
 }
 
 type Offset = Int where -1 <= it <= 1
@@ -89,6 +89,6 @@ test "clicks that are each within a pixel agree, up to a tenth of the span" (
   for check in checks_for(survey, lay_out(survey)) {
     square = check.squared_gap else panic("the reference is in view")
     is_near = square.times(Fraction.whole(100)).compare(check.squared_span) <= 0
-    expect check.verdict() == if is_near { Verdict.agrees } else { :unsure }
+    expect check.verdict() == if is_near { Verdict.agrees } else { :too_far }
   }
 }

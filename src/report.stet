@@ -383,9 +383,8 @@ fn Writer.check_flag(self, check: Check) -> Text? {
   match check.verdict() {
     :agrees => none
     :disagrees => "{name} disagrees with the four points that define that photo."
-    :unsure if check.allowed is none =>
-      "{name} can't be checked, since one pixel's error could put it anywhere."
-    :unsure =>
+    :unbounded => "{name} can't be checked, since one pixel's error could put it anywhere."
+    :too_far =>
       "{name} is off by more than a tenth of the span of the four points that define that photo."
   }
 }
