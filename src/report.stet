@@ -2,11 +2,13 @@
 part proofs/report
 
 import ./acceptance { accept, accepted_layout }
-import ./chain { Frame, Layout, pixels_of, quad_in_photo }
+import ./chain { Layout }
 import ./checks { Check, checks_for }
-import ./figures { Figure, Kind, square_between, squared_length }
+import ./figures { Figure, Kind }
 import ./findings { Finding, Style, findings_for }
-import ./mapping { has_three_nearly_in_line, is_thin }
+import ./flags {
+  flags_the_horizon, has_thin_four, names_click, reaches_horizon, survey_flags, trace_flags,
+}
 import ./page { Page, Row, Sizes, Table }
 import ./survey { ClickId, LandmarkId, Survey, Trace }
 
@@ -68,11 +70,6 @@ spec fn shows_check(page: Page, survey: Survey, check: Check) -> Bool {
       or any flag in page.flags { names_click(flag, survey, check.click) })
 }
 
-spec fn names_click(flag: Text, survey: Survey, click: ClickId) -> Bool {
-  opaque
-  flag.starts_with(survey.click_label(click))
-}
-
 spec fn is_row_of(row: Row, survey: Survey, check: Check) -> Bool {
   opaque
   row is [name, gap, allowed, verdict]
@@ -96,53 +93,6 @@ spec fn judges_every_reference(page: Page, survey: Survey, layout: Layout) -> Bo
       }
     }
   }
-}
-
-// The click is in the frame's photo, and is on or beyond its horizon.
-spec fn is_off_slab(id: ClickId, survey: Survey, frame: Frame) -> Bool {
-  survey.photo_of(id) == Int(frame.photo) and not frame.is_on_slab(survey, id)
-}
-
-spec fn flags_the_horizon(flags: [Text], survey: Survey, frame: Frame) -> Bool {
-  every id: ClickId {
-    if is_off_slab(id, survey, frame) {
-      any flag in flags { is_horizon_flag(flag, survey, id) }
-    }
-  }
-}
-
-spec fn is_horizon_flag(flag: Text, survey: Survey, click: ClickId) -> Bool {
-  opaque
-  flag == horizon_flag(survey, click)
-}
-
-spec fn has_thin_four(frame: Frame, survey: Survey) -> Bool {
-  quad_in_photo(survey, frame.corners) is some(quad) and has_three_nearly_in_line(quad)
-}
-
-spec fn is_suspect(frame: Frame, survey: Survey, layout: Layout) -> Bool {
-  (any id: ClickId { is_off_slab(id, survey, frame) })
-    or has_thin_four(frame, survey)
-    or (layout.frames.first() is some(first)
-      and first.mapping.handedness() != frame.mapping.handedness())
-}
-
-spec fn has_empty_bone(survey: Survey, layout: Layout) -> Bool {
-  any bone in survey.bones {
-    square_between(layout.places.items, bone.ends) is some(square) and square.above == 0
-  }
-}
-
-spec fn is_never_clicked(survey: Survey, id: LandmarkId) -> Bool {
-  opaque
-  survey.landmarks.get(Int(id)) is some(landmark)
-    and landmark.known is not none
-    and every click in survey.clicks { click.landmark != id }
-}
-
-spec fn reaches_horizon(trace: Trace, layout: Layout) -> Bool {
-  layout.mapping(trace.photo) is some(mapping)
-    and any pixel in trace.pixels { mapping.side(pixel) <= 0 }
 }
 
 pub fn report_on(survey: Survey, traces: [Trace], style: Style) -> Page {
@@ -197,7 +147,7 @@ pub fn report_on(survey: Survey, traces: [Trace], style: Style) -> Page {
 
   // The traces' flags come after all the others.
   claim if succeeds {
-    last Writer.flags returned flags
+    last survey_flags returned flags
       and last trace_flags returned for_traces
       and result.flags == flags + for_traces
   }
@@ -235,7 +185,7 @@ fn Writer.page(self) -> Page {
     sizes: @sizes(),
     ratios: @table("Ratios", ["bones", "ratio"] + move_header, 2, @rows(:ratio)),
     checks: @check_table(),
-    flags: @flags(),
+    flags: survey_flags(@survey, @layout, @findings, @checks),
   }
 }
 
@@ -283,150 +233,6 @@ fn check_row(survey: Survey, check: Check) -> Row {
     check.allowed.map(allowed => allowed.decimal(pixel_digits)) else "-",
     check.verdict().text,
   ]
-}
-
-// Returns a line for each thing that the user should look into.
-fn Writer.flags(self) -> List<Text> {
-  claim every check in @checks {
-    check.verdict() == :agrees or any flag in result { names_click(flag, @survey, check.click) }
-  }
-
-  claim every frame in @layout.frames { flags_the_horizon(result, @survey, frame) }
-
-  // Each of these is flagged, and nothing else is.
-  claim result.is_empty()
-    != ((any check in @checks { check.verdict() != :agrees })
-      or (any frame in @layout.frames { is_suspect(frame, @survey, @layout) })
-      or (any finding in @findings { finding.move is :unbounded(_) })
-      or has_empty_bone(@survey, @layout)
-      or (any id: LandmarkId { is_never_clicked(@survey, id) }))
-
-  @checks.filter_map(check => @check_flag(check))
-    + @layout.frames.flat_map(frame => @frame_flags(frame))
-    + @unbounded_flags()
-    + @empty_bone_flags()
-    + unclicked_flags(@survey)
-}
-
-fn Writer.unbounded_flags(self) -> List<Text> {
-  claim result.is_empty() != any finding in @findings { finding.move is :unbounded(_) }
-
-  var fragile = Set<ClickId>()
-  for done, finding in @findings {
-    invariant fragile.is_empty() != any each in @findings[..done] { each.move is :unbounded(_) }
-
-    if finding.move is :unbounded(click) { fragile.add(click) }
-  }
-
-  fragile.keys().map(click => {
-    "If {@survey.click_label(click)} is one pixel off, some of this may move without bound."
-  })
-}
-
-fn Writer.empty_bone_flags(self) -> List<Text> {
-  claim result.is_empty() != has_empty_bone(@survey, @layout)
-
-  var flags = List<Text>()
-  for bone in @survey.bones {
-    if squared_length(@layout.places, bone.ends) is some(square) and square.is_zero() {
-      flags.push("Both ends of {bone.name} are at the same place.")
-    }
-  }
-
-  flags
-}
-
-// A misspelt click is taken for a new point, so this is the only sign of it. Only a `known` line
-// can have declared such a landmark, so they're in the order of those lines.
-fn unclicked_flags(survey: Survey) -> List<Text> {
-  claim result.is_empty() != any id: LandmarkId { is_never_clicked(survey, id) }
-
-  var is_clicked = SideTable<LandmarkId, Bool>.filled(survey.landmarks, false)
-  for done, click in survey.clicks {
-    invariant every at, is_set in is_clicked.items {
-      is_set == any each in survey.clicks[..done] { Int(each.landmark) == at }
-    }
-
-    is_clicked[click.landmark] = true
-  }
-
-  var flags = List<Text>()
-  for id: LandmarkId, landmark in survey.landmarks {
-    if landmark.known is not none and not is_clicked[id] {
-      flags.push("{landmark.name} is known, but no photo clicks it.")
-    }
-  }
-
-  flags
-}
-
-fn trace_flags(survey: Survey, layout: Layout, traces: [Trace]) -> List<Text> {
-  claim result.size == traces.count(trace => reaches_horizon(trace, layout))
-
-  var flags = List<Text>()
-  for trace in traces {
-    mapping = layout.mapping_of(trace.photo)
-    if trace.pixels.any(pixel => mapping.apply(pixel) is none) {
-      name = "{trace.name} in {survey.photos[trace.photo].name}"
-      flags.push("The trace {name} reaches the slab's horizon, so it isn't all drawn.")
-    }
-  }
-
-  flags
-}
-
-fn Writer.check_flag(self, check: Check) -> Text? {
-  claim (result is none) == (check.verdict() == :agrees)
-  claim if result is some(flag) { names_click(flag, @survey, check.click) }
-
-  name = @survey.click_label(check.click)
-  match check.verdict() {
-    :agrees => none
-    :disagrees => "{name} disagrees with the four points that define that photo."
-    :unbounded => "{name} can't be checked, since one pixel's error could put it anywhere."
-    :too_far =>
-      "{name} is off by more than a tenth of the span of the four points that define that photo."
-  }
-}
-
-fn Writer.frame_flags(self, frame: Frame) -> List<Text> {
-  claim result.is_empty() != is_suspect(frame, @survey, @layout)
-  claim flags_the_horizon(result, @survey, frame)
-
-  photo = @survey.photos[frame.photo].name
-  var flags = horizon_flags(@survey, frame)
-
-  first = @layout.frames[0]
-  if frame.mapping.handedness() != first.mapping.handedness() {
-    other = @survey.photos[first.photo].name
-    flags.push("{photo} is a mirror image of {other}. Were its points named in reverse order?")
-  }
-
-  if is_thin(pixels_of(@survey, frame.corners)) {
-    flags.push(
-      "Three of the four points that define {photo} are nearly on one line, so don't trust that photo."
-    )
-  }
-
-  flags
-}
-
-fn horizon_flags(survey: Survey, frame: Frame) -> List<Text> {
-  proved require survey.is_linked()
-
-  claim result.is_empty() != any id: ClickId { is_off_slab(id, survey, frame) }
-  claim flags_the_horizon(result, survey, frame)
-
-  clicks = survey.photos[frame.photo].clicks
-  beyond = clicks.filter(id => frame.mapping.apply(survey.clicks[id].pixel) is none)
-  flags = beyond.map(id => horizon_flag(survey, id))
-  prove every at, id in beyond { is_horizon_flag(flags[at], survey, id) }
-  flags
-}
-
-fn horizon_flag(survey: Survey, click: ClickId) -> Text {
-  (name, photo) = (survey.name_clicked(click), survey.photos[survey.clicks[click].photo].name)
-  "{name} is on or beyond the slab's horizon in {photo}, so it isn't measured there."
 }
 
 fn Writer.table(self, title: Str, header: Row, numbers: Size, take rows: List<Row>) -> Table {
