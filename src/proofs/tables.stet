@@ -1,4 +1,4 @@
-part of report
+part of tables
 
 proof fn placed_just_if_seen(survey: Survey, layout: Layout, id: LandmarkId) {
   require layout.is_exact(survey), layout.invents_nothing(survey)
@@ -17,7 +17,7 @@ proof fn placed_just_if_seen(survey: Survey, layout: Layout, id: LandmarkId) {
   }
 }
 
-proof fn landmark_is_shown(
+pub proof fn landmark_is_shown(
   rows: [Row],
   survey: Survey,
   layout: Layout,
