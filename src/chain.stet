@@ -4,22 +4,21 @@ part proofs/chain, proofs/choices
 
 import ./four { Candidate, Four, Reference, best_four, candidates_among, first_four, in_groups }
 import ./mapping {
-  Corner, Mapping, Quad, Refusal, four_points_make_it_invertible, four_points_settle_it,
-  has_three_in_line, lands_at_one_place, solve,
+  Mapping, Quad, four_points_make_it_invertible, four_points_settle_it, has_three_in_line,
+  lands_at_one_place, solve,
 }
+import ./places { Places, pixels_of, place_of, places_of, quad_in_photo, quad_on_slab, references }
 import ./plan {
   are_the_candidates, follows, have_the_same_clicks, is_next, is_ready, is_run, landing,
   lands_as_listed, mapping_for, placer, references_among, run_grows, stands, turns_ignore_pixels,
 }
 import ./point { Point }
+import ./refusals { refused, too_few_references }
 import ./step {
   Slot, State, Step, is_output, one_more_step, solution, steps_are_obeyed,
   steps_change_their_outputs, with_slot,
 }
-import ./survey { ClickId, LandmarkId, PhotoId, Problem, Survey }
-
-// Where each landmark is on the slab, if anything has placed it.
-pub type Places = SideTable<LandmarkId, Point?>
+import ./survey { ClickId, LandmarkId, PhotoId, Survey }
 
 // A solved photo. Each of its clicks is in just one of `corners`, `checks`, `measured` and
 // `missed`. A further reference is in `checks` even if it's clicked beyond the horizon.
@@ -83,28 +82,6 @@ pub spec fn Layout.invents_nothing(self, survey: Survey) -> Bool {
       or (survey.landmarks.get(at) is some(landmark) and landmark.known is not none)
       or any frame in @frames { frame.measures(survey, at) }
   }
-}
-
-pub spec fn place_of(survey: Survey, places: Places, id: ClickId) -> Point? {
-  try places.items.get(survey.landmark_of(id))
-}
-
-pub spec fn quad_on_slab(survey: Survey, places: Places, corners: [ClickId; 4]) -> Quad? {
-  [
-    try place_of(survey, places, corners[0]),
-    try place_of(survey, places, corners[1]),
-    try place_of(survey, places, corners[2]),
-    try place_of(survey, places, corners[3]),
-  ]
-}
-
-pub spec fn quad_in_photo(survey: Survey, corners: [ClickId; 4]) -> Quad? {
-  [
-    (try survey.clicks.get(Int(corners[0]))).pixel,
-    (try survey.clicks.get(Int(corners[1]))).pixel,
-    (try survey.clicks.get(Int(corners[2]))).pixel,
-    (try survey.clicks.get(Int(corners[3]))).pixel,
-  ]
 }
 
 pub spec fn Frame.has_none_in_line(self, survey: Survey, places: Places) -> Bool {
@@ -457,80 +434,4 @@ fn Layout.measure(edit self, survey: Survey, edit frame: Frame, id: ClickId) {
     frame.missed.push(id)
     proof miss_is_recorded(old self, self, survey, old frame, frame, id)
   }
-}
-
-// Returns the photo's clicks on landmarks that have a place.
-fn references(survey: Survey, places: Places, photo: PhotoId) -> List<ClickId> {
-  claim survey.photos.get(Int(photo)) is some(taken) and every id: ClickId {
-    result.has(id) == (taken.clicks.has(id) and place_of(survey, places, id) is not none)
-  }
-
-  claim result.size
-    == survey.photos[photo].clicks.count(id => place_of(survey, places, id) is not none)
-
-  survey.photos[photo].clicks.filter(id => places[survey.clicks[id].landmark] is not none)
-}
-
-pub fn pixels_of(survey: Survey, corners: [ClickId; 4]) -> Quad {
-  claim every at in 0..4 {
-    survey.clicks.get(Int(corners[at])) is some(click) and result[at] == click.pixel
-  }
-
-  [a, b, c, d] = corners
-  [survey.clicks[a].pixel, survey.clicks[b].pixel, survey.clicks[c].pixel, survey.clicks[d].pixel]
-}
-
-pub fn places_of(survey: Survey, places: Places, corners: [ClickId; 4]) -> Quad {
-  claim every at in 0..4 {
-    survey.clicks.get(Int(corners[at])) is some(click)
-      and places.items.get(Int(click.landmark)) is some(some(place))
-      and result[at] == place
-  }
-
-  [a, b, c, d] = corners
-  [
-    place_clicked(survey, places, a),
-    place_clicked(survey, places, b),
-    place_clicked(survey, places, c),
-    place_clicked(survey, places, d),
-  ]
-}
-
-fn place_clicked(survey: Survey, places: Places, reference: ClickId) -> Point {
-  places[survey.clicks[reference].landmark] else panic("a reference has a place")
-}
-
-fn too_few_references(survey: Survey, places: Places, waiting: [PhotoId]) -> Problem {
-  // It's only called if none of the photos that are left has four references.
-  proved require every id in waiting {
-    survey.photos.get(Int(id)) is some(left)
-      and left.clicks.count(click => place_of(survey, places, click) is not none) < 4
-  }
-
-  photo = waiting[0]
-  found = references(survey, places, photo)
-  has = if found.is_empty() { "none" } else { "only {survey.names_clicked(found)}" }
-  problem_with(
-    survey,
-    photo,
-    "it needs 4 points that are known or placed by another photo, and has {has}",
-  )
-}
-
-fn refused(survey: Survey, photo: PhotoId, corners: [ClickId; 4], refusal: Refusal) -> Problem {
-  problem_with(survey, photo, match refusal {
-    :clicks_in_line(apart) => "{names_but(survey, corners, apart)} are on one line in the photo"
-    :places_in_line(apart) => "{names_but(survey, corners, apart)} are on one line on the slab"
-    :folded =>
-      "no camera could see {survey.names_clicked(corners)} like this; are two of them swapped?"
-  })
-}
-
-fn names_but(survey: Survey, corners: [ClickId; 4], apart: Corner) -> Text {
-  survey.names_clicked(corners.filter(id => id != corners[apart]))
-}
-
-fn problem_with(survey: Survey, id: PhotoId, message: Str) -> Problem {
-  photo = survey.photos[id]
-  Problem { line: photo.line, message: "photo {photo.name}: {message}" }
 }

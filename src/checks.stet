@@ -2,11 +2,12 @@
 // expects it. Gaps are in pixels, so they need no known length.
 part proofs/checks
 
-import ./chain { Layout, pixels_of, quad_in_photo }
+import ./chain { Layout }
 import ./figures { Figure }
 import ./fraction { Fraction, Rational, order_is_transitive }
 import ./mapping { is_squared_span, squared_span }
 import ./moves { can_be_lost, no_slip_exceeds, no_slip_exceeds_more, stays_within }
+import ./places { pixels_of, quad_in_photo }
 import ./point { Point }
 import ./reading { is_within }
 import ./scene { Scene }

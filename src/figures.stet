@@ -1,13 +1,14 @@
 // The numbers that a survey asks for, and how each is worked out from the landmarks' places.
 part proofs/figures
 
-import ./chain { Places, Truth }
+import ./chain { Truth }
 import ./fraction { Fraction, Rational }
+import ./places { Places }
 import ./point { Point, same_places_are_as_far_apart }
 import ./scene { Reach, Scene }
 import ./step { State }
 import ./sum { Roots, Sum }
-import ./survey { BoneId, ClickId, LandmarkId, Problem, Ratio, Ends, Survey, TotalId }
+import ./survey { BoneId, ClickId, Ends, LandmarkId, Problem, Ratio, Survey, TotalId }
 
 pub type Figure =
   | place(LandmarkId)

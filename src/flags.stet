@@ -2,11 +2,12 @@
 // order that their flags are printed.
 part specs/flags
 
-import ./chain { Frame, Layout, pixels_of, quad_in_photo }
+import ./chain { Frame, Layout }
 import ./checks { Check }
 import ./figures { square_between, squared_length }
 import ./findings { Finding }
 import ./mapping { has_three_nearly_in_line, is_thin }
+import ./places { pixels_of, quad_in_photo }
 import ./survey { ClickId, LandmarkId, Survey, Trace }
 
 // Returns every flag but the traces'.

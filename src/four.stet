@@ -1,11 +1,11 @@
 // Chooses the four references that define a photo.
 part proofs/four
 
-import ./chain { Places, pixels_of, places_of, quad_in_photo, quad_on_slab }
 import ./fraction { Fraction, Rational }
 import ./mapping {
   area_without, can_solve, could_be_seen, least_area, smallest_triangle, what_is_seen_has_area,
 }
+import ./places { Places, pixels_of, places_of, quad_in_photo, quad_on_slab }
 import ./point { doubled_area }
 import ./survey { ClickId, PhotoId, Survey }
 

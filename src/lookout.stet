@@ -2,8 +2,9 @@
 // take the same fours in the same order, and so show just what keeping the fours does.
 part proofs/lookout
 
-import ./chain { Frame, Layout, Places, is_filled, pixels_in, replay_can_start, replay_is_a_run }
+import ./chain { Frame, Layout, is_filled, pixels_in, replay_can_start, replay_is_a_run }
 import ./four { Candidate, Four, rivals_of, usable_fours_have_area }
+import ./places { Places }
 import ./plan { is_whole_run, runs_agree }
 import ./scene { Reach, Scene }
 import ./slips { Slip, is_shown_in, slip_moves_one_pixel }

@@ -2,9 +2,10 @@
 // rules leave no freedom, so claims can say what a fresh run would do without making one.
 part proofs/plan
 
-import ./chain { Frame, Layout, Places, is_reference, place_of, quad_in_photo, quad_on_slab }
+import ./chain { Frame, Layout, is_reference }
 import ./four { Candidate, Four, Reference, best_is_unique, candidates_among, in_groups }
 import ./mapping { Mapping }
+import ./places { Places, place_of, quad_in_photo, quad_on_slab }
 import ./point { Point }
 import ./step { solution }
 import ./survey { ClickId, PhotoId, Survey }

@@ -2,11 +2,10 @@
 // Unless a shared landmark crosses a horizon, the photos keep their order and their candidates.
 part proofs/refit
 
-import ./chain {
-  Frame, Layout, Places, is_reference, pixels_of, place_of, places_of, quad_in_photo, quad_on_slab,
-}
+import ./chain { Frame, Layout, is_reference }
 import ./four { Four, best_four, best_is_unique }
 import ./mapping { Mapping, solve }
+import ./places { Places, pixels_of, place_of, places_of, quad_in_photo, quad_on_slab }
 import ./plan {
   agree_on_references, are_drawn_from, are_in_turn, follows, is_ready, is_whole_run,
   known_points_stay, landing, lands_as_listed, mapping_for, only_adds_measured, placer,

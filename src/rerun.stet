@@ -2,13 +2,14 @@
 part proofs/rerun
 
 import ./acceptance { accepted_layout }
-import ./chain { Layout, Places }
+import ./chain { Layout }
 import ./figures { Figure, Value, check_scale }
 import ./fraction { Rational }
 import ./lookout { is_harmless }
 import ./moves {
   Move, larger, move_between, one_pair_is_enough, stays_within, stays_within_more, value_of,
 }
+import ./places { Places }
 import ./reading { Reading, are_alike, is_within }
 import ./refit { refit }
 import ./slips { Slip, slip_moves_one_pixel }

@@ -1,8 +1,9 @@
 // A working copy of a layout's numbers, in which a click can be moved to see what follows.
 part proofs/scene
 
-import ./chain { Layout, Places, is_filled }
+import ./chain { Layout, is_filled }
 import ./mapping { Mapping, solve }
+import ./places { Places }
 import ./point { Point }
 import ./step {
   Slot, State, Step, are_in_order, is_output, solution, solution_is_unique, step_stays_obeyed,
