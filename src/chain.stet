@@ -7,7 +7,7 @@ import ./mapping {
   Mapping, Quad, four_points_make_it_invertible, four_points_settle_it, has_three_in_line,
   lands_at_one_place, solve,
 }
-import ./places { Places, pixels_of, place_of, places_of, quad_in_photo, quad_on_slab, references }
+import ./places { Places, place_of, quad_in_photo, quad_on_slab, references }
 import ./plan {
   are_the_candidates, follows, have_the_same_clicks, is_next, is_ready, is_run, landing,
   lands_as_listed, mapping_for, placer, references_among, run_grows, stands, turns_ignore_pixels,
@@ -119,7 +119,7 @@ fn Layout.add(edit self, survey: Survey, photo: PhotoId) {
   // If no four is usable, `solve` says what's wrong with the first.
   four = best_four(survey, @places, candidates) else first_four
   corners = four.clicks(candidates)
-  mapping = solve(pixels_of(survey, corners), places_of(survey, @places, corners)) catch refusal {
+  mapping = four.mapping(survey, @places, candidates) catch refusal {
     fail refused(survey, photo, corners, refusal)
   }
 

@@ -106,8 +106,7 @@ pub fn checks_for(survey: Survey, layout: Layout) -> List<Check> {
 fn squared_span_at(survey: Survey, layout: Layout, click: ClickId) -> Fraction {
   claim is_span_at(survey, layout, click, result.value())
 
-  photo = survey.clicks[click].photo
-  frame = layout.frames.first_where(each => each.photo == photo) else panic("every photo is solved")
+  frame = layout.frame_of(survey.clicks[click].photo)
   squared_span(pixels_of(survey, frame.corners))
 }
 

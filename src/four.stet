@@ -3,10 +3,13 @@ part proofs/four
 
 import ./fraction { Fraction, Rational }
 import ./mapping {
-  area_without, can_solve, could_be_seen, least_area, smallest_triangle, what_is_seen_has_area,
+  Mapping, area_without, can_solve, could_be_seen, least_area, smallest_triangle, solve,
+  what_is_seen_has_area,
 }
 import ./places { Places, pixels_of, places_of, quad_in_photo, quad_on_slab }
+import ./plan { mapping_for }
 import ./point { doubled_area }
+import ./step { solution }
 import ./survey { ClickId, PhotoId, Survey }
 
 const candidates_per_group = 12
@@ -148,6 +151,21 @@ pub fn Four.clicks(self, candidates: [Candidate]) -> [ClickId; 4] {
   claim @corners(candidates) == result
 
   [candidates[@a].click, candidates[@b].click, candidates[@c].click, candidates[@d].click]
+}
+
+// Fails with what's wrong with the four, if it isn't usable.
+pub fn Four.mapping(self, survey: Survey, places: Places, candidates: [Candidate]) -> Mapping {
+  claim if succeeds {
+    @corners(candidates) is some(corners) and mapping_for(survey, places, corners) == result
+  }
+
+  corners = @clicks(candidates)
+  (in_photo, on_slab) = (pixels_of(survey, corners), places_of(survey, places, corners))
+  mapping = solve(in_photo, on_slab)
+  prove quad_in_photo(survey, corners) == in_photo
+    and quad_on_slab(survey, places, corners) == on_slab
+  prove solution(in_photo, on_slab) == mapping
+  mapping
 }
 
 // Returns none if no four is usable.

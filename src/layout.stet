@@ -24,9 +24,12 @@ pub data Layout {
   missed: SideTable<LandmarkId, List<ClickId>>,
 }
 
+pub fn Layout.frame_of(self, photo: PhotoId) -> read Frame {
+  @frames.first_where(frame => frame.photo == photo) else panic("every photo is solved")
+}
+
 pub fn Layout.mapping_of(self, photo: PhotoId) -> Mapping {
   claim @mapping(photo) == result
 
-  frame = @frames.first_where(frame => frame.photo == photo) else panic("every photo is solved")
-  frame.mapping
+  @frame_of(photo).mapping
 }

@@ -4,15 +4,14 @@ part proofs/refit
 
 import ./chain { Frame, Layout, is_reference }
 import ./four { Four, best_four, best_is_unique }
-import ./mapping { Mapping, solve }
-import ./places { Places, pixels_of, place_of, places_of, quad_in_photo, quad_on_slab }
+import ./mapping { Mapping }
+import ./places { Places, place_of }
 import ./plan {
   agree_on_references, are_drawn_from, are_in_turn, follows, is_ready, is_whole_run,
   known_points_stay, landing, lands_as_listed, mapping_for, only_adds_measured, placer,
   references_among, same_four, stands, tries_the_rest, turns_ignore_pixels,
 }
 import ./slips { Slip, slip_moves_one_pixel }
-import ./step { solution }
 import ./survey { ClickId, Survey }
 
 // Returns none if a shared landmark crosses a horizon, or if a photo has no usable four.
@@ -60,12 +59,10 @@ fn refit_photo(frame: Frame, survey: Survey, take before: Places) -> Places? {
 
   var places = before
   four = try best_four(survey, places, frame.candidates)
-  corners = four.clicks(frame.candidates)
-  (in_photo, on_slab) = (pixels_of(survey, corners), places_of(survey, places, corners))
-  mapping = solve(in_photo, on_slab) catch _ { panic("the best four is usable") }
-  prove quad_in_photo(survey, corners) == in_photo
-    and quad_on_slab(survey, places, corners) == on_slab
-  prove solution(in_photo, on_slab) == mapping
+  mapping = four.mapping(survey, places, frame.candidates) catch _ {
+    panic("the best four is usable")
+  }
+
   tried = frame.measured + frame.missed
   for done, id in tried {
     invariant are_measured(tried[..done], frame, survey, mapping, old before, places)
