@@ -95,6 +95,13 @@ test "a digit may begin a unit line's unit, or come later in any unit" {
   expect parse("{two_points}{line}").survey.scale is some(scale) and scale.unit == unit
 }
 
+test "only 0 to 9 count as the digit that a length's unit can't begin with" {
+  unit = each("½in", ".5in", "-1/16in")
+  expect parse("{two_points}length a b 2 {unit}").survey.scale is some(scale)
+    and scale.unit == unit
+    and scale.measured?.length.exact() == "2"
+}
+
 const traced = """
   photo one
   trace rib 1 2 3.5 -4 1/3 6  # a comment

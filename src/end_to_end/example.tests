@@ -1,7 +1,9 @@
-// The survey in examples/, which README.md shows.
+// The surveys in examples/, which README.md shows.
 import server/scenarios { run_command, write_file }
 import ../main { has_row, with_tool }
 
+const readme: [u8] = embed "../../README.md"
+const one_photo: [u8] = embed "../../examples/one-photo.txt"
 const example: [u8] = embed "../../examples/hindlimb.txt"
 
 // Gives the example's clicks on card1 to card4 these numbers instead.
@@ -12,6 +14,16 @@ fn example_with_corners(numbers: [Int]) -> Text {
   }
 
   text
+}
+
+test "the README's first example runs just as it's shown" with scenarios {
+  with_tool(() => {
+    write_file("one-photo.txt", one_photo)
+    ran = run_command("one-photo.txt")
+    expect ran.exit_code == 0 and ran.stderr == ""
+    expect readme.contains("```\n{one_photo.utf8_lossy()}```\n")
+    expect readme.contains("*report*:\n\n```\n{ran.stdout}```\n")
+  })
 }
 
 // The example's pixels were made from bones of 51.3, 70.7 and 41.3 mm, and then rounded.
