@@ -82,6 +82,7 @@ pub fn lay_out(survey: Survey) -> Layout {
   }
 
   while not waiting.is_empty() {
+    // The photos so far make a run, and the rest wait in the file's order.
     invariant layout.is_sound(survey)
     invariant layout.is_planned(survey) and are_in_file_order(waiting)
     invariant layout.frames.size + waiting.size == survey.photos.size
@@ -128,7 +129,6 @@ fn Layout.add(edit self, survey: Survey, photo: PhotoId) {
   var frame = Frame { photo, mapping, candidates, four, corners, checks }
   @steps.push(:solve(photo, corners))
   proof solving_is_recorded(old self, self, survey, frame)
-  prove every id in corners { frame.fits(survey, @places, id) }
   prove every id: ClickId { found.has(id) == (corners.has(id) or frame.checks.has(id)) }
   prove frame.has_the_references(survey, @places)
   spec (unfinished, solved) = (self, frame)

@@ -61,13 +61,7 @@ fn all_frame_flags(survey: Survey, layout: Layout) -> List<Text> {
   claim every frame in layout.frames { flags_the_horizon(result, survey, frame) }
 
   var flags = List<Text>()
-  for done, frame in layout.frames {
-    invariant flags.is_empty()
-      != any each in layout.frames[..done] { is_suspect(each, survey, layout) }
-    invariant every each in layout.frames[..done] { flags_the_horizon(flags, survey, each) }
-
-    flags.append(frame_flags(survey, layout, frame))
-  }
+  for frame in layout.frames { flags.append(frame_flags(survey, layout, frame)) }
 
   flags
 }

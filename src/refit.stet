@@ -11,7 +11,7 @@ import ./plan {
   known_points_stay, landing, lands_as_listed, mapping_for, only_adds_measured, placer,
   references_among, same_four, stands, tries_the_rest, turns_ignore_pixels,
 }
-import ./slips { Slip, slip_moves_one_pixel }
+import ./slips { Slip }
 import ./survey { ClickId, Survey }
 
 // Returns none if a shared landmark crosses a horizon, or if a photo has no usable four.

@@ -12,7 +12,7 @@ import ./moves {
 import ./places { Places }
 import ./reading { Reading, are_alike, is_within }
 import ./refit { refit }
-import ./slips { Slip, slip_moves_one_pixel }
+import ./slips { Slip }
 import ./step { State }
 import ./survey { ClickId, Survey }
 
@@ -85,10 +85,6 @@ pub fn widened_by_upsets(
     and every at, move in result { move_holds(move, figures[at], survey, layout) }
 
   var found = copy kept
-  prove every at, move in found { has_rerun(move, figures[at], survey, layout, []) } by {
-    kept_move_is_a_start(move, figures[at], survey, layout)
-  }
-
   var rerun = Rerun(survey, layout, figures)
   for done, slip in upsets {
     invariant rerun.is_for(survey, layout, figures) and rerun.slipped == survey
@@ -165,7 +161,6 @@ fn Rerun.widened_by_fresh_run(
       and adds_no_false_loss(move, found[at], figures[at], survey, layout)
   }
 
-  proof slip_moves_one_pixel(slip, survey, @slipped)
   prove every other: Survey {
     if slip.makes(survey, other) { other == @slipped }
   }

@@ -33,11 +33,13 @@ pub fn spreads_for(survey: Survey, layout: Layout, figures: [Figure]) -> List<Sp
 
   var sweep = Sweep(survey, layout, figures)
   for click: ClickId, _ in survey.clicks {
+    // Each click is put back before the next is moved.
     invariant sweep.has_tried(Int(click))
 
     trial = sweep.start(click)
     if trial.affected.is_empty() { continue }
     for neighbor in 0..neighbors.size {
+      // The last neighbor changed only what this one works out again.
       invariant sweep.is_trying(trial, neighbor)
 
       _ = sweep.try_slip(trial, neighbor)
@@ -74,10 +76,12 @@ fn watched_moves(survey: Survey, layout: Layout, figures: [Figure]) -> (List<Mov
 
   var lookout = Lookout(survey, layout), sweep = Sweep(survey, layout, figures)
   for click: ClickId, _ in survey.clicks {
+    // The lookout keeps pace with the sweep.
     invariant sweep.has_tried(Int(click)) and has_watched(lookout, survey, layout, Int(click))
 
     trial = sweep.start(click)
     for neighbor in 0..neighbors.size {
+      // The last neighbor changed only what this one works out again.
       invariant sweep.is_trying(trial, neighbor)
       invariant is_watching(lookout, survey, layout, click, neighbor)
 

@@ -290,7 +290,6 @@ proof fn replayed_frame_stands(
       missed = layout.missed.items[survey.landmark_of(id)]
       prove state.obeys(survey, :measure(id, missed))
         and is_filled(state, :place(survey.landmark_of(id)))
-      prove state.first_landing(survey, missed + [id]) == state.landing(survey, id)
     }
   }
 }

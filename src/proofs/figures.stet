@@ -129,7 +129,6 @@ proof fn figures_are_equal(
       and sum_of_bones(survey, a.places, total.bones) is some(p)
       and sum_of_bones(survey, b.places, total.bones) is some(q) {
     prove every at, bone in total.bones { p.squares[at].equals(q.squares[at]) }
-    prove p.has_the_terms_of(q)
   }
 
   if figure is :ratio(ratio) {

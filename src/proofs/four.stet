@@ -90,7 +90,6 @@ pub proof fn best_is_unique(
 
   claim ours == theirs
 
-  usable_fours_have_area(theirs, survey, places, candidates)
   prove not ours.is_better(theirs, survey, candidates)
     and not theirs.is_better(ours, survey, candidates)
 }

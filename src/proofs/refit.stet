@@ -135,8 +135,8 @@ proof fn refit_can_start(survey: Survey, layout: Layout, slip: Slip, slipped: Su
   claim are_refitted(layout, 0, slipped, layout.places)
   claim every frame in layout.frames { tries_each_landmark_once(frame, slipped) }
 
-  slip_moves_one_pixel(slip, survey, slipped)
   prove is_whole_run(layout, survey)
+
   turns_ignore_pixels(layout.frames, survey, slipped)
   prove every fresh: Layout {
     if is_whole_run(fresh, slipped) {
@@ -181,7 +181,6 @@ proof fn same_turn(frame: Frame, survey: Survey, ours: [Frame], theirs: [Frame])
   prove is_ready(survey, ours, Int(frame.photo))
 
   candidates_are_its_own(frame, survey, ours)
-  prove tries_the_rest(frame, survey, theirs)
 }
 
 // Their next frame is for the same photo, and has the mapping that the refit found.

@@ -34,12 +34,6 @@ spec fn has_rerun(
     }
 }
 
-proof fn kept_move_is_a_start(move: Move, figure: Figure, survey: Survey, layout: Layout) {
-  require move.is_true_of(figure, survey, layout)
-
-  claim has_rerun(move, figure, survey, layout, [])
-}
-
 proof fn larger_move_covers_state(
   small: Move,
   large: Move,
@@ -170,13 +164,6 @@ proof fn places_settle_the_move(
     after.is_larger_of(before, found)
 
   claim is_widened(after, before, figure, survey, layout, slip)
-
-  prove every state: State {
-    if is_fresh_outcome(state, slip, survey) {
-      can_lead_to(slip, survey, layout, state)
-        and covers_state(found, figure, survey, layout, state)
-    }
-  }
 
   larger_move_covers_state(found, after, figure, survey, layout)
 }

@@ -188,12 +188,6 @@ proof fn click_needs_no_try(gauge: Gauge, survey: Survey, layout: Layout, reach:
   larger_move_covers(:still, gauge.largest, gauge.figure, survey, layout)
 }
 
-proof fn all_were_tried(gauge: Gauge, survey: Survey, layout: Layout) {
-  require gauge.has_tried(survey, layout, survey.clicks.size)
-
-  claim gauge.largest.is_true_of(gauge.figure, survey, layout)
-}
-
 // The gauges that the click can't move have nothing left to try.
 spec fn are_trying(
   gauges: [Gauge],
