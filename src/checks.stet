@@ -165,6 +165,11 @@ pub proof fn exact_fit_is_accepted(check: Check, survey: Survey, layout: Layout)
   require layout.state(survey).gap(survey, check.click) is some(gap) and gap.is_zero()
 
   claim check.verdict() == if check.allowed is none { :unbounded } else { :agrees }
+
+  // The gap is 0, and no span is less. Without these steps, the search is long and may be lost.
+  prove check.squared_gap is some(square) and square.value().above == 0
+  prove is_span_at(survey, layout, check.click, check.squared_span.value())
+  prove check.squared_span.value().above >= 0
 }
 
 // One that's in view doesn't disagree if it would fit exactly with one click a pixel over.
